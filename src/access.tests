@@ -2,7 +2,7 @@ import server/access_test { Customer }
 import server/scenarios { anonymous }
 import server/two_worlds
 import ./account { joined, signed_in }
-import ./helpers { set_up_kitchen }
+import ./helpers { open_kitchen }
 import ./main { play }
 import ./people { invited }
 
@@ -10,10 +10,11 @@ import ./people { invited }
 // what's only for the organizer. It finds each export by itself.
 test "each route keeps users apart" with scenarios {
   set_time_limit(5m)
-  access_test.run(play, set_up_users, [
+  access_test.run(play_with_evenings, set_up_users, [
     :shared("/_calls/account/join"),
     :shared("/_calls/reset/*"),
     :shared("/_calls/kitchen/details"),
+    :shared("/_calls/evenings/upcoming"),
   ])
 }
 
@@ -32,22 +33,32 @@ test "only the organizer can tell what a member's email address is" with scenari
   })
 }
 
+fn play_with_evenings(scene: fn()) {
+  play(() => {
+    _ = open_kitchen()
+    scene()
+  })
+}
+
 // What a packer may use comes after `except`, so that a route that's added later is refused too.
 const not_for_packers = """
   /_calls/* except /_calls/account/* /_calls/reset/* /_calls/session /_calls/sign_out
-  /_calls/kitchen/details
+  /_calls/kitchen/details /_calls/evenings/*
   """
 
 // This is called for each of two families, on one server.
 fn set_up_users(name: Str) -> Customer {
-  (family, signed_out, organizer) = (joined(name), joined("old-{name}"), set_up_kitchen())
+  (family, signed_out, organizer) = (joined(name), joined("old-{name}"), signed_in("admin"))
   expect signed_out.post("/_calls/sign_out", "").status() == 204
   ((packer, _), (leaver, leaver_id)) =
     (invited("packer-{name}", :packer), invited("left-{name}", :organizer))
   Customer {
     people: [family],
     staff: [copy organizer, copy packer],
-    staff_only: ["/_calls/people/*", "/_calls/kitchen/save", "/_calls/kitchen/time_zones"],
+    staff_only: [
+      "/_calls/people/*", "/_calls/planning/*", "/_calls/kitchen/save",
+      "/_calls/kitchen/time_zones",
+    ],
     refused: [(signed_out, "/_calls/account/me"), (packer, not_for_packers)],
     leavers: [(leaver, organizer.new_call(Server.people.set_disabled(leaver_id, true)))],
   }

@@ -5,8 +5,18 @@ import time
 import server/scenarios { TestClient }
 import ./account { signed_in }
 import ./kitchen { Details }
+import ./planning
+import ./rows { Plan }
 
 pub fn march(day: Int) -> time.Date { time.Date.of(2027, 3, day) else panic("that's in March") }
+
+pub fn at(hour: Int) -> time.TimeOfDay {
+  time.TimeOfDay.of(hour, 0, 0) else panic("that's an hour")
+}
+
+pub fn usual_plan() -> Plan {
+  Plan { menu: "Chicken biryani", price: 7.50, capacity: 20, closes: at(12), pickup: at(17) }
+}
 
 pub fn noor_kitchen() -> Details {
   Details {
@@ -21,7 +31,13 @@ pub fn noor_kitchen() -> Details {
 // Sets the kitchen up, and returns its organizer.
 pub fn set_up_kitchen() -> TestClient {
   organizer = signed_in("admin")
-  saved = organizer.send(Server.kitchen.details())
-  _ = organizer.send(Server.kitchen.save(Edit.of(saved, some(noor_kitchen()))))
+  _ = organizer.send(Server.kitchen.save(Edit<Details?>.of(none, some(noor_kitchen()))))
+  organizer
+}
+
+// Sets the kitchen up with evenings on March 1, 2 and 3, and returns its organizer.
+pub fn open_kitchen() -> TestClient {
+  organizer = set_up_kitchen()
+  _ = organizer.send(Server.planning.add(march(1), march(3), usual_plan()))
   organizer
 }

@@ -3,7 +3,8 @@ import calls { Edit }
 import text_search
 import time
 import tzdata
-import server/backend { Staff, User }
+import server/backend { Staff, Tx, User }
+import ./planning
 import ./rows { Currency, Kitchen, Note, UserName }
 import ./state { State }
 
@@ -30,7 +31,12 @@ export query time_zones(_staff: Staff, search: Text) -> List<Text> {
   found
 }
 
-export mutation save(_staff: Staff, edit db: State, change: Edit<Details?>) -> Details? {
+export mutation save(
+  _staff: Staff,
+  edit db: State,
+  edit tx: Tx,
+  change: Edit<Details?>,
+) -> Details? {
   typed = change.over(db.kitchen.map(it => Details(it)))
     else fail calls.invalid("Fill in the kitchen's details.")
   Details { name, pickup_place, how_to_pay, currency, first_fast, .. } = typed
@@ -39,6 +45,8 @@ export mutation save(_staff: Staff, edit db: State, change: Edit<Details?>) -> D
     fail calls.invalid("Choose the kitchen's time zone.", field: "time_zone")
   }
 
-  db.kitchen = Kitchen { name, pickup_place, how_to_pay, currency, time_zone, first_fast }
+  kitchen = Kitchen { name, pickup_place, how_to_pay, currency, time_zone, first_fast }
+  if db.kitchen?.time_zone != time_zone { planning.follow_time_zone(edit db, kitchen, tx.now) }
+  db.kitchen = kitchen
   typed
 }

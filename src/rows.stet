@@ -20,3 +20,29 @@ pub data Kitchen {
   time_zone: Text,
   first_fast: time.Date,  // The first day of Ramadan, from which the evenings are numbered.
 }
+
+// ## Evenings
+
+pub type Money = Decimal(2)
+pub type Price = Money where 0 <= it <= 1_000_000, "Enter a price from 0 to 1,000,000."
+pub type Capacity = Int where 1 <= it <= 10_000, "Enter a number of meals from 1 to 10,000."
+
+// The times are on the kitchen's clock, on the evening's own date. So evenings close in order.
+pub data Plan {
+  menu: Note,
+  price: Price,
+  capacity: Capacity,
+  closes: time.TimeOfDay,
+  pickup: time.TimeOfDay,
+}
+
+pub type Status = open | closed | called_off
+
+// `ends_at` is the midnight after it, and `ordered` is the number of meals in its orders.
+pub data Evening {
+  plan: Plan,
+  closes_at: Moment,
+  ends_at: Moment,
+  status: Status = :open,
+  ordered: Int = 0,
+} where 0 <= ordered <= plan.capacity

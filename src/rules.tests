@@ -1,8 +1,8 @@
 // These tests break each rule on purpose. The mutations never do, so nothing else would notice if a
 // rule were weakened or removed.
 import server/saved_state
-import ./helpers { march }
-import ./rows { Kitchen }
+import ./helpers { at, march, usual_plan }
+import ./rows { Kitchen, Plan }
 
 fn sample_state() -> State {
   var sample = State {}
@@ -15,7 +15,16 @@ fn sample_state() -> State {
     first_fast: march(1),
   }
 
+  sample.evenings.put(march(1), evening_on(1))
   sample
+}
+
+fn evening_on(day: Int) -> Evening {
+  Evening {
+    plan: usual_plan(),
+    closes_at: march(day).at(at(12)),
+    ends_at: march(day + 1).at(at(0)),
+  }
 }
 
 table role_of(user_id: Str) -> Role {
@@ -44,4 +53,12 @@ test "only the organizer sets up the kitchen" {
   expect broken_rule("organizer", db => { db.kitchen = none }) == ""
   expect broken_rule(each("ali", "packer", ""), db => { db.kitchen = none })
     .contains("sets up the kitchen")
+}
+
+test "only the organizer plans the evenings" {
+  (day, cheaper) =
+    (each(1, 2), Evening { ..evening_on(1), plan: Plan { ..usual_plan(), price: 1 } })
+  expect broken_rule("organizer", db => db.evenings.put(march(day), cheaper)) == ""
+  expect broken_rule(each("ali", "packer"), db => db.evenings.put(march(day), cheaper))
+    .contains("plans the evenings")
 }

@@ -1,15 +1,17 @@
 // What the server saves, and the rules that it follows. Rows are held in memory, and each change is
 // synced to a log on disk before the reply is sent.
+import time { Date }
 import server/members
 import server/saved_state
 import server/store
 import ./roles { Role }
-import ./rows { Kitchen, UserName }
+import ./rows { Evening, Kitchen, UserName }
 import ./rules
 
 pub type State {
   pub kitchen: Kitchen? = none,
   pub names: store.Table<Text, UserName> = store.Table(),  // by account id
+  pub evenings: store.Table<Date, Evening> = store.Table(),
 }
 
 pub State is store.Tables
@@ -34,7 +36,7 @@ pub State is saved_state.Stored {
   // nothing is saved.
   fn rules(before: State, after: State, edit tx: saved_state.Tx) {
     // A new table won't compile until it's listed here, as a reminder to give it a rule.
-    State { kitchen: _, names: _ } = after
+    State { kitchen: _, names: _, evenings: _ } = after
 
     tx.guard_rule(
       "only the organizer can set someone else's name",
@@ -46,5 +48,11 @@ pub State is saved_state.Stored {
       rules.organizer_runs_kitchen(before, after, tx),
     )
     proved require kitchen_kept
+
+    plans_kept = tx.keeps_rule(
+      "only the organizer plans the evenings",
+      rules.organizer_plans(before, after, tx),
+    )
+    proved require plans_kept
   }
 }

@@ -1,0 +1,53 @@
+// Where an evening stands in time, by the kitchen's clock.
+import calls
+import time { Date, TimeOfDay }
+import tzdata
+import zone
+import ./rows { Evening, Kitchen, Plan }
+import ./state { State }
+
+pub type Phase = open | closed | over | called_off
+
+// This goes by the clock as well as the status, since the job that closes an evening may run late.
+pub fn phase(evening: Evening, now: Moment) -> Phase {
+  claim (result is :open) == (evening.status is :open and now < evening.closes_at)
+
+  match evening.status {
+    :called_off => :called_off
+    :open if now < evening.closes_at => :open
+    else => if now < evening.ends_at { :closed } else { :over }
+  }
+}
+
+pub fn evening(db: State, date: Date) -> Evening {
+  db.evenings.get(date) else fail calls.not_found("The kitchen isn't cooking that evening.")
+}
+
+pub fn today(db: State, now: Moment) -> Date {
+  kitchen = db.kitchen else return time.date(now)
+  zone_of(kitchen).to_local(now).date
+}
+
+// Returns which day of Ramadan this is, or none if it's outside the month.
+pub fn day_of_ramadan(db: State, date: Date) -> Int? {
+  day = time.days_between(try db.kitchen?.first_fast, date) + 1
+  if 1 <= day <= 30 { day } else { none }
+}
+
+// Returns when an evening's orders close, and when it ends.
+pub fn deadlines(kitchen: Kitchen, date: Date, plan: Plan) -> (Moment, Moment) {
+  local = zone_of(kitchen)
+  next_day = date.plus_days(1) else fail calls.invalid("That date is too far away.")
+  (moment_at(local, date, plan.closes), local.start_of_day(next_day))
+}
+
+fn zone_of(kitchen: Kitchen) -> zone.Zone {
+  tzdata.load(kitchen.time_zone) else panic("the zone was checked when it was saved")
+}
+
+// If the clocks change just then, families get the later of the two possible moments.
+fn moment_at(local: zone.Zone, date: Date, time_of_day: TimeOfDay) -> Moment {
+  match local.to_moment(zone.LocalTime { date, time: time_of_day }) {
+    :unique(moment) | :ambiguous(_, moment) | :skipped(_, moment) => moment
+  }
+}

@@ -1,0 +1,95 @@
+// The organizer's plans for the evenings.
+import calls { Edit }
+import time { Date }
+import server/backend { Staff, Tx }
+import ./calendar
+import ./rows { Evening, Kitchen, Plan }
+import ./state { State }
+
+const longest_run = 31
+
+// Adds each evening from `first` to `last` that isn't there yet, and returns how many that was.
+export mutation add(
+  _staff: Staff,
+  edit db: State,
+  edit tx: Tx,
+  first: Date,
+  last: Date,
+  plan: Plan,
+) -> Int {
+  kitchen = kitchen_of(db)
+  check_times(plan)
+  if not (0 <= time.days_between(first, last) < longest_run) {
+    fail calls.invalid("Choose a last evening within a month after the first.", field: "last")
+  }
+
+  dates = first.through(last).filter(date => not db.evenings.has(date))
+  if dates.is_empty() {
+    fail calls.invalid("Those evenings are already on the calendar.")
+  }
+
+  for date in dates {
+    (closes_at, ends_at) = calendar.deadlines(kitchen, date, plan)
+    if closes_at <= tx.now {
+      fail calls.invalid("Orders for the first evening would have closed already.", field: "first")
+    }
+
+    db.evenings.put(date, Evening { plan, closes_at, ends_at })
+  }
+
+  dates.size
+}
+
+export mutation change(
+  _staff: Staff,
+  edit db: State,
+  edit tx: Tx,
+  date: Date,
+  change: Edit<Plan>,
+) -> Plan {
+  evening = calendar.evening(db, date)
+  plan = change.over(evening.plan)
+  check_times(plan)
+  check_suits_orders(plan, evening)
+  var closes_at = evening.closes_at
+  if plan.closes != evening.plan.closes {
+    if calendar.phase(evening, tx.now) is not :open {
+      fail calls.invalid("Orders have closed, so that time can't change.", field: "closes")
+    }
+
+    closes_at = calendar.deadlines(kitchen_of(db), date, plan).0
+    if closes_at <= tx.now { fail calls.invalid("That time has passed.", field: "closes") }
+  }
+
+  db.evenings.put(date, Evening { ..evening, plan, closes_at })
+  plan
+}
+
+// Moves the open evenings' deadlines to a new time zone.
+pub fn follow_time_zone(edit db: State, kitchen: Kitchen, now: Moment) {
+  for (date, evening) in db.evenings.all().to_list() {
+    if calendar.phase(evening, now) is not :open { continue }
+    (closes_at, ends_at) = calendar.deadlines(kitchen, date, evening.plan)
+    db.evenings.put(date, Evening { ..evening, closes_at, ends_at })
+  }
+}
+
+fn kitchen_of(db: State) -> Kitchen {
+  db.kitchen else fail calls.invalid("Set up the kitchen first, under Settings.")
+}
+
+fn check_times(plan: Plan) {
+  if plan.pickup < plan.closes {
+    fail calls.invalid("Orders have to close before pickup begins.", field: "closes")
+  }
+}
+
+fn check_suits_orders(plan: Plan, evening: Evening) {
+  if plan.capacity < evening.ordered {
+    fail calls.invalid("Families have already ordered {evening.ordered}.", field: "capacity")
+  }
+
+  if evening.ordered > 0 and plan.price != evening.plan.price {
+    fail calls.invalid("Families have ordered at the old price, so it stays.", field: "price")
+  }
+}
