@@ -56,7 +56,7 @@ fn set_up_users(name: Str) -> Customer {
     people: [family],
     staff: [copy organizer, copy packer],
     staff_only: [
-      "/_calls/people/*", "/_calls/planning/*", "/_calls/kitchen/save",
+      "/_calls/people/*", "/_calls/planning/*", "/_calls/office/*", "/_calls/kitchen/save",
       "/_calls/kitchen/time_zones",
     ],
     refused: [(signed_out, "/_calls/account/me"), (packer, not_for_packers)],

@@ -5,6 +5,7 @@ import ./account
 import ./account_mail
 import ./evenings
 import ./kitchen
+import ./office
 import ./people
 import ./planning
 import ./reset
@@ -21,6 +22,7 @@ pub fn add(edit router: backend.Router) {
   account.add_routes(edit router)
   evenings.add_routes(edit router)
   kitchen.add_routes(edit router)
+  office.add_routes(edit router)
   people.add_routes(edit router)
   planning.add_routes(edit router)
   reset.add_routes(edit router)

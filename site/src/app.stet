@@ -4,8 +4,10 @@ import site
 import ./layout { Doorway }
 import ./account_screen
 import ./home_screen
+import ./office_evening_screen
 import ./people_screen
 import ./reset_screens
+import ./schedule_screen
 import ./settings_screen
 import ./sign_in { SignInForm }
 

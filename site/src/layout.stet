@@ -45,7 +45,7 @@ pub view Shell(children: view()) in Layout {
         <NavLink to="/" sections={["", "evenings"]} icon={icons.calendar_days} label="Evenings"/>
         if @me.may_organize {
           <NavLink
-            to="/kitchen/settings"
+            to="/kitchen/evenings"
             sections={["kitchen"]}
             icon={icons.cooking_pot}
             label="Kitchen"
@@ -74,13 +74,14 @@ view NavLink(to: Href, sections: List<Text>, icon: icons.Drawing, label: Str) {
 }
 
 table Desk | label: Str {
+  evenings | "Evenings"
   people   | "People"
   settings | "Settings"
 }
 
 // Goes around the organizer's screens.
 pub view Office(children: view()) in Shell {
-  live desk = Desk.from_name(router.segments().get(1) else "") else :settings
+  live desk = Desk.from_name(router.segments().get(1) else "") else :evenings
 
   <tabs.Tabs
     id="office"
