@@ -2,7 +2,7 @@ import server/access_test { Customer }
 import server/scenarios { anonymous }
 import server/two_worlds
 import ./account { joined, signed_in }
-import ./helpers { open_kitchen }
+import ./helpers { open_kitchen, order }
 import ./main { play }
 import ./people { invited }
 
@@ -15,6 +15,7 @@ test "each route keeps users apart" with scenarios {
     :shared("/_calls/reset/*"),
     :shared("/_calls/kitchen/details"),
     :shared("/_calls/evenings/upcoming"),
+    :shared_table("evenings"),  // Each order adds to its evening's count.
   ])
 }
 
@@ -43,7 +44,7 @@ fn play_with_evenings(scene: fn()) {
 // What a packer may use comes after `except`, so that a route that's added later is refused too.
 const not_for_packers = """
   /_calls/* except /_calls/account/* /_calls/reset/* /_calls/session /_calls/sign_out
-  /_calls/kitchen/details /_calls/evenings/*
+  /_calls/kitchen/details /_calls/evenings/* /_calls/orders/*
   """
 
 // This is called for each of two families, on one server.
@@ -52,6 +53,7 @@ fn set_up_users(name: Str) -> Customer {
   expect signed_out.post("/_calls/sign_out", "").status() == 204
   ((packer, _), (leaver, leaver_id)) =
     (invited("packer-{name}", :packer), invited("left-{name}", :organizer))
+  order(family, 1, meals: 3, asked: 2)
   Customer {
     people: [family],
     staff: [copy organizer, copy packer],

@@ -2,8 +2,8 @@
 import calls
 import server/backend { Password, Session, User }
 import ../share/joining { anyone_may_join }
+import ./access
 import ./account_mail
-import ./roles { Role }
 import ./rows
 import ./state { database, State }
 
@@ -16,8 +16,8 @@ pub data Me { name: Text, may_pack: Bool, may_organize: Bool }
 export query me(user: User, db: State) -> Me {
   Me {
     name: name_of(db, user.id),
-    may_pack: user.role >= Role.packer.rank(),
-    may_organize: user.role >= Role.organizer.rank(),
+    may_pack: access.may_pack(user),
+    may_organize: access.may_organize(user),
   }
 }
 

@@ -23,6 +23,17 @@ pub fn evening(db: State, date: Date) -> Evening {
   db.evenings.get(date) else fail calls.not_found("The kitchen isn't cooking that evening.")
 }
 
+// Returns the evening if it's taking orders, and otherwise says why it isn't.
+pub fn open_evening(db: State, date: Date, now: Moment) -> Evening {
+  found = evening(db, date)
+  match phase(found, now) {
+    :open => found
+    :closed | :over =>
+      fail calls.invalid("Orders for that evening have closed. Please talk to the organizer.")
+    :called_off => fail calls.invalid("That evening has been called off.")
+  }
+}
+
 pub fn today(db: State, now: Moment) -> Date {
   kitchen = db.kitchen else return time.date(now)
   zone_of(kitchen).to_local(now).date

@@ -1,10 +1,11 @@
 // What the scenes share. Each starts on Monday, March 1, 2027, just after 09:00 UTC, which is 04:00
 // at the kitchen in New York.
-import calls { Edit }
+import calls { Edit, ExportCall, Seen }
 import time
 import server/scenarios { TestClient }
 import ./account { signed_in }
 import ./kitchen { Details }
+import ./orders { Choice }
 import ./planning
 import ./rows { Plan }
 
@@ -40,4 +41,12 @@ pub fn open_kitchen() -> TestClient {
   organizer = set_up_kitchen()
   _ = organizer.send(Server.planning.add(march(1), march(3), usual_plan()))
   organizer
+}
+
+pub fn ordering(day: Int, meals: Int, asked: Int = 0) -> ExportCall<()> {
+  Server.orders.place(march(day), Seen.of(usual_plan().price), Choice { meals, asked })
+}
+
+pub fn order(family: TestClient, day: Int, meals: Int, asked: Int = 0) {
+  family.send(ordering(day, meals, asked))
 }

@@ -23,21 +23,25 @@ export mutation add(
     fail calls.invalid("Choose a last evening within a month after the first.", field: "last")
   }
 
-  dates = first.through(last).filter(date => not db.evenings.has(date))
-  if dates.is_empty() {
-    fail calls.invalid("Those evenings are already on the calendar.")
-  }
+  var added = 0
+  for date in first.through(last) {
+    invariant keeps_orders_and_prices(old db, db)
 
-  for date in dates {
+    if db.evenings.has(date) { continue }
     (closes_at, ends_at) = calendar.deadlines(kitchen, date, plan)
     if closes_at <= tx.now {
       fail calls.invalid("Orders for the first evening would have closed already.", field: "first")
     }
 
     db.evenings.put(date, Evening { plan, closes_at, ends_at })
+    added += 1
   }
 
-  dates.size
+  if added == 0 {
+    fail calls.invalid("Those evenings are already on the calendar.")
+  }
+
+  added
 }
 
 export mutation change(
@@ -67,10 +71,25 @@ export mutation change(
 
 // Moves the open evenings' deadlines to a new time zone.
 pub fn follow_time_zone(edit db: State, kitchen: Kitchen, now: Moment) {
-  for (date, evening) in db.evenings.all().to_list() {
+  for date in db.evenings.all().keys() {
+    invariant keeps_orders_and_prices(old db, db)
+
+    evening = calendar.evening(db, date)
     if calendar.phase(evening, now) is not :open { continue }
     (closes_at, ends_at) = calendar.deadlines(kitchen, date, evening.plan)
     db.evenings.put(date, Evening { ..evening, closes_at, ends_at })
+  }
+}
+
+spec fn keeps_orders_and_prices(before: State, after: State) -> Bool {
+  every date: Date {
+    if before.evenings.row(date) is some(was) {
+      after.evenings.row(date) is some(evening)
+        and evening.plan == was.plan
+        and evening.ordered == was.ordered
+    } else {
+      (after.evenings.row(date)?.ordered else 0) == 0
+    }
   }
 }
 

@@ -6,6 +6,7 @@ import ./account_mail
 import ./evenings
 import ./kitchen
 import ./office
+import ./orders
 import ./people
 import ./planning
 import ./reset
@@ -23,6 +24,7 @@ pub fn add(edit router: backend.Router) {
   evenings.add_routes(edit router)
   kitchen.add_routes(edit router)
   office.add_routes(edit router)
+  orders.add_routes(edit router)
   people.add_routes(edit router)
   planning.add_routes(edit router)
   reset.add_routes(edit router)

@@ -1,5 +1,7 @@
 // The kinds of row that the server saves. A form shows the message that follows each `where`.
 import time
+import server/store
+import ../share/limits { most_meals }
 
 pub type UserName = Text
   where not it.is_blank() and it.char_count() <= 100, "Enter a name of up to 100 characters."
@@ -46,3 +48,24 @@ pub data Evening {
   status: Status = :open,
   ordered: Int = 0,
 } where 0 <= ordered <= plan.capacity
+
+// ## Orders
+
+pub type Meals = Int where 1 <= it <= most_meals, "Order from 1 to 30 meals."
+pub type MealsOrNone = Int where 0 <= it <= most_meals, "Enter a number from 0 to 30."
+
+// An evening and a household's account id.
+pub type OrderKey = (time.Date, Text)
+
+// Packers see this row, so nothing in it may depend on a request.
+pub data Order { evening: time.Date, meals: Meals, placed_at: Moment }
+
+pub data OrderIndexes { household: store.Index<Text> }
+
+pub OrderIndexes is store.Indexes<OrderKey, Order> {
+  fn add_keys(edit self, key: OrderKey, _order: Order) { @household.add(key.1) }
+}
+
+// How many of an order's meals the family asked to have covered, and how many have been. Every
+// order has one, even if it asks for none, so that having one says nothing.
+pub data Request { asked: MealsOrNone, covered: MealsOrNone = 0 } where covered <= asked

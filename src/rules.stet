@@ -1,8 +1,9 @@
 // The rules that every change has to follow. state.stet names each one, and runs it on the State
 // as it was `before` and `after` the change. None of them calls the code that it judges.
+import server/private_rows { Private }
 import server/saved_state { Tx }
 import ./roles { Role }
-import ./rows { Evening }
+import ./rows { Evening, OrderKey, Request }
 import ./state { State }
 
 fn is_organizer(tx: Tx) -> Bool { tx.role >= Role.organizer.rank() }
@@ -22,4 +23,55 @@ pub fn organizer_plans(before: State, after: State, tx: Tx) -> Bool {
     (some(was), some(evening)) = (old_row, new_row) else return false
     evening == Evening { ..was, ordered: evening.ordered }
   })
+}
+
+pub fn prices_hold(before: State, after: State) -> Bool {
+  after.evenings.all_changes(before.evenings, (_, old_row, new_row) => {
+    was = old_row else return true
+    was.ordered == 0 or new_row?.plan.price == was.plan.price
+  })
+}
+
+// ## Orders
+
+fn inside(stored: Private<Request>?) -> Request {
+  row = stored else return Request { asked: 0 }
+  row.read(private_rows.read_as(row.owner)) else panic("an owner can read their row")
+}
+
+fn is_own_and_open(state: State, tx: Tx, key: OrderKey) -> Bool {
+  evening = state.evenings.get(key.0) else return false
+  key.1 == tx.user_id and evening.status is :open and tx.now < evening.closes_at
+}
+
+pub fn orders_are_own(before: State, after: State, tx: Tx) -> Bool {
+  after.orders.all_changes(before.orders, (key, _, _) => is_own_and_open(before, tx, key))
+}
+
+pub fn requests_are_own(before: State, after: State, tx: Tx) -> Bool {
+  after.requests.all_changes(before.requests, (key, old_row, new_row) => {
+    inside(new_row).asked == inside(old_row).asked or is_own_and_open(before, tx, key)
+  })
+}
+
+pub fn orders_add_up(before: State, after: State) -> Bool {
+  after.orders.totals_match(
+    before.orders,
+    key: order => order.evening,
+    amount: order => order.meals,
+    totals: after.evenings,
+    totals_before: before.evenings,
+    total: evening => evening.ordered,
+  )
+}
+
+pub fn requests_fit_orders(before: State, after: State) -> Bool {
+  after.orders.all_changes(before.orders, (key, _, _) => request_fits_order(after, key))
+    and after.requests.all_changes(before.requests, (key, _, _) => request_fits_order(after, key))
+}
+
+fn request_fits_order(state: State, key: OrderKey) -> Bool {
+  request = state.requests.get(key)
+  order = state.orders.get(key) else return request is none
+  order.evening == key.0 and request?.owner == key.1 and inside(request).asked <= order.meals
 }

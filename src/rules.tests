@@ -2,7 +2,7 @@
 // rule were weakened or removed.
 import server/saved_state
 import ./helpers { at, march, usual_plan }
-import ./rows { Kitchen, Plan }
+import ./rows { Kitchen, Order }
 
 fn sample_state() -> State {
   var sample = State {}
@@ -16,7 +16,17 @@ fn sample_state() -> State {
   }
 
   sample.evenings.put(march(1), evening_on(1))
+  force_order(edit sample, "ali", meals: 3, asked: 2)
   sample
+}
+
+// Saves an order for March 1, without any of a mutation's checks.
+fn force_order(edit db: State, household: Str, meals: Int, asked: Int) {
+  key = (march(1), household)
+  added = meals - (db.orders.get(key)?.meals else 0)
+  _ = db.evenings.update(march(1), evening => { evening.ordered += added })
+  db.orders.put(key, Order { evening: march(1), meals, placed_at: Moment.epoch() })
+  db.requests.put(key, Private(household, Request { asked }))
 }
 
 fn evening_on(day: Int) -> Evening {
@@ -34,10 +44,10 @@ table role_of(user_id: Str) -> Role {
 }
 
 // Returns the name of the rule that stops `user_id` from making this edit, or "" if none does.
-fn broken_rule(user_id: Str, make_edit: fn(edit State)) -> Text {
+fn broken_rule(user_id: Str, hour: Int = 9, make_edit: fn(edit State)) -> Text {
   before = sample_state()
   var after = copy before
-  var tx = saved_state.fake_tx(user_id, Moment.epoch(), role_of(user_id).rank())
+  var tx = saved_state.fake_tx(user_id, march(1).at(at(hour)), role_of(user_id).rank())
   make_edit(edit after)
   saved_state.run_rules(before, after, edit tx)
   if tx.broken_rule is some(broken) { "{broken.text()}" } else { "" }
@@ -56,9 +66,35 @@ test "only the organizer sets up the kitchen" {
 }
 
 test "only the organizer plans the evenings" {
-  (day, cheaper) =
-    (each(1, 2), Evening { ..evening_on(1), plan: Plan { ..usual_plan(), price: 1 } })
-  expect broken_rule("organizer", db => db.evenings.put(march(day), cheaper)) == ""
-  expect broken_rule(each("ali", "packer"), db => db.evenings.put(march(day), cheaper))
+  expect broken_rule("organizer", db => db.evenings.put(march(2), evening_on(2))) == ""
+  expect broken_rule(each("ali", "packer"), db => db.evenings.put(march(2), evening_on(2)))
     .contains("plans the evenings")
+  expect broken_rule("ali", db => {
+    _ = db.evenings.update(march(1), it => { it.closes_at += 1h })
+  }).contains("plans the evenings")
+}
+
+test "an evening's price doesn't change once someone has ordered" {
+  expect broken_rule("organizer", db => {
+    _ = db.evenings.update(march(1), it => { it.plan.price = 9 })
+  }).contains("price doesn't change")
+}
+
+test "only a family places or changes its order or its request, and only until orders close" {
+  (meals, asked) = each((4, 2), (3, 3))
+  expect broken_rule("ali", db => force_order(edit db, "ali", meals, asked)) == ""
+  (user, hour) = each(("ali", 12), ("bashir", 9), ("packer", 9), ("organizer", 9))
+  expect broken_rule(user, hour, db => force_order(edit db, "ali", meals, asked))
+    .contains("only until orders close")
+}
+
+test "an evening's count of meals is the sum of its orders" {
+  expect broken_rule("ali", db => {
+    _ = db.evenings.update(march(1), it => { it.ordered = 0 })
+  }).contains("sum of its orders")
+}
+
+test "each order has a request, for no more meals than were ordered" {
+  expect broken_rule("ali", db => force_order(edit db, "ali", 3, 4)).contains("has a request")
+  expect broken_rule("ali", db => db.requests.remove((march(1), "ali"))).contains("has a request")
 }

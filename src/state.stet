@@ -2,16 +2,19 @@
 // synced to a log on disk before the reply is sent.
 import time { Date }
 import server/members
+import server/private_rows { Private }
 import server/saved_state
 import server/store
 import ./roles { Role }
-import ./rows { Evening, Kitchen, UserName }
+import ./rows { Evening, Kitchen, Order, OrderIndexes, OrderKey, Request, UserName }
 import ./rules
 
 pub type State {
   pub kitchen: Kitchen? = none,
   pub names: store.Table<Text, UserName> = store.Table(),  // by account id
   pub evenings: store.Table<Date, Evening> = store.Table(),
+  pub orders: store.Table<OrderKey, Order, store.InMemory, OrderIndexes> = store.Table(),
+  pub requests: store.Table<OrderKey, Private<Request>> = store.Table(),
 }
 
 pub State is store.Tables
@@ -36,7 +39,7 @@ pub State is saved_state.Stored {
   // nothing is saved.
   fn rules(before: State, after: State, edit tx: saved_state.Tx) {
     // A new table won't compile until it's listed here, as a reminder to give it a rule.
-    State { kitchen: _, names: _, evenings: _ } = after
+    State { kitchen: _, names: _, evenings: _, orders: _, requests: _ } = after
 
     tx.guard_rule(
       "only the organizer can set someone else's name",
@@ -54,5 +57,38 @@ pub State is saved_state.Stored {
       rules.organizer_plans(before, after, tx),
     )
     proved require plans_kept
+
+    prices_kept = tx.keeps_rule(
+      "an evening's price doesn't change once someone has ordered",
+      rules.prices_hold(before, after),
+    )
+    proved require prices_kept
+
+    orders_kept = tx.keeps_rule(
+      "only a family places or changes its order, and only until orders close",
+      rules.orders_are_own(before, after, tx),
+    )
+    proved require orders_kept
+
+    requests_kept = tx.keeps_rule(
+      "only a family asks for its meals to be covered, and only until orders close",
+      rules.requests_are_own(before, after, tx),
+    )
+    proved require requests_kept
+  }
+
+  // These run after every change too, and a new release tests them on the rows that it starts with.
+  fn invariants(before: State, after: State, edit checks: saved_state.Checks) {
+    counts_kept = checks.keeps_rule(
+      "an evening's count of meals is the sum of its orders",
+      rules.orders_add_up(before, after),
+    )
+    proved require counts_kept
+
+    pairs_kept = checks.keeps_rule(
+      "each order has a request, for no more meals than were ordered",
+      rules.requests_fit_orders(before, after),
+    )
+    proved require pairs_kept
   }
 }

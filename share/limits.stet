@@ -1,0 +1,4 @@
+// Limits that both the server and the page go by.
+
+// The most meals in one household's order for an evening.
+pub const most_meals = 30

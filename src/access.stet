@@ -1,0 +1,34 @@
+// Who may see and do what. An export that takes `Staff` is for organizers alone, and every other
+// test of who the user is goes here.
+import time { Date }
+import server/backend { User }
+import server/private_rows { Private }
+import ./roles { Role }
+import ./rows { Order, Request }
+import ./state { State }
+
+pub fn may_pack(user: User) -> Bool { user.role >= Role.packer.rank() }
+pub fn may_organize(user: User) -> Bool { user.role >= Role.organizer.rank() }
+
+// Returns what's in a private row, or none if the user may not see it.
+pub fn look_inside<T>(user: User, stored: Private<T>) -> read T? {
+  from stored
+
+  claim (result is not none) == (stored.owner == user.id or user.role >= Role.organizer.rank())
+
+  stored.read(private_rows.read_as(if may_organize(user) { stored.owner } else { user.id }))
+}
+
+pub fn own_order(db: State, user: User, date: Date) -> Order? { db.orders.get((date, user.id)) }
+
+// The user's own orders, from the earliest.
+pub fn own_orders(db: State, user: User) -> List<Order> {
+  db.orders.all_with_key(it => it.household, user.id).values()
+}
+
+// Returns none if there's no such order, or if it's another family's and the user isn't an
+// organizer.
+pub fn request(db: State, user: User, date: Date, household: Str) -> Request? {
+  stored = try db.requests.get((date, household))
+  look_inside(user, stored)
+}

@@ -1,0 +1,100 @@
+// A family's own orders.
+import calls { Edit, Seen }
+import time { Date }
+import server/backend { Now, Tx, User }
+import server/private_rows { Private }
+import ./access
+import ./calendar
+import ./evenings { Listing }
+import ./rows { Evening, Meals, MealsOrNone, Order, OrderKey, Price, Request }
+import ./state { State }
+
+// What a family chooses. `asked` is how many of its `meals` it would like to have covered.
+pub data Choice { meals: Meals, asked: MealsOrNone = 0 }
+  where asked <= meals, "You can only ask for as many meals as you order."
+
+pub data OwnOrder { choice: Choice }
+
+// `usual_meals` is the size of the family's latest order, from which a new one starts.
+pub data OrderPage { evening: Listing, order: OwnOrder?, usual_meals: Meals }
+
+// The calendar is often in view of others, so this leaves out what was asked for.
+export query meals_by_evening(user: User, db: State) -> List<(Date, Int)> {
+  access.own_orders(db, user).map(order => (order.evening, Int(order.meals)))
+}
+
+export query for_evening(user: User, now: Now, db: State, date: Date) -> OrderPage {
+  latest = access.own_orders(db, user).max_by(order => order.placed_at)
+  OrderPage {
+    evening: evenings.listing(db, date, calendar.evening(db, date), now),
+    order: own_order(db, user, date),
+    usual_meals: latest?.meals else 1,
+  }
+}
+
+export mutation place(edit db: State, edit tx: Tx, date: Date, price: Seen<Price>, choice: Choice) {
+  evening = calendar.open_evening(db, date, tx.now)
+  price.check_unchanged(evening.plan.price, "The price has changed. Check it, and order again.")
+  if db.orders.has((date, tx.user_id)) {
+    fail calls.invalid("You already have an order for that evening. You can change it instead.")
+  }
+
+  save(edit db, tx, date, choice)
+}
+
+export mutation change(
+  user: User,
+  edit db: State,
+  edit tx: Tx,
+  date: Date,
+  change: Edit<Choice>,
+) -> Choice {
+  _ = calendar.open_evening(db, date, tx.now)
+  saved = own_order(db, user, date) else fail calls.not_found("That order has been canceled.")
+  choice = change.over(saved.choice)
+  save(edit db, tx, date, choice)
+  choice
+}
+
+export mutation cancel(user: User, edit db: State, edit tx: Tx, date: Date, seen: Seen<Choice>) {
+  saved = own_order(db, user, date) else return
+  _ = calendar.open_evening(db, date, tx.now)
+  seen.check_unchanged(saved.choice)
+  remove(edit db, (date, tx.user_id))
+}
+
+fn own_order(db: State, user: User, date: Date) -> OwnOrder? {
+  order = try access.own_order(db, user, date)
+  request = access.request(db, user, date, user.id) else panic("every order has a request")
+  OwnOrder { choice: Choice { meals: order.meals, asked: request.asked } }
+}
+
+// An order that's changed keeps its place in line.
+fn save(edit db: State, tx: Tx, date: Date, choice: Choice) {
+  key = (date, tx.user_id)
+  placed_at = db.orders.get(key)?.placed_at else tx.now
+  remove(edit db, key)
+  make_room(edit db, date, choice.meals)
+  db.orders.put(key, Order { evening: date, meals: choice.meals, placed_at })
+  db.requests.put(key, Private(tx.user_id, Request { asked: choice.asked }))
+}
+
+fn remove(edit db: State, key: OrderKey) {
+  order = db.orders.get(key) else return
+  evening = calendar.evening(db, order.evening)
+  db.evenings.put(order.evening, Evening { ..evening, ordered: evening.ordered - order.meals })
+  db.orders.remove(key)
+  db.requests.remove(key)
+}
+
+// Adds the meals to the evening's count, or refuses if the kitchen can't cook that many more.
+fn make_room(edit db: State, date: Date, meals: Meals) {
+  evening = calendar.evening(db, date)
+  room = evening.plan.capacity - evening.ordered
+  if room == 0 { fail calls.invalid("The kitchen is full that evening.") }
+  if meals > room {
+    fail calls.invalid("The kitchen only has room for {room.with_noun("meal", "meals")} for you.")
+  }
+
+  db.evenings.put(date, Evening { ..evening, ordered: evening.ordered + meals })
+}
