@@ -2,3 +2,6 @@
 
 // The most meals in one household's order for an evening.
 pub const most_meals = 30
+
+// The most meals in one gift.
+pub const most_gift_meals = 500

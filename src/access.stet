@@ -1,10 +1,11 @@
 // Who may see and do what. An export that takes `Staff` is for organizers alone, and every other
 // test of who the user is goes here.
+import calls
 import time { Date }
 import server/backend { User }
 import server/private_rows { Private }
 import ./roles { Role }
-import ./rows { Order, Request }
+import ./rows { Gift, Order, Request }
 import ./state { State }
 
 pub fn may_pack(user: User) -> Bool { user.role >= Role.packer.rank() }
@@ -31,4 +32,14 @@ pub fn own_orders(db: State, user: User) -> List<Order> {
 pub fn request(db: State, user: User, date: Date, household: Str) -> Request? {
   stored = try db.requests.get((date, household))
   look_inside(user, stored)
+}
+
+// The user's own gifts with their ids, from the oldest.
+pub fn own_gifts(db: State, user: User) -> List<(Text, Gift)> {
+  db.gifts.all_with_key(it => it.household, user.id).to_list()
+}
+
+pub fn own_gift(db: State, user: User, id: Str) -> Gift {
+  if db.gifts.get(id) is some(gift) and gift.giver == :household(user.id) { return gift }
+  fail calls.not_found("That gift isn't there any more.")
 }

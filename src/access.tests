@@ -44,7 +44,7 @@ fn play_with_evenings(scene: fn()) {
 // What a packer may use comes after `except`, so that a route that's added later is refused too.
 const not_for_packers = """
   /_calls/* except /_calls/account/* /_calls/reset/* /_calls/session /_calls/sign_out
-  /_calls/kitchen/details /_calls/evenings/* /_calls/orders/*
+  /_calls/kitchen/details /_calls/evenings/* /_calls/gifts/* /_calls/orders/*
   """
 
 // This is called for each of two families, on one server.
@@ -53,13 +53,13 @@ fn set_up_users(name: Str) -> Customer {
   expect signed_out.post("/_calls/sign_out", "").status() == 204
   ((packer, _), (leaver, leaver_id)) =
     (invited("packer-{name}", :packer), invited("left-{name}", :organizer))
-  order(family, 1, meals: 3, asked: 2)
+  order(family, 1, meals: 3, asked: 2, gift_meals: 1)
   Customer {
     people: [family],
     staff: [copy organizer, copy packer],
     staff_only: [
-      "/_calls/people/*", "/_calls/planning/*", "/_calls/office/*", "/_calls/kitchen/save",
-      "/_calls/kitchen/time_zones",
+      "/_calls/people/*", "/_calls/planning/*", "/_calls/office/*", "/_calls/gift_book/*",
+      "/_calls/kitchen/save", "/_calls/kitchen/time_zones",
     ],
     refused: [(signed_out, "/_calls/account/me"), (packer, not_for_packers)],
     leavers: [(leaver, organizer.new_call(Server.people.set_disabled(leaver_id, true)))],

@@ -34,6 +34,11 @@ pub fn open_evening(db: State, date: Date, now: Moment) -> Evening {
   }
 }
 
+// Returns the first evening that's still to be served.
+pub fn next_evening(db: State, now: Moment) -> (Date, Evening)? {
+  db.evenings.all().to_list().first_where(((_, it)) => phase(it, now) is :open | :closed)
+}
+
 pub fn today(db: State, now: Moment) -> Date {
   kitchen = db.kitchen else return time.date(now)
   zone_of(kitchen).to_local(now).date

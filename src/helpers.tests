@@ -4,10 +4,11 @@ import calls { Edit, ExportCall, Seen }
 import time
 import server/scenarios { TestClient }
 import ./account { signed_in }
+import ./gifts
 import ./kitchen { Details }
 import ./orders { Choice }
 import ./planning
-import ./rows { Plan }
+import ./rows { GiftMeals, Plan }
 
 pub fn march(day: Int) -> time.Date { time.Date.of(2027, 3, day) else panic("that's in March") }
 
@@ -43,10 +44,27 @@ pub fn open_kitchen() -> TestClient {
   organizer
 }
 
-pub fn ordering(day: Int, meals: Int, asked: Int = 0) -> ExportCall<()> {
-  Server.orders.place(march(day), Seen.of(usual_plan().price), Choice { meals, asked })
+pub fn ordering(
+  day: Int,
+  meals: Int,
+  asked: Int = 0,
+  gift_meals: GiftMeals? = none,
+) -> ExportCall<()> {
+  Server.orders.place(march(day), Seen.of(usual_plan().price), Choice { meals, asked }, gift_meals)
 }
 
-pub fn order(family: TestClient, day: Int, meals: Int, asked: Int = 0) {
-  family.send(ordering(day, meals, asked))
+pub fn order(
+  family: TestClient,
+  day: Int,
+  meals: Int,
+  asked: Int = 0,
+  gift_meals: GiftMeals? = none,
+) {
+  family.send(ordering(day, meals, asked, gift_meals))
+}
+
+// Returns the id of the gift, which isn't confirmed yet.
+pub fn give(family: TestClient, day: Int, meals: Int) -> Text {
+  family.send(Server.gifts.give(march(day), Seen.of(usual_plan().price), meals))
+  copy family.send(Server.gifts.mine())[0].id
 }

@@ -6,7 +6,8 @@ import server/private_rows { Private }
 import ./access
 import ./calendar
 import ./evenings { Listing }
-import ./rows { Evening, Meals, MealsOrNone, Order, OrderKey, Price, Request }
+import ./gifts
+import ./rows { Evening, GiftMeals, Meals, MealsOrNone, Order, OrderKey, Price, Request }
 import ./state { State }
 
 // What a family chooses. `asked` is how many of its `meals` it would like to have covered.
@@ -32,7 +33,14 @@ export query for_evening(user: User, now: Now, db: State, date: Date) -> OrderPa
   }
 }
 
-export mutation place(edit db: State, edit tx: Tx, date: Date, price: Seen<Price>, choice: Choice) {
+export mutation place(
+  edit db: State,
+  edit tx: Tx,
+  date: Date,
+  price: Seen<Price>,
+  choice: Choice,
+  gift_meals: GiftMeals?,
+) {
   evening = calendar.open_evening(db, date, tx.now)
   price.check_unchanged(evening.plan.price, "The price has changed. Check it, and order again.")
   if db.orders.has((date, tx.user_id)) {
@@ -40,6 +48,9 @@ export mutation place(edit db: State, edit tx: Tx, date: Date, price: Seen<Price
   }
 
   save(edit db, tx, date, choice)
+  if gift_meals is some(meals) {
+    gifts.pledge(edit db, edit tx, date, evening.plan.price, meals)
+  }
 }
 
 export mutation change(

@@ -4,6 +4,8 @@ import server/http
 import ./account
 import ./account_mail
 import ./evenings
+import ./gift_book
+import ./gifts
 import ./kitchen
 import ./office
 import ./orders
@@ -22,6 +24,8 @@ pub fn config() -> http.Config {
 pub fn add(edit router: backend.Router) {
   account.add_routes(edit router)
   evenings.add_routes(edit router)
+  gift_book.add_routes(edit router)
+  gifts.add_routes(edit router)
   kitchen.add_routes(edit router)
   office.add_routes(edit router)
   orders.add_routes(edit router)

@@ -1,7 +1,7 @@
 // The kinds of row that the server saves. A form shows the message that follows each `where`.
 import time
 import server/store
-import ../share/limits { most_meals }
+import ../share/limits { most_gift_meals, most_meals }
 
 pub type UserName = Text
   where not it.is_blank() and it.char_count() <= 100, "Enter a name of up to 100 characters."
@@ -69,3 +69,31 @@ pub OrderIndexes is store.Indexes<OrderKey, Order> {
 // How many of an order's meals the family asked to have covered, and how many have been. Every
 // order has one, even if it asks for none, so that having one says nothing.
 pub data Request { asked: MealsOrNone, covered: MealsOrNone = 0 } where covered <= asked
+
+// ## Gifts
+
+pub type GiftMeals = Int where 1 <= it <= most_gift_meals, "Give from 1 to 500 meals."
+
+// A gift is from an account, or from someone who handed the money to the organizer.
+pub type Giver = household(id: Text) | in_person(name: UserName)
+
+// `evening` is the first on which it may be used, and `price` is what each of its meals costs.
+pub data Gift {
+  giver: Giver,
+  evening: time.Date,
+  meals: GiftMeals,
+  price: Price,
+  given_at: Moment,
+  is_confirmed: Bool = false,
+  used: Int = 0,
+} where 0 <= used <= meals and (is_confirmed or used == 0)
+
+pub fn Gift.amount(self) -> Money { Money(@price) * @meals }
+
+pub data GiftIndexes { household: store.Index<Text> }
+
+pub GiftIndexes is store.Indexes<Text, Gift> {
+  fn add_keys(edit self, _id: Text, gift: Gift) {
+    if gift.giver is :household(id) { @household.add(id) }
+  }
+}

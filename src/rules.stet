@@ -3,7 +3,7 @@
 import server/private_rows { Private }
 import server/saved_state { Tx }
 import ./roles { Role }
-import ./rows { Evening, OrderKey, Request }
+import ./rows { Evening, Gift, OrderKey, Request }
 import ./state { State }
 
 fn is_organizer(tx: Tx) -> Bool { tx.role >= Role.organizer.rank() }
@@ -75,3 +75,24 @@ fn request_fits_order(state: State, key: OrderKey) -> Bool {
   order = state.orders.get(key) else return request is none
   order.evening == key.0 and request?.owner == key.1 and inside(request).asked <= order.meals
 }
+
+// ## Gifts
+
+pub fn organizer_confirms(before: State, after: State, tx: Tx) -> Bool {
+  is_organizer(tx) or after.gifts.all_changes(before.gifts, (_, old_row, new_row) => {
+    (new_row?.is_confirmed else false) == (old_row?.is_confirmed else false)
+  })
+}
+
+pub fn gifts_stay_as_given(before: State, after: State, tx: Tx) -> Bool {
+  after.gifts.all_changes(before.gifts, (_, old_row, new_row) => match (old_row, new_row) {
+    (some(was), some(gift)) => gift
+      == Gift { ..was, is_confirmed: gift.is_confirmed, used: gift.used }
+    (some(was), none) => not was.is_confirmed and (is_own_gift(was, tx) or is_organizer(tx))
+    (none, some(gift)) =>
+      is_own_gift(gift, tx) or (gift.giver is :in_person(_) and is_organizer(tx))
+    (none, none) => true
+  })
+}
+
+fn is_own_gift(gift: Gift, tx: Tx) -> Bool { gift.giver == :household(tx.user_id) }

@@ -17,7 +17,19 @@ fn sample_state() -> State {
 
   sample.evenings.put(march(1), evening_on(1))
   force_order(edit sample, "ali", meals: 3, asked: 2)
+  sample.gifts.put("1 pledged", gift_from("dawud"))
+  sample.gifts.put("2 paid", Gift { ..gift_from("dawud"), is_confirmed: true })
   sample
+}
+
+fn gift_from(household: Str) -> Gift {
+  Gift {
+    giver: :household(household),
+    evening: march(1),
+    meals: 2,
+    price: 7.50,
+    given_at: Moment.epoch(),
+  }
 }
 
 // Saves an order for March 1, without any of a mutation's checks.
@@ -97,4 +109,24 @@ test "an evening's count of meals is the sum of its orders" {
 test "each order has a request, for no more meals than were ordered" {
   expect broken_rule("ali", db => force_order(edit db, "ali", 3, 4)).contains("has a request")
   expect broken_rule("ali", db => db.requests.remove((march(1), "ali"))).contains("has a request")
+}
+
+test "only the organizer confirms a gift" {
+  confirmed = Gift { ..gift_from("dawud"), is_confirmed: true }
+  expect broken_rule("organizer", db => db.gifts.put("1 pledged", confirmed)) == ""
+  expect broken_rule(
+    each("dawud", "packer"),
+    db => db.gifts.put(each("1 pledged", "new"), confirmed),
+  ).contains("confirms a gift")
+}
+
+test "a gift stays as it was given, and can only be taken back before it's confirmed" {
+  expect broken_rule(each("dawud", "organizer"), db => db.gifts.remove("1 pledged")) == ""
+  expect broken_rule("ali", db => db.gifts.remove("1 pledged")).contains("as it was given")
+  expect broken_rule("organizer", db => db.gifts.remove("2 paid")).contains("as it was given")
+  expect broken_rule("ali", db => db.gifts.put("new", gift_from("dawud")))
+    .contains("as it was given")
+  expect broken_rule("dawud", db => {
+    _ = db.gifts.update("2 paid", it => { it.meals = 9 })
+  }).contains("as it was given")
 }

@@ -6,7 +6,9 @@ import server/private_rows { Private }
 import server/saved_state
 import server/store
 import ./roles { Role }
-import ./rows { Evening, Kitchen, Order, OrderIndexes, OrderKey, Request, UserName }
+import ./rows {
+  Evening, Gift, GiftIndexes, Kitchen, Order, OrderIndexes, OrderKey, Request, UserName,
+}
 import ./rules
 
 pub type State {
@@ -15,6 +17,9 @@ pub type State {
   pub evenings: store.Table<Date, Evening> = store.Table(),
   pub orders: store.Table<OrderKey, Order, store.InMemory, OrderIndexes> = store.Table(),
   pub requests: store.Table<OrderKey, Private<Request>> = store.Table(),
+
+  // By an id that sorts after those of older gifts.
+  pub gifts: store.Table<Text, Gift, store.InMemory, GiftIndexes> = store.Table(),
 }
 
 pub State is store.Tables
@@ -39,7 +44,7 @@ pub State is saved_state.Stored {
   // nothing is saved.
   fn rules(before: State, after: State, edit tx: saved_state.Tx) {
     // A new table won't compile until it's listed here, as a reminder to give it a rule.
-    State { kitchen: _, names: _, evenings: _, orders: _, requests: _ } = after
+    State { kitchen: _, names: _, evenings: _, orders: _, requests: _, gifts: _ } = after
 
     tx.guard_rule(
       "only the organizer can set someone else's name",
@@ -75,6 +80,18 @@ pub State is saved_state.Stored {
       rules.requests_are_own(before, after, tx),
     )
     proved require requests_kept
+
+    confirming_kept = tx.keeps_rule(
+      "only the organizer confirms a gift",
+      rules.organizer_confirms(before, after, tx),
+    )
+    proved require confirming_kept
+
+    gifts_kept = tx.keeps_rule(
+      "a gift stays as it was given, and can only be taken back before it's confirmed",
+      rules.gifts_stay_as_given(before, after, tx),
+    )
+    proved require gifts_kept
   }
 
   // These run after every change too, and a new release tests them on the rows that it starts with.

@@ -1,0 +1,89 @@
+// The organizer's book of everyone's gifts.
+import calls
+import time { Date }
+import server/backend { Staff, Tx }
+import ./account { UserName }
+import ./calendar
+import ./rows { Gift, GiftMeals, Money }
+import ./state { State }
+
+pub data Entry {
+  key id: Text,
+  giver: Text,
+  given_on: Date,
+  evening: Date,
+  meals: Int,
+  amount: Money,
+  is_confirmed: Bool,
+  used: Int,
+}
+
+// The oldest comes first, which is the order in which they're used.
+export query list(_staff: Staff, db: State) -> List<Entry> {
+  db.gifts.all().to_list().map(((id, gift)) => Entry {
+    id,
+    giver: giver_name(db, gift),
+    given_on: calendar.today(db, gift.given_at),
+    evening: gift.evening,
+    meals: gift.meals,
+    amount: gift.amount(),
+    is_confirmed: gift.is_confirmed,
+    used: gift.used,
+  })
+}
+
+pub fn giver_name(db: State, gift: Gift) -> Text {
+  match gift.giver {
+    :household(id) => account.name_of(db, id)
+    :in_person(name) => "{name} (in person)"
+  }
+}
+
+// A gift's meals and price never change, so its id says all that the organizer saw.
+export mutation confirm(_staff: Staff, edit db: State, id: Text) {
+  db.gifts.put(id, Gift { ..saved_gift(db, id), is_confirmed: true })
+}
+
+export mutation undo_confirming(_staff: Staff, edit db: State, id: Text) {
+  gift = saved_gift(db, id)
+  if gift.used > 0 {
+    fail calls.invalid("Some of that gift has been used, so it stays confirmed.")
+  }
+
+  db.gifts.put(id, Gift { ..gift, is_confirmed: false })
+}
+
+export mutation remove(_staff: Staff, edit db: State, id: Text) {
+  gift = db.gifts.get(id) else return
+  if gift.is_confirmed {
+    fail calls.invalid("That gift has been confirmed. Undo that first.")
+  }
+
+  db.gifts.remove(id)
+}
+
+// For money that was handed over in person. It's confirmed at once, and is for the next evening.
+export mutation record(
+  _staff: Staff,
+  edit db: State,
+  edit tx: Tx,
+  name: UserName,
+  meals: GiftMeals,
+) {
+  (date, evening) = calendar.next_evening(db, tx.now)
+    else fail calls.invalid("There's no evening left to use it on. Add one first.")
+  gift = Gift {
+    giver: :in_person(name),
+    evening: date,
+    meals,
+    price: evening.plan.price,
+    given_at: tx.now,
+    is_confirmed: true,
+  }
+
+  db.gifts.insert(tx.new_id(), gift)
+}
+
+fn saved_gift(db: State, id: Str) -> Gift {
+  db.gifts.get(id) else fail calls.not_found("That gift has been taken back.")
+}
