@@ -39,6 +39,10 @@ pub fn next_evening(db: State, now: Moment) -> (Date, Evening)? {
   db.evenings.all().to_list().first_where(((_, it)) => phase(it, now) is :open | :closed)
 }
 
+pub fn is_next_to_close(db: State, date: Date, now: Moment) -> Bool {
+  db.evenings.all().to_list().first_where(((_, it)) => phase(it, now) is :open)?.0 == date
+}
+
 pub fn today(db: State, now: Moment) -> Date {
   kitchen = db.kitchen else return time.date(now)
   zone_of(kitchen).to_local(now).date

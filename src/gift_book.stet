@@ -4,6 +4,7 @@ import time { Date }
 import server/backend { Staff, Tx }
 import ./account { UserName }
 import ./calendar
+import ./matching
 import ./rows { Gift, GiftMeals, Money }
 import ./state { State }
 
@@ -40,8 +41,9 @@ pub fn giver_name(db: State, gift: Gift) -> Text {
 }
 
 // A gift's meals and price never change, so its id says all that the organizer saw.
-export mutation confirm(_staff: Staff, edit db: State, id: Text) {
+export mutation confirm(_staff: Staff, edit db: State, edit tx: Tx, id: Text) {
   db.gifts.put(id, Gift { ..saved_gift(db, id), is_confirmed: true })
+  matching.settle(edit db, tx.now)
 }
 
 export mutation undo_confirming(_staff: Staff, edit db: State, id: Text) {
@@ -82,6 +84,7 @@ export mutation record(
   }
 
   db.gifts.insert(tx.new_id(), gift)
+  matching.settle(edit db, tx.now)
 }
 
 fn saved_gift(db: State, id: Str) -> Gift {

@@ -4,6 +4,7 @@ import calls { Edit, ExportCall, Seen }
 import time
 import server/scenarios { TestClient }
 import ./account { signed_in }
+import ./gift_book
 import ./gifts
 import ./kitchen { Details }
 import ./orders { Choice }
@@ -67,4 +68,17 @@ pub fn order(
 pub fn give(family: TestClient, day: Int, meals: Int) -> Text {
   family.send(Server.gifts.give(march(day), Seen.of(usual_plan().price), meals))
   copy family.send(Server.gifts.mine())[0].id
+}
+
+pub fn give_and_pay(family: TestClient, organizer: TestClient, day: Int, meals: Int) {
+  organizer.send(Server.gift_book.confirm(give(family, day, meals)))
+}
+
+pub fn covered(family: TestClient, day: Int) -> Int {
+  family.send(Server.orders.for_evening(march(day))).order?.covered else panic("they've ordered")
+}
+
+// How many meals of each of the family's gifts have been used, from the oldest gift.
+pub fn used(family: TestClient) -> List<Int> {
+  family.send(Server.gifts.mine()).reversed().map(gift => gift.used)
 }

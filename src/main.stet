@@ -13,13 +13,15 @@ import server/http
 import server/private_rows
 import server/saved_state
 import ./access
+import ./matching
 import ./people
 import ./routes
 import ./state { database }
 
-// Only these can look inside a private row. The rules return nothing.
+// Only these can look inside a private row. All but the first return nothing.
 claim never uses private_rows.read_as except [
   access.look_inside,
+  matching.settle,
   state.State.rules,
   state.State.invariants,
 ]

@@ -3,6 +3,7 @@ import calls { Edit }
 import time { Date }
 import server/backend { Staff, Tx }
 import ./calendar
+import ./matching
 import ./rows { Evening, Kitchen, Plan }
 import ./state { State }
 
@@ -67,6 +68,17 @@ export mutation change(
 
   db.evenings.put(date, Evening { ..evening, plan, closes_at })
   plan
+}
+
+// Closes orders ahead of time.
+export mutation close(_staff: Staff, edit db: State, edit tx: Tx, date: Date) {
+  evening = calendar.open_evening(db, date, tx.now)
+  if not calendar.is_next_to_close(db, date, tx.now) {
+    fail calls.invalid("An earlier evening is still open, and it has first call on the gifts.")
+  }
+
+  db.evenings.put(date, Evening { ..evening, closes_at: tx.now })
+  matching.settle(edit db, tx.now)
 }
 
 // Moves the open evenings' deadlines to a new time zone.

@@ -7,6 +7,7 @@ import ./evenings
 import ./gift_book
 import ./gifts
 import ./kitchen
+import ./matching
 import ./office
 import ./orders
 import ./people
@@ -33,6 +34,7 @@ pub fn add(edit router: backend.Router) {
   planning.add_routes(edit router)
   reset.add_routes(edit router)
   backend.add_sign_out(edit router, database)
+  matching.close_on_time(edit router)
   router.background(() => account_mail.send_codes(database))
   router.background(() => account_mail.send_links(database))
 }

@@ -49,6 +49,14 @@ pub data Evening {
   ordered: Int = 0,
 } where 0 <= ordered <= plan.capacity
 
+pub data EveningIndexes { closing: store.Due }
+
+pub EveningIndexes is store.Indexes<time.Date, Evening> {
+  fn add_keys(edit self, _date: time.Date, evening: Evening) {
+    if evening.status is :open { @closing.add(evening.closes_at) }
+  }
+}
+
 // ## Orders
 
 pub type Meals = Int where 1 <= it <= most_meals, "Order from 1 to 30 meals."
@@ -90,6 +98,8 @@ pub data Gift {
 
 pub fn Gift.amount(self) -> Money { Money(@price) * @meals }
 
+pub fn Gift.unused(self) -> Size { @meals - @used }
+
 pub data GiftIndexes { household: store.Index<Text> }
 
 pub GiftIndexes is store.Indexes<Text, Gift> {
@@ -97,3 +107,6 @@ pub GiftIndexes is store.Indexes<Text, Gift> {
     if gift.giver is :household(id) { @household.add(id) }
   }
 }
+
+// How many of a gift's meals one evening used. Nothing ties a gift to the household that it fed.
+pub data Draw { gift_id: Text, meals: GiftMeals }

@@ -1,5 +1,6 @@
 // The rules that every change has to follow. state.stet names each one, and runs it on the State
 // as it was `before` and `after` the change. None of them calls the code that it judges.
+import time { Date }
 import server/private_rows { Private }
 import server/saved_state { Tx }
 import ./roles { Role }
@@ -21,7 +22,9 @@ pub fn organizer_runs_kitchen(before: State, after: State, tx: Tx) -> Bool {
 pub fn organizer_plans(before: State, after: State, tx: Tx) -> Bool {
   is_organizer(tx) or after.evenings.all_changes(before.evenings, (_, old_row, new_row) => {
     (some(was), some(evening)) = (old_row, new_row) else return false
+    is_due = was.status is :open and was.closes_at <= tx.now
     evening == Evening { ..was, ordered: evening.ordered }
+      or (is_due and evening == Evening { ..was, status: :closed })
   })
 }
 
@@ -96,3 +99,65 @@ pub fn gifts_stay_as_given(before: State, after: State, tx: Tx) -> Bool {
 }
 
 fn is_own_gift(gift: Gift, tx: Tx) -> Bool { gift.giver == :household(tx.user_id) }
+
+// ## Matching
+
+pub fn oldest_gifts_go_first(before: State, after: State) -> Bool {
+  after.draws.all_changes(before.draws, ((date, id), old_row, new_row) => {
+    if (new_row?.meals else 0) <= (old_row?.meals else 0) { return true }
+    is_in_time = after.gifts.get(id) is some(gift) and gift.evening <= date
+    is_in_time and after.gifts.all().before(id).values().all(older => {
+      older.used == older.meals or not older.is_confirmed or date < older.evening
+    })
+  })
+}
+
+pub fn cover_lasts(before: State, after: State) -> Bool {
+  after.requests.all_changes(before.requests, (key, old_row, new_row) => {
+    (was, now) = (inside(old_row).covered, inside(new_row).covered)
+    now == was or (now > was and after.evenings.get(key.0)?.status == :closed)
+  })
+}
+
+// A gift's own type says that no more of it is used than was given.
+pub fn gifts_are_used_once(before: State, after: State) -> Bool {
+  draws_add_up = after.draws.totals_match(
+    before.draws,
+    key: draw => draw.gift_id,
+    amount: draw => draw.meals,
+    totals: after.gifts,
+    totals_before: before.gifts,
+    total: gift => gift.used,
+  )
+
+  draws_add_up and evenings_touched(before, after).all(date => {
+    drawn = after.draws.all().under(date).values().sum(draw => Int(draw.meals))
+    drawn == requests_on(after, date).sum(request => Int(request.covered))
+  })
+}
+
+pub fn shares_are_fair(before: State, after: State) -> Bool {
+  evenings_touched(before, after).all(date => {
+    requests = requests_on(after, date)
+    most = requests.map(request => request.covered).max() else 0
+    requests.all(request => request.covered == request.asked or request.covered + 1 >= most)
+  })
+}
+
+fn requests_on(state: State, date: Date) -> List<Request> {
+  state.requests.all().under(date).map(row => inside(row.value()))
+}
+
+// The evenings whose requests or draws have changed.
+fn evenings_touched(before: State, after: State) -> List<Date> {
+  var dates = List<Date>()
+  _ = after.requests.all_changes(before.requests, (key, _, _) => note(edit dates, key.0))
+  _ = after.draws.all_changes(before.draws, (key, _, _) => note(edit dates, key.0))
+  dates
+}
+
+// This always returns true, so that `all_changes` goes on to the next row.
+fn note(edit dates: List<Date>, date: Date) -> Bool {
+  if not dates.has(date) { dates.push(date) }
+  true
+}

@@ -2,7 +2,7 @@
 // rule were weakened or removed.
 import server/saved_state
 import ./helpers { at, march, usual_plan }
-import ./rows { Kitchen, Order }
+import ./rows { Draw, Kitchen, Order }
 
 fn sample_state() -> State {
   var sample = State {}
@@ -17,8 +17,10 @@ fn sample_state() -> State {
 
   sample.evenings.put(march(1), evening_on(1))
   force_order(edit sample, "ali", meals: 3, asked: 2)
+  force_order(edit sample, "bashir", meals: 1, asked: 1)
   sample.gifts.put("1 pledged", gift_from("dawud"))
   sample.gifts.put("2 paid", Gift { ..gift_from("dawud"), is_confirmed: true })
+  sample.gifts.put("3 paid", Gift { ..gift_from("farah"), is_confirmed: true })
   sample
 }
 
@@ -129,4 +131,43 @@ test "a gift stays as it was given, and can only be taken back before it's confi
   expect broken_rule("dawud", db => {
     _ = db.gifts.update("2 paid", it => { it.meals = 9 })
   }).contains("as it was given")
+}
+
+// Returns the rule that's broken by closing March 1 with these shares and these draws.
+fn broken_by_match(ali: Int, bashir: Int, draws: [(Str, Int)], hour: Int = 12) -> Text {
+  broken_rule("", hour, db => {
+    _ = db.evenings.update(march(1), it => { it.status = :closed })
+    db.requests.put((march(1), "ali"), Private("ali", Request { asked: 2, covered: ali }))
+    db.requests.put((march(1), "bashir"), Private("bashir", Request { asked: 1, covered: bashir }))
+    for (id, meals) in draws {
+      _ = db.gifts.update(id, it => { it.used += meals })
+      db.draws.put((march(1), id), Draw { gift_id: id, meals })
+    }
+  })
+}
+
+test "a fair match is allowed, but only once it's due" {
+  expect broken_by_match(2, 1, [("2 paid", 2), ("3 paid", 1)]) == ""
+  expect broken_by_match(1, 1, [("2 paid", 2)], hour: 11).contains("plans the evenings")
+}
+
+test "gifts are used oldest first" {
+  expect broken_by_match(1, 1, [("2 paid", 1), ("3 paid", 1)]).contains("oldest first")
+}
+
+test "each household gets one covered meal before any gets another" {
+  expect broken_by_match(2, 0, [("2 paid", 2)]).contains("before any gets another")
+}
+
+test "each gift meal that's used covers exactly one meal" {
+  expect broken_by_match(each(0, 2), 1, [("2 paid", 2)]).contains("exactly one meal")
+  expect broken_rule("organizer", db => {
+    _ = db.gifts.update("2 paid", it => { it.used = 1 })
+  }).contains("exactly one meal")
+}
+
+test "meals are only covered once orders close" {
+  covered = Private("ali", Request { asked: 2, covered: 1 })
+  expect broken_rule("ali", db => db.requests.put((march(1), "ali"), covered))
+    .contains("only covered once orders close")
 }

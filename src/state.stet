@@ -7,19 +7,21 @@ import server/saved_state
 import server/store
 import ./roles { Role }
 import ./rows {
-  Evening, Gift, GiftIndexes, Kitchen, Order, OrderIndexes, OrderKey, Request, UserName,
+  Draw, Evening, EveningIndexes, Gift, GiftIndexes, Kitchen, Order, OrderIndexes, OrderKey, Request,
+  UserName,
 }
 import ./rules
 
 pub type State {
   pub kitchen: Kitchen? = none,
   pub names: store.Table<Text, UserName> = store.Table(),  // by account id
-  pub evenings: store.Table<Date, Evening> = store.Table(),
+  pub evenings: store.Table<Date, Evening, store.InMemory, EveningIndexes> = store.Table(),
   pub orders: store.Table<OrderKey, Order, store.InMemory, OrderIndexes> = store.Table(),
   pub requests: store.Table<OrderKey, Private<Request>> = store.Table(),
 
   // By an id that sorts after those of older gifts.
   pub gifts: store.Table<Text, Gift, store.InMemory, GiftIndexes> = store.Table(),
+  pub draws: store.Table<(Date, Text), Draw> = store.Table(),  // by evening and gift
 }
 
 pub State is store.Tables
@@ -44,7 +46,7 @@ pub State is saved_state.Stored {
   // nothing is saved.
   fn rules(before: State, after: State, edit tx: saved_state.Tx) {
     // A new table won't compile until it's listed here, as a reminder to give it a rule.
-    State { kitchen: _, names: _, evenings: _, orders: _, requests: _, gifts: _ } = after
+    State { kitchen: _, names: _, evenings: _, orders: _, requests: _, gifts: _, draws: _ } = after
 
     tx.guard_rule(
       "only the organizer can set someone else's name",
@@ -92,6 +94,12 @@ pub State is saved_state.Stored {
       rules.gifts_stay_as_given(before, after, tx),
     )
     proved require gifts_kept
+
+    tx.guard_rule("gifts are used oldest first", rules.oldest_gifts_go_first(before, after))
+    tx.guard_rule(
+      "meals are only covered once orders close, and are then never taken back",
+      rules.cover_lasts(before, after),
+    )
   }
 
   // These run after every change too, and a new release tests them on the rows that it starts with.
@@ -107,5 +115,14 @@ pub State is saved_state.Stored {
       rules.requests_fit_orders(before, after),
     )
     proved require pairs_kept
+
+    checks.guard_rule(
+      "each gift meal that's used covers exactly one meal",
+      rules.gifts_are_used_once(before, after),
+    )
+    checks.guard_rule(
+      "each household gets one covered meal before any gets another",
+      rules.shares_are_fair(before, after),
+    )
   }
 }
