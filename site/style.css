@@ -45,6 +45,28 @@ h2 { font-family: var(--font-heading); font-size: 1.35rem }
 .evening small { display: block; color: var(--muted-foreground) }
 .evening .dish { grid-column: 1 / -1; align-self: start; color: var(--muted-foreground); overflow-wrap: anywhere }
 .evening .badge { grid-column: 1 / -1; justify-self: start }
+.evening.ordered { border-color: var(--success-mark) }
+
+/* A main card with tips beside it */
+.beside { display: grid; grid-template-columns: minmax(0, 3fr) minmax(0, 2fr); gap: 2rem; align-items: start }
+.beside > .card { max-width: none; padding: 1.5rem }
+.beside > aside { --gap: 1.5rem }
+.tip { display: flex; gap: .8rem }
+.tip > svg { flex: none; width: 1.3rem; height: 1.3rem; color: var(--primary-text) }
+.tip h3 { margin: 0 0 .2rem; font-size: 1rem }
+.tip p { margin: 0; color: var(--muted-foreground); white-space: pre-line; overflow-wrap: anywhere }
+
+/* Ordering */
+.stepper { display: flex; align-items: center; justify-content: space-between; gap: 1rem }
+.stepper small { display: block; max-width: 24rem; color: var(--muted-foreground) }
+.stepper .row { flex: none; flex-wrap: nowrap; --gap: .25rem }
+.stepper button { width: 2.5rem; height: 2.5rem; border-radius: 50% }
+.stepper input { flex: none; width: 3rem; min-width: 0; height: 2.5rem; padding: 0; font-size: 1.15rem; font-weight: 600; text-align: center }
+.receipt { display: grid; gap: .4rem; margin: 0; padding: 1rem; border-radius: var(--radius); background: var(--muted) }
+.receipt > div { display: flex; justify-content: space-between; gap: 1rem }
+.receipt dt, .receipt dd { margin: 0; color: inherit; font-size: inherit; font-variant-numeric: tabular-nums }
+.receipt .total { padding-top: .5rem; border-top: 1px solid var(--border); font-weight: 700 }
+.large { width: 100%; min-height: 2.9rem; font-size: 1.05rem }
 
 /* Signing in */
 .sign-in { width: 100%; max-width: 24rem; margin-inline: auto }
@@ -55,7 +77,12 @@ h2 { font-family: var(--font-heading); font-size: 1.35rem }
 .sign-in-again::backdrop { background: var(--background) }
 fieldset[name=code] { display: contents }
 
+@media (max-width: 52rem) {
+  .beside { grid-template-columns: minmax(0, 1fr) }
+}
+
 @media (max-width: 40rem) {
+  .beside > .card { padding: 1rem }
   .banner { position: relative; padding: 1.25rem }
   .banner h1 { font-size: 1.7rem }
   .banner hgroup > :not(.menu) { padding-inline-end: 3.5rem }

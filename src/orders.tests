@@ -1,7 +1,8 @@
 import tasks
+import test_tabs { css }
 import server/scenarios { anonymous, kill, start, wait }
 import ./account { joined }
-import ./helpers { march, open_kitchen, order, ordering, usual_plan }
+import ./helpers { give_and_pay, march, open_kitchen, order, ordering, usual_plan }
 import ./main { play }
 import ./rows { Plan }
 import ./office
@@ -86,5 +87,81 @@ test "an order that's sent again after a restart is placed once" {
     start([])
     order(ali, 1, meals: 4, asked: 2)
     expect organizer.send(Server.office.one_evening(march(1))).ordered == 4
+  })
+}
+
+// ## Through the page
+
+test "a family orders, asks and gives on one form, and sees what it will cost" with test_tabs {
+  play(() => {
+    (_, ali) = (open_kitchen(), joined("ali"))
+    tab = ali.open_tab("/")
+    tab.click("Order for this evening")
+    tab.type("Meals for your household", "5")
+    tab.click("Meals to be covered: one more")
+    tab.click("Meals to be covered: one more")
+    tab.click("Gift meals: one more")
+    expect tab.texts(css(".receipt dt")) == ["5 meals", "2 to be covered", "1 gift meal", "To pay"]
+    expect tab.texts(css(".receipt dd")) == ["$37.50", "up to −$15.00", "$7.50", "$30.00 to $45.00"]
+
+    tab.set_network(each(:ok, :lost_reply(1)))
+    tab.click("Place order")
+    wait(10s)
+    expect tab.is_visible("Your order: 5 meals")
+    expect ali.send(Server.orders.for_evening(march(1))).order?.choice
+      == Choice { meals: 5, asked: 2 }
+    expect ali.send(Server.gifts.mine()).map(gift => gift.meals) == [1]
+
+    tab.click("Evenings")
+    expect tab.texts(css(".evening .badge")) == ["5 meals ordered", "Order", "Order"]
+    expect not tab.screen().contains("cover")
+    tab.visit("/evenings/2027-03-02")
+    expect tab.value("Meals for your household") == "5" and tab.value("Meals to be covered") == "0"
+  })
+}
+
+test "lowering an order lowers its request too, and the order can then be canceled" with test_tabs {
+  play(() => {
+    (_, ali) = (open_kitchen(), joined("ali"))
+    order(ali, 1, meals: 3, asked: 3)
+    tab = ali.open_tab("/evenings/2027-03-01")
+    tab.click("Change")
+    expect tab.is_disabled("Meals to be covered: one more")
+    tab.click("Meals for your household: one fewer")
+    tab.click("Save changes")
+    expect tab.texts(css(".receipt dt")) == ["2 meals", "2 to be covered", "To pay"]
+    tab.click("Cancel order")
+    tab.click("Yes, cancel it")
+    expect tab.is_visible("Place order") and ali.send(Server.orders.meals_by_evening()).is_empty()
+  })
+}
+
+test "a change doesn't silently undo one from the family's other phone" with test_tabs {
+  play(() => {
+    (_, ali) = (open_kitchen(), joined("ali"))
+    order(ali, 1, meals: 3)
+    tab = ali.open_tab("/evenings/2027-03-01")
+    tab.click("Change")
+    tab.click("Meals for your household: one more")
+    _ = ali.send(Server.orders.change(march(1), Edit.of(Choice { meals: 3 }, Choice { meals: 6 })))
+    wait(3s)
+    tab.click("Save changes")
+    expect tab.screen().contains("while you were editing")
+    expect ali.send(Server.orders.meals_by_evening()) == [(march(1), 6)]
+  })
+}
+
+test "once orders close, a family sees what was covered and what it owes" with test_tabs {
+  play(() => {
+    (organizer, ali) = (open_kitchen(), joined("ali"))
+    give_and_pay(joined("giver"), organizer, 1, meals: 2)
+    order(ali, 1, meals: 5, asked: 3)
+    tab = ali.open_tab("/evenings/2027-03-01")
+    organizer.send(Server.planning.close(march(1)))
+    wait(3s)
+    expect tab.texts(css(".receipt dt")) == ["5 meals", "2 covered by a neighbor", "To pay"]
+    expect tab.texts(css(".receipt dd")) == ["$37.50", "−$15.00", "$22.50"]
+    expect tab.has_text(css(".order .alert"), "gifts for 2 of the 3")
+      and not tab.is_visible("Change")
   })
 }

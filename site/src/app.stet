@@ -5,6 +5,7 @@ import ./layout { Doorway }
 import ./account_screen
 import ./home_screen
 import ./office_evening_screen
+import ./order_screen
 import ./people_screen
 import ./reset_screens
 import ./schedule_screen

@@ -2,6 +2,7 @@
 import ../../src/account
 import ../../src/evenings { Listing }
 import ../../src/kitchen
+import ../../src/orders
 import ./evening_banner { EveningBanner }
 import ./layout { Shell }
 import ./moon { Moon }
@@ -14,11 +15,23 @@ view HomeScreen() at "/" in Shell {
   live me = await Server.account.me()
   live details = await Server.kitchen.details()
   live upcoming = await Server.evenings.upcoming()
+  live ordered = await Server.orders.meals_by_evening()
+  live my_meals = Map.of(@ordered, it => copy it)
   live next = @upcoming.first_where(evening => evening.phase is not :called_off)
 
   <title>"Evenings"</title>
   if @next is some(next) and @details is some(details) {
-    <EveningBanner evening={next} kitchen={details}></EveningBanner>
+    <EveningBanner evening={next} kitchen={details}>
+      if @my_meals.get(next.date) is some(count) {
+        <p>
+          <a class="button primary" href="/evenings/{next.date}">
+            "See your order of {words.meals(count)}"
+          </a>
+        </p>
+      } else if next.phase is :open and next.meals_left > 0 {
+        <p><a class="button primary" href="/evenings/{next.date}">"Order for this evening"</a></p>
+      }
+    </EveningBanner>
   } else {
     <h1>"Evenings"</h1>
     <div class="empty">
@@ -34,27 +47,31 @@ view HomeScreen() at "/" in Shell {
   if not @upcoming.is_empty() {
     <h2>"Choose an evening"</h2>
     <ul class="evenings">
-      for evening in @upcoming { <EveningCard evening={evening}/> }
+      for evening in @upcoming {
+        <EveningCard evening={evening} my_meals={@my_meals.get(evening.date) else 0}/>
+      }
     </ul>
   }
 }
 
-view EveningCard(evening: Listing) {
+view EveningCard(evening: Listing, my_meals: Int) {
   <li>
-    <div class="card evening">
+    <a class="card evening" class.ordered={my_meals > 0} href="/evenings/{evening.date}">
       <Moon day={evening.day_of_ramadan}/>
       <div>
         <strong>{words.short_day(evening.date)}</strong>
         if evening.day_of_ramadan is some(day) { <small>"{day} Ramadan"</small> }
       </div>
       <p class="dish">{evening.plan.menu}</p>
-      <Standing evening={evening}/>
-    </div>
+      <Standing evening={evening} my_meals={my_meals}/>
+    </a>
   </li>
 }
 
-view Standing(evening: Listing) {
-  if evening.phase is not :open {
+view Standing(evening: Listing, my_meals: Int) {
+  if my_meals > 0 and evening.phase is not :called_off {
+    <span class="badge success">"{words.meals(my_meals)} ordered"</span>
+  } else if evening.phase is not :open {
     <span class="badge">{words.phase_label(evening.phase)}</span>
   } else if evening.meals_left == 0 {
     <span class="badge">"Full"</span>

@@ -1,0 +1,142 @@
+// The forms for placing an order and changing it. Neither is kept on the device, which may be
+// shared.
+import calls
+import editing { Draft }
+import locale
+import widgets/toasts
+import ../../share/limits { most_gift_meals, most_meals }
+import ../../src/evenings { Listing }
+import ../../src/orders { Choice }
+import ../../src/rows { GiftMeals, Money }
+import ./stepper { Stepper }
+import ./words
+
+pub view NewOrderForm(evening: Listing, usual_meals: Int, currency: Str) {
+  var draft = Draft.of(Choice { meals: usual_meals })
+  var gift_meals = 0
+  live price = calls.deciding_on(evening.plan.price)
+
+  fn place(choice: Choice) {
+    await Server.orders.place(evening.date, @price.seen, choice, GiftMeals.of(@gift_meals))
+    toasts.show("Your order is placed.", kind: :success)
+  }
+
+  <form
+    class="card"
+    data-never-store=""
+    edits={edit @draft}
+    key={evening.date}
+    on.submit={await place(form)}
+  >
+    <h2>"Order for this evening"</h2>
+    <ChoiceFields choice={edit @draft}/>
+    <Stepper
+      label="Gift meals"
+      count={@gift_meals}
+      least={0}
+      most={most_gift_meals}
+      on.change={@gift_meals = value}
+    >
+      "Add a meal for a neighbor. They won't know who it's from."
+    </Stepper>
+    if @draft.value() is some(choice) {
+      <Estimate
+        choice={choice}
+        gift_meals={@gift_meals}
+        price={evening.plan.price}
+        currency={currency}
+      />
+    }
+    <button class="primary large">"Place order"</button>
+  </form>
+}
+
+pub view ChangeOrderForm(evening: Listing, saved: Choice, currency: Str, on.close) {
+  var draft = Draft.of(saved)
+
+  <form
+    class="card"
+    data-never-store=""
+    edits={edit @draft}
+    key={evening.date}
+    on.submit={
+      await Server.orders.change(evening.date, form)
+      on.close()
+    }
+  >
+    <h2>"Change your order"</h2>
+    <ChoiceFields choice={edit @draft}/>
+    if @draft.value() is some(choice) {
+      <Estimate choice={choice} price={evening.plan.price} currency={currency}/>
+    }
+    <div class="row">
+      <button class="primary">"Save changes"</button>
+      <button type="button" on.click={on.close()}>"Leave it as it was"</button>
+    </div>
+  </form>
+}
+
+view ChoiceFields(edit choice: Draft<Choice>) {
+  live meals = @choice.meals.value() else 1
+  live asked = @choice.asked.value() else 0
+
+  <Stepper
+    label="Meals for your household"
+    count={@meals}
+    least={1}
+    most={most_meals}
+    form-part={edit @choice.meals}
+    on.change={
+      if @asked > value { @choice.asked.set(value) }
+      @choice.meals.set(value)
+    }
+  >
+    "This is the number on your bag."
+  </Stepper>
+  <Stepper
+    label="Meals to be covered"
+    count={@asked}
+    least={0}
+    most={@meals}
+    form-part={edit @choice.asked}
+    on.change={@choice.asked.set(value)}
+  >
+    "If it would help, a neighbor's gift can pay for some of these. Only you and the organizer will know."
+  </Stepper>
+}
+
+// What an order will cost. That's a range until the gifts have been shared out.
+pub view Estimate(choice: Choice, gift_meals: Int = 0, price: Money, currency: Str) {
+  live most = price * (choice.meals + gift_meals)
+  live least = @most - price * choice.asked
+
+  <dl class="receipt">
+    <div>
+      <dt>{words.meals(choice.meals)}</dt><dd>{locale.money(price * choice.meals, currency)}</dd>
+    </div>
+    if choice.asked > 0 {
+      <div>
+        <dt>"{choice.asked} to be covered"</dt>
+        <dd>"up to −{locale.money(price * choice.asked, currency)}"</dd>
+      </div>
+    }
+    if gift_meals > 0 {
+      <div>
+        <dt>{gift_meals.with_noun("gift meal", "gift meals")}</dt>
+        <dd>{locale.money(price * gift_meals, currency)}</dd>
+      </div>
+    }
+    <div class="total">
+      <dt>"To pay"</dt>
+      <dd>
+        if @least != @most { "{locale.money(@least, currency)} to " }
+        {locale.money(@most, currency)}
+      </dd>
+    </div>
+  </dl>
+  if choice.asked > 0 {
+    <p class="muted">
+      "Gifts are shared out when orders close, one to each household before anyone has a second. If there aren't enough, you still get every meal, and owe for the rest."
+    </p>
+  }
+}

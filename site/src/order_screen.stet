@@ -1,0 +1,126 @@
+// One evening, where a family orders and later sees what became of its order.
+import calls
+import icons
+import locale
+import time { Date }
+import widgets/dialog
+import ../../src/evenings { Listing }
+import ../../src/kitchen
+import ../../src/orders { OwnOrder }
+import ../../src/rows { Money }
+import ./evening_banner { EveningBanner }
+import ./layout { Shell }
+import ./order_forms { ChangeOrderForm, Estimate, NewOrderForm }
+import ./tips { HowToPay, Tip }
+import ./words
+
+view OrderScreen(date: Date) at "/evenings/{date}" in Shell {
+  live page = await Server.orders.for_evening(date)
+  live details = await Server.kitchen.details()
+  live evening = @page.evening
+  var is_changing = false
+
+  <title>{words.long_day(date)}</title>
+
+  place = @details else return
+
+  <EveningBanner evening={@evening} kitchen={place}></EveningBanner>
+  <div class="beside">
+    if @page.order is some(order) {
+      if @is_changing and @evening.phase is :open {
+        <ChangeOrderForm
+          evening={@evening}
+          saved={order.choice}
+          currency={place.currency}
+          on.close={@is_changing = false}
+        />
+      } else {
+        <OrderCard
+          evening={@evening}
+          order={order}
+          currency={place.currency}
+          on.change={@is_changing = true}
+        />
+      }
+    } else if why_no_orders(@evening) is some(reason) {
+      <div class="card empty"><p>{reason}</p><a href="/">"Choose another evening"</a></div>
+    } else {
+      <NewOrderForm evening={@evening} usual_meals={@page.usual_meals} currency={place.currency}/>
+    }
+    <aside class="stack">
+      <HowToPay text={place.how_to_pay}/>
+      <Tip icon={icons.eye_off} title="Every bag looks the same">
+        "Packers see only your name and how many meals. Givers only see how many of theirs were used."
+      </Tip>
+    </aside>
+  </div>
+}
+
+fn why_no_orders(evening: Listing) -> Str? {
+  match evening.phase {
+    :open => if evening.meals_left == 0 { "The kitchen is full this evening." } else { none }
+    :closed | :over => "Orders for this evening have closed."
+    :called_off => "This evening has been called off."
+  }
+}
+
+view OrderCard(evening: Listing, order: OwnOrder, currency: Str, on.change) {
+  live decision = calls.deciding_on(order.choice)
+
+  fn cancel() {
+    detail = "Any gift meals that you added will stay, for someone else."
+    if await dialog.confirm(
+      "Cancel this order?",
+      detail,
+      accept: "Yes, cancel it",
+      decline: "Keep it",
+      is_destructive: true,
+    ) {
+      await Server.orders.cancel(evening.date, @decision.seen)
+    }
+  }
+
+  <div class="card stack order">
+    <h2>"Your order: {words.meals(order.choice.meals)}"</h2>
+    if evening.phase is :open {
+      <Estimate choice={order.choice} price={evening.plan.price} currency={currency}/>
+      <div class="row">
+        <button on.click={on.change()}>"Change"</button>
+        <button class="ghost" on.click={await cancel()}>"Cancel order"</button>
+      </div>
+    } else {
+      <Outcome
+        order={order}
+        price={evening.plan.price}
+        currency={currency}
+        may_improve={evening.phase is :closed}
+      />
+    }
+  </div>
+}
+
+view Outcome(order: OwnOrder, price: Money, currency: Str, may_improve: Bool) {
+  live choice = order.choice
+
+  <dl class="receipt">
+    <div>
+      <dt>{words.meals(@choice.meals)}</dt><dd>{locale.money(price * @choice.meals, currency)}</dd>
+    </div>
+    if order.covered > 0 {
+      <div>
+        <dt>"{order.covered} covered by a neighbor"</dt>
+        <dd>"−{locale.money(price * order.covered, currency)}"</dd>
+      </div>
+    }
+    <div class="total">
+      <dt>"To pay"</dt><dd>{locale.money(price * (@choice.meals - order.covered), currency)}</dd>
+    </div>
+  </dl>
+  if order.covered < @choice.asked {
+    <p class="alert">
+      "There were gifts for {order.covered} of the {@choice.asked} that you asked for. "
+      if may_improve { "More may still come in before midnight. " }
+      "If that makes things hard, have a quiet word with the organizer."
+    </p>
+  }
+}
