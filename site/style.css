@@ -49,7 +49,7 @@ h2 { font-family: var(--font-heading); font-size: 1.35rem }
 
 /* A main card with tips beside it */
 .beside { display: grid; grid-template-columns: minmax(0, 3fr) minmax(0, 2fr); gap: 2rem; align-items: start }
-.beside > .card { max-width: none; padding: 1.5rem }
+.beside .card { max-width: none; padding: 1.5rem }
 .beside > aside { --gap: 1.5rem }
 .tip { display: flex; gap: .8rem }
 .tip > svg { flex: none; width: 1.3rem; height: 1.3rem; color: var(--primary-text) }
@@ -68,6 +68,10 @@ h2 { font-family: var(--font-heading); font-size: 1.35rem }
 .receipt .total { padding-top: .5rem; border-top: 1px solid var(--border); font-weight: 700 }
 .large { width: 100%; min-height: 2.9rem; font-size: 1.05rem }
 
+/* Gifts */
+.usage { width: 9rem; flex: none; font-weight: 400; text-align: end }
+.usage progress { width: 100% }
+
 /* Signing in */
 .sign-in { width: 100%; max-width: 24rem; margin-inline: auto }
 .signed-out { visibility: hidden }
@@ -82,7 +86,7 @@ fieldset[name=code] { display: contents }
 }
 
 @media (max-width: 40rem) {
-  .beside > .card { padding: 1rem }
+  .beside .card { padding: 1rem }
   .banner { position: relative; padding: 1.25rem }
   .banner h1 { font-size: 1.7rem }
   .banner hgroup > :not(.menu) { padding-inline-end: 3.5rem }

@@ -1,5 +1,6 @@
 // The organizer's book of everyone's gifts.
 import calls
+import fields
 import time { Date }
 import server/backend { Staff, Tx }
 import ./account { UserName }
@@ -18,6 +19,8 @@ pub data Entry {
   is_confirmed: Bool,
   used: Int,
 }
+
+pub Entry is fields.Fields
 
 // The oldest comes first, which is the order in which they're used.
 export query list(_staff: Staff, db: State) -> List<Entry> {

@@ -1,9 +1,11 @@
+import test_tabs { css }
 import server/scenarios { wait }
 import ./account { joined }
 import ./gift_book
-import ./helpers { give, open_kitchen, order }
+import ./helpers { give, give_and_pay, march, open_kitchen, order }
 import ./main { play }
 import ./people { invited }
+import ./planning
 
 with scenarios
 
@@ -60,5 +62,55 @@ test "one can give for tonight after orders close, but not for last night" {
     wait(48h)
     expect organizer.send(Server.gift_book.record("Collection box", 5)) fails e
       and e.message.contains("no evening left")
+  })
+}
+
+// ## Through the page
+
+test "a family gives without ordering, and sees when the organizer confirms it" with test_tabs {
+  play(() => {
+    (office, tab) = (open_kitchen().open_tab("/kitchen/gifts"), joined("ali").open_tab("/gifts"))
+    expect office.is_visible("There's nothing to confirm.")
+    tab.type("Gift meals", "4")
+    tab.type("To be used from", "2027-03-02")
+    tab.click("Give 4 meals for $30.00")
+    expect tab.is_visible("From Tue, Mar 2 · $30.00") and tab.is_visible("Not paid yet")
+
+    wait(3s)
+    office.click("Confirm ali's $30.00")
+    office.click("Yes, confirm it")
+    wait(3s)
+    expect tab.is_visible("0 of 4 used") and not tab.is_visible("Take back")
+
+    office.click("Undo confirming ali's gift")
+    wait(3s)
+    tab.click("Take back 4 meals from Tue, Mar 2")
+    expect tab.is_visible("The meals that you give will be listed here.")
+  })
+}
+
+test "a giver's totals are their own, and the organizer's are everyone's" with test_tabs {
+  play(() => {
+    (organizer, ali, bashir) = (open_kitchen(), joined("ali"), joined("bashir"))
+    give_and_pay(bashir, organizer, 1, meals: 1)
+    give_and_pay(ali, organizer, 1, meals: 7)
+    _ = give(ali, 1, meals: 4)
+    order(joined("dawud"), 1, meals: 3, asked: 3)
+    organizer.send(Server.planning.close(march(1)))
+
+    tab = ali.open_tab("/gifts")
+    expect tab.texts(css(".stats dd")) == ["11", "2", "5", "$30.00"]
+    expect tab.attribute(css("progress"), "max") == "7" and tab.is_visible("2 of 7 used")
+    expect not tab.received_text().contains("dawud")
+
+    office = organizer.open_tab("/kitchen/gifts")
+    office.click("Record a gift")
+    office.type("Who it's from", "Mr. Idris")
+    office.type("Meals", "10")
+    office.click("Record it")
+    expect office.texts(css(".stats dd")) == ["15", "3", "$135.00", "$30.00"]
+    expect office.texts(css("tbody tr > :nth-child(1)"))
+      == ["bashir", "ali", "Mr. Idris (in person)"]
+    expect office.texts(css("tbody tr > :nth-child(5)")) == ["1 of 1", "2 of 7", "0 of 10"]
   })
 }

@@ -3,6 +3,8 @@ import calls { CallError }
 import site
 import ./layout { Doorway }
 import ./account_screen
+import ./gift_book_screen
+import ./gifts_screen
 import ./home_screen
 import ./office_evening_screen
 import ./order_screen

@@ -43,6 +43,7 @@ pub view Shell(children: view()) in Layout {
       </a>
       <nav aria-label="Main">
         <NavLink to="/" sections={["", "evenings"]} icon={icons.calendar_days} label="Evenings"/>
+        <NavLink to="/gifts" sections={["gifts"]} icon={icons.hand_heart} label="Gifts"/>
         if @me.may_organize {
           <NavLink
             to="/kitchen/evenings"
@@ -75,6 +76,7 @@ view NavLink(to: Href, sections: List<Text>, icon: icons.Drawing, label: Str) {
 
 table Desk | label: Str {
   evenings | "Evenings"
+  gifts    | "Gift book"
   people   | "People"
   settings | "Settings"
 }

@@ -5,6 +5,7 @@ import locale
 import time { Date }
 import widgets/dialog
 import ../../src/evenings { Listing }
+import ../../src/gifts
 import ../../src/kitchen
 import ../../src/orders { OwnOrder }
 import ../../src/rows { Money }
@@ -17,6 +18,8 @@ import ./words
 view OrderScreen(date: Date) at "/evenings/{date}" in Shell {
   live page = await Server.orders.for_evening(date)
   live details = await Server.kitchen.details()
+  live my_gifts = await Server.gifts.mine()
+  live given = @my_gifts.filter(gift => gift.evening == date).sum(gift => gift.meals)
   live evening = @page.evening
   var is_changing = false
 
@@ -48,6 +51,15 @@ view OrderScreen(date: Date) at "/evenings/{date}" in Shell {
       <NewOrderForm evening={@evening} usual_meals={@page.usual_meals} currency={place.currency}/>
     }
     <aside class="stack">
+      <Tip icon={icons.hand_heart} title="An extra meal">
+        if @given > 0 {
+          "You've given {words.meals(@given)} for this evening. Thank you. "
+          <a href="/gifts">"See your gifts"</a>
+        } else {
+          "You can give at any time, with or without an order. "
+          <a href="/gifts">"Give a meal"</a>
+        }
+      </Tip>
       <HowToPay text={place.how_to_pay}/>
       <Tip icon={icons.eye_off} title="Every bag looks the same">
         "Packers see only your name and how many meals. Givers only see how many of theirs were used."

@@ -2,8 +2,12 @@
 import locale
 import time { Date }
 import ../../src/calendar { Phase }
+import ../../src/kitchen { Details }
 
 pub fn meals(count: Int) -> Text { count.with_noun("meal", "meals") }
+
+// Until the kitchen is set up there's nothing to pay, so any currency will do.
+pub fn currency(kitchen: Details?) -> Text { kitchen?.currency else "USD" }
 
 // As in "Mon, Mar 1".
 pub fn short_day(date: Date) -> Text {

@@ -1,0 +1,117 @@
+// A family's gifts, and the form for giving without ordering.
+import calls { Seen }
+import icons
+import locale
+import time { Date }
+import widgets/toasts
+import ../../share/limits { most_gift_meals }
+import ../../src/evenings { Listing }
+import ../../src/gifts { OwnGift }
+import ../../src/kitchen
+import ./layout { Shell }
+import ./stepper { Stepper }
+import ./tips { HowToPay, Tip }
+import ./words
+
+view GiftsScreen() at "/gifts" in Shell {
+  live mine = await Server.gifts.mine()
+  live upcoming = await Server.evenings.upcoming()
+  live details = await Server.kitchen.details()
+  live currency = words.currency(@details)
+  live choices = @upcoming.filter(evening => evening.phase is :open | :closed)
+
+  <title>"Your gifts"</title>
+  <hgroup>
+    <h1>"Your gifts"</h1><p>"An extra meal for a neighbor, with no names on either side."</p>
+  </hgroup>
+  if not @mine.is_empty() { <Totals mine={@mine} currency={@currency}/> }
+  <div class="beside">
+    <div class="stack">
+      if not @choices.is_empty() { <GiveForm choices={@choices} currency={@currency}/> }
+      if @mine.is_empty() {
+        <p class="empty">"The meals that you give will be listed here."</p>
+      }
+      <ul class="list gifts">
+        for gift in @mine { <GiftRow gift={gift} currency={@currency}/> }
+      </ul>
+    </div>
+    <aside class="stack">
+      <HowToPay text={@details?.how_to_pay else ""}/>
+      <Tip icon={icons.hourglass} title="No gift goes to waste">
+        "Once the organizer has your payment, your meals join the line. The oldest gifts are used first, and any that aren't needed wait for a later evening."
+      </Tip>
+    </aside>
+  </div>
+}
+
+view Totals(mine: List<OwnGift>, currency: Str) {
+  live paid = mine.filter(gift => gift.is_confirmed)
+  live unpaid = mine.filter(gift => not gift.is_confirmed)
+
+  <dl class="stats">
+    <div><dt>"Meals given"</dt><dd>"{mine.sum(gift => gift.meals)}"</dd></div>
+    <div><dt>"Used by neighbors"</dt><dd>"{mine.sum(gift => gift.used)}"</dd></div>
+    <div><dt>"Waiting to be used"</dt><dd>"{@paid.sum(gift => gift.meals - gift.used)}"</dd></div>
+    <div>
+      <dt>"Still to pay"</dt><dd>{locale.money(@unpaid.sum(gift => gift.amount), currency)}</dd>
+    </div>
+  </dl>
+}
+
+view GiveForm(choices: List<Listing>, currency: Str) {
+  var meals = 1
+  var picked: Date? = none
+  live chosen = choices.first_where(it => it.date == @picked) else choices[0]
+
+  fn give() {
+    await Server.gifts.give(@chosen.date, Seen.of(@chosen.plan.price), @meals)
+    toasts.show("Thank you. Your gift can be used once you've paid the organizer.", kind: :success)
+    @meals = 1
+  }
+
+  <form class="card" on.submit={await give()}>
+    <Stepper
+      label="Gift meals"
+      count={@meals}
+      least={1}
+      most={most_gift_meals}
+      on.change={@meals = value}
+    >
+      "{locale.money(@chosen.plan.price, currency)} each"
+    </Stepper>
+    <label>
+      "To be used from"
+      <select value={@chosen.date} on.change={@picked = value}>
+        for evening in choices {
+          <option value={evening.date}>{words.long_day(evening.date)}</option>
+        }
+      </select>
+    </label>
+    <button class="primary large">
+      "Give {words.meals(@meals)} for {locale.money(@chosen.plan.price * @meals, currency)}"
+    </button>
+  </form>
+}
+
+view GiftRow(gift: OwnGift, currency: Str) {
+  <li>
+    <div>
+      <strong>{words.meals(gift.meals)}</strong>
+      <small>"From {words.short_day(gift.evening)} · {locale.money(gift.amount, currency)}"</small>
+    </div>
+    if gift.is_confirmed {
+      <label class="usage">
+        "{gift.used} of {gift.meals} used" <progress max={gift.meals} value={gift.used}></progress>
+      </label>
+    } else {
+      <span class="badge warning">"Not paid yet"</span>
+      <button
+        class="ghost small"
+        aria-label="Take back {words.meals(gift.meals)} from {words.short_day(gift.evening)}"
+        on.click={await Server.gifts.take_back(gift.id)}
+      >
+        "Take back"
+      </button>
+    }
+  </li>
+}
