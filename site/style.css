@@ -72,6 +72,10 @@ h2 { font-family: var(--font-heading); font-size: 1.35rem }
 .usage { width: 9rem; flex: none; font-weight: 400; text-align: end }
 .usage progress { width: 100% }
 
+/* Packing is done standing up, so its rows and boxes are large. */
+.bags td { padding-block: .7rem; font-size: 1.05rem }
+.bags input[type=checkbox] { width: 1.6rem; height: 1.6rem }
+
 /* Signing in */
 .sign-in { width: 100%; max-width: 24rem; margin-inline: auto }
 .signed-out { visibility: hidden }

@@ -11,6 +11,12 @@ import ./state { State }
 pub fn may_pack(user: User) -> Bool { user.role >= Role.packer.rank() }
 pub fn may_organize(user: User) -> Bool { user.role >= Role.organizer.rank() }
 
+pub fn check_packer(rank: Int) {
+  if rank < Role.packer.rank() {
+    fail calls.forbidden("Only packers can use the packing list.")
+  }
+}
+
 // Returns what's in a private row, or none if the user may not see it.
 pub fn look_inside<T>(user: User, stored: Private<T>) -> read T? {
   from stored

@@ -14,7 +14,7 @@ import ./state { State }
 pub data Choice { meals: Meals, asked: MealsOrNone = 0 }
   where asked <= meals, "You can only ask for as many meals as you order."
 
-pub data OwnOrder { choice: Choice, covered: Int }
+pub data OwnOrder { choice: Choice, covered: Int, is_packed: Bool, is_collected: Bool }
 
 // `usual_meals` is the size of the family's latest order, from which a new one starts.
 pub data OrderPage { evening: Listing, order: OwnOrder?, usual_meals: Meals }
@@ -77,7 +77,12 @@ export mutation cancel(user: User, edit db: State, edit tx: Tx, date: Date, seen
 fn own_order(db: State, user: User, date: Date) -> OwnOrder? {
   order = try access.own_order(db, user, date)
   request = access.request(db, user, date, user.id) else panic("every order has a request")
-  OwnOrder { choice: Choice { meals: order.meals, asked: request.asked }, covered: request.covered }
+  OwnOrder {
+    choice: Choice { meals: order.meals, asked: request.asked },
+    covered: request.covered,
+    is_packed: order.is_packed,
+    is_collected: order.is_collected,
+  }
 }
 
 // An order that's changed keeps its place in line.

@@ -10,6 +10,7 @@ import ./kitchen
 import ./matching
 import ./office
 import ./orders
+import ./packing
 import ./people
 import ./planning
 import ./reset
@@ -30,6 +31,7 @@ pub fn add(edit router: backend.Router) {
   kitchen.add_routes(edit router)
   office.add_routes(edit router)
   orders.add_routes(edit router)
+  packing.add_routes(edit router)
   people.add_routes(edit router)
   planning.add_routes(edit router)
   reset.add_routes(edit router)

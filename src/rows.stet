@@ -66,7 +66,13 @@ pub type MealsOrNone = Int where 0 <= it <= most_meals, "Enter a number from 0 t
 pub type OrderKey = (time.Date, Text)
 
 // Packers see this row, so nothing in it may depend on a request.
-pub data Order { evening: time.Date, meals: Meals, placed_at: Moment }
+pub data Order {
+  evening: time.Date,
+  meals: Meals,
+  placed_at: Moment,
+  is_packed: Bool = false,
+  is_collected: Bool = false,
+}
 
 pub data OrderIndexes { household: store.Index<Text> }
 

@@ -4,7 +4,7 @@ import time { Date }
 import server/private_rows { Private }
 import server/saved_state { Tx }
 import ./roles { Role }
-import ./rows { Evening, Gift, OrderKey, Request }
+import ./rows { Evening, Gift, Order, OrderKey, Request }
 import ./state { State }
 
 fn is_organizer(tx: Tx) -> Bool { tx.role >= Role.organizer.rank() }
@@ -48,7 +48,15 @@ fn is_own_and_open(state: State, tx: Tx, key: OrderKey) -> Bool {
 }
 
 pub fn orders_are_own(before: State, after: State, tx: Tx) -> Bool {
-  after.orders.all_changes(before.orders, (key, _, _) => is_own_and_open(before, tx, key))
+  after.orders.all_changes(before.orders, (key, old_row, new_row) => {
+    is_own_and_open(before, tx, key)
+      or (tx.role >= Role.packer.rank() and is_tick(old_row, new_row))
+  })
+}
+
+fn is_tick(old_row: Order?, new_row: Order?) -> Bool {
+  (some(was), some(order)) = (old_row, new_row) else return false
+  order == Order { ..was, is_packed: order.is_packed, is_collected: order.is_collected }
 }
 
 pub fn requests_are_own(before: State, after: State, tx: Tx) -> Bool {

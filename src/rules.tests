@@ -2,7 +2,7 @@
 // rule were weakened or removed.
 import server/saved_state
 import ./helpers { at, march, usual_plan }
-import ./rows { Draw, Kitchen, Order }
+import ./rows { Draw, Kitchen }
 
 fn sample_state() -> State {
   var sample = State {}
@@ -100,6 +100,17 @@ test "only a family places or changes its order or its request, and only until o
   (user, hour) = each(("ali", 12), ("bashir", 9), ("packer", 9), ("organizer", 9))
   expect broken_rule(user, hour, db => force_order(edit db, "ali", meals, asked))
     .contains("only until orders close")
+}
+
+test "a packer can tick another family's order, and a neighbor can't" {
+  key = (march(1), "ali")
+  expect broken_rule("packer", db => {
+    _ = db.orders.update(key, it => { it.is_packed = true })
+  }) == ""
+
+  expect broken_rule("bashir", db => {
+    _ = db.orders.update(key, it => { it.is_packed = true })
+  }) != ""
 }
 
 test "an evening's count of meals is the sum of its orders" {

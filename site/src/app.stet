@@ -8,6 +8,7 @@ import ./gifts_screen
 import ./home_screen
 import ./office_evening_screen
 import ./order_screen
+import ./packing_screen
 import ./people_screen
 import ./reset_screens
 import ./schedule_screen

@@ -44,6 +44,9 @@ pub view Shell(children: view()) in Layout {
       <nav aria-label="Main">
         <NavLink to="/" sections={["", "evenings"]} icon={icons.calendar_days} label="Evenings"/>
         <NavLink to="/gifts" sections={["gifts"]} icon={icons.hand_heart} label="Gifts"/>
+        if @me.may_pack {
+          <NavLink to="/packing" sections={["packing"]} icon={icons.package} label="Packing"/>
+        }
         if @me.may_organize {
           <NavLink
             to="/kitchen/evenings"

@@ -93,7 +93,14 @@ view OrderCard(evening: Listing, order: OwnOrder, currency: Str, on.change) {
   }
 
   <div class="card stack order">
-    <h2>"Your order: {words.meals(order.choice.meals)}"</h2>
+    <div class="row">
+      <h2>"Your order: {words.meals(order.choice.meals)}"</h2>
+      if order.is_collected {
+        <span class="badge end">"Collected"</span>
+      } else if order.is_packed {
+        <span class="badge success end">"Packed and ready"</span>
+      }
+    </div>
     if evening.phase is :open {
       <Estimate choice={order.choice} price={evening.plan.price} currency={currency}/>
       <div class="row">

@@ -1,0 +1,67 @@
+import tasks
+import test_tabs { css }
+import server/scenarios { wait }
+import ./account { joined }
+import ./helpers { give_and_pay, march, open_kitchen, order }
+import ./main { play }
+import ./people { invited }
+import ./planning
+
+with scenarios
+
+test "a packer sees names and counts, without gifts, and ticks the bags off" with test_tabs {
+  play(() => {
+    (organizer, zaid, ali) = (open_kitchen(), joined("zaid"), joined("ali"))
+    order(zaid, 1, meals: 2, gift_meals: 6)
+    order(ali, 1, meals: 5, asked: 3)
+    order(ali, 2, meals: 1)
+    give_and_pay(zaid, organizer, 1, meals: 2)
+    tab = invited("pat", :packer).0.open_tab("/")
+    tab.click("Packing")
+    expect tab.is_disabled("Packed: ali")
+
+    organizer.send(Server.planning.close(march(1)))
+    wait(3s)
+    expect tab.texts(css("tbody tr > :nth-child(-n+2)")) == ["ali", "5", "zaid", "2"]
+    for box in ["Packed: ali", "Packed: zaid", "Collected: zaid"] { tab.click(box) }
+    expect tab.texts(css(".stats dd")) == ["7", "2 of 2", "1 of 2"]
+    expect not tab.received_text().contains("covered") and not tab.received_text().contains("asked")
+    expect ali.open_tab("/evenings/2027-03-01").is_visible("Packed and ready")
+
+    tab.click("Tue, Mar 2")
+    expect tab.texts(css(".stats dd")) == ["1", "0 of 1", "0 of 1"]
+  })
+}
+
+test "a family can't see the list or tick a bag, and a packer can't tick one too soon" {
+  play(() => {
+    (organizer, (ali, ali_id), (packer, _)) =
+      (open_kitchen(), invited("ali"), invited("pat", :packer))
+    order(ali, 1, meals: 5)
+    ticking = Server.packing.set_collected((march(1), ali_id), true)
+    expect packer.send(ticking) fails e and e.message.contains("still open")
+    organizer.send(Server.planning.close(march(1)))
+    expect ali.send(Server.packing.list(none)) fails e and e.kind is :forbidden
+    expect ali.send(ticking) fails e and e.kind is :forbidden
+    expect not ali.send(Server.account.me()).may_pack
+    packer.send(ticking)
+  })
+}
+
+test "two packers who tick the same bag at once don't undo each other" {
+  play(() => {
+    (organizer, (ali, ali_id), (packer, _)) =
+      (open_kitchen(), invited("ali"), invited("pat", :packer))
+    order(ali, 1, meals: 5)
+    organizer.send(Server.planning.close(march(1)))
+    key = (march(1), ali_id)
+    _ = tasks.map_index(2, i => if i == 0 {
+      packer.post_call(Server.packing.set_packed(key, true))
+    } else {
+      organizer.post_call(Server.packing.set_collected(key, true))
+    })
+
+    list = packer.send(Server.packing.list(none)) else never
+    expect list.bags[0].is_packed and list.bags[0].is_collected
+  })
+}
