@@ -33,6 +33,6 @@ The brief is silent on these. Each has the answer that the app gives today.
 ### Orders
 - A household has at most one order for an evening, and nobody else can place it or raise it.
 - The kitchen never takes orders for more meals than it can cook.
-- A family can't change its order once orders have closed.
+- A family can't change its order once orders have closed. The organizer can still lower it, though not below what was covered.
 - An evening's price doesn't change once someone has ordered.
 - Nobody is charged for a covered meal, or for an evening that was called off.

@@ -65,10 +65,7 @@ fn line_up(db: State, date: Date) -> List<OrderKey> {
 
 // The ids of the confirmed gifts for this evening or an earlier one, from the oldest.
 fn usable_gifts(db: State, date: Date) -> List<Text> {
-  db.gifts.all().keys().filter(id => {
-    gift = gift_at(db, id)
-    gift.is_confirmed and gift.evening <= date and gift.unused() > 0
-  })
+  db.gifts.all().keys().filter(id => gift_at(db, id).is_usable_on(date))
 }
 
 fn set_covered(edit db: State, key: OrderKey, covered: Int) {

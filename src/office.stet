@@ -1,28 +1,116 @@
-// What the organizer sees of the evenings.
+// What the organizer sees of the evenings, which includes who asked and who was covered.
+import calls { Seen }
+import fields
 import time { Date }
-import server/backend { Now, Staff }
+import server/backend { Now, Staff, User }
+import server/private_rows { Private }
+import ./access
+import ./account
 import ./calendar
 import ./evenings { Listing }
+import ./gift_book
+import ./orders
+import ./rows { Evening, MealsOrNone, Order, Request }
 import ./state { State }
 
-pub data Summary { listing: Listing, ordered: Int }
+pub data OrderLine { household: Text, name: Text, meals: Int, asked: Int, covered: Int }
 
-fn summary(db: State, date: Date, now: Moment) -> Summary {
-  evening = calendar.evening(db, date)
-  Summary { listing: evenings.listing(db, date, evening, now), ordered: evening.ordered }
-}
+pub OrderLine is fields.Fields
+
+pub data Summary { listing: Listing, ordered: Int, asked: Int, covered: Int }
 
 // `suggested` is the first and last of the evenings that the organizer is likely to add next.
 pub data Schedule { today: Date, evenings: List<Summary>, suggested: (Date, Date) }
 
-export query schedule(_staff: Staff, now: Now, db: State) -> Schedule {
+pub data GiftUsed { key id: Text, giver: Text, meals: Int }
+
+// `gifts_waiting` is the confirmed gift meals that this evening could still use.
+pub data Report {
+  summary: Summary,
+  lines: List<OrderLine>,
+  gifts_used: List<GiftUsed>,
+  gifts_waiting: Int,
+  may_close: Bool,
+}
+
+export query schedule(staff: Staff, now: Now, db: State) -> Schedule {
   (today, dates) = (calendar.today(db, now), db.evenings.all().keys())
   first_fast = db.kitchen?.first_fast else today
   first = max(first_fast, max(today, dates.last() else today).plus_days(1) else today)
   last = max(first, first_fast.plus_days(29) else first)
-  Schedule { today, evenings: dates.map(date => summary(db, date, now)), suggested: (first, last) }
+  summaries = dates.map(date => summary(db, date, order_lines(db, staff, date), now))
+  Schedule { today, evenings: summaries, suggested: (first, last) }
 }
 
-export query one_evening(_staff: Staff, now: Now, db: State, date: Date) -> Summary {
-  summary(db, date, now)
+export query report(staff: Staff, now: Now, db: State, date: Date) -> Report {
+  lines = order_lines(db, staff, date)
+  usable = db.gifts.all().values().filter(gift => gift.is_usable_on(date))
+  Report {
+    summary: summary(db, date, lines, now),
+    lines,
+    gifts_used: gifts_used(db, date),
+    gifts_waiting: usable.sum(gift => gift.unused()),
+    may_close: calendar.is_next_to_close(db, date, now),
+  }
+}
+
+// For a family that rings up, even after orders have closed. Lowering to 0 removes the order.
+export mutation lower_order(
+  staff: Staff,
+  edit db: State,
+  date: Date,
+  seen: Seen<OrderLine>,
+  meals: MealsOrNone,
+) {
+  key = (date, copy seen.value.household)
+  order = db.orders.get(key) else fail calls.not_found("That order has been canceled.")
+  line = order_line(db, staff, key.1, order)
+  seen.check_unchanged(line)
+  if meals >= order.meals {
+    fail calls.invalid("Enter fewer than {order.meals}.", field: "meals")
+  }
+
+  if meals < line.covered {
+    fail calls.invalid("Gifts have covered {line.covered}, so it can't go lower.", field: "meals")
+  }
+
+  if meals == 0 { return orders.remove(edit db, key) }
+  evening = calendar.evening(db, order.evening)
+  db.evenings.put(order.evening, Evening {
+    ..evening,
+    ordered: evening.ordered - order.meals + meals,
+  })
+
+  db.orders.put(key, Order { ..order, meals, is_packed: false })
+  db.requests.put(key, Private(key.1, Request {
+    asked: min(line.asked, meals),
+    covered: line.covered,
+  }))
+}
+
+fn summary(db: State, date: Date, lines: [OrderLine], now: Moment) -> Summary {
+  evening = calendar.evening(db, date)
+  Summary {
+    listing: evenings.listing(db, date, evening, now),
+    ordered: evening.ordered,
+    asked: lines.sum(line => line.asked),
+    covered: lines.sum(line => line.covered),
+  }
+}
+
+fn order_lines(db: State, staff: Staff, date: Date) -> List<OrderLine> {
+  db.orders.all().under(date).to_list().map(((key, order)) => order_line(db, staff, key.1, order))
+}
+
+fn order_line(db: State, staff: Staff, household: Str, order: Order) -> OrderLine {
+  Request { asked, covered } = access.request(db, User.of_staff(staff), order.evening, household)
+    else panic("every order has a request")
+  OrderLine { household, name: account.name_of(db, household), meals: order.meals, asked, covered }
+}
+
+fn gifts_used(db: State, date: Date) -> List<GiftUsed> {
+  db.draws.all().under(date).values().map(draw => {
+    gift = db.gifts.get(draw.gift_id) else panic("a gift that's been used is never removed")
+    GiftUsed { id: draw.gift_id, giver: gift_book.giver_name(db, gift), meals: draw.meals }
+  })
 }

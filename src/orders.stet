@@ -95,7 +95,7 @@ fn save(edit db: State, tx: Tx, date: Date, choice: Choice) {
   db.requests.put(key, Private(tx.user_id, Request { asked: choice.asked }))
 }
 
-fn remove(edit db: State, key: OrderKey) {
+pub fn remove(edit db: State, key: OrderKey) {
   order = db.orders.get(key) else return
   evening = calendar.evening(db, order.evening)
   db.evenings.put(order.evening, Evening { ..evening, ordered: evening.ordered - order.meals })

@@ -17,13 +17,13 @@ test "placing, changing and canceling an order each move the evening's count" {
     order(bashir, 1, meals: 3)
     (first, second) = (Choice { meals: 4, asked: 2 }, Choice { meals: 6, asked: 1 })
     _ = ali.send(Server.orders.change(march(1), Edit.of(first, second)))
-    expect organizer.send(Server.office.one_evening(march(1))).ordered == 9
+    expect organizer.send(Server.office.report(march(1))).summary.ordered == 9
     expect ali.send(Server.orders.for_evening(march(1))).order?.choice == second
 
     expect ali.send(Server.orders.cancel(march(1), Seen.of(first))) fails e
       and e.code == "changed_elsewhere"
     ali.send(Server.orders.cancel(march(1), Seen.of(second)))
-    expect organizer.send(Server.office.one_evening(march(1))).ordered == 3
+    expect organizer.send(Server.office.report(march(1))).summary.ordered == 3
     expect ali.send(Server.orders.meals_by_evening()).is_empty()
   })
 }
@@ -75,7 +75,7 @@ test "of five families who race for 20 meals, six at a time, exactly three succe
     families = ["ali", "bashir", "dawud", "farah", "hana"].map(name => joined(name))
     replies = tasks.map_index(families.size, i => families[i].post_call(ordering(1, meals: 6)))
     expect replies.count(reply => reply.status() == 200) == 3
-    expect organizer.send(Server.office.one_evening(march(1))).ordered == 18
+    expect organizer.send(Server.office.report(march(1))).summary.ordered == 18
   })
 }
 
@@ -86,7 +86,7 @@ test "an order that's sent again after a restart is placed once" {
     kill()
     start([])
     order(ali, 1, meals: 4, asked: 2)
-    expect organizer.send(Server.office.one_evening(march(1))).ordered == 4
+    expect organizer.send(Server.office.report(march(1))).summary.ordered == 4
   })
 }
 

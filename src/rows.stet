@@ -106,6 +106,10 @@ pub fn Gift.amount(self) -> Money { Money(@price) * @meals }
 
 pub fn Gift.unused(self) -> Size { @meals - @used }
 
+pub fn Gift.is_usable_on(self, date: time.Date) -> Bool {
+  @is_confirmed and @evening <= date and @used < @meals
+}
+
 pub data GiftIndexes { household: store.Index<Text> }
 
 pub GiftIndexes is store.Indexes<Text, Gift> {

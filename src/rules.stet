@@ -49,7 +49,9 @@ fn is_own_and_open(state: State, tx: Tx, key: OrderKey) -> Bool {
 
 pub fn orders_are_own(before: State, after: State, tx: Tx) -> Bool {
   after.orders.all_changes(before.orders, (key, old_row, new_row) => {
+    is_lowered = (new_row?.meals else 0) < (old_row?.meals else 0)
     is_own_and_open(before, tx, key)
+      or (is_organizer(tx) and is_lowered)
       or (tx.role >= Role.packer.rank() and is_tick(old_row, new_row))
   })
 }
@@ -61,7 +63,8 @@ fn is_tick(old_row: Order?, new_row: Order?) -> Bool {
 
 pub fn requests_are_own(before: State, after: State, tx: Tx) -> Bool {
   after.requests.all_changes(before.requests, (key, old_row, new_row) => {
-    inside(new_row).asked == inside(old_row).asked or is_own_and_open(before, tx, key)
+    (was, now) = (inside(old_row).asked, inside(new_row).asked)
+    now == was or is_own_and_open(before, tx, key) or (is_organizer(tx) and now < was)
   })
 }
 

@@ -102,6 +102,12 @@ test "only a family places or changes its order or its request, and only until o
     .contains("only until orders close")
 }
 
+test "the organizer can lower another family's order, and a packer can't" {
+  expect broken_rule("organizer", 15, db => force_order(edit db, "ali", 1, 1)) == ""
+  expect broken_rule("packer", 15, db => force_order(edit db, "ali", 2, 2))
+    .contains("only lower it")
+}
+
 test "a packer can tick another family's order, and a neighbor can't" {
   key = (march(1), "ali")
   expect broken_rule("packer", db => {

@@ -72,7 +72,7 @@ pub State is saved_state.Stored {
     proved require prices_kept
 
     orders_kept = tx.keeps_rule(
-      "only a family places or changes its order, and only until orders close",
+      "a family controls its order only until orders close, and the organizer can only lower it",
       rules.orders_are_own(before, after, tx),
     )
     proved require orders_kept

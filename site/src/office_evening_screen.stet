@@ -1,16 +1,31 @@
 // One evening, as the organizer sees it.
 import locale
 import time { Date }
-import ../../src/office
+import widgets/dialog
+import ../../src/office { Report }
+import ../../src/planning
 import ./layout { Office }
+import ./order_table { OrderTable }
 import ./plan_dialogs { EditPlanDialog }
 import ./words
 
 view OfficeEveningScreen(date: Date) at "/kitchen/evenings/{date}" in Office {
-  live evening = await Server.office.one_evening(date)
-  live listing = @evening.listing
+  live report = await Server.office.report(date)
+  live listing = @report.summary.listing
   live plan = @listing.plan
   var is_editing = false
+
+  fn close_orders() {
+    detail =
+      "Gifts will be shared out straight away, and families can't change their orders after that."
+    if await dialog.confirm(
+      "Close orders for {words.long_day(date)}?",
+      detail,
+      accept: "Close them",
+    ) {
+      await Server.planning.close(date)
+    }
+  }
 
   <title>{words.long_day(date)}</title>
   <header>
@@ -22,12 +37,46 @@ view OfficeEveningScreen(date: Date) at "/kitchen/evenings/{date}" in Office {
         if not @plan.menu.is_blank() { " · {@plan.menu}" }
       </p>
     </hgroup>
+    <a class="button ghost" href="/packing?evening={date}">"Packing list"</a>
     <button on.click={@is_editing = true}>"Edit"</button>
+    if @report.may_close {
+      <button class="primary" on.click={await close_orders()}>"Close orders now"</button>
+    }
   </header>
-  <dl class="stats">
-    <div><dt>"Meals ordered"</dt><dd>"{@evening.ordered} of {@plan.capacity}"</dd></div>
-  </dl>
+  <Figures report={@report}/>
+  <OrderTable date={date} lines={@report.lines}/>
+  if not @report.gifts_used.is_empty() {
+    <h2>"Gifts used this evening"</h2>
+    <ul class="list used">
+      for gift in @report.gifts_used {
+        <li><div>{gift.giver}</div><span>{words.meals(gift.meals)}</span></li>
+      }
+    </ul>
+  }
   if @is_editing {
     <EditPlanDialog date={date} plan={@plan} on.close={@is_editing = false}/>
+  }
+}
+
+view Figures(report: Report) {
+  live summary = report.summary
+  live shortfall = @summary.asked - @summary.covered - report.gifts_waiting
+
+  <dl class="stats">
+    <div>
+      <dt>"Meals ordered"</dt><dd>"{@summary.ordered} of {@summary.listing.plan.capacity}"</dd>
+    </div>
+    <div><dt>"Asked to be covered"</dt><dd>"{@summary.asked}"</dd></div>
+    <div><dt>"Covered"</dt><dd>"{@summary.covered}"</dd></div>
+    <div><dt>"Gift meals waiting"</dt><dd>"{report.gifts_waiting}"</dd></div>
+  </dl>
+  if @shortfall > 0 and @summary.listing.phase is :open | :closed {
+    <p class="alert warning">
+      <span>
+        "Gifts are {words.meals(@shortfall)} short. Any that you "
+        <a href="/kitchen/gifts">"confirm or record"</a>
+        " by this evening's midnight will still count."
+      </span>
+    </p>
   }
 }

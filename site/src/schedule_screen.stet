@@ -10,18 +10,28 @@ import ./layout { Office }
 import ./plan_dialogs { AddEveningsDialog }
 import ./words
 
-data Line { date: Date, menu: Text, phase: Phase, ordered: Int, capacity: Int }
+data Line {
+  date: Date,
+  menu: Text,
+  phase: Phase,
+  ordered: Int,
+  capacity: Int,
+  asked: Int,
+  covered: Int,
+}
 
 Line is fields.Fields
 
 fn line_of(evening: Summary) -> Line {
-  Summary { listing, ordered } = evening
+  Summary { listing, ordered, asked, covered } = evening
   Line {
     date: listing.date,
     menu: listing.plan.menu,
     phase: listing.phase,
     ordered,
     capacity: listing.plan.capacity,
+    asked,
+    covered,
   }
 }
 
@@ -36,6 +46,8 @@ view ScheduleScreen() at "/kitchen/evenings" in Office {
     column("menu", "Menu", cell_class: "wrap"),
     column("phase", "Status"),
     column("ordered", "Meals ordered"),
+    column("asked", "Asked"),
+    column("covered", "Covered"),
   ]
   live table = data_table.table(@lines, line => "{line.date}", @columns, default_sort: "date")
 

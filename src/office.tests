@@ -1,0 +1,68 @@
+import test_tabs { css }
+import server/scenarios { TestClient }
+import ./account { joined }
+import ./helpers { give, give_and_pay, march, open_kitchen, order }
+import ./main { play }
+import ./planning
+
+with scenarios
+
+// Ten meals are ordered for March 1. Six are asked for, and only three gift meals can be used.
+fn short_evening() -> TestClient {
+  (organizer, ali, bashir, dawud) =
+    (open_kitchen(), joined("ali"), joined("bashir"), joined("dawud"))
+  order(ali, 1, meals: 5, asked: 4)
+  order(bashir, 1, meals: 2, asked: 2)
+  order(dawud, 1, meals: 3)
+  give_and_pay(dawud, organizer, 1, meals: 3)
+  give_and_pay(dawud, organizer, 2, meals: 8)
+  _ = give(dawud, 1, meals: 9)
+  organizer
+}
+
+test "the organizer is warned of a shortfall, closes orders and sees who was covered"
+    with test_tabs {
+  play(() => {
+    tab = short_evening().open_tab("/kitchen/evenings/2027-03-01")
+    expect tab.texts(css(".stats dd")) == ["10 of 20", "6", "0", "3"]
+    expect tab.has_text(css(".alert"), "Gifts are 3 meals short.")
+    tab.click("Close orders now")
+    tab.click("Close them")
+    expect tab.texts(css(".stats dd")) == ["10 of 20", "6", "3", "0"]
+    expect tab.texts(css("tbody tr > :nth-child(-n+4)")).join(" ")
+      == "ali 5 4 2 bashir 2 2 1 dawud 3 – –"
+    expect tab.texts(css(".used li > *")) == ["dawud", "3 meals"]
+    expect not tab.is_visible("Close orders now")
+
+    tab.visit("/kitchen/evenings")
+    expect tab.texts(css("tbody tr > :nth-child(n+3)"))[..8]
+      == ["Orders closed", "10 of 20", "6", "3", "Taking orders", "0 of 20", "0", "0"]
+  })
+}
+
+test "the organizer can lower an order after closing, but not raise it or undo its cover"
+    with test_tabs {
+  play(() => {
+    organizer = short_evening()
+    organizer.send(Server.planning.close(march(1)))
+    tab = organizer.open_tab("/kitchen/evenings/2027-03-01")
+    tab.click("Lower ali's order")
+    for (meals, answer) in [
+      ("6", "Enter fewer than 5."),
+      ("1", "Gifts have covered 2, so it can't go lower."),
+    ] {
+      tab.type("Meals to keep", meals)
+      tab.click("Lower it")
+      expect tab.is_visible(answer)
+    }
+
+    tab.type("Meals to keep", "3")
+    tab.click("Lower it")
+    tab.click("Lower dawud's order")
+    tab.type("Meals to keep", "0")
+    tab.click("Lower it")
+    expect tab.texts(css("tbody tr > :nth-child(-n+4)")).join(" ") == "ali 3 3 2 bashir 2 2 1"
+    expect tab.texts(css(".stats dd")) == ["5 of 20", "5", "3", "0"]
+      and tab.count(css("dialog")) == 0
+  })
+}
