@@ -59,8 +59,9 @@ fn set_up_users(name: Str) -> Customer {
     people: [family],
     staff: [copy organizer, copy packer],
     staff_only: [
-      "/_calls/people/*", "/_calls/planning/*", "/_calls/office/*", "/_calls/packing/*",
-      "/_calls/gift_book/*", "/_calls/kitchen/save", "/_calls/kitchen/time_zones",
+      "/_calls/people/*", "/_calls/planning/*", "/_calls/office/*", "/_calls/calling_off/*",
+      "/_calls/packing/*", "/_calls/gift_book/*", "/_calls/kitchen/save",
+      "/_calls/kitchen/time_zones",
     ],
     refused: [(signed_out, "/_calls/account/me"), (packer, not_for_packers)],
     leavers: [(leaver, organizer.new_call(Server.people.set_disabled(leaver_id, true)))],

@@ -22,6 +22,7 @@ import ./state { database }
 claim never uses private_rows.read_as except [
   access.look_inside,
   matching.settle,
+  matching.release_gifts,
   state.State.rules,
   state.State.invariants,
 ]

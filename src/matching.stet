@@ -35,6 +35,16 @@ pub fn settle(edit db: State, now: Moment) {
   }
 }
 
+// Undoes an evening's matching, so that the gifts that it used can wait for another.
+pub fn release_gifts(edit db: State, date: Date) {
+  for key in db.requests.all().under(date).keys() { set_covered(edit db, key, 0) }
+  for (key, draw) in db.draws.all().under(date).to_list() {
+    gift = gift_at(db, draw.gift_id)
+    db.gifts.put(draw.gift_id, Gift { ..gift, used: gift.used - draw.meals })
+    db.draws.remove(key)
+  }
+}
+
 fn cover_requests(edit db: State, date: Date) {
   line = line_up(db, date)
   requests = line.map(key => request_at(db, key))

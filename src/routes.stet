@@ -3,6 +3,7 @@ import server/backend
 import server/http
 import ./account
 import ./account_mail
+import ./calling_off
 import ./evenings
 import ./gift_book
 import ./gifts
@@ -25,6 +26,7 @@ pub fn config() -> http.Config {
 // A file's add_routes serves its queries and mutations.
 pub fn add(edit router: backend.Router) {
   account.add_routes(edit router)
+  calling_off.add_routes(edit router)
   evenings.add_routes(edit router)
   gift_book.add_routes(edit router)
   gifts.add_routes(edit router)

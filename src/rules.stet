@@ -126,7 +126,8 @@ pub fn oldest_gifts_go_first(before: State, after: State) -> Bool {
 pub fn cover_lasts(before: State, after: State) -> Bool {
   after.requests.all_changes(before.requests, (key, old_row, new_row) => {
     (was, now) = (inside(old_row).covered, inside(new_row).covered)
-    now == was or (now > was and after.evenings.get(key.0)?.status == :closed)
+    status = after.evenings.get(key.0)?.status
+    now == was or (now > was and status == :closed) or (now == 0 and status == :called_off)
   })
 }
 

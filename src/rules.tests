@@ -2,7 +2,7 @@
 // rule were weakened or removed.
 import server/saved_state
 import ./helpers { at, march, usual_plan }
-import ./rows { Draw, Kitchen }
+import ./rows { Draw, Kitchen, Status }
 
 fn sample_state() -> State {
   var sample = State {}
@@ -187,4 +187,15 @@ test "meals are only covered once orders close" {
   covered = Private("ali", Request { asked: 2, covered: 1 })
   expect broken_rule("ali", db => db.requests.put((march(1), "ali"), covered))
     .contains("only covered once orders close")
+}
+
+test "a covered meal stays so unless its evening is called off" {
+  status = each(Status.open, :closed, :called_off)
+  key = (march(1), "ali")
+  var before = sample_state()
+  before.requests.put(key, Private("ali", Request { asked: 2, covered: 1 }))
+  var after = copy before
+  _ = after.evenings.update(march(1), it => { it.status = status })
+  after.requests.put(key, Private("ali", Request { asked: 2 }))
+  expect cover_lasts(before, after) == (status is :called_off)
 }

@@ -97,7 +97,7 @@ pub State is saved_state.Stored {
 
     tx.guard_rule("gifts are used oldest first", rules.oldest_gifts_go_first(before, after))
     tx.guard_rule(
-      "meals are only covered once orders close, and are then never taken back",
+      "meals are only covered once orders close, and stay so unless the evening is called off",
       rules.cover_lasts(before, after),
     )
   }

@@ -1,7 +1,9 @@
 // One evening, as the organizer sees it.
 import locale
+import router
 import time { Date }
 import widgets/dialog
+import ../../src/calling_off
 import ../../src/office { Report }
 import ../../src/planning
 import ./layout { Office }
@@ -27,6 +29,20 @@ view OfficeEveningScreen(date: Date) at "/kitchen/evenings/{date}" in Office {
     }
   }
 
+  fn call_off() {
+    detail = "Nobody will be charged, and its gifts will wait for a later evening. Families aren't emailed, so do tell them."
+    if await dialog.confirm(
+      "Call off {words.long_day(date)}?",
+      detail,
+      accept: "Call it off",
+      is_destructive: true,
+    ) {
+      is_removed = @report.lines.is_empty()
+      await Server.calling_off.call_off(date)
+      if is_removed { router.replace("/kitchen/evenings") }
+    }
+  }
+
   <title>{words.long_day(date)}</title>
   <header>
     <hgroup>
@@ -38,6 +54,11 @@ view OfficeEveningScreen(date: Date) at "/kitchen/evenings/{date}" in Office {
       </p>
     </hgroup>
     <a class="button ghost" href="/packing?evening={date}">"Packing list"</a>
+    if @listing.phase is :called_off {
+      <button on.click={await Server.calling_off.bring_back(date)}>"Bring it back"</button>
+    } else {
+      <button class="ghost" on.click={await call_off()}>"Call off"</button>
+    }
     <button on.click={@is_editing = true}>"Edit"</button>
     if @report.may_close {
       <button class="primary" on.click={await close_orders()}>"Close orders now"</button>

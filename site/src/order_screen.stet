@@ -107,6 +107,10 @@ view OrderCard(evening: Listing, order: OwnOrder, currency: Str, on.change) {
         <button on.click={on.change()}>"Change"</button>
         <button class="ghost" on.click={await cancel()}>"Cancel order"</button>
       </div>
+    } else if evening.phase is :called_off {
+      <p class="alert warning">
+        "We're sorry: this evening has been called off. There's nothing to pay."
+      </p>
     } else {
       <Outcome
         order={order}

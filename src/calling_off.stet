@@ -1,0 +1,30 @@
+// Calling an evening off, as when the moon is sighted a day early or the oven breaks.
+import calls
+import time { Date }
+import server/backend { Staff, Tx }
+import ./calendar
+import ./matching
+import ./rows { Evening }
+import ./state { State }
+
+// An evening with no orders is just taken off the calendar. Any other stays, so that its families
+// can see what happened.
+export mutation call_off(_staff: Staff, edit db: State, edit tx: Tx, date: Date) {
+  evening = calendar.evening(db, date)
+  if evening.ordered == 0 { return db.evenings.remove(date) }
+  if db.orders.all().under(date).values().any(order => order.is_collected) {
+    fail calls.invalid("Some meals have been collected, so it's too late to call it off.")
+  }
+
+  db.evenings.put(date, Evening { ..evening, status: :called_off })
+  matching.release_gifts(edit db, date)
+  matching.settle(edit db, tx.now)
+}
+
+// If its orders were due to close meanwhile, they close at once and gifts are shared out afresh.
+export mutation bring_back(_staff: Staff, edit db: State, edit tx: Tx, date: Date) {
+  evening = calendar.evening(db, date)
+  if evening.status is not :called_off { return }
+  db.evenings.put(date, Evening { ..evening, status: :open })
+  matching.settle(edit db, tx.now)
+}
