@@ -5,7 +5,7 @@ import time { Date }
 import server/backend { User }
 import server/private_rows { Private }
 import ./roles { Role }
-import ./rows { Gift, Order, Request }
+import ./rows { Gift, Order, Payment, Request }
 import ./state { State }
 
 pub fn may_pack(user: User) -> Bool { user.role >= Role.packer.rank() }
@@ -28,9 +28,18 @@ pub fn look_inside<T>(user: User, stored: Private<T>) -> read T? {
 
 pub fn own_order(db: State, user: User, date: Date) -> Order? { db.orders.get((date, user.id)) }
 
-// The user's own orders, from the earliest.
-pub fn own_orders(db: State, user: User) -> List<Order> {
-  db.orders.all_with_key(it => it.household, user.id).values()
+// A household's orders, from the earliest.
+pub fn orders_of(db: State, user: User, household: Str) -> List<Order> {
+  if household != user.id and not may_organize(user) { return [] }
+  db.orders.all_with_key(it => it.household, household).values()
+}
+
+// A household's payments with their ids, from the earliest.
+pub fn payments_of(db: State, user: User, household: Str) -> List<(Text, Payment)> {
+  db.payments.all()
+    .under(household)
+    .to_list()
+    .filter_map(((key, stored)) => { (copy key.1, copy try look_inside(user, stored)) })
 }
 
 // Returns none if there's no such order, or if it's another family's and the user isn't an

@@ -45,7 +45,7 @@ fn play_with_evenings(scene: fn()) {
 const not_for_packers = """
   /_calls/* except /_calls/account/* /_calls/reset/* /_calls/session /_calls/sign_out
   /_calls/kitchen/details /_calls/evenings/* /_calls/gifts/* /_calls/orders/*
-  /_calls/packing/*
+  /_calls/packing/* /_calls/bills/*
   """
 
 // This is called for each of two families, on one server.
@@ -59,8 +59,8 @@ fn set_up_users(name: Str) -> Customer {
     people: [family],
     staff: [copy organizer, copy packer],
     staff_only: [
-      "/_calls/people/*", "/_calls/planning/*", "/_calls/office/*", "/_calls/calling_off/*",
-      "/_calls/packing/*", "/_calls/gift_book/*", "/_calls/kitchen/save",
+      "/_calls/people/*", "/_calls/planning/*", "/_calls/office/*", "/_calls/ledger/*",
+      "/_calls/calling_off/*", "/_calls/packing/*", "/_calls/gift_book/*", "/_calls/kitchen/save",
       "/_calls/kitchen/time_zones",
     ],
     refused: [(signed_out, "/_calls/account/me"), (packer, not_for_packers)],

@@ -21,11 +21,11 @@ pub data OrderPage { evening: Listing, order: OwnOrder?, usual_meals: Meals }
 
 // The calendar is often in view of others, so this leaves out what was asked for.
 export query meals_by_evening(user: User, db: State) -> List<(Date, Int)> {
-  access.own_orders(db, user).map(order => (order.evening, Int(order.meals)))
+  access.orders_of(db, user, user.id).map(order => (order.evening, Int(order.meals)))
 }
 
 export query for_evening(user: User, now: Now, db: State, date: Date) -> OrderPage {
-  latest = access.own_orders(db, user).max_by(order => order.placed_at)
+  latest = access.orders_of(db, user, user.id).max_by(order => order.placed_at)
   OrderPage {
     evening: evenings.listing(db, date, calendar.evening(db, date), now),
     order: own_order(db, user, date),

@@ -3,11 +3,13 @@ import server/backend
 import server/http
 import ./account
 import ./account_mail
+import ./bills
 import ./calling_off
 import ./evenings
 import ./gift_book
 import ./gifts
 import ./kitchen
+import ./ledger
 import ./matching
 import ./office
 import ./orders
@@ -26,11 +28,13 @@ pub fn config() -> http.Config {
 // A file's add_routes serves its queries and mutations.
 pub fn add(edit router: backend.Router) {
   account.add_routes(edit router)
+  bills.add_routes(edit router)
   calling_off.add_routes(edit router)
   evenings.add_routes(edit router)
   gift_book.add_routes(edit router)
   gifts.add_routes(edit router)
   kitchen.add_routes(edit router)
+  ledger.add_routes(edit router)
   office.add_routes(edit router)
   orders.add_routes(edit router)
   packing.add_routes(edit router)

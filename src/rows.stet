@@ -120,3 +120,13 @@ pub GiftIndexes is store.Indexes<Text, Gift> {
 
 // How many of a gift's meals one evening used. Nothing ties a gift to the household that it fed.
 pub data Draw { gift_id: Text, meals: GiftMeals }
+
+// ## Payments
+
+// An amount below zero is money that was handed back.
+pub type Amount = Money
+  where it != 0 and -1_000_000_000 <= it <= 1_000_000_000, "Enter an amount other than 0."
+
+// What a family has paid toward its own meals. Paying less than its orders cost would give a family
+// away, so these are private too.
+pub data Payment { amount: Amount, paid_at: Moment }

@@ -111,6 +111,14 @@ pub fn gifts_stay_as_given(before: State, after: State, tx: Tx) -> Bool {
 
 fn is_own_gift(gift: Gift, tx: Tx) -> Bool { gift.giver == :household(tx.user_id) }
 
+// ## Payments
+
+pub fn organizer_records_payments(before: State, after: State, tx: Tx) -> Bool {
+  after.payments.all_changes(before.payments, (key, _, new_row) => {
+    is_organizer(tx) and (new_row is none or new_row?.owner == key.0)
+  })
+}
+
 // ## Matching
 
 pub fn oldest_gifts_go_first(before: State, after: State) -> Bool {

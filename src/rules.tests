@@ -2,7 +2,7 @@
 // rule were weakened or removed.
 import server/saved_state
 import ./helpers { at, march, usual_plan }
-import ./rows { Draw, Kitchen, Status }
+import ./rows { Draw, Kitchen, Payment, Status }
 
 fn sample_state() -> State {
   var sample = State {}
@@ -148,6 +148,13 @@ test "a gift stays as it was given, and can only be taken back before it's confi
   expect broken_rule("dawud", db => {
     _ = db.gifts.update("2 paid", it => { it.meals = 9 })
   }).contains("as it was given")
+}
+
+test "only the organizer records a payment" {
+  payment = Private("ali", Payment { amount: 20, paid_at: Moment.epoch() })
+  expect broken_rule("organizer", db => db.payments.put(("ali", "1"), payment)) == ""
+  expect broken_rule(each("ali", "packer"), db => db.payments.put(("ali", "1"), payment))
+    .contains("records a payment")
 }
 
 // Returns the rule that's broken by closing March 1 with these shares and these draws.

@@ -7,8 +7,8 @@ import server/saved_state
 import server/store
 import ./roles { Role }
 import ./rows {
-  Draw, Evening, EveningIndexes, Gift, GiftIndexes, Kitchen, Order, OrderIndexes, OrderKey, Request,
-  UserName,
+  Draw, Evening, EveningIndexes, Gift, GiftIndexes, Kitchen, Order, OrderIndexes, OrderKey, Payment,
+  Request, UserName,
 }
 import ./rules
 
@@ -22,6 +22,9 @@ pub type State {
   // By an id that sorts after those of older gifts.
   pub gifts: store.Table<Text, Gift, store.InMemory, GiftIndexes> = store.Table(),
   pub draws: store.Table<(Date, Text), Draw> = store.Table(),  // by evening and gift
+
+  // By household and id.
+  pub payments: store.Table<(Text, Text), Private<Payment>> = store.Table(),
 }
 
 pub State is store.Tables
@@ -46,7 +49,16 @@ pub State is saved_state.Stored {
   // nothing is saved.
   fn rules(before: State, after: State, edit tx: saved_state.Tx) {
     // A new table won't compile until it's listed here, as a reminder to give it a rule.
-    State { kitchen: _, names: _, evenings: _, orders: _, requests: _, gifts: _, draws: _ } = after
+    State {
+      kitchen: _,
+      names: _,
+      evenings: _,
+      orders: _,
+      requests: _,
+      gifts: _,
+      draws: _,
+      payments: _,
+    } = after
 
     tx.guard_rule(
       "only the organizer can set someone else's name",
@@ -94,6 +106,12 @@ pub State is saved_state.Stored {
       rules.gifts_stay_as_given(before, after, tx),
     )
     proved require gifts_kept
+
+    payments_kept = tx.keeps_rule(
+      "only the organizer records a payment",
+      rules.organizer_records_payments(before, after, tx),
+    )
+    proved require payments_kept
 
     tx.guard_rule("gifts are used oldest first", rules.oldest_gifts_go_first(before, after))
     tx.guard_rule(

@@ -1,0 +1,70 @@
+// What a family owes for its own meals. Gifts are paid for apart from these.
+import fields
+import time { Date }
+import server/backend { User }
+import ./access
+import ./account
+import ./calendar
+import ./rows { Meals, MealsOrNone, Money, Order, Price, Status }
+import ./state { State }
+
+pub data Charge { evening: Date, status: Status, meals: Int, covered: Int, amount: Money }
+
+pub Charge is fields.Fields
+
+pub data Receipt { key id: Text, date: Date, amount: Money }
+
+pub data Bill {
+  name: Text,
+  charges: List<Charge>,
+  receipts: List<Receipt>,
+  charged: Money,
+  paid: Money,
+  owed: Money,
+}
+
+export query mine(user: User, db: State) -> Bill { bill_of(db, user, user.id) }
+
+pub fn bill_of(db: State, user: User, household: Str) -> Bill {
+  charges = access.orders_of(db, user, household).map(order => charge(db, user, household, order))
+  receipts = access.payments_of(db, user, household).map(((id, payment)) => Receipt {
+    id,
+    date: calendar.today(db, payment.paid_at),
+    amount: payment.amount,
+  })
+
+  (charged, paid) = (charges.sum(it => it.amount), receipts.sum(it => it.amount))
+  Bill {
+    name: account.name_of(db, household),
+    charges,
+    receipts,
+    charged,
+    paid,
+    owed: charged - paid,
+  }
+}
+
+fn charge(db: State, user: User, household: Str, order: Order) -> Charge {
+  evening = db.evenings.get(order.evening) else panic("an evening that has orders is never removed")
+  request =
+    access.request(db, user, order.evening, household) else panic("every order has a request")
+  Charge {
+    evening: order.evening,
+    status: evening.status,
+    meals: order.meals,
+    covered: request.covered,
+    amount: amount_due(evening.status, evening.plan.price, order.meals, request.covered),
+  }
+}
+
+// An order goes on the bill when its evening closes, since only then is its cover known.
+fn amount_due(status: Status, price: Price, meals: Meals, covered: MealsOrNone) -> Money {
+  require covered <= meals
+
+  // Each meal that's served is paid for once, by the family or by a gift.
+  claim if status is :closed { result.units + covered * price.units == meals * price.units }
+  claim if status is not :closed or covered == meals { result == 0 }
+  claim result >= 0
+
+  if status is :closed { Money(price) * (meals - covered) } else { 0 }
+}

@@ -1,0 +1,56 @@
+import calls { Seen }
+import tasks
+import server/scenarios { TestClient, wait }
+import ./account { joined }
+import ./calling_off
+import ./helpers { give_and_pay, march, open_kitchen, order }
+import ./ledger
+import ./main { play }
+import ./people { invited }
+import ./planning
+
+with scenarios
+
+// Ali has 5 meals on the 1st, of which 2 are covered, 4 on the 2nd, which is called off, and 3 on
+// the 3rd, which is still open. Bashir gave the 2, and has 1 meal on the 1st.
+fn three_evenings() -> (TestClient, TestClient, Text) {
+  (organizer, (ali, ali_id), bashir) = (open_kitchen(), invited("ali"), joined("bashir"))
+  give_and_pay(bashir, organizer, 1, meals: 2)
+  order(bashir, 1, meals: 1)
+  for day in 1..=3 { order(ali, day, meals: 6 - day, asked: 3) }
+  organizer.send(Server.planning.close(march(1)))
+  organizer.send(Server.calling_off.call_off(march(2)))
+  (organizer, ali, ali_id)
+}
+
+test "a family owes for the meals that weren't covered, on the evenings that have closed" {
+  play(() => {
+    (organizer, ali, ali_id) = three_evenings()
+    expect ali.send(Server.bills.mine()).owed == 22.50
+    organizer.send(Server.ledger.record_payment(ali_id, Seen.of(Money(0)), 20))
+    wait(56h)
+    bill = ali.send(Server.bills.mine())
+    expect bill.charges.map(it => it.amount) == [22.50, 0, 22.50] and bill.owed == 25
+  })
+}
+
+test "a payment that two organizers write down at once is counted once" {
+  play(() => {
+    (organizer, ali, ali_id) = three_evenings()
+    organizers = [organizer, invited("omar", :organizer).0]
+    recording = Server.ledger.record_payment(ali_id, Seen.of(Money(0)), 20)
+    replies = tasks.map_index(2, i => organizers[i].post_call(recording))
+    expect replies.count(reply => reply.status() == 200) == 1
+    expect ali.send(Server.bills.mine()).paid == 20
+  })
+}
+
+test "only the organizer records a payment or sees another family's bill" {
+  play(() => {
+    ((_, ali, ali_id), (packer, _)) = (three_evenings(), invited("pat", :packer))
+    expect ali.send(Server.ledger.record_payment(ali_id, Seen.of(Money(0)), 20)) fails e
+      and e.kind is :forbidden
+    expect packer.send(Server.ledger.bill(ali_id)) fails e and e.kind is :forbidden
+    expect packer.send(Server.bills.mine()).charges.is_empty()
+  })
+}
