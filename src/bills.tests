@@ -1,5 +1,6 @@
 import calls { Seen }
 import tasks
+import test_tabs { css }
 import server/scenarios { TestClient, wait }
 import ./account { joined }
 import ./calling_off
@@ -52,5 +53,39 @@ test "only the organizer records a payment or sees another family's bill" {
       and e.kind is :forbidden
     expect packer.send(Server.ledger.bill(ali_id)) fails e and e.kind is :forbidden
     expect packer.send(Server.bills.mine()).charges.is_empty()
+  })
+}
+
+// ## Through the page
+
+test "a family's bill has each evening, and follows the organizer's entries" with test_tabs {
+  play(() => {
+    (organizer, ali, _) = three_evenings()
+    (tab, office) = (ali.open_tab("/bill"), organizer.open_tab("/kitchen/bills"))
+    expect tab.texts(css("tbody tr > *")).join("|")
+      == "Wed, Mar 3|3|0|Not yet|Tue, Mar 2|4|0|Called off|Mon, Mar 1|5|2|$22.50"
+    expect office.texts(css(".stats dd")) == ["$30.00", "2", "$0.00"]
+
+    office.click("ali")
+    for amount in ["10", "15"] {
+      office.type("Amount", amount)
+      office.click("Record payment")
+    }
+
+    wait(3s)
+    expect tab.texts(css(".stats dd")) == ["$2.50", "$22.50", "$25.00"]
+      and tab.is_visible("In credit")
+    expect tab.texts(css(".payments strong")) == ["$10.00", "$15.00"]
+
+    // One family's credit doesn't lower what another owes.
+    office.visit("/kitchen/bills")
+    expect office.texts(css(".stats dd")) == ["$7.50", "1", "$25.00"]
+    expect office.texts(css("tbody tr > *")).join("|")
+      == "ali|5|2|$25.00|$2.50 in credit|bashir|1|0|$0.00|$7.50"
+
+    office.click("ali")
+    office.click("Remove $15.00")
+    office.click("Remove it")
+    expect office.texts(css(".stats dd")) == ["$12.50", "$22.50", "$10.00"]
   })
 }

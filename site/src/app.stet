@@ -3,6 +3,8 @@ import calls { CallError }
 import site
 import ./layout { Doorway }
 import ./account_screen
+import ./balances_screen
+import ./bill_screens
 import ./gift_book_screen
 import ./gifts_screen
 import ./home_screen

@@ -44,6 +44,7 @@ pub view Shell(children: view()) in Layout {
       <nav aria-label="Main">
         <NavLink to="/" sections={["", "evenings"]} icon={icons.calendar_days} label="Evenings"/>
         <NavLink to="/gifts" sections={["gifts"]} icon={icons.hand_heart} label="Gifts"/>
+        <NavLink to="/bill" sections={["bill"]} icon={icons.receipt_text} label="Bill"/>
         if @me.may_pack {
           <NavLink to="/packing" sections={["packing"]} icon={icons.package} label="Packing"/>
         }
@@ -80,6 +81,7 @@ view NavLink(to: Href, sections: List<Text>, icon: icons.Drawing, label: Str) {
 table Desk | label: Str {
   evenings | "Evenings"
   gifts    | "Gift book"
+  bills    | "Bills"
   people   | "People"
   settings | "Settings"
 }
