@@ -165,3 +165,38 @@ test "once orders close, a family sees what was covered and what it owes" with t
       and not tab.is_visible("Change")
   })
 }
+
+test "an order is repeated, without its gift, on the evenings that have room" with test_tabs {
+  play(() => {
+    (organizer, ali) = (open_kitchen(), joined("ali"))
+    _ = organizer.send(Server.planning.add(march(4), march(5), usual_plan()))
+    order(joined("bashir"), 3, meals: 18)
+    order(ali, 2, meals: 3, asked: 1, gift_meals: 2)
+    tab = ali.open_tab("/evenings/2027-03-02")
+    tab.click("Repeat on other evenings")
+    tab.click("Tick them all")
+    tab.click("Thu, Mar 4 · $7.50 a meal")
+    tab.click("Order for 2 evenings")
+    expect tab.is_visible("Ordered for 2 more evenings.")
+    expect ali.send(Server.orders.meals_by_evening()) == [1, 2, 5].map(day => (march(day), 3))
+    expect ali.send(Server.orders.for_evening(march(5))).order?.choice.asked == 1
+    expect ali.send(Server.gifts.mine()).size == 1
+  })
+}
+
+test "if an evening fills up while an order is being repeated, the family is told which"
+    with test_tabs {
+  play(() => {
+    (_, ali, bashir) = (open_kitchen(), joined("ali"), joined("bashir"))
+    order(ali, 1, meals: 3)
+    tab = ali.open_tab("/evenings/2027-03-01")
+    tab.click("Repeat on other evenings")
+    tab.click("Tick them all")
+    tab.set_network(:late_request(2s))
+    tab.click("Order for 2 evenings")
+    order(bashir, 3, meals: 20)
+    wait(30s)
+    expect tab.is_visible("Wed, Mar 3: The kitchen is full that evening.")
+    expect ali.send(Server.orders.meals_by_evening()).size == 2
+  })
+}

@@ -12,6 +12,7 @@ import ../../src/rows { Money }
 import ./evening_banner { EveningBanner }
 import ./layout { Shell }
 import ./order_forms { ChangeOrderForm, Estimate, NewOrderForm }
+import ./repeat_dialog { RepeatDialog }
 import ./tips { HowToPay, Tip }
 import ./words
 
@@ -78,6 +79,7 @@ fn why_no_orders(evening: Listing) -> Str? {
 
 view OrderCard(evening: Listing, order: OwnOrder, currency: Str, on.change) {
   live decision = calls.deciding_on(order.choice)
+  var is_repeating = false
 
   fn cancel() {
     detail = "Any gift meals that you added will stay, for someone else."
@@ -105,6 +107,7 @@ view OrderCard(evening: Listing, order: OwnOrder, currency: Str, on.change) {
       <Estimate choice={order.choice} price={evening.plan.price} currency={currency}/>
       <div class="row">
         <button on.click={on.change()}>"Change"</button>
+        <button on.click={@is_repeating = true}>"Repeat on other evenings"</button>
         <button class="ghost" on.click={await cancel()}>"Cancel order"</button>
       </div>
     } else if evening.phase is :called_off {
@@ -120,6 +123,9 @@ view OrderCard(evening: Listing, order: OwnOrder, currency: Str, on.change) {
       />
     }
   </div>
+  if @is_repeating {
+    <RepeatDialog choice={order.choice} currency={currency} on.close={@is_repeating = false}/>
+  }
 }
 
 view Outcome(order: OwnOrder, price: Money, currency: Str, may_improve: Bool) {

@@ -1,0 +1,90 @@
+// Placing the same order for several more evenings.
+import calls { Seen }
+import locale
+import time { Date }
+import widgets/dialog
+import widgets/toasts
+import ../../src/evenings { Listing }
+import ../../src/orders { Choice }
+import ./words
+
+pub view RepeatDialog(choice: Choice, currency: Str, on.close) {
+  live upcoming = Server.evenings.upcoming()
+  live ordered = Server.orders.meals_by_evening()
+  live taken = (@ordered else []).map(((date, _)) => date)
+  live offered = (@upcoming else []).filter(evening => {
+    evening.phase is :open and evening.meals_left >= choice.meals and not @taken.has(evening.date)
+  })
+
+  var ticked: List<Date> = []
+  live chosen = @offered.filter(evening => @ticked.has(evening.date))
+
+  fn tick(date: Date, is_ticked: Bool) {
+    @ticked.retain(other => other != date)
+    if is_ticked { @ticked.push(date) }
+  }
+
+  // Each evening is an order of its own. If one is refused, those before it stand, and leave the
+  // list.
+  fn place_all(evenings: List<Listing>) {
+    for evening in evenings {
+      await Server.orders.place(
+        evening.date,
+        Seen.of(evening.plan.price),
+        choice,
+        none,
+      ) catch error {
+        fail calls.CallError {
+          ..error,
+          message: "{words.short_day(evening.date)}: {error.message}",
+        }
+      }
+    }
+
+    toasts.show(
+      "Ordered for {evenings.size.with_noun("more evening", "more evenings")}.",
+      kind: :success,
+    )
+    await on.close()
+  }
+
+  <dialog.Dialog aria-label="Repeat this order" on.close={on.close()}>
+    <form data-never-store="" on.submit={await place_all(copy @chosen)}>
+      <h2>"Repeat this order"</h2>
+      <p class="muted">
+        "{words.meals(choice.meals)} each evening"
+        if choice.asked > 0 { ", asking for {choice.asked} to be covered" }
+        ". Gift meals aren't repeated."
+      </p>
+      if @upcoming is not none and @offered.is_empty() {
+        <p class="empty">"No other evening has room for it."</p>
+      } else {
+        <button
+          type="button"
+          class="link"
+          on.click={@ticked = @offered.map(evening => evening.date)}
+        >
+          "Tick them all"
+        </button>
+        <div class="repeats">
+          for evening in @offered {
+            <label>
+              <input
+                type="checkbox"
+                checked={@ticked.has(evening.date)}
+                on.change={tick(evening.date, checked)}
+              />
+              "{words.short_day(evening.date)} · {locale.money(evening.plan.price, currency)} a meal"
+            </label>
+          }
+        </div>
+      }
+      <footer>
+        <button class="primary" disabled={@chosen.is_empty()}>
+          "Order for {@chosen.size.with_noun("evening", "evenings")}"
+        </button>
+        <button type="button" on.click={on.close()}>"Cancel"</button>
+      </footer>
+    </form>
+  </dialog.Dialog>
+}
