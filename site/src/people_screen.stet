@@ -1,73 +1,109 @@
-// The organizer's list of accounts. For anyone else the query is refused, and they get the error
+// The organizer's table of accounts. For anyone else the query is refused, and they get the error
 // page.
+import icons { Icon }
+import extra/data_table { column }
+import widgets/dialog
+import widgets/menus
+import widgets/toasts
 import ../../src/people { Person }
 import ../../src/roles { Role }
 import ./layout { Field, Office }
 
-view PeopleScreen() at "/kitchen/people" in Office {
-  live everyone = await Server.people.list()
-
-  <title>"People"</title>
-  <h1>"People"</h1>
-  <ul class="list">
-    for person in @everyone { <PersonRow person={person}/> }
-  </ul>
-  <h2>"Invite someone"</h2>
-  <form
-    class="card"
-    on.submit={
-      await Server.people.invite(form)
-      form.reset()
-    }
-  >
-    <Field label="Their name" name="name" required autocomplete="off"/>
-    <Field label="Their email" name="email" type="email" required autocomplete="off"/>
-    <label>
-      "Their role"
-      <select name="role">
-        for role in Role.all key role {
-          <option value={role}>{role.name}</option>
-        }
-      </select>
-    </label>
-    <p class="muted">"An organizer sees who is covered, and can demote or disable you."</p>
-    <button class="primary">"Invite"</button>
-  </form>
+table role_label(role: Role) -> Str {
+  :family    => "Family"
+  :packer    => "Packer"
+  :organizer => "Organizer"
 }
 
-view PersonRow(person: Person) {
-  <li tabindex="-1">
-    <div>
-      "{person.name} ({person.email})"
-      <small>
-        {person.role.name}
-        if person.is_invited { ", invited" }
-      </small>
-    </div>
-    if person.may_change {
-      for role in Role.all.filter(it => it != person.role) key role {
-        <button
-          aria-label="Make {person.email} {role.name}"
-          on.click={await Server.people.set_role(person.id, role)}
-        >
-          "Make {role.name}"
-        </button>
-      }
-      verb = if person.is_disabled { "Enable" } else { "Disable" }
-      <button
-        aria-label="{verb} {person.email}"
-        on.click={await Server.people.set_disabled(person.id, not person.is_disabled)}
-      >
-        {verb}
-      </button>
-      if person.is_invited {
-        <button
-          aria-label="Delete {person.email}"
-          on.click={await Server.people.withdraw(person.id)}
-        >
-          "Delete"
-        </button>
+view PeopleScreen() at "/kitchen/people" in Office {
+  live everyone = await Server.people.list()
+  var is_inviting = false
+  live columns = [
+    column("name", "Name", cell_class: "wrap"),
+    column("email", "Email"),
+    column("role", "Role", filter: true),
+    data_table.actions_column("Change"),
+  ]
+  live table = data_table.table(@everyone, person => copy person.id, @columns, default_sort: "name")
+
+  <title>"People"</title>
+  <header>
+    <hgroup>
+      <h1>"People"</h1>
+      <p>
+        "Packers see names and meal counts. Organizers see everything, including who was covered."
+      </p>
+    </hgroup>
+    <button class="primary" on.click={@is_inviting = true}>
+      <Icon name={icons.plus}/>"Invite someone"
+    </button>
+  </header>
+  <data_table.DataTable table={@table} label="People">
+    view cell(person, field) {
+      match field {
+        "role" => {
+          {role_label(person.role)}
+          if person.is_invited { " " <span class="badge">"Invited"</span> }
+          if person.is_disabled { " " <span class="badge danger">"Disabled"</span> }
+        }
+        "actions" => if person.may_change { <PersonMenu person={person}/> }
+        else => "{@table.cell_text(person, field)}"
       }
     }
-  </li>
+  </data_table.DataTable>
+  if @is_inviting { <InviteDialog on.close={@is_inviting = false}/> }
+}
+
+view PersonMenu(person: Person) {
+  fn give_role(role: Role) {
+    if role is :organizer {
+      detail = "They'll see who has asked and who was covered, and can demote or disable you."
+      if not await dialog.confirm("Make {person.name} an organizer?", detail, accept: "Yes") {
+        return
+      }
+    }
+
+    await Server.people.set_role(person.id, role)
+  }
+
+  <menus.Menu aria-label="Change {person.email}" class="ghost icon">
+    view label() { <Icon name={icons.ellipsis}/> }
+    for role in Role.all if role != person.role {
+      <menus.MenuItem on.click={await give_role(role)}>"Make {role.name}"</menus.MenuItem>
+    }
+    <menus.MenuItem on.click={await Server.people.set_disabled(person.id, not person.is_disabled)}>
+      if person.is_disabled { "Enable" } else { "Disable" }
+    </menus.MenuItem>
+    if person.is_invited {
+      <menus.MenuItem on.click={await Server.people.withdraw(person.id)}>
+        "Withdraw the invitation"
+      </menus.MenuItem>
+    }
+  </menus.Menu>
+}
+
+view InviteDialog(on.close) {
+  <dialog.Dialog aria-label="Invite someone" on.close={on.close()}>
+    <form
+      on.submit={
+        await Server.people.invite(form)
+        toasts.show("The invitation is on its way.", kind: :success)
+        on.close()
+      }
+    >
+      <h2>"Invite someone"</h2>
+      <Field label="Their name" name="name" required autocomplete="off"/>
+      <Field label="Their email" name="email" type="email" required autocomplete="off"/>
+      <label>
+        "Their role"
+        <select name="role">
+          for role in Role.all { <option value={role}>{role_label(role)}</option> }
+        </select>
+      </label>
+      <footer>
+        <button class="primary">"Invite"</button>
+        <button type="button" on.click={on.close()}>"Cancel"</button>
+      </footer>
+    </form>
+  </dialog.Dialog>
 }
