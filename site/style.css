@@ -78,6 +78,13 @@ h2 { font-family: var(--font-heading); font-size: 1.35rem }
 .bags input[type=checkbox] { width: 1.6rem; height: 1.6rem }
 
 /* Signing in */
+.welcome { display: grid; grid-template-columns: 1fr 1fr; align-items: center; min-height: 100dvh; padding: 0 }
+.sky { display: grid; align-content: center; gap: 1.25rem; height: 100%; padding: 4rem; background: var(--dusk); color: #fff }
+.sky .moon { width: 7rem; height: 7rem; rotate: 30deg }
+.sky .moon circle { fill: none; stroke: none }
+.sky h1 { margin: 0; font-size: 3rem; line-height: 1.1 }
+.sky p { max-width: 28rem; margin: 0; font-size: 1.2rem }
+.sky .facts { flex-direction: column; gap: .7rem }
 .sign-in { width: 100%; max-width: 24rem; margin-inline: auto }
 .signed-out { visibility: hidden }
 .sign-in-again { width: 26rem; border: 0; background: none; box-shadow: none }
@@ -88,6 +95,12 @@ fieldset[name=code] { display: contents }
 
 @media (max-width: 52rem) {
   .beside { grid-template-columns: minmax(0, 1fr) }
+  .welcome { grid-template-columns: 1fr; align-content: start; gap: 1.5rem; padding-bottom: 1.5rem }
+  .welcome .sign-in { width: calc(100% - 2rem) }
+  .sky { gap: .75rem; padding: 1.5rem }
+  .sky .moon { width: 3rem; height: 3rem }
+  .sky h1 { font-size: 2rem }
+  .sky p { font-size: 1rem }
 }
 
 @media (max-width: 40rem) {

@@ -42,7 +42,7 @@ pub fn join_by_form(tab: BrowserTab, name: Str) {
 
   tab.click("Create an account")
   tab.type("Email", "{name}@example.com")
-  tab.type("Name", name)
+  tab.type("Household's name", name)
   tab.type("Password", "a-password")
   since = checkpoint()
   tab.click("Join")
@@ -67,6 +67,16 @@ test "signing in takes the right password, which its owner can change" with scen
     tab.type("New password", "another-password")
     tab.click("Change password")
     expect tab.is_visible("Your password has been changed.")
+  })
+}
+
+test "a family joins, and changes the name that packers see" with scenarios, test_tabs {
+  play(() => {
+    tab = open_tab("/account")
+    join_by_form(tab, "ann")
+    tab.type("Name on your bag", "Ann of Cedar Street")
+    tab.click("Change name")
+    expect signed_in("ann").send(Server.account.me()).name == "Ann of Cedar Street"
   })
 }
 

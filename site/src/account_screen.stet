@@ -1,19 +1,36 @@
 // A user's own account.
+import editing { Draft }
+import widgets/toasts
 import ../../src/account
 import ./layout { Field, Shell }
 
 view AccountScreen() at "/account" in Shell {
-  var is_changed = false
+  live me = await Server.account.me()
+  var name = Draft.of(@me.name)
 
   <title>"Your account"</title>
   <h1>"Your account"</h1>
   <form
-    class="card"
+    class="card settings"
+    edits={edit @name}
+    key={1}
     on.submit={
-      @is_changed = false
+      await Server.account.rename(form)
+      toasts.show("Your name has been changed.", kind: :success)
+    }
+  >
+    <Field label="Name on your bag" value={edit @name} required/>
+    <small class="muted">
+      "If a neighbor may have the same name, add a first name or a street."
+    </small>
+    <footer><button>"Change name"</button></footer>
+  </form>
+  <form
+    class="card settings"
+    on.submit={
       await Server.account.change_password(form)
       form.reset()
-      @is_changed = true
+      toasts.show("Your password has been changed.", kind: :success)
     }
   >
     <Field
@@ -30,9 +47,6 @@ view AccountScreen() at "/account" in Shell {
       required
       autocomplete="new-password"
     />
-    <button class="primary">"Change password"</button>
-    <p role="status">
-      if @is_changed { "Your password has been changed." }
-    </p>
+    <footer><button>"Change password"</button></footer>
   </form>
 }
