@@ -20,6 +20,8 @@ h2 { font-family: var(--font-heading); font-size: 1.35rem }
 .office { --gap: 1.5rem }
 .office > header { display: flex; flex-wrap: wrap; align-items: center; gap: .75rem }
 .office > header > :first-child { flex: 1 1 16rem; margin: 0 }
+.back { display: flex; align-items: center; gap: .2rem; width: fit-content; margin-block-end: -1rem; text-decoration: none }
+.list small { white-space: normal }
 .settings { max-width: 46rem }
 
 /* The moon, and an evening's banner */
@@ -50,7 +52,10 @@ h2 { font-family: var(--font-heading); font-size: 1.35rem }
 /* A main card with tips beside it */
 .beside { display: grid; grid-template-columns: minmax(0, 3fr) minmax(0, 2fr); gap: 2rem; align-items: start }
 .beside .card { max-width: none; padding: 1.5rem }
+.flow > .beside, .flow > .stats, .flow > .bags { margin-block-start: 1.75rem }
 .beside > aside { --gap: 1.5rem }
+.beside > aside > h2, .office > h2 { margin-block: .5rem -.9rem }
+.tip a { white-space: nowrap }
 .tip { display: flex; gap: .8rem }
 .tip > svg { flex: none; width: 1.3rem; height: 1.3rem; color: var(--primary-text) }
 .tip h3 { margin: 0 0 .2rem; font-size: 1rem }
@@ -65,12 +70,12 @@ h2 { font-family: var(--font-heading); font-size: 1.35rem }
 .receipt { display: grid; gap: .4rem; margin: 0; padding: 1rem; border-radius: var(--radius); background: var(--muted) }
 .receipt > div { display: flex; justify-content: space-between; gap: 1rem }
 .receipt dt, .receipt dd { margin: 0; color: inherit; font-size: inherit; font-variant-numeric: tabular-nums }
-.receipt .total { padding-top: .5rem; border-top: 1px solid var(--border); font-weight: 700 }
+.receipt > :last-child { padding-top: .5rem; border-top: 1px solid var(--border); font-weight: 700 }
 .repeats { display: grid; gap: .7rem; max-height: 45dvh; padding: .2rem; overflow: auto }
 .large { width: 100%; min-height: 2.9rem; font-size: 1.05rem }
 
 /* Gifts */
-.usage { width: 9rem; flex: none; font-weight: 400; text-align: end }
+.usage { display: grid; gap: .3rem; flex: none; width: 9rem; text-align: end }
 .usage progress { width: 100% }
 
 /* Packing is done standing up, so its rows and boxes are large. */
@@ -78,6 +83,7 @@ h2 { font-family: var(--font-heading); font-size: 1.35rem }
 .bags input[type=checkbox] { width: 1.6rem; height: 1.6rem }
 
 /* Signing in */
+.sign-in button { width: 100% }
 .welcome { display: grid; grid-template-columns: 1fr 1fr; align-items: center; min-height: 100dvh; padding: 0 }
 .sky { display: grid; align-content: center; gap: 1.25rem; height: 100%; padding: 4rem; background: var(--dusk); color: #fff }
 .sky .moon { width: 7rem; height: 7rem; rotate: 30deg }
@@ -105,6 +111,11 @@ fieldset[name=code] { display: contents }
 
 @media (max-width: 40rem) {
   .beside .card { padding: 1rem }
+  .stats.three { display: grid; grid-template-columns: repeat(3, 1fr); gap: .75rem }
+  .stats.three dd { font-size: 1.35rem }
+  .bags :is(th, td):not(:first-child) { padding-inline: .4rem }
+  .bags th { font-size: .8rem }
+  .bags td.wrap { min-width: 0 }
   .banner { position: relative; padding: 1.25rem }
   .banner h1 { font-size: 1.7rem }
   .banner hgroup > :not(.menu) { padding-inline-end: 3.5rem }

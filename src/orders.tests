@@ -159,7 +159,7 @@ test "once orders close, a family sees what was covered and what it owes" with t
     tab = ali.open_tab("/evenings/2027-03-01")
     organizer.send(Server.planning.close(march(1)))
     wait(3s)
-    expect tab.texts(css(".receipt dt")) == ["5 meals", "2 covered by a neighbor", "To pay"]
+    expect tab.texts(css(".receipt dt")) == ["5 meals", "2 covered by a neighbor", "On your bill"]
     expect tab.texts(css(".receipt dd")) == ["$37.50", "−$15.00", "$22.50"]
     expect tab.has_text(css(".order .alert"), "gifts for 2 of the 3")
       and not tab.is_visible("Change")

@@ -7,7 +7,7 @@ import widgets/dialog
 import ../../src/bills { Bill, Charge, Receipt }
 import ../../src/kitchen
 import ../../src/ledger
-import ./layout { Field, Office, Shell }
+import ./layout { BackLink, Field, Office, Shell }
 import ./tips { HowToPay, Tip }
 import ./words
 
@@ -52,6 +52,7 @@ view TheirBillScreen(household: Text) at "/kitchen/bills/{household}" in Office 
   }
 
   <title>{@bill.name}</title>
+  <BackLink to="/kitchen/bills" label="All bills"/>
   <h1>{@bill.name}</h1>
   <Totals bill={@bill} currency={@currency}/>
   <div class="beside">
@@ -72,6 +73,7 @@ view TheirBillScreen(household: Text) at "/kitchen/bills/{household}" in Office 
         </small>
         <button class="primary">"Record payment"</button>
       </form>
+      if not @bill.receipts.is_empty() { <h2>"Payments"</h2> }
       <ul class="list payments">
         for receipt in @bill.receipts {
           <ReceiptRow receipt={receipt} currency={@currency}>
@@ -90,7 +92,7 @@ view TheirBillScreen(household: Text) at "/kitchen/bills/{household}" in Office 
 }
 
 view Totals(bill: Bill, currency: Str) {
-  <dl class="stats">
+  <dl class="stats three">
     <div>
       <dt>
         if bill.owed < 0 { "In credit" } else { "Left to pay" }

@@ -100,9 +100,10 @@ view GiftRow(gift: OwnGift, currency: Str) {
       <small>"From {words.short_day(gift.evening)} · {locale.money(gift.amount, currency)}"</small>
     </div>
     if gift.is_confirmed {
-      <label class="usage">
-        "{gift.used} of {gift.meals} used" <progress max={gift.meals} value={gift.used}></progress>
-      </label>
+      <span class="usage">
+        "{gift.used} of {gift.meals} used"
+        <progress aria-label="Meals used" max={gift.meals} value={gift.used}></progress>
+      </span>
     } else {
       <span class="badge warning">"Not paid yet"</span>
       <button

@@ -102,6 +102,10 @@ pub view Office(children: view()) in Shell {
   <tabs.Panel id="office" class="stack office">children()</tabs.Panel>
 }
 
+pub view BackLink(to: Href, label: Str) {
+  <a class="back" href={to}><Icon name={icons.chevron_left}/>{label}</a>
+}
+
 // An input and its label. If what's typed is refused, Stet puts the reason after the label, inside
 // the div.
 pub view Field(label: Str, ...input) {<div><label>{label} <input .../></label></div>}

@@ -12,9 +12,8 @@ pub view Moon(day: Int?) {
 
 // The outline goes down the moon's bright edge, and back up the edge of its shadow.
 fn lit_side(day: Int) -> Text {
-  // The real moon is too thin to draw at either end of the month, so this runs from 3 days old to
-  // 26.5.
-  age = 3.0 + F64(day - 1) * 23.5 / 29.0
+  // The real moon is too thin to draw at either end of the month.
+  age = F64(day + 1).clamp(3.0, 26.5)
   bulge = 10.0 * (full_turn * age / days_in_cycle).cos()
   is_waxing = age < days_in_cycle / 2.0
   bright_sweep = if is_waxing { 1 } else { 0 }
@@ -24,6 +23,6 @@ fn lit_side(day: Int) -> Text {
 
 test "the moon grows from the right, is full in the middle of the month, and wanes to the left" {
   expect lit_side(1) == "M0 -10 A10 10 0 0 1 0 10 A8.0 10 0 0 0 0 -10"
-  expect lit_side(15) == "M0 -10 A10 10 0 0 1 0 10 A10.0 10 0 0 1 0 -10"
+  expect lit_side(13) == "M0 -10 A10 10 0 0 1 0 10 A9.9 10 0 0 1 0 -10"
   expect lit_side(30) == "M0 -10 A10 10 0 0 0 0 10 A8.0 10 0 0 1 0 -10"
 }

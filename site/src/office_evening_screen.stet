@@ -6,7 +6,7 @@ import widgets/dialog
 import ../../src/calling_off
 import ../../src/office { Report }
 import ../../src/planning
-import ./layout { Office }
+import ./layout { BackLink, Office }
 import ./order_table { OrderTable }
 import ./plan_dialogs { EditPlanDialog }
 import ./words
@@ -44,6 +44,7 @@ view OfficeEveningScreen(date: Date) at "/kitchen/evenings/{date}" in Office {
   }
 
   <title>{words.long_day(date)}</title>
+  <BackLink to="/kitchen/evenings" label="All evenings"/>
   <header>
     <hgroup>
       <h1>{words.long_day(date)}</h1>

@@ -2,14 +2,13 @@
 // shared.
 import calls
 import editing { Draft }
-import locale
 import widgets/toasts
 import ../../share/limits { most_gift_meals, most_meals }
 import ../../src/evenings { Listing }
 import ../../src/orders { Choice }
-import ../../src/rows { GiftMeals, Money }
+import ../../src/rows { GiftMeals }
+import ./receipts { Estimate }
 import ./stepper { Stepper }
-import ./words
 
 pub view NewOrderForm(evening: Listing, usual_meals: Int, currency: Str) {
   var draft = Draft.of(Choice { meals: usual_meals })
@@ -103,40 +102,4 @@ view ChoiceFields(edit choice: Draft<Choice>) {
   >
     "If it would help, a neighbor's gift can pay for some of these. Only you and the organizer will know."
   </Stepper>
-}
-
-// What an order will cost. That's a range until the gifts have been shared out.
-pub view Estimate(choice: Choice, gift_meals: Int = 0, price: Money, currency: Str) {
-  live most = price * (choice.meals + gift_meals)
-  live least = @most - price * choice.asked
-
-  <dl class="receipt">
-    <div>
-      <dt>{words.meals(choice.meals)}</dt><dd>{locale.money(price * choice.meals, currency)}</dd>
-    </div>
-    if choice.asked > 0 {
-      <div>
-        <dt>"{choice.asked} to be covered"</dt>
-        <dd>"up to −{locale.money(price * choice.asked, currency)}"</dd>
-      </div>
-    }
-    if gift_meals > 0 {
-      <div>
-        <dt>{gift_meals.with_noun("gift meal", "gift meals")}</dt>
-        <dd>{locale.money(price * gift_meals, currency)}</dd>
-      </div>
-    }
-    <div class="total">
-      <dt>"To pay"</dt>
-      <dd>
-        if @least != @most { "{locale.money(@least, currency)} to " }
-        {locale.money(@most, currency)}
-      </dd>
-    </div>
-  </dl>
-  if choice.asked > 0 {
-    <p class="muted">
-      "Gifts are shared out when orders close, one to each household before anyone has a second. If there aren't enough, you still get every meal, and owe for the rest."
-    </p>
-  }
 }

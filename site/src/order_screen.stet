@@ -1,17 +1,16 @@
 // One evening, where a family orders and later sees what became of its order.
 import calls
 import icons
-import locale
 import time { Date }
 import widgets/dialog
 import ../../src/evenings { Listing }
 import ../../src/gifts
 import ../../src/kitchen
 import ../../src/orders { OwnOrder }
-import ../../src/rows { Money }
 import ./evening_banner { EveningBanner }
 import ./layout { Shell }
-import ./order_forms { ChangeOrderForm, Estimate, NewOrderForm }
+import ./order_forms { ChangeOrderForm, NewOrderForm }
+import ./receipts { Estimate, Outcome }
 import ./repeat_dialog { RepeatDialog }
 import ./tips { HowToPay, Tip }
 import ./words
@@ -125,31 +124,5 @@ view OrderCard(evening: Listing, order: OwnOrder, currency: Str, on.change) {
   </div>
   if @is_repeating {
     <RepeatDialog choice={order.choice} currency={currency} on.close={@is_repeating = false}/>
-  }
-}
-
-view Outcome(order: OwnOrder, price: Money, currency: Str, may_improve: Bool) {
-  live choice = order.choice
-
-  <dl class="receipt">
-    <div>
-      <dt>{words.meals(@choice.meals)}</dt><dd>{locale.money(price * @choice.meals, currency)}</dd>
-    </div>
-    if order.covered > 0 {
-      <div>
-        <dt>"{order.covered} covered by a neighbor"</dt>
-        <dd>"−{locale.money(price * order.covered, currency)}"</dd>
-      </div>
-    }
-    <div class="total">
-      <dt>"To pay"</dt><dd>{locale.money(price * (@choice.meals - order.covered), currency)}</dd>
-    </div>
-  </dl>
-  if order.covered < @choice.asked {
-    <p class="alert">
-      "There were gifts for {order.covered} of the {@choice.asked} that you asked for. "
-      if may_improve { "More may still come in before midnight. " }
-      "If that makes things hard, have a quiet word with the organizer."
-    </p>
   }
 }

@@ -41,7 +41,7 @@ view PackingScreen(evening: Date? = none) at "/packing" in Shell {
 view Progress(list: PackingList) {
   live bags = list.bags
 
-  <dl class="stats">
+  <dl class="stats three">
     <div><dt>"Meals"</dt><dd>"{@bags.sum(bag => bag.meals)}"</dd></div>
     <div><dt>"Bags packed"</dt><dd>"{@bags.count(bag => bag.is_packed)} of {@bags.size}"</dd></div>
     <div><dt>"Collected"</dt><dd>"{@bags.count(bag => bag.is_collected)} of {@bags.size}"</dd></div>
