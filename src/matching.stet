@@ -5,6 +5,7 @@ import server/jobs
 import server/private_rows { Private }
 import ./calendar
 import ./rows { Draw, Evening, Gift, OrderKey, Request }
+import ./rules
 import ./sharing
 import ./state { database, State }
 
@@ -24,7 +25,11 @@ pub fn close_on_time(edit router: backend.Router) {
 // Closes each evening that's due, and covers what it can on each that has closed and isn't over.
 // Earlier evenings go first, even if several fell due while the server was down.
 pub fn settle(edit db: State, now: Moment) {
+  claim only_closes(old db, db, now) and only_matches(old db, db)
+
   for date in db.evenings.all().keys() {
+    invariant only_closes(old db, db, now) and only_matches(old db, db)
+
     evening = db.evenings.get(date) else panic("the date was just listed")
     is_due = evening.status is :open and evening.closes_at <= now
     if is_due {
@@ -37,8 +42,17 @@ pub fn settle(edit db: State, now: Moment) {
 
 // Undoes an evening's matching, so that the gifts that it used can wait for another.
 pub fn release_gifts(edit db: State, date: Date) {
-  for key in db.requests.all().under(date).keys() { set_covered(edit db, key, 0) }
+  claim only_matches(old db, db)
+
+  for key in db.requests.all().under(date).keys() {
+    invariant only_matches(old db, db)
+
+    set_covered(edit db, key, 0)
+  }
+
   for (key, draw) in db.draws.all().under(date).to_list() {
+    invariant only_matches(old db, db)
+
     gift = gift_at(db, draw.gift_id)
     db.gifts.put(draw.gift_id, Gift { ..gift, used: gift.used - draw.meals })
     db.draws.remove(key)
@@ -46,6 +60,8 @@ pub fn release_gifts(edit db: State, date: Date) {
 }
 
 fn cover_requests(edit db: State, date: Date) {
+  claim only_matches(old db, db)
+
   line = line_up(db, date)
   requests = line.map(key => request_at(db, key))
   gift_ids = usable_gifts(db, date)
@@ -55,8 +71,17 @@ fn cover_requests(edit db: State, date: Date) {
   handed_out = shared.sum(it => Int(it.covered)) - requests.sum(it => Int(it.covered))
   drawn = sharing.draw_oldest_first(unused, handed_out)
 
-  for i, key in line { set_covered(edit db, key, shared[i].covered) }
-  for i, id in gift_ids { draw_on(edit db, date, id, drawn[i]) }
+  for i, key in line {
+    invariant only_matches(old db, db)
+
+    set_covered(edit db, key, shared[i].covered)
+  }
+
+  for i, id in gift_ids {
+    invariant only_matches(old db, db)
+
+    draw_on(edit db, date, id, drawn[i])
+  }
 }
 
 // The evening's orders, starting with the households that have had the least help lately, and then
@@ -99,3 +124,28 @@ fn request_at(db: State, key: OrderKey) -> Request {
 }
 
 fn gift_at(db: State, id: Str) -> Gift { db.gifts.get(id) else panic("the id was just listed") }
+
+// ## What matching leaves alone, which the proofs of the store's rules need to know
+
+spec fn only_closes(before: State, after: State, now: Moment) -> Bool {
+  every date: Date {
+    after.evenings.row(date) == before.evenings.row(date)
+      or (before.evenings.row(date) is some(was)
+        and was.status is :open
+        and was.closes_at <= now
+        and after.evenings.row(date) == Evening { ..was, status: :closed })
+  }
+}
+
+spec fn only_matches(before: State, after: State) -> Bool {
+  asks_stay = every key: OrderKey {
+    rules.is_same_ask(before.requests.row(key), after.requests.row(key))
+  }
+
+  asks_stay and every id: Text {
+    match (before.gifts.row(id), after.gifts.row(id)) {
+      (some(was), some(gift)) => gift == Gift { ..was, used: gift.used }
+      (was, gift) => was is none and gift is none
+    }
+  }
+}

@@ -64,6 +64,7 @@ export mutation lower_order(
 ) {
   key = (date, copy seen.value.household)
   order = db.orders.get(key) else fail calls.not_found("That order has been canceled.")
+  if order.evening != date { panic("an order is saved under its own evening") }
   line = order_line(db, staff, key.1, order)
   seen.check_unchanged(line)
   if meals >= order.meals {

@@ -79,9 +79,19 @@ pub fn orders_add_up(before: State, after: State) -> Bool {
   )
 }
 
+// This skips a row that has only been ticked or covered, since neither can spoil the fit.
 pub fn requests_fit_orders(before: State, after: State) -> Bool {
-  after.orders.all_changes(before.orders, (key, _, _) => request_fits_order(after, key))
-    and after.requests.all_changes(before.requests, (key, _, _) => request_fits_order(after, key))
+  orders_fit = after.orders.all_changes(before.orders, (key, old_row, new_row) => {
+    is_tick(old_row, new_row) or request_fits_order(after, key)
+  })
+
+  orders_fit and after.requests.all_changes(before.requests, (key, old_row, new_row) => {
+    is_same_ask(old_row, new_row) or request_fits_order(after, key)
+  })
+}
+
+pub fn is_same_ask(one: Private<Request>?, other: Private<Request>?) -> Bool {
+  one?.owner == other?.owner and inside(one).asked == inside(other).asked
 }
 
 fn request_fits_order(state: State, key: OrderKey) -> Bool {
