@@ -1,5 +1,5 @@
 // A family's gifts, and the form for giving without ordering.
-import calls { Seen }
+import calls
 import icons
 import locale
 import time { Date }
@@ -62,9 +62,10 @@ view GiveForm(choices: List<Listing>, currency: Str) {
   var meals = 1
   var picked: Date? = none
   live chosen = choices.first_where(it => it.date == @picked) else choices[0]
+  live price = calls.deciding_on(@chosen.plan.price)
 
   fn give() {
-    await Server.gifts.give(@chosen.date, Seen.of(@chosen.plan.price), @meals)
+    await Server.gifts.give(@chosen.date, @price.seen, @meals)
     toasts.show("Thank you. Your gift can be used once you've paid the organizer.", kind: :success)
     @meals = 1
   }

@@ -11,7 +11,7 @@ import ./receipts { Estimate }
 import ./stepper { Stepper }
 
 pub view NewOrderForm(evening: Listing, usual_meals: Int, currency: Str) {
-  var draft = Draft.of(Choice { meals: usual_meals })
+  var draft = Draft<Choice>.blank().preset((edit new) => new.set(Choice { meals: usual_meals }))
   var gift_meals = 0
   live price = calls.deciding_on(evening.plan.price)
 

@@ -6,7 +6,10 @@ import widgets/dialog
 import widgets/toasts
 import ../../src/evenings { Listing }
 import ../../src/orders { Choice }
+import ../../src/rows { Price }
 import ./words
+
+fn offer(evening: Listing) -> (Date, Price) { (evening.date, evening.plan.price) }
 
 pub view RepeatDialog(choice: Choice, currency: Str, on.close) {
   live upcoming = Server.evenings.upcoming()
@@ -16,24 +19,22 @@ pub view RepeatDialog(choice: Choice, currency: Str, on.close) {
     evening.phase is :open and evening.meals_left >= choice.meals and not @taken.has(evening.date)
   })
 
-  var ticked: List<Date> = []
-  live chosen = @offered.filter(evening => @ticked.has(evening.date))
+  // This has each price as it was when it was ticked, so a change of price clears the tick.
+  var ticked: List<(Date, Price)> = []
+  live chosen = @offered.filter(evening => @ticked.has(offer(evening)))
 
-  fn tick(date: Date, is_ticked: Bool) {
-    @ticked.retain(other => other != date)
-    if is_ticked { @ticked.push(date) }
+  fn tick(evening: Listing, is_ticked: Bool) {
+    @ticked.retain(((date, _)) => date != evening.date)
+    if is_ticked { @ticked.push(offer(evening)) }
   }
 
   // Each evening is an order of its own. If one is refused, those before it stand, and leave the
   // list.
   fn place_all(evenings: List<Listing>) {
     for evening in evenings {
-      await Server.orders.place(
-        evening.date,
-        Seen.of(evening.plan.price),
-        choice,
-        none,
-      ) catch error {
+      // allow(unchecked-edit): only an evening that's still at the ticked price gets here.
+      price = Seen.of(evening.plan.price)
+      await Server.orders.place(evening.date, price, choice, none) catch error {
         fail calls.CallError {
           ..error,
           message: "{words.short_day(evening.date)}: {error.message}",
@@ -59,11 +60,7 @@ pub view RepeatDialog(choice: Choice, currency: Str, on.close) {
       if @upcoming is not none and @offered.is_empty() {
         <p class="empty">"No other evening has room for it."</p>
       } else {
-        <button
-          type="button"
-          class="link"
-          on.click={@ticked = @offered.map(evening => evening.date)}
-        >
+        <button type="button" class="link" on.click={@ticked = @offered.map(offer)}>
           "Tick them all"
         </button>
         <div class="repeats">
@@ -71,8 +68,8 @@ pub view RepeatDialog(choice: Choice, currency: Str, on.close) {
             <label>
               <input
                 type="checkbox"
-                checked={@ticked.has(evening.date)}
-                on.change={tick(evening.date, checked)}
+                checked={@ticked.has(offer(evening))}
+                on.change={tick(evening, checked)}
               />
               "{words.short_day(evening.date)} · {locale.money(evening.plan.price, currency)} a meal"
             </label>
