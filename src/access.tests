@@ -1,4 +1,5 @@
 import server/access_test { Customer }
+import server/request_search
 import server/scenarios { anonymous }
 import server/two_worlds
 import ./account { joined, signed_in }
@@ -32,6 +33,13 @@ test "only the organizer can tell what a member's email address is" with scenari
       () => admin.post_call(Server.people.invite("Ann", "amy@example.com", :family)),
     )
   })
+}
+
+// This sends generated calls, moves the clock and restarts the server. It fails if a call gets a
+// 500, as it would if a mutation forgot to refuse something that a rule forbids.
+test "no request breaks a rule" (seed: request_search.Seed) with scenarios {
+  set_time_limit(5m)
+  request_search.run(play_with_evenings, seed, set_up_users)
 }
 
 fn play_with_evenings(scene: fn()) {

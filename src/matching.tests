@@ -1,9 +1,11 @@
 import tasks
+import server/saved_state
 import server/scenarios { TestClient, kill, start, wait }
 import ./account { joined }
 import ./gift_book
-import ./helpers { covered, give, give_and_pay, march, open_kitchen, order, used }
+import ./helpers { at, covered, give, give_and_pay, march, open_kitchen, order, used, usual_plan }
 import ./main { play }
+import ./rows { Order, Plan }
 import ./planning
 
 with scenarios
@@ -118,4 +120,107 @@ test "the organizer can close the next evening early, but can't skip ahead of it
     expect covered(ali, 1) == 1
     expect order(giver, 1, meals: 1) fails e and e.message.contains("have closed")
   })
+}
+
+// ## Without a server
+
+type Day = Int where 1 <= it <= 3
+type Few = Int where 0 <= it <= 4
+
+data Ask { day: Day, household: Few, asked: Few }
+data Given { day: Day, meals: Day, is_confirmed: Bool }
+
+fn add_evening(edit db: State, day: Int) {
+  plan = Plan { ..usual_plan(), capacity: 10_000 }
+  evening = Evening { plan, closes_at: march(day).at(at(12)), ends_at: march(day + 1).at(at(0)) }
+  db.evenings.put(march(day), evening)
+}
+
+// Households order in the order of their numbers, and their ids sort the other way.
+fn key_of(day: Int, household: Int) -> OrderKey { (march(day), "{999 - household}") }
+
+fn add_order(edit db: State, day: Int, household: Int, asked: Int) {
+  key = key_of(day, household)
+  if not db.orders.has(key) {
+    _ = db.evenings.update(key.0, it => { it.ordered += 4 })
+  }
+
+  db.orders.put(key, Order { evening: key.0, meals: 4, placed_at: Moment.epoch() + 1s * household })
+  db.requests.put(key, Private(key.1, Request { asked }))
+}
+
+fn add_gift(edit db: State, day: Int, meals: Int, is_confirmed: Bool) {
+  gift = Gift {
+    giver: :household("giver"),
+    evening: march(day),
+    meals,
+    price: 1,
+    given_at: Moment.epoch(),
+    is_confirmed,
+  }
+
+  db.gifts.put(db.gifts.size().zero_pad(6), gift)
+}
+
+// Closes the evening as the job would, and checks that this breaks none of the store's rules.
+fn close_evening(edit db: State, day: Int) {
+  before = copy db
+  var tx = saved_state.fake_tx("", march(day).at(at(12)))
+  settle(edit db, tx.now)
+  saved_state.run_rules(before, db, edit tx)
+  expect tx.broken_rule is none
+}
+
+test "matching is the same as handing out one ticket at a time" (
+  asks: List<Ask>,
+  given: List<Given>,
+) {
+  var db = State {}
+  for day in 1..=3 { add_evening(edit db, day) }
+  for ask in asks { add_order(edit db, ask.day, ask.household, ask.asked) }
+  for gift in given { add_gift(edit db, gift.day, gift.meals, gift.is_confirmed) }
+
+  var spent = List.filled(given.size, 0), had = [0; 5]
+  for day in 1..=3 {
+    line = [0, 1, 2, 3, 4].sorted_by(household => had[household])
+    var got = [0; 5]
+    for round in 1..=4 {
+      for household in line {
+        asked = asks.last_where(it => it.day == day and it.household == household)?.asked else 0
+        if asked < round { continue }
+        for i, gift in given {
+          if not gift.is_confirmed or gift.day > day or spent[i] == gift.meals { continue }
+          spent[i] += 1
+          got[household] += 1
+          break
+        }
+      }
+    }
+
+    close_evening(edit db, day)
+    expect db.gifts.all().values().map(gift => gift.used) == spent
+    for household in 0..5 {
+      key = key_of(day, household)
+      if db.orders.has(key) { expect request_at(db, key).covered == got[household] }
+      had[household] += got[household]
+    }
+  }
+}
+
+test "over a whole month with too few gifts, 200 households get the same help" {
+  set_time_limit(2m)
+  var db = State {}
+  for day in 1..=30 {
+    add_evening(edit db, day)
+    for household in 0..200 { add_order(edit db, day, household, asked: 3) }
+    for _ in 0..20 { add_gift(edit db, day, meals: 7, is_confirmed: true) }
+    close_evening(edit db, day)
+  }
+
+  // That's 4,200 gift meals, or 21 each.
+  for household in 0..200 {
+    var total = 0
+    for day in 1..=30 { total += request_at(db, key_of(day, household)).covered }
+    expect total == 21
+  }
 }
