@@ -7,6 +7,9 @@ import ./calendar
 import ./rows { Gift, GiftMeals, Money, Price }
 import ./state { State }
 
+// Anyone can join, so this keeps a stranger from burying the gift book in promises.
+const most_unpaid_gifts = 60
+
 // This says how many meals have been used, but not when or by whom.
 pub data OwnGift {
   key id: Text,
@@ -55,6 +58,10 @@ export mutation take_back(user: User, edit db: State, id: Text) {
 
 // Saves a gift from the caller, which waits until the organizer has been paid.
 pub fn pledge(edit db: State, edit tx: Tx, evening: Date, price: Price, meals: GiftMeals) {
+  if db.gifts.count_by(it => it.unpaid, tx.user_id) >= most_unpaid_gifts {
+    fail calls.invalid("Thank you, but please pay the organizer for your earlier gifts first.")
+  }
+
   gift = Gift { giver: :household(tx.user_id), evening, meals, price, given_at: tx.now }
   db.gifts.insert(tx.new_id(), gift)
 }

@@ -65,6 +65,16 @@ test "one can give for tonight after orders close, but not for last night" {
   })
 }
 
+test "a family can have 60 gifts that aren't paid for, and no more" {
+  play(() => {
+    (organizer, ali) = (open_kitchen(), joined("ali"))
+    give_and_pay(ali, organizer, 1, meals: 1)
+    for _ in 0..60 { _ = give(ali, 1, meals: 1) }
+    expect give(ali, 1, meals: 1) fails e and e.message.contains("earlier gifts first")
+    _ = give(joined("bashir"), 1, meals: 1)
+  })
+}
+
 // ## Through the page
 
 test "a family gives without ordering, and sees when the organizer confirms it" with test_tabs {

@@ -110,11 +110,13 @@ pub fn Gift.is_usable_on(self, date: time.Date) -> Bool {
   @is_confirmed and @evening <= date and @used < @meals
 }
 
-pub data GiftIndexes { household: store.Index<Text> }
+pub data GiftIndexes { household: store.Index<Text>, unpaid: store.Index<Text> }
 
 pub GiftIndexes is store.Indexes<Text, Gift> {
   fn add_keys(edit self, _id: Text, gift: Gift) {
-    if gift.giver is :household(id) { @household.add(id) }
+    :household(id) = gift.giver else return
+    @household.add(id)
+    if not gift.is_confirmed { @unpaid.add(id) }
   }
 }
 
