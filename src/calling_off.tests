@@ -24,6 +24,21 @@ test "calling an evening off frees just the gifts that it used, for the next one
   })
 }
 
+test "freed gifts go at once to a later evening that has closed short" {
+  play(() => {
+    (organizer, ali) = (open_kitchen(), joined("ali"))
+    give_and_pay(joined("giver"), organizer, 1, meals: 2)
+    for day in 1..=2 {
+      order(ali, day, meals: 2, asked: 2)
+      organizer.send(Server.planning.close(march(day)))
+    }
+
+    expect covered(ali, 2) == 0
+    organizer.send(Server.calling_off.call_off(march(1)))
+    expect covered(ali, 2) == 2
+  })
+}
+
 test "an evening can't be called off once a bag has been collected, or by a packer" {
   play(() => {
     (organizer, (packer, packer_id)) = (open_kitchen(), invited("pat", :packer))
@@ -45,7 +60,9 @@ test "a family is told of an evening that's called off, and it can be brought ba
     office = organizer.open_tab("/kitchen/evenings/2027-03-01")
     office.click("Call off")
     office.click("Call it off")
-    expect ali.open_tab("/").texts(css(".evening .badge")) == ["Called off", "Order", "Order"]
+    home = ali.open_tab("/")
+    expect home.texts(css("h1")) == ["Tuesday, Mar 2"]
+    expect home.texts(css(".evening .badge")) == ["Called off", "Order", "Order"]
     tab = ali.open_tab("/evenings/2027-03-01")
     expect tab.has_text(css(".order"), "nothing to pay") and tab.count(css(".receipt")) == 0
 

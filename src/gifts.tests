@@ -124,3 +124,13 @@ test "a giver's totals are their own, and the organizer's are everyone's" with t
     expect office.texts(css("tbody tr > :nth-child(5)")) == ["1 of 1", "2 of 7", "0 of 10"]
   })
 }
+
+test "an evening thanks a family for the gifts that it gave for that evening" with test_tabs {
+  play(() => {
+    (_, ali) = (open_kitchen(), joined("ali"))
+    for (day, meals) in [(1, 1), (2, 2), (2, 4), (3, 8)] { _ = give(ali, day, meals) }
+    expect ali.open_tab("/evenings/2027-03-02")
+      .screen()
+      .contains("You've given 6 meals for this evening.")
+  })
+}

@@ -1,3 +1,4 @@
+import calls { Edit }
 import tasks
 import server/saved_state
 import server/scenarios { TestClient, kill, start, wait }
@@ -6,6 +7,7 @@ import ./gift_book
 import ./helpers { at, covered, give, give_and_pay, march, open_kitchen, order, used, usual_plan }
 import ./main { play }
 import ./rows { Order, Plan }
+import ./orders { Choice }
 import ./planning
 
 with scenarios
@@ -63,6 +65,22 @@ test "a household that went without goes first on the next evening" {
     wait(56h)
     expect [1, 2, 3].map(day => covered(bashir, day)) == [1, 0, 1]
     expect [1, 2, 3].map(day => covered(ali, day)) == [0, 1, 0]
+  })
+}
+
+test "changing an order doesn't lose its place in line" {
+  play(() => {
+    (organizer, (ali, bashir, giver)) = (open_kitchen(), three_families())
+    give_and_pay(giver, organizer, 1, meals: 1)
+    for family in [copy bashir, copy ali] {
+      order(family, 1, meals: 2, asked: 1)
+      wait(1s)
+    }
+
+    change = Edit.of(Choice { meals: 2, asked: 1 }, Choice { meals: 3, asked: 1 })
+    _ = bashir.send(Server.orders.change(march(1), change))
+    organizer.send(Server.planning.close(march(1)))
+    expect (covered(bashir, 1), covered(ali, 1)) == (1, 0)
   })
 }
 

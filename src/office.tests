@@ -1,9 +1,10 @@
 import test_tabs { css }
-import server/scenarios { TestClient }
+import server/scenarios { TestClient, wait }
 import ./account { joined }
 import ./helpers { give, give_and_pay, march, open_kitchen, order }
 import ./main { play }
 import ./planning
+import ./packing
 
 with scenarios
 
@@ -32,6 +33,7 @@ test "the organizer is warned of a shortfall, closes orders and sees who was cov
     expect tab.texts(css("tbody tr > :nth-child(-n+4)")).join(" ")
       == "ali 5 4 2 bashir 2 2 1 dawud 3 – –"
     expect tab.texts(css(".used li > *")) == ["dawud", "3 meals"]
+    expect tab.has_text(css(".alert"), "Gifts are 3 meals short.")
     expect not tab.is_visible("Close orders now")
 
     tab.visit("/kitchen/evenings")
@@ -64,5 +66,29 @@ test "the organizer can lower an order after closing, but not raise it or undo i
     expect tab.texts(css("tbody tr > :nth-child(-n+4)")).join(" ") == "ali 3 3 2 bashir 2 2 1"
     expect tab.texts(css(".stats dd")) == ["5 of 20", "5", "3", "0"]
       and tab.count(css("dialog")) == 0
+  })
+}
+
+test "the schedule hides past evenings until they're asked for" with test_tabs {
+  play(() => {
+    organizer = short_evening()
+    wait(24h)
+    tab = organizer.open_tab("/kitchen/evenings")
+    expect tab.texts(css("tbody a")) == ["Tue, Mar 2", "Wed, Mar 3"]
+    tab.click("Show past evenings")
+    expect tab.texts(css("tbody .status")) == ["Served", "Taking orders", "Taking orders"]
+  })
+}
+
+test "a bag that's been packed has to be packed again if its order is lowered" {
+  play(() => {
+    organizer = short_evening()
+    organizer.send(Server.planning.close(march(1)))
+    line = copy organizer.send(Server.office.report(march(1))).lines[0]
+    organizer.send(Server.packing.set_packed((march(1), line.household), true))
+    lowering = Server.office.lower_order(march(1), Seen.of(line), line.meals - 1)
+    organizer.send(lowering)
+    expect (organizer.send(Server.packing.list(none)) else never).bags.all(bag => not bag.is_packed)
+    expect organizer.send(lowering) fails e and e.code == "changed_elsewhere"
   })
 }
