@@ -27,6 +27,7 @@ The brief is silent on these. Each has the answer that the app gives today.
 - Gifts are used oldest first.
 - On each evening, every household that asked gets one covered meal before any gets a second, two before any gets a third, and so on.
 - Nobody has more meals covered than they asked for, or asks for more than they ordered.
+- A gift is never used before the evening that it was given for.
 - A gift that isn't needed waits for a later evening. It never expires.
 - A covered meal is never taken back, unless its evening is called off. Its gift then waits again.
 
@@ -34,5 +35,20 @@ The brief is silent on these. Each has the answer that the app gives today.
 - A household has at most one order for an evening, and nobody else can place it or raise it.
 - The kitchen never takes orders for more meals than it can cook.
 - A family can't change its order once orders have closed. The organizer can still lower it, though not below what was covered.
-- An evening's price doesn't change once someone has ordered.
+- An evening's price doesn't change while it has orders.
 - Nobody is charged for a covered meal, or for an evening that was called off.
+
+## Other rules that people will notice
+- Times are on the kitchen's clock. Orders close on the evening's own day, no later than pickup. The organizer can close the next evening early, and can't reopen it.
+- A gift that's confirmed after orders close still helps that evening, until its midnight.
+- A gift covers meal for meal, even if a later evening's price is different. It may cover its own giver's request.
+- A giver can take a gift back until it's confirmed. The organizer can undo confirming it until any of it is used. Canceling an order leaves its gift.
+- A gift that the organizer records in person is confirmed at once, and is for the next evening to be served.
+- An order is for 1 to 30 meals, and a gift for 1 to 500. A household can have up to 60 gifts that aren't paid for.
+- Gift meals don't count toward what the kitchen can cook, since they pay for meals that others order.
+- Changing an order keeps its place in line.
+- An order goes on the bill when its evening closes. Gifts are paid for apart from the bill. A payment below zero is a refund.
+- Bags can be ticked only once orders have closed. Lowering an order clears its Packed tick.
+- An evening can be called off until a bag has been collected. With no orders it leaves the calendar. Otherwise it can be brought back, and its gifts are then shared out afresh. Nobody is emailed.
+- Disabling an account leaves its orders, so the organizer should lower any that shouldn't be cooked.
+- Changing the currency changes how every amount is labeled, and converts nothing.

@@ -38,7 +38,8 @@ view GiftsScreen() at "/gifts" in Shell {
     <aside class="stack">
       <HowToPay text={@details?.how_to_pay else ""}/>
       <Tip icon={icons.hourglass} title="No gift goes to waste">
-        "Once the organizer has your payment, your meals join the line. The oldest gifts are used first, and any that aren't needed wait for a later evening."
+        "Once the organizer has your payment, your meals join the line. "
+        "The oldest gifts are used first, and any that aren't needed wait for a later evening."
       </Tip>
     </aside>
   </div>

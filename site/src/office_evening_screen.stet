@@ -30,7 +30,7 @@ view OfficeEveningScreen(date: Date) at "/kitchen/evenings/{date}" in Office {
   }
 
   fn call_off() {
-    detail = "Nobody will be charged, and its gifts will wait for a later evening. Families aren't emailed, so do tell them."
+    detail = "Nobody is charged, and its gifts will wait. Families aren't emailed, so do tell them."
     if await dialog.confirm(
       "Call off {words.long_day(date)}?",
       detail,
