@@ -25,9 +25,9 @@ The server is in src/ and the page is in site/. Start reading at src/rows.stet a
 These hold for every input, taking Stet's store and sign-in on trust.
 
 - **Sharing out is fair** (src/sharing.stet). Given an evening's requests and a number of gift meals, nobody is handed a second while another who asked has none, nobody gets more than they asked for, and no meal is made up or held back. Given a list of gifts, none is overdrawn, and none is touched until the ones before it are empty. Picking those requests and gifts, putting them in order and saving the answer are tested, and checked as below.
-- **Nobody is sent another family's request** (src/privacy.stet). The packing list and the calendar are the same whatever anyone has asked, given or paid. A family's order and bill are the same whatever another's request says. A giver's list is the same whoever was covered and whenever that was, so long as the same number of their meals were used. Every export reads requests and payments through one function, which opens them only to their family and to organizers.
+- **Nobody is sent another family's request** (src/privacy.stet). The packing list and the calendar are the same whatever anyone has asked, given or paid. A family's order and bill are the same whatever another's request says. A giver's list is the same whoever was covered and whenever that was, so long as the same number of their meals were used. Apart from matching and the store's rules, which return nothing, all code reads requests and payments through one function, which opens them only to their family and to organizers.
 - **No mutation or job oversteps** (src/rules.stet). Only an organizer plans evenings, confirms gifts or records payments. Only a family places or raises its own order or request, and only until orders close. A gift's meals and price never change, and it can't be removed while it's confirmed. An evening's price is fixed while it has orders, and its count of meals is the sum of those orders.
-- **An order's charge** is the price of the meals that weren't covered, and is nothing unless its evening has closed. Adding up the bill is only tested.
+- **An order's charge** is the price of the meals that weren't covered, and is nothing unless its evening has closed. Looking up those figures and adding up the bill are only tested.
 
 ## What's checked on every change
 These aren't proved for the whole server, but a change that breaks one isn't saved: gifts are used oldest first, only once they're confirmed and not before their evening; each gift meal that's used covers exactly one meal; each household gets one before any gets another; cover isn't taken back unless the evening is called off; and an evening is never overbooked.
