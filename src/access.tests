@@ -1,10 +1,12 @@
+import calls { Edit }
 import server/access_test { Customer }
 import server/request_search
 import server/scenarios { anonymous }
 import server/two_worlds
 import ./account { joined, signed_in }
-import ./helpers { open_kitchen, order }
+import ./helpers { march, open_kitchen, order }
 import ./main { play }
+import ./orders { Choice }
 import ./people { invited }
 
 // This fails if a family can see or change what's another's, or if a family or a packer can use
@@ -63,6 +65,8 @@ fn set_up_users(name: Str) -> Customer {
   ((packer, _), (leaver, leaver_id)) =
     (invited("packer-{name}", :packer), invited("left-{name}", :organizer))
   order(family, 1, meals: 3, asked: 2, gift_meals: 1)
+  change = Edit.of(Choice { meals: 3, asked: 2 }, Choice { meals: 4, asked: 2 })
+  _ = family.send(Server.orders.change(march(1), change))
   Customer {
     people: [family],
     staff: [copy organizer, copy packer],
