@@ -1,13 +1,17 @@
-import calls { Edit }
+import calls { Edit, Seen }
 import server/access_test { Customer }
 import server/request_search
-import server/scenarios { anonymous }
+import server/scenarios { TestClient, anonymous }
 import server/two_worlds
 import ./account { joined, signed_in }
 import ./helpers { march, open_kitchen, order }
 import ./main { play }
 import ./orders { Choice }
 import ./people { invited }
+import ./office
+import ./evenings
+import ./planning
+import ./packing
 
 // This fails if a family can see or change what's another's, or if a family or a packer can use
 // what's only for the organizer. It finds each export by itself.
@@ -64,9 +68,9 @@ fn set_up_users(name: Str) -> Customer {
   expect signed_out.post("/_calls/sign_out", "").status() == 204
   ((packer, _), (leaver, leaver_id)) =
     (invited("packer-{name}", :packer), invited("left-{name}", :organizer))
-  order(family, 1, meals: 3, asked: 2, gift_meals: 1)
-  change = Edit.of(Choice { meals: 3, asked: 2 }, Choice { meals: 4, asked: 2 })
-  _ = family.send(Server.orders.change(march(1), change))
+  invite_and_withdraw(name, organizer)
+  order_and_lower(name, family, organizer)
+  close_and_pack(family, organizer)
   Customer {
     people: [family],
     staff: [copy organizer, copy packer],
@@ -78,4 +82,31 @@ fn set_up_users(name: Str) -> Customer {
     refused: [(signed_out, "/_calls/account/me"), (packer, not_for_packers)],
     leavers: [(leaver, organizer.new_call(Server.people.set_disabled(leaver_id, true)))],
   }
+}
+
+// ## Calls that the tests above can't make up, and so copy
+
+fn invite_and_withdraw(name: Str, organizer: TestClient) {
+  organizer.send(Server.people.invite("guest-{name}", "guest-{name}@example.com", :family))
+  guest = organizer.send(Server.people.list()).last()?.id else panic("they've just been invited")
+  organizer.send(Server.people.withdraw(guest))
+}
+
+fn order_and_lower(name: Str, family: TestClient, organizer: TestClient) {
+  order(family, 3, meals: 3, asked: 2, gift_meals: 1)
+  change = Edit.of(Choice { meals: 3, asked: 2 }, Choice { meals: 4, asked: 2 })
+  _ = family.send(Server.orders.change(march(3), change))
+  lines = organizer.send(Server.office.report(march(3))).lines
+  line = lines.first_where(it => it.name == name) else panic("they've just ordered")
+  organizer.send(Server.office.lower_order(march(3), Seen.of(line), 3))
+}
+
+fn close_and_pack(family: TestClient, organizer: TestClient) {
+  upcoming = family.send(Server.evenings.upcoming())
+  date = upcoming.first_where(it => it.phase is :open)?.date else panic("there are three evenings")
+  order(family, date.day, meals: 2, asked: 2)
+  organizer.send(Server.planning.close(date))
+  key = (date, copy organizer.send(Server.office.report(date)).lines[0].household)
+  organizer.send(Server.packing.set_packed(key, true))
+  organizer.send(Server.packing.set_collected(key, true))
 }

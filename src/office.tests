@@ -3,6 +3,7 @@ import server/scenarios { TestClient, wait }
 import ./account { joined }
 import ./helpers { give, give_and_pay, march, open_kitchen, order }
 import ./main { play }
+import ./people { invited }
 import ./planning
 import ./packing
 
@@ -87,6 +88,7 @@ test "a bag that's been packed has to be packed again if its order is lowered" {
     line = copy organizer.send(Server.office.report(march(1))).lines[0]
     organizer.send(Server.packing.set_packed((march(1), line.household), true))
     lowering = Server.office.lower_order(march(1), Seen.of(line), line.meals - 1)
+    expect invited("pat", each(:family, :packer)).0.send(lowering) fails e and e.kind is :forbidden
     organizer.send(lowering)
     expect (organizer.send(Server.packing.list(none)) else never).bags.all(bag => not bag.is_packed)
     expect organizer.send(lowering) fails e and e.code == "changed_elsewhere"
