@@ -51,4 +51,5 @@ The brief is silent on these. Each has the answer that the app gives today.
 - Bags can be ticked only once orders have closed. Lowering an order clears its Packed tick.
 - An evening can be called off until a bag has been collected. With no orders it leaves the calendar. Otherwise it can be brought back, and its gifts are then shared out afresh. Nobody is emailed.
 - Disabling an account leaves its orders, so the organizer should lower any that shouldn't be cooked.
+- An invitation can't be withdrawn while a payment is recorded for it.
 - Changing the currency changes how every amount is labeled, and converts nothing.

@@ -1,10 +1,14 @@
+import calls { Seen }
+import tasks
 import test_tabs { open_tab }
-import server/scenarios { TestClient, anonymous, checkpoint }
-import ./account { mailed_code, signed_in }
+import server/scenarios { TestClient, anonymous, checkpoint, stored_rows }
+import ./account { joined, mailed_code, signed_in }
+import ./ledger
 import ./main { play }
 import ./people
 import ./reset
 import ./roles { Role }
+import ./rows { Money }
 
 // Returns someone whom the organizer has invited, and their account's id.
 pub fn invited(name: Str, role: Role = :family) -> (TestClient, Text) {
@@ -57,5 +61,71 @@ test "an organizer can disable another, even the first, but not themselves" with
     ann.send(Server.people.set_disabled(id_of(ann, "admin"), true))
     expect first.send(Server.people.list()) fails e and e.kind is :signed_out
     expect ann.send(Server.people.set_disabled(ann_id, true)) fails e and e.kind is :forbidden
+  })
+}
+
+// ## Withdrawing an invitation
+
+// Invites Ann to be an organizer, and returns her account's id and the code in her link.
+fn invite_ann(organizer: TestClient) -> (Text, Text) {
+  since = checkpoint()
+  organizer.send(Server.people.invite("Ann", "ann@example.com", :organizer))
+  (id_of(organizer, "ann"), mailed_code("ann", since))
+}
+
+test "withdrawing an invitation ends its link, and frees its address but not its role"
+    with scenarios, test_tabs {
+  play(() => {
+    organizer = signed_in("admin")
+    (_, code) = invite_ann(organizer)
+    office = organizer.open_tab("/kitchen/people")
+    office.click("Change ann@example.com")
+    office.click("Withdraw the invitation")
+    expect not office.is_visible("ann@example.com")
+    expect stored_rows("names").size == 1
+    expect anonymous().send(Server.reset.set_password(code, "a-password")) fails _
+    expect not joined("ann").send(Server.account.me()).may_pack
+  })
+}
+
+test "an invitation can't be withdrawn by a packer, or once it's accepted" with scenarios {
+  play(() => {
+    (organizer, (packer, _)) = (signed_in("admin"), invited("pat", :packer))
+    (id, code) = invite_ann(organizer)
+    expect packer.send(Server.people.withdraw(id)) fails e and e.kind is :forbidden
+    anonymous().send(Server.reset.set_password(code, "a-password"))
+    expect organizer.send(Server.people.withdraw(id)) fails e and e.code == "in_use"
+    expect signed_in("ann").send(Server.account.me()).name == "Ann"
+  })
+}
+
+test "an invitation that's accepted just as it's withdrawn leaves a whole account or none"
+    with scenarios {
+  play(() => {
+    organizer = signed_in("admin")
+    (id, code) = invite_ann(organizer)
+    statuses = simulate(only: [], () => tasks.map_index(2, i => if i == 0 {
+      anonymous().post_call(Server.reset.set_password(code, "a-password")).status()
+    } else {
+      organizer.post_call(Server.people.withdraw(id)).status()
+    }))
+
+    expect statuses.count(status => status == 200) == 1
+    names = organizer.send(Server.people.list()).map(it => copy it.name).sorted()
+    expect names == if statuses[0] == 200 { ["Ann", "Organizer"] } else { ["Organizer"] }
+  })
+}
+
+test "withdrawing an invitation doesn't lose a payment that was recorded for it" with scenarios {
+  play(() => {
+    organizer = signed_in("admin")
+    (id, _) = invite_ann(organizer)
+    organizer.send(Server.ledger.record_payment(id, Seen.of(Money(0)), 20))
+    expect organizer.send(Server.people.withdraw(id)) fails e and e.message.contains("payment")
+    expect organizer.send(Server.ledger.balances()).map(it => it.paid) == [20]
+
+    receipt = copy organizer.send(Server.ledger.bill(id)).receipts[0]
+    organizer.send(Server.ledger.remove_payment(id, receipt.id))
+    organizer.send(Server.people.withdraw(id))
   })
 }
