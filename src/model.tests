@@ -1,0 +1,273 @@
+// Plays generated steps on the real server and on a plain model of NOTES.md, and compares them
+// after each one. The model hands out a ticket for each gift meal, and shares no code with the
+// server.
+import calls { Edit, ExportCall, Seen }
+import server/scenarios { TestClient, kill, start, wait }
+import ./account { joined }
+import ./bills
+import ./calling_off
+import ./gift_book
+import ./gifts
+import ./helpers { march, open_kitchen, ordering, usual_plan }
+import ./main { play }
+import ./office { OrderLine }
+import ./orders { Choice }
+import ./planning
+import ./rows { Money }
+
+with scenarios
+
+// These are small, so that steps often meet on the same row.
+type Day = Int where 1 <= it <= 3
+type Family = Int where 0 <= it <= 2
+type Few = Int where 0 <= it <= 3
+type Some = Int where 1 <= it <= 3
+
+// Every order is for four meals until it's lowered. A gift is named by how far it is from the
+// newest.
+type Step =
+  | ask(Day, Family, Few)
+  | lower(Day, Family, Few)
+  | give(Day, Some)
+  | record(Some)
+  | confirm(Few)
+  | undo_confirming(Few)
+  | close(Day)
+  | call_off(Day)
+  | bring_back(Day)
+  | let_time_pass
+  | outage
+
+// ## The model
+
+type Stage = open | closed | called_off | removed
+
+// Hours count from the midnight before March 1, on the kitchen's clock.
+data ModelEvening { stage: Stage = :open, closes: Int }
+data ModelOrder { day: Int, family: Int, meals: Int, asked: Int }
+data ModelGift { day: Int, meals: Int, is_confirmed: Bool }
+data Ticket { gift: Int, day: Int, family: Int }
+
+// Orders and gifts are in the order that they were made.
+data Model {
+  hour: Int = 4,
+  evenings: List<ModelEvening> = [12, 36, 60].map(closes => ModelEvening { closes }),
+  orders: List<ModelOrder> = [],
+  gifts: List<ModelGift> = [],
+  tickets: List<Ticket> = [],
+}
+
+fn Model.stage(self, day: Int) -> Stage { @evenings[day - 1].stage }
+
+fn Model.is_still_to_be_served(self, day: Int) -> Bool {
+  @stage(day) is :open | :closed and @hour < 24 * day
+}
+
+fn Model.covered(self, day: Int, family: Int) -> Int {
+  @tickets.count(it => it.day == day and it.family == family)
+}
+
+fn Model.used(self, gift: Int) -> Int { @tickets.count(it => it.gift == gift) }
+
+fn Model.find_order(self, day: Int, family: Int) -> Size? {
+  @orders.find_where(it => it.day == day and it.family == family)
+}
+
+// Returns whether the step is allowed.
+fn Model.take_step(edit self, step: Step) -> Bool {
+  match step {
+    :ask(day, family, asked) => {
+      if @stage(day) is not :open { return false }
+      order = ModelOrder { day, family, meals: 4, asked }
+      if @find_order(day, family) is some(at) { @orders[at] = order } else { @orders.push(order) }
+    }
+    :lower(day, family, meals) => {
+      at = @find_order(day, family) else return false
+      if not (@covered(day, family) <= meals < @orders[at].meals) { return false }
+      @orders[at] = ModelOrder { day, family, meals, asked: min(@orders[at].asked, meals) }
+      @orders.retain(order => order.meals > 0)
+    }
+    :give(day, meals) => {
+      if not @is_still_to_be_served(day) { return false }
+      @gifts.push(ModelGift { day, meals, is_confirmed: false })
+    }
+    :record(meals) => {
+      day = [1, 2, 3].first_where(it => @is_still_to_be_served(it)) else return false
+      @gifts.push(ModelGift { day, meals, is_confirmed: true })
+    }
+    :confirm(back) => {
+      if back >= @gifts.size { return false }
+      @gifts[@gifts.size - 1 - back].is_confirmed = true
+    }
+    :undo_confirming(back) => {
+      if back >= @gifts.size or @used(@gifts.size - 1 - back) > 0 { return false }
+      @gifts[@gifts.size - 1 - back].is_confirmed = false
+    }
+    :close(day) => {
+      if [1, 2, 3].first_where(it => @stage(it) is :open) != day { return false }
+      @evenings[day - 1].closes = @hour
+    }
+    :call_off(day) => {
+      if @stage(day) is :removed { return false }
+      has_orders = @orders.any(order => order.day == day)
+      @evenings[day - 1].stage = if has_orders { :called_off } else { :removed }
+      @tickets.retain(ticket => ticket.day != day)
+    }
+    :bring_back(day) => {
+      if @stage(day) is :removed { return false }
+      if @stage(day) is :called_off { @evenings[day - 1].stage = :open }
+    }
+    :let_time_pass => @hour += 9
+    :outage => @hour += 27
+  }
+
+  for day in 1..=3 {
+    is_closing = @stage(day) is :open and @evenings[day - 1].closes <= @hour
+    if is_closing { @evenings[day - 1].stage = :closed }
+    if is_closing or (@stage(day) is :closed and @hour < 24 * day) { @hand_out_tickets(day) }
+  }
+
+  true
+}
+
+fn Model.hand_out_tickets(edit self, day: Int) {
+  line = @orders
+    .filter(order => order.day == day)
+    .sorted_by(order => @tickets.count(it => it.day < day and it.family == order.family))
+  for round in 1..=3 {
+    for order in line {
+      if order.asked < round or @covered(day, order.family) >= round { continue }
+      gift = @oldest_gift(day) else return
+      @tickets.push(Ticket { gift, day, family: order.family })
+    }
+  }
+}
+
+fn Model.oldest_gift(self, day: Int) -> Int? {
+  for i, gift in @gifts {
+    if gift.is_confirmed and gift.day <= day and @used(i) < gift.meals { return i }
+  }
+
+  none
+}
+
+// ## The server
+
+data Cast { organizer: TestClient, giver: TestClient, families: List<TestClient> }
+
+// A call has to succeed or be refused. A 500 means that it panicked or broke a rule of the store.
+fn is_accepted<T: Owned>(client: TestClient, call: ExportCall<T>) -> Bool {
+  status = client.post_call(call).status()
+  expect status < 500
+  status == 200
+}
+
+fn Cast.line(self, day: Int, family: Int) -> OrderLine? {
+  report = @organizer.send(Server.office.report(march(day))) catch e {
+    expect e.kind is :not_found
+    return none
+  }
+
+  report.lines.first_where(line => line.name == "family-{family}")
+}
+
+fn Cast.gift_id(self, back: Int) -> Text {
+  @organizer.send(Server.gift_book.list()).reversed().get(back)?.id else "no such gift"
+}
+
+// Returns whether the server accepted the step.
+fn Cast.take_step(self, step: Step) -> Bool {
+  match step {
+    :ask(day, family, asked) => {
+      line = @line(day, family) else return is_accepted(@families[family], ordering(day, 4, asked))
+      change = Edit.of(Choice { meals: line.meals, asked: line.asked }, Choice { meals: 4, asked })
+      is_accepted(@families[family], Server.orders.change(march(day), change))
+    }
+    :lower(day, family, meals) => {
+      line = @line(day, family) else return false
+      is_accepted(@organizer, Server.office.lower_order(march(day), Seen.of(line), meals))
+    }
+    :give(day, meals) =>
+      is_accepted(@giver, Server.gifts.give(march(day), Seen.of(usual_plan().price), meals))
+    :record(meals) => is_accepted(@organizer, Server.gift_book.record("Collection box", meals))
+    :confirm(back) => is_accepted(@organizer, Server.gift_book.confirm(@gift_id(back)))
+    :undo_confirming(back) =>
+      is_accepted(@organizer, Server.gift_book.undo_confirming(@gift_id(back)))
+    :close(day) => is_accepted(@organizer, Server.planning.close(march(day)))
+    :call_off(day) => is_accepted(@organizer, Server.calling_off.call_off(march(day)))
+    :bring_back(day) => is_accepted(@organizer, Server.calling_off.bring_back(march(day)))
+    :let_time_pass => {
+      wait(9h)
+      true
+    }
+    :outage => {
+      kill()
+      wait(27h)
+      start([])
+      wait(1s)
+      true
+    }
+  }
+}
+
+fn Cast.expect_same_as(self, model: Model) {
+  book = @organizer.send(Server.gift_book.list())
+  expect book.map(it => it.used) == List.filled_by(model.gifts.size, gift => model.used(gift))
+  for day in 1..=3 {
+    if model.stage(day) is :removed { continue }
+    report = @organizer.send(Server.office.report(march(day)))
+    expect report.lines.map(it => "{it.name}: {it.meals} {it.asked} {it.covered}").sorted()
+      == model.orders
+        .filter(it => it.day == day)
+        .map(it => "family-{it.family}: {it.meals} {it.asked} {model.covered(day, it.family)}")
+        .sorted()
+    for gift, entry in book {
+      drawn = report.gifts_used.first_where(it => it.id == entry.id)?.meals else 0
+      expect drawn == model.tickets.count(it => it.day == day and it.gift == gift)
+    }
+  }
+}
+
+fn play_steps(steps: [Step]) {
+  play(() => {
+    families = [0, 1, 2].map(family => joined("family-{family}"))
+    cast = Cast { organizer: open_kitchen(), giver: joined("giver"), families }
+    var model = Model {}
+    for step in steps {
+      wait(10ms)  // so that no two orders are placed at the same moment
+      expect cast.take_step(step) == model.take_step(step)
+      cast.expect_same_as(model)
+    }
+
+    for family, client in cast.families {
+      billed = model.orders.filter(it => it.family == family and model.stage(it.day) is :closed)
+      meals = billed.sum(order => order.meals - model.covered(order.day, family))
+      expect client.send(Server.bills.mine()).owed == Money(7.50) * meals
+    }
+  })
+}
+
+// Generated steps seldom build up a shortage by themselves, so each run begins with nine orders, an
+// older gift that isn't paid for, and a newer one that is.
+fn busy_start(asks: [Few]) -> List<Step> {
+  orders = List.filled_by(9, i => Step.ask(i / 3 + 1, i % 3, 3 - asks[i]))
+  orders + [:give(1, 3), :give(2, 2), :record(2)]
+}
+
+test "the server agrees with the model, whatever the organizer does" (
+  asks: [Few; 9],
+  steps: [Step; 24],
+) {
+  set_time_limit(3m)
+  play_steps(busy_start(asks) + steps)
+}
+
+test "it agrees when each kind of step follows a short evening" {
+  play_steps(
+    busy_start([0; 9]) + [
+      :close(1), :lower(1, 0, 0), :lower(1, 2, 0), :confirm(2), :undo_confirming(2), :confirm(1),
+      :undo_confirming(1), :close(2), :call_off(1), :confirm(1), :bring_back(1), :call_off(2),
+      :lower(2, 0, 1), :let_time_pass, :outage, :record(3), :bring_back(2), :outage, :call_off(2),
+    ]
+  )
+}
