@@ -28,6 +28,7 @@ The brief is silent on these. Each has the answer that the app gives today.
 - On each evening, every household that asked gets one covered meal before any gets a second, two before any gets a third, and so on.
 - Nobody has more meals covered than they asked for, or asks for more than they ordered.
 - A gift is never used before the evening that it was given for.
+- No gift that could be used is left waiting while a household on a closed evening is short, from the closing until that midnight.
 - A gift that isn't needed waits for a later evening. It never expires.
 - A covered meal is never taken back, unless its evening is called off. Its gift then waits again.
 

@@ -149,6 +149,45 @@ pub fn cover_lasts(before: State, after: State) -> Bool {
   })
 }
 
+// So an evening that's called off has to give its gifts back.
+pub fn only_closed_evenings_have_cover(before: State, after: State) -> Bool {
+  is_on_closed = after.requests.all_changes(before.requests, (key, _, new_row) => {
+    inside(new_row).covered == 0 or after.evenings.get(key.0)?.status == :closed
+  })
+
+  is_on_closed and after.evenings.all_changes(before.evenings, (date, old_row, new_row) => {
+    old_row?.status != :closed
+      or new_row?.status == :closed
+      or requests_on(after, date).all(request => request.covered == 0)
+  })
+}
+
+// A gift could begin to wait when an evening closes, or when a gift is confirmed or freed.
+pub fn no_gift_is_left_waiting(before: State, after: State, tx: Tx) -> Bool {
+  none_at_closing = after.evenings.all_changes(before.evenings, (date, old_row, new_row) => {
+    old_row?.status == :closed or new_row?.status != :closed or not is_gift_waiting(after, date)
+  })
+
+  none_at_closing and after.gifts.all_changes(before.gifts, (_, old_row, new_row) => {
+    spare_meals(new_row) <= spare_meals(old_row)
+      or after.evenings.all().to_list().all(((date, evening)) => {
+        evening.status is not :closed
+          or evening.ends_at <= tx.now
+          or not is_gift_waiting(after, date)
+      })
+  })
+}
+
+// Whether a household is short on this evening, though there's a gift that it could have.
+fn is_gift_waiting(state: State, date: Date) -> Bool {
+  requests_on(state, date).any(request => request.covered < request.asked)
+    and state.gifts.all().values().any(gift => gift.evening <= date and spare_meals(gift) > 0)
+}
+
+fn spare_meals(row: Gift?) -> Int {
+  if row is some(gift) and gift.is_confirmed { gift.meals - gift.used } else { 0 }
+}
+
 // A gift's own type says that no more of it is used than was given.
 pub fn gifts_are_used_once(before: State, after: State) -> Bool {
   draws_add_up = after.draws.totals_match(
@@ -160,7 +199,11 @@ pub fn gifts_are_used_once(before: State, after: State) -> Bool {
     total: gift => gift.used,
   )
 
-  draws_add_up and evenings_touched(before, after).all(date => {
+  are_filed_by_gift = after.draws.all_changes(before.draws, (key, _, new_row) => {
+    new_row is none or new_row?.gift_id == key.1
+  })
+
+  draws_add_up and are_filed_by_gift and evenings_touched(before, after).all(date => {
     drawn = after.draws.all().under(date).values().sum(draw => Int(draw.meals))
     drawn == requests_on(after, date).sum(request => Int(request.covered))
   })

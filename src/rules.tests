@@ -59,9 +59,13 @@ table role_of(user_id: Str) -> Role {
 
 // Returns the name of the rule that stops `user_id` from making this edit, or "" if none does.
 fn broken_rule(user_id: Str, hour: Int = 9, make_edit: fn(edit State)) -> Text {
-  before = sample_state()
+  broken_from(sample_state(), user_id, hour, make_edit)
+}
+
+// `hour` counts from the start of March 1.
+fn broken_from(before: State, user_id: Str, hour: Int, make_edit: fn(edit State)) -> Text {
   var after = copy before
-  var tx = saved_state.fake_tx(user_id, march(1).at(at(hour)), role_of(user_id).rank())
+  var tx = saved_state.fake_tx(user_id, march(1).at(at(0)) + 1h * hour, role_of(user_id).rank())
   make_edit(edit after)
   saved_state.run_rules(before, after, edit tx)
   if tx.broken_rule is some(broken) { "{broken.text()}" } else { "" }
@@ -157,17 +161,40 @@ test "only the organizer records a payment" {
     .contains("records a payment")
 }
 
-// Returns the rule that's broken by closing March 1 with these shares and these draws.
-fn broken_by_match(ali: Int, bashir: Int, draws: [(Str, Int)], hour: Int = 12) -> Text {
-  broken_rule("", hour, db => {
-    _ = db.evenings.update(march(1), it => { it.status = :closed })
-    db.requests.put((march(1), "ali"), Private("ali", Request { asked: 2, covered: ali }))
-    db.requests.put((march(1), "bashir"), Private("bashir", Request { asked: 1, covered: bashir }))
-    for (id, meals) in draws {
-      _ = db.gifts.update(id, it => { it.used += meals })
-      db.draws.put((march(1), id), Draw { gift_id: id, meals })
-    }
-  })
+// Closes March 1 with these shares and these draws.
+fn force_match(edit db: State, ali: Int, bashir: Int, draws: [(Str, Int)]) {
+  _ = db.evenings.update(march(1), it => { it.status = :closed })
+  db.requests.put((march(1), "ali"), Private("ali", Request { asked: 2, covered: ali }))
+  db.requests.put((march(1), "bashir"), Private("bashir", Request { asked: 1, covered: bashir }))
+  for (id, meals) in draws {
+    _ = db.gifts.update(id, it => { it.used += meals })
+    db.draws.put((march(1), id), Draw { gift_id: id, meals })
+  }
+}
+
+// The only confirmed gift has two meals, and three are asked for.
+fn too_few_gifts() -> State {
+  var sample = sample_state()
+  sample.gifts.remove("3 paid")
+  sample
+}
+
+// March 1 has closed, and Ali is one meal short.
+fn short_evening() -> State {
+  var sample = too_few_gifts()
+  force_match(edit sample, 1, 1, [("2 paid", 2)])
+  sample
+}
+
+// Returns the rule that's broken by such a match.
+fn broken_by_match(
+  ali: Int,
+  bashir: Int,
+  draws: [(Str, Int)],
+  hour: Int = 12,
+  before: State = sample_state(),
+) -> Text {
+  broken_from(before, "", hour, db => force_match(edit db, ali, bashir, draws))
 }
 
 test "a fair match is allowed, but only once it's due" {
@@ -180,11 +207,13 @@ test "gifts are used oldest first" {
 }
 
 test "each household gets one covered meal before any gets another" {
-  expect broken_by_match(2, 0, [("2 paid", 2)]).contains("before any gets another")
+  expect broken_by_match(2, 0, [("2 paid", 2)], before: too_few_gifts())
+    .contains("before any gets another")
 }
 
 test "each gift meal that's used covers exactly one meal" {
-  expect broken_by_match(each(0, 2), 1, [("2 paid", 2)]).contains("exactly one meal")
+  expect broken_by_match(each(0, 2), 1, [("2 paid", 2)], before: too_few_gifts())
+    .contains("exactly one meal")
   expect broken_rule("organizer", db => {
     _ = db.gifts.update("2 paid", it => { it.used = 1 })
   }).contains("exactly one meal")
@@ -205,4 +234,43 @@ test "a covered meal stays so unless its evening is called off" {
   _ = after.evenings.update(march(1), it => { it.status = status })
   after.requests.put(key, Private("ali", Request { asked: 2 }))
   expect cover_lasts(before, after) == (status is :called_off)
+}
+
+test "a draw is filed under its own gift" {
+  expect broken_from(short_evening(), "organizer", 13, db => {
+    db.draws.remove((march(1), "2 paid"))
+    db.draws.put((march(1), "1 pledged"), Draw { gift_id: "2 paid", meals: 2 })
+  }).contains("exactly one meal")
+}
+
+test "an evening that's called off has to give its gifts back" {
+  expect broken_from(short_evening(), "organizer", 13, db => {
+    _ = db.evenings.update(march(1), it => { it.status = each(:called_off, :open) })
+  }).contains("only an evening that has closed")
+}
+
+test "rows from an earlier release can't have cover on an evening that's open" {
+  var rows = State {}
+  rows.evenings.put(march(1), evening_on(1))
+  rows.requests.put((march(1), "ali"), Private("ali", Request { asked: 2, covered: 1 }))
+  expect not only_closed_evenings_have_cover(State {}, rows)
+}
+
+test "an evening can't close short while there's a gift, even if its midnight has passed" {
+  hour = each(12, 30)
+  expect broken_by_match(0, 0, [], hour).contains("left waiting")
+  expect broken_by_match(1, 1, [("2 paid", 2)], hour).contains("left waiting")
+  expect broken_by_match(1, 1, [("2 paid", 2)], hour, before: too_few_gifts()) == ""
+}
+
+test "a late gift can't be left waiting either, unless it's for another night" {
+  (id, day, hour) = (each("1 pledged", "new"), each(1, 2), each(23, 24))
+  var before = short_evening()
+  gift = Gift { ..gift_from("organizer"), evening: march(day) }
+  before.gifts.put("1 pledged", gift)
+  broken = broken_from(before, "organizer", hour, db => {
+    db.gifts.put(id, Gift { ..gift, is_confirmed: true })
+  })
+
+  expect if day == 1 and hour == 23 { broken.contains("left waiting") } else { broken == "" }
 }

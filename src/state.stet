@@ -118,6 +118,10 @@ pub State is saved_state.Stored {
       "meals are only covered once orders close, and stay so unless the evening is called off",
       rules.cover_lasts(before, after),
     )
+    tx.guard_rule(
+      "no gift is left waiting while a household on a closed evening is short",
+      rules.no_gift_is_left_waiting(before, after, tx),
+    )
   }
 
   // These run after every change too, and a new release tests them on the rows that it starts with.
@@ -141,6 +145,10 @@ pub State is saved_state.Stored {
     checks.guard_rule(
       "each household gets one covered meal before any gets another",
       rules.shares_are_fair(before, after),
+    )
+    checks.guard_rule(
+      "only an evening that has closed has covered meals",
+      rules.only_closed_evenings_have_cover(before, after),
     )
   }
 }
