@@ -4,6 +4,7 @@ import server/backend
 import server/jobs
 import server/private_rows { Private }
 import ./calendar
+import ./facts
 import ./rows { Draw, Evening, Gift, OrderKey, Request }
 import ./rules
 import ./sharing
@@ -26,9 +27,11 @@ pub fn close_on_time(edit router: backend.Router) {
 // Earlier evenings go first, even if several fell due while the server was down.
 pub fn settle(edit db: State, now: Moment) {
   claim only_closes(old db, db, now) and only_matches(old db, db)
+  claim facts.draws_oldest_first(old db, db)
 
   for date in db.evenings.all().keys() {
     invariant only_closes(old db, db, now) and only_matches(old db, db)
+    invariant facts.draws_oldest_first(old db, db)
 
     evening = db.evenings.get(date) else panic("the date was just listed")
     is_due = evening.status is :open and evening.closes_at <= now
@@ -43,6 +46,7 @@ pub fn settle(edit db: State, now: Moment) {
 // Undoes an evening's matching, so that the gifts that it used can wait for another.
 pub fn release_gifts(edit db: State, date: Date) {
   claim only_matches(old db, db)
+  claim every key: (Date, Text) { facts.drawn(db, key) <= facts.drawn(old db, key) }
 
   for key in db.requests.all().under(date).keys() {
     invariant only_matches(old db, db)
@@ -52,6 +56,7 @@ pub fn release_gifts(edit db: State, date: Date) {
 
   for (key, draw) in db.draws.all().under(date).to_list() {
     invariant only_matches(old db, db)
+    invariant every other: (Date, Text) { facts.drawn(db, other) <= facts.drawn(old db, other) }
 
     gift = gift_at(db, draw.gift_id)
     db.gifts.put(draw.gift_id, Gift { ..gift, used: gift.used - draw.meals })
@@ -60,28 +65,45 @@ pub fn release_gifts(edit db: State, date: Date) {
 }
 
 fn cover_requests(edit db: State, date: Date) {
+  claim only_matches(old db, db) and only_uses_up(old db, db)
+  claim facts.draws_oldest_first(old db, db)
+
+  gift_ids = usable_gifts(db, date)
+  unused = gift_ids.map(id => gift_at(db, id).unused())
+  handed_out = share_among_requests(edit db, date, unused.sum())
+  drawn = sharing.draw_oldest_first(unused, handed_out)
+  spec shared = copy db
+  for i, id in gift_ids {
+    invariant only_matches(old db, db) and only_uses_up(old db, db)
+    invariant every j in 0..gift_ids.size {
+      db.gifts.row(gift_ids[j]) is some(gift)
+        and gift.meals - gift.used == unused[j] - (if j < i { drawn[j] } else { 0 })
+    }
+
+    invariant every key: (Date, Text) {
+      if facts.drawn(db, key) > facts.drawn(old db, key) {
+        key.0 == date and any j in 0..i { gift_ids[j] == key.1 and drawn[j] > 0 }
+      }
+    }
+
+    draw_on(edit db, date, id, drawn[i])
+  }
+}
+
+// Covers up to `available` more of the evening's meals, and returns how many that was.
+fn share_among_requests(edit db: State, date: Date, available: Size) -> Size {
   claim only_matches(old db, db)
 
   line = line_up(db, date)
   requests = line.map(key => request_at(db, key))
-  gift_ids = usable_gifts(db, date)
-  unused = gift_ids.map(id => gift_at(db, id).unused())
-
-  shared = sharing.share_out(requests, unused.sum())
-  handed_out = shared.sum(it => Int(it.covered)) - requests.sum(it => Int(it.covered))
-  drawn = sharing.draw_oldest_first(unused, handed_out)
-
+  shared = sharing.share_out(requests, available)
   for i, key in line {
     invariant only_matches(old db, db)
 
     set_covered(edit db, key, shared[i].covered)
   }
 
-  for i, id in gift_ids {
-    invariant only_matches(old db, db)
-
-    draw_on(edit db, date, id, drawn[i])
-  }
+  shared.sum(it => Int(it.covered)) - requests.sum(it => Int(it.covered))
 }
 
 // The evening's orders, starting with the households that have had the least help lately, and then
@@ -100,7 +122,12 @@ fn line_up(db: State, date: Date) -> List<OrderKey> {
 
 // The ids of the confirmed gifts for this evening or an earlier one, from the oldest.
 fn usable_gifts(db: State, date: Date) -> List<Text> {
-  db.gifts.all().keys().filter(id => gift_at(db, id).is_usable_on(date))
+  claim every id: Text { result.has(id) == facts.could_be_used(db, id, date) }
+  claim every j in 0..result.size {
+    every i in 0..j { result[i] < result[j] }
+  }
+
+  db.gifts.all().keys().filter(id => db.gifts.get(id) is some(gift) and gift.is_usable_on(date))
 }
 
 fn set_covered(edit db: State, key: OrderKey, covered: Int) {
@@ -147,5 +174,11 @@ spec fn only_matches(before: State, after: State) -> Bool {
       (some(was), some(gift)) => gift == Gift { ..was, used: gift.used }
       (was, gift) => was is none and gift is none
     }
+  }
+}
+
+spec fn only_uses_up(before: State, after: State) -> Bool {
+  every id: Text {
+    (before.gifts.row(id)?.used else 0) <= (after.gifts.row(id)?.used else 0)
   }
 }

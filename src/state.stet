@@ -113,7 +113,10 @@ pub State is saved_state.Stored {
     )
     proved require payments_kept
 
-    tx.guard_rule("gifts are used oldest first", rules.oldest_gifts_go_first(before, after))
+    oldest_kept =
+      tx.keeps_rule("gifts are used oldest first", rules.oldest_gifts_go_first(before, after))
+    proved require oldest_kept
+
     tx.guard_rule(
       "meals are only covered once orders close, and stay so unless the evening is called off",
       rules.cover_lasts(before, after),
