@@ -11,8 +11,9 @@ import ./state { State }
 // can see what happened.
 export mutation call_off(_staff: Staff, edit db: State, edit tx: Tx, date: Date) {
   evening = calendar.evening(db, date)
-  if evening.ordered == 0 { return db.evenings.remove(date) }
-  if db.orders.all().under(date).values().any(order => order.is_collected) {
+  orders = db.orders.all().under(date).values()
+  if evening.ordered == 0 and orders.is_empty() { return db.evenings.remove(date) }
+  if orders.any(order => order.is_collected) {
     fail calls.invalid("Some meals have been collected, so it's too late to call it off.")
   }
 

@@ -27,11 +27,13 @@ pub fn close_on_time(edit router: backend.Router) {
 // Earlier evenings go first, even if several fell due while the server was down.
 pub fn settle(edit db: State, now: Moment) {
   claim only_closes(old db, db, now) and only_matches(old db, db)
-  claim facts.draws_oldest_first(old db, db)
+  claim facts.draws_oldest_first(old db, db) and facts.only_covers_closed(old db, db)
+  claim if (old db).is_valid() { db.is_valid() }
 
   for date in db.evenings.all().keys() {
     invariant only_closes(old db, db, now) and only_matches(old db, db)
-    invariant facts.draws_oldest_first(old db, db)
+    invariant facts.draws_oldest_first(old db, db) and facts.only_covers_closed(old db, db)
+    invariant if (old db).is_valid() { db.is_valid() }
 
     evening = db.evenings.get(date) else panic("the date was just listed")
     is_due = evening.status is :open and evening.closes_at <= now
@@ -47,9 +49,18 @@ pub fn settle(edit db: State, now: Moment) {
 pub fn release_gifts(edit db: State, date: Date) {
   claim only_matches(old db, db)
   claim every key: (Date, Text) { facts.drawn(db, key) <= facts.drawn(old db, key) }
+  claim every key: OrderKey {
+    facts.covered(db.requests, key)
+      == if key.0 == date { 0 } else { facts.covered(old db.requests, key) }
+  }
 
-  for key in db.requests.all().under(date).keys() {
+  keys = db.requests.all().under(date).keys()
+  for done, key in keys {
     invariant only_matches(old db, db)
+    invariant every i in 0..done { facts.covered(db.requests, keys[i]) == 0 }
+    invariant every other: OrderKey {
+      other.0 == date or facts.covered(db.requests, other) == facts.covered(old db.requests, other)
+    }
 
     set_covered(edit db, key, 0)
   }
@@ -66,13 +77,12 @@ pub fn release_gifts(edit db: State, date: Date) {
 
 fn cover_requests(edit db: State, date: Date) {
   claim only_matches(old db, db) and only_uses_up(old db, db)
-  claim facts.draws_oldest_first(old db, db)
+  claim facts.draws_oldest_first(old db, db) and shares_fairly(old db, db, date)
 
   gift_ids = usable_gifts(db, date)
   unused = gift_ids.map(id => gift_at(db, id).unused())
   handed_out = share_among_requests(edit db, date, unused.sum())
   drawn = sharing.draw_oldest_first(unused, handed_out)
-  spec shared = copy db
   for i, id in gift_ids {
     invariant only_matches(old db, db) and only_uses_up(old db, db)
     invariant every j in 0..gift_ids.size {
@@ -92,13 +102,21 @@ fn cover_requests(edit db: State, date: Date) {
 
 // Covers up to `available` more of the evening's meals, and returns how many that was.
 fn share_among_requests(edit db: State, date: Date, available: Size) -> Size {
-  claim only_matches(old db, db)
+  claim only_matches(old db, db) and shares_fairly(old db, db, date)
 
   line = line_up(db, date)
   requests = line.map(key => request_at(db, key))
   shared = sharing.share_out(requests, available)
   for i, key in line {
     invariant only_matches(old db, db)
+    invariant every j in 0..line.size {
+      facts.covered(db.requests, line[j])
+        == if j < i { shared[j].covered } else { requests[j].covered }
+    }
+
+    invariant every other: OrderKey {
+      line.has(other) or facts.covered(db.requests, other) == facts.covered(old db.requests, other)
+    }
 
     set_covered(edit db, key, shared[i].covered)
   }
@@ -109,15 +127,31 @@ fn share_among_requests(edit db: State, date: Date, available: Size) -> Size {
 // The evening's orders, starting with the households that have had the least help lately, and then
 // with those that ordered first.
 fn line_up(db: State, date: Date) -> List<OrderKey> {
+  claim every key: OrderKey {
+    result.has(key) == (key.0 == date and db.orders.row(key) is not none)
+  }
+
+  claim result.all_distinct(key => key)
+
+  helped = recent_help(db, date)
+  var orders = db.orders.all().under(date).to_list()
+  spec by_key = orders
+  prove every row in by_key { row.0.0 == date and db.orders.row(row.0) is not none }
+  orders.sort_by(((key, order)) => (helped.get(key.1) else 0, order.placed_at))
+  proof permutation_map(orders, by_key, row => row.0)
+  prove every row in orders { row.0.0 == date and db.orders.row(row.0) is not none }
+  orders.map(row => copy row.0)
+}
+
+// How many meals each household has had covered lately.
+fn recent_help(db: State, date: Date) -> Map<Text, Int> {
   var helped = Map<Text, Int>()
   since = date.plus_days(-days_remembered) else date
   for key in db.requests.all().from(since).before(date).keys() {
     helped.get_or_insert(key.1, 0) += request_at(db, key).covered
   }
 
-  var orders = db.orders.all().under(date).to_list()
-  orders.sort_by(((key, order)) => (helped.get(key.1) else 0, order.placed_at))
-  orders.map(((key, _)) => copy key)
+  helped
 }
 
 // The ids of the confirmed gifts for this evening or an earlier one, from the oldest.
@@ -181,4 +215,21 @@ spec fn only_uses_up(before: State, after: State) -> Bool {
   every id: Text {
     (before.gifts.row(id)?.used else 0) <= (after.gifts.row(id)?.used else 0)
   }
+}
+
+// Cover only grows, and only on this evening, whose shares stay fair.
+spec fn shares_fairly(before: State, after: State, date: Date) -> Bool {
+  only_grows = every key: OrderKey {
+    if key.0 == date {
+      facts.covered(after.requests, key) >= facts.covered(before.requests, key)
+    } else {
+      facts.covered(after.requests, key) == facts.covered(before.requests, key)
+    }
+  }
+
+  only_grows
+    and if facts.has_request_for_each_order(before.orders, before.requests)
+        and facts.is_fair(before.requests, date) {
+          facts.is_fair(after.requests, date)
+        }
 }

@@ -8,6 +8,7 @@ import ./access
 import ./account
 import ./calendar
 import ./evenings { Listing }
+import ./facts
 import ./gift_book
 import ./orders
 import ./rows { Evening, MealsOrNone, Order, Request }
@@ -62,6 +63,11 @@ export mutation lower_order(
   seen: Seen<OrderLine>,
   meals: MealsOrNone,
 ) {
+  claim if succeeds { facts.only_asks_for_less(old db, db) }
+  claim if succeeds {
+    facts.changes_one_order(old db, db, (date, seen.value.household))
+  }
+
   key = (date, copy seen.value.household)
   order = db.orders.get(key) else fail calls.not_found("That order has been canceled.")
   if order.evening != date { panic("an order is saved under its own evening") }
@@ -104,6 +110,9 @@ fn order_lines(db: State, staff: Staff, date: Date) -> List<OrderLine> {
 }
 
 fn order_line(db: State, staff: Staff, household: Str, order: Order) -> OrderLine {
+  claim result.asked == facts.asked(db.requests, (order.evening, household))
+  claim result.covered == facts.covered(db.requests, (order.evening, household))
+
   Request { asked, covered } = access.request(db, User.of_staff(staff), order.evening, household)
     else panic("every order has a request")
   OrderLine { household, name: account.name_of(db, household), meals: order.meals, asked, covered }

@@ -26,7 +26,7 @@ export mutation add(
 
   var added = 0
   for date in first.through(last) {
-    invariant keeps_orders_and_prices(old db, db)
+    invariant only_adds_or_retimes(old db, db)
 
     if db.evenings.has(date) { continue }
     (closes_at, ends_at) = calendar.deadlines(kitchen, date, plan)
@@ -84,7 +84,7 @@ export mutation close(_staff: Staff, edit db: State, edit tx: Tx, date: Date) {
 // Moves the open evenings' deadlines to a new time zone.
 pub fn follow_time_zone(edit db: State, kitchen: Kitchen, now: Moment) {
   for date in db.evenings.all().keys() {
-    invariant keeps_orders_and_prices(old db, db)
+    invariant only_adds_or_retimes(old db, db)
 
     evening = calendar.evening(db, date)
     if calendar.phase(evening, now) is not :open { continue }
@@ -93,14 +93,15 @@ pub fn follow_time_zone(edit db: State, kitchen: Kitchen, now: Moment) {
   }
 }
 
-spec fn keeps_orders_and_prices(before: State, after: State) -> Bool {
+spec fn only_adds_or_retimes(before: State, after: State) -> Bool {
   every date: Date {
     if before.evenings.row(date) is some(was) {
       after.evenings.row(date) is some(evening)
         and evening.plan == was.plan
         and evening.ordered == was.ordered
+        and evening.status == was.status
     } else {
-      (after.evenings.row(date)?.ordered else 0) == 0
+      if after.evenings.row(date) is some(added) { added.ordered == 0 and added.status is :open }
     }
   }
 }

@@ -3,6 +3,7 @@
 import time { Date }
 import server/private_rows { Private }
 import server/saved_state { Tx }
+import ./facts
 import ./roles { Role }
 import ./rows { Evening, Gift, Order, OrderKey, Request }
 import ./state { State }
@@ -37,7 +38,7 @@ pub fn prices_hold(before: State, after: State) -> Bool {
 
 // ## Orders
 
-fn inside(stored: Private<Request>?) -> Request {
+pub fn inside(stored: Private<Request>?) -> Request {
   row = stored else return Request { asked: 0 }
   row.read(private_rows.read_as(row.owner)) else panic("an owner can read their row")
 }
@@ -94,7 +95,7 @@ pub fn is_same_ask(one: Private<Request>?, other: Private<Request>?) -> Bool {
   one?.owner == other?.owner and inside(one).asked == inside(other).asked
 }
 
-fn request_fits_order(state: State, key: OrderKey) -> Bool {
+pub fn request_fits_order(state: State, key: OrderKey) -> Bool {
   request = state.requests.get(key)
   order = state.orders.get(key) else return request is none
   order.evening == key.0 and request?.owner == key.1 and inside(request).asked <= order.meals
@@ -132,6 +133,8 @@ pub fn organizer_records_payments(before: State, after: State, tx: Tx) -> Bool {
 // ## Matching
 
 pub fn oldest_gifts_go_first(before: State, after: State) -> Bool {
+  claim if facts.draws_oldest_first(before, after) { result }
+
   after.draws.all_changes(before.draws, ((date, id), old_row, new_row) => {
     if (new_row?.meals else 0) <= (old_row?.meals else 0) { return true }
     is_in_time = after.gifts.get(id) is some(gift) and gift.evening <= date
@@ -151,6 +154,8 @@ pub fn cover_lasts(before: State, after: State) -> Bool {
 
 // So an evening that's called off has to give its gifts back.
 pub fn only_closed_evenings_have_cover(before: State, after: State) -> Bool {
+  claim if after.is_valid() { result }
+
   is_on_closed = after.requests.all_changes(before.requests, (key, _, new_row) => {
     inside(new_row).covered == 0 or after.evenings.get(key.0)?.status == :closed
   })
@@ -210,15 +215,31 @@ pub fn gifts_are_used_once(before: State, after: State) -> Bool {
 }
 
 pub fn shares_are_fair(before: State, after: State) -> Bool {
-  evenings_touched(before, after).all(date => {
-    requests = requests_on(after, date)
-    most = requests.map(request => request.covered).max() else 0
-    requests.all(request => request.covered == request.asked or request.covered + 1 >= most)
-  })
+  claim if after.is_valid() { result }
+
+  evenings_touched(before, after).all(date => is_fair(after, date))
+}
+
+fn is_fair(state: State, date: Date) -> Bool {
+  claim result == facts.is_fair(state.requests, date)
+
+  requests = requests_on(state, date)
+  most = requests.map(request => request.covered).max() else 0
+  requests.all(request => request.covered == request.asked or request.covered + 1 >= most)
 }
 
 fn requests_on(state: State, date: Date) -> List<Request> {
-  state.requests.all().under(date).map(row => inside(row.value()))
+  claim every request in result {
+    any key: OrderKey { key.0 == date and request == inside(state.requests.row(key)) }
+  }
+
+  claim every key: OrderKey {
+    if key.0 == date and state.requests.row(key) is not none {
+      result.has(inside(state.requests.row(key)))
+    }
+  }
+
+  state.requests.all().under(date).to_list().map(((_, stored)) => inside(stored))
 }
 
 // The evenings whose requests or draws have changed.
@@ -233,4 +254,33 @@ fn evenings_touched(before: State, after: State) -> List<Date> {
 fn note(edit dates: List<Date>, date: Date) -> Bool {
   if not dates.has(date) { dates.push(date) }
   true
+}
+
+// ## Starting
+
+// The rules above only look at what has changed. This reads every row, so that the proofs can rely
+// on the rows that another release saved.
+pub fn are_all_rows_valid(state: State) -> Bool {
+  claim result == state.is_valid()
+
+  has_request_for_each_order(state)
+    and has_cover_only_when_closed(state)
+    and state.evenings.all().keys().all(date => is_fair(state, date))
+}
+
+fn has_request_for_each_order(state: State) -> Bool {
+  claim result == facts.has_request_for_each_order(state.orders, state.requests)
+
+  state.requests.all().keys().all(key => state.orders.get(key) is not none)
+    and state.orders.all().keys().all(key => {
+      state.orders.get(key)?.evening == key.0 and state.requests.get(key)?.owner == key.1
+    })
+}
+
+fn has_cover_only_when_closed(state: State) -> Bool {
+  claim result == facts.has_cover_only_when_closed(state.evenings, state.requests)
+
+  state.requests.all().keys().all(key => {
+    inside(state.requests.get(key)).covered == 0 or state.evenings.get(key.0)?.status == :closed
+  })
 }

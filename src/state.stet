@@ -5,6 +5,7 @@ import server/members
 import server/private_rows { Private }
 import server/saved_state
 import server/store
+import ./facts
 import ./roles { Role }
 import ./rows {
   Draw, Evening, EveningIndexes, Gift, GiftIndexes, Kitchen, Order, OrderIndexes, OrderKey, Payment,
@@ -28,6 +29,15 @@ pub type State {
 }
 
 pub State is store.Tables
+
+// This is proved of a new server, of the rows that a release starts with, and after every change.
+pub spec fn State.is_valid(self) -> Bool {
+  facts.has_request_for_each_order(@orders, @requests)
+    and facts.has_cover_only_when_closed(@evenings, @requests)
+    and facts.is_always_fair(@requests)
+}
+
+pub proof fn new_state_is_valid() { claim State {}.is_valid() }
 
 pub const database = saved_state.Database<State>.new()
 
@@ -117,14 +127,22 @@ pub State is saved_state.Stored {
       tx.keeps_rule("gifts are used oldest first", rules.oldest_gifts_go_first(before, after))
     proved require oldest_kept
 
+    cover_lasts = rules.cover_lasts(before, after)
     tx.guard_rule(
       "meals are only covered once orders close, and stay so unless the evening is called off",
-      rules.cover_lasts(before, after),
+      cover_lasts,
     )
     tx.guard_rule(
       "no gift is left waiting while a household on a closed evening is short",
       rules.no_gift_is_left_waiting(before, after, tx),
     )
+
+    // These proofs need the rows to be valid, which `keeps_rule` has no way to say. Each guard in
+    // `invariants` claims that it passes valid rows, so no change can trip those either.
+    if not tx.skips_proof {
+      proved require if before.is_valid() { after.is_valid() }
+      proved require if before.is_valid() { cover_lasts }
+    }
   }
 
   // These run after every change too, and a new release tests them on the rows that it starts with.
@@ -153,5 +171,15 @@ pub State is saved_state.Stored {
       "only an evening that has closed has covered meals",
       rules.only_closed_evenings_have_cover(before, after),
     )
+
+    // At a start, `before` is empty. The `every` adds nothing, but the proof isn't found without
+    // it.
+    checks.guard_rule(
+      "the rows that a release starts with are valid",
+      before.evenings.size() > 0 or rules.are_all_rows_valid(after),
+    )
+    proved require if before.is_valid() and checks.have_passed() {
+      every _date: Date { after.is_valid() }
+    }
   }
 }
