@@ -5,13 +5,15 @@
 import time { Date }
 import server/private_rows { Private }
 import server/store
-import ./rows { Evening, EveningIndexes, Order, OrderIndexes, OrderKey, Request }
+import ./rows { Draw, Evening, EveningIndexes, Order, OrderIndexes, OrderKey, Request }
 import ./rules
 import ./state { State }
+import ./totals
 
 pub type Evenings = store.Table<Date, Evening, store.InMemory, EveningIndexes>
 pub type Orders = store.Table<OrderKey, Order, store.InMemory, OrderIndexes>
 pub type Requests = store.Table<OrderKey, Private<Request>>
+pub type Draws = store.Table<(Date, Text), Draw>
 
 // ## Reading the rows
 
@@ -31,7 +33,17 @@ pub spec fn is_closed(evenings: Evenings, date: Date) -> Bool {
   evenings.row(date)?.status == :closed
 }
 
-pub spec fn drawn(db: State, key: (Date, Text)) -> Int { db.draws.row(key)?.meals else 0 }
+pub spec fn drawn(draws: Draws, key: (Date, Text)) -> Int { draws.row(key)?.meals else 0 }
+
+pub spec fn covered_on(requests: Requests, date: Date) -> Int {
+  opaque
+  requests.contents().keys().sum(key => if key.0 == date { covered(requests, key) } else { 0 })
+}
+
+pub spec fn drawn_on(draws: Draws, date: Date) -> Int {
+  opaque
+  draws.contents().keys().sum(key => if key.0 == date { drawn(draws, key) } else { 0 })
+}
 
 pub spec fn could_be_used(db: State, id: Text, date: Date) -> Bool {
   db.gifts.row(id) is some(gift)
@@ -72,13 +84,36 @@ pub spec fn is_fair(requests: Requests, date: Date) -> Bool {
   }
 }
 
+// Each evening has drawn as many gift meals as it has covered.
+pub spec fn is_balanced(requests: Requests, draws: Draws) -> Bool {
+  opaque
+  every date: Date { covered_on(requests, date) == drawn_on(draws, date) }
+}
+
+pub spec fn is_filed_by_gift(draws: Draws) -> Bool {
+  every key: (Date, Text) {
+    if draws.row(key) is some(draw) { draw.gift_id == key.1 }
+  }
+}
+
 // ## What a change may do
+
+// Each gift's count of used meals has moved by as much as its draws have.
+pub spec fn counts_follow_draws(before: State, after: State) -> Bool {
+  every id: Text {
+    after.draws.sum_change(before.draws, draw => if draw.gift_id == id {
+      Int(draw.meals)
+    } else {
+      0
+    }) == (after.gifts.row(id)?.used else 0) - (before.gifts.row(id)?.used else 0)
+  }
+}
 
 // An evening only draws on a gift that's for it or an earlier one, and only if that leaves no older
 // gift that it could use.
 pub spec fn draws_oldest_first(before: State, after: State) -> Bool {
   every key: (Date, Text) {
-    if drawn(after, key) > drawn(before, key) { is_oldest(after, key.1, key.0) }
+    if drawn(after.draws, key) > drawn(before.draws, key) { is_oldest(after, key.1, key.0) }
   }
 }
 
@@ -109,4 +144,135 @@ pub spec fn changes_one_order(before: State, after: State, key: OrderKey) -> Boo
   after.orders.differs_only_at(before.orders, key)
     and after.requests.differs_only_at(before.requests, key)
     and rules.request_fits_order(after, key)
+}
+
+// ## Lemmas about an evening's totals
+
+// `keys` has each of the evening's rows that counts.
+pub proof fn covered_on_is(requests: Requests, date: Date, keys: [OrderKey]) {
+  require totals.has_no_repeats(keys), every key in keys { key.0 == date }
+  require every key: OrderKey {
+    key.0 != date or covered(requests, key) == 0 or keys.has(key)
+  }
+
+  claim covered_on(requests, date) == keys.sum(key => covered(requests, key))
+
+  totals.zeros_are_ignored(requests.contents().keys(), keys, key => if key.0 == date {
+    covered(requests, key)
+  } else {
+    0
+  })
+
+  sum_same(
+    keys,
+    key => covered(requests, key),
+    key => if key.0 == date { covered(requests, key) } else { 0 },
+  )
+}
+
+// `keys` has each of the evening's rows that has changed.
+pub proof fn covered_on_moves(before: Requests, after: Requests, date: Date, keys: [OrderKey]) {
+  require totals.has_no_repeats(keys), every key in keys { key.0 == date }
+  require every key: OrderKey {
+    key.0 != date or covered(after, key) == covered(before, key) or keys.has(key)
+  }
+
+  claim covered_on(after, date) - covered_on(before, date)
+    == keys.sum(key => covered(after, key)) - keys.sum(key => covered(before, key))
+
+  totals.differ_by(
+    before.contents().keys(),
+    key => if key.0 == date { covered(before, key) } else { 0 },
+    after.contents().keys(),
+    key => if key.0 == date { covered(after, key) } else { 0 },
+    keys,
+  )
+  sum_same(
+    keys,
+    key => covered(before, key),
+    key => if key.0 == date { covered(before, key) } else { 0 },
+  )
+  sum_same(
+    keys,
+    key => covered(after, key),
+    key => if key.0 == date { covered(after, key) } else { 0 },
+  )
+}
+
+// `keys` has each of the evening's rows that counts.
+pub proof fn drawn_on_is(draws: Draws, date: Date, keys: [OrderKey]) {
+  require totals.has_no_repeats(keys), every key in keys { key.0 == date }
+  require every key: OrderKey { key.0 != date or drawn(draws, key) == 0 or keys.has(key) }
+  claim drawn_on(draws, date) == keys.sum(key => drawn(draws, key))
+
+  totals.zeros_are_ignored(draws.contents().keys(), keys, key => if key.0 == date {
+    drawn(draws, key)
+  } else {
+    0
+  })
+
+  sum_same(keys, key => drawn(draws, key), key => if key.0 == date { drawn(draws, key) } else { 0 })
+}
+
+// `keys` has each of the evening's rows that has changed.
+pub proof fn drawn_on_moves(before: Draws, after: Draws, date: Date, keys: [OrderKey]) {
+  require totals.has_no_repeats(keys), every key in keys { key.0 == date }
+  require every key: OrderKey {
+    key.0 != date or drawn(after, key) == drawn(before, key) or keys.has(key)
+  }
+
+  claim drawn_on(after, date) - drawn_on(before, date)
+    == keys.sum(key => drawn(after, key)) - keys.sum(key => drawn(before, key))
+
+  totals.differ_by(
+    before.contents().keys(),
+    key => if key.0 == date { drawn(before, key) } else { 0 },
+    after.contents().keys(),
+    key => if key.0 == date { drawn(after, key) } else { 0 },
+    keys,
+  )
+  sum_same(
+    keys,
+    key => drawn(before, key),
+    key => if key.0 == date { drawn(before, key) } else { 0 },
+  )
+  sum_same(keys, key => drawn(after, key), key => if key.0 == date { drawn(after, key) } else { 0 })
+}
+
+pub proof fn same_cover_stays_balanced(before: Requests, after: Requests, draws: Draws) {
+  about is_balanced(before, draws), is_balanced(after, draws)
+  claim if is_balanced(before, draws)
+      and every key: OrderKey { covered(after, key) == covered(before, key) } {
+    is_balanced(after, draws)
+  }
+
+  if every key: OrderKey { covered(after, key) == covered(before, key) } {
+    prove every date: Date { covered_on(after, date) == covered_on(before, date) } by {
+      covered_on_moves(before, after, date, [])
+    }
+  }
+}
+
+// An evening that draws as many more meals as it covers, or gives them all back, stays balanced.
+pub proof fn one_evening_stays_balanced(before: State, after: State, date: Date) {
+  require every key: OrderKey {
+    key.0 == date
+      or (covered(after.requests, key) == covered(before.requests, key)
+        and drawn(after.draws, key) == drawn(before.draws, key))
+  }
+
+  claim if is_balanced(before.requests, before.draws)
+      and covered_on(after.requests, date) == drawn_on(after.draws, date) {
+    is_balanced(after.requests, after.draws)
+  }
+
+  prove every other: Date {
+    if other != date {
+      covered_on(after.requests, other) == covered_on(before.requests, other)
+        and drawn_on(after.draws, other) == drawn_on(before.draws, other)
+    }
+  } by {
+    covered_on_moves(before.requests, after.requests, other, [])
+    drawn_on_moves(before.draws, after.draws, other, [])
+  }
 }

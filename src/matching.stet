@@ -28,12 +28,12 @@ pub fn close_on_time(edit router: backend.Router) {
 pub fn settle(edit db: State, now: Moment) {
   claim only_closes(old db, db, now) and only_matches(old db, db)
   claim facts.draws_oldest_first(old db, db) and facts.only_covers_closed(old db, db)
-  claim if (old db).is_valid() { db.is_valid() }
+  claim if (old db).is_valid() { db.is_valid() and facts.counts_follow_draws(old db, db) }
 
   for date in db.evenings.all().keys() {
     invariant only_closes(old db, db, now) and only_matches(old db, db)
     invariant facts.draws_oldest_first(old db, db) and facts.only_covers_closed(old db, db)
-    invariant if (old db).is_valid() { db.is_valid() }
+    invariant if (old db).is_valid() { db.is_valid() and facts.counts_follow_draws(old db, db) }
 
     evening = db.evenings.get(date) else panic("the date was just listed")
     is_due = evening.status is :open and evening.closes_at <= now
@@ -47,12 +47,18 @@ pub fn settle(edit db: State, now: Moment) {
 
 // Undoes an evening's matching, so that the gifts that it used can wait for another.
 pub fn release_gifts(edit db: State, date: Date) {
-  claim only_matches(old db, db)
-  claim every key: (Date, Text) { facts.drawn(db, key) <= facts.drawn(old db, key) }
-  claim every key: OrderKey {
-    facts.covered(db.requests, key)
-      == if key.0 == date { 0 } else { facts.covered(old db.requests, key) }
-  }
+  claim only_matches(old db, db) and keeps_books(old db, db)
+  claim clears_cover(old db, db, date) and clears_draws(old db, db, date)
+
+  clear_cover(edit db, date)
+  return_draws(edit db, date)
+  proof facts.covered_on_is(db.requests, date, [])
+  proof facts.drawn_on_is(db.draws, date, [])
+  proof facts.one_evening_stays_balanced(old db, db, date)
+}
+
+fn clear_cover(edit db: State, date: Date) {
+  claim only_matches(old db, db) and clears_cover(old db, db, date)
 
   keys = db.requests.all().under(date).keys()
   for done, key in keys {
@@ -64,11 +70,21 @@ pub fn release_gifts(edit db: State, date: Date) {
 
     set_covered(edit db, key, 0)
   }
+}
 
-  for (key, draw) in db.draws.all().under(date).to_list() {
-    invariant only_matches(old db, db)
-    invariant every other: (Date, Text) { facts.drawn(db, other) <= facts.drawn(old db, other) }
+fn return_draws(edit db: State, date: Date) {
+  claim only_matches(old db, db) and clears_draws(old db, db, date)
+  claim facts.counts_follow_draws(old db, db)
 
+  keys = db.draws.all().under(date).keys()
+  for done, key in keys {
+    invariant only_matches(old db, db) and facts.counts_follow_draws(old db, db)
+    invariant every i in 0..done { db.draws.row(keys[i]) is none }
+    invariant every other: (Date, Text) {
+      other.0 == date or db.draws.row(other) == (old db).draws.row(other)
+    }
+
+    draw = db.draws.get(key) else panic("the key was just listed")
     gift = gift_at(db, draw.gift_id)
     db.gifts.put(draw.gift_id, Gift { ..gift, used: gift.used - draw.meals })
     db.draws.remove(key)
@@ -76,33 +92,49 @@ pub fn release_gifts(edit db: State, date: Date) {
 }
 
 fn cover_requests(edit db: State, date: Date) {
-  claim only_matches(old db, db) and only_uses_up(old db, db)
+  claim only_matches(old db, db) and only_uses_up(old db, db) and keeps_books(old db, db)
   claim facts.draws_oldest_first(old db, db) and shares_fairly(old db, db, date)
 
   gift_ids = usable_gifts(db, date)
   unused = gift_ids.map(id => gift_at(db, id).unused())
   handed_out = share_among_requests(edit db, date, unused.sum())
-  drawn = sharing.draw_oldest_first(unused, handed_out)
-  for i, id in gift_ids {
+  draw_on_each(edit db, date, gift_ids, sharing.draw_oldest_first(unused, handed_out))
+  proof facts.one_evening_stays_balanced(old db, db, date)
+}
+
+// Takes `meals[i]` from the gift `ids[i]`.
+fn draw_on_each(edit db: State, date: Date, ids: [Text], meals: [Size]) {
+  proved require ids.size == meals.size and every j in 0..ids.size {
+    every i in 0..j { ids[i] < ids[j] }
+  }
+
+  claim has_drawn(old db, db, date, ids, meals, ids.size)
+  claim only_matches(old db, db) and only_uses_up(old db, db)
+  claim facts.drawn_on(db.draws, date) == facts.drawn_on(old db.draws, date) + meals.sum()
+  claim if facts.is_filed_by_gift(old db.draws) {
+    facts.is_filed_by_gift(db.draws) and facts.counts_follow_draws(old db, db)
+  }
+
+  for i, id in ids {
+    invariant has_drawn(old db, db, date, ids, meals, i)
     invariant only_matches(old db, db) and only_uses_up(old db, db)
-    invariant every j in 0..gift_ids.size {
-      db.gifts.row(gift_ids[j]) is some(gift)
-        and gift.meals - gift.used == unused[j] - (if j < i { drawn[j] } else { 0 })
+    invariant facts.drawn_on(db.draws, date)
+      == facts.drawn_on(old db.draws, date) + meals[..i].sum()
+    invariant if facts.is_filed_by_gift(old db.draws) {
+      facts.is_filed_by_gift(db.draws) and facts.counts_follow_draws(old db, db)
     }
 
-    invariant every key: (Date, Text) {
-      if facts.drawn(db, key) > facts.drawn(old db, key) {
-        key.0 == date and any j in 0..i { gift_ids[j] == key.1 and drawn[j] > 0 }
-      }
-    }
-
-    draw_on(edit db, date, id, drawn[i])
+    spec earlier = db.draws
+    draw_on(edit db, date, id, meals[i])
+    proof facts.drawn_on_moves(earlier, db.draws, date, [(date, id)])
   }
 }
 
 // Covers up to `available` more of the evening's meals, and returns how many that was.
 fn share_among_requests(edit db: State, date: Date, available: Size) -> Size {
   claim only_matches(old db, db) and shares_fairly(old db, db, date)
+  claim result <= available
+  claim facts.covered_on(db.requests, date) == facts.covered_on(old db.requests, date) + result
 
   line = line_up(db, date)
   requests = line.map(key => request_at(db, key))
@@ -121,6 +153,9 @@ fn share_among_requests(edit db: State, date: Date, available: Size) -> Size {
     set_covered(edit db, key, shared[i].covered)
   }
 
+  proof facts.covered_on_moves(old db.requests, db.requests, date, line)
+  prove line.map(key => facts.covered(db.requests, key)) == shared.map(it => Int(it.covered))
+  prove line.map(key => facts.covered(old db.requests, key)) == requests.map(it => Int(it.covered))
   shared.sum(it => Int(it.covered)) - requests.sum(it => Int(it.covered))
 }
 
@@ -232,4 +267,47 @@ spec fn shares_fairly(before: State, after: State, date: Date) -> Bool {
         and facts.is_fair(before.requests, date) {
           facts.is_fair(after.requests, date)
         }
+}
+
+// Gifts, draws and covered meals still add up.
+spec fn keeps_books(before: State, after: State) -> Bool {
+  if facts.is_balanced(before.requests, before.draws) and facts.is_filed_by_gift(before.draws) {
+    facts.is_balanced(after.requests, after.draws)
+      and facts.is_filed_by_gift(after.draws)
+      and facts.counts_follow_draws(before, after)
+  }
+}
+
+spec fn clears_cover(before: State, after: State, date: Date) -> Bool {
+  every key: OrderKey {
+    facts.covered(after.requests, key)
+      == if key.0 == date { 0 } else { facts.covered(before.requests, key) }
+  }
+}
+
+spec fn clears_draws(before: State, after: State, date: Date) -> Bool {
+  every key: (Date, Text) {
+    after.draws.row(key) == if key.0 == date { none } else { before.draws.row(key) }
+  }
+}
+
+// The first `done` of these gifts have been drawn on, and nothing else has.
+spec fn has_drawn(
+  before: State,
+  after: State,
+  date: Date,
+  ids: [Text],
+  meals: [Size],
+  done: Int,
+) -> Bool {
+  gifts_follow = every i in 0..min(ids.size, meals.size) {
+    (after.gifts.row(ids[i])?.used else 0)
+      == (before.gifts.row(ids[i])?.used else 0) + (if i < done { meals[i] } else { 0 })
+  }
+
+  gifts_follow and every key: (Date, Text) {
+    facts.drawn(after.draws, key) == facts.drawn(before.draws, key)
+      or (key.0 == date
+        and any i in 0..min(ids.size, meals.size) { ids[i] == key.1 and meals[i] > 0 })
+  }
 }

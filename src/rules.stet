@@ -195,6 +195,8 @@ fn spare_meals(row: Gift?) -> Int {
 
 // A gift's own type says that no more of it is used than was given.
 pub fn gifts_are_used_once(before: State, after: State) -> Bool {
+  claim if after.is_valid() and facts.counts_follow_draws(before, after) { result }
+
   draws_add_up = after.draws.totals_match(
     before.draws,
     key: draw => draw.gift_id,
@@ -208,10 +210,20 @@ pub fn gifts_are_used_once(before: State, after: State) -> Bool {
     new_row is none or new_row?.gift_id == key.1
   })
 
-  draws_add_up and are_filed_by_gift and evenings_touched(before, after).all(date => {
-    drawn = after.draws.all().under(date).values().sum(draw => Int(draw.meals))
-    drawn == requests_on(after, date).sum(request => Int(request.covered))
-  })
+  draws_add_up
+    and are_filed_by_gift
+    and evenings_touched(before, after).all(date => is_balanced(after, date))
+}
+
+fn is_balanced(state: State, date: Date) -> Bool {
+  claim result == (facts.covered_on(state.requests, date) == facts.drawn_on(state.draws, date))
+
+  households = state.requests.all().under(date).keys()
+  gifts = state.draws.all().under(date).keys()
+  proof facts.covered_on_is(state.requests, date, households)
+  proof facts.drawn_on_is(state.draws, date, gifts)
+  households.sum(key => Int(inside(state.requests.get(key)).covered))
+    == gifts.sum(key => Int(state.draws.get(key)?.meals else 0))
 }
 
 pub fn shares_are_fair(before: State, after: State) -> Bool {
@@ -266,6 +278,32 @@ pub fn are_all_rows_valid(state: State) -> Bool {
   has_request_for_each_order(state)
     and has_cover_only_when_closed(state)
     and state.evenings.all().keys().all(date => is_fair(state, date))
+    and is_always_balanced(state)
+    and state.draws.all().keys().all(key => state.draws.get(key)?.gift_id == key.1)
+}
+
+fn is_always_balanced(state: State) -> Bool {
+  claim result == facts.is_balanced(state.requests, state.draws)
+
+  dates = dates_in(state.requests.all().keys() + state.draws.all().keys())
+  prove every date: Date {
+    if not dates.has(date) {
+      facts.covered_on(state.requests, date) == facts.drawn_on(state.draws, date)
+    }
+  } by {
+    facts.covered_on_is(state.requests, date, [])
+    facts.drawn_on_is(state.draws, date, [])
+  }
+
+  dates.all(date => is_balanced(state, date))
+}
+
+fn dates_in(keys: [OrderKey]) -> List<Date> {
+  claim every key in keys { result.has(key.0) }
+
+  var dates = List<Date>()
+  for key in keys { _ = note(edit dates, key.0) }
+  dates
 }
 
 fn has_request_for_each_order(state: State) -> Bool {

@@ -35,6 +35,8 @@ pub spec fn State.is_valid(self) -> Bool {
   facts.has_request_for_each_order(@orders, @requests)
     and facts.has_cover_only_when_closed(@evenings, @requests)
     and facts.is_always_fair(@requests)
+    and facts.is_balanced(@requests, @draws)
+    and facts.is_filed_by_gift(@draws)
 }
 
 pub proof fn new_state_is_valid() { claim State {}.is_valid() }
@@ -142,6 +144,7 @@ pub State is saved_state.Stored {
     if not tx.skips_proof {
       proved require if before.is_valid() { after.is_valid() }
       proved require if before.is_valid() { cover_lasts }
+      proved require if before.is_valid() { facts.counts_follow_draws(before, after) }
     }
   }
 
