@@ -3,6 +3,7 @@ import calls
 import time { Date }
 import server/backend { Staff, Tx }
 import ./calendar
+import ./facts
 import ./matching
 import ./rows { Evening }
 import ./state { State }
@@ -17,9 +18,20 @@ export mutation call_off(_staff: Staff, edit db: State, edit tx: Tx, date: Date)
     fail calls.invalid("Some meals have been collected, so it's too late to call it off.")
   }
 
+  free_gifts(edit db, date, evening, tx.now)
+}
+
+// Marks the evening as called off, and passes its gifts on to any other that has closed short.
+fn free_gifts(edit db: State, date: Date, evening: Evening, now: Moment) {
+  claim if (old db).is_valid() { db.is_valid() and facts.counts_follow_draws(old db, db) }
+  claim if (old db).is_valid() {
+    facts.no_gift_waits(db, now) and facts.closes_with_no_gift_waiting(old db, db)
+  }
+
   db.evenings.put(date, Evening { ..evening, status: :called_off })
   matching.release_gifts(edit db, date)
-  matching.settle(edit db, tx.now)
+  prove if (old db).is_valid() { db.is_valid() }
+  matching.settle(edit db, now)
 }
 
 // If its orders were due to close meanwhile, they close at once and gifts are shared out afresh.

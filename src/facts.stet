@@ -52,6 +52,13 @@ pub spec fn could_be_used(db: State, id: Text, date: Date) -> Bool {
     and gift.used < gift.meals
 }
 
+// A household is short on this evening, though there's a gift that it could have.
+pub spec fn is_gift_waiting(db: State, date: Date) -> Bool {
+  opaque
+  (any key: OrderKey { key.0 == date and is_short(db.requests, key) })
+    and any id: Text { could_be_used(db, id, date) }
+}
+
 // ## What's true after every change
 
 pub spec fn has_request_for_each_order(orders: Orders, requests: Requests) -> Bool {
@@ -96,7 +103,27 @@ pub spec fn is_filed_by_gift(draws: Draws) -> Bool {
   }
 }
 
+// Time passing can't make this false, since an evening only closes by a change.
+pub spec fn no_gift_waits(db: State, now: Moment) -> Bool {
+  every date: Date {
+    if db.evenings.row(date) is some(evening)
+        and evening.status is :closed
+        and now < evening.ends_at {
+      not is_gift_waiting(db, date)
+    }
+  }
+}
+
 // ## What a change may do
+
+// That goes even for an evening that closes after its midnight.
+pub spec fn closes_with_no_gift_waiting(before: State, after: State) -> Bool {
+  every date: Date {
+    if is_closed(after.evenings, date) and not is_closed(before.evenings, date) {
+      not is_gift_waiting(after, date)
+    }
+  }
+}
 
 // Each gift's count of used meals has moved by as much as its draws have.
 pub spec fn counts_follow_draws(before: State, after: State) -> Bool {

@@ -29,11 +29,23 @@ pub fn settle(edit db: State, now: Moment) {
   claim only_closes(old db, db, now) and only_matches(old db, db)
   claim facts.draws_oldest_first(old db, db) and facts.only_covers_closed(old db, db)
   claim if (old db).is_valid() { db.is_valid() and facts.counts_follow_draws(old db, db) }
+  claim if (old db).is_valid() {
+    facts.no_gift_waits(db, now) and facts.closes_with_no_gift_waiting(old db, db)
+  }
 
-  for date in db.evenings.all().keys() {
+  dates = db.evenings.all().keys()
+  for done, date in dates {
     invariant only_closes(old db, db, now) and only_matches(old db, db)
     invariant facts.draws_oldest_first(old db, db) and facts.only_covers_closed(old db, db)
     invariant if (old db).is_valid() { db.is_valid() and facts.counts_follow_draws(old db, db) }
+    invariant if (old db).is_valid() { facts.closes_with_no_gift_waiting(old db, db) }
+    invariant if (old db).is_valid() {
+      every i in 0..done {
+        if db.evenings.row(dates[i]) is some(it) and it.status is :closed and now < it.ends_at {
+          not facts.is_gift_waiting(db, dates[i])
+        }
+      }
+    }
 
     evening = db.evenings.get(date) else panic("the date was just listed")
     is_due = evening.status is :open and evening.closes_at <= now
@@ -94,12 +106,22 @@ fn return_draws(edit db: State, date: Date) {
 fn cover_requests(edit db: State, date: Date) {
   claim only_matches(old db, db) and only_uses_up(old db, db) and keeps_books(old db, db)
   claim facts.draws_oldest_first(old db, db) and shares_fairly(old db, db, date)
+  claim if facts.has_request_for_each_order(old db.orders, old db.requests) {
+    not facts.is_gift_waiting(db, date)
+  }
+
+  claim every other: Date {
+    if facts.is_gift_waiting(db, other) { facts.is_gift_waiting(old db, other) }
+  }
 
   gift_ids = usable_gifts(db, date)
   unused = gift_ids.map(id => gift_at(db, id).unused())
   handed_out = share_among_requests(edit db, date, unused.sum())
   draw_on_each(edit db, date, gift_ids, sharing.draw_oldest_first(unused, handed_out))
   proof facts.one_evening_stays_balanced(old db, db, date)
+  prove handed_out < unused.sum()
+    or every i in 0..gift_ids.size { not facts.could_be_used(db, gift_ids[i], date) }
+  prove handed_out < unused.sum() or every id: Text { not facts.could_be_used(db, id, date) }
 }
 
 // Takes `meals[i]` from the gift `ids[i]`.
@@ -134,6 +156,10 @@ fn draw_on_each(edit db: State, date: Date, ids: [Text], meals: [Size]) {
 fn share_among_requests(edit db: State, date: Date, available: Size) -> Size {
   claim only_matches(old db, db) and shares_fairly(old db, db, date)
   claim result <= available
+  claim if result < available and facts.has_request_for_each_order(old db.orders, old db.requests) {
+    every key: OrderKey { key.0 != date or not facts.is_short(db.requests, key) }
+  }
+
   claim facts.covered_on(db.requests, date) == facts.covered_on(old db.requests, date) + result
 
   line = line_up(db, date)

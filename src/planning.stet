@@ -100,6 +100,7 @@ spec fn only_adds_or_retimes(before: State, after: State) -> Bool {
         and evening.plan == was.plan
         and evening.ordered == was.ordered
         and evening.status == was.status
+        and (was.status is :open or evening == was)
     } else {
       if after.evenings.row(date) is some(added) { added.ordered == 0 and added.status is :open }
     }

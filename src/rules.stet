@@ -169,6 +169,15 @@ pub fn only_closed_evenings_have_cover(before: State, after: State) -> Bool {
 
 // A gift could begin to wait when an evening closes, or when a gift is confirmed or freed.
 pub fn no_gift_is_left_waiting(before: State, after: State, tx: Tx) -> Bool {
+  spec frees_no_gift = every id: Text {
+    spare_meals(after.gifts.row(id)) <= spare_meals(before.gifts.row(id))
+  }
+
+  claim if facts.closes_with_no_gift_waiting(before, after)
+      and (frees_no_gift or facts.no_gift_waits(after, tx.now)) {
+    result
+  }
+
   none_at_closing = after.evenings.all_changes(before.evenings, (date, old_row, new_row) => {
     old_row?.status == :closed or new_row?.status != :closed or not is_gift_waiting(after, date)
   })
@@ -183,8 +192,9 @@ pub fn no_gift_is_left_waiting(before: State, after: State, tx: Tx) -> Bool {
   })
 }
 
-// Whether a household is short on this evening, though there's a gift that it could have.
 fn is_gift_waiting(state: State, date: Date) -> Bool {
+  claim result == facts.is_gift_waiting(state, date)
+
   requests_on(state, date).any(request => request.covered < request.asked)
     and state.gifts.all().values().any(gift => gift.evening <= date and spare_meals(gift) > 0)
 }

@@ -58,6 +58,9 @@ pub fn draw_oldest_first(unused: [Size], wanted: Size) -> List<Size> {
   claim result.size == unused.size
   claim every i in 0..unused.size { result[i] <= unused[i] }
   claim result.sum() == min(wanted, unused.sum())
+  claim if wanted >= unused.sum() {
+    every i in 0..unused.size { result[i] == unused[i] }
+  }
 
   // A gift is only touched once every older one is used up.
   claim every newer in 0..unused.size {

@@ -134,9 +134,11 @@ pub State is saved_state.Stored {
       "meals are only covered once orders close, and stay so unless the evening is called off",
       cover_lasts,
     )
+
+    none_left_waiting = rules.no_gift_is_left_waiting(before, after, tx)
     tx.guard_rule(
       "no gift is left waiting while a household on a closed evening is short",
-      rules.no_gift_is_left_waiting(before, after, tx),
+      none_left_waiting,
     )
 
     // These proofs need the rows to be valid, which `keeps_rule` has no way to say. Each guard in
@@ -144,6 +146,11 @@ pub State is saved_state.Stored {
     if not tx.skips_proof {
       proved require if before.is_valid() { after.is_valid() }
       proved require if before.is_valid() { cover_lasts }
+      proved require if before.is_valid() { none_left_waiting }
+      proved require if before.is_valid() and facts.no_gift_waits(before, tx.now) {
+        facts.no_gift_waits(after, tx.now)
+      }
+
       proved require if before.is_valid() { facts.counts_follow_draws(before, after) }
     }
   }
