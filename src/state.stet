@@ -72,10 +72,11 @@ pub State is saved_state.Stored {
       payments: _,
     } = after
 
-    tx.guard_rule(
+    names_kept = tx.keeps_rule(
       "only the organizer can set someone else's name",
       rules.names_are_own(before, after, tx),
     )
+    proved require names_kept
 
     kitchen_kept = tx.keeps_rule(
       "only the organizer sets up the kitchen",
