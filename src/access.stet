@@ -4,8 +4,9 @@ import calls
 import time { Date }
 import server/backend { User }
 import server/private_rows { Private }
+import ./facts
 import ./roles { Role }
-import ./rows { Gift, Order, Payment, Request }
+import ./rows { Gift, Order, OrderKey, Payment, Request }
 import ./state { State }
 
 pub fn may_pack(user: User) -> Bool { user.role >= Role.packer.rank() }
@@ -30,16 +31,60 @@ pub fn own_order(db: State, user: User, date: Date) -> Order? { db.orders.get((d
 
 // A household's orders, from the earliest.
 pub fn orders_of(db: State, user: User, household: Str) -> List<Order> {
+  claim if household == user.id or may_organize(user) {
+    result == facts.orders_of(db.orders, household).map(row => row.1)
+  } else {
+    result.is_empty()
+  }
+
   if household != user.id and not may_organize(user) { return [] }
-  db.orders.all_with_key(it => it.household, household).values()
+  rows = indexed_orders(db, household)
+  proof same_members_sorted(rows, facts.orders_of(db.orders, household), (a, b) => a.0 < b.0)
+  rows.map(row => copy row.1)
+}
+
+fn indexed_orders(db: State, household: Str) -> List<(OrderKey, Order)> {
+  claim every row in result {
+    row.0.1 == household and identical(db.orders.row(row.0), some(row.1))
+  }
+
+  claim every key: OrderKey {
+    if key.1 == household and db.orders.row(key) is some(order) { result.has((key, order)) }
+  }
+
+  claim result.strictly_sorted((a, b) => a.0 < b.0)
+
+  db.orders.all_with_key(it => it.household, household).to_list()
 }
 
 // A household's payments with their ids, from the earliest.
 pub fn payments_of(db: State, user: User, household: Str) -> List<(Text, Payment)> {
-  db.payments.all()
-    .under(household)
-    .to_list()
-    .filter_map(((key, stored)) => { (copy key.1, copy try look_inside(user, stored)) })
+  claim if facts.is_filed_by_household(db.payments)
+      and (household == user.id or may_organize(user)) {
+    result.map(it => it.1.amount.units)
+      == facts.payments_of(db.payments, household).map(row => facts.cents_paid(row.1))
+  }
+
+  rows = stored_payments(db, household)
+  var payments = List<(Text, Payment)>()
+  for done, (key, stored) in rows {
+    invariant if facts.is_filed_by_household(db.payments)
+        and (household == user.id or may_organize(user)) {
+      payments.map(it => it.1.amount.units) == rows[..done].map(row => facts.cents_paid(row.1))
+    }
+
+    if look_inside(user, stored) is some(payment) { payments.push((key.1, payment)) }
+  }
+
+  payments
+}
+
+fn stored_payments(db: State, household: Str) -> List<((Text, Text), Private<Payment>)> {
+  claim identical(result, facts.payments_of(db.payments, household))
+
+  rows = db.payments.all().under(household).to_list()
+  proof same_members_sorted(rows, facts.payments_of(db.payments, household), (a, b) => a.0 < b.0)
+  rows
 }
 
 // Returns none if there's no such order, or if it's another family's and the user isn't an

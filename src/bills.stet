@@ -5,7 +5,8 @@ import server/backend { User }
 import ./access
 import ./account
 import ./calendar
-import ./rows { Meals, MealsOrNone, Money, Order, Price, Status }
+import ./facts
+import ./rows { Meals, MealsOrNone, Money, Order, OrderKey, Price, Status }
 import ./state { State }
 
 pub data Charge { evening: Date, status: Status, meals: Int, covered: Int, amount: Money }
@@ -23,9 +24,17 @@ pub data Bill {
   owed: Money,
 }
 
-export query mine(user: User, db: State) -> Bill { bill_of(db, user, user.id) }
+export query mine(user: User, db: State) -> Bill {
+  claim if db.is_valid() { succeeds and is_bill_of(result, db, user.id) }
+
+  bill_of(db, user, user.id)
+}
 
 pub fn bill_of(db: State, user: User, household: Str) -> Bill {
+  claim if db.is_valid() and (household == user.id or access.may_organize(user)) {
+    is_bill_of(result, db, household)
+  }
+
   charges = access.orders_of(db, user, household).map(order => charge(db, user, household, order))
   receipts = access.payments_of(db, user, household).map(((id, payment)) => Receipt {
     id,
@@ -67,4 +76,27 @@ fn amount_due(status: Status, price: Price, meals: Meals, covered: MealsOrNone) 
   claim result >= 0
 
   if status is :closed { Money(price) * (meals - covered) } else { 0 }
+}
+
+// ## What a bill has to say, in cents
+
+// It has a line for each of the household's orders and payments and for nothing else, and its
+// totals are the sums of those.
+pub spec fn is_bill_of(bill: Bill, db: State, household: Str) -> Bool {
+  due = facts.orders_of(db.orders, household).map(row => cents_due(db, row.0, row.1))
+  paid = facts.payments_of(db.payments, household).map(row => facts.cents_paid(row.1))
+  bill.charges.map(it => it.amount.units) == due
+    and bill.receipts.map(it => it.amount.units) == paid
+    and bill.charged.units == due.sum()
+    and bill.paid.units == paid.sum()
+    and bill.owed.units == due.sum() - paid.sum()
+}
+
+spec fn cents_due(db: State, key: OrderKey, order: Order) -> Int {
+  evening = db.evenings.row(key.0) else return 0
+  if evening.status is :closed {
+    evening.plan.price.units * (order.meals - facts.covered(db.requests, key))
+  } else {
+    0
+  }
 }

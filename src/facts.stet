@@ -5,7 +5,7 @@
 import time { Date }
 import server/private_rows { Private }
 import server/store
-import ./rows { Draw, Evening, EveningIndexes, Order, OrderIndexes, OrderKey, Request }
+import ./rows { Draw, Evening, EveningIndexes, Order, OrderIndexes, OrderKey, Payment, Request }
 import ./rules
 import ./state { State }
 import ./totals
@@ -14,6 +14,7 @@ pub type Evenings = store.Table<Date, Evening, store.InMemory, EveningIndexes>
 pub type Orders = store.Table<OrderKey, Order, store.InMemory, OrderIndexes>
 pub type Requests = store.Table<OrderKey, Private<Request>>
 pub type Draws = store.Table<(Date, Text), Draw>
+pub type Payments = store.Table<(Text, Text), Private<Payment>>
 
 // ## Reading the rows
 
@@ -59,6 +60,18 @@ pub spec fn is_gift_waiting(db: State, date: Date) -> Bool {
     and any id: Text { could_be_used(db, id, date) }
 }
 
+pub spec fn orders_of(orders: Orders, household: Str) -> [(OrderKey, Order)] {
+  orders.entries().filter(row => row.0.1 == household)
+}
+
+pub spec fn payments_of(payments: Payments, household: Str) -> [((Text, Text), Private<Payment>)] {
+  payments.entries().filter(row => row.0.0 == household)
+}
+
+pub spec fn cents_paid(stored: Private<Payment>) -> Int {
+  stored.read(private_rows.read_as(stored.owner))?.amount.units else 0
+}
+
 // ## What's true after every change
 
 pub spec fn has_request_for_each_order(orders: Orders, requests: Requests) -> Bool {
@@ -100,6 +113,12 @@ pub spec fn is_balanced(requests: Requests, draws: Draws) -> Bool {
 pub spec fn is_filed_by_gift(draws: Draws) -> Bool {
   every key: (Date, Text) {
     if draws.row(key) is some(draw) { draw.gift_id == key.1 }
+  }
+}
+
+pub spec fn is_filed_by_household(payments: Payments) -> Bool {
+  every key: (Text, Text) {
+    if payments.row(key) is some(stored) { stored.owner == key.0 }
   }
 }
 

@@ -3,6 +3,7 @@ import calls { Seen }
 import fields
 import server/backend { Staff, Tx, User }
 import server/private_rows { Private }
+import ./access
 import ./bills { Bill }
 import ./rows { Amount, Money, Payment }
 import ./state { State }
@@ -29,6 +30,10 @@ export query balances(staff: Staff, db: State) -> List<Balance> {
 }
 
 export query bill(staff: Staff, db: State, household: Text) -> Bill {
+  claim if succeeds and db.is_valid() and access.may_organize(User.of_staff(staff)) {
+    bills.is_bill_of(result, db, household)
+  }
+
   known_bill(db, staff, household)
 }
 

@@ -207,7 +207,17 @@ fn spare_meals(row: Gift?) -> Int {
 pub fn gifts_are_used_once(before: State, after: State) -> Bool {
   claim if after.is_valid() and facts.counts_follow_draws(before, after) { result }
 
-  draws_add_up = after.draws.totals_match(
+  are_filed_by_gift = after.draws.all_changes(before.draws, (key, _, new_row) => {
+    new_row is none or new_row?.gift_id == key.1
+  })
+
+  draws_add_up(before, after) and are_filed_by_gift and evenings_balance(before, after)
+}
+
+fn draws_add_up(before: State, after: State) -> Bool {
+  claim if facts.counts_follow_draws(before, after) { result }
+
+  after.draws.totals_match(
     before.draws,
     key: draw => draw.gift_id,
     amount: draw => draw.meals,
@@ -215,14 +225,12 @@ pub fn gifts_are_used_once(before: State, after: State) -> Bool {
     totals_before: before.gifts,
     total: gift => gift.used,
   )
+}
 
-  are_filed_by_gift = after.draws.all_changes(before.draws, (key, _, new_row) => {
-    new_row is none or new_row?.gift_id == key.1
-  })
+fn evenings_balance(before: State, after: State) -> Bool {
+  claim if facts.is_balanced(after.requests, after.draws) { result }
 
-  draws_add_up
-    and are_filed_by_gift
-    and evenings_touched(before, after).all(date => is_balanced(after, date))
+  evenings_touched(before, after).all(date => is_balanced(after, date))
 }
 
 fn is_balanced(state: State, date: Date) -> Bool {
@@ -290,6 +298,7 @@ pub fn are_all_rows_valid(state: State) -> Bool {
     and state.evenings.all().keys().all(date => is_fair(state, date))
     and is_always_balanced(state)
     and state.draws.all().keys().all(key => state.draws.get(key)?.gift_id == key.1)
+    and state.payments.all().keys().all(key => state.payments.get(key)?.owner == key.0)
 }
 
 fn is_always_balanced(state: State) -> Bool {

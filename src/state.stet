@@ -37,6 +37,7 @@ pub spec fn State.is_valid(self) -> Bool {
     and facts.is_always_fair(@requests)
     and facts.is_balanced(@requests, @draws)
     and facts.is_filed_by_gift(@draws)
+    and facts.is_filed_by_household(@payments)
 }
 
 pub proof fn new_state_is_valid() { claim State {}.is_valid() }
