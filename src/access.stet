@@ -32,7 +32,7 @@ pub fn own_order(db: State, user: User, date: Date) -> Order? { db.orders.get((d
 // A household's orders, from the earliest.
 pub fn orders_of(db: State, user: User, household: Str) -> List<Order> {
   claim if household == user.id or may_organize(user) {
-    result == facts.orders_of(db.orders, household).map(row => row.1)
+    identical(result, facts.orders_of(db.orders, household).map(row => row.1))
   } else {
     result.is_empty()
   }
@@ -59,17 +59,18 @@ fn indexed_orders(db: State, household: Str) -> List<(OrderKey, Order)> {
 
 // A household's payments with their ids, from the earliest.
 pub fn payments_of(db: State, user: User, household: Str) -> List<(Text, Payment)> {
-  claim if facts.is_filed_by_household(db.payments)
-      and (household == user.id or may_organize(user)) {
-    result.map(it => it.1.amount.units)
-      == facts.payments_of(db.payments, household).map(row => facts.cents_paid(row.1))
+  open_payments(user, stored_payments(db, household))
+}
+
+fn open_payments(user: User, rows: [((Text, Text), Private<Payment>)]) -> List<(Text, Payment)> {
+  spec may_see_all = may_organize(user) or every row in rows { row.1.owner == user.id }
+  claim if may_see_all {
+    result.map(it => it.1.amount.units) == rows.map(row => facts.cents_paid(row.1))
   }
 
-  rows = stored_payments(db, household)
   var payments = List<(Text, Payment)>()
   for done, (key, stored) in rows {
-    invariant if facts.is_filed_by_household(db.payments)
-        and (household == user.id or may_organize(user)) {
+    invariant if may_see_all {
       payments.map(it => it.1.amount.units) == rows[..done].map(row => facts.cents_paid(row.1))
     }
 
@@ -96,7 +97,27 @@ pub fn request(db: State, user: User, date: Date, household: Str) -> Request? {
 
 // The user's own gifts with their ids, from the oldest.
 pub fn own_gifts(db: State, user: User) -> List<(Text, Gift)> {
-  db.gifts.all_with_key(it => it.household, user.id).to_list()
+  claim identical(result, facts.gifts_of(db.gifts, user.id))
+
+  rows = indexed_gifts(db, user.id)
+  proof same_members_sorted(rows, facts.gifts_of(db.gifts, user.id), (a, b) => a.0 < b.0)
+  rows
+}
+
+fn indexed_gifts(db: State, household: Str) -> List<(Text, Gift)> {
+  claim every row in result {
+    row.1.giver == :household(household) and identical(db.gifts.row(row.0), some(row.1))
+  }
+
+  claim every id: Text {
+    if db.gifts.row(id) is some(gift) and gift.giver == :household(household) {
+      result.has((id, gift))
+    }
+  }
+
+  claim result.strictly_sorted((a, b) => a.0 < b.0)
+
+  db.gifts.all_with_key(it => it.household, household).to_list()
 }
 
 pub fn own_gift(db: State, user: User, id: Str) -> Gift {

@@ -31,9 +31,8 @@ export query mine(user: User, db: State) -> Bill {
 }
 
 pub fn bill_of(db: State, user: User, household: Str) -> Bill {
-  claim if db.is_valid() and (household == user.id or access.may_organize(user)) {
-    is_bill_of(result, db, household)
-  }
+  spec is_theirs = db.is_valid() and (household == user.id or access.may_organize(user))
+  claim if is_theirs { is_bill_of(result, db, household) }
 
   charges = access.orders_of(db, user, household).map(order => charge(db, user, household, order))
   receipts = access.payments_of(db, user, household).map(((id, payment)) => Receipt {
@@ -41,6 +40,11 @@ pub fn bill_of(db: State, user: User, household: Str) -> Bill {
     date: calendar.today(db, payment.paid_at),
     amount: payment.amount,
   })
+
+  prove if is_theirs {
+    charges.map(it => it.amount.units)
+      == facts.orders_of(db.orders, household).map(row => cents_due(db, row.0, row.1))
+  }
 
   (charged, paid) = (charges.sum(it => it.amount), receipts.sum(it => it.amount))
   Bill {

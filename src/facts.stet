@@ -5,7 +5,9 @@
 import time { Date }
 import server/private_rows { Private }
 import server/store
-import ./rows { Draw, Evening, EveningIndexes, Order, OrderIndexes, OrderKey, Payment, Request }
+import ./rows {
+  Draw, Evening, EveningIndexes, Gift, GiftIndexes, Order, OrderIndexes, OrderKey, Payment, Request,
+}
 import ./rules
 import ./state { State }
 import ./totals
@@ -13,6 +15,7 @@ import ./totals
 pub type Evenings = store.Table<Date, Evening, store.InMemory, EveningIndexes>
 pub type Orders = store.Table<OrderKey, Order, store.InMemory, OrderIndexes>
 pub type Requests = store.Table<OrderKey, Private<Request>>
+pub type Gifts = store.Table<Text, Gift, store.InMemory, GiftIndexes>
 pub type Draws = store.Table<(Date, Text), Draw>
 pub type Payments = store.Table<(Text, Text), Private<Payment>>
 
@@ -62,6 +65,10 @@ pub spec fn is_gift_waiting(db: State, date: Date) -> Bool {
 
 pub spec fn orders_of(orders: Orders, household: Str) -> [(OrderKey, Order)] {
   orders.entries().filter(row => row.0.1 == household)
+}
+
+pub spec fn gifts_of(gifts: Gifts, household: Str) -> [(Text, Gift)] {
+  gifts.entries().filter(row => row.1.giver == :household(household))
 }
 
 pub spec fn payments_of(payments: Payments, household: Str) -> [((Text, Text), Private<Payment>)] {

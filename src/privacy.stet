@@ -2,13 +2,12 @@
 // Nothing calls these. Each gets a reply, changes the secret, and gets the reply again.
 import time { Date }
 import server/backend { Now, User }
-import server/private_rows { Private }
 import ./bills
 import ./evenings
+import ./facts
 import ./gifts
 import ./orders
 import ./packing
-import ./rows { OrderKey, Request }
 import ./state { State }
 
 type Outcome<T, E> = replied(T) | refused(E)
@@ -20,6 +19,7 @@ fn outcome<T, E>(ask: fn() -> T fails E) -> Outcome<T, E> {
 
 fn swap_secrets(edit db: State, other: State) {
   db.requests = copy other.requests
+  db.gifts = copy other.gifts
   db.draws = copy other.draws
   db.payments = copy other.payments
 }
@@ -35,7 +35,6 @@ pub fn packing_list_tells_nothing(
 
   before = outcome(() => packing.list(user, now, db, date))
   swap_secrets(edit db, other)
-  db.gifts = copy other.gifts
   after = outcome(() => packing.list(user, now, db, date))
   proof_only(identical(before, after))
 }
@@ -46,50 +45,59 @@ pub fn calendar_tells_nothing(edit db: State, other: State, user: User, now: Now
 
   before = outcome(() => (evenings.upcoming(user, now, db), orders.meals_by_evening(user, db)))
   swap_secrets(edit db, other)
-  db.gifts = copy other.gifts
   after = outcome(() => (evenings.upcoming(user, now, db), orders.meals_by_evening(user, db)))
   proof_only(identical(before, after))
 }
 
-// A giver's list has how many meals were used, but not when or for whom.
+// A giver's list has how many meals were used, but not when or for whom, and nothing about
+// anyone else's gifts.
 pub fn own_gifts_tell_nothing(edit db: State, other: State, user: User) -> ProofOnly<Bool>
     fails nothing {
   claim result
 
+  spec is_same_for_them =
+    identical(facts.gifts_of(db.gifts, user.id), facts.gifts_of(other.gifts, user.id))
   before = outcome(() => gifts.mine(user, db))
   swap_secrets(edit db, other)
   after = outcome(() => gifts.mine(user, db))
-  proof_only(identical(before, after))
+  proof_only(if is_same_for_them { identical(before, after) })
+}
+
+// Whether the two states agree on this household's own requests and payments. They may differ in
+// everyone else's, and in all the gifts and draws.
+spec fn agree_on_own(db: State, other: State, household: Str) -> Bool {
+  (every date: Date {
+    identical(db.requests.row((date, household)), other.requests.row((date, household)))
+  })
+    and identical(
+      facts.payments_of(db.payments, household),
+      facts.payments_of(other.payments, household),
+    )
 }
 
 pub fn own_order_tells_nothing(
   edit db: State,
+  other: State,
   user: User,
   now: Now,
   date: Date,
-  key: OrderKey,
-  request: Request,
 ) -> ProofOnly<Bool> fails nothing {
   claim result
 
-  if key.1 == user.id { return proof_only(true) }
+  spec is_same_for_them = agree_on_own(db, other, user.id)
   before = outcome(() => orders.for_evening(user, now, db, date))
-  db.requests.put(key, Private(key.1, request))
+  swap_secrets(edit db, other)
   after = outcome(() => orders.for_evening(user, now, db, date))
-  proof_only(identical(before, after))
+  proof_only(if is_same_for_them { identical(before, after) })
 }
 
-pub fn own_bill_tells_nothing(
-  edit db: State,
-  user: User,
-  key: OrderKey,
-  request: Request,
-) -> ProofOnly<Bool> fails nothing {
+pub fn own_bill_tells_nothing(edit db: State, other: State, user: User) -> ProofOnly<Bool>
+    fails nothing {
   claim result
 
-  if key.1 == user.id { return proof_only(true) }
+  spec is_same_for_them = agree_on_own(db, other, user.id)
   before = outcome(() => bills.mine(user, db))
-  db.requests.put(key, Private(key.1, request))
+  swap_secrets(edit db, other)
   after = outcome(() => bills.mine(user, db))
-  proof_only(identical(before, after))
+  proof_only(if is_same_for_them { identical(before, after) })
 }
