@@ -16,6 +16,7 @@ import ./access
 import ./matching
 import ./people
 import ./privacy
+import ./privacy_of_writes
 import ./routes
 import ./state { database }
 

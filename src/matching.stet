@@ -27,6 +27,7 @@ pub fn close_on_time(edit router: backend.Router) {
 // Earlier evenings go first, even if several fell due while the server was down.
 pub fn settle(edit db: State, now: Moment) {
   claim only_closes(old db, db, now) and only_matches(old db, db)
+  claim every date: Date { not is_overdue(db.evenings.row(date), now) }
   claim facts.draws_oldest_first(old db, db) and facts.only_covers_closed(old db, db)
   claim if (old db).is_valid() { db.is_valid() and facts.counts_follow_draws(old db, db) }
   claim if (old db).is_valid() {
@@ -36,6 +37,7 @@ pub fn settle(edit db: State, now: Moment) {
   dates = db.evenings.all().keys()
   for done, date in dates {
     invariant only_closes(old db, db, now) and only_matches(old db, db)
+    invariant every i in 0..done { not is_overdue(db.evenings.row(dates[i]), now) }
     invariant facts.draws_oldest_first(old db, db) and facts.only_covers_closed(old db, db)
     invariant if (old db).is_valid() { db.is_valid() and facts.counts_follow_draws(old db, db) }
     invariant if (old db).is_valid() { facts.closes_with_no_gift_waiting(old db, db) }
@@ -257,6 +259,10 @@ spec fn only_closes(before: State, after: State, now: Moment) -> Bool {
         and was.closes_at <= now
         and after.evenings.row(date) == Evening { ..was, status: :closed })
   }
+}
+
+spec fn is_overdue(row: Evening?, now: Moment) -> Bool {
+  row is some(evening) and evening.status is :open and evening.closes_at <= now
 }
 
 spec fn only_matches(before: State, after: State) -> Bool {

@@ -1,5 +1,5 @@
 // Proofs that what was asked, covered or paid makes no difference to what an outsider is sent.
-// Nothing calls these. Each gets a reply, changes the secret, and gets the reply again.
+// Nothing calls these. Each gets a query's reply, changes the secret, and gets the reply again.
 import time { Date }
 import server/backend { Now, User }
 import ./bills
@@ -65,7 +65,7 @@ pub fn own_gifts_tell_nothing(edit db: State, other: State, user: User) -> Proof
 
 // Whether the two states agree on this household's own requests and payments. They may differ in
 // everyone else's, and in all the gifts and draws.
-spec fn agree_on_own(db: State, other: State, household: Str) -> Bool {
+pub spec fn agree_on_own(db: State, other: State, household: Str) -> Bool {
   (every date: Date {
     identical(db.requests.row((date, household)), other.requests.row((date, household)))
   })
