@@ -1,6 +1,6 @@
 // Each scene is played twice, changing only a secret. The outsiders then call every export,
 // including any that's added later, and the test fails if they're sent anything different.
-import calls { Edit }
+import calls { Edit, Seen }
 import server/scenarios { Reply, TestClient, anonymous }
 import server/two_worlds
 import ./account { joined }
@@ -9,7 +9,14 @@ import ./main { play }
 import ./orders { Choice }
 import ./people { invited }
 import ./planning
+import ./bills
+import ./calling_off
+import ./evenings
 import ./gift_book
+import ./gifts
+import ./ledger
+import ./office
+import ./packing
 
 with scenarios
 
@@ -84,5 +91,111 @@ test "a family can't tell whose gift it had" {
     organizer.send(Server.planning.close(march(1)))
     expect covered(ali, 1) == 2
     use_the_app(ali)
+  })
+}
+
+// ## After orders close
+
+type Ending = called_off | brought_back
+
+// Both worlds have to send the same replies to these, as they do to the calls at the scene's end.
+fn look_around(outsiders: [TestClient]) {
+  for outsider in outsiders {
+    _ = outsider.post_call(Server.evenings.upcoming())
+    _ = outsider.post_call(Server.orders.for_evening(march(1)))
+    _ = outsider.post_call(Server.bills.mine())
+    _ = outsider.post_call(Server.gifts.mine())
+    _ = outsider.post_call(Server.packing.list(march(1)))
+  }
+}
+
+// Takes March 1 from its closing to its ending, and has the outsiders look after each step. The
+// orders of three meals are lowered to two, and their families then pay whatever they owe.
+fn live_out_the_evening(
+  organizer: TestClient,
+  outsiders: [TestClient],
+  late_gift: Str,
+  ending: Ending,
+) {
+  organizer.send(Server.planning.close(march(1)))
+  look_around(outsiders)
+  organizer.send(Server.gift_book.confirm(late_gift))
+  look_around(outsiders)
+  for line in organizer.send(Server.office.report(march(1))).lines.filter(it => it.meals == 3) {
+    organizer.send(Server.office.lower_order(march(1), Seen.of(line), 2))
+    look_around(outsiders)
+    bill = organizer.send(Server.ledger.bill(line.household))
+    if bill.owed > 0 {
+      organizer.send(Server.ledger.record_payment(line.household, Seen.of(bill.paid), bill.owed))
+    }
+
+    look_around(outsiders)
+  }
+
+  organizer.send(Server.calling_off.call_off(march(1)))
+  look_around(outsiders)
+  if ending is :brought_back { organizer.send(Server.calling_off.bring_back(march(1))) }
+  for outsider in outsiders { use_the_app(outsider) }
+}
+
+test "nothing that happens later tells a packer or a neighbor that a family asked" {
+  set_time_limit(5m)
+  ending = each(Ending.called_off, :brought_back)
+  two_worlds.run(play, worlds => {
+    (organizer, ali, neighbor, giver) =
+      (open_kitchen(), joined("ali"), joined("bashir"), joined("giver"))
+    outsiders = [invited("pat", :packer).0, copy neighbor]
+    give_and_pay(giver, organizer, 1, meals: 1)
+    late_gift = give(giver, 1, meals: 4)
+    order(ali, 1, meals: 3)
+    order(neighbor, 1, meals: 2)
+    _ = worlds.secretly_either(
+      owner: ali,
+      outsiders: outsiders,
+      () => ask_for(ali, 2),
+      () => ask_for(ali, 0),
+    )
+    live_out_the_evening(organizer, outsiders, late_gift, ending)
+  })
+}
+
+test "nothing that happens later tells a giver who also packs where their gift went" {
+  set_time_limit(5m)
+  ending = each(Ending.called_off, :brought_back)
+  two_worlds.run(play, worlds => {
+    (organizer, ali, bashir) = (open_kitchen(), joined("ali"), joined("bashir"))
+    (giver, _) = invited("pat", :packer)
+    give_and_pay(giver, organizer, 1, meals: 1)
+    late_gift = give(giver, 1, meals: 4)
+    order(ali, 1, meals: 3)
+    order(bashir, 1, meals: 3)
+    _ = worlds.secretly_either(
+      owner: ali,
+      outsiders: [copy giver],
+      () => ask_for(ali, 2),
+      () => ask_for(bashir, 2),
+    )
+    live_out_the_evening(organizer, [copy giver], late_gift, ending)
+    expect used(giver)[..2] == if ending is :brought_back { [1, 1] } else { [0, 0] }
+  })
+}
+
+test "nothing that happens later tells a family whose gift it had" {
+  set_time_limit(5m)
+  ending = each(Ending.called_off, :brought_back)
+  two_worlds.run(play, worlds => {
+    (organizer, ali, bashir) = (open_kitchen(), joined("ali"), joined("bashir"))
+    (first, second) = (give(bashir, 1, meals: 1), give(joined("dawud"), 1, meals: 1))
+    late_gift = give(bashir, 1, meals: 4)
+    order(ali, 1, meals: 3, asked: 2)
+    _ = worlds.secretly_either(
+      owner: organizer,
+      outsiders: [copy ali],
+      () => organizer.post_call(Server.gift_book.confirm(first)),
+      () => organizer.post_call(Server.gift_book.confirm(second)),
+    )
+
+    live_out_the_evening(organizer, [copy ali], late_gift, ending)
+    expect covered(ali, 1) == if ending is :brought_back { 2 } else { 0 }
   })
 }
