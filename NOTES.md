@@ -7,6 +7,7 @@ The brief is silent on these. Each has the answer that the app gives today.
 - **Is "one each before a second" counted by evening, or over the month?** By evening. When there isn't enough for a whole round, the households that had the fewest covered meals in the 30 days before go first, and then those that ordered first.
 - **Which gift is the oldest?** The one that was given first, whenever it was confirmed. A gift is never used before the evening that it was given for.
 - **How much may a giver learn?** The brief lets them see how many of their meals have been used. A packer who also gives could watch that number rise, and on an evening with very few orders could guess whose was covered. So the app shows no dates of use, and shows only the organizer how many gifts are waiting.
+- **How much may a family learn from its own cover?** One that gets less than it asked for knows that the gifts ran out. If it also gave, it can work out that a neighbor was covered, though not which. The app accepts that, since a family has to know what it owes.
 - **What is a household?** One account. The app can't tell if a family makes two, so the organizer should look over the People screen.
 
 ## Rules that always hold

@@ -1,7 +1,8 @@
-// The gift rules as the proofs state them, about all the rows at once. rules.stet has the guards,
-// which only look at what has changed. Nothing here is ever run.
+// What the proofs say about all the rows at once. rules.stet has the guards, which mostly look at
+// just what has changed. Nothing here is ever run.
 //
-// A fact takes just the tables that it's about, so a change to any other can't disturb its proof.
+// Each part of `State.is_valid` takes just the tables that it's about, so a change to any other
+// needs no proof of it.
 import time { Date }
 import server/private_rows { Private }
 import server/store
@@ -154,12 +155,13 @@ pub spec fn closes_with_no_gift_waiting(before: State, after: State) -> Bool {
 // Each gift's count of used meals has moved by as much as its draws have.
 pub spec fn counts_follow_draws(before: State, after: State) -> Bool {
   every id: Text {
-    after.draws.sum_change(before.draws, draw => if draw.gift_id == id {
-      Int(draw.meals)
-    } else {
-      0
-    }) == (after.gifts.row(id)?.used else 0) - (before.gifts.row(id)?.used else 0)
+    moved = after.draws.sum_change(before.draws, draw => meals_from(draw, id))
+    moved == (after.gifts.row(id)?.used else 0) - (before.gifts.row(id)?.used else 0)
   }
+}
+
+spec fn meals_from(draw: Draw, id: Text) -> Int {
+  if draw.gift_id == id { draw.meals } else { 0 }
 }
 
 // An evening only draws on a gift that's for it or an earlier one, and only if that leaves no older
@@ -183,6 +185,7 @@ pub spec fn only_covers_closed(before: State, after: State) -> Bool {
   }
 }
 
+// This and `changes_one_order` are what lowering an order does.
 pub spec fn only_asks_for_less(before: State, after: State) -> Bool {
   (every date: Date {
     is_closed(after.evenings, date) == is_closed(before.evenings, date)

@@ -28,6 +28,8 @@ pub fn close_on_time(edit router: backend.Router) {
 pub fn settle(edit db: State, now: Moment) {
   claim only_closes(old db, db, now) and only_matches(old db, db)
   claim every date: Date { not is_overdue(db.evenings.row(date), now) }
+
+  // Gifts go oldest first, the shares stay fair, the books add up, and no gift is held back.
   claim facts.draws_oldest_first(old db, db) and facts.only_covers_closed(old db, db)
   claim if (old db).is_valid() { db.is_valid() and facts.counts_follow_draws(old db, db) }
   claim if (old db).is_valid() {
@@ -121,6 +123,8 @@ fn cover_requests(edit db: State, date: Date) {
   handed_out = share_among_requests(edit db, date, unused.sum())
   draw_on_each(edit db, date, gift_ids, sharing.draw_oldest_first(unused, handed_out))
   proof facts.one_evening_stays_balanced(old db, db, date)
+
+  // Either there were meals to spare, so nobody is short, or every gift has been emptied.
   prove handed_out < unused.sum()
     or every i in 0..gift_ids.size { not facts.could_be_used(db, gift_ids[i], date) }
   prove handed_out < unused.sum() or every id: Text { not facts.could_be_used(db, id, date) }
@@ -249,7 +253,7 @@ fn request_at(db: State, key: OrderKey) -> Request {
 
 fn gift_at(db: State, id: Str) -> Gift { db.gifts.get(id) else panic("the id was just listed") }
 
-// ## What matching leaves alone, which the proofs of the store's rules need to know
+// ## What matching does and leaves alone, which the proofs of the store's rules need to know
 
 spec fn only_closes(before: State, after: State, now: Moment) -> Bool {
   every date: Date {

@@ -184,12 +184,13 @@ pub State is saved_state.Stored {
       rules.only_closed_evenings_have_cover(before, after),
     )
 
-    // At a start, `before` is empty. The `every` adds nothing, but the proof isn't found without
-    // it.
+    // At a start, `before` is empty.
     checks.guard_rule(
       "the rows that a release starts with are valid",
       before.evenings.size() > 0 or rules.are_all_rows_valid(after),
     )
+
+    // The `every` adds nothing, but the prover doesn't find this for a start without it.
     proved require if before.is_valid() and checks.have_passed() {
       every _date: Date { after.is_valid() }
     }
