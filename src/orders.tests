@@ -136,6 +136,31 @@ test "lowering an order lowers its request too, and the order can then be cancel
   })
 }
 
+test "changing an order to 0 meals is refused, and isn't saved as 1" with test_tabs {
+  play(() => {
+    (_, ali) = (open_kitchen(), joined("ali"))
+    order(ali, 1, meals: 4)
+    tab = ali.open_tab("/evenings/2027-03-01")
+    tab.click("Change")
+    tab.type("Meals for your household", "0")
+    tab.click("Save changes")
+    expect ali.send(Server.orders.meals_by_evening()) == [(march(1), 4)]
+    expect tab.is_visible("Order from 1 to 30 meals.")
+  })
+}
+
+test "a family that types its request has its order placed by one click" with test_tabs {
+  play(() => {
+    (_, ali) = (open_kitchen(), joined("ali"))
+    tab = ali.open_tab("/evenings/2027-03-01")
+    tab.type("Meals for your household", "5")
+    tab.type("Meals to be covered", "3")
+    tab.click("Place order")
+    expect ali.send(Server.orders.for_evening(march(1))).order?.choice
+      == Choice { meals: 5, asked: 3 }
+  })
+}
+
 test "a change doesn't silently undo one from the family's other phone" with test_tabs {
   play(() => {
     (_, ali) = (open_kitchen(), joined("ali"))
