@@ -1,0 +1,99 @@
+// Types generated counts into each form that has them, and presses its button once. The form has to
+// save just what was typed if NOTES.md allows that, and otherwise save nothing and say why.
+import calls { Edit }
+import test_tabs { BrowserTab, css }
+import server/scenarios { TestClient }
+import ./account { joined }
+import ./gifts
+import ./helpers { march, open_kitchen, order, usual_plan }
+import ./main { play }
+import ./orders { Choice }
+import ./planning
+import ./rows { Plan }
+
+with scenarios, test_tabs
+
+// These go a little past each limit.
+type TypedMeals = Int where -1 <= it <= 33
+type TypedGift = Int where -1 <= it <= 503
+
+// The kitchen has room for any order, so that only the counts can get one refused.
+fn family_at_large_kitchen() -> TestClient {
+  larger = Edit.of(usual_plan(), Plan { ..usual_plan(), capacity: 100 })
+  _ = open_kitchen().send(Server.planning.change(march(1), larger))
+  joined("ali")
+}
+
+fn submit(tab: BrowserTab, counts: [(Str, Int)], is_bottom_up: Bool = false) {
+  for (label, count) in if is_bottom_up { counts.reversed() } else { copy counts } {
+    tab.type(label, "{count}")
+  }
+
+  tab.click(css("form button.primary"))
+}
+
+fn is_refused(tab: BrowserTab) -> Bool { tab.count(css(".field-error, .form-error")) > 0 }
+
+fn saved_counts(family: TestClient) -> (Int, Int)? {
+  choice = try family.send(Server.orders.for_evening(march(1))).order?.choice
+  (Int(choice.meals), Int(choice.asked))
+}
+
+fn meals_given(family: TestClient) -> Int { family.send(Server.gifts.mine()).sum(it => it.meals) }
+
+test "a new order is placed as it was typed, or not at all" (
+  meals: TypedMeals,
+  asked: TypedMeals,
+  gift: TypedGift,
+  is_bottom_up: Bool,
+) {
+  set_time_limit(2m)
+  play(() => {
+    ali = family_at_large_kitchen()
+    tab = ali.open_tab("/evenings/2027-03-01")
+    submit(
+      tab,
+      [("Meals for your household", meals), ("Meals to be covered", asked), ("Gift meals", gift)],
+      is_bottom_up,
+    )
+    if 1 <= meals <= 30 and 0 <= asked <= meals and 0 <= gift <= 500 {
+      expect saved_counts(ali) == (meals, asked) and meals_given(ali) == gift
+    } else {
+      expect saved_counts(ali) is none and meals_given(ali) == 0 and is_refused(tab)
+    }
+  })
+}
+
+test "an order is changed as it was typed, or not at all" (
+  meals: TypedMeals,
+  asked: TypedMeals,
+  is_bottom_up: Bool,
+) {
+  set_time_limit(2m)
+  play(() => {
+    ali = family_at_large_kitchen()
+    order(ali, 1, meals: 12, asked: 6)
+    tab = ali.open_tab("/evenings/2027-03-01")
+    tab.click("Change")
+    submit(tab, [("Meals for your household", meals), ("Meals to be covered", asked)], is_bottom_up)
+    if 1 <= meals <= 30 and 0 <= asked <= meals {
+      expect saved_counts(ali) == (meals, asked)
+    } else {
+      expect saved_counts(ali) == (12, 6) and is_refused(tab)
+    }
+  })
+}
+
+test "a gift is given as it was typed, or not at all" (gift: TypedGift) {
+  set_time_limit(2m)
+  play(() => {
+    ali = family_at_large_kitchen()
+    tab = ali.open_tab("/gifts")
+    submit(tab, [("Gift meals", gift)])
+    if 1 <= gift <= 500 {
+      expect meals_given(ali) == gift
+    } else {
+      expect meals_given(ali) == 0 and is_refused(tab)
+    }
+  })
+}
