@@ -46,7 +46,8 @@ The brief is silent on these. Each has the answer that the app gives today.
 - A gift covers meal for meal, even if a later evening's price is different. It may cover its own giver's request.
 - A giver can take a gift back until it's confirmed. The organizer can undo confirming it until any of it is used. Canceling an order leaves its gift.
 - A gift that the organizer records in person is confirmed at once, and is for the next evening to be served.
-- An order is for 1 to 30 meals, and a gift for 1 to 500. A household can have up to 60 gifts that aren't paid for.
+- An order is for 1 to 30 meals, and a gift for 1 to 500. A typed count outside those is refused, as is a request for more meals than the order. The minus button lowers the request along with the order.
+- A household can have up to 60 gifts that aren't paid for.
 - Gift meals don't count toward what the kitchen can cook, since they pay for meals that others order.
 - Changing an order keeps its place in line.
 - An order goes on the bill when its evening closes. Gifts are paid for apart from the bill. A payment below zero is a refund.

@@ -62,11 +62,13 @@ h2 { font-family: var(--font-heading); font-size: 1.35rem }
 .tip p { margin: 0; color: var(--muted-foreground); white-space: pre-line; overflow-wrap: anywhere }
 
 /* Ordering */
-.stepper { display: flex; align-items: center; justify-content: space-between; gap: 1rem }
-.stepper small { display: block; max-width: 24rem; color: var(--muted-foreground) }
-.stepper .row { flex: none; flex-wrap: nowrap; --gap: .25rem }
+/* The second row is kept for a message, so that one can come and go without moving the form's button. */
+.stepper { display: grid; grid-template: auto minmax(1.25rem, auto) / 1fr auto auto auto; align-items: center; gap: 0 .25rem; margin-block-end: -.75rem }
+.stepper > div { padding-inline-end: .75rem }
+.stepper > div small { display: block; max-width: 24rem; color: var(--muted-foreground) }
+.stepper .field-error { grid-area: 2 / 1 / auto / -1; margin: 0; line-height: 1.25rem; text-align: end }
 .stepper button { width: 2.5rem; height: 2.5rem; border-radius: 50% }
-.stepper input { flex: none; width: 3rem; min-width: 0; height: 2.5rem; padding: 0; font-size: 1.15rem; font-weight: 600; text-align: center }
+.stepper input { width: 3rem; min-width: 0; height: 2.5rem; padding: 0; font-size: 1.15rem; font-weight: 600; text-align: center }
 .receipt { display: grid; gap: .4rem; margin: 0; padding: 1rem; border-radius: var(--radius); background: var(--muted) }
 .receipt > div { display: flex; justify-content: space-between; gap: 1rem }
 .receipt dt, .receipt dd { margin: 0; color: inherit; font-size: inherit; font-variant-numeric: tabular-nums }

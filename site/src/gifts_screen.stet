@@ -1,5 +1,6 @@
 // A family's gifts, and the form for giving without ordering.
 import calls
+import editing { Draft }
 import icons
 import locale
 import time { Date }
@@ -8,6 +9,7 @@ import ../../share/limits { most_gift_meals }
 import ../../src/evenings { Listing }
 import ../../src/gifts { OwnGift }
 import ../../src/kitchen
+import ../../src/rows { GiftMeals }
 import ./layout { Shell }
 import ./stepper { Stepper }
 import ./tips { HowToPay, Tip }
@@ -60,24 +62,26 @@ view Totals(mine: List<OwnGift>, currency: Str) {
 }
 
 view GiveForm(choices: List<Listing>, currency: Str) {
-  var meals = 1
+  var draft = Draft<GiftMeals>.blank().preset((edit new) => new.set(1))
   var picked: Date? = none
+  live meals = @draft.value() else 1
   live chosen = choices.first_where(it => it.date == @picked) else choices[0]
   live price = calls.deciding_on(@chosen.plan.price)
 
-  fn give() {
-    await Server.gifts.give(@chosen.date, @price.seen, @meals)
+  fn give(count: GiftMeals) {
+    await Server.gifts.give(@chosen.date, @price.seen, count)
     toasts.show("Thank you. Your gift can be used once you've paid the organizer.", kind: :success)
-    @meals = 1
+    @draft.set(1)
   }
 
-  <form class="card" on.submit={await give()}>
+  <form class="card" edits={edit @draft} key={1} on.submit={await give(form)}>
     <Stepper
       label="Gift meals"
       count={@meals}
       least={1}
       most={most_gift_meals}
-      on.change={@meals = value}
+      value={edit @draft}
+      on.step={@draft.set(value)}
     >
       "{locale.money(@chosen.plan.price, currency)} each"
     </Stepper>

@@ -10,13 +10,21 @@ import ../../src/rows { GiftMeals }
 import ./receipts { Estimate }
 import ./stepper { Stepper }
 
+type GiftMealsOrNone = Int where 0 <= it <= most_gift_meals, "Give from 0 to 500 meals."
+data NewOrder { choice: Choice, gift_meals: GiftMealsOrNone = 0 }
+
 pub view NewOrderForm(evening: Listing, usual_meals: Int, currency: Str) {
-  var draft = Draft<Choice>.blank().preset((edit new) => new.set(Choice { meals: usual_meals }))
-  var gift_meals = 0
+  var draft =
+    Draft<NewOrder>.blank().preset((edit new) => new.choice.set(Choice { meals: usual_meals }))
   live price = calls.deciding_on(evening.plan.price)
 
-  fn place(choice: Choice) {
-    await Server.orders.place(evening.date, @price.seen, choice, GiftMeals.of(@gift_meals))
+  fn place(order: NewOrder) {
+    await Server.orders.place(
+      evening.date,
+      @price.seen,
+      order.choice,
+      GiftMeals.of(order.gift_meals),
+    )
     toasts.show("Your order is placed.", kind: :success)
   }
 
@@ -28,20 +36,21 @@ pub view NewOrderForm(evening: Listing, usual_meals: Int, currency: Str) {
     on.submit={await place(form)}
   >
     <h2>"Order for this evening"</h2>
-    <ChoiceFields choice={edit @draft}/>
+    <ChoiceFields choice={edit @draft.choice}/>
     <Stepper
       label="Gift meals"
-      count={@gift_meals}
+      count={@draft.gift_meals.value() else 0}
       least={0}
       most={most_gift_meals}
-      on.change={@gift_meals = value}
+      value={edit @draft.gift_meals}
+      on.step={@draft.gift_meals.set(value)}
     >
       "Add a meal for a neighbor. They won't know who it's from."
     </Stepper>
-    if @draft.value() is some(choice) {
+    if @draft.value() is some(order) {
       <Estimate
-        choice={choice}
-        gift_meals={@gift_meals}
+        choice={order.choice}
+        gift_meals={order.gift_meals}
         price={evening.plan.price}
         currency={currency}
       />
@@ -84,9 +93,9 @@ view ChoiceFields(edit choice: Draft<Choice>) {
     count={@meals}
     least={1}
     most={most_meals}
-    form-part={edit @choice.meals}
-    on.change={
-      if @asked > value { @choice.asked.set(value) }
+    value={edit @choice.meals}
+    on.step={
+      if value < @meals and value < @asked { @choice.asked.set(value) }
       @choice.meals.set(value)
     }
   >
@@ -97,8 +106,8 @@ view ChoiceFields(edit choice: Draft<Choice>) {
     count={@asked}
     least={0}
     most={@meals}
-    form-part={edit @choice.asked}
-    on.change={@choice.asked.set(value)}
+    value={edit @choice.asked}
+    on.step={@choice.asked.set(value)}
   >
     "If it would help, a neighbor's gift can pay for some of these. Only you and the organizer will know."
   </Stepper>
