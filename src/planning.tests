@@ -1,7 +1,10 @@
 import server/scenarios { TestClient, anonymous, wait }
 import ./account { joined, signed_in }
 import ./calendar { Phase }
-import ./helpers { at, march, noor_kitchen, open_kitchen, set_up_kitchen, usual_plan }
+import ./calling_off
+import ./helpers {
+  at, covered, give_and_pay, march, noor_kitchen, open_kitchen, order, set_up_kitchen, usual_plan,
+}
 import ./kitchen { Details }
 import ./main { play }
 import ./evenings
@@ -79,5 +82,40 @@ test "correcting the time zone moves the deadlines" {
     _ = organizer.send(Server.kitchen.save(Edit.of(some(noor_kitchen()), some(in_london))))
     wait(3h)
     expect phases(organizer) == [:closed, :open, :open]
+  })
+}
+
+fn set_time_zone(organizer: TestClient, time_zone: Text) {
+  change =
+    Edit.of(organizer.send(Server.kitchen.details()), some(Details { ..noor_kitchen(), time_zone }))
+  _ = organizer.send(Server.kitchen.save(change))
+}
+
+test "an evening that closed by the wrong clock takes late gifts until the right midnight" {
+  play(() => {
+    (organizer, ali) = (open_kitchen(), joined("ali"))
+    set_time_zone(organizer, "Europe/London")
+    order(ali, 1, meals: 2, asked: 2)
+    wait(4h)
+    set_time_zone(organizer, "America/New_York")
+    wait(12h)  // until 20:00 in New York, when it's already tomorrow in London
+    expect phases(ali) == [:closed, :open, :open]
+    give_and_pay(joined("giver"), organizer, 1, meals: 2)
+    expect covered(ali, 1) == 2
+  })
+}
+
+test "an evening that's brought back closes by the clock that the kitchen has now" {
+  play(() => {
+    (organizer, ali) = (open_kitchen(), joined("ali"))
+    set_time_zone(organizer, "Europe/London")
+    order(ali, 1, meals: 2)
+    organizer.send(Server.calling_off.call_off(march(1)))
+    set_time_zone(organizer, "America/New_York")
+    organizer.send(Server.calling_off.bring_back(march(1)))
+    wait(7h + 58m)
+    expect phases(ali)[0] is :open
+    wait(2m)
+    expect phases(ali)[0] is :closed
   })
 }
