@@ -45,6 +45,12 @@ pub fn open_kitchen() -> TestClient {
   organizer
 }
 
+pub fn set_time_zone(organizer: TestClient, time_zone: Text) {
+  change =
+    Edit.of(organizer.send(Server.kitchen.details()), some(Details { ..noor_kitchen(), time_zone }))
+  _ = organizer.send(Server.kitchen.save(change))
+}
+
 pub fn ordering(
   day: Int,
   meals: Int,

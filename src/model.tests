@@ -5,10 +5,11 @@ import calls { Edit, ExportCall, Seen }
 import server/scenarios { TestClient, kill, start, wait }
 import ./account { joined }
 import ./bills
+import ./calendar { Phase }
 import ./calling_off
 import ./gift_book
 import ./gifts
-import ./helpers { march, open_kitchen, ordering, usual_plan }
+import ./helpers { march, open_kitchen, ordering, set_time_zone, usual_plan }
 import ./main { play }
 import ./office { OrderLine }
 import ./orders { Choice }
@@ -23,6 +24,13 @@ type Family = Int where 0 <= it <= 2
 type Few = Int where 0 <= it <= 3
 type Some = Int where 1 <= it <= 3
 
+// `lag` is how many hours its clocks are behind New York's.
+table Zone    | id: Str               | lag: Int {
+  london      | "Europe/London"       | -5
+  new_york    | "America/New_York"    | 0
+  los_angeles | "America/Los_Angeles" | 3
+}
+
 // Every order is for four meals until it's lowered. A gift is named by how far it is from the
 // newest.
 type Step =
@@ -35,6 +43,7 @@ type Step =
   | close(Day)
   | call_off(Day)
   | bring_back(Day)
+  | set_zone(Zone)
   | let_time_pass
   | outage
 
@@ -42,16 +51,19 @@ type Step =
 
 type Stage = open | closed | called_off | removed
 
-// Hours count from the midnight before March 1, on the kitchen's clock.
-data ModelEvening { stage: Stage = :open, closes: Int }
+// `closes` is an hour on the kitchen's clock. An evening stays due once that has come, even while
+// it's called off.
+data ModelEvening { stage: Stage = :open, closes: Int = 12, is_due: Bool = false }
 data ModelOrder { day: Int, family: Int, meals: Int, asked: Int }
 data ModelGift { day: Int, meals: Int, is_confirmed: Bool }
 data Ticket { gift: Int, day: Int, family: Int }
 
-// Orders and gifts are in the order that they were made.
+// `hour` counts from the midnight before March 1 in New York. Orders and gifts are in the order
+// that they were made.
 data Model {
   hour: Int = 4,
-  evenings: List<ModelEvening> = [12, 36, 60].map(closes => ModelEvening { closes }),
+  zone: Zone = :new_york,
+  evenings: List<ModelEvening> = List.filled(3, ModelEvening {}),
   orders: List<ModelOrder> = [],
   gifts: List<ModelGift> = [],
   tickets: List<Ticket> = [],
@@ -59,9 +71,20 @@ data Model {
 
 fn Model.stage(self, day: Int) -> Stage { @evenings[day - 1].stage }
 
-fn Model.is_still_to_be_served(self, day: Int) -> Bool {
-  @stage(day) is :open | :closed and @hour < 24 * day
+// Whether the kitchen's clock has reached this hour of that day.
+fn Model.has_reached(self, day: Int, hour: Int) -> Bool {
+  @hour - @zone.lag >= 24 * (day - 1) + hour
 }
+
+fn Model.phase(self, day: Int) -> Phase {
+  match @stage(day) {
+    :open => :open
+    :closed => if @has_reached(day, 24) { :over } else { :closed }
+    :called_off | :removed => :called_off
+  }
+}
+
+fn Model.is_still_to_be_served(self, day: Int) -> Bool { @phase(day) is :open | :closed }
 
 fn Model.covered(self, day: Int, family: Int) -> Int {
   @tickets.count(it => it.day == day and it.family == family)
@@ -105,7 +128,7 @@ fn Model.take_step(edit self, step: Step) -> Bool {
     }
     :close(day) => {
       if [1, 2, 3].first_where(it => @stage(it) is :open) != day { return false }
-      @evenings[day - 1].closes = @hour
+      @evenings[day - 1].is_due = true
     }
     :call_off(day) => {
       if @stage(day) is :removed { return false }
@@ -117,14 +140,16 @@ fn Model.take_step(edit self, step: Step) -> Bool {
       if @stage(day) is :removed { return false }
       if @stage(day) is :called_off { @evenings[day - 1].stage = :open }
     }
+    :set_zone(zone) => @zone = zone
     :let_time_pass => @hour += 9
     :outage => @hour += 27
   }
 
   for day in 1..=3 {
-    is_closing = @stage(day) is :open and @evenings[day - 1].closes <= @hour
+    if @has_reached(day, @evenings[day - 1].closes) { @evenings[day - 1].is_due = true }
+    is_closing = @stage(day) is :open and @evenings[day - 1].is_due
     if is_closing { @evenings[day - 1].stage = :closed }
-    if is_closing or (@stage(day) is :closed and @hour < 24 * day) { @hand_out_tickets(day) }
+    if is_closing or @phase(day) is :closed { @hand_out_tickets(day) }
   }
 
   true
@@ -196,6 +221,10 @@ fn Cast.take_step(self, step: Step) -> Bool {
     :close(day) => is_accepted(@organizer, Server.planning.close(march(day)))
     :call_off(day) => is_accepted(@organizer, Server.calling_off.call_off(march(day)))
     :bring_back(day) => is_accepted(@organizer, Server.calling_off.bring_back(march(day)))
+    :set_zone(zone) => {
+      set_time_zone(@organizer, zone.id)
+      true
+    }
     :let_time_pass => {
       wait(9h)
       true
@@ -216,6 +245,7 @@ fn Cast.expect_same_as(self, model: Model) {
   for day in 1..=3 {
     if model.stage(day) is :removed { continue }
     report = @organizer.send(Server.office.report(march(day)))
+    expect report.summary.listing.phase == model.phase(day)
     expect report.lines.map(it => "{it.name}: {it.meals} {it.asked} {it.covered}").sorted()
       == model.orders
         .filter(it => it.day == day)
@@ -268,6 +298,17 @@ test "it agrees when each kind of step follows a short evening" {
       :close(1), :lower(1, 0, 0), :lower(1, 2, 0), :confirm(2), :undo_confirming(2), :confirm(1),
       :undo_confirming(1), :close(2), :call_off(1), :confirm(1), :bring_back(1), :call_off(2),
       :lower(2, 0, 1), :let_time_pass, :outage, :record(3), :bring_back(2), :outage, :call_off(2),
+    ]
+  )
+}
+
+test "it agrees when the time zone changes, whatever has become of an evening" {
+  (first, second) = each((Zone.london, Zone.los_angeles), (Zone.los_angeles, Zone.london))
+  before = each(Step.close(1), :call_off(1), :call_off(2))
+  play_steps(
+    busy_start([0; 9]) + [
+      :set_zone(first), before, :let_time_pass, :let_time_pass, :confirm(2), :set_zone(second),
+      :record(1), :bring_back(1), :bring_back(2), :let_time_pass, :let_time_pass, :record(1),
     ]
   )
 }

@@ -3,7 +3,7 @@ import ./account { joined, signed_in }
 import ./calendar { Phase }
 import ./calling_off
 import ./helpers {
-  at, covered, give_and_pay, march, noor_kitchen, open_kitchen, order, set_up_kitchen, usual_plan,
+  at, covered, give_and_pay, march, noor_kitchen, open_kitchen, order, set_time_zone, set_up_kitchen, usual_plan,
 }
 import ./kitchen { Details }
 import ./main { play }
@@ -83,12 +83,6 @@ test "correcting the time zone moves the deadlines" {
     wait(3h)
     expect phases(organizer) == [:closed, :open, :open]
   })
-}
-
-fn set_time_zone(organizer: TestClient, time_zone: Text) {
-  change =
-    Edit.of(organizer.send(Server.kitchen.details()), some(Details { ..noor_kitchen(), time_zone }))
-  _ = organizer.send(Server.kitchen.save(change))
 }
 
 test "an evening that closed by the wrong clock takes late gifts until the right midnight" {
