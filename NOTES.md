@@ -42,6 +42,7 @@ The brief is silent on these. Each has the answer that the app gives today.
 
 ## Other rules that people will notice
 - Times are on the kitchen's clock. Orders close on the evening's own day, no later than pickup. The organizer can close the next evening early, and can't reopen it.
+- Changing the time zone moves every evening's closing and midnight. Orders that have closed stay closed, and any that are past their time on the new clock close at once.
 - A gift that's confirmed after orders close still helps that evening, until its midnight.
 - A gift covers meal for meal, even if a later evening's price is different. It may cover its own giver's request.
 - A giver can take a gift back until it's confirmed. The organizer can undo confirming it until any of it is used. Canceling an order leaves its gift.

@@ -19,6 +19,11 @@ pub fn phase(evening: Evening, now: Moment) -> Phase {
   }
 }
 
+// Whether the time for orders is up. Unlike `phase`, this tells for an evening that's called off.
+pub fn has_closed(evening: Evening, now: Moment) -> Bool {
+  evening.status is :closed or evening.closes_at <= now
+}
+
 pub fn evening(db: State, date: Date) -> Evening {
   db.evenings.get(date) else fail calls.not_found("The kitchen isn't cooking that evening.")
 }

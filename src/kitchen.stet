@@ -46,7 +46,8 @@ export mutation save(
   }
 
   kitchen = Kitchen { name, pickup_place, how_to_pay, currency, time_zone, first_fast }
-  if db.kitchen?.time_zone != time_zone { planning.follow_time_zone(edit db, kitchen, tx.now) }
+  is_new_zone = db.kitchen?.time_zone != time_zone
   db.kitchen = kitchen
+  if is_new_zone { planning.follow_time_zone(edit db, kitchen, tx.now) }
   typed
 }

@@ -26,7 +26,7 @@ export mutation add(
 
   var added = 0
   for date in first.through(last) {
-    invariant only_adds_or_retimes(old db, db)
+    invariant only_adds(old db, db)
 
     if db.evenings.has(date) { continue }
     (closes_at, ends_at) = calendar.deadlines(kitchen, date, plan)
@@ -81,28 +81,40 @@ export mutation close(_staff: Staff, edit db: State, edit tx: Tx, date: Date) {
   matching.settle(edit db, tx.now)
 }
 
-// Moves the open evenings' deadlines to a new time zone.
+// Moves every evening's deadlines to a new time zone, though orders that have closed stay closed.
+// That can bring an evening due, or put off its midnight, so gifts are then matched.
 pub fn follow_time_zone(edit db: State, kitchen: Kitchen, now: Moment) {
   for date in db.evenings.all().keys() {
-    invariant only_adds_or_retimes(old db, db)
+    invariant only_retimes(old db, db)
 
     evening = calendar.evening(db, date)
-    if calendar.phase(evening, now) is not :open { continue }
     (closes_at, ends_at) = calendar.deadlines(kitchen, date, evening.plan)
-    db.evenings.put(date, Evening { ..evening, closes_at, ends_at })
+    db.evenings.put(date, Evening {
+      ..evening,
+      closes_at: if calendar.has_closed(evening, now) { evening.closes_at } else { closes_at },
+      ends_at,
+    })
+  }
+
+  matching.settle(edit db, now)
+}
+
+spec fn only_adds(before: State, after: State) -> Bool {
+  every date: Date {
+    if before.evenings.row(date) is some(was) {
+      after.evenings.row(date) == was
+    } else {
+      if after.evenings.row(date) is some(added) { added.ordered == 0 and added.status is :open }
+    }
   }
 }
 
-spec fn only_adds_or_retimes(before: State, after: State) -> Bool {
+spec fn only_retimes(before: State, after: State) -> Bool {
   every date: Date {
-    if before.evenings.row(date) is some(was) {
-      after.evenings.row(date) is some(evening)
-        and evening.plan == was.plan
-        and evening.ordered == was.ordered
-        and evening.status == was.status
-        and (was.status is :open or evening == was)
-    } else {
-      if after.evenings.row(date) is some(added) { added.ordered == 0 and added.status is :open }
+    match (before.evenings.row(date), after.evenings.row(date)) {
+      (some(was), some(evening)) => evening
+        == Evening { ..was, closes_at: evening.closes_at, ends_at: evening.ends_at }
+      (was, evening) => was is none and evening is none
     }
   }
 }
