@@ -76,6 +76,18 @@ test "the closing time can be put off, but not into the past or once it has come
   })
 }
 
+test "the closing time can be put off while an evening is called off" {
+  play(() => {
+    (organizer, late) = (open_kitchen(), Plan { ..usual_plan(), closes: at(14) })
+    order(joined("ali"), 1, meals: 2)
+    organizer.send(Server.calling_off.call_off(march(1)))
+    _ = organizer.send(Server.planning.change(march(1), Edit.of(usual_plan(), late)))
+    wait(9h)
+    organizer.send(Server.calling_off.bring_back(march(1)))
+    expect phases(organizer)[0] is :open
+  })
+}
+
 test "correcting the time zone moves the deadlines" {
   play(() => {
     organizer = open_kitchen()
