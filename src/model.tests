@@ -9,12 +9,12 @@ import ./calendar { Phase }
 import ./calling_off
 import ./gift_book
 import ./gifts
-import ./helpers { march, open_kitchen, ordering, set_time_zone, usual_plan }
+import ./helpers { at, march, open_kitchen, ordering, set_time_zone, usual_plan }
 import ./main { play }
-import ./office { OrderLine }
+import ./office { OrderLine, Report }
 import ./orders { Choice }
 import ./planning
-import ./rows { Money }
+import ./rows { Money, Plan }
 
 with scenarios
 
@@ -23,6 +23,7 @@ type Day = Int where 1 <= it <= 3
 type Family = Int where 0 <= it <= 2
 type Few = Int where 0 <= it <= 3
 type Some = Int where 1 <= it <= 3
+type Hour = Int where 3 <= it <= 17
 
 // `lag` is how many hours its clocks are behind New York's.
 table Zone    | id: Str               | lag: Int {
@@ -43,6 +44,7 @@ type Step =
   | close(Day)
   | call_off(Day)
   | bring_back(Day)
+  | set_closing(Day, Hour)
   | set_zone(Zone)
   | let_time_pass
   | outage
@@ -102,12 +104,12 @@ fn Model.take_step(edit self, step: Step) -> Bool {
     :ask(day, family, asked) => {
       if @stage(day) is not :open { return false }
       order = ModelOrder { day, family, meals: 4, asked }
-      if @find_order(day, family) is some(at) { @orders[at] = order } else { @orders.push(order) }
+      if @find_order(day, family) is some(i) { @orders[i] = order } else { @orders.push(order) }
     }
     :lower(day, family, meals) => {
-      at = @find_order(day, family) else return false
-      if not (@covered(day, family) <= meals < @orders[at].meals) { return false }
-      @orders[at] = ModelOrder { day, family, meals, asked: min(@orders[at].asked, meals) }
+      i = @find_order(day, family) else return false
+      if not (@covered(day, family) <= meals < @orders[i].meals) { return false }
+      @orders[i] = ModelOrder { day, family, meals, asked: min(@orders[i].asked, meals) }
       @orders.retain(order => order.meals > 0)
     }
     :give(day, meals) => {
@@ -139,6 +141,12 @@ fn Model.take_step(edit self, step: Step) -> Bool {
     :bring_back(day) => {
       if @stage(day) is :removed { return false }
       if @stage(day) is :called_off { @evenings[day - 1].stage = :open }
+    }
+    :set_closing(day, hour) => {
+      if @stage(day) is :removed { return false }
+      is_too_late = @evenings[day - 1].is_due or @has_reached(day, hour)
+      if hour != @evenings[day - 1].closes and is_too_late { return false }
+      @evenings[day - 1].closes = hour
     }
     :set_zone(zone) => @zone = zone
     :let_time_pass => @hour += 9
@@ -187,13 +195,15 @@ fn is_accepted<T: Owned>(client: TestClient, call: ExportCall<T>) -> Bool {
   status == 200
 }
 
-fn Cast.line(self, day: Int, family: Int) -> OrderLine? {
-  report = @organizer.send(Server.office.report(march(day))) catch e {
+fn Cast.report(self, day: Int) -> Report? {
+  @organizer.send(Server.office.report(march(day))) catch e {
     expect e.kind is :not_found
     return none
   }
+}
 
-  report.lines.first_where(line => line.name == "family-{family}")
+fn Cast.line(self, day: Int, family: Int) -> OrderLine? {
+  (try @report(day)).lines.first_where(line => line.name == "family-{family}")
 }
 
 fn Cast.gift_id(self, back: Int) -> Text {
@@ -221,6 +231,11 @@ fn Cast.take_step(self, step: Step) -> Bool {
     :close(day) => is_accepted(@organizer, Server.planning.close(march(day)))
     :call_off(day) => is_accepted(@organizer, Server.calling_off.call_off(march(day)))
     :bring_back(day) => is_accepted(@organizer, Server.calling_off.bring_back(march(day)))
+    :set_closing(day, hour) => {
+      plan = @report(day)?.summary.listing.plan else usual_plan()
+      change = Edit.of(plan, Plan { ..plan, closes: at(hour) })
+      is_accepted(@organizer, Server.planning.change(march(day), change))
+    }
     :set_zone(zone) => {
       set_time_zone(@organizer, zone.id)
       true
