@@ -41,7 +41,7 @@ The brief is silent on these. Each has the answer that the app gives today.
 - Nobody is charged for a covered meal, or for an evening that was called off.
 
 ## Other rules that people will notice
-- Times are on the kitchen's clock. Orders close on the evening's own day, no later than pickup. The organizer can close the next evening early, and can't reopen it.
+- Times are on the kitchen's clock. Orders close on the evening's own day, no later than pickup. The organizer can move that time until it comes, even while the evening is called off. They can close the next evening early, and can't reopen it.
 - Changing the time zone moves every evening's closing and midnight. Orders that have closed stay closed, and any that are past their time on the new clock close at once.
 - A gift that's confirmed after orders close still helps that evening, until its midnight.
 - A gift covers meal for meal, even if a later evening's price is different. It may cover its own giver's request.

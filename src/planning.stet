@@ -58,7 +58,7 @@ export mutation change(
   check_suits_orders(plan, evening)
   var closes_at = evening.closes_at
   if plan.closes != evening.plan.closes {
-    if calendar.phase(evening, tx.now) is not :open {
+    if calendar.has_closed(evening, tx.now) {
       fail calls.invalid("Orders have closed, so that time can't change.", field: "closes")
     }
 
