@@ -1,9 +1,11 @@
+import calls { Seen }
 import tasks
 import test_tabs { css }
-import server/scenarios { wait }
+import server/scenarios { TestClient, wait }
 import ./account { joined }
 import ./helpers { give_and_pay, march, open_kitchen, order }
 import ./main { play }
+import ./office
 import ./people { invited }
 import ./planning
 
@@ -63,5 +65,37 @@ test "two packers who tick the same bag at once don't undo each other" {
 
     list = packer.send(Server.packing.list(none)) else never
     expect list.bags[0].is_packed and list.bags[0].is_collected
+  })
+}
+
+// ## An order that's lowered while it's being packed
+
+// March 1 has closed, and Ali's order is the only one. Returns the organizer and a packer.
+fn one_bag(meals: Int) -> (TestClient, TestClient) {
+  organizer = open_kitchen()
+  order(joined("ali"), 1, meals)
+  organizer.send(Server.planning.close(march(1)))
+  (organizer, invited("pat", :packer).0)
+}
+
+fn lower_by_one(organizer: TestClient) {
+  line = copy organizer.send(Server.office.report(march(1))).lines[0]
+  organizer.send(Server.office.lower_order(march(1), Seen.of(line), line.meals - 1))
+}
+
+fn saved_bag(packer: TestClient) -> Bag {
+  copy (packer.send(Server.packing.list(march(1))) else never).bags[0]
+}
+
+test "a tick for five meals doesn't count once the order is for four" with test_tabs {
+  play(() => {
+    (organizer, packer) = one_bag(meals: 5)
+    tab = packer.open_tab("/packing")
+    tab.set_network(:late_request(5s))
+    tab.click("Packed: ali")
+    lower_by_one(organizer)
+    wait(30s)
+    expect not saved_bag(packer).is_packed and not tab.is_checked("Packed: ali")
+    expect tab.screen().contains("has been lowered")
   })
 }
