@@ -99,3 +99,39 @@ test "a tick for five meals doesn't count once the order is for four" with test_
     expect tab.screen().contains("has been lowered")
   })
 }
+
+type Step = lower | press | lower_and_press | press_and_lower
+
+// The packer fills the bag by the count on their screen, and only reads it again after a press.
+test "a bag that's ticked as packed has as many meals as its order" (steps: [Step; 6])
+    with test_tabs {
+  set_time_limit(2m)
+  play(() => {
+    (organizer, packer) = one_bag(meals: 10)
+    tab = packer.open_tab("/packing")
+    tab.set_network(:late_request(2s))
+    var last_read = 10, in_bag = 0
+    for step in steps {
+      if step is :lower | :lower_and_press { lower_by_one(organizer) }
+      if step is not :lower {
+        in_bag = last_read
+        tab.click("Packed: ali")
+      }
+
+      if step is :press_and_lower { lower_by_one(organizer) }
+      wait(20s)
+      bag = saved_bag(packer)
+      expect not bag.is_packed or bag.meals == in_bag
+      expect tab.is_checked("Packed: ali") == bag.is_packed
+      if step is not :lower { last_read = bag.meals }
+    }
+
+    // However often they've been stopped, they can finish the job.
+    for _ in 0..2 {
+      if not tab.is_checked("Packed: ali") { tab.click("Packed: ali") }
+      wait(20s)
+    }
+
+    expect saved_bag(packer).is_packed
+  })
+}
