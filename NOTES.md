@@ -52,7 +52,7 @@ The brief is silent on these. Each has the answer that the app gives today.
 - Gift meals don't count toward what the kitchen can cook, since they pay for meals that others order.
 - Changing an order keeps its place in line.
 - An order goes on the bill when its evening closes. Gifts are paid for apart from the bill. A payment below zero is a refund.
-- Bags can be ticked only once orders have closed. Lowering an order clears its Packed tick.
+- Bags can be ticked only once orders have closed. Lowering an order clears its Packed tick, and a packer who may not have noticed is stopped once and told.
 - An evening can be called off until a bag has been collected. With no orders it leaves the calendar. Otherwise it can be brought back, and its gifts are then shared out afresh. Nobody is emailed.
 - Disabling an account leaves its orders, so the organizer should lower any that shouldn't be cooked.
 - An invitation can't be withdrawn while a payment is recorded for it.

@@ -107,6 +107,6 @@ fn close_and_pack(family: TestClient, organizer: TestClient) {
   order(family, date.day, meals: 2, asked: 2)
   organizer.send(Server.planning.close(date))
   key = (date, copy organizer.send(Server.office.report(date)).lines[0].household)
-  organizer.send(Server.packing.set_packed(key, true))
+  organizer.send(Server.packing.set_packed(key, Seen.of(2), true))
   organizer.send(Server.packing.set_collected(key, true))
 }

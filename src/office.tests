@@ -86,7 +86,7 @@ test "a bag that's been packed has to be packed again if its order is lowered" {
     organizer = short_evening()
     organizer.send(Server.planning.close(march(1)))
     line = copy organizer.send(Server.office.report(march(1))).lines[0]
-    organizer.send(Server.packing.set_packed((march(1), line.household), true))
+    organizer.send(Server.packing.set_packed((march(1), line.household), Seen.of(line.meals), true))
     lowering = Server.office.lower_order(march(1), Seen.of(line), line.meals - 1)
     expect invited("pat", each(:family, :packer)).0.send(lowering) fails e and e.kind is :forbidden
     organizer.send(lowering)

@@ -1,5 +1,5 @@
 // The packers' lists, which have names and meal counts and nothing else.
-import calls
+import calls { Seen }
 import fields
 import time { Date }
 import server/backend { Now, Tx, User }
@@ -34,8 +34,17 @@ fn bag(db: State, household: Str, order: Order) -> Bag {
   Bag { household, name: account.name_of(db, household), meals, is_packed, is_collected }
 }
 
-export mutation set_packed(edit db: State, edit tx: Tx, key: OrderKey, is_packed: Bool) {
-  db.orders.put(key, Order { ..order_to_tick(db, tx, key), is_packed })
+// `meals` is what the packer went by, since the organizer may have lowered the order since.
+export mutation set_packed(
+  edit db: State,
+  edit tx: Tx,
+  key: OrderKey,
+  meals: Seen<Int>,
+  is_packed: Bool,
+) {
+  order = order_to_tick(db, tx, key)
+  meals.check_unchanged(order.meals, "That order has been lowered. Check the bag, and tick again.")
+  db.orders.put(key, Order { ..order, is_packed })
 }
 
 export mutation set_collected(edit db: State, edit tx: Tx, key: OrderKey, is_collected: Bool) {

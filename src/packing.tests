@@ -1,4 +1,3 @@
-import calls { Seen }
 import tasks
 import test_tabs { css }
 import server/scenarios { TestClient, wait }
@@ -58,7 +57,7 @@ test "two packers who tick the same bag at once don't undo each other" {
     organizer.send(Server.planning.close(march(1)))
     key = (march(1), ali_id)
     _ = tasks.map_index(2, i => if i == 0 {
-      packer.post_call(Server.packing.set_packed(key, true))
+      packer.post_call(Server.packing.set_packed(key, Seen.of(5), true))
     } else {
       organizer.post_call(Server.packing.set_collected(key, true))
     })

@@ -22,7 +22,7 @@ type Write =
   | cancel(Date, Seen<Choice>)
   | give(Date, Seen<Price>, GiftMeals)
   | take_back(Text)
-  | set_packed(OrderKey, Bool)
+  | set_packed(OrderKey, Seen<Int>, Bool)
   | set_collected(OrderKey, Bool)
   | rename(Edit<UserName>)
 
@@ -36,7 +36,7 @@ fn send(edit db: State, edit tx: Tx, user: User, write: Write) -> Reply {
     :cancel(date, seen) => orders.cancel(user, edit db, edit tx, date, seen)
     :give(date, price, meals) => gifts.give(edit db, edit tx, date, price, meals)
     :take_back(id) => gifts.take_back(user, edit db, id)
-    :set_packed(key, is_packed) => packing.set_packed(edit db, edit tx, key, is_packed)
+    :set_packed(key, meals, is_packed) => packing.set_packed(edit db, edit tx, key, meals, is_packed)
     :set_collected(key, is_collected) => packing.set_collected(edit db, edit tx, key, is_collected)
     :rename(change) => return :name(account.rename(edit db, edit tx, change))
   }
@@ -164,11 +164,11 @@ pub fn taking_back_tells_nothing(edit twins: Twins, id: Text) -> ProofOnly<Bool>
   twins.agree_on(:take_back(id))
 }
 
-pub fn packing_tells_nothing(edit twins: Twins, key: OrderKey, is_packed: Bool) -> ProofOnly<Bool>
+pub fn packing_tells_nothing(edit twins: Twins, key: OrderKey, meals: Seen<Int>, is_packed: Bool) -> ProofOnly<Bool>
     fails nothing {
   claim result
 
-  twins.agree_on(:set_packed(key, is_packed))
+  twins.agree_on(:set_packed(key, meals, is_packed))
 }
 
 pub fn collecting_tells_nothing(

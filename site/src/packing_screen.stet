@@ -1,4 +1,5 @@
 // The packers' list for an evening.
+import calls
 import icons { Icon }
 import time { Date }
 import extra/data_table { column, Query }
@@ -89,13 +90,14 @@ view Bags(list: PackingList) {
 // A tick shows at once, and goes back if it can't be saved.
 view PackedBox(date: Date, bag: Bag, is_locked: Bool) {
   live order = (date, copy bag.household)
+  live meals = calls.deciding_on(bag.meals)
 
   <input
     type="checkbox"
     aria-label="Packed: {bag.name}"
     disabled={is_locked}
     checked={Server.packing.set_packed.pending_for(@order)?.is_packed else bag.is_packed}
-    on.change={Server.packing.set_packed(@order, checked)}
+    on.change={Server.packing.set_packed(@order, @meals.seen, checked)}
   />
 }
 
