@@ -3,12 +3,17 @@
 ## Open questions
 The brief is silent on these. Each has the answer that the app gives today.
 
-- **What becomes of meals that a family asked to have covered, when the gifts run out?** They stay on the order, and the family owes for them. The order form says so. Dropping them would change the count that packers see, and give the family away. The organizer can record a gift to make up the difference, or lower the order.
+- **May a packer also give?** Today they may, and can then sometimes be sure that a family was covered, which the brief forbids. Say that 8 of their gift meals are used on an evening with one bag of 8 and five bags of 1. The large bag had at least 3 of them. The brief also promises givers that count, so the app only leaves out the dates of use and how many gifts are waiting. It could show the count only after Ramadan, or packers could be asked to give in person.
+- **What becomes of meals that a family asked to have covered, when the gifts run out?** They stay on the order, and the family owes for them. The order form says so. Dropping them would change the count that packers see, and give the family away. The organizer can record a gift to make up the difference, or lower the order. But packers see an order being lowered, and may guess why.
 - **Is "one each before a second" counted by evening, or over the month?** By evening. When there isn't enough for a whole round, the households that had the fewest covered meals in the 30 days before go first, and then those that ordered first.
 - **Which gift is the oldest?** The one that was given first, whenever it was confirmed. A gift is never used before the evening that it was given for.
-- **How much may a giver learn?** The brief lets them see how many of their meals have been used. A packer who also gives could watch that number rise, and on an evening with very few orders could guess whose was covered. So the app shows no dates of use, and shows only the organizer how many gifts are waiting.
 - **How much may a family learn from its own cover?** One that gets less than it asked for knows that the gifts ran out. If it also gave, it can work out that a neighbor was covered, though not which. The app accepts that, since a family has to know what it owes.
-- **What is a household?** One account. The app can't tell if a family makes two, so the organizer should look over the People screen.
+- **What is a household?** One account. The app can't tell if a family makes two, so the organizer should look over the People screen. Two accounts may also have the same name, and then look alike in the gift book, the bills and the packing list. Names could be made unique, or the organizer's screens could show addresses.
+- **Should families be held to an evening that's brought back?** Today they are, even after its midnight, so that a call-off by mistake can be undone. One click then bills families who were told that there was nothing to pay, and who couldn't cancel while it was called off. Its gifts may have gone to a later evening meanwhile, so a family that was covered can end up owing. The app could refuse once orders have closed, or let families cancel.
+- **Should a gift stay spent on an order that nobody collects?** Today it does. Anyone can join and ask for 30 meals an evening, and disabling the account leaves its orders and requests. Once they're covered, the organizer can't lower them or get the gifts back. Disabling could cancel an account's open orders.
+- **Should a free evening use gifts?** Today it does, since gifts cover meal for meal. A request at a price of 0 uses up a paid gift, and the family may be short the next night. Matching could skip such an evening.
+- **May the organizer lower an order that's been collected?** Today they may, which takes those meals off the bill. Their table doesn't show that it was collected.
+- **Should the warning of a shortfall look ahead?** Today each open evening counts all the waiting gifts as its own. With 5 waiting, and 5 asked for on each of two evenings, neither warns until the first has closed.
 
 ## Rules that always hold
 
@@ -19,7 +24,7 @@ The brief is silent on these. Each has the answer that the app gives today.
 - **The organizer** is also a family and a packer. They see everything. Only they set up the kitchen, plan evenings, confirm gifts, record payments and give out roles.
 
 ### Privacy
-- Only the organizer and the family itself can tell that an order was covered, or that the family asked.
+- Only the organizer and the family itself are shown that an order was covered, or that the family asked. The open questions say what others can work out.
 - A giver sees how many of their meals have been used, and never by whom. A family never sees whose gift it had.
 
 ### Gifts
@@ -46,6 +51,7 @@ The brief is silent on these. Each has the answer that the app gives today.
 - A gift that's confirmed after orders close still helps that evening, until its midnight.
 - A gift covers meal for meal, even if a later evening's price is different. It may cover its own giver's request.
 - A giver can take a gift back until it's confirmed. The organizer can undo confirming it until any of it is used. Canceling an order leaves its gift.
+- If the evening that a giver has picked is called off or ends while their form is open, the form moves to the next one to be served.
 - A gift that the organizer records in person is confirmed at once, and is for the next evening to be served.
 - An order is for 1 to 30 meals, and a gift for 1 to 500. A typed count outside those is refused, as is a request for more meals than the order. The minus button lowers the request along with the order.
 - A household can have up to 60 gifts that aren't paid for.

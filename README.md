@@ -22,10 +22,10 @@ Open http://127.0.0.1:8081 and sign in with those, as the organizer. Set up the 
 The server is in src/ and the page is in site/. Start reading at src/rows.stet and src/state.stet, which have the data and its rules, and then src/matching.stet.
 
 ## What's proved
-These hold for every input, taking Stet's store and sign-in on trust. They're about calls that return, so none rules out a panic.
+These hold for every input, taking Stet's store and sign-in on trust. They're about calls that return, so none rules out a panic. They also go by what's saved. That an order, a gift or a payment is saved as it was typed is only tested, and so is working out an evening's closing and midnight from the kitchen's clock.
 
 - **Every mutation and job keeps the gift rules** (src/state.stet, src/facts.stet), including any that's added later:
-  - Gifts are used oldest first, and not before their evening. The oldest is the one with the lowest id, and the store is trusted to give ids in order.
+  - Confirmed gifts are used oldest first, and not before their evening. The oldest is the one with the lowest id, and the store is trusted to give ids in order.
   - Each gift meal that's used covers exactly one meal.
   - On each evening, no household is two meals ahead of one that's still short.
   - No gift that could be used is left waiting while a household is short, when an evening closes or from then until its midnight.
@@ -36,19 +36,19 @@ These hold for every input, taking Stet's store and sign-in on trust. They're ab
 - **The arithmetic of sharing is fair** (src/sharing.stet). Given a line of requests, nobody gets more than they asked for, and a short round goes to those at the front. Given a list of gifts, none is overdrawn, and matching lists only confirmed ones. Putting the line in order is only tested.
 - **No mutation or job oversteps** (src/rules.stet). Only an organizer plans evenings, confirms gifts, records payments or renames someone else. Only a family places or raises its own order or request, and only until orders close. A gift's meals and price never change, and it can't be removed while it's confirmed. An evening's price is fixed while it has orders, and its count of meals is the sum of those orders.
 - **A bill adds up** (src/bills.stet). It has an amount for each of the household's orders and payments, and for nothing else. An order's is the price of the meals that weren't covered, or nothing unless its evening has closed. What's owed is the orders' sum less the payments'. The other figures on a bill's lines, and the organizer's table of all the balances, are only tested.
-- **A family or a packer is sent nothing of another's request, gift or payment** (src/privacy.stet). The packing list and the calendar are the same whatever anyone has asked, given or paid. A family's order and bill depend on nobody else's request or payment, and on no gift, so they can't say whose gift it had. A giver's list depends only on their own gifts and how many of those meals were used.
+- **A family or a packer is sent nothing of another's request, gift or payment** (src/privacy.stet). The packing list and the calendar are the same whatever anyone has asked, given or paid. A family's order and bill depend on nobody else's request or payment, and on no gift, so they can't say whose gift it had. A giver's list has how many of their own meals were used, and otherwise depends on no request, payment or other gift.
 - **Nor do mutations give those away** (src/privacy_of_writes.stet). Ordering, changing, canceling, giving, taking back, ticking and renaming have the same reply or refusal, and leave the same rows for the caller to see, whatever others have asked, given or paid. How much a family asks for changes no row but its request, and matching leaves the same evenings and orders whoever asked. Apart from matching and the store's rules, which return nothing, all code reads requests and payments through one function, which opens them only to their family and to organizers.
 
-The privacy proofs cover the exports that those two files list, and say nothing of timing. They take a family's own cover and a giver's own count as given, though both depend on how many others asked (see NOTES.md). Nor do they cover what the organizer's mutations leave for others to see, such as an order that couldn't be lowered below its cover.
+The privacy proofs cover the exports that those two files list, and say nothing of timing. They take a family's own cover and a giver's own count as given, though both depend on what others asked for. **So a packer who also gives can sometimes work out that a family was covered** (see NOTES.md). Nor do the proofs cover what the organizer's mutations leave for others to see, such as an order that couldn't be lowered below its cover.
 
 ## What's checked on every change
 An evening is never overbooked, a gift is only used once it's confirmed and never beyond its meals, and nobody has more meals covered than they asked for. These are in the rows' types (src/rows.stet), so any change that broke one would panic and save nothing.
 
 ## What's only tested
-- That a valid request is accepted, that matching never panics, that evenings close on time and in order, and who goes first in a short round. The server is compared with a plain model on generated steps, which mix late and undone confirmations, lowered orders, outages, and evenings that are called off and brought back (src/model.tests). Matching is also run for a month of 200 households.
+- That a valid request is accepted, that matching never panics, that evenings close on time and in order, and who goes first in a short round. The server is compared with a plain model on generated steps, which mix late and undone confirmations, lowered orders, outages, new closing times and time zones, and evenings that are called off and brought back (src/model.tests). Matching is also run for a month of 200 households.
 - That no other export leaks a request or a giver, before orders close or after a late gift, a lowered order, a payment or an evening that's called off (src/privacy.tests).
 - That each role is refused what isn't its own, and how accounts are made, changed and withdrawn.
-- Races, lost replies, crashes and restarts, and everything about the page.
+- Races, lost replies, crashes and restarts, and everything about the page. That includes generated counts in the forms for ordering and giving (src/typed_counts.tests), and orders that are lowered while they're being packed (src/packing.tests).
 
 The saved files aren't encrypted, so whoever runs the server can read who was covered.
 
