@@ -36,7 +36,8 @@ fn send(edit db: State, edit tx: Tx, user: User, write: Write) -> Reply {
     :cancel(date, seen) => orders.cancel(user, edit db, edit tx, date, seen)
     :give(date, price, meals) => gifts.give(edit db, edit tx, date, price, meals)
     :take_back(id) => gifts.take_back(user, edit db, id)
-    :set_packed(key, meals, is_packed) => packing.set_packed(edit db, edit tx, key, meals, is_packed)
+    :set_packed(key, meals, is_packed) =>
+      packing.set_packed(edit db, edit tx, key, meals, is_packed)
     :set_collected(key, is_collected) => packing.set_collected(edit db, edit tx, key, is_collected)
     :rename(change) => return :name(account.rename(edit db, edit tx, change))
   }
@@ -164,8 +165,12 @@ pub fn taking_back_tells_nothing(edit twins: Twins, id: Text) -> ProofOnly<Bool>
   twins.agree_on(:take_back(id))
 }
 
-pub fn packing_tells_nothing(edit twins: Twins, key: OrderKey, meals: Seen<Int>, is_packed: Bool) -> ProofOnly<Bool>
-    fails nothing {
+pub fn packing_tells_nothing(
+  edit twins: Twins,
+  key: OrderKey,
+  meals: Seen<Int>,
+  is_packed: Bool,
+) -> ProofOnly<Bool> fails nothing {
   claim result
 
   twins.agree_on(:set_packed(key, meals, is_packed))
