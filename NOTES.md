@@ -4,44 +4,44 @@
 The brief is silent on these. Each has the answer that the app gives today.
 
 - **May a packer also give?** Today they may, and can then sometimes be sure that a family was covered, which the brief forbids. Say that 8 of their gift meals are used on an evening with one bag of 8 and five bags of 1. The large bag had at least 3 of them. The brief also promises givers that count, so the app only leaves out the dates of use and how many gifts are waiting. It could show the count only after Ramadan, or packers could be asked to give in person.
-- **What becomes of meals that a family asked to have covered, when the gifts run out?** They stay on the order, and the family owes for them. The order form says so. Dropping them would change the count that packers see, and give the family away. The organizer can record a gift to make up the difference, or lower the order. But packers see an order being lowered, and may guess why.
-- **Is "one each before a second" counted by evening, or over the month?** By evening. When there isn't enough for a whole round, the households that had the fewest covered meals in the 30 days before go first, and then those that ordered first.
-- **Which gift is the oldest?** The one that was given first, whenever it was confirmed. A gift is never used before the evening that it was given for.
-- **How much may a family learn from its own cover?** One that gets less than it asked for knows that the gifts ran out. If it also gave, it can work out that a neighbor was covered, though not which. The app accepts that, since a family has to know what it owes.
-- **What is a household?** One account. The app can't tell if a family makes two, so the organizer should look over the People screen. Two accounts may also have the same name, and then look alike in the gift book, the bills and the packing list. Names could be made unique, or the organizer's screens could show addresses.
 - **Should families be held to an evening that's brought back?** Today they are, even after its midnight, so that a call-off by mistake can be undone. One click then bills families who were told that there was nothing to pay, and who couldn't cancel while it was called off. Its gifts may have gone to a later evening meanwhile, so a family that was covered can end up owing. The app could refuse once orders have closed, or let families cancel.
-- **Should a gift stay spent on an order that nobody collects?** Today it does. Anyone can join and ask for 30 meals an evening, and disabling the account leaves its orders and requests. Once they're covered, the organizer can't lower them or get the gifts back. Disabling could cancel an account's open orders.
+- **Should a disabled account's orders use gifts?** Today they do. Anyone can join and ask for 30 meals an evening, and disabling the account leaves its orders and requests. Once they're covered, the organizer can't lower them or get the gifts back. Disabling could cancel an account's open orders.
 - **Should a free evening use gifts?** Today it does, since gifts cover meal for meal. A request at a price of 0 uses up a paid gift, and the family may be short the next night. Matching could skip such an evening.
 - **May the organizer lower an order that's been collected?** Today they may, which takes those meals off the bill. Their table doesn't show that it was collected.
+- **How are two accounts with one name told apart?** Today they aren't, in the gift book, the bills or the packing list.
 - **Should the warning of a shortfall look ahead?** Today each open evening counts all the waiting gifts as its own. With 5 waiting, and 5 asked for on each of two evenings, neither warns until the first has closed.
 
 ## Rules that always hold
 
 ### Who may see and do what
 - **A visitor** can join or sign in, and sees nothing else.
+- **A household** is one account. The app can't tell if a family makes two, so the organizer should look over the People screen.
 - **A family** sees the evenings, and its own orders, gifts and bill. It places, changes and cancels its own orders until they close, and may give meals or ask for its own to be covered.
 - **A packer** is also a family. They see each evening's names and meal counts, and tick orders off. They see nothing about gifts, requests or money but their own.
 - **The organizer** is also a family and a packer. They see everything. Only they set up the kitchen, plan evenings, confirm gifts, record payments and give out roles.
 
 ### Privacy
 - Only the organizer and the family itself are shown that an order was covered, or that the family asked. The open questions say what others can work out.
+- A family may learn from its own cover that the gifts ran out. If it also gave, it can work out that a neighbor was covered, though not which.
 - A giver sees how many of their meals have been used, and never by whom. A family never sees whose gift it had.
 
 ### Gifts
 - A gift is only used once the organizer has confirmed that it's paid for.
 - No gift meal is used twice, and every covered meal comes from a gift.
-- Gifts are used oldest first.
-- On each evening, every household that asked gets one covered meal before any gets a second, two before any gets a third, and so on.
+- Gifts are used oldest first. The oldest is the one that was given first, whenever it was confirmed.
+- On each evening, every household that asked gets one covered meal before any gets a second, two before any gets a third, and so on. That's counted by evening, and not over the month. When there isn't enough for a whole round, the households that had the fewest covered meals in the 30 days before go first, and then those that ordered first.
 - Nobody has more meals covered than they asked for, or asks for more than they ordered.
 - A gift is never used before the evening that it was given for.
 - No gift that could be used is left waiting while a household on a closed evening is short, from the closing until that midnight.
 - A gift that isn't needed waits for a later evening. It never expires.
-- A covered meal is never taken back, unless its evening is called off. Its gift then waits again.
+- A covered meal is never taken back, unless its evening is called off. Its gift then waits again. So a gift stays spent on a covered order that nobody collects.
+- An evening that's brought back shares out only the gifts that are then waiting, so a family that was covered can end up owing.
 
 ### Orders
 - A household has at most one order for an evening, and nobody else can place it or raise it.
 - The kitchen never takes orders for more meals than it can cook.
 - A family can't change its order once orders have closed. The organizer can still lower it, though not below what was covered.
+- A family that's short of gifts keeps its meals, and owes for them. The organizer can record a gift to make up the difference, or lower the order, though packers see an order being lowered.
 - An evening's price doesn't change while it has orders.
 - Nobody is charged for a covered meal, or for an evening that was called off.
 
@@ -59,7 +59,7 @@ The brief is silent on these. Each has the answer that the app gives today.
 - Changing an order keeps its place in line.
 - An order goes on the bill when its evening closes. Gifts are paid for apart from the bill. A payment below zero is a refund.
 - Bags can be ticked only once orders have closed. Lowering an order clears its Packed tick, and a packer who may not have noticed is stopped once and told.
-- An evening can be called off until a bag has been collected. With no orders it leaves the calendar. Otherwise it can be brought back, and its gifts are then shared out afresh. Nobody is emailed.
+- An evening can be called off until a bag has been collected. With no orders it leaves the calendar. Otherwise it can be brought back. Nobody is emailed.
 - Disabling an account leaves its orders, so the organizer should lower any that shouldn't be cooked.
 - An invitation can't be withdrawn while a payment is recorded for it.
 - Changing the currency changes how every amount is labeled, and converts nothing.
