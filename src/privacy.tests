@@ -4,7 +4,7 @@ import calls { Edit, Seen }
 import server/scenarios { Reply, TestClient, anonymous }
 import server/two_worlds
 import ./account { joined }
-import ./helpers { covered, give, give_and_pay, march, open_kitchen, order, used }
+import ./helpers { covered, give, give_and_pay, march, open_kitchen, order, ordering, used }
 import ./main { play }
 import ./orders { Choice }
 import ./people { invited }
@@ -72,6 +72,26 @@ test "a giver who also packs can't tell which family their gift went to" {
     organizer.send(Server.planning.close(march(1)))
     expect used(giver) == [2]
     use_the_app(giver)
+  })
+}
+
+test "a packer's own gift doesn't say that the one large bag was covered" {
+  set_time_limit(5m)
+  two_worlds.run(play, worlds => {
+    (organizer, ali, (packer, _)) = (open_kitchen(), joined("ali"), invited("pat", :packer))
+    give_and_pay(packer, organizer, 1, meals: 8)
+    for i in 0..5 { order(joined("neighbor-{i}"), 1, meals: 1) }
+    _ = worlds.secretly_either(
+      owner: ali,
+      outsiders: [copy packer],
+      () => ali.post_call(ordering(1, meals: 8, asked: 8)),
+      () => ali.post_call(ordering(1, meals: 8)),
+    )
+
+    organizer.send(Server.planning.close(march(1)))
+    expect packer.send(Server.gifts.mine()).map(it => "{it.meals} {it.amount} {it.is_confirmed}")
+      == ["8 60.00 true"]
+    use_the_app(packer)
   })
 }
 
