@@ -8,6 +8,8 @@ import ./facts
 import ./gifts
 import ./orders
 import ./packing
+import ./roles { Role }
+import ./rows { Gift }
 import ./state { State }
 
 type Outcome<T, E> = replied(T) | refused(E)
@@ -62,6 +64,23 @@ pub fn own_gifts_tell_nothing(edit db: State, other: State, user: User) -> Proof
   after = outcome(() => gifts.mine(user, db))
   proof_only(if is_same_for_them { identical(before, after) })
 }
+
+// A packer's list doesn't depend on how many were used either.
+pub fn packers_gifts_tell_nothing(edit db: State, other: State, user: User) -> ProofOnly<Bool>
+    fails nothing {
+  claim result
+
+  spec gave_the_same = identical(
+    facts.gifts_of(db.gifts, user.id).map(row => (row.0, as_given(row.1))),
+    facts.gifts_of(other.gifts, user.id).map(row => (row.0, as_given(row.1))),
+  )
+  before = outcome(() => gifts.mine(user, db))
+  swap_secrets(edit db, other)
+  after = outcome(() => gifts.mine(user, db))
+  proof_only(if user.role == Role.packer.rank() and gave_the_same { identical(before, after) })
+}
+
+pub spec fn as_given(gift: Gift) -> Gift { Gift { ..gift, used: 0 } }
 
 // Whether the two states agree on this household's own requests and payments. They may differ in
 // everyone else's, and in all the gifts and draws.

@@ -263,3 +263,21 @@ pub fn matching_leaves_no_trace(edit one: State, edit other: State, now: Moment)
     }
   )
 }
+
+// All that a request can change about a gift is how much of it is used.
+pub fn matching_only_uses_gifts(edit one: State, edit other: State, now: Moment) -> ProofOnly<Bool>
+    fails nothing {
+  claim result
+
+  spec began_alike = have_same_gifts_but_for_use(one, other)
+  matching.settle(edit one, now)
+  matching.settle(edit other, now)
+  proof_only(if began_alike { have_same_gifts_but_for_use(one, other) })
+}
+
+spec fn have_same_gifts_but_for_use(one: State, other: State) -> Bool {
+  every id: Text {
+    one.gifts.row(id).map(it => privacy.as_given(it))
+      == other.gifts.row(id).map(it => privacy.as_given(it))
+  }
+}
