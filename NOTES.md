@@ -3,7 +3,6 @@
 ## Open questions
 The brief is silent on these. Each has the answer that the app gives today.
 
-- **May a packer also give?** Today they may, and can then sometimes be sure that a family was covered, which the brief forbids. Say that 8 of their gift meals are used on an evening with one bag of 8 and five bags of 1. The large bag had at least 3 of them. The brief also promises givers that count, so the app only leaves out the dates of use and how many gifts are waiting. It could show the count only after Ramadan, or packers could be asked to give in person.
 - **Should families be held to an evening that's brought back?** Today they are, even after its midnight, so that a call-off by mistake can be undone. One click then bills families who were told that there was nothing to pay, and who couldn't cancel while it was called off. Its gifts may have gone to a later evening meanwhile, so a family that was covered can end up owing. The app could refuse once orders have closed, or let families cancel.
 - **Should a disabled account's orders use gifts?** Today they do. Anyone can join and ask for 30 meals an evening, and disabling the account leaves its orders and requests. Once they're covered, the organizer can't lower them or get the gifts back. Disabling could cancel an account's open orders.
 - **Should a free evening use gifts?** Today it does, since gifts cover meal for meal. A request at a price of 0 uses up a paid gift, and the family may be short the next night. Matching could skip such an evening.
@@ -21,9 +20,10 @@ The brief is silent on these. Each has the answer that the app gives today.
 - **The organizer** is also a family and a packer. They see everything. Only they set up the kitchen, plan evenings, confirm gifts, record payments and give out roles.
 
 ### Privacy
-- Only the organizer and the family itself are shown that an order was covered, or that the family asked. The open questions say what others can work out.
+- Only the organizer and the family itself are shown that an order was covered, or that the family asked. README.md says what others can work out.
 - A family may learn from its own cover that the gifts ran out. If it also gave, it can work out that a neighbor was covered, though not which.
-- A giver sees how many of their meals have been used, and never by whom. A family never sees whose gift it had.
+- A giver sees how many of their meals have been used, unless they're a packer, and never by whom. A family never sees whose gift it had.
+- What a packer is sent about their gifts is the same whatever anyone has asked for. They see each gift's meals, amount and whether it's paid, and nothing about how many are used or waiting.
 
 ### Gifts
 - A gift is only used once the organizer has confirmed that it's paid for.

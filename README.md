@@ -36,10 +36,15 @@ These hold for every input, taking Stet's store and sign-in on trust. They're ab
 - **The arithmetic of sharing is fair** (src/sharing.stet). Given a line of requests, nobody gets more than they asked for, and a short round goes to those at the front. Given a list of gifts, none is overdrawn, and matching lists only confirmed ones. Putting the line in order is only tested.
 - **No mutation or job oversteps** (src/rules.stet). Only an organizer plans evenings, confirms gifts, records payments or renames someone else. Only a family places or raises its own order or request, and only until orders close. A gift's meals and price never change, and it can't be removed while it's confirmed. An evening's price is fixed while it has orders, and its count of meals is the sum of those orders.
 - **A bill adds up** (src/bills.stet). It has an amount for each of the household's orders and payments, and for nothing else. An order's is the price of the meals that weren't covered, or nothing unless its evening has closed. What's owed is the orders' sum less the payments'. The other figures on a bill's lines, and the organizer's table of all the balances, are only tested.
-- **A family or a packer is sent nothing of another's request, gift or payment** (src/privacy.stet). The packing list and the calendar are the same whatever anyone has asked, given or paid. A family's order and bill depend on nobody else's request or payment, and on no gift, so they can't say whose gift it had. A giver's list has how many of their own meals were used, and otherwise depends on no request, payment or other gift.
+- **A family or a packer is sent nothing of another's request, gift or payment** (src/privacy.stet). The packing list and the calendar are the same whatever anyone has asked, given or paid. A family's order and bill depend on nobody else's request or payment, and on no gift, so they can't say whose gift it had. A giver's list has how many of their own meals were used, and otherwise depends on no request, payment or other gift. A packer's list doesn't depend on that count either, which is all that matching can change about a gift.
 - **Nor do mutations give those away** (src/privacy_of_writes.stet). Ordering, changing, canceling, giving, taking back, ticking and renaming have the same reply or refusal, and leave the same rows for the caller to see, whatever others have asked, given or paid. How much a family asks for changes no row but its request, and matching leaves the same evenings and orders whoever asked. Apart from matching and the store's rules, which return nothing, all code reads requests and payments through one function, which opens them only to their family and to organizers.
 
-The privacy proofs cover the exports that those two files list, and say nothing of timing. They take a family's own cover and a giver's own count as given, though both depend on what others asked for. **So a packer who also gives can sometimes work out that a family was covered** (see NOTES.md). Nor do the proofs cover what the organizer's mutations leave for others to see, such as an order that couldn't be lowered below its cover.
+The privacy proofs cover the exports that those two files list, and say nothing of timing. Nor do they cover what the organizer's mutations leave for others to see, such as an order that couldn't be lowered below its cover, or a packer's gift that went back to unpaid, which only an unused one can.
+
+### What a packer can still work out
+The proofs take a family's own cover, and the count that any other giver sees, as given. Both depend on what others asked for.
+- **A former packer** gets their counts as soon as their role changes, even for gifts that were used while they packed. If they remember one bag of 8 and five of 1, "8 of 8 used" says that the large bag had at least 3. The same goes for a giver who saw their count and then becomes a packer, since past lists can be opened, and for a packer who gives from a second account.
+- **A packer whose own request is short** knows that the gifts ran out. So all the paid meals that they gave for that evening or earlier have been used, and those that didn't cover their own went to neighbors. With the sizes of the bags, that can point to a family in the same way.
 
 ## What's checked on every change
 An evening is never overbooked, a gift is only used once it's confirmed and never beyond its meals, and nobody has more meals covered than they asked for. These are in the rows' types (src/rows.stet), so any change that broke one would panic and save nothing.

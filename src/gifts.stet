@@ -10,14 +10,14 @@ import ./state { State }
 // Anyone can join, so this keeps a stranger from burying the gift book in promises.
 const most_unpaid_gifts = 60
 
-// This says how many meals have been used, but not when or by whom.
+// This says how many meals have been used, but not when or by whom. For a packer, `used` is none.
 pub data OwnGift {
   key id: Text,
   evening: Date,
   meals: Int,
   amount: Money,
   is_confirmed: Bool,
-  used: Int,
+  used: Int?,
 }
 
 // The newest comes first.
@@ -28,7 +28,7 @@ export query mine(user: User, db: State) -> List<OwnGift> {
     meals: gift.meals,
     amount: gift.amount(),
     is_confirmed: gift.is_confirmed,
-    used: gift.used,
+    used: if access.may_see_gift_use(user) { gift.used } else { none },
   })
 }
 

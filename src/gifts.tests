@@ -125,6 +125,27 @@ test "a giver's totals are their own, and the organizer's are everyone's" with t
   })
 }
 
+test "a giver sees how many meals were used unless they're a packer, who is told why"
+    with test_tabs {
+  play(() => {
+    (organizer, (giver, giver_id)) = (open_kitchen(), invited("pat", :packer))
+    give_and_pay(giver, organizer, 1, meals: 8)
+    order(joined("ali"), 1, meals: 8, asked: 8)
+    organizer.send(Server.planning.close(march(1)))
+    tab = giver.open_tab("/gifts")
+    expect tab.texts(css(".stats dt")) == ["Meals given", "Still to pay"]
+    expect tab.texts(css(".gifts :is(strong, small, span)"))
+      == ["8 meals", "From Mon, Mar 1 · $60.00", "Paid"]
+    expect tab.is_visible("Packers don't see how many were used")
+    expect organizer.open_tab("/kitchen/gifts").is_visible("8 of 8")
+
+    organizer.send(Server.people.set_role(giver_id, each(:family, :organizer)))
+    tab.reload()
+    expect tab.texts(css(".stats dd")) == ["8", "8", "0", "$0.00"] and tab.is_visible("8 of 8 used")
+    expect not tab.is_visible("Packers don't see how many were used")
+  })
+}
+
 test "an evening thanks a family for the gifts that it gave for that evening" with test_tabs {
   play(() => {
     (_, ali) = (open_kitchen(), joined("ali"))

@@ -86,5 +86,10 @@ pub fn covered(family: TestClient, day: Int) -> Int {
 
 // How many meals of each of the family's gifts have been used, from the oldest gift.
 pub fn used(family: TestClient) -> List<Int> {
-  family.send(Server.gifts.mine()).reversed().map(gift => gift.used)
+  family.send(Server.gifts.mine()).reversed().map(gift => gift.used else panic("they're no packer"))
+}
+
+// The same for everyone's gifts, as the organizer sees them.
+pub fn used_in_book(organizer: TestClient) -> List<Int> {
+  organizer.send(Server.gift_book.list()).map(gift => gift.used)
 }

@@ -4,7 +4,7 @@ import calls { Edit, Seen }
 import server/scenarios { Reply, TestClient, anonymous }
 import server/two_worlds
 import ./account { joined }
-import ./helpers { covered, give, give_and_pay, march, open_kitchen, order, ordering, used }
+import ./helpers { covered, give, give_and_pay, march, open_kitchen, order, ordering, used_in_book }
 import ./main { play }
 import ./orders { Choice }
 import ./people { invited }
@@ -70,7 +70,7 @@ test "a giver who also packs can't tell which family their gift went to" {
     )
 
     organizer.send(Server.planning.close(march(1)))
-    expect used(giver) == [2]
+    expect used_in_book(organizer) == [2]
     use_the_app(giver)
   })
 }
@@ -196,7 +196,7 @@ test "nothing that happens later tells a giver who also packs where their gift w
       () => ask_for(bashir, 2),
     )
     live_out_the_evening(organizer, [copy giver], late_gift, ending)
-    expect used(giver)[..2] == if ending is :brought_back { [1, 1] } else { [0, 0] }
+    expect used_in_book(organizer)[..2] == if ending is :brought_back { [1, 1] } else { [0, 0] }
   })
 }
 

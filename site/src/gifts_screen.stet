@@ -6,6 +6,7 @@ import locale
 import time { Date }
 import widgets/toasts
 import ../../share/limits { most_gift_meals }
+import ../../src/account
 import ../../src/evenings { Listing }
 import ../../src/gifts { OwnGift }
 import ../../src/kitchen
@@ -16,6 +17,7 @@ import ./tips { HowToPay, Tip }
 import ./words
 
 view GiftsScreen() at "/gifts" in Shell {
+  live me = await Server.account.me()
   live mine = await Server.gifts.mine()
   live upcoming = await Server.evenings.upcoming()
   live details = await Server.kitchen.details()
@@ -38,6 +40,12 @@ view GiftsScreen() at "/gifts" in Shell {
       </ul>
     </div>
     <aside class="stack">
+      if not @me.may_see_gift_use {
+        <Tip icon={icons.eye_off} title="Packers don't see how many were used">
+          "You know the size of each bag, so that count could tell you which family was covered. "
+          "Your gifts are used just like anyone else's."
+        </Tip>
+      }
       <HowToPay text={@details?.how_to_pay else ""}/>
       <Tip icon={icons.hourglass} title="No gift goes to waste">
         "Once the organizer has your payment, your meals join the line. "
@@ -50,11 +58,14 @@ view GiftsScreen() at "/gifts" in Shell {
 view Totals(mine: List<OwnGift>, currency: Str) {
   live paid = mine.filter(gift => gift.is_confirmed)
   live unpaid = mine.filter(gift => not gift.is_confirmed)
+  live counts = mine.filter_map(gift => gift.used)
 
   <dl class="stats">
     <div><dt>"Meals given"</dt><dd>"{mine.sum(gift => gift.meals)}"</dd></div>
-    <div><dt>"Used by neighbors"</dt><dd>"{mine.sum(gift => gift.used)}"</dd></div>
-    <div><dt>"Waiting to be used"</dt><dd>"{@paid.sum(gift => gift.meals - gift.used)}"</dd></div>
+    if not @counts.is_empty() {
+      <div><dt>"Used by neighbors"</dt><dd>"{@counts.sum()}"</dd></div>
+      <div><dt>"Waiting to be used"</dt><dd>"{@paid.sum(gift => gift.meals) - @counts.sum()}"</dd></div>
+    }
     <div>
       <dt>"Still to pay"</dt><dd>{locale.money(@unpaid.sum(gift => gift.amount), currency)}</dd>
     </div>
@@ -105,11 +116,13 @@ view GiftRow(gift: OwnGift, currency: Str) {
       <strong>{words.meals(gift.meals)}</strong>
       <small>"From {words.short_day(gift.evening)} · {locale.money(gift.amount, currency)}"</small>
     </div>
-    if gift.is_confirmed {
+    if gift.is_confirmed and gift.used is some(used) {
       <span class="usage">
-        "{gift.used} of {gift.meals} used"
-        <progress aria-label="Meals used" max={gift.meals} value={gift.used}></progress>
+        "{used} of {gift.meals} used"
+        <progress aria-label="Meals used" max={gift.meals} value={used}></progress>
       </span>
+    } else if gift.is_confirmed {
+      <span class="badge success">"Paid"</span>
     } else {
       <span class="badge warning">"Not paid yet"</span>
       <button
