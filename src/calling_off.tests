@@ -1,8 +1,10 @@
+import calls { Edit, Seen }
 import test_tabs { css }
 import server/scenarios { wait }
 import ./account { joined }
-import ./helpers { covered, give_and_pay, march, open_kitchen, order, used }
+import ./helpers { covered, give_and_pay, march, open_kitchen, order, owed, set_time_zone, used }
 import ./main { play }
+import ./orders { Choice }
 import ./packing
 import ./people { invited }
 import ./planning
@@ -82,5 +84,55 @@ test "an evening with no orders leaves the calendar, and its gifts carry on" wit
     expect office.address() == "/kitchen/evenings" and office.count(css("tbody tr")) == 2
     organizer.send(Server.planning.close(march(2)))
     expect covered(ali, 2) == 1
+  })
+}
+
+// ## Until its midnight
+
+test "an evening can't be brought back from its midnight on" {
+  play(() => {
+    (organizer, ali, giver) = (open_kitchen(), joined("ali"), joined("giver"))
+    give_and_pay(giver, organizer, 1, meals: 2)
+    order(ali, 1, meals: 4, asked: 2)
+    organizer.send(Server.calling_off.call_off(march(1)))
+    wait(each(20h, 72h))
+    expect organizer.send(Server.calling_off.bring_back(march(1))) fails e
+      and e.message.contains("midnight")
+    expect owed(ali) == 0 and used(giver) == [0]
+  })
+}
+
+test "nor can it in a time zone where that midnight is still to come" {
+  play(() => {
+    (organizer, ali) = (open_kitchen(), joined("ali"))
+    order(ali, 1, meals: 4)
+    organizer.send(Server.calling_off.call_off(march(1)))
+    wait(21h)
+    set_time_zone(organizer, "America/Los_Angeles")
+    expect organizer.send(Server.calling_off.bring_back(march(1))) fails e
+      and e.message.contains("midnight")
+    expect owed(ali) == 0
+  })
+}
+
+test "a family can cancel while an evening is called off, and is held to it once it's back" {
+  play(() => {
+    (organizer, ali, bashir) = (open_kitchen(), joined("ali"), joined("bashir"))
+    choice = Choice { meals: 4, asked: 2 }
+    give_and_pay(joined("giver"), organizer, 1, meals: 2)
+    for family in [copy ali, copy bashir] { order(family, 1, meals: 4, asked: 2) }
+    wait(9h)
+    expect (covered(ali, 1), covered(bashir, 1)) == (1, 1)
+    organizer.send(Server.calling_off.call_off(march(1)))
+    changing = Server.orders.change(march(1), Edit.of(choice, Choice { meals: 2 }))
+    expect bashir.send(changing) fails e and e.message.contains("called off")
+    bashir.send(Server.orders.cancel(march(1), Seen.of(choice)))
+    expect order(bashir, 1, meals: 1) fails e and e.message.contains("called off")
+
+    wait(1h)
+    organizer.send(Server.calling_off.bring_back(march(1)))
+    expect covered(ali, 1) == 2 and (owed(ali), owed(bashir)) == (15, 0)
+    expect ali.send(Server.orders.cancel(march(1), Seen.of(choice))) fails e
+      and e.message.contains("have closed")
   })
 }

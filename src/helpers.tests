@@ -4,12 +4,13 @@ import calls { Edit, ExportCall, Seen }
 import time
 import server/scenarios { TestClient }
 import ./account { signed_in }
+import ./bills
 import ./gift_book
 import ./gifts
 import ./kitchen { Details }
 import ./orders { Choice }
 import ./planning
-import ./rows { GiftMeals, Plan }
+import ./rows { GiftMeals, Money, Plan }
 
 pub fn march(day: Int) -> time.Date { time.Date.of(2027, 3, day) else panic("that's in March") }
 
@@ -83,6 +84,8 @@ pub fn give_and_pay(family: TestClient, organizer: TestClient, day: Int, meals: 
 pub fn covered(family: TestClient, day: Int) -> Int {
   family.send(Server.orders.for_evening(march(day))).order?.covered else panic("they've ordered")
 }
+
+pub fn owed(family: TestClient) -> Money { family.send(Server.bills.mine()).owed }
 
 // How many meals of each of the family's gifts have been used, from the oldest gift.
 pub fn used(family: TestClient) -> List<Int> {
