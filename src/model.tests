@@ -36,6 +36,7 @@ table Zone    | id: Str               | lag: Int {
 // newest.
 type Step =
   | ask(Day, Family, Few)
+  | cancel(Day, Family)
   | lower(Day, Family, Few)
   | give(Day, Some)
   | record(Some)
@@ -54,8 +55,14 @@ type Step =
 type Stage = open | closed | called_off | removed
 
 // `closes` is an hour on the kitchen's clock. An evening stays due once that has come, even while
-// it's called off.
-data ModelEvening { stage: Stage = :open, closes: Int = 12, is_due: Bool = false }
+// it's called off. It's missed for good if it's ever called off when its midnight has come.
+data ModelEvening {
+  stage: Stage = :open,
+  closes: Int = 12,
+  is_due: Bool = false,
+  is_missed: Bool = false,
+}
+
 data ModelOrder { day: Int, family: Int, meals: Int, asked: Int }
 data ModelGift { day: Int, meals: Int, is_confirmed: Bool }
 data Ticket { gift: Int, day: Int, family: Int }
@@ -88,6 +95,10 @@ fn Model.phase(self, day: Int) -> Phase {
 
 fn Model.is_still_to_be_served(self, day: Int) -> Bool { @phase(day) is :open | :closed }
 
+fn Model.may_cancel(self, day: Int) -> Bool {
+  @stage(day) is :open | :called_off and not @evenings[day - 1].is_missed
+}
+
 fn Model.covered(self, day: Int, family: Int) -> Int {
   @tickets.count(it => it.day == day and it.family == family)
 }
@@ -105,6 +116,11 @@ fn Model.take_step(edit self, step: Step) -> Bool {
       if @stage(day) is not :open { return false }
       order = ModelOrder { day, family, meals: 4, asked }
       if @find_order(day, family) is some(i) { @orders[i] = order } else { @orders.push(order) }
+    }
+    :cancel(day, family) => {
+      i = @find_order(day, family) else return false
+      if not @may_cancel(day) { return false }
+      _ = @orders.remove(i)
     }
     :lower(day, family, meals) => {
       i = @find_order(day, family) else return false
@@ -139,7 +155,7 @@ fn Model.take_step(edit self, step: Step) -> Bool {
       @tickets.retain(ticket => ticket.day != day)
     }
     :bring_back(day) => {
-      if @stage(day) is :removed { return false }
+      if @stage(day) is :removed or @evenings[day - 1].is_missed { return false }
       if @stage(day) is :called_off { @evenings[day - 1].stage = :open }
     }
     :set_closing(day, hour) => {
@@ -155,6 +171,7 @@ fn Model.take_step(edit self, step: Step) -> Bool {
 
   for day in 1..=3 {
     if @has_reached(day, @evenings[day - 1].closes) { @evenings[day - 1].is_due = true }
+    if @stage(day) is :called_off and @has_reached(day, 24) { @evenings[day - 1].is_missed = true }
     is_closing = @stage(day) is :open and @evenings[day - 1].is_due
     if is_closing { @evenings[day - 1].stage = :closed }
     if is_closing or @phase(day) is :closed { @hand_out_tickets(day) }
@@ -217,6 +234,11 @@ fn Cast.take_step(self, step: Step) -> Bool {
       line = @line(day, family) else return is_accepted(@families[family], ordering(day, 4, asked))
       change = Edit.of(Choice { meals: line.meals, asked: line.asked }, Choice { meals: 4, asked })
       is_accepted(@families[family], Server.orders.change(march(day), change))
+    }
+    :cancel(day, family) => {
+      line = @line(day, family) else return false
+      seen = Seen.of(Choice { meals: line.meals, asked: line.asked })
+      is_accepted(@families[family], Server.orders.cancel(march(day), seen))
     }
     :lower(day, family, meals) => {
       line = @line(day, family) else return false
@@ -324,6 +346,17 @@ test "it agrees when the time zone changes, whatever has become of an evening" {
     busy_start([0; 9]) + [
       :set_zone(first), before, :let_time_pass, :let_time_pass, :confirm(2), :set_zone(second),
       :record(1), :bring_back(1), :bring_back(2), :let_time_pass, :let_time_pass, :record(1),
+    ]
+  )
+}
+
+test "it agrees on a called-off evening around its midnight, in any time zone" {
+  (first, second) = (each(Zone.new_york, :london), each(Zone.new_york, :los_angeles))
+  play_steps(
+    busy_start([0; 9]) + [
+      :set_zone(first), :call_off(1), :cancel(1, 0), :let_time_pass, :let_time_pass,
+      :set_zone(second), :cancel(1, 1), :bring_back(1), :cancel(1, 2), :call_off(1),
+      :let_time_pass, :cancel(1, 2), :bring_back(1),
     ]
   )
 }

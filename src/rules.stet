@@ -36,6 +36,15 @@ pub fn prices_hold(before: State, after: State) -> Bool {
   })
 }
 
+// Only an evening that has closed is billed, so nobody ever pays for one of these.
+pub fn missed_evenings_stay_off(before: State, after: State, tx: Tx) -> Bool {
+  after.evenings.all_changes(before.evenings, (_, old_row, new_row) => {
+    (some(was), some(evening)) = (old_row, new_row) else return true
+    is_missed = was.status is :called_off and was.ends_at <= tx.now
+    not is_missed or (evening.status is :called_off and evening.ends_at == was.ends_at)
+  })
+}
+
 // ## Orders
 
 pub fn inside(stored: Private<Request>?) -> Request {

@@ -98,6 +98,25 @@ test "an evening's price doesn't change once someone has ordered" {
   }).contains("price doesn't change")
 }
 
+fn called_off_evening() -> State {
+  var sample = sample_state()
+  _ = sample.evenings.update(march(1), it => { it.status = :called_off })
+  sample
+}
+
+test "an evening that's still called off at its midnight stays so, and keeps that midnight" {
+  (hour, is_put_off) = (each(23, 24), each(false, true))
+  broken = broken_from(called_off_evening(), "organizer", hour, db => {
+    _ = db.evenings.update(march(1), it => if is_put_off {
+      it.ends_at += 3h
+    } else {
+      it.status = :open
+    })
+  })
+
+  expect if hour == 24 { broken.contains("at its midnight") } else { broken == "" }
+}
+
 test "only a family places or changes its order or its request, and only until orders close" {
   (meals, asked) = each((4, 2), (3, 3))
   expect broken_rule("ali", db => force_order(edit db, "ali", meals, asked)) == ""

@@ -97,6 +97,12 @@ pub State is saved_state.Stored {
     )
     proved require prices_kept
 
+    missed_kept = tx.keeps_rule(
+      "an evening that's still called off at its midnight stays so",
+      rules.missed_evenings_stay_off(before, after, tx),
+    )
+    proved require missed_kept
+
     orders_kept = tx.keeps_rule(
       "a family controls its order only until orders close, and the organizer can only lower it",
       rules.orders_are_own(before, after, tx),
