@@ -3,7 +3,6 @@
 ## Open questions
 The brief is silent on these. Each has the answer that the app gives today.
 
-- **Should families be held to an evening that's brought back?** Today they are, even after its midnight, so that a call-off by mistake can be undone. One click then bills families who were told that there was nothing to pay, and who couldn't cancel while it was called off. Its gifts may have gone to a later evening meanwhile, so a family that was covered can end up owing. The app could refuse once orders have closed, or let families cancel.
 - **Should a disabled account's orders use gifts?** Today they do. Anyone can join and ask for 30 meals an evening, and disabling the account leaves its orders and requests. Once they're covered, the organizer can't lower them or get the gifts back. Disabling could cancel an account's open orders.
 - **Should a free evening use gifts?** Today it does, since gifts cover meal for meal. A request at a price of 0 uses up a paid gift, and the family may be short the next night. Matching could skip such an evening.
 - **May the organizer lower an order that's been collected?** Today they may, which takes those meals off the bill. Their table doesn't show that it was collected.
@@ -41,13 +40,15 @@ The brief is silent on these. Each has the answer that the app gives today.
 - A household has at most one order for an evening, and nobody else can place it or raise it.
 - The kitchen never takes orders for more meals than it can cook.
 - A family can't change its order once orders have closed. The organizer can still lower it, though not below what was covered.
+- While an evening is called off, a family can cancel its order until that midnight, even after closing time, but can't place or change one.
 - A family that's short of gifts keeps its meals, and owes for them. The organizer can record a gift to make up the difference, or lower the order, though packers see an order being lowered.
 - An evening's price doesn't change while it has orders.
-- Nobody is charged for a covered meal, or for an evening that was called off.
+- Nobody is charged for a covered meal, or for an evening while it's called off.
+- Nobody is ever billed for an evening that was still called off at its midnight. It can't be brought back from then on, even if the time zone changes.
 
 ## Other rules that people will notice
 - Times are on the kitchen's clock. Orders close on the evening's own day, no later than pickup. The organizer can move that time until it comes, even while the evening is called off. They can close the next evening early, and can't reopen it.
-- Changing the time zone moves every evening's closing and midnight. Orders that have closed stay closed, and any that are past their time on the new clock close at once.
+- Changing the time zone moves every evening's closing and midnight, unless it's called off and its midnight has come. Orders that have closed stay closed, and any that are past their time on the new clock close at once.
 - A gift that's confirmed after orders close still helps that evening, until its midnight.
 - A gift covers meal for meal, even if a later evening's price is different. It may cover its own giver's request.
 - A giver can take a gift back until it's confirmed. The organizer can undo confirming it until any of it is used. Canceling an order leaves its gift.
@@ -59,7 +60,7 @@ The brief is silent on these. Each has the answer that the app gives today.
 - Changing an order keeps its place in line.
 - An order goes on the bill when its evening closes. Gifts are paid for apart from the bill. A payment below zero is a refund.
 - Bags can be ticked only once orders have closed. Lowering an order clears its Packed tick, and a packer who may not have noticed is stopped once and told.
-- An evening can be called off until a bag has been collected. With no orders it leaves the calendar. Otherwise it can be brought back. Nobody is emailed.
+- An evening can be called off until a bag has been collected. With no orders it leaves the calendar. Otherwise it stays, even if they're all canceled, and can be brought back until its midnight, once the organizer confirms that its orders will stand and be billed. Nobody is emailed.
 - Disabling an account leaves its orders, so the organizer should lower any that shouldn't be cooked.
 - An invitation can't be withdrawn while a payment is recorded for it.
 - Changing the currency changes how every amount is labeled, and converts nothing.

@@ -24,6 +24,15 @@ pub fn has_closed(evening: Evening, now: Moment) -> Bool {
   evening.status is :closed or evening.closes_at <= now
 }
 
+pub fn may_come_back(evening: Evening, now: Moment) -> Bool {
+  evening.status is :called_off and now < evening.ends_at
+}
+
+// Whether it was called off, and its midnight has come.
+pub fn is_missed(evening: Evening, now: Moment) -> Bool {
+  evening.status is :called_off and evening.ends_at <= now
+}
+
 pub fn evening(db: State, date: Date) -> Evening {
   db.evenings.get(date) else fail calls.not_found("The kitchen isn't cooking that evening.")
 }

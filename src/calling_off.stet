@@ -34,10 +34,14 @@ fn free_gifts(edit db: State, date: Date, evening: Evening, now: Moment) {
   matching.settle(edit db, now)
 }
 
-// If its orders were due to close meanwhile, they close at once and gifts are shared out afresh.
+// If its orders were due to close meanwhile, they close at once, with the gifts that are waiting.
 export mutation bring_back(_staff: Staff, edit db: State, edit tx: Tx, date: Date) {
   evening = calendar.evening(db, date)
   if evening.status is not :called_off { return }
+  if calendar.is_missed(evening, tx.now) {
+    fail calls.invalid("That evening's midnight has passed, so it can't be brought back.")
+  }
+
   db.evenings.put(date, Evening { ..evening, status: :open })
   matching.settle(edit db, tx.now)
 }

@@ -69,6 +69,9 @@ test "a family is told of an evening that's called off, and it can be brought ba
     expect tab.has_text(css(".order"), "nothing to pay") and tab.count(css(".receipt")) == 0
 
     office.click("Bring it back")
+    expect office.has_text(css("dialog"), "Its orders will stand and be billed.")
+      and covered(ali, 1) == 0
+    office.click("Yes, bring it back")
     expect covered(ali, 1) == 1
   })
 }
@@ -134,5 +137,28 @@ test "a family can cancel while an evening is called off, and is held to it once
     expect covered(ali, 1) == 2 and (owed(ali), owed(bashir)) == (15, 0)
     expect ali.send(Server.orders.cancel(march(1), Seen.of(choice))) fails e
       and e.message.contains("have closed")
+  })
+}
+
+test "the page offers canceling and bringing back until that midnight, and no longer"
+    with test_tabs {
+  play(() => {
+    (organizer, ali, bashir) = (open_kitchen(), joined("ali"), joined("bashir"))
+    for family in [copy ali, copy bashir] { order(family, 1, meals: 4) }
+    organizer.send(Server.calling_off.call_off(march(1)))
+    wait(19h)
+    tab = ali.open_tab("/evenings/2027-03-01")
+    expect tab.has_text(css(".order"), "unless you cancel it") and not tab.is_visible("Change")
+    tab.click("Cancel order")
+    tab.click("Yes, cancel it")
+    expect tab.is_visible("This evening has been called off.")
+    tab.close()
+
+    wait(1h)
+    late = bashir.open_tab("/evenings/2027-03-01")
+    expect late.has_text(css(".order"), "nothing to pay") and not late.is_visible("Cancel order")
+    office = organizer.open_tab("/kitchen/evenings/2027-03-01")
+    expect office.texts(css("tbody tr > :first-child")) == ["bashir"]
+    expect not office.is_visible("Bring it back") and not office.is_visible("Call off")
   })
 }

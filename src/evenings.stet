@@ -11,6 +11,7 @@ pub data Listing {
   is_today: Bool,
   plan: Plan,
   phase: Phase,
+  may_come_back: Bool,
   meals_left: Int,
 }
 
@@ -21,6 +22,7 @@ pub fn listing(db: State, date: Date, evening: Evening, now: Moment) -> Listing 
     is_today: date == calendar.today(db, now),
     plan: evening.plan,
     phase: calendar.phase(evening, now),
+    may_come_back: calendar.may_come_back(evening, now),
     meals_left: evening.plan.capacity - evening.ordered,
   }
 }

@@ -67,9 +67,13 @@ export mutation change(
   choice
 }
 
+// While an evening may still be brought back, this works even after its closing time.
 export mutation cancel(user: User, edit db: State, edit tx: Tx, date: Date, seen: Seen<Choice>) {
   saved = own_order(db, user, date) else return
-  _ = calendar.open_evening(db, date, tx.now)
+  if not calendar.may_come_back(calendar.evening(db, date), tx.now) {
+    _ = calendar.open_evening(db, date, tx.now)
+  }
+
   seen.check_unchanged(saved.choice)
   remove(edit db, (date, tx.user_id))
 }

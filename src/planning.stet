@@ -81,13 +81,15 @@ export mutation close(_staff: Staff, edit db: State, edit tx: Tx, date: Date) {
   matching.settle(edit db, tx.now)
 }
 
-// Moves every evening's deadlines to a new time zone, though orders that have closed stay closed.
-// That can bring an evening due, or put off its midnight, so gifts are then matched.
+// Moves every evening's deadlines to a new time zone, though orders that have closed stay closed,
+// and a missed evening stays missed. That can bring an evening due, or put off its midnight, so
+// gifts are then matched.
 pub fn follow_time_zone(edit db: State, kitchen: Kitchen, now: Moment) {
   for date in db.evenings.all().keys() {
-    invariant only_retimes(old db, db)
+    invariant only_retimes(old db, db, now)
 
     evening = calendar.evening(db, date)
+    if calendar.is_missed(evening, now) { continue }
     (closes_at, ends_at) = calendar.deadlines(kitchen, date, evening.plan)
     db.evenings.put(date, Evening {
       ..evening,
@@ -109,9 +111,10 @@ spec fn only_adds(before: State, after: State) -> Bool {
   }
 }
 
-spec fn only_retimes(before: State, after: State) -> Bool {
+spec fn only_retimes(before: State, after: State, now: Moment) -> Bool {
   every date: Date {
     match (before.evenings.row(date), after.evenings.row(date)) {
+      (some(was), some(evening)) if calendar.is_missed(was, now) => evening == was
       (some(was), some(evening)) => evening
         == Evening { ..was, closes_at: evening.closes_at, ends_at: evening.ends_at }
       (was, evening) => was is none and evening is none

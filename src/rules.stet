@@ -57,10 +57,16 @@ fn is_own_and_open(state: State, tx: Tx, key: OrderKey) -> Bool {
   key.1 == tx.user_id and evening.status is :open and tx.now < evening.closes_at
 }
 
+fn is_own_and_called_off(state: State, tx: Tx, key: OrderKey) -> Bool {
+  evening = state.evenings.get(key.0) else return false
+  key.1 == tx.user_id and evening.status is :called_off and tx.now < evening.ends_at
+}
+
 pub fn orders_are_own(before: State, after: State, tx: Tx) -> Bool {
   after.orders.all_changes(before.orders, (key, old_row, new_row) => {
     is_lowered = (new_row?.meals else 0) < (old_row?.meals else 0)
     is_own_and_open(before, tx, key)
+      or (is_own_and_called_off(before, tx, key) and new_row is none)
       or (is_organizer(tx) and is_lowered)
       or (tx.role >= Role.packer.rank() and is_tick(old_row, new_row))
   })
@@ -74,7 +80,10 @@ fn is_tick(old_row: Order?, new_row: Order?) -> Bool {
 pub fn requests_are_own(before: State, after: State, tx: Tx) -> Bool {
   after.requests.all_changes(before.requests, (key, old_row, new_row) => {
     (was, now) = (inside(old_row).asked, inside(new_row).asked)
-    now == was or is_own_and_open(before, tx, key) or (is_organizer(tx) and now < was)
+    now == was
+      or is_own_and_open(before, tx, key)
+      or (is_own_and_called_off(before, tx, key) and new_row is none)
+      or (is_organizer(tx) and now < was)
   })
 }
 

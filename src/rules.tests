@@ -125,6 +125,23 @@ test "only a family places or changes its order or its request, and only until o
     .contains("only until orders close")
 }
 
+fn force_cancel(edit db: State, household: Str) {
+  key = (march(1), household)
+  meals = db.orders.get(key)?.meals else panic("they've ordered")
+  _ = db.evenings.update(march(1), evening => { evening.ordered -= meals })
+  db.orders.remove(key)
+  db.requests.remove(key)
+}
+
+test "while an evening is called off, a family can only cancel, and only until its midnight" {
+  (before, user, hour) = (called_off_evening(), each("ali", "bashir"), each(9, 23, 24))
+  canceled = broken_from(before, user, hour, db => force_cancel(edit db, "ali"))
+  expect (canceled == "") == (user == "ali" and hour < 24)
+  (meals, asked) = each((2, 2), (3, 1))
+  expect broken_from(before, user, hour, db => force_order(edit db, "ali", meals, asked))
+    .contains("only until orders close")
+}
+
 test "the organizer can lower another family's order, and a packer can't" {
   expect broken_rule("organizer", 15, db => force_order(edit db, "ali", 1, 1)) == ""
   expect broken_rule("packer", 15, db => force_order(edit db, "ali", 2, 2))

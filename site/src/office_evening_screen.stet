@@ -30,7 +30,8 @@ view OfficeEveningScreen(date: Date) at "/kitchen/evenings/{date}" in Office {
   }
 
   fn call_off() {
-    detail = "Nobody is charged, and its gifts will wait. Families aren't emailed, so do tell them."
+    detail = "Nobody is charged, and its gifts will wait. Families aren't emailed, so do tell them. "
+      + "It can't be brought back after its midnight."
     if await dialog.confirm(
       "Call off {words.long_day(date)}?",
       detail,
@@ -40,6 +41,13 @@ view OfficeEveningScreen(date: Date) at "/kitchen/evenings/{date}" in Office {
       is_removed = @report.lines.is_empty()
       await Server.calling_off.call_off(date)
       if is_removed { router.replace("/kitchen/evenings") }
+    }
+  }
+
+  fn bring_back() {
+    detail = "Its orders will stand and be billed. Families aren't emailed, so do tell them."
+    if await dialog.confirm("Bring back {words.long_day(date)}?", detail, accept: "Yes, bring it back") {
+      await Server.calling_off.bring_back(date)
     }
   }
 
@@ -55,9 +63,9 @@ view OfficeEveningScreen(date: Date) at "/kitchen/evenings/{date}" in Office {
       </p>
     </hgroup>
     <a class="button ghost" href="/packing?evening={date}">"Packing list"</a>
-    if @listing.phase is :called_off {
-      <button on.click={await Server.calling_off.bring_back(date)}>"Bring it back"</button>
-    } else {
+    if @listing.may_come_back {
+      <button on.click={await bring_back()}>"Bring it back"</button>
+    } else if @listing.phase is not :called_off {
       <button class="ghost" on.click={await call_off()}>"Call off"</button>
     }
     <button on.click={@is_editing = true}>"Edit"</button>

@@ -109,6 +109,12 @@ view OrderCard(evening: Listing, order: OwnOrder, currency: Str, on.change) {
         <button on.click={@is_repeating = true}>"Repeat on other evenings"</button>
         <button class="ghost" on.click={await cancel()}>"Cancel order"</button>
       </div>
+    } else if evening.may_come_back {
+      <p class="alert warning">
+        "We're sorry: this evening has been called off, and there's nothing to pay. "
+        "But if it's brought back by its midnight, your order will stand and be billed, unless you cancel it."
+      </p>
+      <div class="row"><button on.click={await cancel()}>"Cancel order"</button></div>
     } else if evening.phase is :called_off {
       <p class="alert warning">
         "We're sorry: this evening has been called off. There's nothing to pay."
