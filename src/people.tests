@@ -1,10 +1,12 @@
 import calls { Seen }
 import tasks
 import test_tabs { open_tab }
-import server/scenarios { TestClient, anonymous, checkpoint, stored_rows }
+import server/scenarios { TestClient, anonymous, checkpoint, stored_rows, wait }
 import ./account { joined, mailed_code, signed_in }
+import ./helpers { covered, give_and_pay, march, open_kitchen, order, owed }
 import ./ledger
 import ./main { play }
+import ./office
 import ./people
 import ./reset
 import ./roles { Role }
@@ -61,6 +63,26 @@ test "an organizer can disable another, even the first, but not themselves" with
     ann.send(Server.people.set_disabled(id_of(ann, "admin"), true))
     expect first.send(Server.people.list()) fails e and e.kind is :signed_out
     expect ann.send(Server.people.set_disabled(ann_id, true)) fails e and e.kind is :forbidden
+  })
+}
+
+// ## Disabling an account that has orders
+
+test "a disabled account's open order takes no gifts, and enabling doesn't restore it"
+    with scenarios {
+  play(() => {
+    (organizer, ali, (bashir, bashir_id)) = (open_kitchen(), joined("ali"), invited("bashir"))
+    give_and_pay(joined("giver"), organizer, 1, meals: 6)
+    order(bashir, 1, meals: 2, asked: 2)
+    for family in [copy ali, copy bashir] { order(family, 2, meals: 4, asked: 4) }
+    wait(9h)
+    organizer.send(Server.people.set_disabled(bashir_id, true))
+    wait(1h)
+    organizer.send(Server.people.set_disabled(bashir_id, false))
+    expect covered(signed_in("bashir"), 1) == 2
+    expect organizer.send(Server.office.report(march(2))).summary.ordered == 4
+    wait(22h)
+    expect covered(ali, 2) == 4 and owed(ali) == 0
   })
 }
 
