@@ -38,6 +38,13 @@ pub spec fn is_closed(evenings: Evenings, date: Date) -> Bool {
   evenings.row(date)?.status == :closed
 }
 
+// Its orders haven't closed, or it's called off and could still be brought back.
+pub spec fn is_undecided(evenings: Evenings, date: Date, now: Moment) -> Bool {
+  evening = evenings.row(date) else return false
+  (evening.status is :open and now < evening.closes_at)
+    or (evening.status is :called_off and now < evening.ends_at)
+}
+
 pub spec fn drawn(draws: Draws, key: (Date, Text)) -> Int { draws.row(key)?.meals else 0 }
 
 pub spec fn covered_on(requests: Requests, date: Date) -> Int {
@@ -200,6 +207,11 @@ pub spec fn changes_one_order(before: State, after: State, key: OrderKey) -> Boo
   after.orders.differs_only_at(before.orders, key)
     and after.requests.differs_only_at(before.requests, key)
     and rules.request_fits_order(after, key)
+}
+
+pub spec fn has_same_order(before: State, after: State, key: OrderKey) -> Bool {
+  identical(after.orders.row(key), before.orders.row(key))
+    and identical(after.requests.row(key), before.requests.row(key))
 }
 
 // ## Lemmas about an evening's totals

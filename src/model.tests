@@ -3,7 +3,7 @@
 // server.
 import calls { Edit, ExportCall, Seen }
 import server/scenarios { TestClient, kill, start, wait }
-import ./account { joined }
+import ./account { joined, signed_in }
 import ./bills
 import ./calendar { Phase }
 import ./calling_off
@@ -13,6 +13,7 @@ import ./helpers { at, march, open_kitchen, ordering, set_time_zone, usual_plan 
 import ./main { play }
 import ./office { OrderLine, Report }
 import ./orders { Choice }
+import ./people { id_of }
 import ./planning
 import ./rows { Money, Plan }
 
@@ -38,6 +39,7 @@ type Step =
   | ask(Day, Family, Few)
   | cancel(Day, Family)
   | lower(Day, Family, Few)
+  | disable_and_enable(Family)
   | give(Day, Some)
   | record(Some)
   | confirm(Few)
@@ -127,6 +129,10 @@ fn Model.take_step(edit self, step: Step) -> Bool {
       if not (@covered(day, family) <= meals < @orders[i].meals) { return false }
       @orders[i] = ModelOrder { day, family, meals, asked: min(@orders[i].asked, meals) }
       @orders.retain(order => order.meals > 0)
+    }
+    :disable_and_enable(family) => {
+      canceled = [1, 2, 3].filter(day => @may_cancel(day))
+      @orders.retain(order => order.family != family or not canceled.has(order.day))
     }
     :give(day, meals) => {
       if not @is_still_to_be_served(day) { return false }
@@ -228,7 +234,7 @@ fn Cast.gift_id(self, back: Int) -> Text {
 }
 
 // Returns whether the server accepted the step.
-fn Cast.take_step(self, step: Step) -> Bool {
+fn Cast.take_step(edit self, step: Step) -> Bool {
   match step {
     :ask(day, family, asked) => {
       line = @line(day, family) else return is_accepted(@families[family], ordering(day, 4, asked))
@@ -243,6 +249,15 @@ fn Cast.take_step(self, step: Step) -> Bool {
     :lower(day, family, meals) => {
       line = @line(day, family) else return false
       is_accepted(@organizer, Server.office.lower_order(march(day), Seen.of(line), meals))
+    }
+    :disable_and_enable(family) => {
+      id = id_of(@organizer, "family-{family}")
+      for is_disabled in [true, false] {
+        @organizer.send(Server.people.set_disabled(id, is_disabled))
+      }
+
+      @families[family] = signed_in("family-{family}")
+      true
     }
     :give(day, meals) =>
       is_accepted(@giver, Server.gifts.give(march(day), Seen.of(usual_plan().price), meals))
@@ -298,7 +313,7 @@ fn Cast.expect_same_as(self, model: Model) {
 fn play_steps(steps: [Step]) {
   play(() => {
     families = [0, 1, 2].map(family => joined("family-{family}"))
-    cast = Cast { organizer: open_kitchen(), giver: joined("giver"), families }
+    var cast = Cast { organizer: open_kitchen(), giver: joined("giver"), families }
     var model = Model {}
     for step in steps {
       wait(10ms)  // so that no two orders are placed at the same moment
@@ -357,6 +372,16 @@ test "it agrees on a called-off evening around its midnight, in any time zone" {
       :set_zone(first), :call_off(1), :cancel(1, 0), :let_time_pass, :let_time_pass,
       :set_zone(second), :cancel(1, 1), :bring_back(1), :cancel(1, 2), :call_off(1),
       :let_time_pass, :cancel(1, 2), :bring_back(1),
+    ]
+  )
+}
+
+test "it agrees when an account is disabled, whatever has become of an evening" {
+  (first, second) = (each(Step.close(1), :call_off(1)), each(Step.call_off(2), :outage))
+  play_steps(
+    busy_start([0; 9]) + [
+      first, second, :disable_and_enable(0), :bring_back(1), :bring_back(2), :ask(3, 0, 1), :outage,
+      :disable_and_enable(1), :outage,
     ]
   )
 }

@@ -11,8 +11,10 @@ import server/password_reset
 import ./account
 import ./account { UserName }
 import ./account_mail
+import ./facts
 import ./roles
 import ./roles { Role }
+import ./rows { OrderKey }
 import ./state { database, State }
 
 // If the role went to whoever joined first, a stranger could take over a new server. If no
@@ -87,11 +89,23 @@ export mutation set_role(staff: Staff, edit _db: State, edit tx: Tx, id: Text, r
 // For someone who has left. They're signed out and can't sign in, and their rows stay.
 export mutation set_disabled(
   staff: Staff,
-  edit _db: State,
+  edit db: State,
   edit tx: Tx,
   id: Text,
   is_disabled: Bool,
 ) {
+  claim if succeeds and (old db).is_valid() {
+    every key: OrderKey {
+      if is_disabled and key.1 == id and facts.is_undecided(old db.evenings, key.0, tx.now) {
+        db.orders.row(key) is none and db.requests.row(key) is none
+      } else {
+        facts.has_same_order(old db, db, key)
+      }
+    }
+  }
+
+  claim identical(db.gifts, old db.gifts) and identical(db.payments, old db.payments)
+
   if is_disabled {
     members.disable(edit tx, id, members.as_staff(staff), database)
   } else {
