@@ -3,7 +3,6 @@
 ## Open questions
 The brief is silent on these. Each has the answer that the app gives today.
 
-- **Should a disabled account's orders use gifts?** Today they do. Anyone can join and ask for 30 meals an evening, and disabling the account leaves its orders and requests. Once they're covered, the organizer can't lower them or get the gifts back. Disabling could cancel an account's open orders.
 - **Should a free evening use gifts?** Today it does, since gifts cover meal for meal. A request at a price of 0 uses up a paid gift, and the family may be short the next night. Matching could skip such an evening.
 - **May the organizer lower an order that's been collected?** Today they may, which takes those meals off the bill. Their table doesn't show that it was collected.
 - **How are two accounts with one name told apart?** Today they aren't, in the gift book, the bills or the packing list.
@@ -32,6 +31,7 @@ The brief is silent on these. Each has the answer that the app gives today.
 - Nobody has more meals covered than they asked for, or asks for more than they ordered.
 - A gift is never used before the evening that it was given for.
 - No gift that could be used is left waiting while a household on a closed evening is short, from the closing until that midnight.
+- No gift is newly spent on an order that disabling has canceled.
 - A gift that isn't needed waits for a later evening. It never expires.
 - A covered meal is never taken back, unless its evening is called off. Its gift then waits again. So a gift stays spent on a covered order that nobody collects.
 - An evening that's brought back shares out only the gifts that are then waiting, so a family that was covered can end up owing.
@@ -61,6 +61,6 @@ The brief is silent on these. Each has the answer that the app gives today.
 - An order goes on the bill when its evening closes. Gifts are paid for apart from the bill. A payment below zero is a refund.
 - Bags can be ticked only once orders have closed. Lowering an order clears its Packed tick, and a packer who may not have noticed is stopped once and told.
 - An evening can be called off until a bag has been collected. With no orders it leaves the calendar. Otherwise it stays, even if they're all canceled, and can be brought back until its midnight, once the organizer confirms that its orders will stand and be billed. Nobody is emailed.
-- Disabling an account leaves its orders, so the organizer should lower any that shouldn't be cooked.
+- Disabling an account cancels its orders and requests for evenings whose orders haven't closed, and for called-off evenings that can still be brought back. The organizer is told so before confirming. Its other orders, gifts and payments stay, and enabling it restores no order.
 - An invitation can't be withdrawn while a payment is recorded for it.
 - Changing the currency changes how every amount is labeled, and converts nothing.

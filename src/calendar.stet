@@ -28,6 +28,10 @@ pub fn may_come_back(evening: Evening, now: Moment) -> Bool {
   evening.status is :called_off and now < evening.ends_at
 }
 
+pub fn may_cancel_orders(evening: Evening, now: Moment) -> Bool {
+  phase(evening, now) is :open or may_come_back(evening, now)
+}
+
 // Whether it was called off, and its midnight has come.
 pub fn is_missed(evening: Evening, now: Moment) -> Bool {
   evening.status is :called_off and evening.ends_at <= now

@@ -6,6 +6,7 @@ import server/private_rows { Private }
 import ./access
 import ./calendar
 import ./evenings { Listing }
+import ./facts
 import ./gifts
 import ./rows { Evening, GiftMeals, Meals, MealsOrNone, Order, OrderKey, Price, Request }
 import ./state { State }
@@ -78,6 +79,30 @@ export mutation cancel(user: User, edit db: State, edit tx: Tx, date: Date, seen
   remove(edit db, (date, tx.user_id))
 }
 
+// Cancels each of the household's orders that can still be canceled.
+pub fn cancel_all(edit db: State, household: Str, now: Moment) {
+  claim if succeeds { only_cancels(old db, db, household, now) }
+  claim if succeeds {
+    every date: Date {
+      if facts.is_undecided(old db.evenings, date, now) { db.orders.row((date, household)) is none }
+    }
+  }
+
+  dates = db.evenings.all().keys()
+  for done, date in dates {
+    invariant only_cancels(old db, db, household, now)
+    invariant every i in 0..done {
+      if facts.is_undecided(old db.evenings, dates[i], now) {
+        db.orders.row((dates[i], household)) is none
+      }
+    }
+
+    if calendar.may_cancel_orders(calendar.evening(db, date), now) {
+      remove(edit db, (date, household))
+    }
+  }
+}
+
 fn own_order(db: State, user: User, date: Date) -> OwnOrder? {
   order = try access.own_order(db, user, date)
   request = access.request(db, user, date, user.id) else panic("every order has a request")
@@ -117,4 +142,24 @@ fn make_room(edit db: State, date: Date, meals: Meals) {
   }
 
   db.evenings.put(date, Evening { ..evening, ordered: evening.ordered + meals })
+}
+
+spec fn only_cancels(before: State, after: State, household: Str, now: Moment) -> Bool {
+  evenings_stay = every date: Date {
+    match (before.evenings.row(date), after.evenings.row(date)) {
+      (some(was), some(evening)) => evening.plan == was.plan
+        and (evening.closes_at, evening.ends_at, evening.status)
+          == (was.closes_at, was.ends_at, was.status)
+      (was, evening) => was is none and evening is none
+    }
+  }
+
+  evenings_stay and every key: OrderKey {
+    facts.has_same_order(before, after, key)
+      or (key.1 == household
+        and facts.is_undecided(before.evenings, key.0, now)
+        and before.orders.row(key) is not none
+        and after.orders.row(key) is none
+        and after.requests.row(key) is none)
+  }
 }

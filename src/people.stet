@@ -12,6 +12,7 @@ import ./account
 import ./account { UserName }
 import ./account_mail
 import ./facts
+import ./orders
 import ./roles
 import ./roles { Role }
 import ./rows { OrderKey }
@@ -86,7 +87,8 @@ export mutation set_role(staff: Staff, edit _db: State, edit tx: Tx, id: Text, r
   members.set_role(edit tx, id, role.rank(), members.as_staff(staff), database)
 }
 
-// For someone who has left. They're signed out and can't sign in, and their rows stay.
+// For someone who has left. They're signed out and can't sign in. The orders that they could have
+// canceled are canceled, and their other rows stay.
 export mutation set_disabled(
   staff: Staff,
   edit db: State,
@@ -108,6 +110,7 @@ export mutation set_disabled(
 
   if is_disabled {
     members.disable(edit tx, id, members.as_staff(staff), database)
+    orders.cancel_all(edit db, id, tx.now)
   } else {
     members.enable(edit tx, id, members.as_staff(staff), database)
   }

@@ -1,9 +1,9 @@
 import calls { Seen }
 import tasks
-import test_tabs { open_tab }
+import test_tabs { css, open_tab }
 import server/scenarios { TestClient, anonymous, checkpoint, stored_rows, wait }
 import ./account { joined, mailed_code, signed_in }
-import ./helpers { covered, give_and_pay, march, open_kitchen, order, owed }
+import ./helpers { covered, give_and_pay, march, open_kitchen, order, ordering, owed }
 import ./ledger
 import ./main { play }
 import ./office
@@ -42,7 +42,13 @@ test "an organizer invites another, demotes them, and disables them" with scenar
     expect ann.send(Server.people.list()) fails e and e.kind is :forbidden
     office.click("Change ann@example.com")
     office.click("Disable")
+    expect office.has_text(css("dialog"), "This cancels their orders and requests")
+    expect ann.send(Server.account.me()).may_pack
+    office.click("Disable them")
     expect ann.send(Server.people.list()) fails e and e.kind is :signed_out
+    office.click("Change ann@example.com")
+    office.click("Enable")
+    expect signed_in("ann").send(Server.account.me()).may_pack
   })
 }
 
@@ -83,6 +89,20 @@ test "a disabled account's open order takes no gifts, and enabling doesn't resto
     expect organizer.send(Server.office.report(march(2))).summary.ordered == 4
     wait(22h)
     expect covered(ali, 2) == 4 and owed(ali) == 0
+  })
+}
+
+test "an order that's placed just as its account is disabled doesn't outlive that" with scenarios {
+  play(() => {
+    (organizer, (ali, ali_id)) = (open_kitchen(), invited("ali"))
+    statuses = simulate(only: [], () => tasks.map_index(2, i => if i == 0 {
+      ali.post_call(ordering(1, meals: 4, asked: 4)).status()
+    } else {
+      organizer.post_call(Server.people.set_disabled(ali_id, true)).status()
+    }))
+
+    expect statuses[0] is 200 | 401 and statuses[1] == 200
+    expect organizer.send(Server.office.report(march(1))).lines.is_empty()
   })
 }
 

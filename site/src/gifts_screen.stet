@@ -64,7 +64,9 @@ view Totals(mine: List<OwnGift>, currency: Str) {
     <div><dt>"Meals given"</dt><dd>"{mine.sum(gift => gift.meals)}"</dd></div>
     if not @counts.is_empty() {
       <div><dt>"Used by neighbors"</dt><dd>"{@counts.sum()}"</dd></div>
-      <div><dt>"Waiting to be used"</dt><dd>"{@paid.sum(gift => gift.meals) - @counts.sum()}"</dd></div>
+      <div>
+        <dt>"Waiting to be used"</dt><dd>"{@paid.sum(gift => gift.meals) - @counts.sum()}"</dd>
+      </div>
     }
     <div>
       <dt>"Still to pay"</dt><dd>{locale.money(@unpaid.sum(gift => gift.amount), currency)}</dd>

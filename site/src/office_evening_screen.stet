@@ -30,8 +30,9 @@ view OfficeEveningScreen(date: Date) at "/kitchen/evenings/{date}" in Office {
   }
 
   fn call_off() {
-    detail = "Nobody is charged, and its gifts will wait. Families aren't emailed, so do tell them. "
-      + "It can't be brought back after its midnight."
+    detail =
+      "Nobody is charged, and its gifts will wait. Families aren't emailed, so do tell them. "
+        + "It can't be brought back after its midnight."
     if await dialog.confirm(
       "Call off {words.long_day(date)}?",
       detail,
@@ -46,7 +47,11 @@ view OfficeEveningScreen(date: Date) at "/kitchen/evenings/{date}" in Office {
 
   fn bring_back() {
     detail = "Its orders will stand and be billed. Families aren't emailed, so do tell them."
-    if await dialog.confirm("Bring back {words.long_day(date)}?", detail, accept: "Yes, bring it back") {
+    if await dialog.confirm(
+      "Bring back {words.long_day(date)}?",
+      detail,
+      accept: "Yes, bring it back",
+    ) {
       await Server.calling_off.bring_back(date)
     }
   }

@@ -66,14 +66,29 @@ view PersonMenu(person: Person) {
     await Server.people.set_role(person.id, role)
   }
 
+  fn disable() {
+    detail =
+      "This cancels their orders and requests for evenings whose orders haven't closed, and for "
+        + "called-off evenings that can still be brought back. Enabling them won't restore those. "
+        + "Their other orders, gifts and payments stay."
+    question = "Disable {person.name} ({person.email})?"
+    if await dialog.confirm(question, detail, accept: "Disable them", is_destructive: true) {
+      await Server.people.set_disabled(person.id, true)
+    }
+  }
+
   <menus.Menu aria-label="Change {person.email}" class="ghost icon">
     view label() { <Icon name={icons.ellipsis}/> }
     for role in Role.all if role != person.role {
       <menus.MenuItem on.click={await give_role(role)}>"Make {role.name}"</menus.MenuItem>
     }
-    <menus.MenuItem on.click={await Server.people.set_disabled(person.id, not person.is_disabled)}>
-      if person.is_disabled { "Enable" } else { "Disable" }
-    </menus.MenuItem>
+    if person.is_disabled {
+      <menus.MenuItem on.click={await Server.people.set_disabled(person.id, false)}>
+        "Enable"
+      </menus.MenuItem>
+    } else {
+      <menus.MenuItem on.click={await disable()}>"Disable"</menus.MenuItem>
+    }
     if person.is_invited {
       <menus.MenuItem on.click={await Server.people.withdraw(person.id)}>
         "Withdraw the invitation"
