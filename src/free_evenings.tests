@@ -1,0 +1,74 @@
+// Evenings that are priced at 0.
+import calls { Edit, ExportCall, Seen }
+import test_tabs { css }
+import server/scenarios { TestClient, wait }
+import ./account { joined }
+import ./gift_book
+import ./gifts
+import ./helpers { covered, give_and_pay, march, open_kitchen, order, owed, used, usual_plan }
+import ./main { play }
+import ./orders { Choice }
+import ./planning
+import ./rows { GiftMeals, Plan, Price }
+
+with scenarios
+
+fn make_free(organizer: TestClient, day: Int) {
+  change = Edit.of(usual_plan(), Plan { ..usual_plan(), price: 0 })
+  _ = organizer.send(Server.planning.change(march(day), change))
+}
+
+fn ordering_free(
+  day: Int,
+  meals: Int,
+  asked: Int = 0,
+  gift_meals: GiftMeals? = none,
+) -> ExportCall<()> {
+  Server.orders.place(march(day), Seen<Price>.of(0), Choice { meals, asked }, gift_meals)
+}
+
+test "a free evening leaves the gifts for the next one, and nobody is short on it" with test_tabs {
+  play(() => {
+    (organizer, ali, giver) = (open_kitchen(), joined("ali"), joined("giver"))
+    make_free(organizer, 2)
+    give_and_pay(giver, organizer, 1, meals: 3)
+    ali.send(ordering_free(2, meals: 3, asked: 3))
+    order(ali, 3, meals: 3, asked: 3)
+    wait(33h)
+    expect used(giver) == [0]
+    for (client, path) in [(copy organizer, "/kitchen/evenings"), (copy ali, "/evenings")] {
+      tab = client.open_tab("{path}/2027-03-02")
+      expect tab.screen().contains("Orders closed") and tab.count(css(".alert")) == 0
+      tab.close()
+    }
+
+    wait(24h)
+    expect covered(ali, 3) == 3 and owed(ali) == 0
+  })
+}
+
+test "a gift for a free evening is refused, with or without an order" {
+  play(() => {
+    (organizer, ali) = (open_kitchen(), joined("ali"))
+    make_free(organizer, 2)
+    giving =
+      each(Server.gifts.give(march(2), Seen<Price>.of(0), 2), ordering_free(2, 1, gift_meals: 2))
+    expect ali.send(giving) fails e and e.message.contains("is free")
+    expect ali.send(Server.gifts.mine()).is_empty()
+      and ali.send(Server.orders.meals_by_evening()).is_empty()
+  })
+}
+
+test "a gift in person is for the next evening that has a price, if there is one" {
+  play(() => {
+    organizer = open_kitchen()
+    make_free(organizer, 2)
+    wait(24h)
+    organizer.send(Server.gift_book.record("Collection box", 2))
+    expect organizer.send(Server.gift_book.list()).map(it => "{it.evening} {it.amount}")
+      == ["2027-03-03 15.00"]
+    make_free(organizer, 3)
+    expect organizer.send(Server.gift_book.record("Collection box", 2)) fails e
+      and e.message.contains("no evening left")
+  })
+}
