@@ -1,15 +1,17 @@
 // Evenings that are priced at 0.
-import calls { Edit, ExportCall, Seen }
+import calls { Edit, Seen }
 import test_tabs { css }
 import server/scenarios { TestClient, wait }
 import ./account { joined }
 import ./gift_book
 import ./gifts
-import ./helpers { covered, give_and_pay, march, open_kitchen, order, owed, used, usual_plan }
+import ./helpers {
+  covered, give_and_pay, march, open_kitchen, order, ordering, owed, used, usual_plan,
+}
 import ./main { play }
-import ./orders { Choice }
+import ./orders
 import ./planning
-import ./rows { GiftMeals, Plan, Price }
+import ./rows { Plan, Price }
 
 with scenarios
 
@@ -18,21 +20,12 @@ fn make_free(organizer: TestClient, day: Int) {
   _ = organizer.send(Server.planning.change(march(day), change))
 }
 
-fn ordering_free(
-  day: Int,
-  meals: Int,
-  asked: Int = 0,
-  gift_meals: GiftMeals? = none,
-) -> ExportCall<()> {
-  Server.orders.place(march(day), Seen<Price>.of(0), Choice { meals, asked }, gift_meals)
-}
-
 test "a free evening leaves the gifts for the next one, and nobody is short on it" with test_tabs {
   play(() => {
     (organizer, ali, giver) = (open_kitchen(), joined("ali"), joined("giver"))
     make_free(organizer, 2)
     give_and_pay(giver, organizer, 1, meals: 3)
-    ali.send(ordering_free(2, meals: 3, asked: 3))
+    ali.send(ordering(2, meals: 3, asked: 3, price: 0))
     order(ali, 3, meals: 3, asked: 3)
     wait(33h)
     expect used(giver) == [0]
@@ -51,8 +44,10 @@ test "a gift for a free evening is refused, with or without an order" {
   play(() => {
     (organizer, ali) = (open_kitchen(), joined("ali"))
     make_free(organizer, 2)
-    giving =
-      each(Server.gifts.give(march(2), Seen<Price>.of(0), 2), ordering_free(2, 1, gift_meals: 2))
+    giving = each(
+      Server.gifts.give(march(2), Seen<Price>.of(0), 2),
+      ordering(2, meals: 1, gift_meals: 2, price: 0),
+    )
     expect ali.send(giving) fails e and e.message.contains("is free")
     expect ali.send(Server.gifts.mine()).is_empty()
       and ali.send(Server.orders.meals_by_evening()).is_empty()

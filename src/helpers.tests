@@ -10,7 +10,7 @@ import ./gifts
 import ./kitchen { Details }
 import ./orders { Choice }
 import ./planning
-import ./rows { GiftMeals, Money, Plan }
+import ./rows { GiftMeals, Money, Plan, Price }
 
 pub fn march(day: Int) -> time.Date { time.Date.of(2027, 3, day) else panic("that's in March") }
 
@@ -57,8 +57,9 @@ pub fn ordering(
   meals: Int,
   asked: Int = 0,
   gift_meals: GiftMeals? = none,
+  price: Price = 7.50,
 ) -> ExportCall<()> {
-  Server.orders.place(march(day), Seen.of(usual_plan().price), Choice { meals, asked }, gift_meals)
+  Server.orders.place(march(day), Seen.of(price), Choice { meals, asked }, gift_meals)
 }
 
 pub fn order(

@@ -48,6 +48,7 @@ type Step =
   | call_off(Day)
   | bring_back(Day)
   | set_closing(Day, Hour)
+  | set_free(Day, Bool)
   | set_zone(Zone)
   | let_time_pass
   | outage
@@ -63,6 +64,7 @@ data ModelEvening {
   closes: Int = 12,
   is_due: Bool = false,
   is_missed: Bool = false,
+  is_free: Bool = false,
 }
 
 data ModelOrder { day: Int, family: Int, meals: Int, asked: Int }
@@ -95,7 +97,11 @@ fn Model.phase(self, day: Int) -> Phase {
   }
 }
 
-fn Model.is_still_to_be_served(self, day: Int) -> Bool { @phase(day) is :open | :closed }
+fn Model.is_free(self, day: Int) -> Bool { @evenings[day - 1].is_free }
+
+fn Model.takes_gifts(self, day: Int) -> Bool {
+  @phase(day) is :open | :closed and not @is_free(day)
+}
 
 fn Model.may_cancel(self, day: Int) -> Bool {
   @stage(day) is :open | :called_off and not @evenings[day - 1].is_missed
@@ -116,7 +122,7 @@ fn Model.take_step(edit self, step: Step) -> Bool {
   match step {
     :ask(day, family, asked) => {
       if @stage(day) is not :open { return false }
-      order = ModelOrder { day, family, meals: 4, asked }
+      order = ModelOrder { day, family, meals: 4, asked: if @is_free(day) { 0 } else { asked } }
       if @find_order(day, family) is some(i) { @orders[i] = order } else { @orders.push(order) }
     }
     :cancel(day, family) => {
@@ -135,11 +141,11 @@ fn Model.take_step(edit self, step: Step) -> Bool {
       @orders.retain(order => order.family != family or not canceled.has(order.day))
     }
     :give(day, meals) => {
-      if not @is_still_to_be_served(day) { return false }
+      if not @takes_gifts(day) { return false }
       @gifts.push(ModelGift { day, meals, is_confirmed: false })
     }
     :record(meals) => {
-      day = [1, 2, 3].first_where(it => @is_still_to_be_served(it)) else return false
+      day = [1, 2, 3].first_where(it => @takes_gifts(it)) else return false
       @gifts.push(ModelGift { day, meals, is_confirmed: true })
     }
     :confirm(back) => {
@@ -169,6 +175,11 @@ fn Model.take_step(edit self, step: Step) -> Bool {
       is_too_late = @evenings[day - 1].is_due or @has_reached(day, hour)
       if hour != @evenings[day - 1].closes and is_too_late { return false }
       @evenings[day - 1].closes = hour
+    }
+    :set_free(day, is_free) => {
+      if @stage(day) is :removed { return false }
+      if is_free != @is_free(day) and @orders.any(order => order.day == day) { return false }
+      @evenings[day - 1].is_free = is_free
     }
     :set_zone(zone) => @zone = zone
     :let_time_pass => @hour += 9
@@ -225,6 +236,8 @@ fn Cast.report(self, day: Int) -> Report? {
   }
 }
 
+fn Cast.plan(self, day: Int) -> Plan { @report(day)?.summary.listing.plan else usual_plan() }
+
 fn Cast.line(self, day: Int, family: Int) -> OrderLine? {
   (try @report(day)).lines.first_where(line => line.name == "family-{family}")
 }
@@ -237,7 +250,8 @@ fn Cast.gift_id(self, back: Int) -> Text {
 fn Cast.take_step(edit self, step: Step) -> Bool {
   match step {
     :ask(day, family, asked) => {
-      line = @line(day, family) else return is_accepted(@families[family], ordering(day, 4, asked))
+      placing = ordering(day, 4, asked, price: @plan(day).price)
+      line = @line(day, family) else return is_accepted(@families[family], placing)
       change = Edit.of(Choice { meals: line.meals, asked: line.asked }, Choice { meals: 4, asked })
       is_accepted(@families[family], Server.orders.change(march(day), change))
     }
@@ -260,7 +274,7 @@ fn Cast.take_step(edit self, step: Step) -> Bool {
       true
     }
     :give(day, meals) =>
-      is_accepted(@giver, Server.gifts.give(march(day), Seen.of(usual_plan().price), meals))
+      is_accepted(@giver, Server.gifts.give(march(day), Seen.of(@plan(day).price), meals))
     :record(meals) => is_accepted(@organizer, Server.gift_book.record("Collection box", meals))
     :confirm(back) => is_accepted(@organizer, Server.gift_book.confirm(@gift_id(back)))
     :undo_confirming(back) =>
@@ -269,8 +283,13 @@ fn Cast.take_step(edit self, step: Step) -> Bool {
     :call_off(day) => is_accepted(@organizer, Server.calling_off.call_off(march(day)))
     :bring_back(day) => is_accepted(@organizer, Server.calling_off.bring_back(march(day)))
     :set_closing(day, hour) => {
-      plan = @report(day)?.summary.listing.plan else usual_plan()
+      plan = @plan(day)
       change = Edit.of(plan, Plan { ..plan, closes: at(hour) })
+      is_accepted(@organizer, Server.planning.change(march(day), change))
+    }
+    :set_free(day, is_free) => {
+      plan = @plan(day)
+      change = Edit.of(plan, Plan { ..plan, price: if is_free { 0 } else { 7.50 } })
       is_accepted(@organizer, Server.planning.change(march(day), change))
     }
     :set_zone(zone) => {
@@ -294,6 +313,8 @@ fn Cast.take_step(edit self, step: Step) -> Bool {
 fn Cast.expect_same_as(self, model: Model) {
   book = @organizer.send(Server.gift_book.list())
   expect book.map(it => it.used) == List.filled_by(model.gifts.size, gift => model.used(gift))
+  expect book.map(it => (it.evening, it.amount))
+    == model.gifts.map(it => (march(it.day), Money(7.50) * it.meals))
   for day in 1..=3 {
     if model.stage(day) is :removed { continue }
     report = @organizer.send(Server.office.report(march(day)))
@@ -322,7 +343,9 @@ fn play_steps(steps: [Step]) {
     }
 
     for family, client in cast.families {
-      billed = model.orders.filter(it => it.family == family and model.stage(it.day) is :closed)
+      billed = model.orders.filter(
+        it => it.family == family and model.stage(it.day) is :closed and not model.is_free(it.day)
+      )
       meals = billed.sum(order => order.meals - model.covered(order.day, family))
       expect client.send(Server.bills.mine()).owed == Money(7.50) * meals
     }
@@ -342,6 +365,11 @@ test "the server agrees with the model, whatever the organizer does" (
 ) {
   set_time_limit(3m)
   play_steps(busy_start(asks) + steps)
+}
+
+test "it agrees when one of the evenings is free" (day: Day, asks: [Few; 9], steps: [Step; 16]) {
+  set_time_limit(3m)
+  play_steps([Step.set_free(day, true)] + busy_start(asks) + steps)
 }
 
 test "it agrees when each kind of step follows a short evening" {

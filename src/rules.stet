@@ -138,6 +138,13 @@ pub fn gifts_stay_as_given(before: State, after: State, tx: Tx) -> Bool {
   })
 }
 
+pub fn new_gifts_have_a_price(before: State, after: State) -> Bool {
+  after.gifts.all_changes(before.gifts, (_, old_row, new_row) => {
+    (none, some(gift)) = (old_row, new_row) else return true
+    gift.price > 0 and after.evenings.get(gift.evening)?.plan.price == gift.price
+  })
+}
+
 fn is_own_gift(gift: Gift, tx: Tx) -> Bool { gift.giver == :household(tx.user_id) }
 
 // ## Payments
@@ -160,6 +167,16 @@ pub fn oldest_gifts_go_first(before: State, after: State) -> Bool {
       older.used == older.meals or not older.is_confirmed or date < older.evening
     })
   })
+}
+
+pub fn free_evenings_use_no_gifts(before: State, after: State) -> Bool {
+  after.draws.all_changes(before.draws, ((date, _), old_row, new_row) => {
+    (new_row?.meals else 0) <= (old_row?.meals else 0) or has_price(after, date)
+  })
+}
+
+fn has_price(state: State, date: Date) -> Bool {
+  state.evenings.get(date) is some(evening) and evening.plan.price > 0
 }
 
 pub fn cover_lasts(before: State, after: State) -> Bool {

@@ -2,7 +2,7 @@
 // rule were weakened or removed.
 import server/saved_state
 import ./helpers { at, march, usual_plan }
-import ./rows { Draw, Kitchen, Payment, Status }
+import ./rows { Draw, Kitchen, Payment, Price, Status }
 
 fn sample_state() -> State {
   var sample = State {}
@@ -190,6 +190,24 @@ test "a gift stays as it was given, and can only be taken back before it's confi
   }).contains("as it was given")
 }
 
+fn with_price(take sample: State, price: Price) -> State {
+  _ = sample.evenings.update(march(1), it => { it.plan.price = price })
+  sample
+}
+
+test "a new gift is at its evening's price, and never for a free evening" {
+  (evening_price, price) = (each(Price(0), 7.50), each(Price(0), 7.50))
+  broken = broken_from(with_price(sample_state(), evening_price), "dawud", 9, db => {
+    db.gifts.put("new", Gift { ..gift_from("dawud"), price })
+  })
+
+  expect if evening_price > 0 and price > 0 {
+    broken == ""
+  } else {
+    broken.contains("evening's price")
+  }
+}
+
 test "only the organizer records a payment" {
   payment = Private("ali", Payment { amount: 20, paid_at: Moment.epoch() })
   expect broken_rule("organizer", db => db.payments.put(("ali", "1"), payment)) == ""
@@ -240,6 +258,15 @@ test "a fair match is allowed, but only once it's due" {
 
 test "gifts are used oldest first" {
   expect broken_by_match(1, 1, [("2 paid", 1), ("3 paid", 1)]).contains("oldest first")
+}
+
+test "a free evening uses no gifts" {
+  expect broken_by_match(
+    2,
+    1,
+    [("2 paid", 2), ("3 paid", 1)],
+    before: with_price(sample_state(), 0),
+  ).contains("uses no gifts")
 }
 
 test "each household gets one covered meal before any gets another" {
@@ -302,6 +329,7 @@ test "an evening can't close short while there's a gift, even if its midnight ha
 test "a late gift can't be left waiting either, unless it's for another night" {
   (id, day, hour) = (each("1 pledged", "new"), each(1, 2), each(23, 24))
   var before = short_evening()
+  before.evenings.put(march(2), evening_on(2))
   gift = Gift { ..gift_from("organizer"), evening: march(day) }
   before.gifts.put("1 pledged", gift)
   broken = broken_from(before, "organizer", hour, db => {

@@ -127,6 +127,12 @@ pub State is saved_state.Stored {
     )
     proved require gifts_kept
 
+    gift_prices_kept = tx.keeps_rule(
+      "a new gift is at its evening's price, and never for a free evening",
+      rules.new_gifts_have_a_price(before, after),
+    )
+    proved require gift_prices_kept
+
     payments_kept = tx.keeps_rule(
       "only the organizer records a payment",
       rules.organizer_records_payments(before, after, tx),
@@ -136,6 +142,10 @@ pub State is saved_state.Stored {
     oldest_kept =
       tx.keeps_rule("gifts are used oldest first", rules.oldest_gifts_go_first(before, after))
     proved require oldest_kept
+
+    free_kept =
+      tx.keeps_rule("a free evening uses no gifts", rules.free_evenings_use_no_gifts(before, after))
+    proved require free_kept
 
     cover_lasts = rules.cover_lasts(before, after)
     tx.guard_rule(
