@@ -3,7 +3,6 @@
 ## Open questions
 The brief is silent on these. Each has the answer that the app gives today.
 
-- **Should a free evening use gifts?** Today it does, since gifts cover meal for meal. A request at a price of 0 uses up a paid gift, and the family may be short the next night. Matching could skip such an evening.
 - **May the organizer lower an order that's been collected?** Today they may, which takes those meals off the bill. Their table doesn't show that it was collected.
 - **How are two accounts with one name told apart?** Today they aren't, in the gift book, the bills or the packing list.
 - **Should the warning of a shortfall look ahead?** Today each open evening counts all the waiting gifts as its own. With 5 waiting, and 5 asked for on each of two evenings, neither warns until the first has closed.
@@ -31,7 +30,8 @@ The brief is silent on these. Each has the answer that the app gives today.
 - Nobody has more meals covered than they asked for, or asks for more than they ordered.
 - A gift is never used before the evening that it was given for.
 - No gift that could be used is left waiting while a household on a closed evening is short, from the closing until that midnight.
-- No gift is newly spent on an order that disabling has canceled.
+- No gift is newly spent on a free evening, or on an order that disabling has canceled.
+- Nobody counts as short on an evening that's priced at 0, and a gift for it is refused.
 - A gift that isn't needed waits for a later evening. It never expires.
 - A covered meal is never taken back, unless its evening is called off. Its gift then waits again. So a gift stays spent on a covered order that nobody collects.
 - An evening that's brought back shares out only the gifts that are then waiting, so a family that was covered can end up owing.
@@ -52,8 +52,9 @@ The brief is silent on these. Each has the answer that the app gives today.
 - A gift that's confirmed after orders close still helps that evening, until its midnight.
 - A gift covers meal for meal, even if a later evening's price is different. It may cover its own giver's request.
 - A giver can take a gift back until it's confirmed. The organizer can undo confirming it until any of it is used. Canceling an order leaves its gift.
-- If the evening that a giver has picked is called off or ends while their form is open, the form moves to the next one to be served.
-- A gift that the organizer records in person is confirmed at once, and is for the next evening to be served.
+- If the evening that a giver has picked is called off, ends or is made free while their form is open, the form moves to the next one that they can give for.
+- A gift that the organizer records in person is confirmed at once, and is for the next evening to be served that has a price. It's refused if there's none.
+- A free evening's order form offers neither asking nor giving. A request that reaches it anyway, as when an order is repeated, is ignored and isn't shown. Any gift or cover that's already saved for it stays.
 - An order is for 1 to 30 meals, and a gift for 1 to 500. A typed count outside those is refused, as is a request for more meals than the order. The minus button lowers the request along with the order.
 - A household can have up to 60 gifts that aren't paid for.
 - Gift meals don't count toward what the kitchen can cook, since they pay for meals that others order.

@@ -28,7 +28,8 @@ These hold for every input, taking Stet's store and sign-in on trust. They're ab
   - Confirmed gifts are used oldest first, and not before their evening. The oldest is the one with the lowest id, and the store is trusted to give ids in order.
   - Each gift meal that's used covers exactly one meal.
   - On each evening, no household is two meals ahead of one that's still short.
-  - No gift that could be used is left waiting while a household is short, when an evening closes or from then until its midnight.
+  - No gift that could be used is left waiting while a household is short, when an evening closes or from then until its midnight. Nobody counts as short on a free evening.
+  - A free evening never takes another gift meal. A new gift is at its evening's price, which is never 0.
   - Only a closed evening has covered meals. They're never taken back unless it's called off, and its gifts are then freed.
 
   These also run as guards on each change, and no change can trip one. Most of the proofs need the saved rows to be consistent. That's proved of a new server and after every change, and checked at run time when a release starts on another's rows.

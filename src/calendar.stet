@@ -57,6 +57,12 @@ pub fn next_evening(db: State, now: Moment) -> (Date, Evening)? {
   db.evenings.all().to_list().first_where(((_, it)) => phase(it, now) is :open | :closed)
 }
 
+pub fn next_priced_evening(db: State, now: Moment) -> (Date, Evening)? {
+  db.evenings.all()
+    .to_list()
+    .first_where(((_, it)) => { phase(it, now) is :open | :closed and not it.plan.is_free() })
+}
+
 pub fn is_next_to_close(db: State, date: Date, now: Moment) -> Bool {
   db.evenings.all().to_list().first_where(((_, it)) => phase(it, now) is :open)?.0 == date
 }

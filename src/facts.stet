@@ -38,6 +38,10 @@ pub spec fn is_closed(evenings: Evenings, date: Date) -> Bool {
   evenings.row(date)?.status == :closed
 }
 
+pub spec fn is_free(evenings: Evenings, date: Date) -> Bool {
+  evenings.row(date) is some(evening) and evening.plan.price == 0
+}
+
 // Its orders haven't closed, or it's called off and could still be brought back.
 pub spec fn is_undecided(evenings: Evenings, date: Date, now: Moment) -> Bool {
   evening = evenings.row(date) else return false
@@ -143,7 +147,7 @@ pub spec fn no_gift_waits(db: State, now: Moment) -> Bool {
     if db.evenings.row(date) is some(evening)
         and evening.status is :closed
         and now < evening.ends_at {
-      not is_gift_waiting(db, date)
+      is_free(db.evenings, date) or not is_gift_waiting(db, date)
     }
   }
 }
@@ -154,7 +158,7 @@ pub spec fn no_gift_waits(db: State, now: Moment) -> Bool {
 pub spec fn closes_with_no_gift_waiting(before: State, after: State) -> Bool {
   every date: Date {
     if is_closed(after.evenings, date) and not is_closed(before.evenings, date) {
-      not is_gift_waiting(after, date)
+      is_free(after.evenings, date) or not is_gift_waiting(after, date)
     }
   }
 }
@@ -182,6 +186,14 @@ pub spec fn draws_oldest_first(before: State, after: State) -> Bool {
 pub spec fn is_oldest(db: State, id: Text, date: Date) -> Bool {
   db.gifts.row(id) is some(gift) and gift.evening <= date and every older: Text {
     if older < id { not could_be_used(db, older, date) }
+  }
+}
+
+pub spec fn only_draws_for_priced(before: State, after: State) -> Bool {
+  every key: (Date, Text) {
+    if drawn(after.draws, key) > drawn(before.draws, key) {
+      after.evenings.row(key.0) is some(evening) and evening.plan.price > 0
+    }
   }
 }
 

@@ -67,3 +67,53 @@ test "a gift in person is for the next evening that has a price, if there is one
       and e.message.contains("no evening left")
   })
 }
+
+// ## Through the page
+
+test "no form offers asking or giving for a free evening" with test_tabs {
+  play(() => {
+    (organizer, ali) = (open_kitchen(), joined("ali"))
+    make_free(organizer, 2)
+    tab = ali.open_tab("/gifts")
+    expect tab.texts(css("option")) == ["Monday, Mar 1", "Wednesday, Mar 3"]
+    tab.visit("/evenings/2027-03-02")
+    expect tab.texts(css(".stepper strong")) == ["Meals for your household"]
+    tab.click("Place order")
+    tab.click("Change")
+    expect tab.texts(css(".stepper strong")) == ["Meals for your household"]
+  })
+}
+
+test "a request that was repeated onto a free evening doesn't stop its order being lowered"
+    with test_tabs {
+  play(() => {
+    (organizer, ali) = (open_kitchen(), joined("ali"))
+    make_free(organizer, 2)
+    ali.send(ordering(2, meals: 3, asked: 3, price: 0))
+    tab = ali.open_tab("/evenings/2027-03-02")
+    expect tab.texts(css(".receipt dt")) == ["3 meals", "To pay"]
+    tab.click("Change")
+    tab.type("Meals for your household", "1")
+    tab.click("Save changes")
+    expect ali.send(Server.orders.meals_by_evening()) == [(march(2), 1)]
+  })
+}
+
+test "a form that's open when its evening is made free drops the request and the gift"
+    with test_tabs {
+  play(() => {
+    (organizer, ali) = (open_kitchen(), joined("ali"))
+    tab = ali.open_tab("/evenings/2027-03-02")
+    for label in ["Meals for your household", "Meals to be covered", "Gift meals"] {
+      tab.type(label, "3")
+    }
+
+    make_free(organizer, 2)
+    wait(3s)
+    expect tab.texts(css(".receipt dt")) == ["3 meals", "To pay"]
+
+    // The first press is stopped, since the price has changed.
+    for _ in 0..2 { tab.click("Place order") }
+    expect tab.is_visible("Your order: 3 meals") and ali.send(Server.gifts.mine()).is_empty()
+  })
+}

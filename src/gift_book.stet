@@ -67,7 +67,8 @@ export mutation remove(_staff: Staff, edit db: State, id: Text) {
   db.gifts.remove(id)
 }
 
-// For money that was handed over in person. It's confirmed at once, and is for the next evening.
+// For money that was handed over in person. It's confirmed at once, and is for the next evening
+// that has a price.
 export mutation record(
   _staff: Staff,
   edit db: State,
@@ -75,8 +76,8 @@ export mutation record(
   name: UserName,
   meals: GiftMeals,
 ) {
-  (date, evening) = calendar.next_evening(db, tx.now)
-    else fail calls.invalid("There's no evening left to use it on. Add one first.")
+  (date, evening) = calendar.next_priced_evening(db, tx.now)
+    else fail calls.invalid("There's no evening left to use it on. Add one with a price first.")
   gift = Gift {
     giver: :in_person(name),
     evening: date,

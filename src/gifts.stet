@@ -58,6 +58,10 @@ export mutation take_back(user: User, edit db: State, id: Text) {
 
 // Saves a gift from the caller, which waits until the organizer has been paid.
 pub fn pledge(edit db: State, edit tx: Tx, evening: Date, price: Price, meals: GiftMeals) {
+  if price == 0 {
+    fail calls.invalid("That evening is free, so it needs no gifts. Please choose another.")
+  }
+
   if db.gifts.count_by(it => it.unpaid, tx.user_id) >= most_unpaid_gifts {
     fail calls.invalid("Thank you, but please pay the organizer for your earlier gifts first.")
   }

@@ -24,13 +24,15 @@ pub fn close_on_time(edit router: backend.Router) {
 }
 
 // Closes each evening that's due, and covers what it can on each that has closed and isn't over.
-// Earlier evenings go first, even if several fell due while the server was down.
+// Earlier evenings go first, even if several fell due while the server was down. A free evening
+// closes without using any gifts.
 pub fn settle(edit db: State, now: Moment) {
   claim only_closes(old db, db, now) and only_matches(old db, db)
   claim every date: Date { not is_overdue(db.evenings.row(date), now) }
 
   // Gifts go oldest first, the shares stay fair, the books add up, and no gift is held back.
   claim facts.draws_oldest_first(old db, db) and facts.only_covers_closed(old db, db)
+  claim facts.only_draws_for_priced(old db, db)
   claim if (old db).is_valid() { db.is_valid() and facts.counts_follow_draws(old db, db) }
   claim if (old db).is_valid() {
     facts.no_gift_waits(db, now) and facts.closes_with_no_gift_waiting(old db, db)
@@ -41,12 +43,13 @@ pub fn settle(edit db: State, now: Moment) {
     invariant only_closes(old db, db, now) and only_matches(old db, db)
     invariant every i in 0..done { not is_overdue(db.evenings.row(dates[i]), now) }
     invariant facts.draws_oldest_first(old db, db) and facts.only_covers_closed(old db, db)
+    invariant facts.only_draws_for_priced(old db, db)
     invariant if (old db).is_valid() { db.is_valid() and facts.counts_follow_draws(old db, db) }
     invariant if (old db).is_valid() { facts.closes_with_no_gift_waiting(old db, db) }
     invariant if (old db).is_valid() {
       every i in 0..done {
         if db.evenings.row(dates[i]) is some(it) and it.status is :closed and now < it.ends_at {
-          not facts.is_gift_waiting(db, dates[i])
+          facts.is_free(db.evenings, dates[i]) or not facts.is_gift_waiting(db, dates[i])
         }
       }
     }
@@ -57,6 +60,7 @@ pub fn settle(edit db: State, now: Moment) {
       db.evenings.put(date, Evening { ..evening, status: :closed })
     }
 
+    if evening.plan.is_free() { continue }
     if is_due or calendar.phase(evening, now) is :closed { cover_requests(edit db, date) }
   }
 }
@@ -110,6 +114,10 @@ fn return_draws(edit db: State, date: Date) {
 fn cover_requests(edit db: State, date: Date) {
   claim only_matches(old db, db) and only_uses_up(old db, db) and keeps_books(old db, db)
   claim facts.draws_oldest_first(old db, db) and shares_fairly(old db, db, date)
+  claim every key: (Date, Text) {
+    key.0 == date or facts.drawn(db.draws, key) == facts.drawn(old db.draws, key)
+  }
+
   claim if facts.has_request_for_each_order(old db.orders, old db.requests) {
     not facts.is_gift_waiting(db, date)
   }

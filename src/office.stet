@@ -110,12 +110,26 @@ fn order_lines(db: State, staff: Staff, date: Date) -> List<OrderLine> {
 }
 
 fn order_line(db: State, staff: Staff, household: Str, order: Order) -> OrderLine {
-  claim result.asked == facts.asked(db.requests, (order.evening, household))
-  claim result.covered == facts.covered(db.requests, (order.evening, household))
+  spec key = (order.evening, copy household)
+  claim if succeeds { result.covered == facts.covered(db.requests, key) }
+  claim if succeeds {
+    result.asked
+      == if facts.is_free(db.evenings, order.evening) {
+        result.covered
+      } else {
+        facts.asked(db.requests, key)
+      }
+  }
 
-  Request { asked, covered } = access.request(db, User.of_staff(staff), order.evening, household)
+  request = access.request(db, User.of_staff(staff), order.evening, household)
     else panic("every order has a request")
-  OrderLine { household, name: account.name_of(db, household), meals: order.meals, asked, covered }
+  OrderLine {
+    household,
+    name: account.name_of(db, household),
+    meals: order.meals,
+    asked: request.meals_wanted(calendar.evening(db, order.evening).plan),
+    covered: request.covered,
+  }
 }
 
 fn gifts_used(db: State, date: Date) -> List<GiftUsed> {

@@ -106,8 +106,9 @@ pub fn cancel_all(edit db: State, household: Str, now: Moment) {
 fn own_order(db: State, user: User, date: Date) -> OwnOrder? {
   order = try access.own_order(db, user, date)
   request = access.request(db, user, date, user.id) else panic("every order has a request")
+  plan = calendar.evening(db, date).plan
   OwnOrder {
-    choice: Choice { meals: order.meals, asked: request.asked },
+    choice: Choice { meals: order.meals, asked: request.meals_wanted(plan) },
     covered: request.covered,
     is_packed: order.is_packed,
     is_collected: order.is_collected,

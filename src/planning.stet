@@ -55,7 +55,7 @@ export mutation change(
   evening = calendar.evening(db, date)
   plan = change.over(evening.plan)
   check_times(plan)
-  check_suits_orders(plan, evening)
+  check_suits_orders(db, date, plan, evening)
   var closes_at = evening.closes_at
   if plan.closes != evening.plan.closes {
     if calendar.has_closed(evening, tx.now) {
@@ -132,12 +132,13 @@ fn check_times(plan: Plan) {
   }
 }
 
-fn check_suits_orders(plan: Plan, evening: Evening) {
+fn check_suits_orders(db: State, date: Date, plan: Plan, evening: Evening) {
   if plan.capacity < evening.ordered {
     fail calls.invalid("Families have already ordered {evening.ordered}.", field: "capacity")
   }
 
-  if evening.ordered > 0 and plan.price != evening.plan.price {
+  has_orders = evening.ordered > 0 or db.orders.count_under(date) > 0
+  if has_orders and plan.price != evening.plan.price {
     fail calls.invalid("Families have ordered at the old price, so it stays.", field: "price")
   }
 }

@@ -38,6 +38,8 @@ pub data Plan {
   pickup: time.TimeOfDay,
 }
 
+pub fn Plan.is_free(self) -> Bool { @price == 0 }
+
 pub type Status = open | closed | called_off
 
 // `ends_at` is the midnight after it, and `ordered` is the number of meals in its orders.
@@ -83,6 +85,11 @@ pub OrderIndexes is store.Indexes<OrderKey, Order> {
 // How many of an order's meals the family asked to have covered, and how many have been. Every
 // order has one, even if it asks for none, so that having one says nothing.
 pub data Request { asked: MealsOrNone, covered: MealsOrNone = 0 } where covered <= asked
+
+// Nobody is short on a free evening, so a request there counts for no more than it has had.
+pub fn Request.meals_wanted(self, plan: Plan) -> MealsOrNone {
+  if plan.is_free() { @covered } else { @asked }
+}
 
 // ## Gifts
 

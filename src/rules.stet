@@ -227,10 +227,12 @@ pub fn no_gift_is_left_waiting(before: State, after: State, tx: Tx) -> Bool {
   })
 }
 
+// Nobody counts as short on a free evening.
 fn is_gift_waiting(state: State, date: Date) -> Bool {
-  claim result == facts.is_gift_waiting(state, date)
+  claim result == (has_price(state, date) and facts.is_gift_waiting(state, date))
 
-  requests_on(state, date).any(request => request.covered < request.asked)
+  has_price(state, date)
+    and requests_on(state, date).any(request => request.covered < request.asked)
     and state.gifts.all().values().any(gift => gift.evening <= date and spare_meals(gift) > 0)
 }
 

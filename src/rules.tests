@@ -260,7 +260,8 @@ test "gifts are used oldest first" {
   expect broken_by_match(1, 1, [("2 paid", 1), ("3 paid", 1)]).contains("oldest first")
 }
 
-test "a free evening uses no gifts" {
+test "a free evening uses no gifts, and nobody is short on it" {
+  expect broken_by_match(0, 0, [], before: with_price(sample_state(), 0)) == ""
   expect broken_by_match(
     2,
     1,

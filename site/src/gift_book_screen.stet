@@ -125,7 +125,8 @@ view RecordDialog(on.close) {
     >
       <h2>"Record a gift"</h2>
       <p class="muted">
-        "For money that you've been handed, or meals from the kitchen itself. It can be used at once."
+        "For money that you've been handed, or meals from the kitchen itself. "
+        "It's confirmed at once, and is for the next evening that has a price."
       </p>
       <Field label="Who it's from" name="name" placeholder="Friday's collection box" required/>
       <Field label="Meals" name="meals" inputmode="numeric" required/>

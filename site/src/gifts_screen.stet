@@ -22,7 +22,8 @@ view GiftsScreen() at "/gifts" in Shell {
   live upcoming = await Server.evenings.upcoming()
   live details = await Server.kitchen.details()
   live currency = words.currency(@details)
-  live choices = @upcoming.filter(evening => evening.phase is :open | :closed)
+  live choices =
+    @upcoming.filter(evening => evening.phase is :open | :closed and evening.plan.price > 0)
 
   <title>"Your gifts"</title>
   <hgroup>

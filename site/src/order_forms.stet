@@ -17,6 +17,17 @@ pub view NewOrderForm(evening: Listing, usual_meals: Int, currency: Str) {
   var draft =
     Draft<NewOrder>.blank().preset((edit new) => new.choice.set(Choice { meals: usual_meals }))
   live price = calls.deciding_on(evening.plan.price)
+  live is_free = evening.plan.price == 0
+
+  // If the evening is made free while the form is open, the counts that it hides mustn't be sent.
+  task clear_hidden_counts {
+    restart on @is_free
+
+    if @is_free {
+      @draft.choice.asked.set(0)
+      @draft.gift_meals.set(0)
+    }
+  }
 
   fn place(order: NewOrder) {
     await Server.orders.place(
@@ -36,17 +47,19 @@ pub view NewOrderForm(evening: Listing, usual_meals: Int, currency: Str) {
     on.submit={await place(form)}
   >
     <h2>"Order for this evening"</h2>
-    <ChoiceFields choice={edit @draft.choice}/>
-    <Stepper
-      label="Gift meals"
-      count={@draft.gift_meals.value() else 0}
-      least={0}
-      most={most_gift_meals}
-      value={edit @draft.gift_meals}
-      on.step={@draft.gift_meals.set(value)}
-    >
-      "Add a meal for a neighbor. They won't know who it's from."
-    </Stepper>
+    <ChoiceFields choice={edit @draft.choice} may_ask={not @is_free}/>
+    if not @is_free {
+      <Stepper
+        label="Gift meals"
+        count={@draft.gift_meals.value() else 0}
+        least={0}
+        most={most_gift_meals}
+        value={edit @draft.gift_meals}
+        on.step={@draft.gift_meals.set(value)}
+      >
+        "Add a meal for a neighbor. They won't know who it's from."
+      </Stepper>
+    }
     if @draft.value() is some(order) {
       <Estimate
         choice={order.choice}
@@ -73,7 +86,7 @@ pub view ChangeOrderForm(evening: Listing, saved: Choice, currency: Str, on.clos
     }
   >
     <h2>"Change your order"</h2>
-    <ChoiceFields choice={edit @draft}/>
+    <ChoiceFields choice={edit @draft} may_ask={evening.plan.price > 0}/>
     if @draft.value() is some(choice) {
       <Estimate choice={choice} price={evening.plan.price} currency={currency}/>
     }
@@ -84,7 +97,7 @@ pub view ChangeOrderForm(evening: Listing, saved: Choice, currency: Str, on.clos
   </form>
 }
 
-view ChoiceFields(edit choice: Draft<Choice>) {
+view ChoiceFields(edit choice: Draft<Choice>, may_ask: Bool) {
   live meals = @choice.meals.value() else 1
   live asked = @choice.asked.value() else 0
 
@@ -101,14 +114,16 @@ view ChoiceFields(edit choice: Draft<Choice>) {
   >
     "This is the number on your bag."
   </Stepper>
-  <Stepper
-    label="Meals to be covered"
-    count={@asked}
-    least={0}
-    most={@meals}
-    value={edit @choice.asked}
-    on.step={@choice.asked.set(value)}
-  >
-    "If it would help, a neighbor's gift can pay for some of these. Only you and the organizer will know."
-  </Stepper>
+  if may_ask {
+    <Stepper
+      label="Meals to be covered"
+      count={@asked}
+      least={0}
+      most={@meals}
+      value={edit @choice.asked}
+      on.step={@choice.asked.set(value)}
+    >
+      "If it would help, a neighbor's gift can pay for some of these. Only you and the organizer will know."
+    </Stepper>
+  }
 }
