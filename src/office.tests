@@ -1,7 +1,7 @@
 import test_tabs { css }
 import server/scenarios { TestClient, wait }
 import ./account { joined }
-import ./helpers { give, give_and_pay, march, open_kitchen, order }
+import ./helpers { give, give_and_pay, march, open_kitchen, order, owed }
 import ./main { play }
 import ./people { invited }
 import ./planning
@@ -93,4 +93,24 @@ test "a bag that's been packed has to be packed again if its order is lowered" {
     expect (organizer.send(Server.packing.list(none)) else never).bags.all(bag => not bag.is_packed)
     expect organizer.send(lowering) fails e and e.code == "changed_elsewhere"
   })
+}
+
+test "a collected order can't be lowered until its tick is cleared" {
+  play(() => {
+    (organizer, (ali, ali_id)) = (open_kitchen(), invited("ali"))
+    order(ali, 1, meals: 4)
+    organizer.send(Server.planning.close(march(1)))
+    organizer.send(Server.packing.set_collected((march(1), ali_id), true))
+    expect lower_first_order(organizer, each(3, 0)) fails e and e.message.contains("collected")
+    expect owed(ali) == 30
+
+    organizer.send(Server.packing.set_collected((march(1), ali_id), false))
+    lower_first_order(organizer, 3)
+    expect owed(ali) == 22.50
+  })
+}
+
+fn lower_first_order(organizer: TestClient, meals: MealsOrNone) {
+  line = copy organizer.send(Server.office.report(march(1))).lines[0]
+  organizer.send(Server.office.lower_order(march(1), Seen.of(line), meals))
 }
