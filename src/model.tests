@@ -13,6 +13,7 @@ import ./helpers { at, march, open_kitchen, ordering, set_time_zone, usual_plan 
 import ./main { play }
 import ./office { OrderLine, Report }
 import ./orders { Choice }
+import ./packing
 import ./people { id_of }
 import ./planning
 import ./rows { Money, Plan }
@@ -39,6 +40,7 @@ type Step =
   | ask(Day, Family, Few)
   | cancel(Day, Family)
   | lower(Day, Family, Few)
+  | set_collected(Day, Family, Bool)
   | disable_and_enable(Family)
   | give(Day, Some)
   | record(Some)
@@ -67,7 +69,7 @@ data ModelEvening {
   is_free: Bool = false,
 }
 
-data ModelOrder { day: Int, family: Int, meals: Int, asked: Int }
+data ModelOrder { day: Int, family: Int, meals: Int, asked: Int, is_collected: Bool = false }
 data ModelGift { day: Int, meals: Int, is_confirmed: Bool }
 data Ticket { gift: Int, day: Int, family: Int }
 
@@ -132,9 +134,15 @@ fn Model.take_step(edit self, step: Step) -> Bool {
     }
     :lower(day, family, meals) => {
       i = @find_order(day, family) else return false
+      if @orders[i].is_collected { return false }
       if not (@covered(day, family) <= meals < @orders[i].meals) { return false }
       @orders[i] = ModelOrder { day, family, meals, asked: min(@orders[i].asked, meals) }
       @orders.retain(order => order.meals > 0)
+    }
+    :set_collected(day, family, is_collected) => {
+      i = @find_order(day, family) else return false
+      if @stage(day) is not :closed { return false }
+      @orders[i].is_collected = is_collected
     }
     :disable_and_enable(family) => {
       canceled = [1, 2, 3].filter(day => @may_cancel(day))
@@ -162,6 +170,7 @@ fn Model.take_step(edit self, step: Step) -> Bool {
     }
     :call_off(day) => {
       if @stage(day) is :removed { return false }
+      if @orders.any(order => order.day == day and order.is_collected) { return false }
       has_orders = @orders.any(order => order.day == day)
       @evenings[day - 1].stage = if has_orders { :called_off } else { :removed }
       @tickets.retain(ticket => ticket.day != day)
@@ -263,6 +272,13 @@ fn Cast.take_step(edit self, step: Step) -> Bool {
     :lower(day, family, meals) => {
       line = @line(day, family) else return false
       is_accepted(@organizer, Server.office.lower_order(march(day), Seen.of(line), meals))
+    }
+    :set_collected(day, family, is_collected) => {
+      line = @line(day, family) else return false
+      is_accepted(
+        @organizer,
+        Server.packing.set_collected((march(day), line.household), is_collected),
+      )
     }
     :disable_and_enable(family) => {
       id = id_of(@organizer, "family-{family}")
@@ -411,5 +427,14 @@ test "it agrees when an account is disabled, whatever has become of an evening" 
       first, second, :disable_and_enable(0), :bring_back(1), :bring_back(2), :ask(3, 0, 1), :outage,
       :disable_and_enable(1), :outage,
     ]
+  )
+}
+
+test "it agrees on what can be done to an order that's been collected" {
+  step =
+    each(Step.lower(1, 2, 3), :lower(1, 2, 0), :cancel(1, 2), :disable_and_enable(2), :call_off(1))
+  play_steps(
+    busy_start([0; 9])
+      + [:close(1), :set_collected(1, 2, true), step, :set_collected(1, 2, false), step]
   )
 }

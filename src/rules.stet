@@ -77,6 +77,13 @@ fn is_tick(old_row: Order?, new_row: Order?) -> Bool {
   order == Order { ..was, is_packed: order.is_packed, is_collected: order.is_collected }
 }
 
+pub fn collected_orders_stand(before: State, after: State) -> Bool {
+  after.orders.all_changes(before.orders, (_, old_row, new_row) => {
+    was = old_row else return true
+    not was.is_collected or new_row?.meals == was.meals
+  })
+}
+
 pub fn requests_are_own(before: State, after: State, tx: Tx) -> Bool {
   after.requests.all_changes(before.requests, (key, old_row, new_row) => {
     (was, now) = (inside(old_row).asked, inside(new_row).asked)

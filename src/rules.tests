@@ -148,6 +148,15 @@ test "the organizer can lower another family's order, and a packer can't" {
     .contains("only lower it")
 }
 
+test "an order keeps its meals while it's ticked as collected" {
+  var before = sample_state()
+  _ = before.orders.update((march(1), "ali"), it => { it.is_collected = true })
+  expect broken_from(before, "organizer", 15, db => force_order(edit db, "ali", 2, 2))
+    .contains("collected")
+  expect broken_from(before, "organizer", 15, db => force_cancel(edit db, "ali"))
+    .contains("collected")
+}
+
 test "a packer can tick another family's order, and a neighbor can't" {
   key = (march(1), "ali")
   expect broken_rule("packer", db => {

@@ -109,6 +109,12 @@ pub State is saved_state.Stored {
     )
     proved require orders_kept
 
+    collected_kept = tx.keeps_rule(
+      "an order keeps its meals while it's ticked as collected",
+      rules.collected_orders_stand(before, after),
+    )
+    proved require collected_kept
+
     requests_kept = tx.keeps_rule(
       "only a family asks for its meals to be covered, and only until orders close",
       rules.requests_are_own(before, after, tx),
