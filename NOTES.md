@@ -3,7 +3,6 @@
 ## Open questions
 The brief is silent on these. Each has the answer that the app gives today.
 
-- **May the organizer lower an order that's been collected?** Today they may, which takes those meals off the bill. Their table doesn't show that it was collected.
 - **How are two accounts with one name told apart?** Today they aren't, in the gift book, the bills or the packing list.
 - **Should the warning of a shortfall look ahead?** Today each open evening counts all the waiting gifts as its own. With 5 waiting, and 5 asked for on each of two evenings, neither warns until the first has closed.
 
@@ -39,7 +38,7 @@ The brief is silent on these. Each has the answer that the app gives today.
 ### Orders
 - A household has at most one order for an evening, and nobody else can place it or raise it.
 - The kitchen never takes orders for more meals than it can cook.
-- A family can't change its order once orders have closed. The organizer can still lower it, though not below what was covered.
+- A family can't change its order once orders have closed. The organizer can still lower it, though not below what was covered, and not while it's ticked as collected.
 - While an evening is called off, a family can cancel its order until that midnight, even after closing time, but can't place or change one.
 - A family that's short of gifts keeps its meals, and owes for them. The organizer can record a gift to make up the difference, or lower the order, though packers see an order being lowered.
 - An evening's price doesn't change while it has orders.

@@ -35,7 +35,7 @@ These hold for every input, taking Stet's store and sign-in on trust. They're ab
   These also run as guards on each change, and no change can trip one. Most of the proofs need the saved rows to be consistent. That's proved of a new server and after every change, and checked at run time when a release starts on another's rows.
 - **Matching closes every evening that's due,** and no other (src/matching.stet). That it's run on time is only tested.
 - **The arithmetic of sharing is fair** (src/sharing.stet). Given a line of requests, nobody gets more than they asked for, and a short round goes to those at the front. Given a list of gifts, none is overdrawn, and matching lists only confirmed ones. Putting the line in order is only tested.
-- **No mutation or job oversteps** (src/rules.stet). Only an organizer plans evenings, confirms gifts, records payments or renames someone else. Only a family places or raises its own order or request, and only until orders close. While an evening is called off, a family can only cancel, until its midnight. One that's still called off then can never be open or closed again, so it's never billed. A gift's meals and price never change, and it can't be removed while it's confirmed. An evening's price is fixed while it has orders, and its count of meals is the sum of those orders.
+- **No mutation or job oversteps** (src/rules.stet). Only an organizer plans evenings, confirms gifts, records payments or renames someone else. Only a family places or raises its own order or request, and only until orders close. While an evening is called off, a family can only cancel, until its midnight. One that's still called off then can never be open or closed again, so it's never billed. An order can't be lowered or removed while it's ticked as collected. A gift's meals and price never change, and it can't be removed while it's confirmed. An evening's price is fixed while it has orders, and its count of meals is the sum of those orders.
 - **Disabling an account removes its orders and requests** for the evenings that are taking orders or can still be brought back, so no gift can go to those. It leaves every other order and request, and all gifts and payments (src/people.stet).
 - **A bill adds up** (src/bills.stet). It has an amount for each of the household's orders and payments, and for nothing else. An order's is the price of the meals that weren't covered, or nothing unless its evening has closed. What's owed is the orders' sum less the payments'. The other figures on a bill's lines, and the organizer's table of all the balances, are only tested.
 - **A family or a packer is sent nothing of another's request, gift or payment** (src/privacy.stet). The packing list and the calendar are the same whatever anyone has asked, given or paid. A family's order and bill depend on nobody else's request or payment, and on no gift, so they can't say whose gift it had. A giver's list has how many of their own meals were used, and otherwise depends on no request, payment or other gift. A packer's list doesn't depend on that count either, which is all that matching can change about a gift.

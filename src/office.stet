@@ -14,7 +14,14 @@ import ./orders
 import ./rows { Evening, MealsOrNone, Order, Request }
 import ./state { State }
 
-pub data OrderLine { household: Text, name: Text, meals: Int, asked: Int, covered: Int }
+pub data OrderLine {
+  household: Text,
+  name: Text,
+  meals: Int,
+  asked: Int,
+  covered: Int,
+  is_collected: Bool,
+}
 
 pub OrderLine is fields.Fields
 
@@ -71,6 +78,7 @@ export mutation lower_order(
   key = (date, copy seen.value.household)
   order = db.orders.get(key) else fail calls.not_found("That order has been canceled.")
   if order.evening != date { panic("an order is saved under its own evening") }
+  orders.check_not_collected(order)
   line = order_line(db, staff, key.1, order)
   seen.check_unchanged(line)
   if meals >= order.meals {
@@ -129,6 +137,7 @@ fn order_line(db: State, staff: Staff, household: Str, order: Order) -> OrderLin
     meals: order.meals,
     asked: request.meals_wanted(calendar.evening(db, order.evening).plan),
     covered: request.covered,
+    is_collected: order.is_collected,
   }
 }
 

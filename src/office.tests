@@ -3,7 +3,7 @@ import server/scenarios { TestClient, wait }
 import ./account { joined }
 import ./helpers { give, give_and_pay, march, open_kitchen, order, owed }
 import ./main { play }
-import ./people { invited }
+import ./people { id_of, invited }
 import ./planning
 import ./packing
 
@@ -107,6 +107,21 @@ test "a collected order can't be lowered until its tick is cleared" {
     organizer.send(Server.packing.set_collected((march(1), ali_id), false))
     lower_first_order(organizer, 3)
     expect owed(ali) == 22.50
+  })
+}
+
+test "the organizer sees which orders are collected, and is told why one can't be lowered"
+    with test_tabs {
+  play(() => {
+    organizer = short_evening()
+    organizer.send(Server.planning.close(march(1)))
+    organizer.send(Server.packing.set_collected((march(1), id_of(organizer, "bashir")), true))
+    tab = organizer.open_tab("/kitchen/evenings/2027-03-01")
+    expect tab.texts(css("tbody tr > :nth-child(5)")) == ["–", "Collected", "–"]
+    tab.click("Lower bashir's order")
+    tab.type("Meals to keep", "1")
+    tab.click("Lower it")
+    expect tab.has_text(css("dialog"), "has been collected, so its meals stay on the bill")
   })
 }
 

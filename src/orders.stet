@@ -127,10 +127,20 @@ fn save(edit db: State, tx: Tx, date: Date, choice: Choice) {
 
 pub fn remove(edit db: State, key: OrderKey) {
   order = db.orders.get(key) else return
+  check_not_collected(order)
   evening = calendar.evening(db, order.evening)
   db.evenings.put(order.evening, Evening { ..evening, ordered: evening.ordered - order.meals })
   db.orders.remove(key)
   db.requests.remove(key)
+}
+
+pub fn check_not_collected(order: Order) {
+  if order.is_collected {
+    fail calls.invalid(
+      "That order has been collected, so its meals stay on the bill. "
+        + "If the tick is a mistake, clear it on the packing list first."
+    )
+  }
 }
 
 // Adds the meals to the evening's count, or refuses if the kitchen can't cook that many more.

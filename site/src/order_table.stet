@@ -14,6 +14,7 @@ pub view OrderTable(date: Date, lines: List<OrderLine>) {
     column("meals", "Meals"),
     column("asked", "Asked"),
     column("covered", "Covered"),
+    column("is_collected", "Collected", searchable: false),
     data_table.actions_column("Lower", width: 90),
   ]
   live table = data_table.table(lines, line => copy line.household, @columns, default_sort: "name")
@@ -22,6 +23,8 @@ pub view OrderTable(date: Date, lines: List<OrderLine>) {
     view cell(line, field) {
       match field {
         "asked" | "covered" if line.asked == 0 => <span class="muted">"–"</span>
+        "is_collected" if line.is_collected => <span class="badge success">"Collected"</span>
+        "is_collected" => <span class="muted">"–"</span>
         "actions" => if line.covered < line.meals {
           <button
             class="ghost small"
