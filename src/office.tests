@@ -1,8 +1,10 @@
+import calls { Edit }
 import test_tabs { css }
 import server/scenarios { TestClient, wait }
 import ./account { joined }
 import ./helpers { give, give_and_pay, march, open_kitchen, order, owed }
 import ./main { play }
+import ./orders { Choice }
 import ./people { id_of, invited }
 import ./planning
 import ./packing
@@ -40,6 +42,30 @@ test "the organizer is warned of a shortfall, closes orders and sees who was cov
     tab.visit("/kitchen/evenings")
     expect tab.texts(css("tbody tr > :nth-child(n+3)"))[..8]
       == ["Orders closed", "10 of 20", "6", "3", "Taking orders", "0 of 20", "0", "0"]
+  })
+}
+
+// What the evening's screen has under "Gift meals waiting", and the first sentence of any warning.
+fn outlook(organizer: TestClient, day: Int) -> Text {
+  tab = organizer.open_tab("/kitchen/evenings/{march(day)}")
+  shown =
+    [copy tab.texts(css(".stats dd"))[3]] + tab.texts(css(".alert")).map(it => Text(it.cut('.').0))
+  tab.close()
+  shown.join(", ")
+}
+
+test "an open evening doesn't count the gifts that an earlier one will use" with test_tabs {
+  play(() => {
+    (organizer, ali, giver) = (open_kitchen(), joined("ali"), joined("giver"))
+    give_and_pay(giver, organizer, 1, meals: 5)
+    for day in 1..=2 { order(ali, day, meals: 5, asked: 5) }
+    expect outlook(organizer, 1) == "5"
+    expect outlook(organizer, 2) == "0, Gifts are 5 meals short"
+    give_and_pay(giver, organizer, 2, meals: 3)
+    expect outlook(organizer, 2) == "3, Gifts are 2 meals short"
+    change = Edit.of(Choice { meals: 5, asked: 5 }, Choice { meals: 5, asked: 4 })
+    _ = ali.send(Server.orders.change(march(1), change))
+    expect outlook(organizer, 2) == "4, Gifts are 1 meal short"
   })
 }
 
