@@ -227,6 +227,21 @@ fn Model.oldest_gift(self, day: Int) -> Int? {
   none
 }
 
+// For an open evening, this closes the earlier ones in a copy of the model, and sees what's left.
+fn Model.gifts_waiting(self, day: Int) -> Int {
+  var future = copy self
+  for earlier in 1..day {
+    if @stage(day) is :open and @stage(earlier) is :open { future.hand_out_tickets(earlier) }
+  }
+
+  var meals = 0
+  for i, gift in @gifts {
+    if gift.is_confirmed and gift.day <= day { meals += gift.meals - future.used(i) }
+  }
+
+  meals
+}
+
 // ## The server
 
 data Cast { organizer: TestClient, giver: TestClient, families: List<TestClient> }
@@ -335,6 +350,7 @@ fn Cast.expect_same_as(self, model: Model) {
     if model.stage(day) is :removed { continue }
     report = @organizer.send(Server.office.report(march(day)))
     expect report.summary.listing.phase == model.phase(day)
+    expect report.gifts_waiting == model.gifts_waiting(day)
     expect report.lines.map(it => "{it.name}: {it.meals} {it.asked} {it.covered}").sorted()
       == model.orders
         .filter(it => it.day == day)
@@ -437,4 +453,14 @@ test "it agrees on what can be done to an order that's been collected" {
     busy_start([0; 9])
       + [:close(1), :set_collected(1, 2, true), step, :set_collected(1, 2, false), step]
   )
+}
+
+test "it agrees on the gifts that would be left when there are enough for the first evenings" (
+  asks: [Few; 9],
+  gifts: [(Day, Some); 6],
+  steps: [Step; 4],
+) {
+  set_time_limit(3m)
+  giving = gifts.flat_map(((day, meals)) => [Step.give(day, meals), :confirm(0)])
+  play_steps(busy_start(asks) + giving + steps)
 }
