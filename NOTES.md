@@ -4,7 +4,6 @@
 The brief is silent on these. Each has the answer that the app gives today.
 
 - **How are two accounts with one name told apart?** Today they aren't, in the gift book, the bills or the packing list.
-- **Should the warning of a shortfall look ahead?** Today each open evening counts all the waiting gifts as its own. With 5 waiting, and 5 asked for on each of two evenings, neither warns until the first has closed.
 
 ## Rules that always hold
 
@@ -49,6 +48,7 @@ The brief is silent on these. Each has the answer that the app gives today.
 - Times are on the kitchen's clock. Orders close on the evening's own day, no later than pickup. The organizer can move that time until it comes, even while the evening is called off. They can close the next evening early, and can't reopen it.
 - Changing the time zone moves every evening's closing and midnight, unless it's called off and its midnight has come. Orders that have closed stay closed, and any that are past their time on the new clock close at once.
 - A gift that's confirmed after orders close still helps that evening, until its midnight.
+- An open evening's warning of a shortfall, and its "Gift meals waiting", count only the confirmed gifts that would be left for it if each earlier open evening closed now, in order, with its present requests.
 - A gift covers meal for meal, even if a later evening's price is different. It may cover its own giver's request.
 - A giver can take a gift back until it's confirmed. The organizer can undo confirming it until any of it is used. Canceling an order leaves its gift.
 - If the evening that a giver has picked is called off, ends or is made free while their form is open, the form moves to the next one that they can give for.

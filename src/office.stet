@@ -11,7 +11,7 @@ import ./evenings { Listing }
 import ./facts
 import ./gift_book
 import ./orders
-import ./rows { Evening, MealsOrNone, Order, Request }
+import ./rows { Evening, Gift, MealsOrNone, Order, Request }
 import ./state { State }
 
 pub data OrderLine {
@@ -32,7 +32,8 @@ pub data Schedule { today: Date, evenings: List<Summary>, suggested: (Date, Date
 
 pub data GiftUsed { key id: Text, giver: Text, meals: Int }
 
-// `gifts_waiting` is the confirmed gift meals that this evening could still use.
+// `gifts_waiting` is the confirmed gift meals that this evening could still use. If it's open,
+// that leaves out those that the earlier open evenings would use if they closed now.
 pub data Report {
   summary: Summary,
   lines: List<OrderLine>,
@@ -52,12 +53,11 @@ export query schedule(staff: Staff, now: Now, db: State) -> Schedule {
 
 export query report(staff: Staff, now: Now, db: State, date: Date) -> Report {
   lines = order_lines(db, staff, date)
-  usable = db.gifts.all().values().filter(gift => gift.is_usable_on(date))
   Report {
     summary: summary(db, date, lines, now),
     lines,
     gifts_used: gifts_used(db, date),
-    gifts_waiting: usable.sum(gift => gift.unused()),
+    gifts_waiting: gifts_waiting(db, staff, date),
     may_close: calendar.is_next_to_close(db, date, now),
   }
 }
@@ -111,6 +111,25 @@ fn summary(db: State, date: Date, lines: [OrderLine], now: Moment) -> Summary {
     asked: lines.sum(line => line.asked),
     covered: lines.sum(line => line.covered),
   }
+}
+
+// Any gift that an earlier evening can use would do for a later one too, so it's enough to count.
+fn gifts_waiting(db: State, staff: Staff, date: Date) -> Int {
+  gifts = db.gifts.all().values()
+  var spoken_for = 0
+  if calendar.evening(db, date).status is :open {
+    for (earlier, evening) in db.evenings.all().before(date).to_list() {
+      if evening.status is not :open { continue }
+      asked = order_lines(db, staff, earlier).sum(line => line.asked)
+      spoken_for = min(spoken_for + asked, usable_meals(gifts, earlier))
+    }
+  }
+
+  usable_meals(gifts, date) - spoken_for
+}
+
+fn usable_meals(gifts: [Gift], date: Date) -> Int {
+  gifts.sum(gift => if gift.is_usable_on(date) { gift.unused() } else { 0 })
 }
 
 fn order_lines(db: State, staff: Staff, date: Date) -> List<OrderLine> {
