@@ -1,0 +1,76 @@
+// Telling apart accounts that have the same name.
+import calls { Edit, Seen }
+import test_tabs { css }
+import server/scenarios { TestClient }
+import ./account { joined }
+import ./helpers { give, give_and_pay, march, open_kitchen, order }
+import ./ledger
+import ./main { play }
+import ./people { id_of, invited }
+import ./planning
+import ./rows { Money }
+
+with scenarios
+
+// Each name gets an account, from a@example.com on, which orders, gives a meal that's used, and
+// promises two more. March 1 has then closed. Returns the organizer and the families.
+fn families_named(names: [Str]) -> (TestClient, List<TestClient>) {
+  organizer = open_kitchen()
+  var families = List<TestClient>()
+  for i, name in names {
+    login = ["a", "b", "c", "d"][i]
+    family = joined(login)
+    _ = family.send(Server.account.rename(Edit.of(login, name)))
+    order(family, 1, meals: 2, asked: 1)
+    give_and_pay(family, organizer, 1, meals: 1)
+    _ = give(family, 1, meals: 2)
+    families.push(family)
+  }
+
+  organizer.send(Server.planning.close(march(1)))
+  (organizer, families)
+}
+
+const first = "Family A (a@example.com)"
+const shown: List<Text> = [first, "family a (b@example.com)", "Family B"]
+
+test "the organizer's screens have the emails of two accounts with one name, and no other"
+    with test_tabs {
+  play(() => {
+    (organizer, _) = families_named(["Family A", "family a", "Family B"])
+    tab = organizer.open_tab("/kitchen/gifts")
+    expect tab.texts(css(".unpaid strong")) == shown
+    expect tab.texts(css("tbody tr > :first-child")) == shown
+    tab.visit("/kitchen/bills")
+    expect tab.texts(css("tbody tr > :first-child")) == shown
+    tab.click(first)
+    expect tab.texts(css("h1")) == [first]
+    tab.visit("/kitchen/evenings/2027-03-01")
+    expect tab.texts(css("tbody tr > :first-child")) == shown
+    expect tab.texts(css(".used li > div")) == shown
+
+    for client in [invited("pat", :packer).0, organizer] {
+      packing = client.open_tab("/packing")
+      expect packing.count(css("tbody tr")) == 3
+        and not packing.received_text().contains("@example.com")
+    }
+  })
+}
+
+test "so do their dialogs" with test_tabs {
+  play(() => {
+    (organizer, _) = families_named(["Family A", "family a"])
+    id = id_of(organizer, "a")
+    organizer.send(Server.ledger.record_payment(id, Seen.of(Money(0)), 5))
+    for (path, button) in [
+      ("gifts", "Confirm {first}'s $15.00"),
+      ("gifts", "Remove {first}'s $15.00"),
+      ("bills/{id}", "Remove $5.00"),
+      ("evenings/2027-03-01", "Lower {first}'s order"),
+    ] {
+      tab = organizer.open_tab("/kitchen/{path}")
+      tab.click(button)
+      expect tab.has_text(css("dialog"), first)
+    }
+  })
+}
