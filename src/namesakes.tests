@@ -3,9 +3,14 @@ import calls { Edit, Seen }
 import test_tabs { css }
 import server/scenarios { TestClient }
 import ./account { joined }
+import ./bills
+import ./gift_book
+import ./gifts
 import ./helpers { give, give_and_pay, march, open_kitchen, order }
 import ./ledger
 import ./main { play }
+import ./office
+import ./packing
 import ./people { id_of, invited }
 import ./planning
 import ./rows { Money }
@@ -71,6 +76,48 @@ test "so do their dialogs" with test_tabs {
       tab = organizer.open_tab("/kitchen/{path}")
       tab.click(button)
       expect tab.has_text(css("dialog"), first)
+    }
+  })
+}
+
+// Names that match have the same `group`.
+table Name           | text: Str      | group: Int {
+  plain              | "Émile Ali"    | 1
+  lower              | "émile ali"    | 1
+  upper              | "ÉMILE ALI"    | 1
+  padded             | "  Émile Ali " | 1
+  joined_up          | "ÉmileAli"     | 2
+  unaccented         | "Emile Ali"    | 3
+  like_the_organizer | "organizer"    | 4
+}
+
+test "just the accounts whose names match have an email, and only for the organizer" (
+  names: [Name; 4],
+) {
+  set_time_limit(2m)
+  play(() => {
+    (organizer, families) = families_named(names.map(name => name.text))
+    packer = invited("pat", :packer).0
+    for i, login in ["a", "b", "c", "d"] {
+      has_namesake =
+        names[i] is :like_the_organizer or names.count(it => it.group == names[i].group) > 1
+      for reply in [
+        organizer.post_call(Server.gift_book.list()),
+        organizer.post_call(Server.ledger.balances()),
+        organizer.post_call(Server.ledger.bill(id_of(organizer, login))),
+        organizer.post_call(Server.office.report(march(1))),
+      ] {
+        expect reply.contains("{login}@example.com") == has_namesake
+      }
+
+      for reply in [
+        families[i].post_call(Server.bills.mine()),
+        families[i].post_call(Server.gifts.mine()),
+        packer.post_call(Server.packing.list(march(1))),
+        organizer.post_call(Server.packing.list(march(1))),
+      ] {
+        expect reply.status() == 200 and not reply.contains("@")
+      }
     }
   })
 }
