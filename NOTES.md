@@ -3,7 +3,6 @@
 ## Open questions
 The brief is silent on these. Each has the answer that the app gives today.
 
-- **How are two accounts with one name told apart?** Today they aren't, in the gift book, the bills or the packing list.
 
 ## Rules that always hold
 
@@ -62,5 +61,6 @@ The brief is silent on these. Each has the answer that the app gives today.
 - Bags can be ticked only once orders have closed. Lowering an order clears its Packed tick, and a packer who may not have noticed is stopped once and told.
 - An evening can be called off until a bag has been collected. With no orders it leaves the calendar. Otherwise it stays, even if they're all canceled, and can be brought back until its midnight, once the organizer confirms that its orders will stand and be billed. Nobody is emailed.
 - Disabling an account cancels its orders and requests for evenings whose orders haven't closed, and for called-off evenings that can still be brought back. The organizer is told so before confirming. Its other orders, gifts and payments stay, and enabling it restores no order.
+- Where accounts' names match, ignoring case and spaces at either end, the organizer's gift book, bills and evening tables show each one's email too, as do their dialogs. That counts every account, even one that's disabled or only invited. The packing list never has an email.
 - An invitation can't be withdrawn while a payment is recorded for it.
 - Changing the currency changes how every amount is labeled, and converts nothing.

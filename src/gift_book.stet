@@ -2,10 +2,11 @@
 import calls
 import fields
 import time { Date }
-import server/backend { Staff, Tx }
+import server/backend { Request, Staff, Tx }
 import ./account { UserName }
 import ./calendar
 import ./matching
+import ./namesakes { Labels }
 import ./rows { Gift, GiftMeals, Money }
 import ./state { State }
 
@@ -23,10 +24,14 @@ pub data Entry {
 pub Entry is fields.Fields
 
 // The oldest comes first, which is the order in which they're used.
-export query list(_staff: Staff, db: State) -> List<Entry> {
+export query list(staff: Staff, request: Request) -> List<Entry> {
+  namesakes.read(staff, request, (db, labels) => entries(db, labels))
+}
+
+fn entries(db: State, labels: Labels) -> List<Entry> {
   db.gifts.all().to_list().map(((id, gift)) => Entry {
     id,
-    giver: giver_name(db, gift),
+    giver: giver_name(labels, gift),
     given_on: calendar.today(db, gift.given_at),
     evening: gift.evening,
     meals: gift.meals,
@@ -36,9 +41,9 @@ export query list(_staff: Staff, db: State) -> List<Entry> {
   })
 }
 
-pub fn giver_name(db: State, gift: Gift) -> Text {
+pub fn giver_name(labels: Labels, gift: Gift) -> Text {
   match gift.giver {
-    :household(id) => account.name_of(db, id)
+    :household(id) => labels.of(id)
     :in_person(name) => "{name} (in person)"
   }
 }

@@ -1,10 +1,11 @@
 // The organizer's record of what each family owes and has paid.
 import calls { Seen }
 import fields
-import server/backend { Staff, Tx, User }
+import server/backend { Request, Staff, Tx, User }
 import server/private_rows { Private }
 import ./access
 import ./bills { Bill }
+import ./namesakes { Labels }
 import ./rows { Amount, Money, Payment }
 import ./state { State }
 
@@ -13,14 +14,18 @@ pub data Balance { household: Text, name: Text, meals: Int, covered: Int, paid: 
 pub Balance is fields.Fields
 
 // This leaves out the households that have neither ordered nor paid.
-export query balances(staff: Staff, db: State) -> List<Balance> {
+export query balances(staff: Staff, request: Request) -> List<Balance> {
+  namesakes.read(staff, request, (db, labels) => balances_in(db, staff, labels))
+}
+
+fn balances_in(db: State, staff: Staff, labels: Labels) -> List<Balance> {
   db.names.all().keys().filter_map(household => {
     bill = bills.bill_of(db, User.of_staff(staff), household)
     if bill.charges.is_empty() and bill.receipts.is_empty() { return none }
     billed = bill.charges.filter(charge => charge.status is :closed)
     Balance {
       household,
-      name: bill.name,
+      name: labels.of(household),
       meals: billed.sum(charge => charge.meals),
       covered: billed.sum(charge => charge.covered),
       paid: bill.paid,
@@ -29,12 +34,16 @@ export query balances(staff: Staff, db: State) -> List<Balance> {
   })
 }
 
-export query bill(staff: Staff, db: State, household: Text) -> Bill {
+export query bill(staff: Staff, request: Request, household: Text) -> Bill {
+  namesakes.read(staff, request, (db, labels) => labeled_bill(db, staff, labels, household))
+}
+
+fn labeled_bill(db: State, staff: Staff, labels: Labels, household: Str) -> Bill {
   claim if succeeds and db.is_valid() and access.may_organize(User.of_staff(staff)) {
     bills.is_bill_of(result, db, household)
   }
 
-  known_bill(db, staff, household)
+  Bill { ..known_bill(db, staff, household), name: labels.of(household) }
 }
 
 // `paid_so_far` keeps two organizers from both writing down the same payment.

@@ -54,7 +54,7 @@ test "the organizer's screens have the emails of two accounts with one name, and
     expect tab.texts(css("tbody tr > :first-child")) == shown
     expect tab.texts(css(".used li > div")) == shown
 
-    for client in [invited("pat", :packer).0, organizer] {
+    for client in [invited("pat", :packer).0, invited("omar", :organizer).0] {
       packing = client.open_tab("/packing")
       expect packing.count(css("tbody tr")) == 3
         and not packing.received_text().contains("@example.com")

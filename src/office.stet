@@ -2,14 +2,14 @@
 import calls { Seen }
 import fields
 import time { Date }
-import server/backend { Now, Staff, User }
+import server/backend { Now, Staff, Tx, User }
 import server/private_rows { Private }
 import ./access
-import ./account
 import ./calendar
 import ./evenings { Listing }
 import ./facts
 import ./gift_book
+import ./namesakes { Labels }
 import ./orders
 import ./rows { Evening, Gift, MealsOrNone, Order, Request }
 import ./state { State }
@@ -47,16 +47,19 @@ export query schedule(staff: Staff, now: Now, db: State) -> Schedule {
   first_fast = db.kitchen?.first_fast else today
   first = max(first_fast, max(today, dates.last() else today).plus_days(1) else today)
   last = max(first, first_fast.plus_days(29) else first)
-  summaries = dates.map(date => summary(db, date, order_lines(db, staff, date), now))
+  summaries = dates.map(date => summary(db, staff, date, now))
   Schedule { today, evenings: summaries, suggested: (first, last) }
 }
 
-export query report(staff: Staff, now: Now, db: State, date: Date) -> Report {
-  lines = order_lines(db, staff, date)
+export query report(staff: Staff, now: Now, request: backend.Request, date: Date) -> Report {
+  namesakes.read(staff, request, (db, labels) => report_on(db, staff, labels, date, now))
+}
+
+fn report_on(db: State, staff: Staff, labels: Labels, date: Date, now: Moment) -> Report {
   Report {
-    summary: summary(db, date, lines, now),
-    lines,
-    gifts_used: gifts_used(db, date),
+    summary: summary(db, staff, date, now),
+    lines: order_lines(db, staff, labels, date),
+    gifts_used: gifts_used(db, labels, date),
     gifts_waiting: gifts_waiting(db, staff, date),
     may_close: calendar.is_next_to_close(db, date, now),
   }
@@ -66,6 +69,7 @@ export query report(staff: Staff, now: Now, db: State, date: Date) -> Report {
 export mutation lower_order(
   staff: Staff,
   edit db: State,
+  edit tx: Tx,
   date: Date,
   seen: Seen<OrderLine>,
   meals: MealsOrNone,
@@ -79,7 +83,7 @@ export mutation lower_order(
   order = db.orders.get(key) else fail calls.not_found("That order has been canceled.")
   if order.evening != date { panic("an order is saved under its own evening") }
   orders.check_not_collected(order)
-  line = order_line(db, staff, key.1, order)
+  line = order_line(db, staff, namesakes.labels(staff, db, tx.members), key.1, order)
   seen.check_unchanged(line)
   if meals >= order.meals {
     fail calls.invalid("Enter fewer than {order.meals}.", field: "meals")
@@ -103,13 +107,13 @@ export mutation lower_order(
   }))
 }
 
-fn summary(db: State, date: Date, lines: [OrderLine], now: Moment) -> Summary {
-  evening = calendar.evening(db, date)
+fn summary(db: State, staff: Staff, date: Date, now: Moment) -> Summary {
+  (evening, requests) = (calendar.evening(db, date), requests_on(db, staff, date))
   Summary {
     listing: evenings.listing(db, date, evening, now),
     ordered: evening.ordered,
-    asked: lines.sum(line => line.asked),
-    covered: lines.sum(line => line.covered),
+    asked: requests.sum(request => Int(request.meals_wanted(evening.plan))),
+    covered: requests.sum(request => Int(request.covered)),
   }
 }
 
@@ -120,7 +124,8 @@ fn gifts_waiting(db: State, staff: Staff, date: Date) -> Int {
   if calendar.evening(db, date).status is :open {
     for (earlier, evening) in db.evenings.all().before(date).to_list() {
       if evening.status is not :open { continue }
-      asked = order_lines(db, staff, earlier).sum(line => line.asked)
+      asked =
+        requests_on(db, staff, earlier).sum(request => Int(request.meals_wanted(evening.plan)))
       spoken_for = min(spoken_for + asked, usable_meals(gifts, earlier))
     }
   }
@@ -132,11 +137,22 @@ fn usable_meals(gifts: [Gift], date: Date) -> Int {
   gifts.sum(gift => if gift.is_usable_on(date) { gift.unused() } else { 0 })
 }
 
-fn order_lines(db: State, staff: Staff, date: Date) -> List<OrderLine> {
-  db.orders.all().under(date).to_list().map(((key, order)) => order_line(db, staff, key.1, order))
+fn requests_on(db: State, staff: Staff, date: Date) -> List<Request> {
+  db.orders.all().under(date).keys().map(key => request_of(db, staff, date, key.1))
 }
 
-fn order_line(db: State, staff: Staff, household: Str, order: Order) -> OrderLine {
+fn request_of(db: State, staff: Staff, date: Date, household: Str) -> Request {
+  access.request(db, User.of_staff(staff), date, household) else panic("every order has a request")
+}
+
+fn order_lines(db: State, staff: Staff, labels: Labels, date: Date) -> List<OrderLine> {
+  db.orders.all()
+    .under(date)
+    .to_list()
+    .map(((key, order)) => order_line(db, staff, labels, key.1, order))
+}
+
+fn order_line(db: State, staff: Staff, labels: Labels, household: Str, order: Order) -> OrderLine {
   spec key = (order.evening, copy household)
   claim if succeeds { result.covered == facts.covered(db.requests, key) }
   claim if succeeds {
@@ -148,11 +164,10 @@ fn order_line(db: State, staff: Staff, household: Str, order: Order) -> OrderLin
       }
   }
 
-  request = access.request(db, User.of_staff(staff), order.evening, household)
-    else panic("every order has a request")
+  request = request_of(db, staff, order.evening, household)
   OrderLine {
     household,
-    name: account.name_of(db, household),
+    name: labels.of(household),
     meals: order.meals,
     asked: request.meals_wanted(calendar.evening(db, order.evening).plan),
     covered: request.covered,
@@ -160,9 +175,9 @@ fn order_line(db: State, staff: Staff, household: Str, order: Order) -> OrderLin
   }
 }
 
-fn gifts_used(db: State, date: Date) -> List<GiftUsed> {
+fn gifts_used(db: State, labels: Labels, date: Date) -> List<GiftUsed> {
   db.draws.all().under(date).values().map(draw => {
     gift = db.gifts.get(draw.gift_id) else panic("a gift that's been used is never removed")
-    GiftUsed { id: draw.gift_id, giver: gift_book.giver_name(db, gift), meals: draw.meals }
+    GiftUsed { id: draw.gift_id, giver: gift_book.giver_name(labels, gift), meals: draw.meals }
   })
 }

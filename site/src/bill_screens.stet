@@ -45,7 +45,7 @@ view TheirBillScreen(household: Text) at "/kitchen/bills/{household}" in Office 
   live paid_so_far = calls.deciding_on(@bill.paid)
 
   fn remove(receipt: Receipt) {
-    question = "Remove the payment of {locale.money(receipt.amount, @currency)}?"
+    question = "Remove {@bill.name}'s payment of {locale.money(receipt.amount, @currency)}?"
     if await dialog.confirm(question, accept: "Remove it", is_destructive: true) {
       await Server.ledger.remove_payment(household, receipt.id)
     }

@@ -80,7 +80,7 @@ view UnpaidRow(gift: Entry, currency: Str) {
 
 view ConfirmedTable(gifts: List<Entry>, currency: Str) {
   live columns = [
-    column("giver", "From"),
+    column("giver", "From", cell_class: "wrap"),
     column("given_on", "Given"),
     column("evening", "First evening"),
     column("amount", "Paid"),
