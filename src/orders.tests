@@ -225,3 +225,19 @@ test "if an evening fills up while an order is being repeated, the family is tol
     expect ali.send(Server.orders.meals_by_evening()).size == 2
   })
 }
+
+test "a count's message goes once the plus button has corrected the count" with test_tabs {
+  play(() => {
+    (_, ali) = (open_kitchen(), joined("ali"))
+    tab = ali.open_tab("/evenings/2027-03-01")
+    (field, typed, button) = each(
+      ("Gift meals", "-1", "Gift meals: one more"),
+      ("Meals to be covered", "2", "Meals for your household: one more"),
+    )
+    tab.type(field, typed)
+    tab.click("Place order")
+    expect tab.count(css(".field-error")) == 1
+    tab.click(button)
+    expect tab.texts(css(".field-error")).is_empty()
+  })
+}
