@@ -97,3 +97,51 @@ test "a gift is given as it was typed, or not at all" (gift: TypedGift) {
     }
   })
 }
+
+// ## Correcting a count with the buttons
+
+type Form = new_order | changed_order | gift
+type Small = Int where -1 <= it <= 4
+
+// `count` is a position among the form's counts, and wraps around.
+data Press { count: u8, is_plus: Bool }
+
+// The counts' labels, each with the least that it may be.
+fn counts_in(form: Form) -> List<(Str, Int)> {
+  match form {
+    :new_order => [("Meals for your household", 1), ("Meals to be covered", 0), ("Gift meals", 0)]
+    :changed_order => [("Meals for your household", 1), ("Meals to be covered", 0)]
+    :gift => [("Gift meals", 1)]
+  }
+}
+
+fn is_valid(tab: BrowserTab, label: Str, least: Int) -> Bool {
+  count = tab.value(label).to_int() else panic("only numbers are typed")
+  if label != "Meals to be covered" { return least <= count }
+  least <= count and is_valid(tab, "Meals for your household", max(1, count))
+}
+
+test "no count that's valid has a message, whichever buttons have corrected it" (
+  form: Form,
+  typed: [Small; 3],
+  presses: [Press; 6],
+) {
+  set_time_limit(2m)
+  play(() => {
+    (ali, counts) = (family_at_large_kitchen(), counts_in(form))
+    if form is :changed_order { order(ali, 1, meals: 12, asked: 6) }
+    tab = ali.open_tab(if form is :gift { "/gifts" } else { "/evenings/2027-03-01" })
+    if form is :changed_order { tab.click("Change") }
+    submit(tab, List.filled_by(counts.size, i => (counts[i].0, Int(typed[i]))))
+    if not is_refused(tab) { return }
+
+    for press in presses {
+      button =
+        "{counts[press.count % counts.size].0}: one {if press.is_plus { "more" } else { "fewer" }}"
+      if tab.is_disabled(button) { continue }
+      tab.click(button)
+      rows = tab.texts(css(".stepper:has(.field-error) strong"))
+      expect counts.all(((label, least)) => not (rows.has(label) and is_valid(tab, label, least)))
+    }
+  })
+}
