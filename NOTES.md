@@ -53,7 +53,7 @@ The brief is silent on these. Each has the answer that the app gives today.
 - If the evening that a giver has picked is called off, ends or is made free while their form is open, the form moves to the next one that they can give for.
 - A gift that the organizer records in person is confirmed at once, and is for the next evening to be served that has a price. It's refused if there's none.
 - A free evening's order form offers neither asking nor giving. A request that reaches it anyway, as when an order is repeated, is ignored and isn't shown. Any gift or cover that's already saved for it stays.
-- An order is for 1 to 30 meals, and a gift for 1 to 500. A typed count outside those is refused, as is a request for more meals than the order. The minus button lowers the request along with the order.
+- An order is for 1 to 30 meals, and a gift for 1 to 500. A typed count outside those is refused, as is a request for more meals than the order. The minus button lowers the request along with the order. A count's message goes once either button makes the count valid.
 - A household can have up to 60 gifts that aren't paid for.
 - Gift meals don't count toward what the kitchen can cook, since they pay for meals that others order.
 - Changing an order keeps its place in line.

@@ -65,6 +65,7 @@ h2 { font-family: var(--font-heading); font-size: 1.35rem }
 /* The second row is kept for a message, so that one can come and go without moving the form's button. */
 .stepper { display: grid; grid-template: auto minmax(1.25rem, auto) / 1fr auto auto auto; align-items: center; gap: 0 .25rem; margin-block-end: -.75rem }
 .stepper > div { padding-inline-end: .75rem }
+.stepper > span { display: contents }
 .stepper > div small { display: block; max-width: 24rem; color: var(--muted-foreground) }
 .stepper .field-error { grid-area: 2 / 1 / auto / -1; margin: 0; line-height: 1.25rem; text-align: end }
 .stepper button { width: 2.5rem; height: 2.5rem; border-radius: 50% }

@@ -149,7 +149,10 @@ fn make_room(edit db: State, date: Date, meals: Meals) {
   room = evening.plan.capacity - evening.ordered
   if room == 0 { fail calls.invalid("The kitchen is full that evening.") }
   if meals > room {
-    fail calls.invalid("The kitchen only has room for {room.with_noun("meal", "meals")} for you.")
+    fail calls.invalid(
+      "The kitchen only has room for {room.with_noun("meal", "meals")} for you.",
+      field: "meals",
+    )
   }
 
   db.evenings.put(date, Evening { ..evening, ordered: evening.ordered + meals })

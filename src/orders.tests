@@ -219,9 +219,10 @@ test "if an evening fills up while an order is being repeated, the family is tol
     tab.click("Tick them all")
     tab.set_network(:late_request(2s))
     tab.click("Order for 2 evenings")
-    order(bashir, 3, meals: 20)
+    (taken, reason) = each((20, "is full that evening"), (18, "only has room for 2 meals for you"))
+    order(bashir, 3, meals: taken)
     wait(30s)
-    expect tab.is_visible("Wed, Mar 3: The kitchen is full that evening.")
+    expect tab.is_visible("Wed, Mar 3: The kitchen {reason}.")
     expect ali.send(Server.orders.meals_by_evening()).size == 2
   })
 }
@@ -239,5 +240,17 @@ test "a count's message goes once the plus button has corrected the count" with 
     expect tab.count(css(".field-error")) == 1
     tab.click(button)
     expect tab.texts(css(".field-error")).is_empty()
+  })
+}
+
+test "so does the message that the kitchen hasn't room for that many" with test_tabs {
+  play(() => {
+    (_, ali) = (open_kitchen(), joined("ali"))
+    tab = ali.open_tab("/evenings/2027-03-01")
+    tab.type("Meals for your household", "21")
+    tab.click("Place order")
+    expect tab.is_visible("The kitchen only has room for 20 meals for you.")
+    tab.click("Meals for your household: one fewer")
+    expect not tab.screen().contains("only has room")
   })
 }

@@ -143,5 +143,11 @@ test "no count that's valid has a message, whichever buttons have corrected it" 
       rows = tab.texts(css(".stepper:has(.field-error) strong"))
       expect counts.all(((label, least)) => not (rows.has(label) and is_valid(tab, label, least)))
     }
+
+    // Drawing a field afresh loses nothing, and the form can still be sent.
+    expect tab.texts(css("#notices")).all(text => text.is_blank())
+    are_valid = counts.all(((label, least)) => is_valid(tab, label, least))
+    tab.click(css("form button.primary"))
+    expect is_refused(tab) == not are_valid
   })
 }

@@ -37,6 +37,7 @@ pub view RepeatDialog(choice: Choice, currency: Str, on.close) {
       await Server.orders.place(evening.date, price, choice, none) catch error {
         fail calls.CallError {
           ..error,
+          field: none,
           message: "{words.short_day(evening.date)}: {error.message}",
         }
       }

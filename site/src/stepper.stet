@@ -14,6 +14,23 @@ pub view Stepper(
   children: view(),
   ...input,
 ) {
+  // A field's message is only sure to go when something is typed in it. So when the count is put
+  // right in another way, this changes, and the field is drawn afresh without its message.
+  var corrections = 0
+  var earlier_most = most
+
+  fn step(to: Int) {
+    on.step(to)
+    if least <= to <= most { @corrections += 1 }
+  }
+
+  task follow_limit {
+    restart on most
+
+    if @earlier_most < count <= most { @corrections += 1 }
+    @earlier_most = most
+  }
+
   <div class="stepper">
     <div><strong>{label}</strong><small>children()</small></div>
     <button
@@ -21,17 +38,17 @@ pub view Stepper(
       class="icon"
       aria-label="{label}: one fewer"
       disabled={count <= least}
-      on.click={on.step(count - 1)}
+      on.click={step(count - 1)}
     >
       <Icon name={icons.minus}/>
     </button>
-    <input aria-label={label} inputmode="numeric" .../>
+    <span key={@corrections}><input aria-label={label} inputmode="numeric" .../></span>
     <button
       type="button"
       class="icon"
       aria-label="{label}: one more"
       disabled={count >= most}
-      on.click={on.step(count + 1)}
+      on.click={step(count + 1)}
     >
       <Icon name={icons.plus}/>
     </button>
