@@ -12,6 +12,7 @@
   --dusk: linear-gradient(150deg, #1b1542 0%, #3a2670 45%, #7a3a73 80%, #b65a4e 100%);
 }
 
+h1, h2 { overflow-wrap: anywhere }
 h1 { font-size: 1.9rem }
 h2 { font-family: var(--font-heading); font-size: 1.35rem }
 .brand { font-family: var(--font-heading); font-size: 1.2rem; min-width: 0 }
@@ -80,6 +81,7 @@ h2 { font-family: var(--font-heading); font-size: 1.35rem }
 /* Gifts */
 .usage { display: grid; gap: .3rem; flex: none; width: 9rem; text-align: end }
 .usage progress { width: 100% }
+.gifts .badge { align-self: center }
 
 /* Packing is done standing up, so its rows and boxes are large. */
 .bags td { padding-block: .7rem; font-size: 1.05rem }
