@@ -39,7 +39,7 @@ These hold for every input, taking Stet's store and sign-in on trust. They're ab
 - **Disabling an account removes its orders and requests** for the evenings that are taking orders or can still be brought back, so no gift can go to those. It leaves every other order and request, and all gifts and payments (src/people.stet).
 - **A bill adds up** (src/bills.stet). It has an amount for each of the household's orders and payments, and for nothing else. An order's is the price of the meals that weren't covered, or nothing unless its evening has closed. What's owed is the orders' sum less the payments'. The other figures on a bill's lines, and the organizer's table of all the balances, are only tested.
 - **A family or a packer is sent nothing of another's request, gift or payment** (src/privacy.stet). The packing list and the calendar are the same whatever anyone has asked, given or paid. A family's order and bill depend on nobody else's request or payment, and on no gift, so they can't say whose gift it had. A giver's list has how many of their own meals were used, and otherwise depends on no request, payment or other gift. A packer's list doesn't depend on that count either, which is all that matching can change about a gift.
-- **Nor do mutations give those away** (src/privacy_of_writes.stet). Ordering, changing, canceling, giving, taking back, ticking and renaming have the same reply or refusal, and leave the same rows for the caller to see, whatever others have asked, given or paid. How much a family asks for changes no row but its request, and matching leaves the same evenings and orders whoever asked. Apart from matching and the store's rules, which return nothing, all code reads requests and payments through one function, which opens them only to their family and to organizers.
+- **Nor do mutations give those away** (src/privacy_of_writes.stet). Ordering, changing, canceling, giving, taking back, ticking and renaming have the same reply or refusal, and leave the same rows for the caller to see, whatever others have asked, given or paid, and however much of a packer's own gifts is used. How much a family asks for changes no row but its request, and matching leaves the same evenings and orders whoever asked. Apart from matching and the store's rules, which return nothing, all code reads requests and payments through one function, which opens them only to their family and to organizers.
 
 The privacy proofs cover the exports that those two files list, and say nothing of timing. Nor do they cover what the organizer's mutations leave for others to see, such as an order that couldn't be lowered below its cover, or a packer's gift that went back to unpaid, which only an unused one can.
 

@@ -80,7 +80,7 @@ pub fn packers_gifts_tell_nothing(edit db: State, other: State, user: User) -> P
   proof_only(if user.role == Role.packer.rank() and gave_the_same { identical(before, after) })
 }
 
-pub spec fn as_given(gift: Gift) -> Gift { Gift { ..gift, used: 0 } }
+pub fn as_given(gift: Gift) -> Gift { Gift { ..gift, used: 0 } }
 
 // Whether the two states agree on this household's own requests and payments. They may differ in
 // everyone else's, and in all the gifts and draws.

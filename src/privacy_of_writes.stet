@@ -11,6 +11,7 @@ import ./matching
 import ./orders { Choice }
 import ./packing
 import ./privacy
+import ./roles { Role }
 import ./rows { Gift, GiftMeals, OrderKey, Price, UserName }
 import ./state { State }
 
@@ -59,13 +60,14 @@ fn World.attempt(edit self, user: User, write: Write) -> Reply fails nothing {
 // ## A caller learns nothing about anyone else
 
 // One user in two worlds, which may differ in any requests, draws and payments but that user's, and
-// in one gift that isn't theirs. One is enough, since any number can be changed in turn.
+// in one gift that isn't theirs, or in how much of a packer's own is used. One gift is enough,
+// since any number can be changed in turn.
 pub data Twins { one: World, other: World, user: User, gift_id: Text, other_gift: Gift? }
 
 // Whether the user gets the same answer in both worlds, and still can't tell them apart afterward.
 inline fn Twins.agree_on(edit self, write: Write) -> ProofOnly<Bool> fails nothing {
-  is_own_gift = is_from(@user.id, @one.db.gifts.get(@gift_id)) or is_from(@user.id, @other_gift)
-  if is_own_gift or @one.tx.user_id != @user.id { return proof_only(true) }
+  can_tell = can_tell_apart(@user, @one.db.gifts.get(@gift_id), @other_gift)
+  if can_tell or @one.tx.user_id != @user.id { return proof_only(true) }
   @other.tx = copy @one.tx
   @other.db.gifts = copy @one.db.gifts
   if @other_gift is some(gift) {
@@ -79,23 +81,29 @@ inline fn Twins.agree_on(edit self, write: Write) -> ProofOnly<Bool> fails nothi
   other_unpaid = @other.db.gifts.count_by(it => it.unpaid, @user.id)
   prove unpaid == other_unpaid
 
-  spec began_alike = look_alike_to(@user.id, @one.db, @other.db)
+  spec began_alike = look_alike_to(@user, @one.db, @other.db)
   reply = @one.attempt(@user, write)
   other_reply = @other.attempt(@user, write)
   proof_only(
     if began_alike {
-      identical(reply, other_reply) and look_alike_to(@user.id, @one.db, @other.db)
+      identical(reply, other_reply) and look_alike_to(@user, @one.db, @other.db)
     }
   )
 }
 
-spec fn look_alike_to(household: Str, one: State, other: State) -> Bool {
-  have_same_open_rows(one, other)
-    and privacy.agree_on_own(one, other, household)
-    and every id: Text {
-      (gift, other_gift) = (one.gifts.row(id), other.gifts.row(id))
-      if is_from(household, gift) or is_from(household, other_gift) { identical(gift, other_gift) }
-    }
+spec fn look_alike_to(user: User, one: State, other: State) -> Bool {
+  have_same_open_rows(one, other) and privacy.agree_on_own(one, other, user.id) and every id: Text {
+    not can_tell_apart(user, one.gifts.row(id), other.gifts.row(id))
+  }
+}
+
+fn can_tell_apart(user: User, gift: Gift?, other: Gift?) -> Bool {
+  if not is_from(user.id, gift) and not is_from(user.id, other) { return false }
+  if user.role == Role.packer.rank() { not is_same_but_for_use(gift, other) } else { gift != other }
+}
+
+fn is_same_but_for_use(gift: Gift?, other: Gift?) -> Bool {
+  gift.map(it => privacy.as_given(it)) == other.map(it => privacy.as_given(it))
 }
 
 fn is_from(household: Str, gift: Gift?) -> Bool { gift?.giver == :household(household) }
@@ -276,8 +284,5 @@ pub fn matching_only_uses_gifts(edit one: State, edit other: State, now: Moment)
 }
 
 spec fn have_same_gifts_but_for_use(one: State, other: State) -> Bool {
-  every id: Text {
-    one.gifts.row(id).map(it => privacy.as_given(it))
-      == other.gifts.row(id).map(it => privacy.as_given(it))
-  }
+  every id: Text { is_same_but_for_use(one.gifts.row(id), other.gifts.row(id)) }
 }
