@@ -225,6 +225,22 @@ test "matching is the same as handing out one ticket at a time" (
   }
 }
 
+test "cover that's already saved on a free evening stays, and gets no more" {
+  var db = State {}
+  for day in 1..=2 {
+    add_evening(edit db, day)
+    add_order(edit db, day, household: 0, asked: 4)
+  }
+
+  add_gift(edit db, 1, meals: 2, is_confirmed: true)
+  close_evening(edit db, 1)
+  _ = db.evenings.update(march(1), it => { it.plan.price = 0 })
+  add_gift(edit db, 1, meals: 3, is_confirmed: true)
+  _ = db.gifts.update("000001", it => { it.price = 0 })
+  for day in 1..=2 { close_evening(edit db, day) }
+  expect [1, 2].map(day => request_at(db, key_of(day, 0)).covered) == [2, 3]
+}
+
 test "over a whole month with too few gifts, 200 households get the same help" {
   set_time_limit(2m)
   var db = State {}
