@@ -3,6 +3,8 @@
 ## Open questions
 The brief is silent on these. Each has the answer that the app gives today.
 
+- **May the organizer undo confirming a packer's gift?** Today they may, as with any gift, until some of it is used. A packer who sees their gift go back to unpaid then knows that none of it was used. That's the one way in which their list can depend on a request. It can't be allowed for a used gift, since a gift is only used while it's confirmed, but it could be refused for every gift from a packer.
+- **Should rows from an earlier release be put right?** Today they aren't. An account that's already disabled keeps its open orders until it's enabled and disabled again. An evening that was brought back after its midnight stays on the bills until it's called off again.
 
 ## Rules that always hold
 

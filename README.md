@@ -3,7 +3,7 @@
 Ramadan orders for a neighborhood kitchen. A family orders iftar for an evening, and on the same form can add a meal for a neighbor, or quietly ask for some of its own to be covered. When orders close, the app shares the confirmed gifts out fairly, and carries the rest to later evenings.
 
 - **Families** order, give, and see their own gifts and bill.
-- **Packers** get a list of names and meal counts to tick off.
+- **Packers** get a list of names and meal counts to tick off. They can order and give too, but aren't told how many of their gift meals were used.
 - **The organizer** plans the evenings, confirms gifts, records payments and gives out roles. No money moves through the app.
 
 [NOTES.md](NOTES.md) has the rules, and what was decided where the brief is silent.
@@ -28,7 +28,7 @@ These hold for every input, taking Stet's store and sign-in on trust. They're ab
   - Confirmed gifts are used oldest first, and not before their evening. The oldest is the one with the lowest id, and the store is trusted to give ids in order.
   - Each gift meal that's used covers exactly one meal.
   - On each evening, no household is two meals ahead of one that's still short.
-  - No gift that could be used is left waiting while a household is short, when an evening closes or from then until its midnight. Nobody counts as short on a free evening.
+  - No gift that could be used is left waiting while a household is short, when an evening closes or from then until its midnight. That leaves out free evenings.
   - A free evening never takes another gift meal. A new gift is at its evening's price, which is never 0.
   - Only a closed evening has covered meals. They're never taken back unless it's called off, and its gifts are then freed.
 
@@ -52,10 +52,12 @@ The proofs take a family's own cover, and the count that any other giver sees, a
 An evening is never overbooked, a gift is only used once it's confirmed and never beyond its meals, and nobody has more meals covered than they asked for. These are in the rows' types (src/rows.stet), so any change that broke one would panic and save nothing.
 
 ## What's only tested
-- That a valid request is accepted, that matching never panics, that evenings close on time and in order, and who goes first in a short round. The server is compared with a plain model on generated steps, which mix late and undone confirmations, lowered orders, outages, new closing times and time zones, and evenings that are called off and brought back (src/model.tests). Matching is also run for a month of 200 households.
+- That a valid request is accepted, that matching never panics, that evenings close on time and in order, and who goes first in a short round. The server is compared with a plain model on generated steps, which mix late and undone confirmations, lowered, canceled and collected orders, disabled accounts, outages, new closing times and time zones, and evenings that are free, or are called off and brought back (src/model.tests). It also compares each evening's gifts waiting, on which the warning of a shortfall rests. Matching is also run for a month of 200 households.
 - That no other export leaks a request or a giver, before orders close or after a late gift, a lowered order, a payment or an evening that's called off (src/privacy.tests).
+- That nobody is shown as short on a free evening, and which evening a gift in person is for (src/free_evenings.tests).
+- That the organizer is shown an email just where names match, and that a family's bill and the packing list have none (src/namesakes.tests).
 - That each role is refused what isn't its own, and how accounts are made, changed and withdrawn.
-- Races, lost replies, crashes and restarts, and everything about the page. That includes generated counts in the forms for ordering and giving (src/typed_counts.tests), and orders that are lowered while they're being packed (src/packing.tests).
+- Races, lost replies, crashes and restarts, and everything about the page. That includes generated counts and button presses in the forms for ordering and giving (src/typed_counts.tests), and orders that are lowered while they're being packed (src/packing.tests).
 
 The saved files aren't encrypted, so whoever runs the server can read who was covered.
 

@@ -12,7 +12,8 @@ import ./state { State }
 pub fn may_pack(user: User) -> Bool { user.role >= Role.packer.rank() }
 pub fn may_organize(user: User) -> Bool { user.role >= Role.organizer.rank() }
 
-// Beside the sizes of the bags, that count could tell a packer who was covered.
+// A packer knows the size of each bag, so how many of their gift meals were used could tell them
+// who was covered.
 pub fn may_see_gift_use(user: User) -> Bool { may_organize(user) or not may_pack(user) }
 
 pub fn check_packer(rank: Int) {

@@ -37,7 +37,7 @@ pub view RepeatDialog(choice: Choice, currency: Str, on.close) {
       await Server.orders.place(evening.date, price, choice, none) catch error {
         fail calls.CallError {
           ..error,
-          field: none,
+          field: none,  // This form has no field for a count.
           message: "{words.short_day(evening.date)}: {error.message}",
         }
       }
