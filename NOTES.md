@@ -1,25 +1,25 @@
 # Notes
 
 ## Open questions
-The brief is silent on these. Each has the answer that the app gives today.
-
-- **May the organizer undo confirming a packer's gift?** Today they may, as with any gift, until some of it is used. A packer who sees their gift go back to unpaid then knows that none of it was used. That's the one way in which their list can depend on a request. It can't be allowed for a used gift, since a gift is only used while it's confirmed, but it could be refused for every gift from a packer.
-- **Should rows from an earlier release be put right?** Today they aren't. An account that's already disabled keeps its open orders until it's enabled and disabled again. An evening that was brought back after its midnight stays on the bills until it's called off again.
+There are none.
 
 ## Rules that always hold
 
 ### Who may see and do what
 - **A visitor** can join or sign in, and sees nothing else.
-- **A household** is one account. The app can't tell if a family makes two, so the organizer should look over the People screen.
+- **A household** is one account, or one that the organizer has added without an account. The app can't tell if a family has two, so the organizer should look over the People screen.
+- **A household without an account** has no role, can't sign in and is never mailed. It has orders, a bill and payments like any other.
 - **A family** sees the evenings, and its own orders, gifts and bill. It places, changes and cancels its own orders until they close, and may give meals or ask for its own to be covered.
 - **A packer** is also a family. They see each evening's names and meal counts, and tick orders off. They see nothing about gifts, requests or money but their own.
-- **The organizer** is also a family and a packer. They see everything. Only they set up the kitchen, plan evenings, confirm gifts, record payments and give out roles.
+- **The organizer** is also a family and a packer. They see everything. Only they set up the kitchen, plan evenings, confirm gifts, record payments, give out roles, look after households without an account and enter orders for others.
 
 ### Privacy
 - Only the organizer and the family itself are shown that an order was covered, or that the family asked. README.md says what others can work out.
 - A family may learn from its own cover that the gifts ran out. If it also gave, it can work out that a neighbor was covered, though not which.
 - A giver sees how many of their meals have been used, unless they're a packer, and never by whom. A family never sees whose gift it had.
 - What a packer is sent about their gifts is the same whatever anyone has asked for. They see each gift's meals, amount and whether it's paid, and nothing about how many are used or waiting.
+- The organizer may undo confirming a packer's unused gift, like any other, though the packer can then tell that none of it was used.
+- Only organizers see a household's contact note. What a packer or another family is sent never depends on it, or on who entered the household's order.
 
 ### Gifts
 - A gift is only used once the organizer has confirmed that it's paid for.
@@ -36,7 +36,10 @@ The brief is silent on these. Each has the answer that the app gives today.
 - An evening that's brought back shares out only the gifts that are then waiting, so a family that was covered can end up owing.
 
 ### Orders
-- A household has at most one order for an evening, and nobody else can place it or raise it.
+- A household has at most one order for an evening. Only it and the organizer can place it or raise it, and only until orders close.
+- An order counts the same toward capacity, sharing and bills, whoever entered it, and with or without an account.
+- An order that the organizer placed or changed is marked "Entered by the organizer" until its family changes it. Lowering leaves the mark as it is.
+- When the organizer orders for several evenings at once, either every order is placed or none is.
 - The kitchen never takes orders for more meals than it can cook.
 - A family can't change its order once orders have closed. The organizer can still lower it, though not below what was covered, and not while it's ticked as collected.
 - While an evening is called off, a family can cancel its order until that midnight, even after closing time, but can't place or change one.
@@ -44,6 +47,11 @@ The brief is silent on these. Each has the answer that the app gives today.
 - An evening's price doesn't change while it has orders.
 - Nobody is charged for a covered meal, or for an evening while it's called off.
 - Nobody is ever billed for an evening that was still called off at its midnight. It can't be brought back from then on, even if the time zone changes.
+
+### Removing and moving households
+- A household without an account can be removed, and an invitation withdrawn, only while it has no orders or payments.
+- Moving a household into an account changes no gift's use and no evening's totals, and the account then owes exactly what the two owed before.
+- All its orders, requests, cover, ticks, marks, places in line and payments become the account's, and its past cover counts as the account's in a short round. The old household and its note are then gone.
 
 ## Other rules that people will notice
 - Times are on the kitchen's clock. Orders close on the evening's own day, no later than pickup. The organizer can move that time until it comes, even while the evening is called off. They can close the next evening early, and can't reopen it.
@@ -58,11 +66,16 @@ The brief is silent on these. Each has the answer that the app gives today.
 - An order is for 1 to 30 meals, and a gift for 1 to 500. A typed count outside those is refused, as is a request for more meals than the order. The minus button lowers the request along with the order. A count's message goes once either button makes the count valid.
 - A household can have up to 60 gifts that aren't paid for.
 - Gift meals don't count toward what the kitchen can cook, since they pay for meals that others order.
-- Changing an order keeps its place in line.
+- An order's place in line is when it was entered. Changing it keeps that.
+- The organizer places, changes and cancels orders from an evening's screen, within a family's limits and with no gift meals. That's for any household that isn't disabled, even one that's only invited. A change or a cancellation is refused if the order has been saved or lowered since the form was opened, even if it's back as it was.
+- Saving an order's form counts as changing it, even with the same counts. So the organizer's save marks it, even if it's their own order, and the family's clears the mark. The mark shows on the family's order page, its bill and the organizer's table.
+- When an order for several evenings is refused, the message names the earliest that lacks room, has closed or been called off, has changed its price, or already has that household's order. That evening stays ticked until the organizer clears it.
 - An order goes on the bill when its evening closes. Gifts are paid for apart from the bill. A payment below zero is a refund.
 - Bags can be ticked only once orders have closed. Lowering an order clears its Packed tick, and a packer who may not have noticed is stopped once and told.
 - An evening can be called off until a bag has been collected. With no orders it leaves the calendar. Otherwise it stays, even if they're all canceled, and can be brought back until its midnight, once the organizer confirms that its orders will stand and be billed. Nobody is emailed.
-- Disabling an account cancels its orders and requests for evenings whose orders haven't closed, and for called-off evenings that can still be brought back. The organizer is told so before confirming. Its other orders, gifts and payments stay, and enabling it restores no order.
-- Where accounts' names match, ignoring case and spaces at either end, the organizer's gift book, bills and evening tables show each one's email too, as do their dialogs. That counts every account, even one that's disabled or only invited. The packing list never has an email.
-- An invitation can't be withdrawn while a payment is recorded for it.
+- Disabling a household, with or without an account, cancels its orders and requests for evenings whose orders haven't closed, and for called-off evenings that can still be brought back. The organizer is told so before confirming. Its other orders, gifts and payments stay, and enabling it restores no order.
+- A household without an account has a name, and a contact note of up to 500 characters. It can't be given a name that another household or account has, ignoring case and spaces at either end. An account can take its name later, and it then keeps that name, even when its note is edited.
+- Where households' names match in that way, the organizer's gift book, bills and evening tables show each one's email too, or "(no account)", as do their dialogs. That counts every household, even one that's disabled or only invited. The packing list never has either.
+- A household can be moved into any account that isn't disabled, even one that's only invited. The organizer first sees both names and the account's email, and is told that it's permanent and that the account will see what was covered. It's refused if both have an order for the same evening, even a past or called-off one, and the message names the earliest.
+- Rows from an earlier release aren't repaired. An account that was already disabled keeps its open orders until it's enabled and disabled again. An evening that was brought back after its midnight stays on the bills until it's called off again.
 - Changing the currency changes how every amount is labeled, and converts nothing.
