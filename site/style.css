@@ -23,6 +23,7 @@ h2 { font-family: var(--font-heading); font-size: 1.35rem }
 .office > header > :first-child { flex: 1 1 16rem; margin: 0 }
 .back { display: flex; align-items: center; gap: .2rem; width: fit-content; margin-block-end: -1rem; text-decoration: none }
 .list small { white-space: normal }
+.note { display: block; max-width: 28rem; color: var(--muted-foreground); white-space: pre-line; overflow-wrap: anywhere }
 .settings { max-width: 46rem }
 
 /* The moon, and an evening's banner */

@@ -6,7 +6,7 @@ import server/backend { User }
 import server/private_rows { Private }
 import ./facts
 import ./roles { Role }
-import ./rows { Gift, Order, OrderKey, Payment, Request }
+import ./rows { Contact, Gift, Order, OrderKey, Payment, Request }
 import ./state { State }
 
 pub fn may_pack(user: User) -> Bool { user.role >= Role.packer.rank() }
@@ -29,6 +29,12 @@ pub fn look_inside<T>(user: User, stored: Private<T>) -> read T? {
   claim (result is not none) == (stored.owner == user.id or user.role >= Role.organizer.rank())
 
   stored.read(private_rows.read_as(if may_organize(user) { stored.owner } else { user.id }))
+}
+
+// Returns none if the household has an account, or the user isn't an organizer.
+pub fn contact(db: State, user: User, household: Str) -> Contact? {
+  stored = try db.no_account.get(household)
+  look_inside(user, stored)
 }
 
 pub fn own_order(db: State, user: User, date: Date) -> Order? { db.orders.get((date, user.id)) }

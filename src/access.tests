@@ -4,7 +4,8 @@ import server/request_search
 import server/scenarios { TestClient, anonymous }
 import server/two_worlds
 import ./account { joined, signed_in }
-import ./helpers { march, open_kitchen, order }
+import ./households { Details }
+import ./helpers { add_household, march, open_kitchen, order }
 import ./main { play }
 import ./orders { Choice }
 import ./people { invited }
@@ -69,6 +70,7 @@ fn set_up_users(name: Str) -> Customer {
   ((packer, _), (leaver, leaver_id)) =
     (invited("packer-{name}", :packer), invited("left-{name}", :organizer))
   invite_and_withdraw(name, organizer)
+  add_and_edit(name, organizer)
   order_and_lower(name, family, organizer)
   close_and_pack(family, organizer)
   Customer {
@@ -77,7 +79,7 @@ fn set_up_users(name: Str) -> Customer {
     staff_only: [
       "/_calls/people/*", "/_calls/planning/*", "/_calls/office/*", "/_calls/ledger/*",
       "/_calls/calling_off/*", "/_calls/packing/*", "/_calls/gift_book/*", "/_calls/kitchen/save",
-      "/_calls/kitchen/time_zones",
+      "/_calls/kitchen/time_zones", "/_calls/households/*",
     ],
     refused: [(signed_out, "/_calls/account/me"), (packer, not_for_packers)],
     leavers: [(leaver, organizer.new_call(Server.people.set_disabled(leaver_id, true)))],
@@ -90,6 +92,12 @@ fn invite_and_withdraw(name: Str, organizer: TestClient) {
   organizer.send(Server.people.invite("guest-{name}", "guest-{name}@example.com", :family))
   guest = organizer.send(Server.people.list()).last()?.id else panic("they've just been invited")
   organizer.send(Server.people.withdraw(guest))
+}
+
+fn add_and_edit(name: Str, organizer: TestClient) {
+  id = add_household(organizer, "caller-{name}")
+  saved = Details { name: "caller-{name}", note: "555-0100" }
+  _ = organizer.send(Server.households.change(id, Edit.of(saved, Details { ..saved, note: name })))
 }
 
 fn order_and_lower(name: Str, family: TestClient, organizer: TestClient) {

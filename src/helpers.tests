@@ -7,6 +7,7 @@ import ./account { signed_in }
 import ./bills
 import ./gift_book
 import ./gifts
+import ./households
 import ./kitchen { Details }
 import ./orders { Choice }
 import ./planning
@@ -50,6 +51,11 @@ pub fn set_time_zone(organizer: TestClient, time_zone: Text) {
   change =
     Edit.of(organizer.send(Server.kitchen.details()), some(Details { ..noor_kitchen(), time_zone }))
   _ = organizer.send(Server.kitchen.save(change))
+}
+
+// Adds a household without an account, and returns its id.
+pub fn add_household(organizer: TestClient, name: Str = "Household H") -> Text {
+  organizer.send(Server.households.add(households.Details { name, note: "555-0100" }))
 }
 
 pub fn ordering(

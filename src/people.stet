@@ -3,7 +3,6 @@
 //
 // Nothing here sets a password or an address, since whoever can do that can sign in as anyone, and
 // read what's private to them. People choose their own passwords, by a link that's mailed to them.
-import calls
 import fields
 import server/backend { After, Staff, Tx }
 import server/members
@@ -12,6 +11,7 @@ import ./account
 import ./account { UserName }
 import ./account_mail
 import ./facts
+import ./households
 import ./orders
 import ./roles
 import ./roles { Role }
@@ -30,11 +30,13 @@ pub fn add_first_admin() {
   )
 }
 
+// A household without an account has no email and no role, and only such a one has a note.
 pub data Person {
   key id: Text,
   name: Text,
-  email: Text,
-  role: Role,
+  email: Text?,
+  role: Role?,
+  note: Text = "",
   is_invited: Bool,
   is_disabled: Bool,
   may_change: Bool,
@@ -43,14 +45,31 @@ pub data Person {
 pub Person is fields.Fields
 
 export query list(staff: Staff) -> List<Person> {
-  database.members().list().items.map(member => Person {
+  (accounts, db) = (database.members().list().items, database.state())
+  without_accounts(db, staff) + accounts.map(member => Person {
     id: member.id,
-    name: account.name_of(database.state(), member.id),
+    name: account.name_of(db, member.id),
     email: member.name,
     role: roles.with_rank(member.role),
     is_invited: member.invited,
     is_disabled: member.disabled,
     may_change: member.id != staff.id,
+  })
+}
+
+fn without_accounts(db: State, staff: Staff) -> List<Person> {
+  db.no_account.all().keys().map(id => {
+    contact = households.contact_of(db, staff, id)
+    Person {
+      id,
+      name: account.name_of(db, id),
+      email: none,
+      role: none,
+      note: contact.note,
+      is_invited: false,
+      is_disabled: contact.is_disabled,
+      may_change: true,
+    }
   })
 }
 
@@ -74,11 +93,7 @@ Invitation is backend.Change {
 
 // Removes someone who hasn't accepted, which ends their link and frees their address.
 export mutation withdraw(staff: Staff, edit db: State, edit tx: Tx, id: Text) {
-  // The Bills screen goes by the names, so the money would vanish from it.
-  if db.payments.count_under(id) > 0 {
-    fail calls.invalid("A payment has been recorded for them. Remove that first, under Bills.")
-  }
-
+  households.check_has_no_records(db, id)
   members.withdraw_invitation(edit tx, id, members.as_staff(staff), database)
   db.names.remove(id)
 }
@@ -87,7 +102,7 @@ export mutation set_role(staff: Staff, edit _db: State, edit tx: Tx, id: Text, r
   members.set_role(edit tx, id, role.rank(), members.as_staff(staff), database)
 }
 
-// For someone who has left. They're signed out and can't sign in. The orders that they could have
+// For someone who has left. An account is signed out and can't sign in. The orders that could be
 // canceled are canceled, and their other rows stay.
 export mutation set_disabled(
   staff: Staff,
@@ -108,10 +123,13 @@ export mutation set_disabled(
 
   claim identical(db.gifts, old db.gifts) and identical(db.payments, old db.payments)
 
-  if is_disabled {
+  if db.no_account.has(id) {
+    households.set_disabled(edit db, staff, id, is_disabled)
+  } else if is_disabled {
     members.disable(edit tx, id, members.as_staff(staff), database)
-    orders.cancel_all(edit db, id, tx.now)
   } else {
     members.enable(edit tx, id, members.as_staff(staff), database)
   }
+
+  if is_disabled { orders.cancel_all(edit db, id, tx.now) }
 }

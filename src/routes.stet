@@ -8,6 +8,7 @@ import ./calling_off
 import ./evenings
 import ./gift_book
 import ./gifts
+import ./households
 import ./kitchen
 import ./ledger
 import ./matching
@@ -33,6 +34,7 @@ pub fn add(edit router: backend.Router) {
   evenings.add_routes(edit router)
   gift_book.add_routes(edit router)
   gifts.add_routes(edit router)
+  households.add_routes(edit router)
   kitchen.add_routes(edit router)
   ledger.add_routes(edit router)
   office.add_routes(edit router)

@@ -23,6 +23,11 @@ pub data Kitchen {
   first_fast: time.Date,  // The first day of Ramadan, from which the evenings are numbered.
 }
 
+// ## Households
+
+// What's kept about a household that has no account, apart from its name.
+pub data Contact { note: Note, is_disabled: Bool = false }
+
 // ## Evenings
 
 pub type Money = Decimal(2)
@@ -64,7 +69,7 @@ pub EveningIndexes is store.Indexes<time.Date, Evening> {
 pub type Meals = Int where 1 <= it <= most_meals, "Order from 1 to 30 meals."
 pub type MealsOrNone = Int where 0 <= it <= most_meals, "Enter a number from 0 to 30."
 
-// An evening and a household's account id.
+// An evening and a household's id, which is its account's if it has one.
 pub type OrderKey = (time.Date, Text)
 
 // Packers see this row, so nothing in it may depend on a request.

@@ -14,6 +14,18 @@ pub fn names_are_own(before: State, after: State, tx: Tx) -> Bool {
   is_organizer(tx) or after.names.all_changes(before.names, (id, _, _) => id == tx.user_id)
 }
 
+pub fn organizer_keeps_households(before: State, after: State, tx: Tx) -> Bool {
+  after.no_account.all_changes(before.no_account, (_, _, _) => is_organizer(tx))
+}
+
+pub fn no_records_are_orphaned(before: State, after: State) -> Bool {
+  after.names.all_changes(before.names, (id, _, new_row) => {
+    new_row is not none
+      or (after.orders.count_by(it => it.household, id) == 0
+        and after.payments.count_under(id) == 0)
+  })
+}
+
 pub fn organizer_runs_kitchen(before: State, after: State, tx: Tx) -> Bool {
   is_organizer(tx) or after.kitchen == before.kitchen
 }

@@ -2,7 +2,7 @@
 // rule were weakened or removed.
 import server/saved_state
 import ./helpers { at, march, usual_plan }
-import ./rows { Draw, Kitchen, Payment, Price, Status }
+import ./rows { Contact, Draw, Kitchen, Payment, Price, Status }
 
 fn sample_state() -> State {
   var sample = State {}
@@ -75,6 +75,23 @@ test "only the organizer can set someone else's name" {
   expect broken_rule(each("ali", "organizer"), db => db.names.put("ali", "Ali")) == ""
   expect broken_rule(each("bashir", "packer"), db => db.names.put("ali", "Ali"))
     .contains("someone else's name")
+}
+
+test "only the organizer looks after the households that have no account" {
+  contact = Private("h", Contact { note: "555-0100" })
+  expect broken_rule("organizer", db => db.no_account.put("h", contact)) == ""
+  expect broken_rule(each("ali", "packer", "h"), db => db.no_account.put("h", contact))
+    .contains("have no account")
+}
+
+test "a household isn't removed while it has orders or payments" {
+  var before = sample_state()
+  for id in ["ali", "payer", "newcomer"] { before.names.put(id, id) }
+  payment = Private("payer", Payment { amount: 20, paid_at: Moment.epoch() })
+  before.payments.put(("payer", "1"), payment)
+  expect broken_from(before, "organizer", 9, db => db.names.remove("newcomer")) == ""
+  expect broken_from(before, "organizer", 9, db => db.names.remove(each("ali", "payer")))
+    .contains("isn't removed")
 }
 
 test "only the organizer sets up the kitchen" {

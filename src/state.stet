@@ -8,14 +8,17 @@ import server/store
 import ./facts
 import ./roles { Role }
 import ./rows {
-  Draw, Evening, EveningIndexes, Gift, GiftIndexes, Kitchen, Order, OrderIndexes, OrderKey, Payment,
+  Contact, Draw, Evening, EveningIndexes, Gift, GiftIndexes, Kitchen, Order, OrderIndexes, OrderKey, Payment,
   Request, UserName,
 }
 import ./rules
 
 pub type State {
   pub kitchen: Kitchen? = none,
-  pub names: store.Table<Text, UserName> = store.Table(),  // by account id
+  pub names: store.Table<Text, UserName> = store.Table(),  // by household id
+
+  // The households that have no account. Their names are in `names`, with the accounts'.
+  pub no_account: store.Table<Text, Private<Contact>> = store.Table(),
   pub evenings: store.Table<Date, Evening, store.InMemory, EveningIndexes> = store.Table(),
   pub orders: store.Table<OrderKey, Order, store.InMemory, OrderIndexes> = store.Table(),
   pub requests: store.Table<OrderKey, Private<Request>> = store.Table(),
@@ -65,6 +68,7 @@ pub State is saved_state.Stored {
     State {
       kitchen: _,
       names: _,
+      no_account: _,
       evenings: _,
       orders: _,
       requests: _,
@@ -78,6 +82,18 @@ pub State is saved_state.Stored {
       rules.names_are_own(before, after, tx),
     )
     proved require names_kept
+
+    households_kept = tx.keeps_rule(
+      "only the organizer looks after the households that have no account",
+      rules.organizer_keeps_households(before, after, tx),
+    )
+    proved require households_kept
+
+    records_kept = tx.keeps_rule(
+      "a household isn't removed while it has orders or payments",
+      rules.no_records_are_orphaned(before, after),
+    )
+    proved require records_kept
 
     kitchen_kept = tx.keeps_rule(
       "only the organizer sets up the kitchen",

@@ -1,13 +1,16 @@
-// The organizer's table of accounts. For anyone else the query is refused, and they get the error
-// page.
+// The organizer's table of households, with and without accounts. For anyone else the query is
+// refused, and they get the error page.
 import icons { Icon }
 import extra/data_table { column }
 import widgets/dialog
 import widgets/menus
 import widgets/toasts
+import ../../src/households
 import ../../src/people { Person }
 import ../../src/roles { Role }
+import ./household_dialogs { AddHouseholdDialog, EditHouseholdDialog }
 import ./layout { Field, Office }
+import ./words
 
 table role_label(role: Role) -> Str {
   :family    => "Family"
@@ -18,9 +21,11 @@ table role_label(role: Role) -> Str {
 view PeopleScreen() at "/kitchen/people" in Office {
   live everyone = await Server.people.list()
   var is_inviting = false
+  var is_adding = false
+  var editing: Text? = none
   live columns = [
     column("name", "Name", cell_class: "wrap"),
-    column("email", "Email"),
+    column("email", "Contact", cell_class: "wrap", also_shows: ["note"]),
     column("role", "Role", filter: true),
     data_table.actions_column("Change"),
   ]
@@ -34,6 +39,7 @@ view PeopleScreen() at "/kitchen/people" in Office {
         "Packers see names and meal counts. Organizers see everything, including who was covered."
       </p>
     </hgroup>
+    <button on.click={@is_adding = true}>"Add a household"</button>
     <button class="primary" on.click={@is_inviting = true}>
       <Icon name={icons.plus}/>"Invite someone"
     </button>
@@ -41,20 +47,28 @@ view PeopleScreen() at "/kitchen/people" in Office {
   <data_table.DataTable table={@table} label="People">
     view cell(person, field) {
       match field {
+        "email" if person.email is none => <div>
+          "(no account)"
+          if not person.note.is_blank() { <small class="note">{person.note}</small> }
+        </div>
         "role" => {
-          {role_label(person.role)}
+          if person.role is some(role) { {role_label(role)} } else { <span class="muted">"–"</span> }
           if person.is_invited { " " <span class="badge">"Invited"</span> }
           if person.is_disabled { " " <span class="badge danger">"Disabled"</span> }
         }
-        "actions" => if person.may_change { <PersonMenu person={person}/> }
+        "actions" => if person.may_change { <PersonMenu person={person} on.edit={@editing = person.id}/> }
         else => "{@table.cell_text(person, field)}"
       }
     }
   </data_table.DataTable>
   if @is_inviting { <InviteDialog on.close={@is_inviting = false}/> }
+  if @is_adding { <AddHouseholdDialog on.close={@is_adding = false}/> }
+  if @everyone.first_where(person => person.id == @editing) is some(household) {
+    <EditHouseholdDialog household={household} on.close={@editing = none}/>
+  }
 }
 
-view PersonMenu(person: Person) {
+view PersonMenu(person: Person, on.edit) {
   fn give_role(role: Role) {
     if role is :organizer {
       detail = "They'll see who has asked and who was covered, and can demote or disable you."
@@ -71,16 +85,28 @@ view PersonMenu(person: Person) {
       "This cancels their orders and requests for evenings whose orders haven't closed, and for "
         + "called-off evenings that can still be brought back. Enabling them won't restore those. "
         + "Their other orders, gifts and payments stay."
-    question = "Disable {person.name} ({person.email})?"
+    question = "Disable {words.full_name(person)}?"
     if await dialog.confirm(question, detail, accept: "Disable them", is_destructive: true) {
       await Server.people.set_disabled(person.id, true)
     }
   }
 
-  <menus.Menu aria-label="Change {person.email}" class="ghost icon">
+  fn remove() {
+    (question, detail) = ("Remove {words.full_name(person)}?", "Their note is removed too.")
+    if await dialog.confirm(question, detail, accept: "Remove them", is_destructive: true) {
+      await Server.households.remove(person.id)
+    }
+  }
+
+  <menus.Menu aria-label="Change {person.email else person.name}" class="ghost icon">
     view label() { <Icon name={icons.ellipsis}/> }
-    for role in Role.all if role != person.role {
-      <menus.MenuItem on.click={await give_role(role)}>"Make {role.name}"</menus.MenuItem>
+    if person.email is none {
+      <menus.MenuItem on.click={on.edit()}>"Edit"</menus.MenuItem>
+      <menus.MenuItem on.click={await remove()}>"Remove"</menus.MenuItem>
+    } else {
+      for role in Role.all if role != person.role {
+        <menus.MenuItem on.click={await give_role(role)}>"Make {role.name}"</menus.MenuItem>
+      }
     }
     if person.is_disabled {
       <menus.MenuItem on.click={await Server.people.set_disabled(person.id, false)}>

@@ -1,10 +1,14 @@
-// How dates and counts are put into words.
+// How dates, counts and names are put into words.
 import locale
 import time { Date }
 import ../../src/calendar { Phase }
 import ../../src/kitchen { Details }
+import ../../src/people { Person }
 
 pub fn meals(count: Int) -> Text { count.with_noun("meal", "meals") }
+
+// This tells apart two who have the same name.
+pub fn full_name(person: Person) -> Text { "{person.name} ({person.email else "no account"})" }
 
 // Until the kitchen is set up there's nothing to pay, so any currency will do.
 pub fn currency(kitchen: Details?) -> Text { kitchen?.currency else "USD" }
