@@ -5,7 +5,7 @@ import server/scenarios { TestClient, anonymous }
 import server/two_worlds
 import ./account { joined, signed_in }
 import ./households { Details }
-import ./helpers { add_household, march, open_kitchen, order }
+import ./helpers { add_household, entering, march, open_kitchen, order }
 import ./main { play }
 import ./orders { Choice }
 import ./people { invited }
@@ -70,7 +70,7 @@ fn set_up_users(name: Str) -> Customer {
   ((packer, _), (leaver, leaver_id)) =
     (invited("packer-{name}", :packer), invited("left-{name}", :organizer))
   invite_and_withdraw(name, organizer)
-  add_and_edit(name, organizer)
+  order_for_a_caller(name, organizer)
   order_and_lower(name, family, organizer)
   close_and_pack(family, organizer)
   Customer {
@@ -79,7 +79,7 @@ fn set_up_users(name: Str) -> Customer {
     staff_only: [
       "/_calls/people/*", "/_calls/planning/*", "/_calls/office/*", "/_calls/ledger/*",
       "/_calls/calling_off/*", "/_calls/packing/*", "/_calls/gift_book/*", "/_calls/kitchen/save",
-      "/_calls/kitchen/time_zones", "/_calls/households/*",
+      "/_calls/kitchen/time_zones", "/_calls/households/*", "/_calls/order_taking/*",
     ],
     refused: [(signed_out, "/_calls/account/me"), (packer, not_for_packers)],
     leavers: [(leaver, organizer.new_call(Server.people.set_disabled(leaver_id, true)))],
@@ -94,10 +94,11 @@ fn invite_and_withdraw(name: Str, organizer: TestClient) {
   organizer.send(Server.people.withdraw(guest))
 }
 
-fn add_and_edit(name: Str, organizer: TestClient) {
+fn order_for_a_caller(name: Str, organizer: TestClient) {
   id = add_household(organizer, "caller-{name}")
   saved = Details { name: "caller-{name}", note: "555-0100" }
   _ = organizer.send(Server.households.change(id, Edit.of(saved, Details { ..saved, note: name })))
+  organizer.send(entering(id, 3, meals: 2, asked: 1))
 }
 
 fn order_and_lower(name: Str, family: TestClient, organizer: TestClient) {

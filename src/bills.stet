@@ -9,7 +9,14 @@ import ./facts
 import ./rows { Meals, MealsOrNone, Money, Order, OrderKey, Price, Status }
 import ./state { State }
 
-pub data Charge { evening: Date, status: Status, meals: Int, covered: Int, amount: Money }
+pub data Charge {
+  evening: Date,
+  status: Status,
+  meals: Int,
+  covered: Int,
+  amount: Money,
+  by_organizer: Bool,
+}
 
 pub Charge is fields.Fields
 
@@ -67,6 +74,7 @@ fn charge(db: State, user: User, household: Str, order: Order) -> Charge {
     meals: order.meals,
     covered: request.covered,
     amount: amount_due(evening.status, evening.plan.price, order.meals, request.covered),
+    by_organizer: request.by_organizer,
   }
 }
 

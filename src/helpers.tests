@@ -9,6 +9,8 @@ import ./gift_book
 import ./gifts
 import ./households
 import ./kitchen { Details }
+import ./office { OrderLine }
+import ./order_taking
 import ./orders { Choice }
 import ./planning
 import ./rows { GiftMeals, Money, Plan, Price }
@@ -76,6 +78,23 @@ pub fn order(
   gift_meals: GiftMeals? = none,
 ) {
   family.send(ordering(day, meals, asked, gift_meals))
+}
+
+// The organizer's call that places an order for a household.
+pub fn entering(
+  household: Str,
+  day: Int,
+  meals: Int,
+  asked: Int = 0,
+  price: Price = 7.50,
+) -> ExportCall<()> {
+  Server.order_taking.place(household, march(day), Seen.of(price), Choice { meals, asked })
+}
+
+// The household's line in the organizer's table.
+pub fn line_of(organizer: TestClient, household: Str, day: Int) -> OrderLine {
+  lines = organizer.send(Server.office.report(march(day))).lines
+  lines.first_where(line => line.household == household) else panic("they have an order")
 }
 
 // Returns the id of the gift, which isn't confirmed yet.

@@ -21,6 +21,7 @@ pub data OrderLine {
   asked: Int,
   covered: Int,
   is_collected: Bool,
+  by_organizer: Bool,
 }
 
 pub OrderLine is fields.Fields
@@ -104,6 +105,7 @@ export mutation lower_order(
   db.requests.put(key, Private(key.1, Request {
     asked: min(line.asked, meals),
     covered: line.covered,
+    by_organizer: line.by_organizer,
   }))
 }
 
@@ -172,6 +174,7 @@ fn order_line(db: State, staff: Staff, labels: Labels, household: Str, order: Or
     asked: request.meals_wanted(calendar.evening(db, order.evening).plan),
     covered: request.covered,
     is_collected: order.is_collected,
+    by_organizer: request.by_organizer,
   }
 }
 

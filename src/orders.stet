@@ -1,4 +1,4 @@
-// A family's own orders.
+// A family's own orders, and how any order is saved and removed.
 import calls { Edit, Seen }
 import time { Date }
 import server/backend { Now, Tx, User }
@@ -15,7 +15,13 @@ import ./state { State }
 pub data Choice { meals: Meals, asked: MealsOrNone = 0 }
   where asked <= meals, "You can only ask for as many meals as you order."
 
-pub data OwnOrder { choice: Choice, covered: Int, is_packed: Bool, is_collected: Bool }
+pub data OwnOrder {
+  choice: Choice,
+  covered: Int,
+  by_organizer: Bool,
+  is_packed: Bool,
+  is_collected: Bool,
+}
 
 // `usual_meals` is the size of the family's latest order, from which a new one starts.
 pub data OrderPage { evening: Listing, order: OwnOrder?, usual_meals: Meals }
@@ -48,7 +54,7 @@ export mutation place(
     fail calls.invalid("You already have an order for that evening. You can change it instead.")
   }
 
-  save(edit db, tx, date, choice)
+  save(edit db, (date, tx.user_id), choice, tx.now, by_organizer: false)
   if gift_meals is some(meals) {
     gifts.pledge(edit db, edit tx, date, evening.plan.price, meals)
   }
@@ -64,7 +70,7 @@ export mutation change(
   _ = calendar.open_evening(db, date, tx.now)
   saved = own_order(db, user, date) else fail calls.not_found("That order has been canceled.")
   choice = change.over(saved.choice)
-  save(edit db, tx, date, choice)
+  save(edit db, (date, tx.user_id), choice, tx.now, by_organizer: false)
   choice
 }
 
@@ -110,19 +116,19 @@ fn own_order(db: State, user: User, date: Date) -> OwnOrder? {
   OwnOrder {
     choice: Choice { meals: order.meals, asked: request.meals_wanted(plan) },
     covered: request.covered,
+    by_organizer: request.by_organizer,
     is_packed: order.is_packed,
     is_collected: order.is_collected,
   }
 }
 
 // An order that's changed keeps its place in line.
-fn save(edit db: State, tx: Tx, date: Date, choice: Choice) {
-  key = (date, tx.user_id)
-  placed_at = db.orders.get(key)?.placed_at else tx.now
+pub fn save(edit db: State, key: OrderKey, choice: Choice, now: Moment, by_organizer: Bool) {
+  placed_at = db.orders.get(key)?.placed_at else now
   remove(edit db, key)
-  make_room(edit db, date, choice.meals)
-  db.orders.put(key, Order { evening: date, meals: choice.meals, placed_at })
-  db.requests.put(key, Private(tx.user_id, Request { asked: choice.asked }))
+  make_room(edit db, key.0, choice.meals, whom: if by_organizer { "them" } else { "you" })
+  db.orders.put(key, Order { evening: key.0, meals: choice.meals, placed_at })
+  db.requests.put(key, Private(key.1, Request { asked: choice.asked, by_organizer }))
 }
 
 pub fn remove(edit db: State, key: OrderKey) {
@@ -144,13 +150,13 @@ pub fn check_not_collected(order: Order) {
 }
 
 // Adds the meals to the evening's count, or refuses if the kitchen can't cook that many more.
-fn make_room(edit db: State, date: Date, meals: Meals) {
+fn make_room(edit db: State, date: Date, meals: Meals, whom: Str) {
   evening = calendar.evening(db, date)
   room = evening.plan.capacity - evening.ordered
   if room == 0 { fail calls.invalid("The kitchen is full that evening.") }
   if meals > room {
     fail calls.invalid(
-      "The kitchen only has room for {room.with_noun("meal", "meals")} for you.",
+      "The kitchen only has room for {room.with_noun("meal", "meals")} for {whom}.",
       field: "meals",
     )
   }

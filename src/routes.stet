@@ -13,6 +13,7 @@ import ./kitchen
 import ./ledger
 import ./matching
 import ./office
+import ./order_taking
 import ./orders
 import ./packing
 import ./people
@@ -38,6 +39,7 @@ pub fn add(edit router: backend.Router) {
   kitchen.add_routes(edit router)
   ledger.add_routes(edit router)
   office.add_routes(edit router)
+  order_taking.add_routes(edit router)
   orders.add_routes(edit router)
   packing.add_routes(edit router)
   people.add_routes(edit router)

@@ -89,7 +89,11 @@ pub OrderIndexes is store.Indexes<OrderKey, Order> {
 
 // How many of an order's meals the family asked to have covered, and how many have been. Every
 // order has one, even if it asks for none, so that having one says nothing.
-pub data Request { asked: MealsOrNone, covered: MealsOrNone = 0 } where covered <= asked
+//
+// `by_organizer` is the order's mark. It's here since packers mustn't learn of it, and since the
+// organizer sets it by changing just the request.
+pub data Request { asked: MealsOrNone, covered: MealsOrNone = 0, by_organizer: Bool = false }
+  where covered <= asked
 
 // Nobody is short on a free evening, so a request there counts for no more than it has had.
 pub fn Request.meals_wanted(self, plan: Plan) -> MealsOrNone {

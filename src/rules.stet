@@ -64,9 +64,12 @@ pub fn inside(stored: Private<Request>?) -> Request {
   row.read(private_rows.read_as(row.owner)) else panic("an owner can read their row")
 }
 
-fn is_own_and_open(state: State, tx: Tx, key: OrderKey) -> Bool {
-  evening = state.evenings.get(key.0) else return false
-  key.1 == tx.user_id and evening.status is :open and tx.now < evening.closes_at
+// While orders are open, the organizer may leave an order with the mark, and its family without.
+fn is_entered_in_time(before: State, after: State, tx: Tx, key: OrderKey) -> Bool {
+  evening = before.evenings.get(key.0) else return false
+  is_marked = inside(after.requests.get(key)).by_organizer
+  may_enter = if is_marked { is_organizer(tx) } else { key.1 == tx.user_id }
+  may_enter and evening.status is :open and tx.now < evening.closes_at
 }
 
 fn is_own_and_called_off(state: State, tx: Tx, key: OrderKey) -> Bool {
@@ -77,7 +80,7 @@ fn is_own_and_called_off(state: State, tx: Tx, key: OrderKey) -> Bool {
 pub fn orders_are_own(before: State, after: State, tx: Tx) -> Bool {
   after.orders.all_changes(before.orders, (key, old_row, new_row) => {
     is_lowered = (new_row?.meals else 0) < (old_row?.meals else 0)
-    is_own_and_open(before, tx, key)
+    is_entered_in_time(before, after, tx, key)
       or (is_own_and_called_off(before, tx, key) and new_row is none)
       or (is_organizer(tx) and is_lowered)
       or (tx.role >= Role.packer.rank() and is_tick(old_row, new_row))
@@ -89,6 +92,13 @@ fn is_tick(old_row: Order?, new_row: Order?) -> Bool {
   order == Order { ..was, is_packed: order.is_packed, is_collected: order.is_collected }
 }
 
+pub fn places_in_line_last(before: State, after: State, tx: Tx) -> Bool {
+  after.orders.all_changes(before.orders, (_, old_row, new_row) => {
+    order = new_row else return true
+    order.placed_at == (old_row?.placed_at else tx.now)
+  })
+}
+
 pub fn collected_orders_stand(before: State, after: State) -> Bool {
   after.orders.all_changes(before.orders, (_, old_row, new_row) => {
     was = old_row else return true
@@ -98,11 +108,12 @@ pub fn collected_orders_stand(before: State, after: State) -> Bool {
 
 pub fn requests_are_own(before: State, after: State, tx: Tx) -> Bool {
   after.requests.all_changes(before.requests, (key, old_row, new_row) => {
-    (was, now) = (inside(old_row).asked, inside(new_row).asked)
-    now == was
-      or is_own_and_open(before, tx, key)
+    (was, now) = (inside(old_row), inside(new_row))
+    keeps_mark = now.by_organizer == was.by_organizer
+    (keeps_mark and now.asked == was.asked)
+      or is_entered_in_time(before, after, tx, key)
       or (is_own_and_called_off(before, tx, key) and new_row is none)
-      or (is_organizer(tx) and now < was)
+      or (is_organizer(tx) and (new_row is none or (keeps_mark and now.asked < was.asked)))
   })
 }
 
@@ -129,7 +140,9 @@ pub fn requests_fit_orders(before: State, after: State) -> Bool {
 }
 
 pub fn is_same_ask(one: Private<Request>?, other: Private<Request>?) -> Bool {
-  one?.owner == other?.owner and inside(one).asked == inside(other).asked
+  one?.owner == other?.owner
+    and inside(one).asked == inside(other).asked
+    and inside(one).by_organizer == inside(other).by_organizer
 }
 
 pub fn request_fits_order(state: State, key: OrderKey) -> Bool {

@@ -35,12 +35,12 @@ fn gift_from(household: Str) -> Gift {
 }
 
 // Saves an order for March 1, without any of a mutation's checks.
-fn force_order(edit db: State, household: Str, meals: Int, asked: Int) {
+fn force_order(edit db: State, household: Str, meals: Int, asked: Int, is_marked: Bool = false) {
   key = (march(1), household)
   added = meals - (db.orders.get(key)?.meals else 0)
   _ = db.evenings.update(march(1), evening => { evening.ordered += added })
   db.orders.put(key, Order { evening: march(1), meals, placed_at: Moment.epoch() })
-  db.requests.put(key, Private(household, Request { asked }))
+  db.requests.put(key, Private(household, Request { asked, by_organizer: is_marked }))
 }
 
 fn evening_on(day: Int) -> Evening {
@@ -134,12 +134,36 @@ test "an evening that's still called off at its midnight stays so, and keeps tha
   expect if hour == 24 { broken.contains("at its midnight") } else { broken == "" }
 }
 
-test "only a family places or changes its order or its request, and only until orders close" {
+test "only a family changes its order or its request with no mark, and only until orders close" {
   (meals, asked) = each((4, 2), (3, 3))
   expect broken_rule("ali", db => force_order(edit db, "ali", meals, asked)) == ""
   (user, hour) = each(("ali", 12), ("bashir", 9), ("packer", 9), ("organizer", 9))
   expect broken_rule(user, hour, db => force_order(edit db, "ali", meals, asked))
     .contains("only until orders close")
+}
+
+test "only the organizer marks an order, and only until orders close" {
+  (meals, asked) = each((4, 2), (3, 3), (3, 2))
+  (user, hour) = (each("organizer", "ali", "bashir", "packer"), each(11, 12))
+  broken = broken_rule(user, hour, db => force_order(edit db, "ali", meals, asked, is_marked: true))
+  expect if user == "organizer" and hour == 11 { broken == "" } else { broken.contains("mark") }
+}
+
+test "a family's change has to clear the mark, and lowering has to leave it as it is" {
+  (was_marked, is_marked) = (each(false, true), each(false, true))
+  var before = sample_state()
+  force_order(edit before, "ali", 3, 2, was_marked)
+  changed = broken_from(before, "ali", 9, db => force_order(edit db, "ali", 4, 2, is_marked))
+  expect (changed == "") == not is_marked
+  lowered = broken_from(before, "organizer", 15, db => force_order(edit db, "ali", 1, 1, is_marked))
+  expect (lowered == "") == (is_marked == was_marked)
+}
+
+test "an order's place in line is when it was first entered" {
+  expect broken_rule("dawud", db => force_order(edit db, "dawud", 1, 0)).contains("place in line")
+  expect broken_rule("ali", db => {
+    _ = db.orders.update((march(1), "ali"), it => { it.placed_at += 1h })
+  }).contains("place in line")
 }
 
 fn force_cancel(edit db: State, household: Str) {

@@ -120,10 +120,16 @@ pub State is saved_state.Stored {
     proved require missed_kept
 
     orders_kept = tx.keeps_rule(
-      "a family controls its order only until orders close, and the organizer can only lower it",
+      "an order is entered only until orders close, and the organizer must mark it or only lower it",
       rules.orders_are_own(before, after, tx),
     )
     proved require orders_kept
+
+    places_kept = tx.keeps_rule(
+      "an order's place in line is when it was first entered",
+      rules.places_in_line_last(before, after, tx),
+    )
+    proved require places_kept
 
     collected_kept = tx.keeps_rule(
       "an order keeps its meals while it's ticked as collected",
@@ -132,7 +138,7 @@ pub State is saved_state.Stored {
     proved require collected_kept
 
     requests_kept = tx.keeps_rule(
-      "only a family asks for its meals to be covered, and only until orders close",
+      "a request is made by its family or with the organizer's mark, and only until orders close",
       rules.requests_are_own(before, after, tx),
     )
     proved require requests_kept

@@ -119,7 +119,10 @@ view Charges(charges: List<Charge>, currency: Str) {
     <data_table.Table table={@table} label="Orders" empty="There are no orders yet." cards={false}>
       view cell(charge, field) {
         match field {
-          "evening" => "{words.short_day(charge.evening)}"
+          "evening" => {
+            "{words.short_day(charge.evening)}"
+            if charge.by_organizer { <small class="note">{words.mark}</small> }
+          }
           "amount" => match charge.status {
             :closed => "{locale.money(charge.amount, currency)}"
             :open => <span class="muted">"Not yet"</span>

@@ -8,6 +8,7 @@ import ../../src/office { Report }
 import ../../src/planning
 import ./layout { BackLink, Office }
 import ./order_table { OrderTable }
+import ./order_taking_dialogs { TakeOrderDialog }
 import ./plan_dialogs { EditPlanDialog }
 import ./words
 
@@ -16,6 +17,7 @@ view OfficeEveningScreen(date: Date) at "/kitchen/evenings/{date}" in Office {
   live listing = @report.summary.listing
   live plan = @listing.plan
   var is_editing = false
+  var is_taking_order = false
 
   fn close_orders() {
     detail =
@@ -75,7 +77,10 @@ view OfficeEveningScreen(date: Date) at "/kitchen/evenings/{date}" in Office {
     }
     <button on.click={@is_editing = true}>"Edit"</button>
     if @report.may_close {
-      <button class="primary" on.click={await close_orders()}>"Close orders now"</button>
+      <button on.click={await close_orders()}>"Close orders now"</button>
+    }
+    if @listing.phase is :open {
+      <button class="primary" on.click={@is_taking_order = true}>"Take an order"</button>
     }
   </header>
   <Figures report={@report}/>
@@ -87,6 +92,9 @@ view OfficeEveningScreen(date: Date) at "/kitchen/evenings/{date}" in Office {
         <li><div>{gift.giver}</div><span>{words.meals(gift.meals)}</span></li>
       }
     </ul>
+  }
+  if @is_taking_order {
+    <TakeOrderDialog evening={@listing} on.close={@is_taking_order = false}/>
   }
   if @is_editing {
     <EditPlanDialog date={date} plan={@plan} on.close={@is_editing = false}/>

@@ -97,12 +97,14 @@ pub view ChangeOrderForm(evening: Listing, saved: Choice, currency: Str, on.clos
   </form>
 }
 
-view ChoiceFields(edit choice: Draft<Choice>, may_ask: Bool) {
+// `is_own` is false when the organizer fills these in for a household.
+pub view ChoiceFields(edit choice: Draft<Choice>, may_ask: Bool, is_own: Bool = true) {
   live meals = @choice.meals.value() else 1
   live asked = @choice.asked.value() else 0
+  live whose = if is_own { "your" } else { "their" }
 
   <Stepper
-    label="Meals for your household"
+    label="Meals for {@whose} household"
     count={@meals}
     least={1}
     most={most_meals}
@@ -112,7 +114,7 @@ view ChoiceFields(edit choice: Draft<Choice>, may_ask: Bool) {
       @choice.meals.set(value)
     }
   >
-    "This is the number on your bag."
+    "This is the number on {@whose} bag."
   </Stepper>
   if may_ask {
     <Stepper
@@ -123,7 +125,8 @@ view ChoiceFields(edit choice: Draft<Choice>, may_ask: Bool) {
       value={edit @choice.asked}
       on.step={@choice.asked.set(value)}
     >
-      "If it would help, a neighbor's gift can pay for some of these. Only you and the organizer will know."
+      "If it would help, a neighbor's gift can pay for some of these. "
+      if is_own { "Only you and the organizer will know." } else { "Packers won't know." }
     </Stepper>
   }
 }

@@ -102,6 +102,7 @@ view OrderCard(evening: Listing, order: OwnOrder, currency: Str, on.change) {
         <span class="badge success end">"Packed and ready"</span>
       }
     </div>
+    if order.by_organizer { <small class="note">{words.mark}</small> }
     if evening.phase is :open {
       <Estimate choice={order.choice} price={evening.plan.price} currency={currency}/>
       <div class="row">

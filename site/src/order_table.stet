@@ -22,6 +22,8 @@ pub view OrderTable(date: Date, lines: List<OrderLine>) {
   <data_table.DataTable table={@table} label="Orders" empty="Nobody has ordered yet.">
     view cell(line, field) {
       match field {
+        "name" if line.by_organizer =>
+          <div>{line.name} <small class="note">{words.mark}</small></div>
         "asked" | "covered" if line.asked == 0 => <span class="muted">"–"</span>
         "is_collected" if line.is_collected => <span class="badge success">"Collected"</span>
         "is_collected" => <span class="muted">"–"</span>
@@ -55,7 +57,8 @@ view LowerDialog(date: Date, line: OrderLine, on.close) {
     >
       <h2>"Lower {line.name}'s order"</h2>
       <p class="muted">
-        "It's for {words.meals(line.meals)}. Enter 0 to cancel it. You can't raise it again."
+        "It's for {words.meals(line.meals)}. Enter 0 to cancel it. "
+        "Once orders have closed, you can't raise it again."
       </p>
       <Field label="Meals to keep" name="meals" inputmode="numeric" required autofocus/>
       <footer>

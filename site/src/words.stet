@@ -29,3 +29,5 @@ pub table phase_label(phase: Phase) -> Str {
   :over       => "Served"
   :called_off => "Called off"
 }
+
+pub const mark = "Entered by the organizer"
