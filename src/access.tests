@@ -5,7 +5,7 @@ import server/scenarios { TestClient, anonymous }
 import server/two_worlds
 import ./account { joined, signed_in }
 import ./households { Details }
-import ./helpers { add_household, entering, march, open_kitchen, order }
+import ./helpers { add_household, entering, line_of, march, open_kitchen, order, reentering }
 import ./main { play }
 import ./orders { Choice }
 import ./people { invited }
@@ -13,6 +13,7 @@ import ./office
 import ./evenings
 import ./planning
 import ./packing
+import ./order_taking
 
 // This fails if a family can see or change what's another's, or if a family or a packer can use
 // what's only for the organizer. It finds each export by itself.
@@ -98,7 +99,10 @@ fn order_for_a_caller(name: Str, organizer: TestClient) {
   id = add_household(organizer, "caller-{name}")
   saved = Details { name: "caller-{name}", note: "555-0100" }
   _ = organizer.send(Server.households.change(id, Edit.of(saved, Details { ..saved, note: name })))
+  organizer.send(entering(id, 3, meals: 1))
+  organizer.send(Server.order_taking.cancel(march(3), Seen.of(line_of(organizer, id, 3))))
   organizer.send(entering(id, 3, meals: 2, asked: 1))
+  organizer.send(reentering(organizer, id, 3, meals: 1, asked: 1))
 }
 
 fn order_and_lower(name: Str, family: TestClient, organizer: TestClient) {

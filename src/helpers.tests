@@ -91,6 +91,18 @@ pub fn entering(
   Server.order_taking.place(household, march(day), Seen.of(price), Choice { meals, asked })
 }
 
+// The organizer's call that changes an order, from a form that's just been opened.
+pub fn reentering(
+  organizer: TestClient,
+  household: Str,
+  day: Int,
+  meals: Int,
+  asked: Int = 0,
+) -> ExportCall<()> {
+  seen = Seen.of(line_of(organizer, household, day))
+  Server.order_taking.change(march(day), seen, Choice { meals, asked })
+}
+
 // The household's line in the organizer's table.
 pub fn line_of(organizer: TestClient, household: Str, day: Int) -> OrderLine {
   lines = organizer.send(Server.office.report(march(day))).lines

@@ -14,6 +14,7 @@ import ./orders
 import ./rows { Evening, Gift, MealsOrNone, Order, Request }
 import ./state { State }
 
+// With `saved_at`, a form notices even a change that has been changed back.
 pub data OrderLine {
   household: Text,
   name: Text,
@@ -22,6 +23,7 @@ pub data OrderLine {
   covered: Int,
   is_collected: Bool,
   by_organizer: Bool,
+  saved_at: Moment?,
 }
 
 pub OrderLine is fields.Fields
@@ -106,6 +108,7 @@ export mutation lower_order(
     asked: min(line.asked, meals),
     covered: line.covered,
     by_organizer: line.by_organizer,
+    saved_at: line.saved_at,
   }))
 }
 
@@ -154,7 +157,13 @@ fn order_lines(db: State, staff: Staff, labels: Labels, date: Date) -> List<Orde
     .map(((key, order)) => order_line(db, staff, labels, key.1, order))
 }
 
-fn order_line(db: State, staff: Staff, labels: Labels, household: Str, order: Order) -> OrderLine {
+pub fn order_line(
+  db: State,
+  staff: Staff,
+  labels: Labels,
+  household: Str,
+  order: Order,
+) -> OrderLine {
   spec key = (order.evening, copy household)
   claim if succeeds { result.covered == facts.covered(db.requests, key) }
   claim if succeeds {
@@ -175,6 +184,7 @@ fn order_line(db: State, staff: Staff, labels: Labels, household: Str, order: Or
     covered: request.covered,
     is_collected: order.is_collected,
     by_organizer: request.by_organizer,
+    saved_at: request.saved_at,
   }
 }
 

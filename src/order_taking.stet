@@ -7,8 +7,9 @@ import server/members { Members }
 import ./access
 import ./calendar
 import ./namesakes
+import ./office { OrderLine }
 import ./orders { Choice }
-import ./rows { Evening, Price }
+import ./rows { Evening, OrderKey, Price }
 import ./state { database, State }
 
 pub data Household { key id: Text, name: Text }
@@ -39,6 +40,41 @@ export mutation place(
   }
 
   orders.save(edit db, (date, household), choice, tx.now, by_organizer: true)
+}
+
+export mutation change(
+  staff: Staff,
+  edit db: State,
+  edit tx: Tx,
+  date: Date,
+  seen: Seen<OrderLine>,
+  choice: Choice,
+) {
+  key = order_to_change(db, staff, tx, date, seen)
+  orders.save(edit db, key, choice, tx.now, by_organizer: true)
+}
+
+export mutation cancel(
+  staff: Staff,
+  edit db: State,
+  edit tx: Tx,
+  date: Date,
+  seen: Seen<OrderLine>,
+) {
+  key = order_to_change(db, staff, tx, date, seen)
+  orders.remove(edit db, key)
+}
+
+fn order_to_change(db: State, staff: Staff, tx: Tx, date: Date, seen: Seen<OrderLine>) -> OrderKey {
+  key = (date, copy seen.value.household)
+  check_enabled(db, staff, tx, key.1)
+  _ = open_evening(db, date, tx.now)
+  order = db.orders.get(key) else fail calls.not_found("That order has been canceled.")
+  seen.check_unchanged(
+    office.order_line(db, staff, namesakes.labels(staff, db, tx.members), key.1, order),
+    "That order has changed since you opened it. Close this, and open it again.",
+  )
+  key
 }
 
 fn is_enabled(db: State, staff: Staff, accounts: Members, id: Str) -> Bool {

@@ -1,14 +1,16 @@
+import calls { Edit }
 import tasks
 import test_tabs { BrowserTab, css }
 import server/scenarios { TestClient, wait }
 import ./account { joined }
+import ./calling_off
 import ./helpers {
-  add_household, entering, give_and_pay, line_of, march, open_kitchen, order, ordering, usual_plan,
+  add_household, entering, give_and_pay, line_of, march, open_kitchen, order, ordering, owed,
+  reentering, usual_plan,
 }
 import ./households { family_named }
 import ./ledger
 import ./main { play }
-import ./office
 import ./packing
 import ./people { id_of, invited }
 import ./planning
@@ -153,5 +155,130 @@ test "disabling a household cancels its open orders, and it can't be removed whi
 
     organizer.send(Server.people.set_disabled(h, false))
     organizer.send(entering(h, 2, meals: 1))
+  })
+}
+
+// ## Changing and canceling
+
+test "an order that the organizer raises keeps its place in line, and is shared and billed as usual" {
+  play(() => {
+    organizer = open_kitchen()
+    ((a, _), (b, _), h) = (invited("a"), invited("b"), add_household(organizer))
+    give_and_pay(joined("giver"), organizer, 1, meals: 4)
+    organizer.send(entering(h, 1, meals: 3, asked: 3))
+    wait(1s)
+    order(a, 1, meals: 3, asked: 3)
+    wait(1s)
+    order(b, 1, meals: 2, asked: 2)
+    wait(1s)
+    organizer.send(reentering(organizer, h, 1, meals: 4, asked: 3))
+    wait(8h)
+
+    expect organizer.send(Server.ledger.balances()).map(it => "{it.name} {it.covered} {it.owed}")
+      == ["a 1 15.00", "b 1 7.50", "Household H 2 15.00"]
+    expect organizer.send(Server.packing.list(none))?.bags.map(bag => bag.meals) == [3, 2, 4]
+    organizer.send(Server.ledger.record_payment(h, Seen.of(Money(0)), 15))
+    expect organizer.send(Server.ledger.bill(h)).owed == 0
+  })
+}
+
+fn save_meals(tab: BrowserTab, meals: Int) {
+  tab.type("Meals for their household", "{meals}")
+  tab.click("Save changes")
+}
+
+test "the organizer's change is refused if the family has changed the order, or orders have closed"
+    with test_tabs {
+  play(() => {
+    (organizer, (a, id)) = (open_kitchen(), family_named("a", "Family A"))
+    organizer.send(entering(id, 1, meals: 2, asked: 1))
+    tab = organizer.open_tab("/kitchen/evenings/2027-03-01")
+    tab.click("Change Family A's order")
+    change = Edit.of(Choice { meals: 2, asked: 1 }, Choice { meals: 3, asked: 1 })
+    _ = a.send(Server.orders.change(march(1), change))
+    wait(each(0s, 5s))
+    for _ in 0..2 {
+      save_meals(tab, 4)
+      expect tab.has_text(css("dialog"), "changed since you opened it")
+      expect line_of(organizer, id, 1) is OrderLine { meals: 3, by_organizer: false, .. }
+    }
+
+    tab.click("Leave it as it was")
+    wait(5s)
+    tab.click("Change Family A's order")
+    save_meals(tab, 4)
+    expect line_of(organizer, id, 1) is OrderLine { meals: 4, asked: 1, by_organizer: true, .. }
+
+    tab.click("Change Family A's order")
+    wait(8h)
+    save_meals(tab, 5)
+    expect tab.has_text(css("dialog"), "have closed") and line_of(organizer, id, 1).meals == 4
+    tab.click("Leave it as it was")
+    expect not tab.is_visible("Take an order") and not tab.is_visible("Change Family A's order")
+  })
+}
+
+type Meanwhile = changed_back | placed_again | canceled | lowered | disabled | closed | called_off
+
+test "whatever has happened since the form was opened, it neither changes nor cancels the order" {
+  play(() => {
+    (organizer, (a, id)) = (open_kitchen(), invited("a"))
+    (two, three) = (Choice { meals: 2 }, Choice { meals: 3 })
+    order(a, 1, meals: 2)
+    seen = Seen.of(line_of(organizer, id, 1))
+    wait(1s)
+    match each(Meanwhile.all) {
+      :changed_back => for change in [Edit.of(two, three), Edit.of(three, two)] {
+        _ = a.send(Server.orders.change(march(1), change))
+      }
+      :placed_again => {
+        a.send(Server.orders.cancel(march(1), Seen.of(two)))
+        order(a, 1, meals: 2)
+      }
+      :canceled => a.send(Server.orders.cancel(march(1), Seen.of(two)))
+      :lowered => organizer.send(Server.office.lower_order(march(1), seen, 1))
+      :disabled => organizer.send(Server.people.set_disabled(id, true))
+      :closed => organizer.send(Server.planning.close(march(1)))
+      :called_off => organizer.send(Server.calling_off.call_off(march(1)))
+    }
+
+    before = organizer.send(Server.office.report(march(1)))
+    for call in [
+      Server.order_taking.change(march(1), seen, Choice { meals: 4 }),
+      Server.order_taking.cancel(march(1), seen),
+    ] {
+      expect 400 <= organizer.post_call(call).status() < 500
+    }
+
+    expect organizer.send(Server.office.report(march(1))) == before
+  })
+}
+
+test "an order can be raised into the room that's left, and no further" {
+  play(() => {
+    organizer = open_kitchen()
+    h = add_household(organizer)
+    order(joined("a"), 1, meals: 15)
+    organizer.send(entering(h, 1, meals: 3))
+    expect organizer.send(reentering(organizer, h, 1, meals: 6)) fails e
+      and e.message == "The kitchen only has room for 5 meals for them."
+    organizer.send(reentering(organizer, h, 1, meals: 5))
+  })
+}
+
+test "an invitation can't be withdrawn until its order is canceled" with test_tabs {
+  play(() => {
+    organizer = open_kitchen()
+    organizer.send(Server.people.invite("Ann", "ann@example.com", :family))
+    id = id_of(organizer, "ann")
+    organizer.send(entering(id, 2, meals: 2))
+    expect organizer.send(Server.people.withdraw(id)) fails e and e.message.contains("have orders")
+
+    tab = organizer.open_tab("/kitchen/evenings/2027-03-02")
+    tab.click("Change Ann's order")
+    tab.click("Cancel order")
+    tab.click("Yes, cancel it")
+    expect tab.is_visible("Nobody has ordered yet.") and tab.count(css("dialog")) == 0
+    organizer.send(Server.people.withdraw(id))
   })
 }

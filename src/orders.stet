@@ -128,7 +128,7 @@ pub fn save(edit db: State, key: OrderKey, choice: Choice, now: Moment, by_organ
   remove(edit db, key)
   make_room(edit db, key.0, choice.meals, whom: if by_organizer { "them" } else { "you" })
   db.orders.put(key, Order { evening: key.0, meals: choice.meals, placed_at })
-  db.requests.put(key, Private(key.1, Request { asked: choice.asked, by_organizer }))
+  db.requests.put(key, Private(key.1, Request { asked: choice.asked, by_organizer, saved_at: now }))
 }
 
 pub fn remove(edit db: State, key: OrderKey) {

@@ -84,7 +84,7 @@ view OfficeEveningScreen(date: Date) at "/kitchen/evenings/{date}" in Office {
     }
   </header>
   <Figures report={@report}/>
-  <OrderTable date={date} lines={@report.lines}/>
+  <OrderTable evening={@listing} lines={@report.lines}/>
   if not @report.gifts_used.is_empty() {
     <h2>"Gifts used this evening"</h2>
     <ul class="list used">

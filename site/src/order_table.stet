@@ -3,11 +3,14 @@ import calls
 import time { Date }
 import extra/data_table { column }
 import widgets/dialog
+import ../../src/evenings { Listing }
 import ../../src/office { OrderLine }
 import ./layout { Field }
+import ./order_taking_dialogs { ChangeTakenOrderDialog }
 import ./words
 
-pub view OrderTable(date: Date, lines: List<OrderLine>) {
+pub view OrderTable(evening: Listing, lines: List<OrderLine>) {
+  var changing: OrderLine? = none
   var lowering: Text? = none
   live columns = [
     column("name", "Household", cell_class: "wrap"),
@@ -15,7 +18,7 @@ pub view OrderTable(date: Date, lines: List<OrderLine>) {
     column("asked", "Asked"),
     column("covered", "Covered"),
     column("is_collected", "Collected", searchable: false),
-    data_table.actions_column("Lower", width: 90),
+    data_table.actions_column("Change", width: 170),
   ]
   live table = data_table.table(lines, line => copy line.household, @columns, default_sort: "name")
 
@@ -27,21 +30,35 @@ pub view OrderTable(date: Date, lines: List<OrderLine>) {
         "asked" | "covered" if line.asked == 0 => <span class="muted">"–"</span>
         "is_collected" if line.is_collected => <span class="badge success">"Collected"</span>
         "is_collected" => <span class="muted">"–"</span>
-        "actions" => if line.covered < line.meals {
-          <button
-            class="ghost small"
-            aria-label="Lower {line.name}'s order"
-            on.click={@lowering = line.household}
-          >
-            "Lower"
-          </button>
+        "actions" => {
+          if evening.phase is :open {
+            <button
+              class="ghost small"
+              aria-label="Change {line.name}'s order"
+              on.click={@changing = line}
+            >
+              "Change"
+            </button>
+          }
+          if line.covered < line.meals {
+            <button
+              class="ghost small"
+              aria-label="Lower {line.name}'s order"
+              on.click={@lowering = line.household}
+            >
+              "Lower"
+            </button>
+          }
         }
         else => "{@table.cell_text(line, field)}"
       }
     }
   </data_table.DataTable>
+  if @changing is some(line) {
+    <ChangeTakenOrderDialog evening={evening} opened={line} on.close={@changing = none}/>
+  }
   if lines.first_where(line => line.household == @lowering) is some(line) {
-    <LowerDialog date={date} line={line} on.close={@lowering = none}/>
+    <LowerDialog date={evening.date} line={line} on.close={@lowering = none}/>
   }
 }
 

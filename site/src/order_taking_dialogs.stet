@@ -1,12 +1,13 @@
 // The organizer's forms for another household's order. Like a family's, they aren't kept on the
 // device.
-import calls
+import calls { Seen }
 import editing { Draft }
 import text_search
 import widgets/combobox { Option }
 import widgets/dialog
 import widgets/toasts
 import ../../src/evenings { Listing }
+import ../../src/office { OrderLine }
 import ../../src/order_taking
 import ../../src/orders { Choice }
 import ./order_forms { ChoiceFields }
@@ -60,6 +61,42 @@ pub view TakeOrderDialog(evening: Listing, on.close) {
       <footer>
         <button class="primary">"Place order"</button>
         <button type="button" on.click={on.close()}>"Cancel"</button>
+      </footer>
+    </form>
+  </dialog.Dialog>
+}
+
+// `opened` is the order as it was when the form was opened. It doesn't follow the server, so after
+// anyone else's change the form is refused until it's opened again.
+pub view ChangeTakenOrderDialog(evening: Listing, opened: OrderLine, on.close) {
+  var draft = Draft.of(Choice { meals: opened.meals, asked: opened.asked })
+
+  fn save(choice: Choice) {
+    await Server.order_taking.change(evening.date, Seen.of(opened), choice)
+    await on.close()
+  }
+
+  fn cancel() {
+    question = "Cancel {opened.name}'s order?"
+    if await dialog.confirm(
+      question,
+      accept: "Yes, cancel it",
+      decline: "Keep it",
+      is_destructive: true,
+    ) {
+      await Server.order_taking.cancel(evening.date, Seen.of(opened))
+      await on.close()
+    }
+  }
+
+  <dialog.Dialog aria-label="Change an order" on.close={on.close()}>
+    <form data-never-store="" edits={edit @draft} key={opened.household} on.submit={await save(form)}>
+      <h2>"Change {opened.name}'s order"</h2>
+      <ChoiceFields choice={edit @draft} may_ask={evening.plan.price > 0} is_own={false}/>
+      <footer>
+        <button class="primary">"Save changes"</button>
+        <button type="button" on.click={on.close()}>"Leave it as it was"</button>
+        <button type="button" class="ghost" on.click={await cancel()}>"Cancel order"</button>
       </footer>
     </form>
   </dialog.Dialog>
