@@ -10,7 +10,7 @@ import ./gifts
 import ./households
 import ./kitchen { Details }
 import ./office { OrderLine }
-import ./order_taking
+import ./order_taking { Offer }
 import ./orders { Choice }
 import ./planning
 import ./rows { GiftMeals, Money, Plan, Price }
@@ -88,7 +88,7 @@ pub fn entering(
   asked: Int = 0,
   price: Price = 7.50,
 ) -> ExportCall<()> {
-  Server.order_taking.place(household, march(day), Seen.of(price), Choice { meals, asked })
+  Server.order_taking.place(household, [Offer { date: march(day), price }], Choice { meals, asked })
 }
 
 // The organizer's call that changes an order, from a form that's just been opened.

@@ -1,6 +1,6 @@
 // Orders that the organizer enters for a household that phones or walks in, with or without an
 // account. They're saved just as a family's own are, apart from the mark.
-import calls { Seen }
+import calls { CallError, Seen }
 import time { Date }
 import server/backend { Request, Staff, Tx, User }
 import server/members { Members }
@@ -23,23 +23,39 @@ export query households(staff: Staff, request: Request) -> List<Household> {
   })
 }
 
+// An evening, with the price that the organizer saw when they chose it.
+pub data Offer { date: Date, price: Price }
+
+// Places the same order for each evening. A refusal saves nothing, and names the earliest evening
+// that can't take it.
 export mutation place(
   staff: Staff,
   edit db: State,
   edit tx: Tx,
   household: Text,
-  date: Date,
-  price: Seen<Price>,
+  offers: List<Offer>,
   choice: Choice,
 ) {
   check_enabled(db, staff, tx, household)
-  evening = open_evening(db, date, tx.now)
-  price.check_unchanged(evening.plan.price, "The price has changed. Check it, and order again.")
-  if db.orders.has((date, household)) {
+  if offers.is_empty() { fail calls.invalid("Choose an evening.") }
+  for offer in offers.sorted_by(it => it.date) {
+    place_one(edit db, household, offer, choice, tx.now) catch refusal {
+      day = "{time.month_names[offer.date.month - 1]} {offer.date.day}"
+      fail CallError { ..refusal, field: none, message: "{day}: {refusal.message}" }
+    }
+  }
+}
+
+fn place_one(edit db: State, household: Str, offer: Offer, choice: Choice, now: Moment) {
+  if open_evening(db, offer.date, now).plan.price != offer.price {
+    fail calls.invalid("The price has changed. Check it, and order again.").with_code("new_price")
+  }
+
+  if db.orders.has((offer.date, household)) {
     fail calls.invalid("They already have an order for that evening.")
   }
 
-  orders.save(edit db, (date, household), choice, tx.now, by_organizer: true)
+  orders.save(edit db, (offer.date, household), choice, now, by_organizer: true)
 }
 
 export mutation change(

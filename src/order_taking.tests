@@ -282,3 +282,143 @@ test "an invitation can't be withdrawn until its order is canceled" with test_ta
     organizer.send(Server.people.withdraw(id))
   })
 }
+
+// ## Several evenings at once
+
+fn set_price(organizer: TestClient, day: Int, price: Price) {
+  change = Edit.of(usual_plan(), Plan { ..usual_plan(), price })
+  _ = organizer.send(Server.planning.change(march(day), change))
+}
+
+// Each evening's meals ordered and asked for.
+fn totals(organizer: TestClient) -> List<(Int, Int)> {
+  organizer.send(Server.office.schedule()).evenings.map(it => (it.ordered, it.asked))
+}
+
+test "an order for every evening is placed whole or not at all, and a free one ignores the request"
+    with test_tabs {
+  play(() => {
+    organizer = open_kitchen()
+    _ = add_household(organizer)
+    set_price(organizer, 3, 0)
+    order(joined("a"), 2, meals: 18)
+    tab = begin_order(organizer, "household")
+    tab.type("Meals for their household", "3")
+    tab.click("Tick them all")
+    tab.click("Place order")
+    expect tab.is_visible("March 2: The kitchen only has room for 2 meals for them.")
+    expect totals(organizer) == [(0, 0), (18, 0), (0, 0)]
+
+    tab.type("Meals for their household", "2")
+    tab.type("Meals to be covered", "2")
+    tab.click("Place order")
+    expect tab.is_visible("Ordered for 3 evenings.")
+    expect totals(organizer) == [(2, 2), (20, 2), (2, 0)]
+  })
+}
+
+test "from a free evening, the request is offered while an evening with a price is ticked"
+    with test_tabs {
+  play(() => {
+    organizer = open_kitchen()
+    _ = add_household(organizer)
+    set_price(organizer, 1, 0)
+    tab = begin_order(organizer, "household")
+    expect not tab.has_text(css("dialog"), "Meals to be covered")
+    tab.click("Wed, Mar 3 · $7.50 a meal")
+    tab.click("Meals to be covered: one more")
+    tab.click("Place order")
+    expect totals(organizer) == [(1, 0), (0, 0), (1, 1)]
+  })
+}
+
+test "the organizer is told of each new price in turn, and of a ticked evening that's called off"
+    with test_tabs {
+  play(() => {
+    organizer = open_kitchen()
+    _ = add_household(organizer)
+    tab = begin_order(organizer, "household")
+    tab.click("Tick them all")
+    for day in 1..=2 { set_price(organizer, day, 9) }
+    organizer.send(Server.calling_off.call_off(march(3)))
+    wait(5s)
+    for refusal in ["March 1: The price", "March 2: The price", "March 3: The kitchen isn't"] {
+      tab.click("Place order")
+      expect tab.has_text(css("dialog"), refusal) and totals(organizer) == [(0, 0), (0, 0)]
+    }
+
+    expect tab.is_checked("Tue, Mar 2 · $9.00 a meal")
+    tab.click("Wed, Mar 3 · $7.50 a meal")
+    tab.click("Place order")
+    expect totals(organizer) == [(1, 0), (1, 0)]
+  })
+}
+
+table Obstacle | reason: Str {
+  nothing      | ""
+  full         | "is full"
+  closed       | "have closed"
+  called_off   | "been called off"
+  removed      | "isn't cooking"
+  new_price    | "price has changed"
+  has_order    | "already have an order"
+}
+
+test "a refusal names the earliest evening that can't take the order, however they were listed" (
+  obstacles: [Obstacle; 3],
+  is_reversed: Bool,
+) {
+  set_time_limit(2m)
+  play(() => {
+    (organizer, neighbor) = (open_kitchen(), joined("a"))
+    h = add_household(organizer)
+    var refusals = List<(Int, Str)>()
+    for i, obstacle in obstacles {
+      day = i + 1
+      match obstacle {
+        :nothing => continue
+        :full => order(neighbor, day, meals: 20)
+        :closed => {
+          if not organizer.send(Server.office.report(march(day))).may_close { continue }
+          organizer.send(Server.planning.close(march(day)))
+        }
+        :called_off | :removed => {
+          if obstacle is :called_off { order(neighbor, day, meals: 1) }
+          organizer.send(Server.calling_off.call_off(march(day)))
+        }
+        :new_price => set_price(organizer, day, 9)
+        :has_order => organizer.send(entering(h, day, meals: 1))
+      }
+
+      refusals.push((day, obstacle.reason))
+    }
+
+    before = totals(organizer)
+    days: List<Int> = if is_reversed { [3, 2, 1] } else { [1, 2, 3] }
+    offers = days.map(day => Offer { date: march(day), price: 7.50 })
+    placing = Server.order_taking.place(h, offers, Choice { meals: 2, asked: 1 })
+    if refusals.first() is some((day, reason)) {
+      expect organizer.send(placing) fails e
+        and e.message.starts_with("March {day}: ")
+        and e.message.contains(reason)
+      expect totals(organizer) == before
+    } else {
+      organizer.send(placing)
+      expect totals(organizer) == [(2, 1), (2, 1), (2, 1)]
+    }
+  })
+}
+
+test "of three orders that race for the middle evening's room, two are placed whole" {
+  play(() => {
+    organizer = open_kitchen()
+    ids = ["H", "J", "K"].map(name => add_household(organizer, name))
+    order(joined("a"), 2, meals: 10)
+    offers = [1, 2, 3].map(day => Offer { date: march(day), price: 7.50 })
+    _ = tasks.map_index(3, i => {
+      organizer.post_call(Server.order_taking.place(ids[i], offers, Choice { meals: 4 })).status()
+    })
+
+    expect totals(organizer) == [(8, 0), (18, 0), (8, 0)]
+  })
+}

@@ -4,6 +4,7 @@ import router
 import time { Date }
 import widgets/dialog
 import ../../src/calling_off
+import ../../src/kitchen
 import ../../src/office { Report }
 import ../../src/planning
 import ./layout { BackLink, Office }
@@ -14,6 +15,7 @@ import ./words
 
 view OfficeEveningScreen(date: Date) at "/kitchen/evenings/{date}" in Office {
   live report = await Server.office.report(date)
+  live details = await Server.kitchen.details()
   live listing = @report.summary.listing
   live plan = @listing.plan
   var is_editing = false
@@ -94,7 +96,12 @@ view OfficeEveningScreen(date: Date) at "/kitchen/evenings/{date}" in Office {
     </ul>
   }
   if @is_taking_order {
-    <TakeOrderDialog evening={@listing} on.close={@is_taking_order = false}/>
+    <TakeOrderDialog
+      key={date}
+      evening={@listing}
+      currency={words.currency(@details)}
+      on.close={@is_taking_order = false}
+    />
   }
   if @is_editing {
     <EditPlanDialog date={date} plan={@plan} on.close={@is_editing = false}/>

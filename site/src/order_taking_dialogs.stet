@@ -2,20 +2,28 @@
 // device.
 import calls { Seen }
 import editing { Draft }
+import locale
 import text_search
+import time { Date }
 import widgets/combobox { Option }
 import widgets/dialog
 import widgets/toasts
 import ../../src/evenings { Listing }
 import ../../src/office { OrderLine }
-import ../../src/order_taking
+import ../../src/order_taking { Offer }
 import ../../src/orders { Choice }
 import ./order_forms { ChoiceFields }
 import ./words
 
 data NewOrder { household: Text?, choice: Choice }
 
-pub view TakeOrderDialog(evening: Listing, on.close) {
+fn offer_of(evening: Listing) -> Offer { Offer { date: evening.date, price: evening.plan.price } }
+
+fn describe(offer: Offer, currency: Str) -> Text {
+  "{words.short_day(offer.date)} · {locale.money(offer.price, currency)} a meal"
+}
+
+pub view TakeOrderDialog(evening: Listing, currency: Str, on.close) {
   var draft = Draft<NewOrder>.blank().preset((edit new) => new.choice.set(Choice { meals: 1 }))
   var search = ""
   live households = Server.order_taking.households()
@@ -25,8 +33,13 @@ pub view TakeOrderDialog(evening: Listing, on.close) {
       .map(it => Option { value: it.id, label: it.name })
   })
 
-  live price = calls.deciding_on(evening.plan.price)
-  live may_ask = evening.plan.price > 0
+  live upcoming = Server.evenings.upcoming()
+  live open = (@upcoming else []).filter(it => it.phase is :open).map(offer_of)
+
+  // This has the screen's own evening too. Each stays at the price at which it was chosen, even if
+  // it closes, so that the server refuses the order and no evening is left out unnoticed.
+  var chosen: List<Offer> = [offer_of(evening)]
+  live may_ask = @chosen.any(it => it.price > 0)
 
   task clear_hidden_count {
     restart on @may_ask
@@ -34,16 +47,34 @@ pub view TakeOrderDialog(evening: Listing, on.close) {
     if not @may_ask { @draft.choice.asked.set(0) }
   }
 
+  // Once the organizer has been told of the earliest new price, their next press accepts it.
+  fn accept_new_price() {
+    for i, offer in copy @chosen {
+      latest = @open.first_where(it => it.date == offer.date) else continue
+      if latest != offer {
+        @chosen[i] = latest
+        return
+      }
+    }
+  }
+
   fn place(order: NewOrder) {
     household = order.household else fail calls.invalid("Choose a household.", field: "household")
-    await Server.order_taking.place(household, evening.date, @price.seen, order.choice)
-    toasts.show("The order is placed.", kind: :success)
+    await Server.order_taking.place(household, @chosen, order.choice) catch error {
+      if error.code == "new_price" { accept_new_price() }
+      fail error
+    }
+
+    toasts.show("Ordered for {@chosen.size.with_noun("evening", "evenings")}.", kind: :success)
     await on.close()
   }
 
   <dialog.Dialog aria-label="Take an order" on.close={on.close()}>
     <form data-never-store="" edits={edit @draft} key={evening.date} on.submit={await place(form)}>
-      <h2>"Take an order for {words.long_day(evening.date)}"</h2>
+      <hgroup>
+        <h2>"Take an order"</h2>
+        <p>{describe(offer_of(evening), currency)}</p>
+      </hgroup>
       <div>
         <label>
           "Household"
@@ -58,12 +89,48 @@ pub view TakeOrderDialog(evening: Listing, on.close) {
         </label>
       </div>
       <ChoiceFields choice={edit @draft.choice} may_ask={@may_ask} is_own={false}/>
+      <OtherEvenings first={evening.date} open={@open} chosen={edit @chosen} currency={currency}/>
       <footer>
         <button class="primary">"Place order"</button>
         <button type="button" on.click={on.close()}>"Cancel"</button>
       </footer>
     </form>
   </dialog.Dialog>
+}
+
+// `chosen` is kept in order of date. An evening that's no longer open is listed while it's ticked.
+view OtherEvenings(first: Date, open: List<Offer>, edit chosen: List<Offer>, currency: Str) {
+  live listed = (open + @chosen.filter(offer => not open.any(it => it.date == offer.date)))
+    .filter(it => it.date != first)
+    .sorted_by(it => it.date)
+
+  fn is_ticked(offer: Offer) -> Bool { @chosen.any(it => it.date == offer.date) }
+
+  fn tick(offer: Offer, is_on: Bool) {
+    if not is_on {
+      @chosen.retain(it => it.date != offer.date)
+    } else if not is_ticked(offer) {
+      @chosen.push(offer)
+      @chosen.sort_by(it => it.date)
+    }
+  }
+
+  if not @listed.is_empty() {
+    <div class="row">
+      <strong>"The same on other evenings"</strong>
+      <button type="button" class="link end" on.click={for offer in open { tick(offer, true) }}>
+        "Tick them all"
+      </button>
+    </div>
+    <div class="repeats">
+      for offer in @listed key offer.date {
+        <label>
+          <input type="checkbox" checked={is_ticked(offer)} on.change={tick(offer, checked)}/>
+          {describe(offer, currency)}
+        </label>
+      }
+    </div>
+  }
 }
 
 // `opened` is the order as it was when the form was opened. It doesn't follow the server, so after
