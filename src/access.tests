@@ -5,10 +5,10 @@ import server/scenarios { TestClient, anonymous }
 import server/two_worlds
 import ./account { joined, signed_in }
 import ./households { Details }
-import ./helpers { add_household, entering, line_of, march, open_kitchen, order, reentering }
+import ./helpers { add_household, entering, line_of, march, moving_into, open_kitchen, order, reentering }
 import ./main { play }
 import ./orders { Choice }
-import ./people { invited }
+import ./people { id_of, invited }
 import ./office
 import ./evenings
 import ./planning
@@ -80,7 +80,7 @@ fn set_up_users(name: Str) -> Customer {
     staff_only: [
       "/_calls/people/*", "/_calls/planning/*", "/_calls/office/*", "/_calls/ledger/*",
       "/_calls/calling_off/*", "/_calls/packing/*", "/_calls/gift_book/*", "/_calls/kitchen/save",
-      "/_calls/kitchen/time_zones", "/_calls/households/*", "/_calls/order_taking/*",
+      "/_calls/kitchen/time_zones", "/_calls/households/*", "/_calls/order_taking/*", "/_calls/moving/*",
     ],
     refused: [(signed_out, "/_calls/account/me"), (packer, not_for_packers)],
     leavers: [(leaver, organizer.new_call(Server.people.set_disabled(leaver_id, true)))],
@@ -103,6 +103,9 @@ fn order_for_a_caller(name: Str, organizer: TestClient) {
   organizer.send(Server.order_taking.cancel(march(3), Seen.of(line_of(organizer, id, 3))))
   organizer.send(entering(id, 3, meals: 2, asked: 1))
   organizer.send(reentering(organizer, id, 3, meals: 1, asked: 1))
+  joiner = add_household(organizer, "joiner-{name}")
+  organizer.send(entering(joiner, 3, meals: 1))
+  organizer.send(moving_into(joiner, id_of(organizer, "old-{name}"), name: "joiner-{name}"))
 }
 
 fn order_and_lower(name: Str, family: TestClient, organizer: TestClient) {

@@ -72,6 +72,9 @@ pub fn today(db: State, now: Moment) -> Date {
   zone_of(kitchen).to_local(now).date
 }
 
+// As in "March 2", for a refusal that names an evening.
+pub fn in_words(date: Date) -> Text { "{time.month_names[date.month - 1]} {date.day}" }
+
 // Returns which day of Ramadan this is, or none if it's outside the month.
 pub fn day_of_ramadan(db: State, date: Date) -> Int? {
   day = time.days_between(try db.kitchen?.first_fast, date) + 1

@@ -9,6 +9,7 @@ import ./gift_book
 import ./gifts
 import ./households
 import ./kitchen { Details }
+import ./moving
 import ./office { OrderLine }
 import ./order_taking { Offer }
 import ./orders { Choice }
@@ -101,6 +102,10 @@ pub fn reentering(
 ) -> ExportCall<()> {
   seen = Seen.of(line_of(organizer, household, day))
   Server.order_taking.change(march(day), seen, Choice { meals, asked })
+}
+
+pub fn moving_into(household: Str, account: Str, name: Text = "Household H") -> ExportCall<()> {
+  Server.moving.into_account(household, Seen.of(name), account)
 }
 
 // The household's line in the organizer's table.

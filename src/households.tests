@@ -39,7 +39,8 @@ test "the organizer adds, edits, disables, enables and removes a household, and 
       == ["Household H", "(no account)", "–"]
 
     tab.click("Change Household H")
-    expect tab.texts(css("[role=menuitem]")) == ["Edit", "Remove", "Disable"]
+    expect tab.texts(css("[role=menuitem]"))
+      == ["Edit", "Move into an account", "Remove", "Disable"]
     tab.click("Edit")
     tab.type("Name", "Hana")
     tab.type("Contact note", "5".repeat(501))

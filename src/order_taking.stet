@@ -40,7 +40,7 @@ export mutation place(
   if offers.is_empty() { fail calls.invalid("Choose an evening.") }
   for offer in offers.sorted_by(it => it.date) {
     place_one(edit db, household, offer, choice, tx.now) catch refusal {
-      day = "{time.month_names[offer.date.month - 1]} {offer.date.day}"
+      day = calendar.in_words(offer.date)
       fail CallError { ..refusal, field: none, message: "{day}: {refusal.message}" }
     }
   }

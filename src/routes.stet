@@ -12,6 +12,7 @@ import ./households
 import ./kitchen
 import ./ledger
 import ./matching
+import ./moving
 import ./office
 import ./order_taking
 import ./orders
@@ -38,6 +39,7 @@ pub fn add(edit router: backend.Router) {
   households.add_routes(edit router)
   kitchen.add_routes(edit router)
   ledger.add_routes(edit router)
+  moving.add_routes(edit router)
   office.add_routes(edit router)
   order_taking.add_routes(edit router)
   orders.add_routes(edit router)

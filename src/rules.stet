@@ -84,7 +84,28 @@ pub fn orders_are_own(before: State, after: State, tx: Tx) -> Bool {
       or (is_own_and_called_off(before, tx, key) and new_row is none)
       or (is_organizer(tx) and is_lowered)
       or (tx.role >= Role.packer.rank() and is_tick(old_row, new_row))
+      or is_moved(before, after, key)
   })
+}
+
+// Whether an order has left this key for another household's, or has come to it from one.
+fn is_moved(before: State, after: State, key: OrderKey) -> Bool {
+  not after.orders.all_changes(before.orders, (other, _, _) => {
+    not is_move(before, after, key, other) and not is_move(before, after, other, key)
+  })
+}
+
+// An order only moves from a household without an account, as that's removed, which takes an
+// organizer. It keeps all that it had, down to its ticks and its cover.
+fn is_move(before: State, after: State, from: OrderKey, to: OrderKey) -> Bool {
+  from.0 == to.0
+    and before.no_account.has(from.1)
+    and not after.no_account.has(from.1)
+    and before.orders.has(from)
+    and not after.orders.has(from)
+    and not before.orders.has(to)
+    and after.orders.get(to) == before.orders.get(from)
+    and inside(after.requests.get(to)) == inside(before.requests.get(from))
 }
 
 fn is_tick(old_row: Order?, new_row: Order?) -> Bool {
@@ -93,16 +114,16 @@ fn is_tick(old_row: Order?, new_row: Order?) -> Bool {
 }
 
 pub fn places_in_line_last(before: State, after: State, tx: Tx) -> Bool {
-  after.orders.all_changes(before.orders, (_, old_row, new_row) => {
+  after.orders.all_changes(before.orders, (key, old_row, new_row) => {
     order = new_row else return true
-    order.placed_at == (old_row?.placed_at else tx.now)
+    order.placed_at == (old_row?.placed_at else tx.now) or is_moved(before, after, key)
   })
 }
 
 pub fn collected_orders_stand(before: State, after: State) -> Bool {
-  after.orders.all_changes(before.orders, (_, old_row, new_row) => {
+  after.orders.all_changes(before.orders, (key, old_row, new_row) => {
     was = old_row else return true
-    not was.is_collected or new_row?.meals == was.meals
+    not was.is_collected or new_row?.meals == was.meals or is_moved(before, after, key)
   })
 }
 
@@ -114,6 +135,7 @@ pub fn requests_are_own(before: State, after: State, tx: Tx) -> Bool {
       or is_entered_in_time(before, after, tx, key)
       or (is_own_and_called_off(before, tx, key) and new_row is none)
       or (is_organizer(tx) and (new_row is none or (keeps_mark and now.asked < was.asked)))
+      or is_moved(before, after, key)
   })
 }
 
@@ -215,7 +237,10 @@ pub fn cover_lasts(before: State, after: State) -> Bool {
   after.requests.all_changes(before.requests, (key, old_row, new_row) => {
     (was, now) = (inside(old_row).covered, inside(new_row).covered)
     status = after.evenings.get(key.0)?.status
-    now == was or (now > was and status == :closed) or (now == 0 and status == :called_off)
+    now == was
+      or (now > was and status == :closed)
+      or (now == 0 and status == :called_off)
+      or is_moved(before, after, key)
   })
 }
 

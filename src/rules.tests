@@ -389,3 +389,40 @@ test "a late gift can't be left waiting either, unless it's for another night" {
 
   expect if day == 1 and hour == 23 { broken.contains("left waiting") } else { broken == "" }
 }
+
+// ## Moving
+
+type Slip = nothing | has_account | stays | ticks | place | meals | request | mark | cover
+
+test "an order only moves whole, from a household without an account that's then gone" {
+  (user, slip) = (each("organizer", "packer", "zed"), each(Slip.all))
+  from: OrderKey = (march(1), "ali")
+  to: OrderKey = (march(1), "zed")
+  var before = short_evening()
+  _ = before.orders.update(from, it => { it.is_collected = true })
+  if slip is not :has_account {
+    before.no_account.put("ali", Private("ali", Contact { note: "" }))
+  }
+
+  broken = broken_from(before, user, 13, db => {
+    var order = db.orders.get(from) else never
+    var request = inside(db.requests.get(from))
+    match slip {
+      :ticks => order.is_collected = false
+      :place => order.placed_at += 1s
+      :meals => order.meals = 2
+      :request => request.asked = 3
+      :mark => request.by_organizer = true
+      :cover => request.covered = 0
+      :nothing | :has_account | :stays => {}
+    }
+
+    if slip is not :stays { db.no_account.remove("ali") }
+    db.orders.remove(from)
+    db.requests.remove(from)
+    db.orders.put(to, order)
+    db.requests.put(to, Private("zed", request))
+  })
+
+  expect (broken == "") == (user == "organizer" and slip is :nothing)
+}

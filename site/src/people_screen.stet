@@ -8,7 +8,7 @@ import widgets/toasts
 import ../../src/households
 import ../../src/people { Person }
 import ../../src/roles { Role }
-import ./household_dialogs { AddHouseholdDialog, EditHouseholdDialog }
+import ./household_dialogs { AddHouseholdDialog, EditHouseholdDialog, MoveHouseholdDialog }
 import ./layout { Field, Office }
 import ./words
 
@@ -23,6 +23,7 @@ view PeopleScreen() at "/kitchen/people" in Office {
   var is_inviting = false
   var is_adding = false
   var editing: Text? = none
+  var moving: Text? = none
   live columns = [
     column("name", "Name", cell_class: "wrap"),
     column("email", "Contact", cell_class: "wrap", also_shows: ["note"]),
@@ -56,7 +57,9 @@ view PeopleScreen() at "/kitchen/people" in Office {
           if person.is_invited { " " <span class="badge">"Invited"</span> }
           if person.is_disabled { " " <span class="badge danger">"Disabled"</span> }
         }
-        "actions" => if person.may_change { <PersonMenu person={person} on.edit={@editing = person.id}/> }
+        "actions" => if person.may_change {
+          <PersonMenu person={person} on.edit={@editing = person.id} on.move={@moving = person.id}/>
+        }
         else => "{@table.cell_text(person, field)}"
       }
     }
@@ -66,9 +69,12 @@ view PeopleScreen() at "/kitchen/people" in Office {
   if @everyone.first_where(person => person.id == @editing) is some(household) {
     <EditHouseholdDialog household={household} on.close={@editing = none}/>
   }
+  if @everyone.first_where(person => person.id == @moving) is some(household) {
+    <MoveHouseholdDialog household={household} everyone={@everyone} on.close={@moving = none}/>
+  }
 }
 
-view PersonMenu(person: Person, on.edit) {
+view PersonMenu(person: Person, on.edit, on.move) {
   fn give_role(role: Role) {
     if role is :organizer {
       detail = "They'll see who has asked and who was covered, and can demote or disable you."
@@ -102,6 +108,7 @@ view PersonMenu(person: Person, on.edit) {
     view label() { <Icon name={icons.ellipsis}/> }
     if person.email is none {
       <menus.MenuItem on.click={on.edit()}>"Edit"</menus.MenuItem>
+      <menus.MenuItem on.click={on.move()}>"Move into an account"</menus.MenuItem>
       <menus.MenuItem on.click={await remove()}>"Remove"</menus.MenuItem>
     } else {
       for role in Role.all if role != person.role {
