@@ -9,9 +9,14 @@ import ./calendar { Phase }
 import ./calling_off
 import ./gift_book
 import ./gifts
-import ./helpers { at, march, open_kitchen, ordering, set_time_zone, usual_plan }
+import ./helpers {
+  add_household, at, entering, march, moving_into, open_kitchen, ordering, reentering,
+  set_time_zone, usual_plan,
+}
+import ./ledger
 import ./main { play }
 import ./office { OrderLine, Report }
+import ./order_taking { Offer }
 import ./orders { Choice }
 import ./packing
 import ./people { id_of }
@@ -20,9 +25,13 @@ import ./rows { Money, Plan }
 
 with scenarios
 
+// The household that has no account. When it's moved into a family's, a new one takes its name.
+const caller = 3
+
 // These are small, so that steps often meet on the same row.
 type Day = Int where 1 <= it <= 3
 type Family = Int where 0 <= it <= 2
+type Household = Int where 0 <= it <= caller
 type Few = Int where 0 <= it <= 3
 type Some = Int where 1 <= it <= 3
 type Hour = Int where 3 <= it <= 17
@@ -39,9 +48,14 @@ table Zone    | id: Str               | lag: Int {
 type Step =
   | ask(Day, Family, Few)
   | cancel(Day, Family)
-  | lower(Day, Family, Few)
-  | set_collected(Day, Family, Bool)
-  | disable_and_enable(Family)
+  | enter(Day, Household, Few)
+  | enter_from(Day, Household, Few)  // that evening and all the later ones
+  | cancel_for(Day, Household)
+  | move_into(Family)
+  | pay(Household)
+  | lower(Day, Household, Few)
+  | set_collected(Day, Household, Bool)
+  | disable_and_enable(Household)
   | give(Day, Some)
   | record(Some)
   | confirm(Few)
@@ -69,7 +83,15 @@ data ModelEvening {
   is_free: Bool = false,
 }
 
-data ModelOrder { day: Int, family: Int, meals: Int, asked: Int, is_collected: Bool = false }
+data ModelOrder {
+  day: Int,
+  family: Int,
+  meals: Int,
+  asked: Int,
+  is_marked: Bool,
+  is_collected: Bool = false,
+}
+
 data ModelGift { day: Int, meals: Int, is_confirmed: Bool }
 data Ticket { gift: Int, day: Int, family: Int }
 
@@ -82,6 +104,7 @@ data Model {
   orders: List<ModelOrder> = [],
   gifts: List<ModelGift> = [],
   tickets: List<Ticket> = [],
+  dollars_paid: List<Int> = List.filled(4, 0),
 }
 
 fn Model.stage(self, day: Int) -> Stage { @evenings[day - 1].stage }
@@ -119,14 +142,59 @@ fn Model.find_order(self, day: Int, family: Int) -> Size? {
   @orders.find_where(it => it.day == day and it.family == family)
 }
 
+fn Model.save_order(edit self, day: Int, family: Int, wanted: Int, is_marked: Bool) {
+  asked = if @is_free(day) { 0 } else { wanted }
+  order = ModelOrder { day, family, meals: 4, asked, is_marked }
+  if @find_order(day, family) is some(i) { @orders[i] = order } else { @orders.push(order) }
+}
+
+fn Model.owed(self, family: Int) -> Money {
+  billed =
+    @orders.filter(it => it.family == family and @stage(it.day) is :closed and not @is_free(it.day))
+  meals = billed.sum(order => order.meals - @covered(order.day, family))
+  Money(7.50) * meals - Money(1) * @dollars_paid[family]
+}
+
 // Returns whether the step is allowed.
 fn Model.take_step(edit self, step: Step) -> Bool {
   match step {
     :ask(day, family, asked) => {
       if @stage(day) is not :open { return false }
-      order = ModelOrder { day, family, meals: 4, asked: if @is_free(day) { 0 } else { asked } }
-      if @find_order(day, family) is some(i) { @orders[i] = order } else { @orders.push(order) }
+      @save_order(day, family, asked, is_marked: false)
     }
+    :enter(day, family, asked) => {
+      if @stage(day) is not :open { return false }
+      @save_order(day, family, asked, is_marked: true)
+    }
+    :enter_from(first, family, asked) => {
+      for day in first..=3 {
+        if @stage(day) is not :open or @find_order(day, family) is not none { return false }
+      }
+
+      for day in first..=3 { @save_order(day, family, asked, is_marked: true) }
+    }
+    :cancel_for(day, family) => {
+      i = @find_order(day, family) else return false
+      if @stage(day) is not :open { return false }
+      _ = @orders.remove(i)
+    }
+    :move_into(family) => {
+      if @orders.any(it => it.family == caller and @find_order(it.day, family) is not none) {
+        return false
+      }
+
+      for edit order in @orders {
+        if order.family == caller { order.family = family }
+      }
+
+      for edit ticket in @tickets {
+        if ticket.family == caller { ticket.family = family }
+      }
+
+      @dollars_paid[family] += @dollars_paid[caller]
+      @dollars_paid[caller] = 0
+    }
+    :pay(family) => @dollars_paid[family] += 1
     :cancel(day, family) => {
       i = @find_order(day, family) else return false
       if not @may_cancel(day) { return false }
@@ -136,7 +204,7 @@ fn Model.take_step(edit self, step: Step) -> Bool {
       i = @find_order(day, family) else return false
       if @orders[i].is_collected { return false }
       if not (@covered(day, family) <= meals < @orders[i].meals) { return false }
-      @orders[i] = ModelOrder { day, family, meals, asked: min(@orders[i].asked, meals) }
+      @orders[i] = ModelOrder { ..@orders[i], meals, asked: min(@orders[i].asked, meals) }
       @orders.retain(order => order.meals > 0)
     }
     :set_collected(day, family, is_collected) => {
@@ -244,7 +312,7 @@ fn Model.gifts_waiting(self, day: Int) -> Int {
 
 // ## The server
 
-data Cast { organizer: TestClient, giver: TestClient, families: List<TestClient> }
+data Cast { organizer: TestClient, giver: TestClient, families: List<TestClient>, ids: List<Text> }
 
 // A call has to succeed or be refused. A 500 means that it panicked or broke a rule of the store.
 fn is_accepted<T: Owned>(client: TestClient, call: ExportCall<T>) -> Bool {
@@ -284,6 +352,34 @@ fn Cast.take_step(edit self, step: Step) -> Bool {
       seen = Seen.of(Choice { meals: line.meals, asked: line.asked })
       is_accepted(@families[family], Server.orders.cancel(march(day), seen))
     }
+    :enter(day, family, asked) => is_accepted(
+      @organizer,
+      if @line(day, family) is none {
+        entering(@ids[family], day, 4, asked, price: @plan(day).price)
+      } else {
+        reentering(@organizer, @ids[family], day, 4, asked)
+      },
+    )
+    :enter_from(first, family, asked) => {
+      days = [1, 2, 3].filter(day => day >= first)
+      offers = days.map(day => Offer { date: march(day), price: @plan(day).price })
+      placing = Server.order_taking.place(@ids[family], offers, Choice { meals: 4, asked })
+      is_accepted(@organizer, placing)
+    }
+    :cancel_for(day, family) => {
+      line = @line(day, family) else return false
+      is_accepted(@organizer, Server.order_taking.cancel(march(day), Seen.of(line)))
+    }
+    :move_into(family) => {
+      moving = moving_into(@ids[caller], @ids[family], name: "family-{caller}")
+      if not is_accepted(@organizer, moving) { return false }
+      @ids[caller] = add_household(@organizer, "family-{caller}")
+      true
+    }
+    :pay(family) => {
+      paid = Seen.of(@organizer.send(Server.ledger.bill(@ids[family])).paid)
+      is_accepted(@organizer, Server.ledger.record_payment(@ids[family], paid, 1))
+    }
     :lower(day, family, meals) => {
       line = @line(day, family) else return false
       is_accepted(@organizer, Server.office.lower_order(march(day), Seen.of(line), meals))
@@ -296,12 +392,11 @@ fn Cast.take_step(edit self, step: Step) -> Bool {
       )
     }
     :disable_and_enable(family) => {
-      id = id_of(@organizer, "family-{family}")
       for is_disabled in [true, false] {
-        @organizer.send(Server.people.set_disabled(id, is_disabled))
+        @organizer.send(Server.people.set_disabled(@ids[family], is_disabled))
       }
 
-      @families[family] = signed_in("family-{family}")
+      if family != caller { @families[family] = signed_in("family-{family}") }
       true
     }
     :give(day, meals) =>
@@ -356,6 +451,12 @@ fn Cast.expect_same_as(self, model: Model) {
         .filter(it => it.day == day)
         .map(it => "family-{it.family}: {it.meals} {it.asked} {model.covered(day, it.family)}")
         .sorted()
+    for line in report.lines {
+      order = model.orders.first_where(it => it.day == day and @ids[it.family] == line.household)
+      expect (line.by_organizer, line.is_collected)
+        == order.map(it => (it.is_marked, it.is_collected))
+    }
+
     for gift, entry in book {
       drawn = report.gifts_used.first_where(it => it.id == entry.id)?.meals else 0
       expect drawn == model.tickets.count(it => it.day == day and it.gift == gift)
@@ -366,7 +467,10 @@ fn Cast.expect_same_as(self, model: Model) {
 fn play_steps(steps: [Step]) {
   play(() => {
     families = [0, 1, 2].map(family => joined("family-{family}"))
-    var cast = Cast { organizer: open_kitchen(), giver: joined("giver"), families }
+    organizer = open_kitchen()
+    var ids = [0, 1, 2].map(family => id_of(organizer, "family-{family}"))
+    ids.push(add_household(organizer, "family-{caller}"))
+    var cast = Cast { organizer, giver: joined("giver"), families, ids }
     var model = Model {}
     for step in steps {
       wait(10ms)  // so that no two orders are placed at the same moment
@@ -375,12 +479,10 @@ fn play_steps(steps: [Step]) {
     }
 
     for family, client in cast.families {
-      billed = model.orders.filter(
-        it => it.family == family and model.stage(it.day) is :closed and not model.is_free(it.day)
-      )
-      meals = billed.sum(order => order.meals - model.covered(order.day, family))
-      expect client.send(Server.bills.mine()).owed == Money(7.50) * meals
+      expect client.send(Server.bills.mine()).owed == model.owed(family)
     }
+
+    expect cast.organizer.send(Server.ledger.bill(cast.ids[caller])).owed == model.owed(caller)
   })
 }
 
@@ -463,4 +565,48 @@ test "it agrees on the gifts that would be left when there are enough for the fi
   set_time_limit(3m)
   giving = gifts.flat_map(((day, meals)) => [Step.give(day, meals), :confirm(0)])
   play_steps(busy_start(asks) + giving + steps)
+}
+
+// Family 2 has no orders, so the caller can be moved into its account. Either the organizer or the
+// family enters each of the other orders.
+test "it agrees whoever enters the orders, and whenever a household is moved" (
+  orders: [(Few, Bool); 9],
+  before: [Step; 8],
+  after: [Step; 8],
+) {
+  set_time_limit(3m)
+  ordering_steps = List.filled_by(9, i => {
+    (day, family, (spare, is_own)) = (i / 3 + 1, [caller, 0, 1][i % 3], orders[i])
+    if is_own and family != caller {
+      Step.ask(day, family, 3 - spare)
+    } else {
+      Step.enter(day, family, 3 - spare)
+    }
+  })
+
+  giving: List<Step> = [:give(1, 3), :record(2), :record(2), :pay(caller), :pay(2), :close(1)]
+  play_steps(ordering_steps + giving + before + [Step.move_into(2)] + after)
+}
+
+test "it agrees on a move, whatever has become of the household's evenings" {
+  before = each(Step.set_collected(1, caller, true), :call_off(1), :outage, :lower(1, caller, 2))
+  play_steps([
+    :enter_from(1, caller, 3),
+    :enter_from(1, 0, 3),
+    :enter_from(2, 0, 1),
+    :ask(3, 1, 1),
+    :record(3),
+    :pay(caller),
+    :close(1),
+    before,
+    :move_into(1),
+    :cancel_for(3, 1),
+    :move_into(1),
+    :bring_back(1),
+    :enter(3, caller, 1),
+    :record(3),
+    :ask(3, 1, 2),
+    :outage,
+    :outage,
+  ])
 }
