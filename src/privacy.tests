@@ -1,10 +1,16 @@
 // Each scene is played twice, changing only a secret. The outsiders then call every export,
 // including any that's added later, and the test fails if they're sent anything different.
 import calls { Edit, Seen }
+import test_tabs
 import server/scenarios { Reply, TestClient, anonymous }
 import server/two_worlds
 import ./account { joined }
-import ./helpers { covered, give, give_and_pay, march, open_kitchen, order, ordering, used_in_book }
+import ./helpers {
+  add_household, covered, entering, give, give_and_pay, line_of, march, moving_into, open_kitchen,
+  order, ordering, reentering, used_in_book,
+}
+import ./households { Details }
+import ./order_taking
 import ./main { play }
 import ./orders { Choice }
 import ./people { invited }
@@ -217,5 +223,84 @@ test "nothing that happens later tells a family whose gift it had" {
 
     live_out_the_evening(organizer, [copy ali], late_gift, ending)
     expect covered(ali, 1) == if ending is :brought_back { 2 } else { 0 }
+  })
+}
+
+// ## Orders that the organizer enters
+
+test "a packer or a neighbor can't tell who placed an order, or that the organizer changed its request" {
+  set_time_limit(5m)
+  is_placed_first = each(false, true)
+  two_worlds.run(play, worlds => {
+    (organizer, (ali, id), giver) = (open_kitchen(), invited("ali"), joined("giver"))
+    outsiders = [invited("pat", :packer).0, joined("bashir")]
+    late_gift = give(giver, 1, meals: 4)
+    if is_placed_first { order(ali, 1, meals: 3) }
+    _ = worlds.secretly_either(
+      owner: organizer,
+      outsiders: outsiders,
+      () => if is_placed_first {
+        organizer.post_call(reentering(organizer, id, 1, meals: 3, asked: 2))
+      } else {
+        organizer.post_call(entering(id, 1, meals: 3))
+      },
+      () => if is_placed_first {
+        organizer.post_call(Server.office.report(march(1)))
+      } else {
+        ali.post_call(ordering(1, meals: 3))
+      },
+    )
+
+    look_around(outsiders)
+    live_out_the_evening(organizer, outsiders, late_gift, :brought_back)
+  })
+}
+
+test "a packer or a neighbor can't tell what a household's note is" {
+  set_time_limit(5m)
+  two_worlds.run(play, worlds => {
+    organizer = open_kitchen()
+    outsiders = [invited("pat", :packer).0, joined("bashir")]
+    (h, saved) = (add_household(organizer), Details { name: "Household H", note: "555-0100" })
+    organizer.send(entering(h, 1, meals: 3, asked: 1))
+    change = Edit.of(saved, Details { ..saved, note: "Ring twice" })
+    _ = worlds.secretly_either(
+      owner: organizer,
+      outsiders: outsiders,
+      () => organizer.post_call(Server.households.change(h, change)),
+      () => organizer.post_call(Server.households.change(h, Edit.of(saved, saved))),
+    )
+
+    organizer.send(Server.planning.close(march(1)))
+    for outsider in outsiders { use_the_app(outsider) }
+  })
+}
+
+test "a packer or a family can do nothing to another household, and is never sent its note"
+    with test_tabs {
+  play(() => {
+    (organizer, (_, b)) = (open_kitchen(), invited("b"))
+    (outsider, own_id) = invited("pat", each(:family, :packer))
+    (h, saved) = (add_household(organizer), Details { name: "Household H", note: "555-0100" })
+    organizer.send(entering(h, 1, meals: 3))
+    for reply in [
+      outsider.post_call(Server.people.list()),
+      outsider.post_call(Server.order_taking.households()),
+      outsider.post_call(Server.households.add(Details { name: "Household J" })),
+      outsider.post_call(Server.households.change(h, Edit.of(saved, saved))),
+      outsider.post_call(Server.people.set_disabled(h, true)),
+      outsider.post_call(Server.households.remove(h)),
+      outsider.post_call(moving_into(h, own_id)),
+      outsider.post_call(entering(h, 2, meals: 1)),
+      outsider.post_call(entering(b, 2, meals: 1)),
+      outsider.post_call(reentering(organizer, h, 1, meals: 1)),
+      outsider.post_call(Server.order_taking.cancel(march(1), Seen.of(line_of(organizer, h, 1)))),
+    ] {
+      expect reply.status() == 403 and not reply.contains("555-0100")
+    }
+
+    tab = outsider.open_tab("/")
+    for path in ["/evenings/2027-03-01", "/bill", "/packing", "/kitchen/people"] { tab.visit(path) }
+    expect not tab.received_text().contains("555-0100")
   })
 }
