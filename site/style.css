@@ -77,6 +77,7 @@ h2 { font-family: var(--font-heading); font-size: 1.35rem }
 .receipt dt, .receipt dd { margin: 0; color: inherit; font-size: inherit; font-variant-numeric: tabular-nums }
 .receipt > :last-child { padding-top: .5rem; border-top: 1px solid var(--border); font-weight: 700 }
 .repeats { display: grid; gap: .7rem; max-height: 45dvh; padding: .2rem; overflow: auto }
+dialog [role=combobox] { width: 100% }
 .large { width: 100%; min-height: 2.9rem; font-size: 1.05rem }
 
 /* Gifts */

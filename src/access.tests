@@ -5,7 +5,9 @@ import server/scenarios { TestClient, anonymous }
 import server/two_worlds
 import ./account { joined, signed_in }
 import ./households { Details }
-import ./helpers { add_household, entering, line_of, march, moving_into, open_kitchen, order, reentering }
+import ./helpers {
+  add_household, entering, line_of, march, moving_into, open_kitchen, order, reentering,
+}
 import ./main { play }
 import ./orders { Choice }
 import ./people { id_of, invited }
@@ -80,7 +82,8 @@ fn set_up_users(name: Str) -> Customer {
     staff_only: [
       "/_calls/people/*", "/_calls/planning/*", "/_calls/office/*", "/_calls/ledger/*",
       "/_calls/calling_off/*", "/_calls/packing/*", "/_calls/gift_book/*", "/_calls/kitchen/save",
-      "/_calls/kitchen/time_zones", "/_calls/households/*", "/_calls/order_taking/*", "/_calls/moving/*",
+      "/_calls/kitchen/time_zones", "/_calls/households/*", "/_calls/order_taking/*",
+      "/_calls/moving/*",
     ],
     refused: [(signed_out, "/_calls/account/me"), (packer, not_for_packers)],
     leavers: [(leaver, organizer.new_call(Server.people.set_disabled(leaver_id, true)))],

@@ -3,7 +3,6 @@ import tasks
 import test_tabs { css }
 import server/scenarios { TestClient, kill, start, stored_rows, wait }
 import ./account { joined }
-import ./calling_off
 import ./helpers {
   add_household, covered, entering, give_and_pay, line_of, march, moving_into, open_kitchen, order,
   ordering, owed, used,
@@ -11,7 +10,6 @@ import ./helpers {
 import ./households { family_named }
 import ./ledger
 import ./main { play }
-import ./office
 import ./orders { Choice, OwnOrder }
 import ./packing
 import ./people { id_of, invited }

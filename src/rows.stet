@@ -91,8 +91,8 @@ pub OrderIndexes is store.Indexes<OrderKey, Order> {
 // order has one, even if it asks for none, so that having one says nothing.
 //
 // `by_organizer` is the order's mark. It's here since packers mustn't learn of it, and since the
-// organizer sets it by changing just the request. So is `saved_at`, which is when the order was last
-// placed or changed, or none if an earlier release did that.
+// organizer sets it by changing just the request. So is `saved_at`, which is when the order was
+// last placed or changed, or none if an earlier release did that.
 pub data Request {
   asked: MealsOrNone,
   covered: MealsOrNone = 0,

@@ -8,8 +8,8 @@ import server/store
 import ./facts
 import ./roles { Role }
 import ./rows {
-  Contact, Draw, Evening, EveningIndexes, Gift, GiftIndexes, Kitchen, Order, OrderIndexes, OrderKey, Payment,
-  Request, UserName,
+  Contact, Draw, Evening, EveningIndexes, Gift, GiftIndexes, Kitchen, Order, OrderIndexes, OrderKey,
+  Payment, Request, UserName,
 }
 import ./rules
 

@@ -26,7 +26,9 @@ pub view AddHouseholdDialog(on.close) {
       }
     >
       <h2>"Add a household"</h2>
-      <p class="muted">"For one that phones or walks in. It has no account, so you order for it."</p>
+      <p class="muted">
+        "For one that phones or walks in. It has no account, so you order for it."
+      </p>
       <DetailsFields details={edit @draft}/>
       <footer>
         <button class="primary">"Add"</button>
@@ -63,7 +65,9 @@ view DetailsFields(edit details: Draft<Details>) {
   <Field label="Name" value={edit @details.name} required autocomplete="off"/>
   <div>
     <label>"Contact note" <textarea rows="3" value={edit @details.note}></textarea></label>
-    <small class="muted">"This is optional. Only organizers see it, but packers see the name."</small>
+    <small class="muted">
+      "This is optional. Only organizers see it, but packers see the name."
+    </small>
   </div>
 }
 
@@ -91,6 +95,7 @@ pub view MoveHouseholdDialog(household: Person, everyone: List<Person>, on.close
   }
 
   <dialog.Dialog aria-label="Move into an account" on.close={on.close()}>
+    // allow(unchecked-edit): the field starts blank, and replaces nothing.
     <form data-never-store="" on.submit={await move_into(form)}>
       <h2>"Move {household.name} into an account"</h2>
       <div>

@@ -25,8 +25,9 @@ pub view OrderTable(evening: Listing, lines: List<OrderLine>) {
   <data_table.DataTable table={@table} label="Orders" empty="Nobody has ordered yet.">
     view cell(line, field) {
       match field {
-        "name" if line.by_organizer =>
-          <div>{line.name} <small class="note">{words.mark}</small></div>
+        "name" if line.by_organizer => <div>
+          {line.name} <small class="note">{words.mark}</small>
+        </div>
         "asked" | "covered" if line.asked == 0 => <span class="muted">"–"</span>
         "is_collected" if line.is_collected => <span class="badge success">"Collected"</span>
         "is_collected" => <span class="muted">"–"</span>

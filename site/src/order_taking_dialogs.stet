@@ -28,7 +28,8 @@ pub view TakeOrderDialog(evening: Listing, currency: Str, on.close) {
   var search = ""
   live households = Server.order_taking.households()
   live matches = @households.map(all => {
-    all.filter(it => text_search.contains(it.name, @search.trim()))
+    all
+      .filter(it => text_search.contains(it.name, @search.trim()))
       .sorted_by(it => it.name.lower_ascii())
       .map(it => Option { value: it.id, label: it.name })
   })
@@ -136,10 +137,14 @@ view OtherEvenings(first: Date, open: List<Offer>, edit chosen: List<Offer>, cur
 // `opened` is the order as it was when the form was opened. It doesn't follow the server, so after
 // anyone else's change the form is refused until it's opened again.
 pub view ChangeTakenOrderDialog(evening: Listing, opened: OrderLine, on.close) {
-  var draft = Draft.of(Choice { meals: opened.meals, asked: opened.asked })
+  var draft = Draft<Choice>.blank()
+    .preset((edit new) => new.set(Choice { meals: opened.meals, asked: opened.asked }))
+
+  // allow(unchecked-edit): no refresh changes `opened`.
+  live seen = Seen.of(opened)
 
   fn save(choice: Choice) {
-    await Server.order_taking.change(evening.date, Seen.of(opened), choice)
+    await Server.order_taking.change(evening.date, @seen, choice)
     await on.close()
   }
 
@@ -151,13 +156,18 @@ pub view ChangeTakenOrderDialog(evening: Listing, opened: OrderLine, on.close) {
       decline: "Keep it",
       is_destructive: true,
     ) {
-      await Server.order_taking.cancel(evening.date, Seen.of(opened))
+      await Server.order_taking.cancel(evening.date, @seen)
       await on.close()
     }
   }
 
   <dialog.Dialog aria-label="Change an order" on.close={on.close()}>
-    <form data-never-store="" edits={edit @draft} key={opened.household} on.submit={await save(form)}>
+    <form
+      data-never-store=""
+      edits={edit @draft}
+      key={opened.household}
+      on.submit={await save(form)}
+    >
       <h2>"Change {opened.name}'s order"</h2>
       <ChoiceFields choice={edit @draft} may_ask={evening.plan.price > 0} is_own={false}/>
       <footer>

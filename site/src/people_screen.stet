@@ -53,7 +53,11 @@ view PeopleScreen() at "/kitchen/people" in Office {
           if not person.note.is_blank() { <small class="note">{person.note}</small> }
         </div>
         "role" => {
-          if person.role is some(role) { {role_label(role)} } else { <span class="muted">"–"</span> }
+          if person.role is some(role) {
+            {role_label(role)}
+          } else {
+            <span class="muted">"–"</span>
+          }
           if person.is_invited { " " <span class="badge">"Invited"</span> }
           if person.is_disabled { " " <span class="badge danger">"Disabled"</span> }
         }
