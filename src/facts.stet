@@ -30,6 +30,10 @@ pub spec fn covered(requests: Requests, key: OrderKey) -> Int {
   rules.inside(requests.row(key)).covered
 }
 
+pub spec fn is_marked(requests: Requests, key: OrderKey) -> Bool {
+  rules.inside(requests.row(key)).by_organizer
+}
+
 pub spec fn is_short(requests: Requests, key: OrderKey) -> Bool {
   covered(requests, key) < asked(requests, key)
 }
@@ -40,6 +44,10 @@ pub spec fn is_closed(evenings: Evenings, date: Date) -> Bool {
 
 pub spec fn is_free(evenings: Evenings, date: Date) -> Bool {
   evenings.row(date) is some(evening) and evening.plan.price == 0
+}
+
+pub spec fn is_open(evenings: Evenings, date: Date, now: Moment) -> Bool {
+  evenings.row(date) is some(evening) and evening.status is :open and now < evening.closes_at
 }
 
 // Its orders haven't closed, or it's called off and could still be brought back.
@@ -175,6 +183,17 @@ spec fn meals_from(draw: Draw, id: Text) -> Int {
   if draw.gift_id == id { draw.meals } else { 0 }
 }
 
+// Each evening's orders add up to as many meals as they did.
+pub spec fn keeps_meals(before: State, after: State) -> Bool {
+  every date: Date {
+    after.orders.sum_change(before.orders, order => meals_on(order, date)) == 0
+  }
+}
+
+spec fn meals_on(order: Order, date: Date) -> Int {
+  if order.evening == date { order.meals } else { 0 }
+}
+
 // An evening only draws on a gift that's for it or an earlier one, and only if that leaves no older
 // gift that it could use.
 pub spec fn draws_oldest_first(before: State, after: State) -> Bool {
@@ -204,6 +223,18 @@ pub spec fn only_covers_closed(before: State, after: State) -> Bool {
   }
 }
 
+// Nothing about any evening has changed but its count of meals.
+pub spec fn only_recounts(before: Evenings, after: Evenings) -> Bool {
+  every date: Date {
+    match (before.row(date), after.row(date)) {
+      (some(was), some(evening)) => evening.plan == was.plan
+        and (evening.closes_at, evening.ends_at, evening.status)
+          == (was.closes_at, was.ends_at, was.status)
+      (was, evening) => was is none and evening is none
+    }
+  }
+}
+
 // This and `changes_one_order` are what lowering an order does.
 pub spec fn only_asks_for_less(before: State, after: State) -> Bool {
   (every date: Date {
@@ -212,6 +243,8 @@ pub spec fn only_asks_for_less(before: State, after: State) -> Bool {
     and every key: OrderKey {
       covered(after.requests, key) == covered(before.requests, key)
         and asked(after.requests, key) <= asked(before.requests, key)
+        and (after.requests.row(key) is none
+          or is_marked(after.requests, key) == is_marked(before.requests, key))
     }
 }
 
@@ -219,6 +252,13 @@ pub spec fn changes_one_order(before: State, after: State, key: OrderKey) -> Boo
   after.orders.differs_only_at(before.orders, key)
     and after.requests.differs_only_at(before.requests, key)
     and rules.request_fits_order(after, key)
+}
+
+pub spec fn is_moved(before: State, after: State, key: OrderKey) -> Bool {
+  opaque
+  any other: OrderKey {
+    rules.is_move(before, after, key, other) or rules.is_move(before, after, other, key)
+  }
 }
 
 pub spec fn has_same_order(before: State, after: State, key: OrderKey) -> Bool {

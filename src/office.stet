@@ -166,6 +166,8 @@ pub fn order_line(
 ) -> OrderLine {
   spec key = (order.evening, copy household)
   claim if succeeds { result.covered == facts.covered(db.requests, key) }
+  claim if succeeds { result.by_organizer == facts.is_marked(db.requests, key) }
+
   claim if succeeds {
     result.asked
       == if facts.is_free(db.evenings, order.evening) {

@@ -6,10 +6,12 @@ import server/backend { Request, Staff, Tx, User }
 import server/members { Members }
 import ./access
 import ./calendar
+import ./facts
 import ./namesakes
 import ./office { OrderLine }
 import ./orders { Choice }
-import ./rows { Evening, OrderKey, Price }
+import ./rows { Evening, Order, OrderKey, Price }
+import ./rules
 import ./state { database, State }
 
 pub data Household { key id: Text, name: Text }
@@ -36,9 +38,24 @@ export mutation place(
   offers: List<Offer>,
   choice: Choice,
 ) {
+  claim if succeeds {
+    every offer in offers {
+      is_placed(old db, db, (offer.date, household), choice, tx.now)
+    }
+  }
+
+  claim if succeeds { only_places(old db, db, household, choice, tx.now) }
+  claim if succeeds and (old db).is_valid() { db.is_valid() }
+
   check_enabled(db, staff, tx, household)
   if offers.is_empty() { fail calls.invalid("Choose an evening.") }
-  for offer in offers.sorted_by(it => it.date) {
+  in_order = offers.sorted_by(it => it.date)
+  for done, offer in in_order {
+    invariant only_places(old db, db, household, choice, tx.now)
+    invariant every i in 0..done {
+      is_placed(old db, db, (in_order[i].date, household), choice, tx.now)
+    }
+
     place_one(edit db, household, offer, choice, tx.now) catch refusal {
       day = calendar.in_words(offer.date)
       fail CallError { ..refusal, field: none, message: "{day}: {refusal.message}" }
@@ -47,6 +64,11 @@ export mutation place(
 }
 
 fn place_one(edit db: State, household: Str, offer: Offer, choice: Choice, now: Moment) {
+  spec key = (offer.date, copy household)
+  claim if succeeds { is_placed(old db, db, key, choice, now) }
+  claim if succeeds { facts.changes_one_order(old db, db, key) }
+  claim if succeeds { facts.only_recounts(old db.evenings, db.evenings) }
+
   if open_evening(db, offer.date, now).plan.price != offer.price {
     fail calls.invalid("The price has changed. Check it, and order again.").with_code("new_price")
   }
@@ -66,8 +88,16 @@ export mutation change(
   seen: Seen<OrderLine>,
   choice: Choice,
 ) {
-  key = order_to_change(db, staff, tx, date, seen)
-  orders.save(edit db, key, choice, tx.now, by_organizer: true)
+  claim if succeeds {
+    facts.changes_one_order(old db, db, (date, seen.value.household))
+  }
+
+  claim if succeeds { facts.only_recounts(old db.evenings, db.evenings) }
+  claim if succeeds { is_entered(db, (date, seen.value.household), choice) }
+  claim if succeeds and (old db).is_valid() { db.is_valid() }
+
+  check_may_change(db, staff, tx, date, seen)
+  orders.save(edit db, (date, seen.value.household), choice, tx.now, by_organizer: true)
 }
 
 export mutation cancel(
@@ -77,20 +107,22 @@ export mutation cancel(
   date: Date,
   seen: Seen<OrderLine>,
 ) {
-  key = order_to_change(db, staff, tx, date, seen)
-  orders.remove(edit db, key)
+  check_may_change(db, staff, tx, date, seen)
+  orders.remove(edit db, (date, seen.value.household))
 }
 
-fn order_to_change(db: State, staff: Staff, tx: Tx, date: Date, seen: Seen<OrderLine>) -> OrderKey {
-  key = (date, copy seen.value.household)
-  check_enabled(db, staff, tx, key.1)
+fn check_may_change(db: State, staff: Staff, tx: Tx, date: Date, seen: Seen<OrderLine>) {
+  claim if succeeds { facts.is_open(db.evenings, date, tx.now) }
+
+  household = seen.value.household
+  check_enabled(db, staff, tx, household)
   _ = open_evening(db, date, tx.now)
-  order = db.orders.get(key) else fail calls.not_found("That order has been canceled.")
+  order =
+    db.orders.get((date, household)) else fail calls.not_found("That order has been canceled.")
   seen.check_unchanged(
-    office.order_line(db, staff, namesakes.labels(staff, db, tx.members), key.1, order),
+    office.order_line(db, staff, namesakes.labels(staff, db, tx.members), household, order),
     "That order has changed since you opened it. Close this, and open it again.",
   )
-  key
 }
 
 fn is_enabled(db: State, staff: Staff, accounts: Members, id: Str) -> Bool {
@@ -115,4 +147,33 @@ fn open_evening(db: State, date: Date, now: Moment) -> Evening {
   }
 
   calendar.open_evening(db, date, now)
+}
+
+// There's a new order here, on an evening that's taking orders.
+spec fn is_placed(before: State, after: State, key: OrderKey, choice: Choice, now: Moment) -> Bool {
+  facts.is_open(before.evenings, key.0, now)
+    and before.orders.row(key) is none
+    and after.orders.row(key) == Order { evening: key.0, meals: choice.meals, placed_at: now }
+    and is_entered(after, key, choice)
+}
+
+// The order is just as it was chosen, and has the mark.
+spec fn is_entered(db: State, key: OrderKey, choice: Choice) -> Bool {
+  request = rules.inside(db.requests.row(key))
+  db.orders.row(key)?.meals == choice.meals
+    and db.requests.row(key)?.owner == key.1
+    and (request.asked, request.covered, request.by_organizer) == (choice.asked, 0, true)
+}
+
+spec fn only_places(
+  before: State,
+  after: State,
+  household: Str,
+  choice: Choice,
+  now: Moment,
+) -> Bool {
+  facts.only_recounts(before.evenings, after.evenings) and every key: OrderKey {
+    facts.has_same_order(before, after, key)
+      or (key.1 == household and is_placed(before, after, key, choice, now))
+  }
 }

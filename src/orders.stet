@@ -165,20 +165,11 @@ fn make_room(edit db: State, date: Date, meals: Meals, whom: Str) {
 }
 
 spec fn only_cancels(before: State, after: State, household: Str, now: Moment) -> Bool {
-  evenings_stay = every date: Date {
-    match (before.evenings.row(date), after.evenings.row(date)) {
-      (some(was), some(evening)) => evening.plan == was.plan
-        and (evening.closes_at, evening.ends_at, evening.status)
-          == (was.closes_at, was.ends_at, was.status)
-      (was, evening) => was is none and evening is none
-    }
-  }
-
-  evenings_stay and every key: OrderKey {
+  facts.only_recounts(before.evenings, after.evenings) and every key: OrderKey {
     facts.has_same_order(before, after, key)
       or (key.1 == household
         and facts.is_undecided(before.evenings, key.0, now)
-        and before.orders.row(key) is not none
+        and before.orders.row(key)?.is_collected == false
         and after.orders.row(key) is none
         and after.requests.row(key) is none)
   }

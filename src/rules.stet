@@ -90,14 +90,18 @@ pub fn orders_are_own(before: State, after: State, tx: Tx) -> Bool {
 
 // Whether an order has left this key for another household's, or has come to it from one.
 fn is_moved(before: State, after: State, key: OrderKey) -> Bool {
-  not after.orders.all_changes(before.orders, (other, _, _) => {
-    not is_move(before, after, key, other) and not is_move(before, after, other, key)
-  })
+  claim result == facts.is_moved(before, after, key)
+
+  if before.orders.has(key) {
+    after.orders.all().under(key.0).keys().any(to => is_move(before, after, key, to))
+  } else {
+    before.orders.all().under(key.0).keys().any(from => is_move(before, after, from, key))
+  }
 }
 
 // An order only moves from a household without an account, as that's removed, which takes an
 // organizer. It keeps all that it had, down to its ticks and its cover.
-fn is_move(before: State, after: State, from: OrderKey, to: OrderKey) -> Bool {
+pub fn is_move(before: State, after: State, from: OrderKey, to: OrderKey) -> Bool {
   from.0 == to.0
     and before.no_account.has(from.1)
     and not after.no_account.has(from.1)
@@ -140,6 +144,10 @@ pub fn requests_are_own(before: State, after: State, tx: Tx) -> Bool {
 }
 
 pub fn orders_add_up(before: State, after: State) -> Bool {
+  claim if facts.keeps_meals(before, after) and identical(after.evenings, before.evenings) {
+    result
+  }
+
   after.orders.totals_match(
     before.orders,
     key: order => order.evening,
