@@ -101,10 +101,16 @@ pub spec fn is_bill_of(bill: Bill, db: State, household: Str) -> Bool {
     and bill.receipts.map(it => it.amount.units) == paid
     and bill.charged.units == due.sum()
     and bill.paid.units == paid.sum()
-    and bill.owed.units == due.sum() - paid.sum()
+    and bill.owed.units == cents_owed(db, household)
 }
 
-spec fn cents_due(db: State, key: OrderKey, order: Order) -> Int {
+pub spec fn cents_owed(db: State, household: Str) -> Int {
+  due = facts.orders_of(db.orders, household).map(row => cents_due(db, row.0, row.1))
+  paid = facts.payments_of(db.payments, household).map(row => facts.cents_paid(row.1))
+  due.sum() - paid.sum()
+}
+
+pub spec fn cents_due(db: State, key: OrderKey, order: Order) -> Int {
   evening = db.evenings.row(key.0) else return 0
   if evening.status is :closed {
     evening.plan.price.units * (order.meals - facts.covered(db.requests, key))

@@ -4,9 +4,11 @@ import time { Date }
 import server/backend { Staff, Tx, User }
 import server/private_rows { Private }
 import ./access
+import ./bills
 import ./calendar
 import ./facts { Payments }
 import ./households
+import ./merged_bills
 import ./rows { OrderKey }
 import ./rules
 import ./state { State }
@@ -20,6 +22,11 @@ export mutation into_account(
   name: Seen<Text>,
   account: Text,
 ) {
+  claim if succeeds {
+    bills.cents_owed(db, account)
+      == bills.cents_owed(old db, account) + bills.cents_owed(old db, household)
+  }
+
   claim if succeeds { has_moved_orders(old db, db, household, account) }
   claim if succeeds {
     has_moved_payments(old db.payments, db.payments, household, account)
@@ -54,6 +61,8 @@ export mutation into_account(
   move_orders(edit db, User.of_staff(staff), household, account)
   move_payments(edit db, User.of_staff(staff), household, account)
   households.remove(staff, edit db, household)
+  proof merged_bills.charges_add_up(old db, db, household, account)
+  proof merged_bills.payments_add_up(old db.payments, db.payments, household, account)
   prove every date: Date {
     if (old db).orders.row((date, household)) is not none {
       rules.is_move(old db, db, (date, household), (date, account))
@@ -143,7 +152,7 @@ fn move_payments(edit db: State, organizer: User, from: Str, to: Str) {
 
 // ## What a move does and leaves alone
 
-spec fn has_moved_orders(before: State, after: State, from: Str, to: Str) -> Bool {
+pub spec fn has_moved_orders(before: State, after: State, from: Str, to: Str) -> Bool {
   only_moves(before, after, from, to)
     and every date: Date { after.orders.row((date, from)) is none }
 }
@@ -176,7 +185,7 @@ spec fn keeps_cover(before: State, after: State) -> Bool {
   }
 }
 
-spec fn has_moved_payments(before: Payments, after: Payments, from: Str, to: Str) -> Bool {
+pub spec fn has_moved_payments(before: Payments, after: Payments, from: Str, to: Str) -> Bool {
   only_moves_payments(before, after, from, to) and every id: Text { after.row((from, id)) is none }
 }
 

@@ -1,4 +1,5 @@
-// Lemmas about adding up an amount over some keys, which the proofs about an evening's meals need.
+// Lemmas about adding up an amount over some keys, which the proofs about an evening's meals and a
+// household's bill need.
 import ./rows { OrderKey }
 
 // `xs` has each key that `f` counts, and `ys` each that `g` does. If the two agree outside
@@ -35,8 +36,19 @@ proof fn split_off(xs: [OrderKey], part: [OrderKey], f: fn(OrderKey) -> Int) {
   sum_same(part, f, key => if part.has(key) { f(key) } else { 0 })
 }
 
+// If `all` has just the keys of two other lists, its total is the sum of theirs.
+pub proof fn merge<K: Exact + Equal>(one: [K], other: [K], all: [K], f: fn(K) -> Int) {
+  require has_no_repeats(one), has_no_repeats(other), has_no_repeats(all)
+  require every key in one { all.has(key) and not other.has(key) }
+  require every key in other { all.has(key) }
+  require every key in all { one.has(key) or other.has(key) }
+  claim all.sum(f) == one.sum(f) + other.sum(f)
+
+  zeros_are_ignored(all, one + other, f)
+}
+
 // Two lists have the same total if each key that's only in one of them counts for nothing.
-pub proof fn zeros_are_ignored(xs: [OrderKey], ys: [OrderKey], f: fn(OrderKey) -> Int) {
+pub proof fn zeros_are_ignored<K: Exact + Equal>(xs: [K], ys: [K], f: fn(K) -> Int) {
   require has_no_repeats(xs), has_no_repeats(ys)
   require every x in xs { f(x) == 0 or ys.has(x) }
   require every y in ys { f(y) == 0 or xs.has(y) }
@@ -52,7 +64,7 @@ pub proof fn zeros_are_ignored(xs: [OrderKey], ys: [OrderKey], f: fn(OrderKey) -
   }
 }
 
-pub spec fn has_no_repeats(keys: [OrderKey]) -> Bool {
+pub spec fn has_no_repeats<K: Exact + Equal>(keys: [K]) -> Bool {
   every j in 0..keys.size {
     every i in 0..j { keys[i] != keys[j] }
   }
