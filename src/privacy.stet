@@ -1,4 +1,6 @@
-// Proofs that what was asked, covered or paid makes no difference to what an outsider is sent.
+// Proofs that what was asked, covered or paid makes no difference to what an outsider is sent. Nor
+// does a household's note, or an order's mark, which is in its request.
+//
 // Nothing calls these. Each gets a query's reply, changes the secret, and gets the reply again.
 import time { Date }
 import server/backend { Now, User }
@@ -20,6 +22,7 @@ fn outcome<T, E>(ask: fn() -> T fails E) -> Outcome<T, E> {
 }
 
 fn swap_secrets(edit db: State, other: State) {
+  db.no_account = copy other.no_account
   db.requests = copy other.requests
   db.gifts = copy other.gifts
   db.draws = copy other.draws
@@ -83,7 +86,7 @@ pub fn packers_gifts_tell_nothing(edit db: State, other: State, user: User) -> P
 pub fn as_given(gift: Gift) -> Gift { Gift { ..gift, used: 0 } }
 
 // Whether the two states agree on this household's own requests and payments. They may differ in
-// everyone else's, and in all the gifts and draws.
+// everyone else's, and in all the notes, gifts and draws.
 pub spec fn agree_on_own(db: State, other: State, household: Str) -> Bool {
   (every date: Date {
     identical(db.requests.row((date, household)), other.requests.row((date, household)))

@@ -6,6 +6,7 @@ import error
 import time { Date }
 import server/backend { Tx, User }
 import ./account
+import ./facts
 import ./gifts
 import ./matching
 import ./orders { Choice }
@@ -59,9 +60,9 @@ fn World.attempt(edit self, user: User, write: Write) -> Reply fails nothing {
 
 // ## A caller learns nothing about anyone else
 
-// One user in two worlds, which may differ in any requests, draws and payments but that user's, and
-// in one gift that isn't theirs, or in how much of a packer's own is used. One gift is enough,
-// since any number can be changed in turn.
+// One user in two worlds, which may differ in any notes, requests, draws and payments but that
+// user's, and in one gift that isn't theirs, or in how much of a packer's own is used. One gift is
+// enough, since any number can be changed in turn.
 pub data Twins { one: World, other: World, user: User, gift_id: Text, other_gift: Gift? }
 
 // Whether the user gets the same answer in both worlds, and still can't tell them apart afterward.
@@ -242,6 +243,39 @@ pub fn asking_later_leaves_no_trace(
     is_saved == is_other_saved
       and differ_only_in_request(twins.one.db, twins.other.db, (date, (old twins).one.tx.user_id))
   )
+}
+
+// Every order is placed and changed by `orders.save`. Whoever it's for and whoever enters it, that
+// accepts the same orders, and saves the same rows apart from the mark.
+pub fn who_entered_leaves_no_trace(
+  edit one: State,
+  edit other: State,
+  key: OrderKey,
+  choice: Choice,
+  now: Moment,
+) -> ProofOnly<Bool> fails nothing {
+  claim result
+
+  other = copy one
+  is_saved = is_saved_by(edit one, key, choice, now, by_organizer: false)
+  is_other_saved = is_saved_by(edit other, key, choice, now, by_organizer: true)
+  proof_only(
+    is_saved == is_other_saved
+      and differ_only_in_request(one, other, key)
+      and facts.asked(one.requests, key) == facts.asked(other.requests, key)
+      and facts.covered(one.requests, key) == facts.covered(other.requests, key)
+  )
+}
+
+fn is_saved_by(
+  edit db: State,
+  key: OrderKey,
+  choice: Choice,
+  now: Moment,
+  by_organizer: Bool,
+) -> Bool {
+  orders.save(edit db, key, choice, now, by_organizer) catch _ { return false }
+  true
 }
 
 spec fn differ_only_in_request(one: State, other: State, key: OrderKey) -> Bool {
