@@ -3,10 +3,11 @@
 import calls { Edit }
 import test_tabs { BrowserTab, css }
 import server/scenarios { TestClient }
-import ./account { joined }
+import ./account { joined, signed_in }
 import ./gifts
-import ./helpers { march, open_kitchen, order, usual_plan }
+import ./helpers { add_household, entering, march, open_kitchen, order, usual_plan }
 import ./main { play }
+import ./office
 import ./orders { Choice }
 import ./planning
 import ./rows { Plan }
@@ -80,6 +81,29 @@ test "an order is changed as it was typed, or not at all" (
       expect saved_counts(ali) == (meals, asked)
     } else {
       expect saved_counts(ali) == (12, 6) and is_refused(tab)
+    }
+  })
+}
+
+test "the organizer places or changes an order as it was typed, or not at all" (
+  meals: TypedMeals,
+  asked: TypedMeals,
+  is_new: Bool,
+) {
+  set_time_limit(2m)
+  play(() => {
+    (_, organizer) = (family_at_large_kitchen(), signed_in("admin"))
+    household = add_household(organizer)
+    if not is_new { organizer.send(entering(household, 1, meals: 12, asked: 6)) }
+    tab = organizer.open_tab("/kitchen/evenings/2027-03-01")
+    tab.click(if is_new { "Take an order" } else { "Change Household H's order" })
+    if is_new { tab.type(css("[role=combobox]"), "Household H") }
+    submit(tab, [("Meals for their household", meals), ("Meals to be covered", asked)])
+    saved = organizer.send(Server.office.report(march(1))).lines.map(it => (it.meals, it.asked))
+    if 1 <= meals <= 30 and 0 <= asked <= meals {
+      expect saved == [(meals, asked)]
+    } else {
+      expect is_refused(tab) and if is_new { saved.is_empty() } else { saved == [(12, 6)] }
     }
   })
 }
