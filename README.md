@@ -4,7 +4,7 @@ Ramadan orders for a neighborhood kitchen. A family orders iftar for an evening,
 
 - **Families** order, give, and see their own gifts and bill.
 - **Packers** get a list of names and meal counts to tick off. They can order and give too, but aren't told how many of their gift meals were used.
-- **The organizer** plans the evenings, confirms gifts, records payments and gives out roles. No money moves through the app.
+- **The organizer** plans the evenings, confirms gifts, records payments and gives out roles. They also take orders for households that phone or walk in, with or without an account, and can move one into an account if it joins later. No money moves through the app.
 
 [NOTES.md](NOTES.md) has the rules, and what was decided where the brief is silent.
 
@@ -22,7 +22,7 @@ Open http://127.0.0.1:8081 and sign in with those, as the organizer. Set up the 
 The server is in src/ and the page is in site/. Start reading at src/rows.stet and src/state.stet, which have the data and its rules, and then src/matching.stet.
 
 ## What's proved
-These hold for every input, taking Stet's store and sign-in on trust. They're about calls that return, so none rules out a panic. They also go by what's saved. That an order, a gift or a payment is saved as it was typed is only tested, and so is working out an evening's closing and midnight from the kitchen's clock.
+These hold for every input, taking Stet's store and sign-in on trust. They're about calls that return, so none rules out a panic. They also go by what's saved. That the page sends what was typed, and that a family's order, a gift or a payment is saved as it was sent, is only tested, and so is working out an evening's closing and midnight from the kitchen's clock.
 
 - **Every mutation and job keeps the gift rules** (src/state.stet, src/facts.stet), including any that's added later:
   - Confirmed gifts are used oldest first, and not before their evening. The oldest is the one with the lowest id, and the store is trusted to give ids in order.
@@ -30,16 +30,19 @@ These hold for every input, taking Stet's store and sign-in on trust. They're ab
   - On each evening, no household is two meals ahead of one that's still short.
   - No gift that could be used is left waiting while a household is short, when an evening closes or from then until its midnight. That leaves out free evenings.
   - A free evening never takes another gift meal. A new gift is at its evening's price, which is never 0.
-  - Only a closed evening has covered meals. They're never taken back unless it's called off, and its gifts are then freed.
+  - Only a closed evening has covered meals. They're never taken back unless it's called off, and its gifts are then freed. A moved order takes them along.
 
   These also run as guards on each change, and no change can trip one. Most of the proofs need the saved rows to be consistent. That's proved of a new server and after every change, and checked at run time when a release starts on another's rows.
 - **Matching closes every evening that's due,** and no other (src/matching.stet). That it's run on time is only tested.
 - **The arithmetic of sharing is fair** (src/sharing.stet). Given a line of requests, nobody gets more than they asked for, and a short round goes to those at the front. Given a list of gifts, none is overdrawn, and matching lists only confirmed ones. Putting the line in order is only tested.
-- **No mutation or job oversteps** (src/rules.stet). Only an organizer plans evenings, confirms gifts, records payments or renames someone else. Only a family places or raises its own order or request, and only until orders close. While an evening is called off, a family can only cancel, until its midnight. One that's still called off then can never be open or closed again, so it's never billed. An order can't be lowered or removed while it's ticked as collected. A gift's meals and price never change, and it can't be removed while it's confirmed. An evening's price is fixed while it has orders, and its count of meals is the sum of those orders.
-- **Disabling an account removes its orders and requests** for the evenings that are taking orders or can still be brought back, so no gift can go to those. It leaves every other order and request, and all gifts and payments (src/people.stet).
+- **No mutation or job oversteps** (src/rules.stet). Only an organizer plans evenings, confirms gifts, records payments, renames someone else or looks after households without an account. An order or a request is only placed or raised until orders close, either by its family, which leaves it with no mark, or by an organizer, which marks it. Lowering keeps the mark, and an order's place in line is always when it was first entered. An order only changes hands whole, from a household without an account that's removed in the same change. No household is removed while it has orders or payments. While an evening is called off, a family can only cancel, until its midnight. One that's still called off then can never be open or closed again, so it's never billed. An order can't be lowered or canceled while it's ticked as collected. A gift's meals and price never change, and it can't be removed while it's confirmed. An evening's price is fixed while it has orders, and its count of meals is the sum of those orders.
+- **The organizer's order is saved as it was sent** (src/order_taking.stet). If placing succeeds, each chosen evening has a new, marked order, and no other order has changed. The store is trusted to save nothing of one that's refused. Which evening a refusal names, and refusing a disabled household or a form that's out of date, are only tested.
+- **Who entered an order changes nothing but its mark** (src/privacy_of_writes.stet). The one function that saves orders accepts the same ones and saves the same rows either way. The claims here about an evening's count, sharing and bills are about every order, with or without a mark or an account. That neither affects who goes first in a short round is only tested.
+- **Moving a household keeps the books** (src/moving.stet). Each of its orders becomes the account's, with its request, cover, ticks, mark and place in line, and so does each payment's amount. No other order or payment changes, nor any gift or evening, and the account then owes exactly what the two owed. The household's name and note are gone. Refusing a disabled account, and counting past cover in a short round, are only tested.
+- **Disabling a household removes its orders and requests** for the evenings that are taking orders or can still be brought back, so no gift can go to those. It leaves every other order and request, and all gifts and payments (src/people.stet).
 - **A bill adds up** (src/bills.stet). It has an amount for each of the household's orders and payments, and for nothing else. An order's is the price of the meals that weren't covered, or nothing unless its evening has closed. What's owed is the orders' sum less the payments'. The other figures on a bill's lines, and the organizer's table of all the balances, are only tested.
-- **A family or a packer is sent nothing of another's request, gift or payment** (src/privacy.stet). The packing list and the calendar are the same whatever anyone has asked, given or paid. A family's order and bill depend on nobody else's request or payment, and on no gift, so they can't say whose gift it had. A giver's list has how many of their own meals were used, and otherwise depends on no request, payment or other gift. A packer's list doesn't depend on that count either, which is all that matching can change about a gift.
-- **Nor do mutations give those away** (src/privacy_of_writes.stet). Ordering, changing, canceling, giving, taking back, ticking and renaming have the same reply or refusal, and leave the same rows for the caller to see, whatever others have asked, given or paid, and however much of a packer's own gifts is used. How much a family asks for changes no row but its request, and matching leaves the same evenings and orders whoever asked. Apart from matching and the store's rules, which return nothing, all code reads requests and payments through one function, which opens them only to their family and to organizers.
+- **A family or a packer is sent nothing of another's request, mark, note, gift or payment** (src/privacy.stet). The packing list and the calendar are the same whatever anyone has asked, given or paid, whichever orders are marked, and whatever any note says. A family's order and bill depend on nobody else's request, mark or payment, and on no note or gift, so they can't say whose gift it had. A giver's list has how many of their own meals were used, and otherwise depends on no request, mark, note, payment or other gift. A packer's list doesn't depend on that count either, which is all that matching can change about a gift.
+- **Nor do mutations give those away** (src/privacy_of_writes.stet). Ordering, changing, canceling, giving, taking back, ticking and renaming have the same reply or refusal, and leave the same rows for the caller to see, whatever others have asked, given or paid, whatever their marks and notes are, and however much of a packer's own gifts is used. How much a family asks for changes no row but its request, and matching leaves the same evenings and orders whoever asked. Apart from matching and the store's rules, which return nothing, all code reads requests, notes and payments through one function, which opens them only to their family and to organizers.
 
 The privacy proofs cover the exports that those two files list, and say nothing of timing. Nor do they cover what the organizer's mutations leave for others to see, such as an order that couldn't be lowered below its cover, or a packer's gift that went back to unpaid, which only an unused one can.
 
@@ -52,14 +55,14 @@ The proofs take a family's own cover, and the count that any other giver sees, a
 An evening is never overbooked, a gift is only used once it's confirmed and never beyond its meals, and nobody has more meals covered than they asked for. These are in the rows' types (src/rows.stet), so any change that broke one would panic and save nothing.
 
 ## What's only tested
-- That a valid request is accepted, that matching never panics, that evenings close on time and in order, and who goes first in a short round. The server is compared with a plain model on generated steps, which mix late and undone confirmations, lowered, canceled and collected orders, disabled accounts, outages, new closing times and time zones, and evenings that are free, or are called off and brought back (src/model.tests). It also compares each evening's gifts waiting, on which the warning of a shortfall rests. Matching is also run for a month of 200 households.
-- That no other export leaks a request or a giver, before orders close or after a late gift, a lowered order, a payment or an evening that's called off (src/privacy.tests).
+- That a valid request is accepted, that matching never panics, that evenings close on time and in order, and who goes first in a short round. The server is compared with a plain model on generated steps, which mix late and undone confirmations, lowered, canceled and collected orders, orders that the organizer enters, payments, households that are disabled or moved, outages, new closing times and time zones, and evenings that are free, or are called off and brought back (src/model.tests). It also compares each evening's gifts waiting, on which the warning of a shortfall rests. Matching is also run for a month of 200 households.
+- That no other export leaks a request or a giver, before orders close or after a late gift, a lowered order, a payment or an evening that's called off. Nor does one leak a note, or who entered an order (src/privacy.tests). A household's id, which packers are sent, has the same form with or without an account (src/households.tests).
 - That nobody is shown as short on a free evening, and which evening a gift in person is for (src/free_evenings.tests).
-- That the organizer is shown an email just where names match, and that a family's bill and the packing list have none (src/namesakes.tests).
+- That the organizer is shown an email or "(no account)" just where names match, and that a family's bill and the packing list have neither (src/namesakes.tests, src/order_taking.tests). So is refusing a name that's taken (src/households.tests).
 - That each role is refused what isn't its own, and how accounts are made, changed and withdrawn.
 - Races, lost replies, crashes and restarts, and everything about the page. That includes generated counts and button presses in the forms for ordering and giving (src/typed_counts.tests), and orders that are lowered while they're being packed (src/packing.tests).
 
-The saved files aren't encrypted, so whoever runs the server can read who was covered.
+The saved files aren't encrypted, so whoever runs the server can read who was covered, and the contact notes. A note that's been removed can stay in the store's log for a while, and in backups.
 
 ## Stet's parts
 The page uses the starter's look, extra/data_table, icons, avatar, dialog, toasts, tabs, menus and combobox. The count with plus and minus buttons and the moon are its own, since Stet has no part for either.

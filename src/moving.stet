@@ -38,6 +38,8 @@ export mutation into_account(
 
   claim identical(db.gifts, old db.gifts) and identical(db.draws, old db.draws)
   claim identical(db.evenings, old db.evenings)
+
+  // The proofs of the store's rules need these too.
   claim if succeeds { facts.keeps_meals(old db, db) }
   claim if succeeds and (old db).is_valid() { db.is_valid() }
   claim if succeeds {
