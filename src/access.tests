@@ -6,7 +6,7 @@ import server/two_worlds
 import ./account { joined, signed_in }
 import ./households { Details }
 import ./helpers {
-  add_household, entering, line_of, march, moving_into, open_kitchen, order, reentering,
+  add_household, entering, line_of, march, moving_into, open_kitchen, order, reentering, usual_plan,
 }
 import ./main { play }
 import ./orders { Choice }
@@ -15,6 +15,7 @@ import ./office
 import ./evenings
 import ./planning
 import ./packing
+import ./rows { Plan }
 import ./order_taking
 
 // This fails if a family can see or change what's another's, or if a family or a packer can use
@@ -54,7 +55,8 @@ test "no request breaks a rule" (seed: request_search.Seed) with scenarios {
 
 fn play_with_evenings(scene: fn()) {
   play(() => {
-    _ = open_kitchen()
+    roomy = Plan { ..usual_plan(), capacity: 10_000 }
+    _ = open_kitchen().send(Server.planning.add(march(4), march(4), roomy))
     scene()
   })
 }
@@ -98,16 +100,17 @@ fn invite_and_withdraw(name: Str, organizer: TestClient) {
   organizer.send(Server.people.withdraw(guest))
 }
 
+// The tests copy these for dozens of households, so they're for March 4, which has room for that.
 fn order_for_a_caller(name: Str, organizer: TestClient) {
   id = add_household(organizer, "caller-{name}")
   saved = Details { name: "caller-{name}", note: "555-0100" }
   _ = organizer.send(Server.households.change(id, Edit.of(saved, Details { ..saved, note: name })))
-  organizer.send(entering(id, 3, meals: 1))
-  organizer.send(Server.order_taking.cancel(march(3), Seen.of(line_of(organizer, id, 3))))
-  organizer.send(entering(id, 3, meals: 2, asked: 1))
-  organizer.send(reentering(organizer, id, 3, meals: 1, asked: 1))
+  organizer.send(entering(id, 4, meals: 1))
+  organizer.send(Server.order_taking.cancel(march(4), Seen.of(line_of(organizer, id, 4))))
+  organizer.send(entering(id, 4, meals: 2, asked: 1))
+  organizer.send(reentering(organizer, id, 4, meals: 1, asked: 1))
   joiner = add_household(organizer, "joiner-{name}")
-  organizer.send(entering(joiner, 3, meals: 1))
+  organizer.send(entering(joiner, 4, meals: 1))
   organizer.send(moving_into(joiner, id_of(organizer, "old-{name}"), name: "joiner-{name}"))
 }
 
@@ -122,7 +125,7 @@ fn order_and_lower(name: Str, family: TestClient, organizer: TestClient) {
 
 fn close_and_pack(family: TestClient, organizer: TestClient) {
   upcoming = family.send(Server.evenings.upcoming())
-  date = upcoming.first_where(it => it.phase is :open)?.date else panic("there are three evenings")
+  date = upcoming.first_where(it => it.phase is :open)?.date else panic("there are four evenings")
   order(family, date.day, meals: 2, asked: 2)
   organizer.send(Server.planning.close(date))
   key = (date, copy organizer.send(Server.office.report(date)).lines[0].household)
