@@ -66,7 +66,7 @@ There are none.
 - An order is for 1 to 30 meals, and a gift for 1 to 500. A typed count outside those is refused, as is a request for more meals than the order. The minus button lowers the request along with the order. A count's message goes once either button makes the count valid.
 - A household can have up to 60 gifts that aren't paid for.
 - Gift meals don't count toward what the kitchen can cook, since they pay for meals that others order.
-- An order's place in line is when it was entered. Changing it keeps that.
+- An order's place in line is when it was entered. Changing it keeps that. Two that were entered in the same millisecond go by which household is older.
 - The organizer places, changes and cancels orders from an evening's screen, within a family's limits and with no gift meals. That's for any household that isn't disabled, even one that's only invited. A change or a cancellation is refused if the order has been saved or lowered since the form was opened, even if it's back as it was.
 - Saving an order's form counts as changing it, even with the same counts. So the organizer's save marks it, even if it's their own order, and the family's clears the mark. The mark shows on the family's order page, its bill and the organizer's table.
 - When an order for several evenings is refused, the message names the earliest that lacks room, has closed or been called off, has changed its price, or already has that household's order. That evening stays ticked until the organizer clears it.
