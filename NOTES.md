@@ -1,7 +1,7 @@
 # Notes
 
 ## Open questions
-There are none.
+- **Should a late order be able to ask for meals that can't be shared fairly?** Say that A has had 2 covered, the gifts have run out, and H walks in and asks for 1. Taking that request would leave A with a second meal while H has none, and A's can't be taken back. The ticket doesn't lift either rule, so such a late order is refused, and the organizer is told how many it can ask for. They can lower the request, or first confirm or record more gifts. The cost is that a lowered request isn't helped by a later gift. The other choice is to exempt late orders from "one before any gets a second".
 
 ## Rules that always hold
 
@@ -19,13 +19,14 @@ There are none.
 - A giver sees how many of their meals have been used, unless they're a packer, and never by whom. A family never sees whose gift it had.
 - What a packer is sent about their gifts is the same whatever anyone has asked for. They see each gift's meals, amount and whether it's paid, and nothing about how many are used or waiting.
 - The organizer may undo confirming a packer's unused gift, like any other, though the packer can then tell that none of it was used.
-- Only organizers see a household's contact note. What a packer or another family is sent never depends on it, or on who entered the household's order.
+- Only organizers see a household's contact note. What a packer or another family is sent never depends on it, or on who entered the household's order. A packer does see a late order's bag arrive after closing, and only the organizer can have entered that.
 
 ### Gifts
 - A gift is only used once the organizer has confirmed that it's paid for.
 - No gift meal is used twice, and every covered meal comes from a gift.
 - Gifts are used oldest first. The oldest is the one that was given first, whenever it was confirmed.
 - On each evening, every household that asked gets one covered meal before any gets a second, two before any gets a third, and so on. That's counted by evening, and not over the month. When there isn't enough for a whole round, the households that had the fewest covered meals in the 30 days before go first, and then those that ordered first.
+- That goes for late orders too. One is refused if the gifts that are waiting would leave it short, and two or more meals behind another household. Who goes first only matters as a meal is handed out, so a late order doesn't reopen a round.
 - Nobody has more meals covered than they asked for, or asks for more than they ordered.
 - A gift is never used before the evening that it was given for.
 - No gift that could be used is left waiting while a household on a closed evening is short, from the closing until that midnight.
@@ -36,11 +37,13 @@ There are none.
 - An evening that's brought back shares out only the gifts that are then waiting, so a family that was covered can end up owing.
 
 ### Orders
-- A household has at most one order for an evening. Only it and the organizer can place it or raise it, and only until orders close.
+- A household has at most one order for an evening. Only it and the organizer can place it or raise it, and only until orders close. The one exception is a late order.
+- A late order is a new one that the organizer takes from an evening's closing until its midnight, and never while it's called off. It's marked, has no ticks and is billed at once, and its request is covered straight away from the gifts that are waiting. Afterward it's like any order on a closed evening.
+- Taking a late order changes no other household's order, cover or bill.
 - An order counts the same toward capacity, sharing and bills, whoever entered it, and with or without an account.
 - An order that the organizer placed or changed is marked "Entered by the organizer" until its family changes it. Lowering leaves the mark as it is.
 - When the organizer orders for several evenings at once, either every order is placed or none is.
-- The kitchen never takes orders for more meals than it can cook.
+- The kitchen never takes orders for more meals than it can cook, late ones included.
 - A family can't change its order once orders have closed. The organizer can still lower it, though not below what was covered, and not while it's ticked as collected.
 - While an evening is called off, a family can cancel its order until that midnight, even after closing time, but can't place or change one.
 - A family that's short of gifts keeps its meals, and owes for them. The organizer can record a gift to make up the difference, or lower the order, though packers see an order being lowered.
@@ -68,9 +71,11 @@ There are none.
 - Gift meals don't count toward what the kitchen can cook, since they pay for meals that others order.
 - An order's place in line is when it was entered. Changing it keeps that. Two that were entered in the same millisecond go by which household is older.
 - The organizer places, changes and cancels orders from an evening's screen, within a family's limits and with no gift meals. That's for any household that isn't disabled, even one that's only invited. A change or a cancellation is refused if the order has been saved or lowered since the form was opened, even if it's back as it was.
+- A late order is for one evening, and for a household that isn't disabled and has no order for it, even if that's because its order was lowered to 0. It has a family's limits and no gift meals, and on a free evening it's saved with no request. If the price has changed since its form was opened, it's refused once, and the next press accepts the new price. A refusal saves nothing, and keeps what was typed.
+- "Take an order" is refused if it's saved after closing, and never turns into a late order. Its "Place order" button stays in view, however many other evenings it lists.
 - Saving an order's form counts as changing it, even with the same counts. So the organizer's save marks it, even if it's their own order, and the family's clears the mark. The mark shows on the family's order page, its bill and the organizer's table.
 - When an order for several evenings is refused, the message names the earliest that lacks room, has closed or been called off, has changed its price, or already has that household's order. That evening stays ticked until the organizer clears it.
-- An order goes on the bill when its evening closes. Gifts are paid for apart from the bill. A payment below zero is a refund.
+- An order goes on the bill when its evening closes, or at once if it's late. Gifts are paid for apart from the bill. A payment below zero is a refund.
 - Bags can be ticked only once orders have closed. Lowering an order clears its Packed tick, and a packer who may not have noticed is stopped once and told.
 - An evening can be called off until a bag has been collected. With no orders it leaves the calendar. Otherwise it stays, even if they're all canceled, and can be brought back until its midnight, once the organizer confirms that its orders will stand and be billed. Nobody is emailed.
 - Disabling a household, with or without an account, cancels its orders and requests for evenings whose orders haven't closed, and for called-off evenings that can still be brought back. The organizer is told so before confirming. Its other orders, gifts and payments stay, and enabling it restores no order.
