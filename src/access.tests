@@ -6,7 +6,8 @@ import server/two_worlds
 import ./account { joined, signed_in }
 import ./households { Details }
 import ./helpers {
-  add_household, entering, line_of, march, moving_into, open_kitchen, order, reentering, usual_plan,
+  add_household, entering, entering_late, line_of, march, moving_into, open_kitchen, order,
+  reentering, usual_plan,
 }
 import ./main { play }
 import ./orders { Choice }
@@ -77,7 +78,7 @@ fn set_up_users(name: Str) -> Customer {
   invite_and_withdraw(name, organizer)
   order_for_a_caller(name, organizer)
   order_and_lower(name, family, organizer)
-  close_and_pack(family, organizer)
+  close_and_pack(name, family, organizer)
   Customer {
     people: [family],
     staff: [copy organizer, copy packer],
@@ -85,7 +86,7 @@ fn set_up_users(name: Str) -> Customer {
       "/_calls/people/*", "/_calls/planning/*", "/_calls/office/*", "/_calls/ledger/*",
       "/_calls/calling_off/*", "/_calls/packing/*", "/_calls/gift_book/*", "/_calls/kitchen/save",
       "/_calls/kitchen/time_zones", "/_calls/households/*", "/_calls/order_taking/*",
-      "/_calls/moving/*",
+      "/_calls/moving/*", "/_calls/late_orders/*",
     ],
     refused: [(signed_out, "/_calls/account/me"), (packer, not_for_packers)],
     leavers: [(leaver, organizer.new_call(Server.people.set_disabled(leaver_id, true)))],
@@ -123,11 +124,12 @@ fn order_and_lower(name: Str, family: TestClient, organizer: TestClient) {
   organizer.send(Server.office.lower_order(march(3), Seen.of(line), 3))
 }
 
-fn close_and_pack(family: TestClient, organizer: TestClient) {
+fn close_and_pack(name: Str, family: TestClient, organizer: TestClient) {
   upcoming = family.send(Server.evenings.upcoming())
   date = upcoming.first_where(it => it.phase is :open)?.date else panic("there are four evenings")
   order(family, date.day, meals: 2, asked: 2)
   organizer.send(Server.planning.close(date))
+  organizer.send(entering_late(add_household(organizer, "walk-in-{name}"), date.day, meals: 1))
   key = (date, copy organizer.send(Server.office.report(date)).lines[0].household)
   organizer.send(Server.packing.set_packed(key, Seen.of(2), true))
   organizer.send(Server.packing.set_collected(key, true))

@@ -9,6 +9,7 @@ import ./gift_book
 import ./gifts
 import ./households
 import ./kitchen { Details }
+import ./late_orders
 import ./moving
 import ./office { OrderLine }
 import ./order_taking { Offer }
@@ -90,6 +91,17 @@ pub fn entering(
   price: Price = 7.50,
 ) -> ExportCall<()> {
   Server.order_taking.place(household, [Offer { date: march(day), price }], Choice { meals, asked })
+}
+
+// The organizer's call that takes a late order for a household.
+pub fn entering_late(
+  household: Str,
+  day: Int,
+  meals: Int,
+  asked: Int = 0,
+  price: Price = 7.50,
+) -> ExportCall<()> {
+  Server.late_orders.place(household, Offer { date: march(day), price }, Choice { meals, asked })
 }
 
 // The organizer's call that changes an order, from a form that's just been opened.

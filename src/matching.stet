@@ -138,6 +138,15 @@ fn cover_requests(edit db: State, date: Date) {
   prove handed_out < unused.sum() or every id: Text { not facts.could_be_used(db, id, date) }
 }
 
+// Takes up to `wanted` meals from the gifts that are waiting, and returns how many that was. The
+// caller has to cover that many of the evening's meals.
+pub fn draw_waiting(edit db: State, date: Date, wanted: Size) -> Size {
+  gift_ids = usable_gifts(db, date)
+  unused = gift_ids.map(id => gift_at(db, id).unused())
+  draw_on_each(edit db, date, gift_ids, sharing.draw_oldest_first(unused, wanted))
+  min(wanted, unused.sum())
+}
+
 // Takes `meals[i]` from the gift `ids[i]`.
 fn draw_on_each(edit db: State, date: Date, ids: [Text], meals: [Size]) {
   proved require ids.size == meals.size and every j in 0..ids.size {

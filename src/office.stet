@@ -142,11 +142,11 @@ fn usable_meals(gifts: [Gift], date: Date) -> Int {
   gifts.sum(gift => if gift.is_usable_on(date) { gift.unused() } else { 0 })
 }
 
-fn requests_on(db: State, staff: Staff, date: Date) -> List<Request> {
+pub fn requests_on(db: State, staff: Staff, date: Date) -> List<Request> {
   db.orders.all().under(date).keys().map(key => request_of(db, staff, date, key.1))
 }
 
-fn request_of(db: State, staff: Staff, date: Date, household: Str) -> Request {
+pub fn request_of(db: State, staff: Staff, date: Date, household: Str) -> Request {
   access.request(db, User.of_staff(staff), date, household) else panic("every order has a request")
 }
 

@@ -69,15 +69,18 @@ fn place_one(edit db: State, household: Str, offer: Offer, choice: Choice, now: 
   claim if succeeds { facts.changes_one_order(old db, db, key) }
   claim if succeeds { facts.only_recounts(old db.evenings, db.evenings) }
 
-  if open_evening(db, offer.date, now).plan.price != offer.price {
+  check_new_order(db, household, offer, open_evening(db, offer.date, now))
+  orders.save(edit db, (offer.date, household), choice, now, by_organizer: true)
+}
+
+pub fn check_new_order(db: State, household: Str, offer: Offer, evening: Evening) {
+  if evening.plan.price != offer.price {
     fail calls.invalid("The price has changed. Check it, and order again.").with_code("new_price")
   }
 
   if db.orders.has((offer.date, household)) {
     fail calls.invalid("They already have an order for that evening.")
   }
-
-  orders.save(edit db, (offer.date, household), choice, now, by_organizer: true)
 }
 
 export mutation change(
@@ -133,7 +136,7 @@ fn is_enabled(db: State, staff: Staff, accounts: Members, id: Str) -> Bool {
   accounts.get(id) is some(account) and not account.disabled
 }
 
-fn check_enabled(db: State, staff: Staff, tx: Tx, id: Str) {
+pub fn check_enabled(db: State, staff: Staff, tx: Tx, id: Str) {
   if not db.names.has(id) { fail calls.not_found("That household isn't there any more.") }
   if not is_enabled(db, staff, tx.members, id) {
     fail calls.invalid("That household is disabled. Enable it first, under People.")

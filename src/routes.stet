@@ -10,6 +10,7 @@ import ./gift_book
 import ./gifts
 import ./households
 import ./kitchen
+import ./late_orders
 import ./ledger
 import ./matching
 import ./moving
@@ -38,6 +39,7 @@ pub fn add(edit router: backend.Router) {
   gifts.add_routes(edit router)
   households.add_routes(edit router)
   kitchen.add_routes(edit router)
+  late_orders.add_routes(edit router)
   ledger.add_routes(edit router)
   moving.add_routes(edit router)
   office.add_routes(edit router)

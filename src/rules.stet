@@ -72,6 +72,18 @@ fn is_entered_in_time(before: State, after: State, tx: Tx, key: OrderKey) -> Boo
   may_enter and evening.status is :open and tx.now < evening.closes_at
 }
 
+// From closing until midnight, the organizer may add a new order, with the mark and no ticks.
+fn is_late_order(before: State, after: State, tx: Tx, key: OrderKey) -> Bool {
+  (some(evening), some(order)) =
+    (after.evenings.get(key.0), after.orders.get(key)) else return false
+  is_organizer(tx)
+    and evening.status is :closed
+    and tx.now < evening.ends_at
+    and not before.orders.has(key)
+    and not (order.is_packed or order.is_collected)
+    and inside(after.requests.get(key)).by_organizer
+}
+
 fn is_own_and_called_off(state: State, tx: Tx, key: OrderKey) -> Bool {
   evening = state.evenings.get(key.0) else return false
   key.1 == tx.user_id and evening.status is :called_off and tx.now < evening.ends_at
@@ -81,6 +93,7 @@ pub fn orders_are_own(before: State, after: State, tx: Tx) -> Bool {
   after.orders.all_changes(before.orders, (key, old_row, new_row) => {
     is_lowered = (new_row?.meals else 0) < (old_row?.meals else 0)
     is_entered_in_time(before, after, tx, key)
+      or is_late_order(before, after, tx, key)
       or (is_own_and_called_off(before, tx, key) and new_row is none)
       or (is_organizer(tx) and is_lowered)
       or (tx.role >= Role.packer.rank() and is_tick(old_row, new_row))
@@ -137,6 +150,7 @@ pub fn requests_are_own(before: State, after: State, tx: Tx) -> Bool {
     keeps_mark = now.by_organizer == was.by_organizer
     (keeps_mark and now.asked == was.asked)
       or is_entered_in_time(before, after, tx, key)
+      or is_late_order(before, after, tx, key)
       or (is_own_and_called_off(before, tx, key) and new_row is none)
       or (is_organizer(tx) and (new_row is none or (keeps_mark and now.asked < was.asked)))
       or is_moved(before, after, key)

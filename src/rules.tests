@@ -159,6 +159,26 @@ test "a family's change has to clear the mark, and lowering has to leave it as i
   expect (lowered == "") == (is_marked == was_marked)
 }
 
+type LateSlip = nothing | unmarked | packed | collected | has_order | called_off | midnight
+
+test "a late order is the organizer's, and is new, marked, unticked and on a closed evening" {
+  (user, slip) = (each("organizer", "packer", "zed"), each(LateSlip.all))
+  var before = if slip is :called_off { called_off_evening() } else { short_evening() }
+  if slip is :has_order { force_order(edit before, "zed", 1, 0, is_marked: true) }
+  hour = if slip is :midnight { 24 } else { 23 }
+  broken = broken_from(before, user, hour, db => {
+    force_order(edit db, "zed", 2, 1, is_marked: slip is not :unmarked)
+    _ = db.orders.update((march(1), "zed"), order => {
+      if slip is not :has_order { order.placed_at = march(1).at(at(0)) + 1h * hour }
+      order.is_packed = slip is :packed
+      order.is_collected = slip is :collected
+    })
+  })
+
+  is_allowed = user == "organizer" and slip is :nothing
+  expect if is_allowed { broken == "" } else { broken.contains("unless it's a late one") }
+}
+
 test "an order's place in line is when it was first entered" {
   expect broken_rule("dawud", db => force_order(edit db, "dawud", 1, 0)).contains("place in line")
   expect broken_rule("ali", db => {

@@ -120,7 +120,7 @@ pub State is saved_state.Stored {
     proved require missed_kept
 
     orders_kept = tx.keeps_rule(
-      "an order is entered only until orders close, and the organizer must mark it or only lower it",
+      "an order is entered only until orders close, unless it's a late one, and the organizer must mark it or only lower it",
       rules.orders_are_own(before, after, tx),
     )
     proved require orders_kept
@@ -138,7 +138,7 @@ pub State is saved_state.Stored {
     proved require collected_kept
 
     requests_kept = tx.keeps_rule(
-      "a request is made by its family or with the organizer's mark, and only until orders close",
+      "a request is made by its family or with the organizer's mark, and only until orders close, unless it's for a late order",
       rules.requests_are_own(before, after, tx),
     )
     proved require requests_kept

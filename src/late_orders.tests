@@ -1,0 +1,213 @@
+import calls { Edit, Seen }
+import tasks
+import server/saved_state
+import server/scenarios { TestClient, wait }
+import ./account { joined }
+import ./calling_off
+import ./gift_book
+import ./helpers {
+  add_household, at, covered, entering, entering_late, give, give_and_pay, line_of, march,
+  open_kitchen, order, ordering, owed, used, used_in_book, usual_plan,
+}
+import ./ledger
+import ./main { play }
+import ./people { invited }
+import ./planning
+import ./rows { Money, Plan, Price }
+
+with scenarios
+
+// Waits until this time on March 1, by the kitchen's clock, which is five hours behind UTC.
+fn wait_until(hour: Int, minute: Int = 0) {
+  wait(march(1).at(at(5)) + 1h * hour + 1m * minute - Clock.now())
+}
+
+fn ordered(organizer: TestClient) -> Int {
+  organizer.send(Server.office.report(march(1))).summary.ordered
+}
+
+fn owed_by(organizer: TestClient, household: Str) -> Money {
+  organizer.send(Server.ledger.bill(household)).owed
+}
+
+fn set_price(organizer: TestClient, price: Price) {
+  change = Edit.of(usual_plan(), Plan { ..usual_plan(), price })
+  _ = organizer.send(Server.planning.change(march(1), change))
+}
+
+// Checks that the call is refused for this reason, and that it saves nothing.
+fn expect_refused(organizer: TestClient, call: calls.ExportCall<()>, reason: Str) {
+  (report, gifts) = (organizer.send(Server.office.report(march(1))), used_in_book(organizer))
+  expect organizer.send(call) fails e and e.message.contains(reason)
+  expect organizer.send(Server.office.report(march(1))) == report
+  expect used_in_book(organizer) == gifts
+}
+
+test "a late order is covered from the waiting gifts, and can then only be lowered" {
+  play(() => {
+    (organizer, a, (b, id), giver) = (open_kitchen(), joined("a"), invited("b"), joined("giver"))
+    give_and_pay(giver, organizer, 1, meals: 5)
+    order(a, 1, meals: 3, asked: 2)
+    wait_until(13)
+    organizer.send(entering_late(id, 1, meals: 4, asked: 2))
+    own = b.send(Server.orders.for_evening(march(1))).order else never
+    expect (own.covered, own.by_organizer) == (2, true) and owed(b) == 15
+    expect used(giver) == [4] and covered(a, 1) == 2 and owed(a) == 7.50
+
+    change = Server.orders.change(march(1), Edit.of(own.choice, Choice { meals: 3, asked: 2 }))
+    expect b.send(change) fails e and e.message.contains("have closed")
+    expect b.send(Server.orders.cancel(march(1), Seen.of(own.choice))) fails e
+      and e.message.contains("have closed")
+    seen = Seen.of(line_of(organizer, id, 1))
+    raising = Server.order_taking.change(march(1), seen, Choice { meals: 5, asked: 2 })
+    expect_refused(organizer, raising, "have closed")
+    expect_refused(organizer, Server.office.lower_order(march(1), seen, 1), "can't go lower")
+    organizer.send(Server.office.lower_order(march(1), seen, 2))
+    expect owed(b) == 0
+  })
+}
+
+test "a gift that's confirmed later helps a late order, which is last in line" {
+  play(() => {
+    organizer = open_kitchen()
+    (h, a) = (add_household(organizer), joined("a"))
+    order(a, 1, meals: 2, asked: 2)
+    wait_until(13)
+    organizer.send(entering_late(h, 1, meals: 2, asked: 2))
+    expect owed(a) == 15 and owed_by(organizer, h) == 15
+
+    wait_until(14)
+    give_and_pay(joined("giver"), organizer, 1, meals: 3)
+    expect covered(a, 1) == 2 and owed(a) == 0
+    expect line_of(organizer, h, 1).covered == 1 and owed_by(organizer, h) == 7.50
+  })
+}
+
+test "a late order needs room, the price that was seen, and an enabled household with no order" {
+  play(() => {
+    (organizer, (a, a_id), (_, b)) = (open_kitchen(), invited("a"), invited("b"))
+    h = add_household(organizer)
+    order(a, 1, meals: 18)
+    organizer.send(Server.people.set_disabled(b, true))
+    wait_until(13)
+    expect_refused(organizer, entering_late(h, 1, meals: 3), "only has room for 2 meals")
+    expect_refused(organizer, entering_late(a_id, 1, meals: 1), "already have an order")
+    expect_refused(organizer, entering_late(b, 1, meals: 1), "disabled")
+    expect_refused(organizer, entering_late("nobody", 1, meals: 1), "isn't there")
+    expect_refused(organizer, entering_late(h, 1, meals: 1, price: 7), "price has changed")
+    expect ordered(organizer) == 18
+    organizer.send(entering_late(h, 1, meals: 2))
+    expect ordered(organizer) == 20
+  })
+}
+
+test "a late order is taken from closing until midnight" {
+  play(() => {
+    organizer = open_kitchen()
+    ids = ["H", "J", "K"].map(name => add_household(organizer, name))
+    wait_until(11, 59)
+    expect_refused(organizer, entering_late(ids[0], 1, meals: 1), "still open")
+    wait_until(12)
+    organizer.send(entering_late(ids[0], 1, meals: 1))
+    wait_until(23, 59)
+    organizer.send(entering_late(ids[1], 1, meals: 1))
+    wait_until(24)
+    expect_refused(organizer, entering_late(ids[2], 1, meals: 1), "midnight has passed")
+  })
+}
+
+test "an evening that's called off takes no late order until it's brought back" {
+  play(() => {
+    organizer = open_kitchen()
+    h = add_household(organizer)
+    order(joined("a"), 1, meals: 1)
+    wait_until(13)
+    organizer.send(Server.calling_off.call_off(march(1)))
+    expect_refused(organizer, entering_late(h, 1, meals: 2), "called off")
+    organizer.send(Server.calling_off.bring_back(march(1)))
+    organizer.send(entering_late(h, 1, meals: 2))
+    expect owed_by(organizer, h) == 15
+  })
+}
+
+test "a free evening ignores a late order's request" {
+  play(() => {
+    (organizer, giver) = (open_kitchen(), joined("giver"))
+    h = add_household(organizer)
+    give_and_pay(giver, organizer, 1, meals: 5)
+    set_price(organizer, 0)
+    joined("a").send(ordering(1, meals: 1, price: 0))
+    wait_until(13)
+    organizer.send(entering_late(h, 1, meals: 2, asked: 2, price: 0))
+    expect line_of(organizer, h, 1) is office.OrderLine { meals: 2, asked: 0, covered: 0, .. }
+    expect owed_by(organizer, h) == 0 and used(giver) == [0]
+  })
+}
+
+test "a family or a packer can't take a late order, for themselves or for another" {
+  play(() => {
+    (organizer, (outsider, own_id)) = (open_kitchen(), invited("pat", each(:family, :packer)))
+    h = add_household(organizer)
+    wait_until(13)
+    for id in [own_id, h] {
+      expect outsider.post_call(entering_late(id, 1, meals: 1)).status() == 403
+    }
+
+    expect order(outsider, 1, meals: 1) fails e and e.message.contains("have closed")
+    expect ordered(organizer) == 0
+  })
+}
+
+// ## Fair shares
+
+test "a late request is refused just when it would be left short, and two behind another household" {
+  // How many a neighbor has had, how many are left, what's asked for, and the cover if it's taken.
+  cases: List<(Int, Int, Int, Int?)> = [
+    (1, 0, 3, 0), (2, 0, 0, 0), (2, 0, 1, none), (2, 1, 3, 1), (3, 1, 1, 1), (3, 1, 2, none),
+    (3, 2, 4, 2), (1, 4, 4, 4),
+  ]
+  (had, left, asked, cover) = each(cases)
+  play(() => {
+    (organizer, a) = (open_kitchen(), joined("a"))
+    h = add_household(organizer)
+    give_and_pay(joined("giver"), organizer, 1, meals: had + left)
+    order(a, 1, meals: 3, asked: had)
+    wait_until(13)
+    taking = entering_late(h, 1, meals: 4, asked)
+    if cover is none {
+      expect_refused(organizer, taking, "Lower the meals to be covered to {left},")
+      organizer.send(entering_late(h, 1, meals: 4, asked: left))
+    } else {
+      organizer.send(taking)
+    }
+
+    expect line_of(organizer, h, 1).covered == (cover else left) and covered(a, 1) == had
+  })
+}
+
+test "a late order uses the oldest gifts, and none that's unpaid or for a later evening" {
+  play(() => {
+    (organizer, giver) = (open_kitchen(), joined("giver"))
+    _ = give(giver, 1, meals: 2)
+    for day in [2, 1, 1, 1] { give_and_pay(giver, organizer, day, meals: 2) }
+    wait_until(13)
+    organizer.send(entering_late(add_household(organizer), 1, meals: 4, asked: 3))
+    expect used(giver) == [0, 0, 2, 1, 0]
+  })
+}
+
+test "late orders that race share neither the kitchen's last meals nor a gift meal" {
+  play(() => {
+    (organizer, giver) = (open_kitchen(), joined("giver"))
+    ids = ["H", "J", "K"].map(name => add_household(organizer, name))
+    give_and_pay(giver, organizer, 1, meals: 3)
+    order(joined("a"), 1, meals: 15)
+    wait_until(13)
+    statuses = simulate(only: [], () => tasks.map_index(4, i => {
+      organizer.post_call(entering_late(ids[i % 3], 1, meals: 2, asked: 2)).status()
+    }))
+
+    expect statuses.count(status => status == 200) == 2 and statuses.all(status => status < 500)
+    expect ordered(organizer) == 19 and used(giver) == [3]
+  })
+}
