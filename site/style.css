@@ -80,6 +80,11 @@ h2 { font-family: var(--font-heading); font-size: 1.35rem }
 dialog [role=combobox] { width: 100% }
 .large { width: 100%; min-height: 2.9rem; font-size: 1.05rem }
 
+/* In a tall dialog only the fields scroll, so the buttons and any refusal stay in view. */
+.tall[open], .tall > form { display: flex; flex-direction: column; min-height: 0 }
+.tall .scrolling { display: grid; gap: inherit; margin: -.25rem; padding: .25rem; overflow: auto }
+.tall .repeats { max-height: none; overflow: visible }
+
 /* Gifts */
 .usage { display: grid; gap: .3rem; flex: none; width: 9rem; text-align: end }
 .usage progress { width: 100% }

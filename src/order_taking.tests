@@ -422,3 +422,41 @@ test "of three orders that race for the middle evening's room, two are placed wh
     expect totals(organizer) == [(8, 0), (18, 0), (8, 0)]
   })
 }
+
+// ## On a phone
+
+// Whether the target is wholly inside the dialog, and the dialog inside the window.
+fn is_in_view(tab: BrowserTab, target: Str, window_height: Int) -> Bool {
+  (box, dialog) = (tab.bounding_box(target), tab.bounding_box(css("dialog")))
+  0.0 <= dialog.y <= box.y and box.y + box.height <= dialog.y + dialog.height <= F64(window_height)
+}
+
+test "with a month of other evenings, Place order is in view, and each of them can be ticked"
+    with test_tabs {
+  set_time_limit(2m)
+  (width, height) = each((390, 800), (360, 560))
+  play(() => {
+    organizer = open_kitchen()
+    _ = organizer.send(Server.planning.add(march(4), march(28), usual_plan()))
+    _ = add_household(organizer)
+    order(joined("a"), 28, meals: 20)
+    tab = organizer.open_tab("/kitchen/evenings/2027-03-01")
+    tab.resize(width, height)
+    tab.click("Take an order")
+    tab.type(css("[role=combobox]"), "household")
+    tab.click(css("[role=option]"))
+    expect is_in_view(tab, "Place order", height)
+
+    others = tab.texts(css(".repeats label"))
+    expect others.size == 27
+    for evening in others { tab.click(evening) }
+    tab.click("Place order")
+    refusal = "March 28: The kitchen is full that evening."
+    expect is_in_view(tab, css("*", text: refusal), height)
+    expect is_in_view(tab, "Place order", height)
+
+    tab.click(others[26])
+    tab.click("Place order")
+    expect totals(organizer) == List.filled(27, (1, 0)) + [(20, 0)]
+  })
+}

@@ -70,27 +70,29 @@ pub view TakeOrderDialog(evening: Listing, currency: Str, on.close) {
     await on.close()
   }
 
-  <dialog.Dialog aria-label="Take an order" on.close={on.close()}>
+  <dialog.Dialog aria-label="Take an order" class="tall" on.close={on.close()}>
     <form data-never-store="" edits={edit @draft} key={evening.date} on.submit={await place(form)}>
-      <hgroup>
-        <h2>"Take an order"</h2>
-        <p>{describe(offer_of(evening), currency)}</p>
-      </hgroup>
-      <div>
-        <label>
-          "Household"
-          <combobox.SelectField
-            value={edit @draft.household}
-            options={@matches}
-            placeholder="Type part of its name"
-            no_options="Nobody has that name. You can add a household under People."
-            required
-            on.search={@search = value}
-          />
-        </label>
+      <div class="scrolling">
+        <hgroup>
+          <h2>"Take an order"</h2>
+          <p>{describe(offer_of(evening), currency)}</p>
+        </hgroup>
+        <div>
+          <label>
+            "Household"
+            <combobox.SelectField
+              value={edit @draft.household}
+              options={@matches}
+              placeholder="Type part of its name"
+              no_options="Nobody has that name. You can add a household under People."
+              required
+              on.search={@search = value}
+            />
+          </label>
+        </div>
+        <ChoiceFields choice={edit @draft.choice} may_ask={@may_ask} is_own={false}/>
+        <OtherEvenings first={evening.date} open={@open} chosen={edit @chosen} currency={currency}/>
       </div>
-      <ChoiceFields choice={edit @draft.choice} may_ask={@may_ask} is_own={false}/>
-      <OtherEvenings first={evening.date} open={@open} chosen={edit @chosen} currency={currency}/>
       <footer>
         <button class="primary">"Place order"</button>
         <button type="button" on.click={on.close()}>"Cancel"</button>
