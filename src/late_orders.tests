@@ -1,6 +1,6 @@
 import calls { Edit, Seen }
 import tasks
-import server/saved_state
+import test_tabs { BrowserTab, css }
 import server/scenarios { TestClient, wait }
 import ./account { joined }
 import ./calling_off
@@ -9,8 +9,11 @@ import ./helpers {
   add_household, at, covered, entering, entering_late, give, give_and_pay, line_of, march,
   open_kitchen, order, ordering, owed, used, used_in_book, usual_plan,
 }
+import ./households { family_named }
 import ./ledger
 import ./main { play }
+import ./office { OrderLine }
+import ./packing
 import ./people { invited }
 import ./planning
 import ./rows { Money, Plan, Price }
@@ -139,7 +142,7 @@ test "a free evening ignores a late order's request" {
     joined("a").send(ordering(1, meals: 1, price: 0))
     wait_until(13)
     organizer.send(entering_late(h, 1, meals: 2, asked: 2, price: 0))
-    expect line_of(organizer, h, 1) is office.OrderLine { meals: 2, asked: 0, covered: 0, .. }
+    expect line_of(organizer, h, 1) is OrderLine { meals: 2, asked: 0, covered: 0, .. }
     expect owed_by(organizer, h) == 0 and used(giver) == [0]
   })
 }
@@ -209,5 +212,156 @@ test "late orders that race share neither the kitchen's last meals nor a gift me
 
     expect statuses.count(status => status == 200) == 2 and statuses.all(status => status < 500)
     expect ordered(organizer) == 19 and used(giver) == [3]
+  })
+}
+
+// ## The page
+
+const screen = "/kitchen/evenings/2027-03-01"
+const mark = "Entered by the organizer"
+
+// Opens a form by its button, and picks the one household whose name has `part` in it.
+fn begin_order(organizer: TestClient, part: Str, button: Str = "Take a late order") -> BrowserTab {
+  tab = organizer.open_tab(screen)
+  tab.click(button)
+  tab.type(css("[role=combobox]"), part)
+  tab.click(css("[role=option]"))
+  tab
+}
+
+test "a late order is billed at once, and joins an open packing list as an ordinary bag"
+    with test_tabs {
+  play(() => {
+    organizer = open_kitchen()
+    (h, (packer, _)) = (add_household(organizer), invited("pat", :packer))
+    order(joined("a"), 1, meals: 4)
+    wait_until(17, 30)
+    packing = packer.open_tab("/packing")
+    tab = begin_order(organizer, "household")
+    expect tab.has_text(css("dialog"), "billed at once")
+    expect tab.count(css("dialog [type=checkbox]")) == 0
+    tab.type("Meals for their household", "3")
+    tab.set_network(each(:ok, :lost_reply(1)))
+    tab.click("Place order")
+    wait(10s)
+    expect tab.texts(css(".stats dd"))[0] == "7 of 20" and tab.count(css("dialog")) == 0
+    expect tab.texts(css("tbody .note")) == [mark] and owed_by(organizer, h) == 22.50
+
+    expect packing.texts(css("tbody tr > :nth-child(-n+2)")) == ["a", "4", "Household H", "3"]
+    expect packing.count(css("tbody :checked")) == 0 and not packing.is_visible(mark)
+    packing.click(css("tbody tr:last-child > :nth-child(3) input"))
+    expect packer.send(Server.packing.list(none))?.bags
+        .filter(it => it.is_packed)
+        .map(it => it.meals)
+      == [3]
+  })
+}
+
+test "the family sees its late order's cover and mark, with no way to change or cancel it"
+    with test_tabs {
+  play(() => {
+    (organizer, (b, _)) = (open_kitchen(), family_named("b", "Family B"))
+    give_and_pay(joined("giver"), organizer, 1, meals: 5)
+    wait_until(13)
+    tab = begin_order(organizer, "family")
+    tab.type("Meals for their household", "4")
+    tab.type("Meals to be covered", "2")
+    tab.click("Place order")
+    page = b.open_tab("/evenings/2027-03-01")
+    expect page.texts(css(".receipt > div > *"))
+      == ["4 meals", "$30.00", "2 covered by a neighbor", "−$15.00", "On your bill", "$15.00"]
+    expect page.is_visible(mark) and page.count(css(".order button")) == 0
+  })
+}
+
+test "the button is there from closing until midnight, but not while the evening is called off"
+    with test_tabs {
+  play(() => {
+    organizer = open_kitchen()
+    order(joined("a"), 1, meals: 1)
+    wait_until(11, 59)
+    tab = organizer.open_tab(screen)
+    expect not tab.is_visible("Take a late order")
+    wait_until(12, 1)
+    expect tab.is_visible("Take a late order") and not tab.is_visible("Take an order")
+    organizer.send(Server.calling_off.call_off(march(1)))
+    wait(5s)
+    expect not tab.is_visible("Take a late order")
+    organizer.send(Server.calling_off.bring_back(march(1)))
+    wait(5s)
+    expect tab.is_visible("Take a late order")
+    tab.close()
+
+    wait_until(23, 59)
+    night = organizer.open_tab(screen)
+    expect night.is_visible("Take a late order")
+    wait_until(24, 1)
+    expect not night.is_visible("Take a late order")
+  })
+}
+
+test "a form that's still open is refused once its time is up, and keeps what was typed"
+    with test_tabs {
+  (button, hour, reason) =
+    each(("Take an order", 12, "have closed"), ("Take a late order", 24, "midnight has passed"))
+  play(() => {
+    organizer = open_kitchen()
+    _ = family_named("b", "Family B")
+    wait_until(hour - 1, 59)
+    tab = begin_order(organizer, "family", button)
+    tab.type("Meals for their household", "3")
+    wait_until(hour, each(0, 1))
+    tab.click("Place order")
+    expect tab.has_text(css("dialog"), reason) and ordered(organizer) == 0
+    expect tab.value(css("[role=combobox]")) == "Family B"
+    expect tab.value("Meals for their household") == "3"
+  })
+}
+
+test "the form says why each try is refused, until the order fits and its share is fair"
+    with test_tabs {
+  play(() => {
+    organizer = open_kitchen()
+    h = add_household(organizer)
+    give_and_pay(joined("giver"), organizer, 1, meals: 4)
+    order(joined("a"), 1, meals: 18, asked: 3)
+    wait_until(13)
+    tab = begin_order(organizer, "household")
+    for (meals, asked, reason) in [
+      ("31", "0", "Order from 1 to 30 meals."),
+      ("2", "3", "only ask for as many"),
+      ("3", "2", "only has room for 2 meals"),
+      ("2", "2", "Lower the meals to be covered to 1,"),
+    ] {
+      tab.type("Meals for their household", meals)
+      tab.type("Meals to be covered", asked)
+      tab.click("Place order")
+      expect tab.has_text(css("dialog"), reason) and ordered(organizer) == 18
+      expect (tab.value("Meals for their household"), tab.value("Meals to be covered"))
+        == (meals, asked)
+    }
+
+    tab.click("Meals to be covered: one fewer")
+    tab.click("Place order")
+    expect line_of(organizer, h, 1) is OrderLine { meals: 2, asked: 1, covered: 1, .. }
+  })
+}
+
+test "a new price is refused once, and the form asks for no cover if the evening is then free"
+    with test_tabs {
+  play(() => {
+    (organizer, price) = (open_kitchen(), each(Price(9), 0))
+    h = add_household(organizer)
+    wait_until(13)
+    tab = begin_order(organizer, "household")
+    tab.click("Meals to be covered: one more")
+    set_price(organizer, price)
+    wait(each(0s, 5s))
+    tab.click("Place order")
+    expect tab.has_text(css("dialog"), "price has changed") and ordered(organizer) == 0
+    expect tab.has_text(css("dialog"), "${price} a meal")
+    expect tab.has_text(css("dialog"), "Meals to be covered") == (price > 0)
+    tab.click("Place order")
+    expect ordered(organizer) == 1 and owed_by(organizer, h) == price
   })
 }

@@ -9,7 +9,7 @@ import ../../src/office { Report }
 import ../../src/planning
 import ./layout { BackLink, Office }
 import ./order_table { OrderTable }
-import ./order_taking_dialogs { TakeOrderDialog }
+import ./order_taking_dialogs { LateOrderDialog, TakeOrderDialog }
 import ./plan_dialogs { EditPlanDialog }
 import ./words
 
@@ -20,6 +20,7 @@ view OfficeEveningScreen(date: Date) at "/kitchen/evenings/{date}" in Office {
   live plan = @listing.plan
   var is_editing = false
   var is_taking_order = false
+  var is_taking_late_order = false
 
   fn close_orders() {
     detail =
@@ -83,6 +84,8 @@ view OfficeEveningScreen(date: Date) at "/kitchen/evenings/{date}" in Office {
     }
     if @listing.phase is :open {
       <button class="primary" on.click={@is_taking_order = true}>"Take an order"</button>
+    } else if @listing.phase is :closed {
+      <button class="primary" on.click={@is_taking_late_order = true}>"Take a late order"</button>
     }
   </header>
   <Figures report={@report}/>
@@ -101,6 +104,14 @@ view OfficeEveningScreen(date: Date) at "/kitchen/evenings/{date}" in Office {
       evening={@listing}
       currency={words.currency(@details)}
       on.close={@is_taking_order = false}
+    />
+  }
+  if @is_taking_late_order {
+    <LateOrderDialog
+      key={date}
+      evening={@listing}
+      currency={words.currency(@details)}
+      on.close={@is_taking_late_order = false}
     />
   }
   if @is_editing {

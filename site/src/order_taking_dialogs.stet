@@ -9,6 +9,7 @@ import widgets/combobox { Option }
 import widgets/dialog
 import widgets/toasts
 import ../../src/evenings { Listing }
+import ../../src/late_orders
 import ../../src/office { OrderLine }
 import ../../src/order_taking { Offer }
 import ../../src/orders { Choice }
@@ -16,6 +17,10 @@ import ./order_forms { ChoiceFields }
 import ./words
 
 data NewOrder { household: Text?, choice: Choice }
+
+fn NewOrder.chosen_household(self) -> Text {
+  @household else fail calls.invalid("Choose a household.", field: "household")
+}
 
 fn offer_of(evening: Listing) -> Offer { Offer { date: evening.date, price: evening.plan.price } }
 
@@ -25,15 +30,6 @@ fn describe(offer: Offer, currency: Str) -> Text {
 
 pub view TakeOrderDialog(evening: Listing, currency: Str, on.close) {
   var draft = Draft<NewOrder>.blank().preset((edit new) => new.choice.set(Choice { meals: 1 }))
-  var search = ""
-  live households = Server.order_taking.households()
-  live matches = @households.map(all => {
-    all
-      .filter(it => text_search.contains(it.name, @search.trim()))
-      .sorted_by(it => it.name.lower_ascii())
-      .map(it => Option { value: it.id, label: it.name })
-  })
-
   live upcoming = Server.evenings.upcoming()
   live open = (@upcoming else []).filter(it => it.phase is :open).map(offer_of)
 
@@ -60,8 +56,7 @@ pub view TakeOrderDialog(evening: Listing, currency: Str, on.close) {
   }
 
   fn place(order: NewOrder) {
-    household = order.household else fail calls.invalid("Choose a household.", field: "household")
-    await Server.order_taking.place(household, @chosen, order.choice) catch error {
+    await Server.order_taking.place(order.chosen_household(), @chosen, order.choice) catch error {
       if error.code == "new_price" { accept_new_price() }
       fail error
     }
@@ -77,19 +72,7 @@ pub view TakeOrderDialog(evening: Listing, currency: Str, on.close) {
           <h2>"Take an order"</h2>
           <p>{describe(offer_of(evening), currency)}</p>
         </hgroup>
-        <div>
-          <label>
-            "Household"
-            <combobox.SelectField
-              value={edit @draft.household}
-              options={@matches}
-              placeholder="Type part of its name"
-              no_options="Nobody has that name. You can add a household under People."
-              required
-              on.search={@search = value}
-            />
-          </label>
-        </div>
+        <HouseholdField household={edit @draft.household}/>
         <ChoiceFields choice={edit @draft.choice} may_ask={@may_ask} is_own={false}/>
         <OtherEvenings first={evening.date} open={@open} chosen={edit @chosen} currency={currency}/>
       </div>
@@ -99,6 +82,31 @@ pub view TakeOrderDialog(evening: Listing, currency: Str, on.close) {
       </footer>
     </form>
   </dialog.Dialog>
+}
+
+view HouseholdField(edit household: Draft<Text?>) {
+  var search = ""
+  live households = Server.order_taking.households()
+  live matches = @households.map(all => {
+    all
+      .filter(it => text_search.contains(it.name, @search.trim()))
+      .sorted_by(it => it.name.lower_ascii())
+      .map(it => Option { value: it.id, label: it.name })
+  })
+
+  <div>
+    <label>
+      "Household"
+      <combobox.SelectField
+        value={edit @household}
+        options={@matches}
+        placeholder="Type part of its name"
+        no_options="Nobody has that name. You can add a household under People."
+        required
+        on.search={@search = value}
+      />
+    </label>
+  </div>
 }
 
 // `chosen` is kept in order of date. An evening that's no longer open is listed while it's ticked.
@@ -134,6 +142,50 @@ view OtherEvenings(first: Date, open: List<Offer>, edit chosen: List<Offer>, cur
       }
     </div>
   }
+}
+
+pub view LateOrderDialog(evening: Listing, currency: Str, on.close) {
+  var draft = Draft<NewOrder>.blank().preset((edit new) => new.choice.set(Choice { meals: 1 }))
+
+  // This keeps its price until the organizer has been told of a new one.
+  var offer = offer_of(evening)
+  live may_ask = @offer.price > 0
+
+  fn place(order: NewOrder) {
+    await Server.late_orders.place(order.chosen_household(), @offer, order.choice) catch error {
+      if error.code == "new_price" {
+        // The screen may not have heard of it yet.
+        report = await Server.office.report(evening.date)
+        @offer = offer_of(report.summary.listing)
+        if not @may_ask { @draft.choice.asked.set(0) }
+      }
+
+      fail error
+    }
+
+    toasts.show("The late order is placed and billed.", kind: :success)
+    await on.close()
+  }
+
+  <dialog.Dialog aria-label="Take a late order" class="tall" on.close={on.close()}>
+    <form data-never-store="" edits={edit @draft} key={evening.date} on.submit={await place(form)}>
+      <div class="scrolling">
+        <hgroup>
+          <h2>"Take a late order"</h2>
+          <p>{describe(@offer, currency)}</p>
+        </hgroup>
+        <HouseholdField household={edit @draft.household}/>
+        <ChoiceFields choice={edit @draft.choice} may_ask={@may_ask} is_own={false}/>
+        <p class="muted">
+          "This order is for this evening alone, and is billed at once. After that, you can only lower it."
+        </p>
+      </div>
+      <footer>
+        <button class="primary">"Place order"</button>
+        <button type="button" on.click={on.close()}>"Cancel"</button>
+      </footer>
+    </form>
+  </dialog.Dialog>
 }
 
 // `opened` is the order as it was when the form was opened. It doesn't follow the server, so after
