@@ -1,7 +1,7 @@
 import calls { Edit, Seen }
 import tasks
 import test_tabs { BrowserTab, css }
-import server/scenarios { TestClient, wait }
+import server/scenarios { TestClient, kill, start, wait }
 import ./account { joined }
 import ./calling_off
 import ./gift_book
@@ -212,6 +212,23 @@ test "late orders that race share neither the kitchen's last meals nor a gift me
 
     expect statuses.count(status => status == 200) == 2 and statuses.all(status => status < 500)
     expect ordered(organizer) == 19 and used(giver) == [3]
+  })
+}
+
+test "a late order that races the closing job comes after those who ordered in time" {
+  play(() => {
+    (organizer, a) = (open_kitchen(), joined("a"))
+    h = add_household(organizer)
+    give_and_pay(joined("giver"), organizer, 1, meals: 3)
+    order(a, 1, meals: 2, asked: 2)
+    kill()
+    wait_until(13)
+    simulate(only: [], () => {
+      start([])
+      organizer.send(entering_late(h, 1, meals: 2, asked: 2))
+    })
+
+    expect covered(a, 1) == 2 and line_of(organizer, h, 1).covered == 1
   })
 }
 

@@ -10,8 +10,8 @@ import ./calling_off
 import ./gift_book
 import ./gifts
 import ./helpers {
-  add_household, at, entering, march, moving_into, open_kitchen, ordering, reentering,
-  set_time_zone, usual_plan,
+  add_household, at, entering, entering_late, march, moving_into, open_kitchen, ordering,
+  reentering, set_time_zone, usual_plan,
 }
 import ./ledger
 import ./main { play }
@@ -50,6 +50,7 @@ type Step =
   | cancel(Day, Family)
   | enter(Day, Household, Few)
   | enter_from(Day, Household, Few)  // that evening and all the later ones
+  | enter_late(Day, Household, Few)
   | cancel_for(Day, Household)
   | move_into(Family)
   | pay(Household)
@@ -173,6 +174,14 @@ fn Model.take_step(edit self, step: Step) -> Bool {
 
       for day in first..=3 { @save_order(day, family, asked, is_marked: true) }
     }
+    :enter_late(day, family, asked) => {
+      if @phase(day) is not :closed or @find_order(day, family) is not none { return false }
+      var trial = copy self
+      trial.save_order(day, family, asked, is_marked: true)
+      trial.hand_out_tickets(day)
+      if not trial.is_fair(day) { return false }
+      @save_order(day, family, asked, is_marked: true)
+    }
     :cancel_for(day, family) => {
       i = @find_order(day, family) else return false
       if @stage(day) is not :open { return false }
@@ -287,6 +296,15 @@ fn Model.hand_out_tickets(edit self, day: Int) {
   }
 }
 
+// Nobody has a meal from a later round than one that another household is still waiting for.
+fn Model.is_fair(self, day: Int) -> Bool {
+  line = @orders.filter(order => order.day == day)
+  [1, 2].all(round => {
+    line.all(it => @covered(day, it.family) <= round)
+      or line.all(it => @covered(day, it.family) >= min(round, it.asked))
+  })
+}
+
 fn Model.oldest_gift(self, day: Int) -> Int? {
   for i, gift in @gifts {
     if gift.is_confirmed and gift.day <= day and @used(i) < gift.meals { return i }
@@ -366,6 +384,8 @@ fn Cast.take_step(edit self, step: Step) -> Bool {
       placing = Server.order_taking.place(@ids[family], offers, Choice { meals: 4, asked })
       is_accepted(@organizer, placing)
     }
+    :enter_late(day, family, asked) =>
+      is_accepted(@organizer, entering_late(@ids[family], day, 4, asked, price: @plan(day).price))
     :cancel_for(day, family) => {
       line = @line(day, family) else return false
       is_accepted(@organizer, Server.order_taking.cancel(march(day), Seen.of(line)))
@@ -608,5 +628,54 @@ test "it agrees on a move, whatever has become of the household's evenings" {
     :ask(3, 1, 2),
     :outage,
     :outage,
+  ])
+}
+
+// Only family 0 orders in time, so the others can all come late. March 2 closes early, and shares
+// the gifts with March 1.
+test "it agrees on late orders, whatever happens between them" (
+  asks: [Few; 2],
+  gifts: [(Day, Some); 2],
+  late: [(Bool, Household, Few, Step); 8],
+) {
+  set_time_limit(3m)
+  giving = gifts.flat_map(((day, meals)) => [Step.give(day, meals), :confirm(0)])
+  in_time: List<Step> = [:ask(1, 0, 3 - asks[0]), :ask(2, 0, 3 - asks[1]), :record(2)]
+  taking = late.flat_map(((is_second, family, spare, next)) => [
+    Step.enter_late(if is_second { 2 } else { 1 }, caller - family, 3 - spare),
+    next,
+  ])
+
+  play_steps(in_time + giving + [Step.close(1), :close(2)] + taking)
+}
+
+test "it agrees on a late order, whatever then becomes of it" {
+  step = each(
+    Step.call_off(1),
+    :lower(1, caller, 0),
+    :set_collected(1, caller, true),
+    :move_into(2),
+    :disable_and_enable(caller),
+    :set_zone(:london),
+  )
+
+  play_steps([
+    :ask(1, 0, 3),
+    :record(2),
+    :let_time_pass,
+    :enter_late(1, caller, 1),
+    :record(1),
+    :enter_late(1, caller, 1),
+    :enter_late(1, caller, 0),
+    step,
+    :record(3),
+    :enter_late(1, caller, 3),
+    :bring_back(1),
+    :let_time_pass,
+    :enter_late(1, 1, 2),
+    :record(2),
+    :outage,
+    :enter_late(2, 1, 3),
+    :enter_late(1, 2, 0),
   ])
 }

@@ -6,8 +6,8 @@ import server/scenarios { Reply, TestClient, anonymous }
 import server/two_worlds
 import ./account { joined }
 import ./helpers {
-  add_household, covered, entering, give, give_and_pay, line_of, march, moving_into, open_kitchen,
-  order, ordering, reentering, used_in_book,
+  add_household, covered, entering, entering_late, give, give_and_pay, line_of, march, moving_into,
+  open_kitchen, order, ordering, reentering, used_in_book,
 }
 import ./households { Details }
 import ./order_taking
@@ -253,6 +253,28 @@ test "a packer or a neighbor can't tell who placed an order, or that the organiz
 
     look_around(outsiders)
     live_out_the_evening(organizer, outsiders, late_gift, :brought_back)
+  })
+}
+
+test "a packer or a neighbor can't tell whether a late order asked and was covered" {
+  set_time_limit(5m)
+  two_worlds.run(play, worlds => {
+    (organizer, (packer, _), neighbor) = (open_kitchen(), invited("pat", :packer), joined("bashir"))
+    h = add_household(organizer)
+    give_and_pay(packer, organizer, 1, meals: 3)
+    order(neighbor, 1, meals: 2, asked: 2)
+    organizer.send(Server.planning.close(march(1)))
+    outsiders = [packer, neighbor]
+    _ = worlds.secretly_either(
+      owner: organizer,
+      outsiders: outsiders,
+      () => organizer.post_call(entering_late(h, 1, meals: 3, asked: 2)),
+      () => organizer.post_call(entering_late(h, 1, meals: 3)),
+    )
+
+    expect line_of(organizer, h, 1).meals == 3
+    look_around(outsiders)
+    for outsider in outsiders { use_the_app(outsider) }
   })
 }
 
