@@ -1,7 +1,7 @@
 import calls { Edit, Seen }
 import tasks
 import test_tabs { BrowserTab, css }
-import server/scenarios { TestClient, kill, start, wait }
+import server/scenarios { TestClient, wait }
 import ./account { joined }
 import ./calling_off
 import ./gift_book
@@ -221,10 +221,9 @@ test "a late order that races the closing job comes after those who ordered in t
     h = add_household(organizer)
     give_and_pay(joined("giver"), organizer, 1, meals: 3)
     order(a, 1, meals: 2, asked: 2)
-    kill()
-    wait_until(13)
+    wait_until(11, 59)
     simulate(only: [], () => {
-      start([])
+      wait_until(12)
       organizer.send(entering_late(h, 1, meals: 2, asked: 2))
     })
 
