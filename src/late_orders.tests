@@ -4,7 +4,6 @@ import test_tabs { BrowserTab, css }
 import server/scenarios { TestClient, wait }
 import ./account { joined }
 import ./calling_off
-import ./gift_book
 import ./helpers {
   add_household, at, covered, entering, entering_late, give, give_and_pay, line_of, march,
   open_kitchen, order, ordering, owed, used, used_in_book, usual_plan,

@@ -38,8 +38,14 @@ pub fn settle(edit db: State, now: Moment) {
     facts.no_gift_waits(db, now) and facts.closes_with_no_gift_waiting(old db, db)
   }
 
+  claim if is_settled(old db, now) { has_same_cover(old db, db) }
+
   dates = db.evenings.all().keys()
   for done, date in dates {
+    invariant if is_settled(old db, now) {
+      has_same_cover(old db, db) and facts.no_gift_waits(db, now)
+    }
+
     invariant only_closes(old db, db, now) and only_matches(old db, db)
     invariant every i in 0..done { not is_overdue(db.evenings.row(dates[i]), now) }
     invariant facts.draws_oldest_first(old db, db) and facts.only_covers_closed(old db, db)
@@ -126,6 +132,8 @@ fn cover_requests(edit db: State, date: Date) {
     if facts.is_gift_waiting(db, other) { facts.is_gift_waiting(old db, other) }
   }
 
+  claim facts.is_gift_waiting(old db, date) or has_same_cover(old db, db)
+
   gift_ids = usable_gifts(db, date)
   unused = gift_ids.map(id => gift_at(db, id).unused())
   handed_out = share_among_requests(edit db, date, unused.sum())
@@ -141,9 +149,25 @@ fn cover_requests(edit db: State, date: Date) {
 // Takes up to `wanted` meals from the gifts that are waiting, and returns how many that was. The
 // caller has to cover that many of the evening's meals.
 pub fn draw_waiting(edit db: State, date: Date, wanted: Size) -> Size {
+  claim result <= wanted
+  claim result == wanted or every id: Text { not facts.could_be_used(db, id, date) }
+  claim result == 0 or any id: Text { facts.could_be_used(old db, id, date) }
+  claim facts.drawn_on(db.draws, date) == facts.drawn_on(old db.draws, date) + result
+  claim only_matches(old db, db) and only_uses_up(old db, db)
+  claim facts.draws_oldest_first(old db, db)
+  claim every key: (Date, Text) {
+    (key.0 == date and wanted > 0) or facts.drawn(db.draws, key) == facts.drawn(old db.draws, key)
+  }
+
+  claim if facts.is_filed_by_gift(old db.draws) {
+    facts.is_filed_by_gift(db.draws) and facts.counts_follow_draws(old db, db)
+  }
+
   gift_ids = usable_gifts(db, date)
   unused = gift_ids.map(id => gift_at(db, id).unused())
   draw_on_each(edit db, date, gift_ids, sharing.draw_oldest_first(unused, wanted))
+  prove wanted < unused.sum()
+    or every i in 0..gift_ids.size { not facts.could_be_used(db, gift_ids[i], date) }
   min(wanted, unused.sum())
 }
 
@@ -179,6 +203,7 @@ fn draw_on_each(edit db: State, date: Date, ids: [Text], meals: [Size]) {
 fn share_among_requests(edit db: State, date: Date, available: Size) -> Size {
   claim only_matches(old db, db) and shares_fairly(old db, db, date)
   claim result <= available
+  claim if available == 0 { has_same_cover(old db, db) }
   claim if result < available and facts.has_request_for_each_order(old db.orders, old db.requests) {
     every key: OrderKey { key.0 != date or not facts.is_short(db.requests, key) }
   }
@@ -284,6 +309,17 @@ spec fn only_closes(before: State, after: State, now: Moment) -> Bool {
 
 spec fn is_overdue(row: Evening?, now: Moment) -> Bool {
   row is some(evening) and evening.status is :open and evening.closes_at <= now
+}
+
+// No evening is due to close, and no gift is waiting that a closed one could use.
+pub spec fn is_settled(db: State, now: Moment) -> Bool {
+  facts.no_gift_waits(db, now) and every date: Date { not is_overdue(db.evenings.row(date), now) }
+}
+
+spec fn has_same_cover(before: State, after: State) -> Bool {
+  every key: OrderKey {
+    facts.covered(after.requests, key) == facts.covered(before.requests, key)
+  }
 }
 
 spec fn only_matches(before: State, after: State) -> Bool {

@@ -142,7 +142,7 @@ fn usable_meals(gifts: [Gift], date: Date) -> Int {
   gifts.sum(gift => if gift.is_usable_on(date) { gift.unused() } else { 0 })
 }
 
-pub fn requests_on(db: State, staff: Staff, date: Date) -> List<Request> {
+fn requests_on(db: State, staff: Staff, date: Date) -> List<Request> {
   db.orders.all().under(date).keys().map(key => request_of(db, staff, date, key.1))
 }
 

@@ -14,6 +14,7 @@ pub fn share_out(line: [Request], available: Size) -> List<Request> {
   // No meal is made up, and none is held back while someone is waiting.
   spec handed_out = result.sum(it => Int(it.covered)) - line.sum(it => Int(it.covered))
   claim handed_out <= available
+  claim if available == 0 { result == line }
   claim handed_out == available or every it in result { it.covered == it.asked }
 
   // Whoever got a meal is at most one ahead of anyone who's still waiting, and only of those who
