@@ -22,33 +22,58 @@ Open http://127.0.0.1:8081 and sign in with those, as the organizer. Set up the 
 The server is in src/ and the page is in site/. Start reading at src/rows.stet and src/state.stet, which have the data and its rules, and then src/matching.stet.
 
 ## What's proved
-These hold for every input, taking Stet's store and sign-in on trust. They're about calls that return, so none rules out a panic. They also go by what's saved. That the page sends what was typed, and that a family's order, a gift or a payment is saved as it was sent, is only tested, and so is working out an evening's closing and midnight from the kitchen's clock.
+The rules in this section hold for every input, within these limits:
+- Stet's sign-in and store are taken on trust. That includes numbering gifts from oldest to newest, and saving nothing of a call that's refused.
+- They don't promise that a call succeeds. That a valid request is accepted, and that nothing panics, is only tested.
+- They go by what the server has saved. That the page sends what was typed is only tested. So is saving a family's order, a lowered count, a gift or a payment as it was sent, and working out an evening's closing and midnight from the kitchen's clock.
+- Most need the saved rows to be consistent. That's proved of a new server and after every change, and checked when a release starts on another's rows.
 
-- **Every mutation and job keeps the gift rules** (src/state.stet, src/facts.stet), including any that's added later:
-  - Confirmed gifts are used oldest first, and not before their evening. The oldest is the one with the lowest id, and the store is trusted to give ids in order.
-  - Each gift meal that's used covers exactly one meal.
-  - On each evening, no household is two meals ahead of one that's still short.
-  - No gift that could be used is left waiting while a household is short, when an evening closes or from then until its midnight. That leaves out free evenings.
-  - A free evening never takes another gift meal. A new gift is at its evening's price, which is never 0.
-  - Only a closed evening has covered meals. They're never taken back unless it's called off, and its gifts are then freed. A moved order takes them along.
+### Gifts
+These hold after every change, including any that's added later (src/state.stet, src/facts.stet). They're also checked as each change is saved.
+- **Confirmed gifts are used oldest first,** and not before the evening that they were given for.
+- **Each gift meal that's used covers exactly one meal.**
+- **On each evening, no household is two covered meals ahead of one that's still short.** For a late order this is checked on every call, and one that would break it is refused. If its request is lowered to get past that, the household no longer counts as short.
+- **No usable gift is left waiting while a household is short,** from an evening's closing until its midnight. Nobody counts as short on a free evening.
+- **A free evening takes no more gift meals.** A new gift is at its evening's price, which is never 0.
+- **Meals are only covered once an evening has closed, and stay covered unless it's called off.** Its gifts can then be used again. Refusing to call it off once a bag has been collected is only tested.
 
-  These also run as guards on each change, and no change can trip one. Most of the proofs need the saved rows to be consistent. That's proved of a new server and after every change, and checked at run time when a release starts on another's rows.
-- **Matching closes every evening that's due,** and no other (src/matching.stet). That it's run on time is only tested.
-- **The arithmetic of sharing is fair** (src/sharing.stet). Given a line of requests, nobody gets more than they asked for, and a short round goes to those at the front. Given a list of gifts, none is overdrawn, and matching lists only confirmed ones. Putting the line in order is only tested.
-- **No mutation or job oversteps** (src/rules.stet). Only an organizer plans evenings, confirms gifts, records payments, renames someone else or looks after households without an account. An order or a request is only placed or raised until orders close, either by its family, which leaves it with no mark, or by an organizer, which marks it. The one exception is a late order, which is new, marked and unticked, and which an organizer adds to a closed evening before its midnight. Lowering keeps the mark, and an order's place in line is always when it was first entered. An order only changes hands whole, from a household without an account that's removed in the same change. No household is removed while it has orders or payments. While an evening is called off, a family can only cancel, until its midnight. One that's still called off then can never be open or closed again, so it's never billed. An order can't be lowered or canceled while it's ticked as collected. A gift's meals and price never change, and it can't be removed while it's confirmed. An evening's price is fixed while it has orders, and its count of meals is the sum of those orders.
-- **The organizer's order is saved as it was sent** (src/order_taking.stet). If placing succeeds, each chosen evening has a new, marked order, and no other order has changed. The store is trusted to save nothing of one that's refused. Which evening a refusal names, and refusing a disabled household or a form that's out of date, are only tested.
-- **A late order fits, and changes nobody else's** (src/late_orders.stet). If it's taken, its evening had closed, was neither over nor called off, and had room for it. It's saved as it was sent, with no request on a free evening, and it's left short only if no gift is waiting for it. No other order, request or payment changes. Nor does any other order's cover or charge, unless matching was still to be done, as when the job that closes an evening is late. That's then done first. That it's refused only when it has to be, and refusing a disabled household or an old price, are only tested.
-- **Who entered an order changes nothing but its mark** (src/privacy_of_writes.stet). The one function that saves orders accepts the same ones and saves the same rows either way. The claims here about an evening's count, sharing and bills are about every order, with or without a mark or an account. That neither affects who goes first in a short round is only tested.
-- **Moving a household keeps the books** (src/moving.stet). Each of its orders becomes the account's, with its request, cover, ticks, mark and place in line, and so does each payment's amount. No other order or payment changes, nor any gift or evening, and the account then owes exactly what the two owed. The household's name and note are gone. Refusing a disabled account, and counting past cover in a short round, are only tested.
-- **Disabling a household removes its orders and requests** for the evenings that are taking orders or can still be brought back, so no gift can go to those. It leaves every other order and request, and all gifts and payments (src/people.stet).
-- **A bill adds up** (src/bills.stet). It has an amount for each of the household's orders and payments, and for nothing else. An order's is the price of the meals that weren't covered, or nothing unless its evening has closed. What's owed is the orders' sum less the payments'. The other figures on a bill's lines, and the organizer's table of all the balances, are only tested.
-- **A family or a packer is sent nothing of another's request, mark, note, gift or payment** (src/privacy.stet). The packing list and the calendar are the same whatever anyone has asked, given or paid, whichever orders are marked, and whatever any note says. A family's order and bill depend on nobody else's request, mark or payment, and on no note or gift, so they can't say whose gift it had. A giver's list has how many of their own meals were used, and otherwise depends on no request, mark, note, payment or other gift. A packer's list doesn't depend on that count either, which is all that matching can change about a gift.
-- **Nor do mutations give those away** (src/privacy_of_writes.stet). Ordering, changing, canceling, giving, taking back, ticking and renaming have the same reply or refusal, and leave the same rows for the caller to see, whatever others have asked, given or paid, whatever their marks and notes are, and however much of a packer's own gifts is used. How much a family asks for changes no row but its request, and matching leaves the same evenings and orders whoever asked. Apart from matching and the store's rules, which return nothing, all code reads requests, notes and payments through one function, which opens them only to their family and to organizers.
+Matching closes every evening that's due, and no other (src/matching.stet). That it runs on time is only tested.
 
-The privacy proofs cover the exports that those two files list, and say nothing of timing. Nor do they cover what the organizer's mutations leave for others to see, such as an order that couldn't be lowered below its cover, a late one that was refused as unfair, or a packer's gift that went back to unpaid, which only an unused one can.
+As gifts are shared out, nobody gets more than they asked for, and no gift is overdrawn. When there isn't enough for one more meal each, those at the front of the line get it (src/sharing.stet). Putting the line in order is only tested, including that it ignores who has an account and who entered an order.
+
+### Who can change what
+These hold after every change too (src/rules.stet). An order's *mark* is the words "Entered by the organizer".
+- **Only an organizer** plans evenings, confirms gifts, records payments, renames someone else or looks after households without an account.
+- **An order or a request is only placed or raised until orders close,** by its family or an organizer. The one exception is a late order, which an organizer adds before that midnight. That a closed evening can't be reopened is only tested.
+- **An organizer's placing or changing marks an order,** and the family's clears the mark. Lowering keeps it. An order's place in line is always when it was first entered.
+- **While an evening is called off, a family can only cancel,** until its midnight. If it's still called off then, it's never billed.
+- **An order can't be lowered or canceled while it's ticked as collected.**
+- **An order only changes hands when a household without an account is moved,** and then it goes whole. No household is removed while it has orders or payments.
+- **A gift's meals and price never change,** and it can't be removed while it's confirmed.
+- **An evening's price is fixed while it has orders,** and its count of meals is the sum of those orders.
+
+### Orders and bills
+- **An order that the organizer places is saved as it was sent,** for every chosen evening, and no other order changes (src/order_taking.stet). Before closing, it's saved just as the family's own would be, apart from the mark (src/privacy_of_writes.stet).
+- **A late order is only taken if there's room,** on an evening that has closed and is neither over nor called off (src/late_orders.stet). It's saved as it was sent, with the mark and no ticks, and with no request on a free evening. It's left short only if no gift is waiting for it.
+- **A late order changes nobody else's order, request, payment, cover or charge.** But if gifts were due to be shared out, as when the job that closes an evening is late, that's done first.
+- **Moving a household keeps the books** (src/moving.stet). Its orders become the account's, each with its request, cover, ticks, mark and place in line, and so do the amounts that it paid. The account then owes exactly what the two owed. No other order or payment changes, nor any gift or evening, and the old name and note are gone. That its past cover counts as the account's when gifts run short is only tested.
+- **Disabling a household removes its orders and requests** for evenings that are taking orders or can still be brought back (src/people.stet). It leaves every other order and request, and all gifts and payments.
+- **A bill adds up** (src/bills.stet). It has an amount for each of the household's orders and payments, and for nothing else. An order costs the price of its uncovered meals once its evening has closed, and nothing otherwise. What's owed is the orders less the payments. A bill's other figures, and the organizer's table of all the balances, are only tested.
+
+Refusing a disabled household, an old price or a form that's out of date is only tested, as is which evening a refusal names.
+
+### Privacy
+- **The packing list and the calendar give nothing away** (src/privacy.stet). They're the same whatever anyone has asked for, given or paid, whichever orders are marked, and whatever any contact note says.
+- **A family's order and bill show its own cover, and nothing else of anyone's request, gift, payment, mark or note.** So they can't say whose gift it had.
+- **A giver's list says how many of their own meals were used, and no more about anyone else.** A packer's list is the same however many were used.
+- **Nor can a family or a packer learn more by trying things** (src/privacy_of_writes.stet). Ordering, changing, canceling, giving, taking back, ticking and renaming get the same answer, and have the same visible effect, whatever those secrets are.
+- **Asking for cover changes no bag and no evening's count,** even once the gifts are shared out.
+- **Requests, notes and payments only open to their own family and to organizers.** Matching and the store's rules read them too, but send nothing to anyone.
+
+Those proofs cover just the screens and actions named here. That other screens leak nothing, and that families and packers are refused the organizer's, is only tested. The proofs say nothing of timing, nor of what others can tell from what the organizer does, such as lowering a short order, not taking a late one, or setting a packer's unused gift back to unpaid.
 
 ### What a packer can still work out
-The proofs take a family's own cover, and the count that any other giver sees, as given. Both depend on what others asked for. They also take the bags as given.
+People do see their own cover, packers see the bags, and other givers see their count. Put together, those can point to a family.
 - **A former packer** gets their counts as soon as their role changes, even for gifts that were used while they packed. If they remember one bag of 8 and five of 1, "8 of 8 used" says that the large bag had at least 3. The same goes for a giver who saw their count and then becomes a packer, since past lists can be opened, and for a packer who gives from a second account.
 - **A packer whose own request is short** knows that the gifts ran out. So all the paid meals that they gave for that evening or earlier have been used, and those that didn't cover their own went to neighbors. With the sizes of the bags, that can point to a family in the same way.
 - **A packer who sees a bag arrive after closing** knows that the organizer entered it, though it has no mark. If they also give from a second account, and that count rises just then, they can tell that it was covered. So can a giver who sees the household at the door.
