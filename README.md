@@ -64,7 +64,7 @@ Refusing a disabled household, an old price or a form that's out of date is only
 
 ### Privacy
 - **The packing list and the calendar give nothing away** (src/privacy.stet). They're the same whatever anyone has asked for, given or paid, whichever orders are marked, and whatever any contact note says.
-- **A family's order and bill show its own cover, and nothing else of anyone's request, gift, payment, mark or note.** So they can't say whose gift it had.
+- **A family's order and bill show nothing of another's request, payment or mark.** They have its own cover, but depend on no gift or note, so they can't say whose gift it had.
 - **A giver's list says how many of their own meals were used, and no more about anyone else.** A packer's list is the same however many were used.
 - **Nor can a family or a packer learn more by trying things** (src/privacy_of_writes.stet). Ordering, changing, canceling, giving, taking back, ticking and renaming get the same answer, and have the same visible effect, whatever those secrets are.
 - **Asking for cover changes no bag and no evening's count,** even once the gifts are shared out.
