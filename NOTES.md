@@ -1,7 +1,7 @@
 # Notes
 
 ## Open questions
-- **Should a late order be able to ask for meals that can't be shared fairly?** Say that A has had 2 covered, the gifts have run out, and H walks in and asks for 1. Taking that request would leave A with a second meal while H has none, and A's can't be taken back. The ticket doesn't lift either rule, so such a late order is refused, and the organizer is told how many it can ask for. They can lower the request, or first confirm or record more gifts. The cost is that a lowered request isn't helped by a later gift. The other choice is to exempt late orders from "one before any gets a second".
+None.
 
 ## Rules that always hold
 
@@ -26,7 +26,7 @@
 - No gift meal is used twice, and every covered meal comes from a gift.
 - Gifts are used oldest first. The oldest is the one that was given first, whenever it was confirmed.
 - On each evening, every household that asked gets one covered meal before any gets a second, two before any gets a third, and so on. That's counted by evening, and not over the month. When there isn't enough for a whole round, the households that had the fewest covered meals in the 30 days before go first, and then those that ordered first.
-- That goes for late orders too. One is refused if the gifts that are waiting would leave it short, and two or more meals behind another household. Who goes first only matters as a meal is handed out, so a late order doesn't reopen a round.
+- That goes for late orders too. One is refused if the gifts that are waiting would leave it short, and two or more meals behind another household. The organizer is told how many it can ask for. Who goes first only matters as a meal is handed out, so a late order doesn't reopen a round.
 - Nobody has more meals covered than they asked for, or asks for more than they ordered.
 - A gift is never used before the evening that it was given for.
 - No gift that could be used is left waiting while a household on a closed evening is short, from the closing until that midnight.
