@@ -1,13 +1,16 @@
 import calls { Edit, Seen }
-import test_tabs { css }
-import server/scenarios { wait }
+import test_tabs { BrowserTab, css }
+import server/scenarios { TestClient, wait }
 import ./account { joined }
-import ./helpers { covered, give_and_pay, march, open_kitchen, order, owed, set_time_zone, used }
+import ./helpers {
+  covered, give_and_pay, march, open_kitchen, order, owed, set_time_zone, used, used_in_book,
+}
 import ./main { play }
 import ./orders { Choice }
 import ./packing
-import ./people { invited }
+import ./people { id_of, invited }
 import ./planning
+import ./rows { Money }
 
 with scenarios
 
@@ -160,5 +163,56 @@ test "the page offers canceling and bringing back until that midnight, and no lo
     office = organizer.open_tab("/kitchen/evenings/2027-03-01")
     expect office.texts(css("tbody tr > :first-child")) == ["bashir"]
     expect not office.is_visible("Bring it back") and not office.is_visible("Call off")
+  })
+}
+
+// ## From its midnight on
+
+// It's 23:59 on March 1. A gift has covered both of A's meals, and B owes for four. Returns the
+// organizer, A and B.
+fn last_minute() -> (TestClient, TestClient, TestClient) {
+  (organizer, a, b) = (open_kitchen(), joined("a"), joined("b"))
+  give_and_pay(joined("giver"), organizer, 1, meals: 2)
+  order(a, 1, meals: 2, asked: 2)
+  order(b, 1, meals: 4)
+  wait(19h + 59m)
+  (organizer, a, b)
+}
+
+fn ask_to_call_off(organizer: TestClient) -> BrowserTab {
+  tab = organizer.open_tab("/kitchen/evenings/2027-03-01")
+  tab.click("Call off")
+  tab
+}
+
+test "an evening with a packed bag can be called off until its midnight, whenever that was asked"
+    with test_tabs {
+  play(() => {
+    ((organizer, a, b), is_midnight) = (last_minute(), each(false, true))
+    organizer.send(Server.packing.set_packed((march(1), id_of(organizer, "a")), Seen.of(2), true))
+    tab = ask_to_call_off(organizer)
+    if is_midnight { wait(1m) }
+    tab.click("Call it off")
+    expect tab.screen().contains("is ticked as packed") == is_midnight
+    expect (covered(a, 1), owed(b), used_in_book(organizer)[0])
+      == if is_midnight { (2, Money(30), 2) } else { (0, Money(0), 0) }
+  })
+}
+
+test "the next morning, the question says what calling off an evening with no ticks would undo"
+    with test_tabs {
+  play(() => {
+    (organizer, _, b) = last_minute()
+    wait(9h + 1m)
+    tab = ask_to_call_off(organizer)
+    warning =
+      "This can't be undone. It clears $30.00 from the bills, and 2 gift meals will be used again."
+    expect tab.has_text(css("dialog"), warning)
+    tab.click("Cancel")
+    expect owed(b) == 30 and used_in_book(organizer) == [2]
+
+    tab.click("Call off")
+    tab.click("Call it off")
+    expect owed(b) == 0 and used_in_book(organizer) == [0]
   })
 }
