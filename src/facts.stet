@@ -223,6 +223,22 @@ pub spec fn only_covers_closed(before: State, after: State) -> Bool {
   }
 }
 
+// If an evening is over and any of its bags is ticked, no order of it loses any cover. An order
+// that's moved takes its cover along.
+pub spec fn served_meals_stay_covered(before: State, after: State, now: Moment) -> Bool {
+  every key: OrderKey {
+    if is_served(before, key.0, now) {
+      covered(after.requests, key) >= covered(before.requests, key) or is_moved(before, after, key)
+    }
+  }
+}
+
+spec fn is_served(db: State, date: Date, now: Moment) -> Bool {
+  db.evenings.row(date) is some(evening) and evening.ends_at <= now and any key: OrderKey {
+    key.0 == date and db.orders.row(key) is some(order) and (order.is_packed or order.is_collected)
+  }
+}
+
 // Nothing about any evening has changed but its count of meals.
 pub spec fn only_recounts(before: Evenings, after: Evenings) -> Bool {
   every date: Date {

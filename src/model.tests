@@ -55,6 +55,7 @@ type Step =
   | move_into(Family)
   | pay(Household)
   | lower(Day, Household, Few)
+  | set_packed(Day, Household, Bool)
   | set_collected(Day, Household, Bool)
   | disable_and_enable(Household)
   | give(Day, Some)
@@ -90,6 +91,7 @@ data ModelOrder {
   meals: Int,
   asked: Int,
   is_marked: Bool,
+  is_packed: Bool = false,
   is_collected: Bool = false,
 }
 
@@ -213,8 +215,14 @@ fn Model.take_step(edit self, step: Step) -> Bool {
       i = @find_order(day, family) else return false
       if @orders[i].is_collected { return false }
       if not (@covered(day, family) <= meals < @orders[i].meals) { return false }
-      @orders[i] = ModelOrder { ..@orders[i], meals, asked: min(@orders[i].asked, meals) }
+      asked = min(@orders[i].asked, meals)
+      @orders[i] = ModelOrder { ..@orders[i], meals, asked, is_packed: false }
       @orders.retain(order => order.meals > 0)
+    }
+    :set_packed(day, family, is_packed) => {
+      i = @find_order(day, family) else return false
+      if @stage(day) is not :closed { return false }
+      @orders[i].is_packed = is_packed
     }
     :set_collected(day, family, is_collected) => {
       i = @find_order(day, family) else return false
@@ -248,6 +256,8 @@ fn Model.take_step(edit self, step: Step) -> Bool {
     :call_off(day) => {
       if @stage(day) is :removed { return false }
       if @orders.any(order => order.day == day and order.is_collected) { return false }
+      is_packed = @orders.any(order => order.day == day and order.is_packed)
+      if is_packed and @phase(day) is :over { return false }
       has_orders = @orders.any(order => order.day == day)
       @evenings[day - 1].stage = if has_orders { :called_off } else { :removed }
       @tickets.retain(ticket => ticket.day != day)
@@ -403,6 +413,11 @@ fn Cast.take_step(edit self, step: Step) -> Bool {
     :lower(day, family, meals) => {
       line = @line(day, family) else return false
       is_accepted(@organizer, Server.office.lower_order(march(day), Seen.of(line), meals))
+    }
+    :set_packed(day, family, is_packed) => {
+      line = @line(day, family) else return false
+      key = (march(day), copy line.household)
+      is_accepted(@organizer, Server.packing.set_packed(key, Seen.of(line.meals), is_packed))
     }
     :set_collected(day, family, is_collected) => {
       line = @line(day, family) else return false
@@ -574,6 +589,32 @@ test "it agrees on what can be done to an order that's been collected" {
   play_steps(
     busy_start([0; 9])
       + [:close(1), :set_collected(1, 2, true), step, :set_collected(1, 2, false), step]
+  )
+}
+
+test "it agrees on calling off an evening that's been packed, before or after its midnight" {
+  set_time_limit(3m)
+  last = each(Step.set_zone(:new_york), :set_zone(:london), :let_time_pass)
+  next = each(Step.pay(0), :set_packed(1, caller, false), :lower(1, caller, 3), :move_into(2))
+  packing: List<Step> = [
+    :ask(1, 0, 2),
+    :ask(2, 0, 2),
+    :enter(1, caller, 0),
+    :record(2),
+    :close(1),
+    :set_packed(1, caller, true),
+  ]
+  play_steps(
+    packing + [
+      Step.let_time_pass,
+      :let_time_pass,
+      last,
+      next,
+      :call_off(1),
+      :call_off(1),
+      :outage,
+      :call_off(1),
+    ]
   )
 }
 

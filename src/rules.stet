@@ -57,6 +57,17 @@ pub fn missed_evenings_stay_off(before: State, after: State, tx: Tx) -> Bool {
   })
 }
 
+// An evening that stays closed stays on the bills, and keeps the gifts that it used.
+pub fn served_evenings_stand(before: State, after: State, tx: Tx) -> Bool {
+  after.evenings.all_changes(before.evenings, (date, old_row, new_row) => {
+    was = old_row else return true
+    was.status is not :closed
+      or new_row?.status == :closed
+      or tx.now < was.ends_at
+      or before.orders.all().under(date).values().all(it => not (it.is_packed or it.is_collected))
+  })
+}
+
 // ## Orders
 
 pub fn inside(stored: Private<Request>?) -> Request {

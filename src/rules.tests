@@ -134,6 +134,23 @@ test "an evening that's still called off at its midnight stays so, and keeps tha
   expect if hour == 24 { broken.contains("at its midnight") } else { broken == "" }
 }
 
+test "from its midnight on, an evening stays closed while any of its bags is ticked" {
+  (hour, is_packed, is_collected) = (each(23, 24), each(false, true), each(false, true))
+  var before = sample_state()
+  _ = before.evenings.update(march(1), it => { it.status = :closed })
+  _ = before.orders.update((march(1), "bashir"), it => {
+    it.is_packed = is_packed
+    it.is_collected = is_collected
+  })
+
+  broken = broken_from(before, "organizer", hour, db => {
+    _ = db.evenings.update(march(1), it => { it.status = each(:called_off, :open) })
+  })
+
+  is_served = hour == 24 and (is_packed or is_collected)
+  expect if is_served { broken.contains("bags is ticked") } else { broken == "" }
+}
+
 test "only a family changes its order or its request with no mark, and only until orders close" {
   (meals, asked) = each((4, 2), (3, 3))
   expect broken_rule("ali", db => force_order(edit db, "ali", meals, asked)) == ""

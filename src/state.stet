@@ -119,6 +119,12 @@ pub State is saved_state.Stored {
     )
     proved require missed_kept
 
+    served_kept = tx.keeps_rule(
+      "from its midnight on, an evening stays closed while any of its bags is ticked",
+      rules.served_evenings_stand(before, after, tx),
+    )
+    proved require served_kept
+
     orders_kept = tx.keeps_rule(
       "an order is entered only until orders close, unless it's a late one, and the organizer must mark it or only lower it",
       rules.orders_are_own(before, after, tx),
@@ -192,6 +198,7 @@ pub State is saved_state.Stored {
     if not tx.skips_proof {
       proved require if before.is_valid() { after.is_valid() }
       proved require if before.is_valid() { cover_lasts }
+      proved require if before.is_valid() { facts.served_meals_stay_covered(before, after, tx.now) }
       proved require if before.is_valid() { none_left_waiting }
       proved require if before.is_valid() and facts.no_gift_waits(before, tx.now) {
         facts.no_gift_waits(after, tx.now)
