@@ -1,7 +1,7 @@
 # Notes
 
 ## Open questions
-None.
+- **Should an evening stay served if the time zone then moves west?** Changing the zone moves an evening's midnight, even one that has just passed. So at 01:00 in New York, saving Los Angeles makes it 22:00, and an evening with a Packed tick can be called off again for two hours, and brought back in that time too. That's left as it is, since the kitchen's clock then says that it's before midnight.
 
 ## Rules that always hold
 
@@ -34,6 +34,7 @@ None.
 - Nobody counts as short on an evening that's priced at 0, and a gift for it is refused.
 - A gift that isn't needed waits for a later evening. It never expires.
 - A covered meal is never taken back, unless its evening is called off. Its gift then waits again. So a gift stays spent on a covered order that nobody collects.
+- From an evening's midnight on, its covered meals stay covered while any of its bags is ticked.
 - An evening that's brought back shares out only the gifts that are then waiting, so a family that was covered can end up owing.
 
 ### Orders
@@ -77,7 +78,8 @@ None.
 - When an order for several evenings is refused, the message names the earliest that lacks room, has closed or been called off, has changed its price, or already has that household's order. That evening stays ticked until the organizer clears it.
 - An order goes on the bill when its evening closes, or at once if it's late. Gifts are paid for apart from the bill. A payment below zero is a refund.
 - Bags can be ticked only once orders have closed. Lowering an order clears its Packed tick, and a packer who may not have noticed is stopped once and told.
-- An evening can be called off until a bag has been collected. With no orders it leaves the calendar. Otherwise it stays, even if they're all canceled, and can be brought back until its midnight, once the organizer confirms that its orders will stand and be billed. Nobody is emailed.
+- An evening can't be called off while a bag is ticked as Collected, or from its midnight on as Packed. With no orders it leaves the calendar. Otherwise it stays, even if they're all canceled, and can be brought back until its midnight, once the organizer confirms that its orders will stand and be billed. Nobody is emailed.
+- From its midnight on, the question for calling off an evening with orders says that it can't be undone, how much it clears from the bills and how many gift meals will be used again. If the question was opened before midnight, or those figures have changed since, accepting it is refused and the organizer asks again.
 - Disabling a household, with or without an account, cancels its orders and requests for evenings whose orders haven't closed, and for called-off evenings that can still be brought back. The organizer is told so before confirming. Its other orders, gifts and payments stay, and enabling it restores no order.
 - A household without an account has a name, and a contact note of up to 500 characters. It can't be given a name that another household or account has, ignoring case and spaces at either end. An account can take its name later, and it then keeps that name, even when its note is edited.
 - Where households' names match in that way, the organizer's gift book, bills and evening tables show each one's email too, or "(no account)", as do their dialogs. That counts every household, even one that's disabled or only invited. The packing list never has either.

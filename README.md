@@ -35,7 +35,8 @@ These hold after every change, including any that's added later (src/state.stet,
 - **On each evening, no household is two covered meals ahead of one that's still short.** For a late order this is checked on every call, and one that would break it is refused. If its request is lowered to get past that, the household no longer counts as short.
 - **No usable gift is left waiting while a household is short,** from an evening's closing until its midnight. Nobody counts as short on a free evening.
 - **A free evening takes no more gift meals.** A new gift is at its evening's price, which is never 0.
-- **Meals are only covered once an evening has closed, and stay covered unless it's called off.** Its gifts can then be used again. Refusing to call it off once a bag has been collected is only tested.
+- **Meals are only covered once an evening has closed, and stay covered unless it's called off.** Its gifts can then be used again.
+- **From its midnight on, an evening that has closed can't be called off while any bag is ticked,** so its covered meals stay covered. That goes by the ticks and the midnight as they are then, and a tick can be cleared or the time zone changed. Refusing it before midnight, once a bag has been collected, is only tested.
 
 Matching closes every evening that's due, and no other (src/matching.stet). That it runs on time is only tested.
 
@@ -82,7 +83,7 @@ People do see their own cover, packers see the bags, and other givers see their 
 An evening is never overbooked, a gift is only used once it's confirmed and never beyond its meals, and nobody has more meals covered than they asked for. These are in the rows' types (src/rows.stet), so any change that broke one would panic and save nothing.
 
 ## What's only tested
-- That a valid request is accepted, that matching never panics, that evenings close on time and in order, and who goes first in a short round. The server is compared with a plain model on generated steps, which mix late and undone confirmations, lowered, canceled and collected orders, orders that the organizer enters in time or late, payments, households that are disabled or moved, outages, new closing times and time zones, and evenings that are free, or are called off and brought back (src/model.tests). It also compares each evening's gifts waiting, on which the warning of a shortfall rests. Matching is also run for a month of 200 households.
+- That a valid request is accepted, that matching never panics, that evenings close on time and in order, and who goes first in a short round. The server is compared with a plain model on generated steps, which mix late and undone confirmations, lowered, canceled, packed and collected orders, orders that the organizer enters in time or late, payments, households that are disabled or moved, outages, new closing times and time zones, and evenings that are free, or are called off and brought back (src/model.tests). It also compares each evening's gifts waiting, on which the warning of a shortfall rests, and what the organizer is told that calling off would undo. Matching is also run for a month of 200 households.
 - That no other export leaks a request or a giver, before orders close or after a late gift, a late or lowered order, a payment or an evening that's called off. Nor does one leak a note, or who entered an order (src/privacy.tests). A household's id, which packers are sent, has the same form with or without an account (src/households.tests).
 - That nobody is shown as short on a free evening, and which evening a gift in person is for (src/free_evenings.tests).
 - That the organizer is shown an email or "(no account)" just where names match, and that a family's bill and the packing list have neither (src/namesakes.tests, src/order_taking.tests). So is refusing a name that's taken (src/households.tests).

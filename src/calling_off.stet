@@ -5,17 +5,47 @@ import server/backend { Staff, Tx }
 import ./calendar
 import ./facts
 import ./matching
-import ./rows { Evening }
+import ./rows { Evening, Money }
 import ./state { State }
 
+// What calling off an evening takes back for good: money from its bills, and gift meals to use
+// again.
+pub data Reversal { cleared: Money, gift_meals: Int }
+
+// This is none until the evening is over, since it could still be brought back.
+pub fn reversal(db: State, date: Date, now: Moment) -> Reversal? {
+  evening = calendar.evening(db, date)
+  if calendar.phase(evening, now) is not :over or evening.ordered == 0 { return none }
+  gift_meals = db.draws.all().under(date).values().sum(draw => Int(draw.meals))
+  Reversal { cleared: Money(evening.plan.price) * (evening.ordered - gift_meals), gift_meals }
+}
+
 // An evening with no orders is just taken off the calendar. Any other stays, so that its families
-// can see what happened.
-export mutation call_off(_staff: Staff, edit db: State, edit tx: Tx, date: Date) {
+// can see what happened. `warned_of` is what the organizer was told couldn't be undone.
+export mutation call_off(
+  _staff: Staff,
+  edit db: State,
+  edit tx: Tx,
+  date: Date,
+  warned_of: Reversal? = none,
+) {
   evening = calendar.evening(db, date)
   orders = db.orders.all().under(date).values()
   if evening.ordered == 0 and orders.is_empty() { return db.evenings.remove(date) }
   if orders.any(order => order.is_collected) {
     fail calls.invalid("Some meals have been collected, so it's too late to call it off.")
+  }
+
+  if calendar.phase(evening, tx.now) is :over and orders.any(order => order.is_packed) {
+    fail calls.invalid(
+      "That evening is over and a bag is ticked as packed, so it's too late to call it off."
+    )
+  }
+
+  if reversal(db, date, tx.now) is some(undone) and undone != warned_of {
+    fail calls.invalid(
+      "That evening is over, and nothing was changed. Press Call off again to see what it clears now."
+    )
   }
 
   free_gifts(edit db, date, evening, tx.now)

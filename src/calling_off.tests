@@ -1,11 +1,14 @@
 import calls { Edit, Seen }
+import tasks
 import test_tabs { BrowserTab, css }
 import server/scenarios { TestClient, wait }
 import ./account { joined }
 import ./helpers {
-  covered, give_and_pay, march, open_kitchen, order, owed, set_time_zone, used, used_in_book,
+  covered, give_and_pay, line_of, march, open_kitchen, order, owed, set_time_zone, used,
+  used_in_book,
 }
 import ./main { play }
+import ./office
 import ./orders { Choice }
 import ./packing
 import ./people { id_of, invited }
@@ -214,5 +217,48 @@ test "the next morning, the question says what calling off an evening with no ti
     tab.click("Call off")
     tab.click("Call it off")
     expect owed(b) == 0 and used_in_book(organizer) == [0]
+  })
+}
+
+test "an evening that's over is only called off from a question that said what it would undo"
+    with test_tabs {
+  play(() => {
+    (organizer, _, b) = last_minute()
+    tab = ask_to_call_off(organizer)
+    expect not tab.has_text(css("dialog"), "can't be undone")
+    wait(1m)
+    tab.click("Call it off")
+    expect tab.screen().contains("Press Call off again") and owed(b) == 30
+
+    tab.click("Call off")
+    expect tab.has_text(css("dialog"), "can't be undone. It clears $30.00")
+    line = line_of(organizer, id_of(organizer, "b"), 1)
+    organizer.send(Server.office.lower_order(march(1), Seen.of(line), 3))
+    wait(5s)
+    tab.click("Call it off")
+    expect owed(b) == 22.50
+
+    tab.click("Call off")
+    expect tab.has_text(css("dialog"), "It clears $22.50")
+    tab.click("Call it off")
+    expect owed(b) == 0
+  })
+}
+
+test "if a tick and calling off come together after midnight, just one of them is saved" {
+  play(() => {
+    (organizer, a, _) = last_minute()
+    wait(1m)
+    key = (march(1), id_of(organizer, "a"))
+    first = each(0, 1)
+    statuses = tasks.map_index(2, i => if i == first {
+      organizer.post_call(Server.packing.set_packed(key, Seen.of(2), true)).status()
+    } else {
+      warned_of = Reversal { cleared: 30, gift_meals: 2 }
+      organizer.post_call(Server.calling_off.call_off(march(1), warned_of)).status()
+    })
+
+    expect statuses.count(it => it == 200) == 1 and statuses.all(it => it < 500)
+    expect covered(a, 1) == if statuses[first] == 200 { 2 } else { 0 }
   })
 }

@@ -6,7 +6,7 @@ import server/scenarios { TestClient, kill, start, wait }
 import ./account { joined, signed_in }
 import ./bills
 import ./calendar { Phase }
-import ./calling_off
+import ./calling_off { Reversal }
 import ./gift_book
 import ./gifts
 import ./helpers {
@@ -156,6 +156,18 @@ fn Model.owed(self, family: Int) -> Money {
     @orders.filter(it => it.family == family and @stage(it.day) is :closed and not @is_free(it.day))
   meals = billed.sum(order => order.meals - @covered(order.day, family))
   Money(7.50) * meals - Money(1) * @dollars_paid[family]
+}
+
+// For an evening that's over and has orders, this calls it off in a copy of the model, and sees
+// what has gone from the bills and how many tickets have come back.
+fn Model.reversal(self, day: Int) -> Reversal? {
+  if @phase(day) is not :over or not @orders.any(it => it.day == day) { return none }
+  var future = copy self
+  future.evenings[day - 1].stage = :called_off
+  Reversal {
+    cleared: [0, 1, 2, caller].sum(family => @owed(family) - future.owed(family)),
+    gift_meals: @tickets.count(it => it.day == day),
+  }
 }
 
 // Returns whether the step is allowed.
@@ -441,7 +453,8 @@ fn Cast.take_step(edit self, step: Step) -> Bool {
     :undo_confirming(back) =>
       is_accepted(@organizer, Server.gift_book.undo_confirming(@gift_id(back)))
     :close(day) => is_accepted(@organizer, Server.planning.close(march(day)))
-    :call_off(day) => is_accepted(@organizer, Server.calling_off.call_off(march(day)))
+    :call_off(day) =>
+      is_accepted(@organizer, Server.calling_off.call_off(march(day), @report(day)?.reversal))
     :bring_back(day) => is_accepted(@organizer, Server.calling_off.bring_back(march(day)))
     :set_closing(day, hour) => {
       plan = @plan(day)
@@ -481,6 +494,7 @@ fn Cast.expect_same_as(self, model: Model) {
     report = @organizer.send(Server.office.report(march(day)))
     expect report.summary.listing.phase == model.phase(day)
     expect report.gifts_waiting == model.gifts_waiting(day)
+    expect report.reversal == model.reversal(day)
     expect report.lines.map(it => "{it.name}: {it.meals} {it.asked} {it.covered}").sorted()
       == model.orders
         .filter(it => it.day == day)

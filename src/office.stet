@@ -6,6 +6,7 @@ import server/backend { Now, Staff, Tx, User }
 import server/private_rows { Private }
 import ./access
 import ./calendar
+import ./calling_off { Reversal }
 import ./evenings { Listing }
 import ./facts
 import ./gift_book
@@ -43,6 +44,7 @@ pub data Report {
   gifts_used: List<GiftUsed>,
   gifts_waiting: Int,
   may_close: Bool,
+  reversal: Reversal?,
 }
 
 export query schedule(staff: Staff, now: Now, db: State) -> Schedule {
@@ -65,6 +67,7 @@ fn report_on(db: State, staff: Staff, labels: Labels, date: Date, now: Moment) -
     gifts_used: gifts_used(db, labels, date),
     gifts_waiting: gifts_waiting(db, staff, date),
     may_close: calendar.is_next_to_close(db, date, now),
+    reversal: calling_off.reversal(db, date, now),
   }
 }
 

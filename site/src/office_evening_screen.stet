@@ -3,7 +3,7 @@ import locale
 import router
 import time { Date }
 import widgets/dialog
-import ../../src/calling_off
+import ../../src/calling_off { Reversal }
 import ../../src/kitchen
 import ../../src/office { Report }
 import ../../src/planning
@@ -35,17 +35,15 @@ view OfficeEveningScreen(date: Date) at "/kitchen/evenings/{date}" in Office {
   }
 
   fn call_off() {
-    detail =
-      "Nobody is charged, and its gifts will wait. Families aren't emailed, so do tell them. "
-        + "It can't be brought back after its midnight."
+    reversal = copy @report.reversal
     if await dialog.confirm(
       "Call off {words.long_day(date)}?",
-      detail,
+      what_calling_off_does(reversal, words.currency(@details)),
       accept: "Call it off",
       is_destructive: true,
     ) {
       is_removed = @report.lines.is_empty()
-      await Server.calling_off.call_off(date)
+      await Server.calling_off.call_off(date, reversal)
       if is_removed { router.replace("/kitchen/evenings") }
     }
   }
@@ -116,6 +114,17 @@ view OfficeEveningScreen(date: Date) at "/kitchen/evenings/{date}" in Office {
   }
   if @is_editing {
     <EditPlanDialog date={date} plan={@plan} on.close={@is_editing = false}/>
+  }
+}
+
+fn what_calling_off_does(reversal: Reversal?, currency: Str) -> Text {
+  if reversal is some(undone) {
+    "This can't be undone. It clears {locale.money(undone.cleared, currency)} from the bills, and "
+      + "{undone.gift_meals.with_noun("gift meal", "gift meals")} will be used again. "
+      + "Families aren't emailed, so do tell them."
+  } else {
+    "Nobody is charged, and its gifts will wait. Families aren't emailed, so do tell them. "
+      + "It can't be brought back after its midnight."
   }
 }
 
