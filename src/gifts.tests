@@ -1,8 +1,8 @@
-import test_tabs { css }
+import test_tabs { BrowserTab, css }
 import server/scenarios { wait }
 import ./account { joined }
 import ./gift_book
-import ./helpers { give, give_and_pay, march, open_kitchen, order }
+import ./helpers { give, give_and_pay, march, open_kitchen, order, owed }
 import ./main { play }
 import ./people { invited }
 import ./planning
@@ -153,5 +153,43 @@ test "an evening thanks a family for the gifts that it gave for that evening" wi
     expect ali.open_tab("/evenings/2027-03-02")
       .screen()
       .contains("You've given 6 meals for this evening.")
+  })
+}
+
+// ## Lowering a gift that was recorded in person
+
+fn lower_to(office: BrowserTab, meals: Str) {
+  office.type("Meals to keep", meals)
+  office.click("Lower it")
+}
+
+test "a gift of 500 that should have been 50 is put right, though one meal has been used"
+    with test_tabs {
+  play(() => {
+    (organizer, a) = (open_kitchen(), joined("a"))
+    order(a, 1, meals: 2, asked: 1)
+    wait(9h)
+    organizer.send(Server.gift_book.record("Idris", 500))
+    office = organizer.open_tab("/kitchen/gifts")
+    expect office.texts(css("tbody tr > :is(:nth-child(4), :nth-child(5))"))
+      == ["$3,750.00", "1 of 500"]
+
+    office.click("Lower Idris (in person)'s $3,750.00")
+    lower_to(office, "50")
+    expect office.count(css("dialog")) == 0 and owed(a) == 7.50
+    office.click("Lower Idris (in person)'s $375.00")
+    for (meals, reason) in [
+      ("50", "Enter fewer than 50."),
+      ("0", "A gift has to keep at least 1 meal."),
+      ("51", "Enter fewer than 50."),
+    ] {
+      lower_to(office, meals)
+      expect office.is_visible(reason)
+    }
+
+    office.click("Cancel")
+    expect office.texts(css("tbody tr > :is(:nth-child(4), :nth-child(5))"))
+      == ["$375.00", "1 of 50"]
+    expect office.texts(css(".stats dd")) == ["49", "1", "$375.00", "$0.00"]
   })
 }
