@@ -11,7 +11,7 @@
 - **A household without an account** has no role, can't sign in and is never mailed. It has orders, a bill and payments like any other.
 - **A family** sees the evenings, and its own orders, gifts and bill. It places, changes and cancels its own orders until they close, and may give meals or ask for its own to be covered.
 - **A packer** is also a family. They see each evening's names and meal counts, and tick orders off. They see nothing about gifts, requests or money but their own.
-- **The organizer** is also a family and a packer. They see everything. Only they set up the kitchen, plan evenings, confirm gifts, record payments, give out roles, look after households without an account and enter orders for others.
+- **The organizer** is also a family and a packer. They see everything. Only they set up the kitchen, plan evenings, confirm or lower gifts, record payments, give out roles, look after households without an account and enter orders for others.
 
 ### Privacy
 - Only the organizer and the family itself are shown that an order was covered, or that the family asked. README.md says what others can work out.
@@ -28,6 +28,7 @@
 - On each evening, every household that asked gets one covered meal before any gets a second, two before any gets a third, and so on. That's counted by evening, and not over the month. When there isn't enough for a whole round, the households that had the fewest covered meals in the 30 days before go first, and then those that ordered first.
 - That goes for late orders too. One is refused if the gifts that are waiting would leave it short, and two or more meals behind another household. The organizer is told how many it can ask for. Who goes first only matters as a meal is handed out, so a late order doesn't reopen a round.
 - Nobody has more meals covered than they asked for, or asks for more than they ordered.
+- Lowering a gift changes nobody's cover or bill, and no gift has more meals used than it has.
 - A gift is never used before the evening that it was given for.
 - No gift that could be used is left waiting while a household on a closed evening is short, from the closing until that midnight.
 - No gift is newly spent on a free evening, or on an order that disabling has canceled.
@@ -66,6 +67,7 @@
 - A giver can take a gift back until it's confirmed. The organizer can undo confirming it until any of it is used. Canceling an order leaves its gift.
 - If the evening that a giver has picked is called off, ends or is made free while their form is open, the form moves to the next one that they can give for.
 - A gift that the organizer records in person is confirmed at once, and is for the next evening to be served that has a price. It's refused if there's none.
+- The organizer can lower a gift that was recorded in person, from the gift book, even while its confirming is undone. The new count has to be less than the old, at least 1, and no less than what's been used when it's saved. The gift keeps its price, evening and place in line, and its amount follows its meals. A family's gift can't be lowered, and no gift can be raised.
 - A free evening's order form offers neither asking nor giving. A request that reaches it anyway, as when an order is repeated, is ignored and isn't shown. Any gift or cover that's already saved for it stays.
 - An order is for 1 to 30 meals, and a gift for 1 to 500. A typed count outside those is refused, as is a request for more meals than the order. The minus button lowers the request along with the order. A count's message goes once either button makes the count valid.
 - A household can have up to 60 gifts that aren't paid for.

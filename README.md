@@ -38,6 +38,8 @@ These hold after every change, including any that's added later (src/state.stet,
 - **Meals are only covered once an evening has closed, and stay covered unless it's called off.** Its gifts can then be used again.
 - **From its midnight on, an evening that has closed can't be called off while any bag is ticked,** so its covered meals stay covered. That goes by the ticks and the midnight as they are then, and a tick can be cleared or the time zone changed. Refusing it before midnight, once a bag has been collected, is only tested.
 
+A gift in person is lowered just when the new count is less than the old, at least 1 and no less than what's been used (src/gift_book.stet). That changes its meals and nothing else that's saved, so no cover or bill.
+
 Matching closes every evening that's due, and no other (src/matching.stet). That it runs on time is only tested.
 
 As gifts are shared out, nobody gets more than they asked for, and no gift is overdrawn. When there isn't enough for one more meal each, those at the front of the line get it (src/sharing.stet). Putting the line in order is only tested, including that it ignores who has an account and who entered an order.
@@ -50,7 +52,7 @@ These hold after every change too (src/rules.stet). An order's *mark* is the wor
 - **While an evening is called off, a family can only cancel,** until its midnight. If it's still called off then, it's never billed.
 - **An order can't be lowered or canceled while it's ticked as collected.**
 - **An order only changes hands when a household without an account is moved,** and then it goes whole. No household is removed while it has orders or payments.
-- **A gift's meals and price never change,** and it can't be removed while it's confirmed.
+- **A gift's price and evening never change, and nor do its meals,** unless an organizer lowers one that was recorded in person. It can't be removed while it's confirmed.
 - **An evening's price is fixed while it has orders,** and its count of meals is the sum of those orders.
 
 ### Orders and bills
@@ -83,7 +85,7 @@ People do see their own cover, packers see the bags, and other givers see their 
 An evening is never overbooked, a gift is only used once it's confirmed and never beyond its meals, and nobody has more meals covered than they asked for. These are in the rows' types (src/rows.stet), so any change that broke one would panic and save nothing.
 
 ## What's only tested
-- That a valid request is accepted, that matching never panics, that evenings close on time and in order, and who goes first in a short round. The server is compared with a plain model on generated steps, which mix late and undone confirmations, lowered, canceled, packed and collected orders, orders that the organizer enters in time or late, payments, households that are disabled or moved, outages, new closing times and time zones, and evenings that are free, or are called off and brought back (src/model.tests). It also compares each evening's gifts waiting, on which the warning of a shortfall rests, and what the organizer is told that calling off would undo. Matching is also run for a month of 200 households.
+- That a valid request is accepted, that matching never panics, that evenings close on time and in order, and who goes first in a short round. The server is compared with a plain model on generated steps, which mix late and undone confirmations, lowered gifts, lowered, canceled, packed and collected orders, orders that the organizer enters in time or late, payments, households that are disabled or moved, outages, new closing times and time zones, and evenings that are free, or are called off and brought back (src/model.tests). It also compares each evening's gifts waiting, on which the warning of a shortfall rests, and what the organizer is told that calling off would undo. Matching is also run for a month of 200 households.
 - That no other export leaks a request or a giver, before orders close or after a late gift, a late or lowered order, a payment or an evening that's called off. Nor does one leak a note, or who entered an order (src/privacy.tests). A household's id, which packers are sent, has the same form with or without an account (src/households.tests).
 - That nobody is shown as short on a free evening, and which evening a gift in person is for (src/free_evenings.tests).
 - That the organizer is shown an email or "(no account)" just where names match, and that a family's bill and the packing list have neither (src/namesakes.tests, src/order_taking.tests). So is refusing a name that's taken (src/households.tests).

@@ -4,6 +4,7 @@ import server/request_search
 import server/scenarios { TestClient, anonymous }
 import server/two_worlds
 import ./account { joined, signed_in }
+import ./gift_book
 import ./households { Details }
 import ./helpers {
   add_household, entering, entering_late, line_of, march, moving_into, open_kitchen, order,
@@ -76,6 +77,7 @@ fn set_up_users(name: Str) -> Customer {
   ((packer, _), (leaver, leaver_id)) =
     (invited("packer-{name}", :packer), invited("left-{name}", :organizer))
   invite_and_withdraw(name, organizer)
+  record_and_lower(name, organizer)
   order_for_a_caller(name, organizer)
   order_and_lower(name, family, organizer)
   close_and_pack(name, family, organizer)
@@ -99,6 +101,12 @@ fn invite_and_withdraw(name: Str, organizer: TestClient) {
   organizer.send(Server.people.invite("guest-{name}", "guest-{name}@example.com", :family))
   guest = organizer.send(Server.people.list()).last()?.id else panic("they've just been invited")
   organizer.send(Server.people.withdraw(guest))
+}
+
+fn record_and_lower(name: Str, organizer: TestClient) {
+  organizer.send(Server.gift_book.record("box-{name}", 500))
+  gift = organizer.send(Server.gift_book.list()).last()?.id else panic("it's just been recorded")
+  organizer.send(Server.gift_book.lower(gift, 50))
 }
 
 // The tests copy these for dozens of households, so they're for March 4, which has room for that.

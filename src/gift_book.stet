@@ -13,6 +13,7 @@ import ./state { State }
 pub data Entry {
   key id: Text,
   giver: Text,
+  is_in_person: Bool,
   given_on: Date,
   evening: Date,
   meals: Int,
@@ -32,6 +33,7 @@ fn entries(db: State, labels: Labels) -> List<Entry> {
   db.gifts.all().to_list().map(((id, gift)) => Entry {
     id,
     giver: giver_name(labels, gift),
+    is_in_person: gift.giver is :in_person(_),
     given_on: calendar.today(db, gift.given_at),
     evening: gift.evening,
     meals: gift.meals,
@@ -48,7 +50,8 @@ pub fn giver_name(labels: Labels, gift: Gift) -> Text {
   }
 }
 
-// A gift's meals and price never change, so its id says all that the organizer saw.
+// A gift's price never changes and its meals never rise, so this never confirms more than the
+// organizer saw.
 export mutation confirm(_staff: Staff, edit db: State, edit tx: Tx, id: Text) {
   db.gifts.put(id, Gift { ..saved_gift(db, id), is_confirmed: true })
   matching.settle(edit db, tx.now)
@@ -94,6 +97,31 @@ export mutation record(
 
   db.gifts.insert(tx.new_id(), gift)
   matching.settle(edit db, tx.now)
+}
+
+// For a gift in person whose count was mistyped.
+export mutation lower(_staff: Staff, edit db: State, id: Text, meals: Int) {
+  spec was = (old db).gifts.row(id)
+  claim succeeds
+    == (was is some(gift) and gift.giver is :in_person(_) and max(1, gift.used) <= meals < gift.meals)
+  claim if succeeds and was is some(gift) { db.gifts.row(id) == Gift { ..gift, meals } }
+
+  // Nothing else changes, and so no cover or bill does.
+  claim db.gifts.differs_only_at(old db.gifts, id)
+  claim identical(db, State { ..old db, gifts: db.gifts })
+
+  gift = saved_gift(db, id)
+  if gift.giver is not :in_person(_) {
+    fail calls.invalid("Only a gift that was recorded in person can be lowered.")
+  }
+
+  if meals >= gift.meals { fail calls.invalid("Enter fewer than {gift.meals}.", field: "meals") }
+  if meals < 1 { fail calls.invalid("A gift has to keep at least 1 meal.", field: "meals") }
+  if meals < gift.used {
+    fail calls.invalid("{gift.used} have been used, so it can't go lower.", field: "meals")
+  }
+
+  db.gifts.put(id, Gift { ..gift, meals })
 }
 
 fn saved_gift(db: State, id: Str) -> Gift {

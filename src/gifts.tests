@@ -1,8 +1,9 @@
+import tasks
 import test_tabs { BrowserTab, css }
 import server/scenarios { wait }
 import ./account { joined }
 import ./gift_book
-import ./helpers { give, give_and_pay, march, open_kitchen, order, owed }
+import ./helpers { give, give_and_pay, march, open_kitchen, order, owed, used_in_book }
 import ./main { play }
 import ./people { invited }
 import ./planning
@@ -157,6 +158,51 @@ test "an evening thanks a family for the gifts that it gave for that evening" wi
 }
 
 // ## Lowering a gift that was recorded in person
+
+test "only the organizer lowers a gift in person, down to what's used, and later gifts take over" {
+  play(() => {
+    (organizer, a, b, (packer, _)) =
+      (open_kitchen(), joined("a"), joined("b"), invited("pat", :packer))
+    organizer.send(Server.gift_book.record("Idris", 10))
+    give_and_pay(b, organizer, 1, meals: 5)
+    order(a, 1, meals: 3, asked: 3)
+    wait(9h)
+    ids = organizer.send(Server.gift_book.list()).map(gift => copy gift.id)
+    for user in [copy b, copy packer] {
+      for id in ids {
+        expect user.send(Server.gift_book.lower(id, 4)) fails e and e.kind is :forbidden
+      }
+    }
+
+    expect organizer.send(Server.gift_book.lower(ids[1], 4)) fails e
+      and e.message.contains("in person")
+    expect organizer.send(Server.gift_book.lower(ids[0], 2)) fails e
+      and e.message.contains("3 have been used")
+    organizer.send(Server.gift_book.lower(ids[0], 3))
+    order(a, 2, meals: 2, asked: 2)
+    wait(24h)
+    expect used_in_book(organizer) == [3, 2] and owed(a) == 0
+  })
+}
+
+test "a gift that's lowered as its evening closes never has more used than it has" {
+  play(() => {
+    (organizer, a, first) = (open_kitchen(), joined("a"), each(0, 1))
+    organizer.send(Server.gift_book.record("Idris", 10))
+    order(a, 1, meals: 5, asked: 5)
+    id = copy organizer.send(Server.gift_book.list())[0].id
+    statuses = tasks.map_index(2, i => if i == first {
+      organizer.post_call(Server.gift_book.lower(id, 2)).status()
+    } else {
+      organizer.post_call(Server.planning.close(march(1))).status()
+    })
+
+    gift = copy organizer.send(Server.gift_book.list())[0]
+    expect statuses.all(it => it < 500)
+    expect (gift.meals, gift.used, owed(a))
+      == if statuses[first] == 200 { (2, 2, Money(22.50)) } else { (10, 5, Money(0)) }
+  })
+}
 
 fn lower_to(office: BrowserTab, meals: Str) {
   office.type("Meals to keep", meals)

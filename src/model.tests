@@ -60,6 +60,7 @@ type Step =
   | disable_and_enable(Household)
   | give(Day, Some)
   | record(Some)
+  | lower_gift(Few, Few)
   | confirm(Few)
   | undo_confirming(Few)
   | close(Day)
@@ -95,7 +96,7 @@ data ModelOrder {
   is_collected: Bool = false,
 }
 
-data ModelGift { day: Int, meals: Int, is_confirmed: Bool }
+data ModelGift { day: Int, meals: Int, is_confirmed: Bool, is_in_person: Bool = false }
 data Ticket { gift: Int, day: Int, family: Int }
 
 // `hour` counts from the midnight before March 1 in New York. Orders and gifts are in the order
@@ -251,7 +252,14 @@ fn Model.take_step(edit self, step: Step) -> Bool {
     }
     :record(meals) => {
       day = [1, 2, 3].first_where(it => @takes_gifts(it)) else return false
-      @gifts.push(ModelGift { day, meals, is_confirmed: true })
+      @gifts.push(ModelGift { day, meals, is_confirmed: true, is_in_person: true })
+    }
+    :lower_gift(back, meals) => {
+      if back >= @gifts.size { return false }
+      i = @gifts.size - 1 - back
+      if not @gifts[i].is_in_person or meals == 0 { return false }
+      if not (@used(i) <= meals < @gifts[i].meals) { return false }
+      @gifts[i].meals = meals
     }
     :confirm(back) => {
       if back >= @gifts.size { return false }
@@ -449,6 +457,8 @@ fn Cast.take_step(edit self, step: Step) -> Bool {
     :give(day, meals) =>
       is_accepted(@giver, Server.gifts.give(march(day), Seen.of(@plan(day).price), meals))
     :record(meals) => is_accepted(@organizer, Server.gift_book.record("Collection box", meals))
+    :lower_gift(back, meals) =>
+      is_accepted(@organizer, Server.gift_book.lower(@gift_id(back), meals))
     :confirm(back) => is_accepted(@organizer, Server.gift_book.confirm(@gift_id(back)))
     :undo_confirming(back) =>
       is_accepted(@organizer, Server.gift_book.undo_confirming(@gift_id(back)))
@@ -630,6 +640,26 @@ test "it agrees on calling off an evening that's been packed, before or after it
       :call_off(1),
     ]
   )
+}
+
+test "it agrees on lowering a gift, whatever has become of it" {
+  set_time_limit(3m)
+  (before, meals) = (each(Step.close(1), :undo_confirming(1), :outage), each(1, 2))
+  play_steps([
+    :ask(1, 0, 2),
+    :ask(2, 1, 3),
+    :record(3),
+    :give(1, 3),
+    :confirm(0),
+    before,
+    :lower_gift(0, meals),
+    :lower_gift(1, meals),
+    :confirm(1),
+    :close(2),
+    :call_off(1),
+    :lower_gift(1, 1),
+    :outage,
+  ])
 }
 
 test "it agrees on the gifts that would be left when there are enough for the first evenings" (

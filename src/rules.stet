@@ -217,12 +217,17 @@ pub fn organizer_confirms(before: State, after: State, tx: Tx) -> Bool {
 pub fn gifts_stay_as_given(before: State, after: State, tx: Tx) -> Bool {
   after.gifts.all_changes(before.gifts, (_, old_row, new_row) => match (old_row, new_row) {
     (some(was), some(gift)) => gift
-      == Gift { ..was, is_confirmed: gift.is_confirmed, used: gift.used }
+        == Gift { ..was, is_confirmed: gift.is_confirmed, used: gift.used }
+      or (is_organizer(tx) and is_lowered_in_person(was, gift))
     (some(was), none) => not was.is_confirmed and (is_own_gift(was, tx) or is_organizer(tx))
     (none, some(gift)) =>
       is_own_gift(gift, tx) or (gift.giver is :in_person(_) and is_organizer(tx))
     (none, none) => true
   })
+}
+
+fn is_lowered_in_person(was: Gift, gift: Gift) -> Bool {
+  was.giver is :in_person(_) and gift.meals < was.meals and was == Gift { ..gift, meals: was.meals }
 }
 
 pub fn new_gifts_have_a_price(before: State, after: State) -> Bool {

@@ -277,6 +277,25 @@ test "a gift stays as it was given, and can only be taken back before it's confi
   }).contains("as it was given")
 }
 
+test "only the organizer lowers a gift, only one in person, and nothing else about it changes" {
+  (user, is_in_person) = (each("organizer", "packer", "dawud"), each(false, true))
+  (meals, price) = (each(1, 3), each(Price(7.50), 5))
+  var before = sample_state()
+  if is_in_person {
+    _ = before.gifts.update("2 paid", it => { it.giver = :in_person("Idris") })
+  }
+
+  broken = broken_from(before, user, 9, db => {
+    _ = db.gifts.update("2 paid", it => {
+      it.meals = meals
+      it.price = price
+    })
+  })
+
+  is_allowed = user == "organizer" and is_in_person and meals == 1 and price == 7.50
+  expect if is_allowed { broken == "" } else { broken.contains("as it was given") }
+}
+
 fn with_price(take sample: State, price: Price) -> State {
   _ = sample.evenings.update(march(1), it => { it.plan.price = price })
   sample

@@ -156,7 +156,7 @@ pub State is saved_state.Stored {
     proved require confirming_kept
 
     gifts_kept = tx.keeps_rule(
-      "a gift stays as it was given, and can only be taken back before it's confirmed",
+      "a gift stays as it was given, unless the organizer lowers one in person, and can only be taken back before it's confirmed",
       rules.gifts_stay_as_given(before, after, tx),
     )
     proved require gifts_kept
