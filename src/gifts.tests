@@ -239,3 +239,20 @@ test "a gift of 500 that should have been 50 is put right, though one meal has b
     expect office.texts(css(".stats dd")) == ["49", "1", "$375.00", "$0.00"]
   })
 }
+
+test "the gift book offers lowering for each gift in person, confirmed or not, and for no other"
+    with test_tabs {
+  play(() => {
+    (organizer, b) = (open_kitchen(), joined("b"))
+    give_and_pay(b, organizer, 1, meals: 5)
+    _ = give(b, 1, meals: 5)
+    organizer.send(Server.gift_book.record("Idris", 10))
+    office = organizer.open_tab("/kitchen/gifts")
+    expect office.count(css("button", text: "Lower")) == 1
+    office.click("Undo confirming Idris (in person)'s gift")
+    expect office.count(css("button", text: "Lower")) == 1
+    office.click("Lower Idris (in person)'s $75.00")
+    lower_to(office, "4")
+    expect office.is_visible("Confirm Idris (in person)'s $30.00")
+  })
+}

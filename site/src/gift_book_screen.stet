@@ -15,6 +15,7 @@ view GiftBookScreen() at "/kitchen/gifts" in Office {
   live unpaid = @entries.filter(gift => not gift.is_confirmed)
   live paid = @entries.filter(gift => gift.is_confirmed)
   var is_recording = false
+  var lowering: Text? = none
 
   <title>"Gift book"</title>
   <header>
@@ -36,15 +37,18 @@ view GiftBookScreen() at "/kitchen/gifts" in Office {
     <p class="muted">"There's nothing to confirm."</p>
   } else {
     <ul class="list unpaid">
-      for gift in @unpaid { <UnpaidRow gift={gift} currency={@currency}/> }
+      for gift in @unpaid { <UnpaidRow gift={gift} currency={@currency} on.lower={@lowering = gift.id}/> }
     </ul>
   }
   <h2>"Confirmed, oldest first"</h2>
-  <ConfirmedTable gifts={@paid} currency={@currency}/>
+  <ConfirmedTable gifts={@paid} currency={@currency} on.lower={@lowering = value}/>
   if @is_recording { <RecordDialog on.close={@is_recording = false}/> }
+  if @entries.first_where(gift => gift.id == @lowering) is some(gift) {
+    <LowerDialog gift={gift} on.close={@lowering = none}/>
+  }
 }
 
-view UnpaidRow(gift: Entry, currency: Str) {
+view UnpaidRow(gift: Entry, currency: Str, on.lower) {
   live amount = locale.money(gift.amount, currency)
 
   fn confirm() {
@@ -69,6 +73,9 @@ view UnpaidRow(gift: Entry, currency: Str) {
       <strong>{gift.giver}</strong>
       <small>"{words.meals(gift.meals)} from {words.short_day(gift.evening)} · {@amount}"</small>
     </div>
+    if gift.is_in_person {
+      <button class="ghost" aria-label="Lower {gift.giver}'s {@amount}" on.click={on.lower()}>"Lower"</button>
+    }
     <button class="ghost" aria-label="Remove {gift.giver}'s {@amount}" on.click={await remove()}>
       "Remove"
     </button>
@@ -78,14 +85,14 @@ view UnpaidRow(gift: Entry, currency: Str) {
   </li>
 }
 
-view ConfirmedTable(gifts: List<Entry>, currency: Str) {
+view ConfirmedTable(gifts: List<Entry>, currency: Str, on.lower: Text) {
   live columns = [
     column("giver", "From", cell_class: "wrap"),
     column("given_on", "Given"),
     column("evening", "First evening"),
     column("amount", "Paid"),
     column("used", "Meals used"),
-    data_table.actions_column("Undo", width: 90),
+    data_table.actions_column("Change", width: 150),
   ]
   live table = data_table.table(gifts, gift => copy gift.id, @columns)
 
@@ -100,14 +107,25 @@ view ConfirmedTable(gifts: List<Entry>, currency: Str) {
         "evening" => "{words.short_day(gift.evening)}"
         "amount" => "{locale.money(gift.amount, currency)}"
         "used" => "{gift.used} of {gift.meals}"
-        "actions" => if gift.used == 0 {
-          <button
-            class="ghost small"
-            aria-label="Undo confirming {gift.giver}'s gift"
-            on.click={await Server.gift_book.undo_confirming(gift.id)}
-          >
-            "Undo"
-          </button>
+        "actions" => {
+          if gift.is_in_person {
+            <button
+              class="ghost small"
+              aria-label="Lower {gift.giver}'s {locale.money(gift.amount, currency)}"
+              on.click={on.lower(gift.id)}
+            >
+              "Lower"
+            </button>
+          }
+          if gift.used == 0 {
+            <button
+              class="ghost small"
+              aria-label="Undo confirming {gift.giver}'s gift"
+              on.click={await Server.gift_book.undo_confirming(gift.id)}
+            >
+              "Undo"
+            </button>
+          }
         }
         else => "{gift.giver}"
       }
@@ -132,6 +150,28 @@ view RecordDialog(on.close) {
       <Field label="Meals" name="meals" inputmode="numeric" required/>
       <footer>
         <button class="primary">"Record it"</button>
+        <button type="button" on.click={on.close()}>"Cancel"</button>
+      </footer>
+    </form>
+  </dialog.Dialog>
+}
+
+view LowerDialog(gift: Entry, on.close) {
+  <dialog.Dialog aria-label="Lower a gift" on.close={on.close()}>
+    <form
+      key={gift.id}
+      on.submit={
+        await Server.gift_book.lower(gift.id, form)
+        await on.close()
+      }
+    >
+      <h2>"Lower the gift from {gift.giver}"</h2>
+      <p class="muted">
+        "It's for {words.meals(gift.meals)}, with {gift.used} used. You can't raise it again."
+      </p>
+      <Field label="Meals to keep" name="meals" inputmode="numeric" required autofocus/>
+      <footer>
+        <button class="primary">"Lower it"</button>
         <button type="button" on.click={on.close()}>"Cancel"</button>
       </footer>
     </form>
