@@ -1,12 +1,13 @@
 import tasks
-import test_tabs { css }
+import test_tabs { BrowserTab, css }
 import server/scenarios { TestClient, wait }
 import ./account { joined }
-import ./helpers { give_and_pay, march, open_kitchen, order }
+import ./helpers { give_and_pay, line_of, march, open_kitchen, order }
 import ./main { play }
 import ./office
-import ./people { invited }
+import ./people { id_of, invited }
 import ./planning
+import ./rows { MealsOrNone }
 
 with scenarios
 
@@ -132,5 +133,72 @@ test "a bag that's ticked as packed has as many meals as its order" (steps: [Ste
     }
 
     expect saved_bag(packer).is_packed
+  })
+}
+
+// ## What a packer's tab has shown
+
+// March 1 has closed, with 5 meals for Ali and then 1 for Zaid. Returns the organizer, and a packer
+// with the tab in which they've opened the list.
+fn two_bags() -> (TestClient, TestClient, BrowserTab) {
+  (organizer, (packer, _)) = (open_kitchen(), invited("pat", :packer))
+  order(joined("ali"), 1, meals: 5)
+  order(joined("zaid"), 1, meals: 1)
+  organizer.send(Server.planning.close(march(1)))
+  tab = packer.open_tab("/packing?evening=2027-03-01")
+  (organizer, packer, tab)
+}
+
+fn lower_ali(organizer: TestClient, meals: MealsOrNone) {
+  line = line_of(organizer, id_of(organizer, "ali"), 1)
+  organizer.send(Server.office.lower_order(march(1), Seen.of(line), meals))
+}
+
+// Ticks a bag as packed. Returns true if that's saved with no message, and false if it's refused
+// with one.
+fn tick(tab: BrowserTab, packer: TestClient, name: Str) -> Bool {
+  tab.click("Packed: {name}")
+  wait(3s)
+  bags = (packer.send(Server.packing.list(march(1))) else never).bags
+  is_saved = bags.any(bag => bag.name == name and bag.is_packed)
+  expect tab.is_checked("Packed: {name}") == is_saved
+  expect tab.screen().contains("That order has been lowered") == not is_saved
+  is_saved
+}
+
+test "a packer is stopped once at a bag that was lowered while a search hid it" with test_tabs {
+  play(() => {
+    (organizer, packer, tab) = two_bags()
+    tab.type("Search", "zaid")
+    lower_ali(organizer, 2)
+    expect tick(tab, packer, "zaid")
+    tab.type("Search", "ali")
+    expect not tick(tab, packer, "ali")
+    expect tick(tab, packer, "ali")
+  })
+}
+
+test "they're stopped once after a reload too, or after ticking another bag 11 minutes later"
+    with test_tabs {
+  play(() => {
+    (organizer, packer, tab) = two_bags()
+    lower_ali(organizer, 2)
+    if each(true, false) {
+      wait(11m)
+      expect tick(tab, packer, "zaid")
+    } else {
+      tab.reload()
+    }
+
+    expect not tick(tab, packer, "ali")
+    expect tick(tab, packer, "ali")
+  })
+}
+
+test "a packer who first opens the list after the lowering is told nothing" with test_tabs {
+  play(() => {
+    ((organizer, _, _), (other, _)) = (two_bags(), invited("quinn", :packer))
+    lower_ali(organizer, 2)
+    expect tick(other.open_tab("/packing"), other, "ali")
   })
 }
