@@ -1,8 +1,8 @@
 import tasks
 import test_tabs { BrowserTab, css }
 import server/scenarios { TestClient, wait }
-import ./account { joined }
-import ./helpers { give_and_pay, line_of, march, open_kitchen, order }
+import ./account { joined, sign_in_by_form }
+import ./helpers { entering_late, give_and_pay, line_of, march, open_kitchen, order }
 import ./main { play }
 import ./office
 import ./people { id_of, invited }
@@ -156,10 +156,10 @@ fn lower_ali(organizer: TestClient, meals: MealsOrNone) {
 
 // Ticks a bag as packed. Returns true if that's saved with no message, and false if it's refused
 // with one.
-fn tick(tab: BrowserTab, packer: TestClient, name: Str) -> Bool {
+fn tick(tab: BrowserTab, witness: TestClient, name: Str) -> Bool {
   tab.click("Packed: {name}")
   wait(3s)
-  bags = (packer.send(Server.packing.list(march(1))) else never).bags
+  bags = (witness.send(Server.packing.list(march(1))) else never).bags
   is_saved = bags.any(bag => bag.name == name and bag.is_packed)
   expect tab.is_checked("Packed: {name}") == is_saved
   expect tab.screen().contains("That order has been lowered") == not is_saved
@@ -200,5 +200,86 @@ test "a packer who first opens the list after the lowering is told nothing" with
     ((organizer, _, _), (other, _)) = (two_bags(), invited("quinn", :packer))
     lower_ali(organizer, 2)
     expect tick(other.open_tab("/packing"), other, "ali")
+  })
+}
+
+type Doing =
+  | nothing
+  | search
+  | sort
+  | reload
+  | other_screen
+  | other_evening
+  | back
+  | linger
+  | sign_out
+
+type Lowering = kept | lowered | taken_again
+
+fn sign_in_again(tab: BrowserTab, name: Str) {
+  tab.click("Your account")
+  tab.click("Sign out")
+  wait(1s)
+  sign_in_by_form(tab, name, "a-password")
+}
+
+fn do_in(tab: BrowserTab, doing: Doing) {
+  is_on_list = tab.is_visible("Bags packed")
+  match doing {
+    :nothing => {}
+    :search => if is_on_list { tab.type("Search", "zaid") }
+    :sort => if is_on_list { tab.click(css("th button", text: "Meals")) }
+    :reload => tab.reload()
+    :other_screen => tab.click("Bill")
+    :other_evening => tab.visit("/packing?evening=2027-03-02")
+    :back => {
+      tab.visit("/gifts")
+      tab.back()
+    }
+    :linger => wait(11m)
+    :sign_out => sign_in_again(tab, "pat")
+  }
+}
+
+// The count in Ali's row, or 0 if that isn't on the screen.
+fn count_shown(tab: BrowserTab) -> Int {
+  tab.texts(css("tr:has([aria-label='Packed: ali']) strong")).first()?.to_int() else 0
+}
+
+// `most_read` is taken from the screen, and is the highest count there since they were last told.
+test "a tick is refused just if the tab has shown more, whatever was done in it" (
+  rounds: [(Doing, Lowering, Doing, Bool); 4],
+) with test_tabs {
+  set_time_limit(3m)
+  play(() => {
+    (organizer, _, tab) = two_bags()
+    var meals = 5, most_read = 5
+    for round, (before, lowering, after, is_ticking) in rounds {
+      do_in(tab, before)
+      most_read = max(most_read, count_shown(tab))
+      if lowering is not :kept { meals -= 1 }
+      if lowering is :lowered { lower_ali(organizer, meals) }
+      if lowering is :taken_again {
+        lower_ali(organizer, 0)
+        wait(3s)
+        organizer.send(entering_late(id_of(organizer, "ali"), 1, meals))
+      }
+
+      wait(3s)
+      most_read = max(most_read, count_shown(tab))
+      do_in(tab, after)
+      most_read = max(most_read, count_shown(tab))
+      if not is_ticking and round < 3 { continue }
+
+      if count_shown(tab) == 0 {
+        tab.click(css("nav a", text: "Packing"))
+        tab.type("Search", "ali")
+      }
+
+      if most_read > meals { expect not tick(tab, organizer, "ali") }
+      expect tick(tab, organizer, "ali")
+      tab.click("Packed: ali")
+      most_read = meals
+    }
   })
 }
