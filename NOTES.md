@@ -2,6 +2,7 @@
 
 ## Open questions
 - **Should an evening stay served if the time zone then moves west?** Changing the zone moves an evening's midnight, even one that has just passed. So at 01:00 in New York, saving Los Angeles makes it 22:00, and an evening with a Packed tick can be called off again for two hours, and brought back in that time too. That's left as it is, since the kitchen's clock then says that it's before midnight.
+- **Should a packer be stopped at a bag that was both lowered and moved into an account?** Once its household is moved, the bag is listed under the account, and a tab only goes by the counts that it has shown under that. To follow the bag, the server would have to tell packers that it came from a household without an account, and so that the organizer entered it. The rule of privacy is kept.
 
 ## Rules that always hold
 
@@ -19,6 +20,7 @@
 - A giver sees how many of their meals have been used, unless they're a packer, and never by whom. A family never sees whose gift it had.
 - What a packer is sent about their gifts is the same whatever anyone has asked for. They see each gift's meals, amount and whether it's paid, and nothing about how many are used or waiting.
 - The organizer may undo confirming a packer's unused gift, like any other, though the packer can then tell that none of it was used.
+- A packer who first opens the list after an order was lowered is told nothing of that, since it could hint at who was short.
 - Only organizers see a household's contact note. What a packer or another family is sent never depends on it, or on who entered the household's order. A packer does see a late order's bag arrive after closing, and only the organizer can have entered that.
 
 ### Gifts
@@ -79,7 +81,8 @@
 - Saving an order's form counts as changing it, even with the same counts. So the organizer's save marks it, even if it's their own order, and the family's clears the mark. The mark shows on the family's order page, its bill and the organizer's table.
 - When an order for several evenings is refused, the message names the earliest that lacks room, has closed or been called off, has changed its price, or already has that household's order. That evening stays ticked until the organizer clears it.
 - An order goes on the bill when its evening closes, or at once if it's late. Gifts are paid for apart from the bill. A payment below zero is a refund.
-- Bags can be ticked only once orders have closed. Lowering an order clears its Packed tick, and a packer who may not have noticed is stopped once and told.
+- Bags can be ticked only once orders have closed. Lowering an order clears its Packed tick.
+- If a packer's tab has shown a higher count for a bag since orders closed, their first try to tick it as Packed is refused, and they're told. The next works. That holds whatever they did in that tab meanwhile, even signing out and in, and however long it's been. A row that a search hid doesn't count as shown.
 - An evening can't be called off while a bag is ticked as Collected, or from its midnight on as Packed. With no orders it leaves the calendar. Otherwise it stays, even if they're all canceled, and can be brought back until its midnight, once the organizer confirms that its orders will stand and be billed. Nobody is emailed.
 - From its midnight on, the question for calling off an evening with orders says that it can't be undone, how much it clears from the bills and how many gift meals will be used again. If the question was opened before midnight, or those figures have changed since, accepting it is refused and the organizer asks again.
 - Disabling a household, with or without an account, cancels its orders and requests for evenings whose orders haven't closed, and for called-off evenings that can still be brought back. The organizer is told so before confirming. Its other orders, gifts and payments stay, and enabling it restores no order.

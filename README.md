@@ -90,9 +90,14 @@ An evening is never overbooked, a gift is only used once it's confirmed and neve
 - That nobody is shown as short on a free evening, and which evening a gift in person is for (src/free_evenings.tests).
 - That the organizer is shown an email or "(no account)" just where names match, and that a family's bill and the packing list have neither (src/namesakes.tests, src/order_taking.tests). So is refusing a name that's taken (src/households.tests).
 - That each role is refused what isn't its own, and how accounts are made, changed and withdrawn.
-- Races, lost replies, crashes and restarts, and everything about the page. That includes generated counts and button presses in the forms for ordering and giving (src/typed_counts.tests), orders that are lowered while they're being packed (src/packing.tests), and that "Place order" stays in view on a phone (src/order_taking.tests).
+- Races, lost replies, crashes and restarts, and everything about the page. That includes generated counts and button presses in the forms for ordering and giving (src/typed_counts.tests), orders that are lowered while they're being packed, whatever the packer does in their tab (src/packing.tests), and that "Place order" stays in view on a phone (src/order_taking.tests).
 
 The saved files aren't encrypted, so whoever runs the server can read who was covered, and the contact notes. A note that's been removed can stay in the store's log for a while, and in backups.
+
+## When a packer isn't warned
+A packer is stopped once at a bag whose order was lowered, but only if that tab has shown them the higher count since orders closed. One who first opens the list after the lowering is told nothing of it, since that could hint at who was short. The same goes for a new tab or another device, and for a bag that has since been moved into an account. So if a bag may have been filled already, the organizer should see to it.
+
+The tab keeps those counts in its own storage until it's closed, by household id and with no names. They outlast signing out, so whoever uses that tab next could read them with the browser's tools. If the browser refuses to store them, they last only while the list is open.
 
 ## Stet's parts
 The page uses the starter's look, extra/data_table, icons, avatar, dialog, toasts, tabs, menus and combobox. The count with plus and minus buttons and the moon are its own, since Stet has no part for either.

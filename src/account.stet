@@ -11,10 +11,11 @@ pub type UserName = rows.UserName
 
 pub fn name_of(db: State, user_id: Str) -> Text { db.names.get(user_id) else "" }
 
-pub data Me { name: UserName, may_pack: Bool, may_organize: Bool, may_see_gift_use: Bool }
+pub data Me { id: Text, name: UserName, may_pack: Bool, may_organize: Bool, may_see_gift_use: Bool }
 
 export query me(user: User, db: State) -> Me {
   Me {
+    id: user.id,
     name: db.names.get(user.id) else panic("every account has a name"),
     may_pack: access.may_pack(user),
     may_organize: access.may_organize(user),

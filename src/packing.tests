@@ -203,6 +203,79 @@ test "a packer who first opens the list after the lowering is told nothing" with
   })
 }
 
+test "nor are they told in the tab where the first packer saw it, who still is" with test_tabs {
+  play(() => {
+    ((organizer, _, tab), _) = (two_bags(), invited("quinn", :packer))
+    tab.click("Bill")
+    lower_ali(organizer, 2)
+    for (name, is_saved) in [("quinn", true), ("pat", false)] {
+      sign_in_again(tab, name)
+      tab.click("Packing")
+      expect tick(tab, organizer, "ali") == is_saved
+      if is_saved { tab.click("Packed: ali") }
+    }
+  })
+}
+
+test "a count from before closing stops a packer only if it was still on the screen afterward"
+    with test_tabs {
+  play(() => {
+    (organizer, (packer, _), has_left) =
+      (open_kitchen(), invited("pat", :packer), each(false, true))
+    order(joined("ali"), 1, meals: 5)
+    order(joined("zaid"), 1, meals: 3)
+    tab = packer.open_tab("/packing")
+    line = line_of(organizer, id_of(organizer, "zaid"), 1)
+    organizer.send(Server.office.lower_order(march(1), Seen.of(line), 1))
+    wait(3s)
+    if has_left { tab.click("Bill") }
+    tab.set_network(:offline, optional: true)
+    organizer.send(Server.planning.close(march(1)))
+    lower_ali(organizer, 2)
+    tab.set_network(:ok)
+    wait(1m)
+    if has_left { tab.click("Packing") }
+    expect tick(tab, packer, "zaid")
+    expect tick(tab, packer, "ali") == has_left
+  })
+}
+
+type Trouble = stale | offline | lost_reply | leaves | storage_full
+
+test "a packer is told once, and their next tick works, whatever goes wrong with the first"
+    with test_tabs {
+  play(() => {
+    ((organizer, packer, tab), trouble) = (two_bags(), each(Trouble.all))
+    tab.set_storage_full(trouble is :storage_full)
+    lower_ali(organizer, 3)
+    wait(3s)
+    match trouble {
+      :stale | :leaves => tab.set_network(:late_request(2s))
+      :lost_reply => tab.set_network(:lost_reply(1))
+      :offline => {
+        tab.set_network(:offline)
+        tab.click("Packed: ali")
+        wait(1m)
+        tab.set_network(:ok)
+      }
+      :storage_full => {}
+    }
+
+    tab.click("Packed: ali")
+    if trouble is :stale { lower_ali(organizer, 2) }
+    if trouble is :leaves { tab.click("Bill") }
+    wait(20s)
+    expect tab.screen().contains("That order has been lowered") and not saved_bag(packer).is_packed
+    tab.set_network(:ok)
+    if trouble is :leaves {
+      tab.click("Dismiss")  // A message from a screen that has gone stays until then.
+      tab.click("Packing")
+    }
+
+    expect tick(tab, packer, "ali")
+  })
+}
+
 type Doing =
   | nothing
   | search

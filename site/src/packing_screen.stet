@@ -1,13 +1,16 @@
 // The packers' list for an evening.
-import calls
+import calls { Seen }
 import icons { Icon }
 import time { Date }
 import extra/data_table { column, Query }
+import ../../src/account
 import ../../src/packing { Bag, PackingList }
+import ./counts_shown { counts_shown }
 import ./layout { Shell }
 import ./words
 
 view PackingScreen(evening: Date? = none) at "/packing" in Shell {
+  live me = await Server.account.me()
   live found = await Server.packing.list(evening)
 
   <title>"Packing"</title>
@@ -31,7 +34,7 @@ view PackingScreen(evening: Date? = none) at "/packing" in Shell {
       <p class="empty">"This evening has been called off, so there's nothing to pack."</p>
     } else {
       <Progress list={list}/>
-      <Bags list={list} key={list.date}/>
+      <Bags list={list} packer={@me.id} key={list.date}/>
     }
   } else {
     <h1>"Packing"</h1>
@@ -54,7 +57,7 @@ view Progress(list: PackingList) {
   }
 }
 
-view Bags(list: PackingList) {
+view Bags(list: PackingList, packer: Text) {
   // The page is long enough for a whole evening, so that it can be printed.
   var query = Query { page_size: 10_000 }
   live columns = [
@@ -71,6 +74,27 @@ view Bags(list: PackingList) {
     default_sort: "name",
     on.query: @query = value,
   )
+  live on_screen = @table.page.map(row => copy row.record)
+  live shown = counts_shown(packer, list.date, @on_screen, list.phase is :open)
+
+  // The server refuses a tick for any count but the order's.
+  action set_packed(bag: Bag, is_packed: Bool) {
+    overlap if running
+
+    // allow(unchecked-edit): `shown` keeps what the packer saw, through any refresh.
+    meals = Seen.of(if is_packed { @shown.highest(bag) } else { bag.meals })
+    await Server.packing.set_packed((list.date, bag.household), meals, is_packed) catch error {
+      if is_packed and error.code == "changed_elsewhere" {
+        // The screen may not have heard of the new count yet.
+        latest = await Server.packing.list(list.date)
+        if latest?.bags.first_where(it => it.household == bag.household) is some(lowered) {
+          @shown.start_again(lowered)
+        }
+      }
+
+      fail error
+    }
+  }
 
   <div class="stack bags">
     <data_table.Search table={@table}/>
@@ -79,7 +103,7 @@ view Bags(list: PackingList) {
         match field {
           "name" => "{bag.name}"
           "meals" => <strong>"{bag.meals}"</strong>
-          "is_packed" => <PackedBox date={list.date} bag={bag} is_locked={list.phase is :open}/>
+          "is_packed" => <PackedBox date={list.date} bag={bag} is_locked={list.phase is :open} on.tick={set_packed(bag, value)}/>
           else => <CollectedBox date={list.date} bag={bag} is_locked={list.phase is :open}/>
         }
       }
@@ -88,16 +112,15 @@ view Bags(list: PackingList) {
 }
 
 // A tick shows at once, and goes back if it can't be saved.
-view PackedBox(date: Date, bag: Bag, is_locked: Bool) {
+view PackedBox(date: Date, bag: Bag, is_locked: Bool, on.tick: Bool) {
   live order = (date, copy bag.household)
-  live meals = calls.deciding_on(bag.meals)
 
   <input
     type="checkbox"
     aria-label="Packed: {bag.name}"
     disabled={is_locked}
     checked={Server.packing.set_packed.pending_for(@order)?.is_packed else bag.is_packed}
-    on.change={Server.packing.set_packed(@order, @meals.seen, checked)}
+    on.change={on.tick(checked)}
   />
 }
 
