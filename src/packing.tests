@@ -1,8 +1,11 @@
+import calls { Edit }
 import tasks
 import test_tabs { BrowserTab, css }
 import server/scenarios { TestClient, wait }
 import ./account { joined, sign_in_by_form }
-import ./helpers { entering_late, give_and_pay, line_of, march, open_kitchen, order }
+import ./helpers {
+  add_household, entering, entering_late, give_and_pay, line_of, march, open_kitchen, order,
+}
 import ./main { play }
 import ./office
 import ./people { id_of, invited }
@@ -354,5 +357,39 @@ test "a tick is refused just if the tab has shown more, whatever was done in it"
       tab.click("Packed: ali")
       most_read = meals
     }
+  })
+}
+
+// ## Long names
+
+fn rename(account: TestClient, name: Text) {
+  _ = account.send(Server.account.rename(Edit.of(account.send(Server.account.me()).name, name)))
+}
+
+// Each row has to be within the window's width, with nothing in it cut off or to be scrolled to.
+fn expect_rows_to_fit(tab: BrowserTab, width: Int, rows: Int) {
+  tab.resize(width, 800)
+  expect not tab.overflows_horizontally(css("html, .bags td"))
+  parts = tab.bounding_boxes(css(".bags :is(td:first-child, td strong, td input)"))
+  expect parts.size == 4 * rows
+  for box in parts { expect 0.0 <= box.x and box.x + box.width <= F64(width) }
+}
+
+test "a long name hides no count or box, on a phone or a wide screen" with test_tabs {
+  set_time_limit(2m)
+  play(() => {
+    organizer = open_kitchen()
+    names = [Text("abdurrahman.muhammadzai@example.com"), "b".repeat(100)]
+    for i, family in [joined("a"), joined("b")] {
+      rename(family, names[i])
+      order(family, 1, meals: 2 + i)
+    }
+
+    organizer.send(entering(add_household(organizer), 1, meals: 4))
+    organizer.send(Server.planning.close(march(1)))
+    tab = invited("pat", :packer).0.open_tab("/packing")
+    expect tab.texts(css("tbody tr > :nth-child(-n+2)"))
+      == [names[0], "2", names[1], "3", "Household H", "4"]
+    for width in [390, 1280] { expect_rows_to_fit(tab, width, rows: 3) }
   })
 }
