@@ -393,3 +393,53 @@ test "a long name hides no count or box, on a phone or a wide screen" with test_
     for width in [390, 1280] { expect_rows_to_fit(tab, width, rows: 3) }
   })
 }
+
+// These are among the widest characters, and those that a line doesn't break at.
+table Piece | text: Str {
+  wide      | "W"
+  address   | "a.b@"
+  no_break  | "m\u{a0}"
+  joined    | "m\u{2060}"
+  arabic    | "ص"
+  basmala   | "\u{fdfd}"
+  chinese   | "家"
+  emoji     | "🌙"
+  words     | "a \n"
+}
+
+// The packer has that name too, since it's also at the top of their screen.
+test "each bag's name, count and boxes are seen together, whatever the name is made of"
+    with test_tabs {
+  set_time_limit(3m)
+  play(() => {
+    (organizer, (packer, _)) = (open_kitchen(), invited("pat", :packer))
+    order(packer, 1, meals: 18)
+    order(joined("zaid"), 1, meals: 2)
+    organizer.send(Server.planning.close(march(1)))
+    tab = packer.open_tab("/packing")
+    for piece in Piece.all {
+      rename(packer, piece.text.repeat(100 / piece.text.char_count()))
+      tab.reload()
+      for width in [390, 640, 641, 833, 1280] { expect_rows_to_fit(tab, width, rows: 2) }
+    }
+  })
+}
+
+test "nor does a long name push anything out of the organizer's tables" with test_tabs {
+  set_time_limit(3m)
+  play(() => {
+    (organizer, a) = (open_kitchen(), joined("a"))
+    rename(a, "W".repeat(100))
+    order(a, 1, meals: 2)
+    give_and_pay(a, organizer, 1, meals: 2)
+    tab = organizer.open_tab("/")
+    for screen in ["evenings/2027-03-01", "gifts", "bills", "people"] {
+      tab.visit("/kitchen/{screen}")
+      for width in [390, 900, 1280] {
+        tab.resize(width, 800)
+        box = tab.bounding_box(css("table"))
+        expect box.x + box.width <= F64(width) and not tab.overflows_horizontally(css("html"))
+      }
+    }
+  })
+}
