@@ -12,11 +12,12 @@
   --dusk: linear-gradient(150deg, #1b1542 0%, #3a2670 45%, #7a3a73 80%, #b65a4e 100%);
 }
 
-h1, h2 { overflow-wrap: anywhere }
+h1, h2, td.wrap { overflow-wrap: anywhere }
 h1 { font-size: 1.9rem }
 h2 { font-family: var(--font-heading); font-size: 1.35rem }
 .brand { font-family: var(--font-heading); font-size: 1.2rem; min-width: 0 }
-.brand span { overflow: hidden; text-overflow: ellipsis; white-space: nowrap }
+.brand span, .own-name { overflow: hidden; text-overflow: ellipsis; white-space: nowrap }
+.own-name { max-width: 20vw }
 .fields { display: grid; grid-template-columns: repeat(auto-fit, minmax(10rem, 1fr)); gap: 1rem; align-items: start }
 .office { --gap: 1.5rem }
 .office > header { display: flex; flex-wrap: wrap; align-items: center; gap: .75rem }

@@ -404,6 +404,8 @@ table Piece | text: Str {
   basmala   | "\u{fdfd}"
   chinese   | "家"
   emoji     | "🌙"
+  one_emoji | "🌙\u{200d}"
+  marks     | "\u{93e}"
   words     | "a \n"
 }
 

@@ -59,7 +59,7 @@ pub view Shell(children: view()) in Layout {
       </nav>
       <menus.Menu aria-label="Your account" class="ghost">
         view label() {
-          <Avatar name={@me.name}/><span class="wide-only">{@me.name}</span>
+          <Avatar name={@me.name}/><span class="own-name wide-only">{@me.name}</span>
         }
         <menus.MenuLink href="/account">"Account"</menus.MenuLink>
         <menus.MenuItem on.click={Server.sign_out("/")}>"Sign out"</menus.MenuItem>

@@ -101,7 +101,7 @@ view Bags(list: PackingList, packer: Text) {
     <data_table.Table table={@table} label="Bags" empty="Nobody has ordered yet." cards={false}>
       view cell(bag, field) {
         match field {
-          "name" => "{bag.name}"
+          "name" => "{words.breakable(bag.name)}"
           "meals" => <strong>"{bag.meals}"</strong>
           "is_packed" => <PackedBox date={list.date} bag={bag} is_locked={list.phase is :open} on.tick={set_packed(bag, value)}/>
           else => <CollectedBox date={list.date} bag={bag} is_locked={list.phase is :open}/>
