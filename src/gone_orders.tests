@@ -1,9 +1,11 @@
 // A form that was opened for an order is closed for good once that order is gone.
-import calls { Seen }
+import calls { Edit, Seen }
 import test_tabs { BrowserTab, css }
 import server/scenarios { TestClient, wait }
-import ./helpers { add_household, line_of, march, open_kitchen, order }
+import ./calling_off
+import ./helpers { add_household, entering, line_of, march, open_kitchen, order }
 import ./main { play }
+import ./office
 import ./orders { Choice }
 import ./people { invited }
 
@@ -30,5 +32,91 @@ test "Lower an order doesn't come back over another household's new order" {
     tab.type("Meals for their household", "2")
     tab.press("enter")
     expect (line_of(organizer, h, 1).meals, line_of(organizer, a_id, 1).meals) == (2, 6)
+  })
+}
+
+// Every form and question that's opened for an order, with the heading that it has.
+table Form      | is_own: Bool | heading: Str {
+  lowering      | false        | "Lower a's order"
+  changing      | false        | "Change a's order"
+  canceling     | false        | "Cancel a's order?"
+  changing_own  | true         | "Change your order"
+  canceling_own | true         | "Cancel this order?"
+  repeating_own | true         | "Repeat this order"
+}
+
+fn is_open(tab: BrowserTab, form: Form) -> Bool { tab.texts(css("h2")).has(form.heading) }
+
+// A orders 5, and they or the organizer open the form.
+fn open_form(form: Form, organizer: TestClient, a: TestClient) -> BrowserTab {
+  order(a, 1, meals: 5)
+  tab = if form.is_own {
+    a.open_tab("/evenings/2027-03-01")
+  } else {
+    organizer.open_tab("/kitchen/evenings/2027-03-01")
+  }
+
+  match form {
+    :lowering => tab.click("Lower a's order")
+    :changing | :canceling => tab.click("Change a's order")
+    :changing_own => tab.click("Change")
+    :repeating_own => tab.click("Repeat on other evenings")
+    :canceling_own => {}
+  }
+
+  if form is :canceling | :canceling_own { tab.click("Cancel order") }
+  expect is_open(tab, form)
+  tab
+}
+
+fn has_any_form(tab: BrowserTab) -> Bool {
+  tab.count(css("dialog")) > 0 or Form.all.any(form => is_open(tab, form))
+}
+
+// The new order is just like the old. A tab that's offline meanwhile never sees that there was
+// none.
+test "no form outlasts its order, or opens for the next one" {
+  set_time_limit(3m)
+  (form, is_by_family, is_offline) = (each(Form.all), each(false, true), each(false, true))
+  play(() => {
+    (organizer, (a, id)) = (open_kitchen(), invited("a"))
+    tab = open_form(form, organizer, a)
+    if is_offline { tab.set_network(:offline, optional: true) }
+    if is_by_family {
+      a.send(Server.orders.cancel(march(1), Seen.of(Choice { meals: 5 })))
+    } else {
+      organizer.send(Server.office.lower_order(march(1), Seen.of(line_of(organizer, id, 1)), 0))
+    }
+
+    wait(5s)
+    expect has_any_form(tab) == is_offline
+    if is_by_family { order(a, 1, meals: 5) } else { organizer.send(entering(id, 1, meals: 5)) }
+    tab.set_network(:ok)
+    wait(40s)
+    expect not has_any_form(tab)
+    expect tab.is_visible(if form.is_own { "Your order: 5 meals" } else { "Lower a's order" })
+  })
+}
+
+test "a form stays open while its order is only changed" {
+  form = each(Form.all)
+  play(() => {
+    (organizer, (a, _)) = (open_kitchen(), invited("a"))
+    tab = open_form(form, organizer, a)
+    _ = a.send(Server.orders.change(march(1), Edit.of(Choice { meals: 5 }, Choice { meals: 4 })))
+    wait(5s)
+    expect is_open(tab, form)
+  })
+}
+
+test "a family's form that went when its evening was called off doesn't come back with it" {
+  play(() => {
+    (organizer, (a, _)) = (open_kitchen(), invited("a"))
+    tab = open_form(:changing_own, organizer, a)
+    for call in [Server.calling_off.call_off(march(1)), Server.calling_off.bring_back(march(1))] {
+      organizer.send(call)
+      wait(5s)
+      expect not has_any_form(tab)
+    }
   })
 }
