@@ -44,6 +44,7 @@
 - A household has at most one order for an evening. Only it and the organizer can place it or raise it, and only until orders close. The one exception is a late order.
 - A late order is a new one that the organizer takes from an evening's closing until its midnight, and never while it's called off. It's marked, has no ticks and is billed at once, and its request is covered straight away from the gifts that are waiting. Afterward it's like any order on a closed evening.
 - Taking a late order changes no other household's order, cover or bill.
+- No form for an order opens unless someone opens it for that order. Once the order is gone, a form or a question that was opened for it is closed for good, on any screen, even if its household orders again.
 - An order counts the same toward capacity, sharing and bills, whoever entered it, and with or without an account.
 - An order that the organizer placed or changed is marked "Entered by the organizer" until its family changes it. Lowering leaves the mark as it is.
 - When the organizer orders for several evenings at once, either every order is placed or none is.
@@ -78,6 +79,7 @@
 - The organizer places, changes and cancels orders from an evening's screen, within a family's limits and with no gift meals. That's for any household that isn't disabled, even one that's only invited. A change or a cancellation is refused if the order has been saved or lowered since the form was opened, even if it's back as it was.
 - A late order is for one evening, and for a household that isn't disabled and has no order for it, even if that's because its order was lowered to 0. It has a family's limits and no gift meals, and on a free evening it's saved with no request. If the price has changed since its form was opened, it's refused once, and the next press accepts the new price. A refusal saves nothing, and keeps what was typed.
 - "Take an order" is refused if it's saved after closing, and never turns into a late order. Its "Place order" button stays in view, however many other evenings it lists.
+- A family's "Change your order" closes when orders close or the evening is called off, and stays closed if it's brought back.
 - Saving an order's form counts as changing it, even with the same counts. So the organizer's save marks it, even if it's their own order, and the family's clears the mark. The mark shows on the family's order page, its bill and the organizer's table.
 - When an order for several evenings is refused, the message names the earliest that lacks room, has closed or been called off, has changed its price, or already has that household's order. That evening stays ticked until the organizer clears it.
 - An order goes on the bill when its evening closes, or at once if it's late. Gifts are paid for apart from the bill. A payment below zero is a refund.

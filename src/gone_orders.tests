@@ -3,7 +3,7 @@ import calls { Edit, Seen }
 import test_tabs { BrowserTab, css }
 import server/scenarios { TestClient, wait }
 import ./calling_off
-import ./helpers { add_household, entering, line_of, march, open_kitchen, order }
+import ./helpers { add_household, entering, line_of, march, moving_into, open_kitchen, order }
 import ./main { play }
 import ./office
 import ./orders { Choice }
@@ -48,14 +48,15 @@ table Form      | is_own: Bool | heading: Str {
 fn is_open(tab: BrowserTab, form: Form) -> Bool { tab.texts(css("h2")).has(form.heading) }
 
 // A orders 5, and they or the organizer open the form.
-fn open_form(form: Form, organizer: TestClient, a: TestClient) -> BrowserTab {
+fn order_and_open(form: Form, organizer: TestClient, a: TestClient) -> BrowserTab {
   order(a, 1, meals: 5)
-  tab = if form.is_own {
-    a.open_tab("/evenings/2027-03-01")
-  } else {
-    organizer.open_tab("/kitchen/evenings/2027-03-01")
-  }
+  open_form(form, if form.is_own { a } else { organizer })
+}
 
+fn open_form(form: Form, user: TestClient) -> BrowserTab {
+  tab = user.open_tab(
+    if form.is_own { "/evenings/2027-03-01" } else { "/kitchen/evenings/2027-03-01" }
+  )
   match form {
     :lowering => tab.click("Lower a's order")
     :changing | :canceling => tab.click("Change a's order")
@@ -80,7 +81,7 @@ test "no form outlasts its order, or opens for the next one" {
   (form, is_by_family, is_offline) = (each(Form.all), each(false, true), each(false, true))
   play(() => {
     (organizer, (a, id)) = (open_kitchen(), invited("a"))
-    tab = open_form(form, organizer, a)
+    tab = order_and_open(form, organizer, a)
     if is_offline { tab.set_network(:offline, optional: true) }
     if is_by_family {
       a.send(Server.orders.cancel(march(1), Seen.of(Choice { meals: 5 })))
@@ -98,11 +99,46 @@ test "no form outlasts its order, or opens for the next one" {
   })
 }
 
+test "nor does the organizer's, if the household is disabled or moved into an account" {
+  (form, is_moved) = (each(Form.lowering, :changing, :canceling), each(false, true))
+  play(() => {
+    (organizer, (_, account)) = (open_kitchen(), invited("b"))
+    id = add_household(organizer, "a")
+    organizer.send(entering(id, 1, meals: 5))
+    tab = open_form(form, organizer)
+    if is_moved {
+      organizer.send(moving_into(id, account, name: "a"))
+    } else {
+      for is_disabled in [true, false] {
+        organizer.send(Server.people.set_disabled(id, is_disabled))
+      }
+
+      organizer.send(entering(id, 1, meals: 5))
+    }
+
+    wait(5s)
+    expect not has_any_form(tab) and tab.count(css("tbody tr")) == 1
+  })
+}
+
+test "a question that's accepted after its order has changed is refused, with the reason" {
+  form = each(Form.canceling, :canceling_own)
+  play(() => {
+    (organizer, (a, id)) = (open_kitchen(), invited("a"))
+    tab = order_and_open(form, organizer, a)
+    _ = a.send(Server.orders.change(march(1), Edit.of(Choice { meals: 5 }, Choice { meals: 4 })))
+    wait(5s)
+    tab.click("Yes, cancel it")
+    expect tab.has_text(css("[role=alert]"), "changed since you opened it")
+    expect line_of(organizer, id, 1).meals == 4
+  })
+}
+
 test "a form stays open while its order is only changed" {
   form = each(Form.all)
   play(() => {
     (organizer, (a, _)) = (open_kitchen(), invited("a"))
-    tab = open_form(form, organizer, a)
+    tab = order_and_open(form, organizer, a)
     _ = a.send(Server.orders.change(march(1), Edit.of(Choice { meals: 5 }, Choice { meals: 4 })))
     wait(5s)
     expect is_open(tab, form)
@@ -112,7 +148,7 @@ test "a form stays open while its order is only changed" {
 test "a family's form that went when its evening was called off doesn't come back with it" {
   play(() => {
     (organizer, (a, _)) = (open_kitchen(), invited("a"))
-    tab = open_form(:changing_own, organizer, a)
+    tab = order_and_open(:changing_own, organizer, a)
     for call in [Server.calling_off.call_off(march(1)), Server.calling_off.bring_back(march(1))] {
       organizer.send(call)
       wait(5s)

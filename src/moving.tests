@@ -36,6 +36,7 @@ test "an account takes over a household's orders, cover, ticks, marks, payments 
     wait(14h)
     organizer.send(Server.packing.set_collected((march(1), h), true))
     pay(organizer, h, 5)
+    placed_at = line_of(organizer, h, 1).placed_at
 
     tab = organizer.open_tab("/kitchen/people")
     tab.click("Change Household H")
@@ -61,6 +62,7 @@ test "an account takes over a household's orders, cover, ticks, marks, payments 
     start([])
     expect stored_rows("no_account").is_empty()
     expect a.send(Server.orders.for_evening(march(1))).order == OwnOrder {
+      placed_at,
       choice: Choice { meals: 4, asked: 2 },
       covered: 2,
       by_organizer: true,

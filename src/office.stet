@@ -15,7 +15,8 @@ import ./orders
 import ./rows { Evening, Gift, MealsOrNone, Order, Request }
 import ./state { State }
 
-// With `saved_at`, a form notices even a change that has been changed back.
+// With `saved_at`, a form notices even a change that has been changed back. `placed_at` tells the
+// order from the household's next one.
 pub data OrderLine {
   household: Text,
   name: Text,
@@ -24,6 +25,7 @@ pub data OrderLine {
   covered: Int,
   is_collected: Bool,
   by_organizer: Bool,
+  placed_at: Moment,
   saved_at: Moment?,
 }
 
@@ -189,6 +191,7 @@ pub fn order_line(
     covered: request.covered,
     is_collected: order.is_collected,
     by_organizer: request.by_organizer,
+    placed_at: order.placed_at,
     saved_at: request.saved_at,
   }
 }

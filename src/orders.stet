@@ -15,7 +15,9 @@ import ./state { State }
 pub data Choice { meals: Meals, asked: MealsOrNone = 0 }
   where asked <= meals, "You can only ask for as many meals as you order."
 
+// `placed_at` tells the order from the family's next one.
 pub data OwnOrder {
+  placed_at: Moment,
   choice: Choice,
   covered: Int,
   by_organizer: Bool,
@@ -114,6 +116,7 @@ fn own_order(db: State, user: User, date: Date) -> OwnOrder? {
   request = access.request(db, user, date, user.id) else panic("every order has a request")
   plan = calendar.evening(db, date).plan
   OwnOrder {
+    placed_at: order.placed_at,
     choice: Choice { meals: order.meals, asked: request.meals_wanted(plan) },
     covered: request.covered,
     by_organizer: request.by_organizer,

@@ -87,7 +87,7 @@ view OfficeEveningScreen(date: Date) at "/kitchen/evenings/{date}" in Office {
     }
   </header>
   <Figures report={@report}/>
-  <OrderTable evening={@listing} lines={@report.lines}/>
+  <OrderTable key={date} evening={@listing} lines={@report.lines}/>
   if not @report.gifts_used.is_empty() {
     <h2>"Gifts used this evening"</h2>
     <ul class="list used">

@@ -21,7 +21,6 @@ view OrderScreen(date: Date) at "/evenings/{date}" in Shell {
   live my_gifts = await Server.gifts.mine()
   live given = @my_gifts.filter(gift => gift.evening == date).sum(gift => gift.meals)
   live evening = @page.evening
-  var is_changing = false
 
   <title>{words.long_day(date)}</title>
 
@@ -30,21 +29,12 @@ view OrderScreen(date: Date) at "/evenings/{date}" in Shell {
   <EveningBanner evening={@evening} kitchen={place}></EveningBanner>
   <div class="beside">
     if @page.order is some(order) {
-      if @is_changing and @evening.phase is :open {
-        <ChangeOrderForm
-          evening={@evening}
-          saved={order.choice}
-          currency={place.currency}
-          on.close={@is_changing = false}
-        />
-      } else {
-        <OrderCard
-          evening={@evening}
-          order={order}
-          currency={place.currency}
-          on.change={@is_changing = true}
-        />
-      }
+      <PlacedOrder
+        key={order.placed_at}
+        evening={@evening}
+        order={order}
+        currency={place.currency}
+      />
     } else if why_no_orders(@evening) is some(reason) {
       <div class="card empty"><p>{reason}</p><a href="/">"Choose another evening"</a></div>
     } else {
@@ -76,11 +66,42 @@ fn why_no_orders(evening: Listing) -> Str? {
   }
 }
 
+// Whatever is opened here goes with the order.
+view PlacedOrder(evening: Listing, order: OwnOrder, currency: Str) {
+  var is_changing = false
+
+  // An evening that's called off can come back, but the form mustn't.
+  task close_form {
+    run while evening.phase is not :open
+
+    @is_changing = false
+  }
+
+  if @is_changing {
+    <ChangeOrderForm
+      evening={evening}
+      saved={order.choice}
+      currency={currency}
+      on.close={@is_changing = false}
+    />
+  } else {
+    <OrderCard evening={evening} order={order} currency={currency} on.change={@is_changing = true}/>
+  }
+}
+
 view OrderCard(evening: Listing, order: OwnOrder, currency: Str, on.change) {
   live decision = calls.deciding_on(order.choice)
   var is_repeating = false
 
-  fn cancel() {
+  // Otherwise the question would stay open after the order has gone.
+  task withdraw_question {
+    on_exit(() => cancel.stop())
+    await until false
+  }
+
+  action cancel() {
+    skip if running
+
     detail = "Any gift meals that you added will stay, for someone else."
     if await dialog.confirm(
       "Cancel this order?",
@@ -108,14 +129,14 @@ view OrderCard(evening: Listing, order: OwnOrder, currency: Str, on.change) {
       <div class="row">
         <button on.click={on.change()}>"Change"</button>
         <button on.click={@is_repeating = true}>"Repeat on other evenings"</button>
-        <button class="ghost" on.click={await cancel()}>"Cancel order"</button>
+        <button class="ghost" on.click={cancel()}>"Cancel order"</button>
       </div>
     } else if evening.may_come_back {
       <p class="alert warning">
         "We're sorry: this evening has been called off, and there's nothing to pay. "
         "But if it's brought back by its midnight, your order will stand and be billed, unless you cancel it."
       </p>
-      <div class="row"><button on.click={await cancel()}>"Cancel order"</button></div>
+      <div class="row"><button on.click={cancel()}>"Cancel order"</button></div>
     } else if evening.phase is :called_off {
       <p class="alert warning">
         "We're sorry: this evening has been called off. There's nothing to pay."

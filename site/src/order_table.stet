@@ -11,7 +11,7 @@ import ./words
 
 pub view OrderTable(evening: Listing, lines: List<OrderLine>) {
   var changing: OrderLine? = none
-  var lowering: Text? = none
+  var lowering: OrderLine? = none
   live columns = [
     column("name", "Household", cell_class: "wrap"),
     column("meals", "Meals"),
@@ -45,7 +45,7 @@ pub view OrderTable(evening: Listing, lines: List<OrderLine>) {
             <button
               class="ghost small"
               aria-label="Lower {line.name}'s order"
-              on.click={@lowering = line.household}
+              on.click={@lowering = line}
             >
               "Lower"
             </button>
@@ -55,12 +55,17 @@ pub view OrderTable(evening: Listing, lines: List<OrderLine>) {
       }
     }
   </data_table.DataTable>
-  if @changing is some(line) {
+  if @changing is some(line) and find_order(lines, line) is not none {
     <ChangeTakenOrderDialog evening={evening} opened={line} on.close={@changing = none}/>
   }
-  if lines.first_where(line => line.household == @lowering) is some(line) {
+  if @lowering is some(opened) and find_order(lines, opened) is some(line) {
     <LowerDialog date={evening.date} line={line} on.close={@lowering = none}/>
   }
+}
+
+// The order as it is now, or none for good once it's gone, even if its household orders again.
+fn find_order(lines: [OrderLine], opened: OrderLine) -> OrderLine? {
+  lines.first_where(it => it.household == opened.household and it.placed_at == opened.placed_at)
 }
 
 view LowerDialog(date: Date, line: OrderLine, on.close) {

@@ -202,7 +202,15 @@ pub view ChangeTakenOrderDialog(evening: Listing, opened: OrderLine, on.close) {
     await on.close()
   }
 
-  fn cancel() {
+  // Otherwise the question would stay open after the order has gone.
+  task withdraw_question {
+    on_exit(() => cancel.stop())
+    await until false
+  }
+
+  action cancel() {
+    skip if running
+
     question = "Cancel {opened.name}'s order?"
     if await dialog.confirm(
       question,
@@ -227,7 +235,7 @@ pub view ChangeTakenOrderDialog(evening: Listing, opened: OrderLine, on.close) {
       <footer>
         <button class="primary">"Save changes"</button>
         <button type="button" on.click={on.close()}>"Leave it as it was"</button>
-        <button type="button" class="ghost" on.click={await cancel()}>"Cancel order"</button>
+        <button type="button" class="ghost" on.click={cancel()}>"Cancel order"</button>
       </footer>
     </form>
   </dialog.Dialog>
