@@ -103,7 +103,9 @@ export mutation record(
 export mutation lower(_staff: Staff, edit db: State, id: Text, meals: Int) {
   spec was = (old db).gifts.row(id)
   claim succeeds
-    == (was is some(gift) and gift.giver is :in_person(_) and max(1, gift.used) <= meals < gift.meals)
+    == (was is some(gift)
+      and gift.giver is :in_person(_)
+      and max(1, gift.used) <= meals < gift.meals)
   claim if succeeds and was is some(gift) { db.gifts.row(id) == Gift { ..gift, meals } }
 
   // Nothing else changes, and so no cover or bill does.
@@ -115,8 +117,14 @@ export mutation lower(_staff: Staff, edit db: State, id: Text, meals: Int) {
     fail calls.invalid("Only a gift that was recorded in person can be lowered.")
   }
 
-  if meals >= gift.meals { fail calls.invalid("Enter fewer than {gift.meals}.", field: "meals") }
-  if meals < 1 { fail calls.invalid("A gift has to keep at least 1 meal.", field: "meals") }
+  if meals >= gift.meals {
+    fail calls.invalid("Enter fewer than {gift.meals}.", field: "meals")
+  }
+
+  if meals < 1 {
+    fail calls.invalid("A gift has to keep at least 1 meal.", field: "meals")
+  }
+
   if meals < gift.used {
     fail calls.invalid("{gift.used} have been used, so it can't go lower.", field: "meals")
   }

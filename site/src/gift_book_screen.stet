@@ -37,7 +37,9 @@ view GiftBookScreen() at "/kitchen/gifts" in Office {
     <p class="muted">"There's nothing to confirm."</p>
   } else {
     <ul class="list unpaid">
-      for gift in @unpaid { <UnpaidRow gift={gift} currency={@currency} on.lower={@lowering = gift.id}/> }
+      for gift in @unpaid {
+        <UnpaidRow gift={gift} currency={@currency} on.lower={@lowering = gift.id}/>
+      }
     </ul>
   }
   <h2>"Confirmed, oldest first"</h2>
@@ -74,7 +76,9 @@ view UnpaidRow(gift: Entry, currency: Str, on.lower) {
       <small>"{words.meals(gift.meals)} from {words.short_day(gift.evening)} · {@amount}"</small>
     </div>
     if gift.is_in_person {
-      <button class="ghost" aria-label="Lower {gift.giver}'s {@amount}" on.click={on.lower()}>"Lower"</button>
+      <button class="ghost" aria-label="Lower {gift.giver}'s {@amount}" on.click={on.lower()}>
+        "Lower"
+      </button>
     }
     <button class="ghost" aria-label="Remove {gift.giver}'s {@amount}" on.click={await remove()}>
       "Remove"

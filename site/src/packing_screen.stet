@@ -103,7 +103,12 @@ view Bags(list: PackingList, packer: Text) {
         match field {
           "name" => "{words.breakable(bag.name)}"
           "meals" => <strong>"{bag.meals}"</strong>
-          "is_packed" => <PackedBox date={list.date} bag={bag} is_locked={list.phase is :open} on.tick={set_packed(bag, value)}/>
+          "is_packed" => <PackedBox
+            date={list.date}
+            bag={bag}
+            is_locked={list.phase is :open}
+            on.tick={set_packed(bag, value)}
+          />
           else => <CollectedBox date={list.date} bag={bag} is_locked={list.phase is :open}/>
         }
       }
