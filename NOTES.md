@@ -85,7 +85,7 @@
 - An order goes on the bill when its evening closes, or at once if it's late. Gifts are paid for apart from the bill. A payment below zero is a refund.
 - Bags can be ticked only once orders have closed. Lowering an order clears its Packed tick.
 - On the packing list, each bag's whole name, count and both boxes are seen together, with no sideways scrolling, from 390 wide up. A long name wraps, in the middle of a word if it has to.
-- If a packer's tab has shown a higher count for a bag since orders closed, their first try to tick it as Packed is refused, and they're told. The next works. That holds whatever they did in that tab meanwhile, even signing out and in, and however long it's been. A row that a search hid doesn't count as shown.
+- If a packer's tab has shown a higher count for a bag since orders closed, their first try to tick it as Packed is refused, and they're told. The next works. That holds whatever they did in that tab meanwhile, even signing out and in, and however long it's been. A count isn't shown while a search hides its row.
 - An evening can't be called off while a bag is ticked as Collected, or from its midnight on as Packed. With no orders it leaves the calendar. Otherwise it stays, even if they're all canceled, and can be brought back until its midnight, once the organizer confirms that its orders will stand and be billed. Nobody is emailed.
 - From its midnight on, the question for calling off an evening with orders says that it can't be undone, how much it clears from the bills and how many gift meals will be used again. If the question was opened before midnight, or those figures have changed since, accepting it is refused and the organizer asks again.
 - Disabling a household, with or without an account, cancels its orders and requests for evenings whose orders haven't closed, and for called-off evenings that can still be brought back. The organizer is told so before confirming. Its other orders, gifts and payments stay, and enabling it restores no order.

@@ -90,7 +90,7 @@ An evening is never overbooked, a gift is only used once it's confirmed and neve
 - That nobody is shown as short on a free evening, and which evening a gift in person is for (src/free_evenings.tests).
 - That the organizer is shown an email or "(no account)" just where names match, and that a family's bill and the packing list have neither (src/namesakes.tests, src/order_taking.tests). So is refusing a name that's taken (src/households.tests).
 - That each role is refused what isn't its own, and how accounts are made, changed and withdrawn.
-- Races, lost replies, crashes and restarts, and everything about the page. That includes generated counts and button presses in the forms for ordering and giving (src/typed_counts.tests), orders that are lowered while they're being packed, whatever the packer does in their tab, that long names hide nothing on the packing list (both in src/packing.tests), that no form outlasts its order (src/gone_orders.tests), and that "Place order" stays in view on a phone (src/order_taking.tests).
+- Races, lost replies, crashes and restarts, and everything about the page. That includes generated counts and button presses in the forms for ordering and giving (src/typed_counts.tests), and that no form outlasts its order (src/gone_orders.tests). It also includes stopping a packer at a lowered order, long names on the packing list (src/packing.tests), and that "Place order" stays in view on a phone (src/order_taking.tests).
 
 The saved files aren't encrypted, so whoever runs the server can read who was covered, and the contact notes. A note that's been removed can stay in the store's log for a while, and in backups.
 
