@@ -4,7 +4,7 @@ Ramadan orders for a neighborhood kitchen. A family orders iftar for an evening,
 
 - **Families** order, give, and see their own gifts and bill.
 - **Packers** get a list of names and meal counts to tick off. They can order and give too, but aren't told how many of their gift meals were used.
-- **The organizer** plans the evenings, confirms gifts, records payments and gives out roles. They also take orders for households that phone or walk in, with or without an account, even late at the door, and can move one into an account if it joins later. No money moves through the app.
+- **The organizer** plans the evenings, confirms gifts, records payments and gives out roles. They also take orders for households that phone or walk in, with or without an account, even late at the door, and can move one into an account if it joins later. No money moves through the app. An order goes on its family's bill when its evening closes, and gifts are paid for apart from the bill.
 
 [NOTES.md](NOTES.md) has the rules, and what was decided where the brief is silent.
 
@@ -95,9 +95,24 @@ An evening is never overbooked, a gift is only used once it's confirmed and neve
 The saved files aren't encrypted, so whoever runs the server can read who was covered, and the contact notes. A note that's been removed can stay in the store's log for a while, and in backups.
 
 ## When a packer isn't warned
-A packer is stopped once at a bag whose order was lowered, but only if that tab has shown them the higher count since orders closed. One who first opens the list after the lowering is told nothing of it, since that could hint at who was short. The same goes for a new tab or another device, and for a bag that has since been moved into an account. So if a bag may have been filled already, the organizer should see to it.
+A packer is stopped once at a bag whose order was lowered, but only if that tab has shown them the higher count since orders closed. One who first opens the list after the lowering is told nothing of it, since that could hint at who was short. The same goes for a new tab or another device. A bag that's moved into an account isn't followed either, since that would tell packers that the organizer entered it, and privacy comes first. So if a bag may have been filled already, the organizer should see to it.
 
 The tab keeps those counts in its own storage until it's closed, by household id and with no names. They outlast signing out, so whoever uses that tab next could read them with the browser's tools. If the browser refuses to store them, they last only while the list is open.
+
+## What can't be put right
+- **A move into the wrong account** is permanent, and that account sees what was covered. Disabling it stops anyone from signing in to it, but the right family never gets those orders.
+- **A wrong price** is fixed once the evening has an order. It only changes after every order has been canceled or lowered to 0, which a covered meal or a Collected tick prevents.
+- **Orders that have closed can't be reopened.** Saving a wrong time zone can close and bill tonight's orders at once, with no question first, and putting the zone back doesn't undo that. The organizer can still take late orders.
+- **A covered order for the wrong household** can't be removed, and its gifts stay spent unless the whole evening is called off.
+- **Calling an evening off frees its gifts at once.** Another evening may use them, so a family that was covered can owe when it's brought back. From its midnight on, it can't be brought back at all.
+- **An invitation's address** can't be changed, and it can't be withdrawn while it has orders or payments. Only the server's log says that its mail wasn't delivered.
+
+## Other limits
+- **Midnight goes by the kitchen's clock, even after a change of time zone.** At 01:00 in New York, saving Los Angeles makes it 22:00 again. For those two hours, an evening with a packed bag can be called off, and brought back.
+- **Anyone with an email address can join and order,** and the app can't tell if a family has two accounts. So the organizer should look over the People screen.
+- **Two bags can have the same name** on the packing list.
+- **Amounts are typed with two decimals,** even in a currency that's shown with three.
+- **An upgrade repairs no rows that an earlier release saved.** An account that it left disabled with open orders keeps them until it's enabled and disabled again, and an evening that it brought back after midnight stays on the bills.
 
 ## Stet's parts
 The page uses the starter's look, extra/data_table, icons, avatar, dialog, toasts, tabs, menus and combobox. The count with plus and minus buttons and the moon are its own, since Stet has no part for either.
