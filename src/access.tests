@@ -3,22 +3,21 @@ import server/access_test { Customer }
 import server/request_search
 import server/scenarios { TestClient, anonymous }
 import server/two_worlds
-import ./account { joined, signed_in }
 import ./gift_book
 import ./households { Details }
 import ./helpers {
-  add_household, entering, entering_late, line_of, march, moving_into, open_kitchen, order,
-  reentering, usual_plan,
+  add_household, entering, entering_late, id_of, invited, joined, line_of, march, moving_into,
+  open_kitchen, order, reentering, signed_in, usual_plan,
 }
 import ./main { play }
 import ./orders { Choice }
-import ./people { id_of, invited }
 import ./office
 import ./evenings
 import ./planning
 import ./packing
 import ./rows { Plan }
 import ./order_taking
+import ./people
 
 // This fails if a family can see or change what's another's, or if a family or a packer can use
 // what's only for the organizer. It finds each export by itself.

@@ -2,12 +2,10 @@ import calls { Seen }
 import tasks
 import test_tabs { css }
 import server/scenarios { TestClient, wait }
-import ./account { joined }
 import ./calling_off
-import ./helpers { give_and_pay, march, open_kitchen, order }
+import ./helpers { give_and_pay, invited, joined, march, open_kitchen, order }
 import ./ledger
 import ./main { play }
-import ./people { invited }
 import ./planning
 
 with scenarios

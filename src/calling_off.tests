@@ -2,16 +2,14 @@ import calls { Edit, Seen }
 import tasks
 import test_tabs { BrowserTab, css }
 import server/scenarios { TestClient, wait }
-import ./account { joined }
 import ./helpers {
-  covered, give_and_pay, line_of, march, open_kitchen, order, owed, set_time_zone, used,
-  used_in_book,
+  covered, give_and_pay, id_of, invited, joined, line_of, march, open_kitchen, order, owed,
+  set_time_zone, used, used_in_book,
 }
 import ./main { play }
 import ./office
 import ./orders { Choice }
 import ./packing
-import ./people { id_of, invited }
 import ./planning
 import ./rows { Money }
 

@@ -1,7 +1,6 @@
 import test_tabs { css }
 import server/scenarios { wait }
-import ./account { joined }
-import ./helpers { open_kitchen, set_up_kitchen }
+import ./helpers { joined, open_kitchen, set_up_kitchen }
 import ./main { play }
 
 with scenarios, test_tabs

@@ -2,11 +2,10 @@
 import calls { Edit, Seen }
 import test_tabs { css }
 import server/scenarios { TestClient, wait }
-import ./account { joined }
 import ./gift_book
 import ./gifts
 import ./helpers {
-  covered, give_and_pay, march, open_kitchen, order, ordering, owed, used, usual_plan,
+  covered, give_and_pay, joined, march, open_kitchen, order, ordering, owed, used, usual_plan,
 }
 import ./main { play }
 import ./orders

@@ -1,12 +1,13 @@
 import tasks
 import test_tabs { BrowserTab, css }
 import server/scenarios { wait }
-import ./account { joined }
 import ./gift_book
-import ./helpers { give, give_and_pay, march, open_kitchen, order, owed, used_in_book }
+import ./helpers {
+  give, give_and_pay, invited, joined, march, open_kitchen, order, owed, used_in_book,
+}
 import ./main { play }
-import ./people { invited }
 import ./planning
+import ./people
 
 with scenarios
 

@@ -3,11 +3,13 @@ import calls { Edit, Seen }
 import test_tabs { BrowserTab, css }
 import server/scenarios { TestClient, wait }
 import ./calling_off
-import ./helpers { add_household, entering, line_of, march, moving_into, open_kitchen, order }
+import ./helpers {
+  add_household, entering, invited, line_of, march, moving_into, open_kitchen, order,
+}
 import ./main { play }
 import ./office
 import ./orders { Choice }
-import ./people { invited }
+import ./people
 
 with scenarios, test_tabs
 

@@ -1,9 +1,16 @@
 // What the scenes share. Each starts on Monday, March 1, 2027, just after 09:00 UTC, which is 04:00
 // at the kitchen in New York.
+//
+// `Server.FILE.NAME(…)` makes the call that the page would. A client's `send` sends it and returns
+// the result, or fails as it would on the page. `post_call` returns the whole reply.
 import calls { Edit, ExportCall, Seen }
+import test_tabs { BrowserTab }
 import time
-import server/scenarios { TestClient }
-import ./account { signed_in }
+import server/scenarios {
+  Checkpoint, Reply, TestClient, anonymous, as_user, becomes_true, checkpoint, last_as_reply,
+}
+import ../share/joining { anyone_may_join }
+import ./account
 import ./bills
 import ./gift_book
 import ./gifts
@@ -14,14 +21,81 @@ import ./moving
 import ./office { OrderLine }
 import ./order_taking { Offer }
 import ./orders { Choice }
+import ./people
 import ./planning
+import ./reset
+import ./roles { Role }
 import ./rows { GiftMeals, Money, Plan, Price }
+
+// ## Time
 
 pub fn march(day: Int) -> time.Date { time.Date.of(2027, 3, day) else panic("that's in March") }
 
 pub fn at(hour: Int) -> time.TimeOfDay {
   time.TimeOfDay.of(hour, 0, 0) else panic("that's an hour")
 }
+
+// ## People
+
+// Returns a family that has joined by itself, as `name`@example.com.
+pub fn joined(name: Str) -> TestClient {
+  if not anyone_may_join { return invited(name).0 }
+  since = checkpoint()
+  _ = post_join(name, none)
+  as_user(name).with_login(post_join(name, mailed_code(name, since)))
+}
+
+pub fn post_join(name: Str, code: Text?) -> Reply {
+  anonymous().post_call(Server.account.join(name, "{name}@example.com", "a-password", code))
+}
+
+// Returns the code in the newest mail to them, which starts with that or with a link that ends in
+// it.
+pub fn mailed_code(name: Str, since: Checkpoint) -> Text {
+  to_them: Text = "MAIL {name.lower_ascii()}@example.com"
+  expect becomes_true(20s, () => not since.outgoing_calls(to_them).is_empty())
+  line = copy last_as_reply(since.outgoing_calls(to_them)).body.lines()[0]
+  Text(line.cut('#').1 else line)
+}
+
+// The settings in `play` add an organizer, who is `signed_in("admin")`.
+pub fn signed_in(name: Str) -> TestClient {
+  signing_in = Server.account.sign_in("{name}@example.com", "a-password")
+  as_user(name).with_login(anonymous().post_call(signing_in))
+}
+
+pub fn sign_in_by_form(tab: BrowserTab, name: Str, password: Str) {
+  tab.type("Email", "{name}@example.com")
+  tab.type("Password", password)
+  tab.click("Sign in")
+}
+
+// Returns someone whom the organizer has invited, and their account's id.
+pub fn invited(name: Str, role: Role = :family) -> (TestClient, Text) {
+  (admin, since) = (signed_in("admin"), checkpoint())
+  admin.send(Server.people.invite(name, "{name}@example.com", role))
+  anonymous().send(Server.reset.set_password(mailed_code(name, since), "a-password"))
+  (signed_in(name), id_of(admin, name))
+}
+
+pub fn id_of(staff: TestClient, name: Str) -> Text {
+  everyone = staff.send(Server.people.list())
+  copy (everyone.first_where(it => it.email == "{name}@example.com") else panic("not listed")).id
+}
+
+// Returns a new account, whose address is `login`@example.com, and its id.
+pub fn family_named(login: Str, name: Str) -> (TestClient, Text) {
+  (family, id) = invited(login)
+  _ = family.send(Server.account.rename(Edit.of(login, name)))
+  (family, id)
+}
+
+// Adds a household without an account, and returns its id.
+pub fn add_household(organizer: TestClient, name: Str = "Household H") -> Text {
+  organizer.send(Server.households.add(households.Details { name, note: "555-0100" }))
+}
+
+// ## The kitchen
 
 pub fn usual_plan() -> Plan {
   Plan { menu: "Chicken biryani", price: 7.50, capacity: 20, closes: at(12), pickup: at(17) }
@@ -57,10 +131,7 @@ pub fn set_time_zone(organizer: TestClient, time_zone: Text) {
   _ = organizer.send(Server.kitchen.save(change))
 }
 
-// Adds a household without an account, and returns its id.
-pub fn add_household(organizer: TestClient, name: Str = "Household H") -> Text {
-  organizer.send(Server.households.add(households.Details { name, note: "555-0100" }))
-}
+// ## Orders
 
 pub fn ordering(
   day: Int,
@@ -125,6 +196,8 @@ pub fn line_of(organizer: TestClient, household: Str, day: Int) -> OrderLine {
   lines = organizer.send(Server.office.report(march(day))).lines
   lines.first_where(line => line.household == household) else panic("they have an order")
 }
+
+// ## Gifts and bills
 
 // Returns the id of the gift, which isn't confirmed yet.
 pub fn give(family: TestClient, day: Int, meals: Int) -> Text {

@@ -2,21 +2,13 @@ import calls { Seen }
 import tasks
 import test_tabs { css }
 import server/scenarios { TestClient, checkpoint, stored_rows }
-import ./account { joined, signed_in }
-import ./helpers { add_household }
+import ./helpers { add_household, family_named, id_of, invited, joined, signed_in }
 import ./ledger
 import ./main { play }
-import ./people { id_of, invited }
 import ./rows { Money }
+import ./people
 
 with scenarios
-
-// Returns a new account, whose address is `login`@example.com, and its id.
-pub fn family_named(login: Str, name: Str) -> (TestClient, Text) {
-  (family, id) = invited(login)
-  _ = family.send(Server.account.rename(Edit.of(login, name)))
-  (family, id)
-}
 
 fn names_listed(organizer: TestClient) -> List<Text> {
   organizer.send(Server.people.list()).map(it => copy it.name).sorted()

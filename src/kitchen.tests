@@ -1,9 +1,7 @@
 import test_tabs { css }
 import server/scenarios
-import ./account { joined, signed_in }
-import ./helpers { noor_kitchen, set_up_kitchen }
+import ./helpers { invited, joined, noor_kitchen, set_up_kitchen, signed_in }
 import ./main { play }
-import ./people { invited }
 
 with scenarios
 

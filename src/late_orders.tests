@@ -2,20 +2,18 @@ import calls { Edit, Seen }
 import tasks
 import test_tabs { BrowserTab, css }
 import server/scenarios { TestClient, wait }
-import ./account { joined }
 import ./calling_off
 import ./helpers {
-  add_household, at, covered, entering, entering_late, give, give_and_pay, line_of, march,
-  open_kitchen, order, ordering, owed, used, used_in_book, usual_plan,
+  add_household, at, covered, entering_late, family_named, give, give_and_pay, invited, joined,
+  line_of, march, open_kitchen, order, ordering, owed, used, used_in_book, usual_plan,
 }
-import ./households { family_named }
 import ./ledger
 import ./main { play }
 import ./office { OrderLine }
 import ./packing
-import ./people { invited }
 import ./planning
 import ./rows { Money, Plan, Price }
+import ./people
 
 with scenarios
 

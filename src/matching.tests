@@ -2,9 +2,10 @@ import calls { Edit }
 import tasks
 import server/saved_state
 import server/scenarios { TestClient, kill, start, wait }
-import ./account { joined }
 import ./gift_book
-import ./helpers { at, covered, give, give_and_pay, march, open_kitchen, order, used, usual_plan }
+import ./helpers {
+  at, covered, give, give_and_pay, joined, march, open_kitchen, order, used, usual_plan,
+}
 import ./main { play }
 import ./rows { Order, Plan }
 import ./orders { Choice }

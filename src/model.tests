@@ -3,15 +3,14 @@
 // server.
 import calls { Edit, ExportCall, Seen }
 import server/scenarios { TestClient, kill, start, wait }
-import ./account { joined, signed_in }
 import ./bills
 import ./calendar { Phase }
 import ./calling_off { Reversal }
 import ./gift_book
 import ./gifts
 import ./helpers {
-  add_household, at, entering, entering_late, march, moving_into, open_kitchen, ordering,
-  reentering, set_time_zone, usual_plan,
+  add_household, at, entering, entering_late, give, id_of, joined, march, moving_into, open_kitchen,
+  ordering, reentering, set_time_zone, signed_in, usual_plan,
 }
 import ./ledger
 import ./main { play }
@@ -19,9 +18,9 @@ import ./office { OrderLine, Report }
 import ./order_taking { Offer }
 import ./orders { Choice }
 import ./packing
-import ./people { id_of }
 import ./planning
 import ./rows { Money, Plan }
+import ./people
 
 with scenarios
 

@@ -2,18 +2,16 @@ import calls { Edit }
 import tasks
 import test_tabs { css }
 import server/scenarios { TestClient, kill, start, stored_rows, wait }
-import ./account { joined }
 import ./helpers {
-  add_household, covered, entering, give_and_pay, line_of, march, moving_into, open_kitchen, order,
-  ordering, owed, used,
+  add_household, covered, entering, family_named, give_and_pay, id_of, invited, joined, line_of,
+  march, moving_into, open_kitchen, order, ordering, owed, used,
 }
-import ./households { family_named }
 import ./ledger
 import ./main { play }
 import ./orders { Choice, OwnOrder }
 import ./packing
-import ./people { id_of, invited }
 import ./rows { Money }
+import ./people
 
 with scenarios
 

@@ -2,18 +2,17 @@
 import calls { Edit, Seen }
 import test_tabs { css }
 import server/scenarios { TestClient }
-import ./account { joined }
 import ./bills
 import ./gift_book
 import ./gifts
-import ./helpers { give, give_and_pay, march, open_kitchen, order }
+import ./helpers { give, give_and_pay, id_of, invited, joined, march, open_kitchen, order }
 import ./ledger
 import ./main { play }
 import ./office
 import ./packing
-import ./people { id_of, invited }
 import ./planning
 import ./rows { Money }
+import ./account
 
 with scenarios
 

@@ -1,11 +1,9 @@
 import calls { Edit }
 import test_tabs { css }
 import server/scenarios { TestClient, wait }
-import ./account { joined }
-import ./helpers { give, give_and_pay, march, open_kitchen, order, owed }
+import ./helpers { give, give_and_pay, id_of, invited, joined, march, open_kitchen, order, owed }
 import ./main { play }
 import ./orders { Choice }
-import ./people { id_of, invited }
 import ./planning
 import ./packing
 

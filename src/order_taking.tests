@@ -2,19 +2,18 @@ import calls { Edit }
 import tasks
 import test_tabs { BrowserTab, css }
 import server/scenarios { TestClient, wait }
-import ./account { joined }
 import ./calling_off
 import ./helpers {
-  add_household, entering, give_and_pay, line_of, march, open_kitchen, order, ordering, owed,
-  reentering, usual_plan,
+  add_household, entering, family_named, give_and_pay, id_of, invited, joined, line_of, march,
+  open_kitchen, order, ordering, reentering, usual_plan,
 }
-import ./households { family_named }
 import ./ledger
 import ./main { play }
 import ./packing
-import ./people { id_of, invited }
 import ./planning
 import ./rows { Money, Plan }
+import ./people
+import ./households
 
 with scenarios
 

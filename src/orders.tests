@@ -1,8 +1,7 @@
 import tasks
 import test_tabs { css }
 import server/scenarios { anonymous, kill, start, wait }
-import ./account { joined }
-import ./helpers { give_and_pay, march, open_kitchen, order, ordering, usual_plan }
+import ./helpers { give_and_pay, joined, march, open_kitchen, order, ordering, usual_plan }
 import ./main { play }
 import ./rows { Plan }
 import ./office

@@ -2,13 +2,12 @@ import calls { Edit }
 import tasks
 import test_tabs { BrowserTab, css }
 import server/scenarios { TestClient, wait }
-import ./account { joined, sign_in_by_form }
 import ./helpers {
-  add_household, entering, entering_late, give_and_pay, line_of, march, open_kitchen, order,
+  add_household, entering, entering_late, give_and_pay, id_of, invited, joined, line_of, march,
+  open_kitchen, order, sign_in_by_form,
 }
 import ./main { play }
 import ./office
-import ./people { id_of, invited }
 import ./planning
 import ./rows { MealsOrNone }
 

@@ -2,28 +2,16 @@ import calls { Seen }
 import tasks
 import test_tabs { css, open_tab }
 import server/scenarios { TestClient, anonymous, checkpoint, stored_rows, wait }
-import ./account { joined, mailed_code, signed_in }
-import ./helpers { covered, give_and_pay, march, open_kitchen, order, ordering, owed }
+import ./helpers {
+  covered, give_and_pay, id_of, invited, joined, mailed_code, march, open_kitchen, order, ordering,
+  owed, signed_in,
+}
 import ./ledger
 import ./main { play }
 import ./office
 import ./people
 import ./reset
-import ./roles { Role }
 import ./rows { Money }
-
-// Returns someone whom the organizer has invited, and their account's id.
-pub fn invited(name: Str, role: Role = :family) -> (TestClient, Text) {
-  (admin, since) = (signed_in("admin"), checkpoint())
-  admin.send(Server.people.invite(name, "{name}@example.com", role))
-  anonymous().send(Server.reset.set_password(mailed_code(name, since), "a-password"))
-  (signed_in(name), id_of(admin, name))
-}
-
-pub fn id_of(staff: TestClient, name: Str) -> Text {
-  everyone = staff.send(Server.people.list())
-  copy (everyone.first_where(it => it.email == "{name}@example.com") else panic("not listed")).id
-}
 
 test "an organizer invites another, demotes them, and disables them" with scenarios, test_tabs {
   play(() => {

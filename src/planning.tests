@@ -1,10 +1,9 @@
 import server/scenarios { TestClient, anonymous, wait }
-import ./account { joined, signed_in }
 import ./calendar { Phase }
 import ./calling_off
 import ./helpers {
-  at, covered, give_and_pay, march, noor_kitchen, open_kitchen, order, set_time_zone,
-  set_up_kitchen, usual_plan,
+  at, covered, give_and_pay, joined, march, noor_kitchen, open_kitchen, order, set_time_zone,
+  set_up_kitchen, signed_in, usual_plan,
 }
 import ./kitchen { Details }
 import ./main { play }

@@ -4,16 +4,14 @@ import calls { Edit, Seen }
 import test_tabs
 import server/scenarios { Reply, TestClient, anonymous }
 import server/two_worlds
-import ./account { joined }
 import ./helpers {
-  add_household, covered, entering, entering_late, give, give_and_pay, line_of, march, moving_into,
-  open_kitchen, order, ordering, reentering, used_in_book,
+  add_household, covered, entering, entering_late, give, give_and_pay, invited, joined, line_of,
+  march, moving_into, open_kitchen, order, ordering, reentering, used_in_book,
 }
 import ./households { Details }
 import ./order_taking
 import ./main { play }
 import ./orders { Choice }
-import ./people { invited }
 import ./planning
 import ./bills
 import ./calling_off
@@ -23,6 +21,7 @@ import ./gifts
 import ./ledger
 import ./office
 import ./packing
+import ./people
 
 with scenarios
 

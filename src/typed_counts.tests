@@ -3,9 +3,10 @@
 import calls { Edit }
 import test_tabs { BrowserTab, css }
 import server/scenarios { TestClient }
-import ./account { joined, signed_in }
 import ./gifts
-import ./helpers { add_household, entering, march, open_kitchen, order, usual_plan }
+import ./helpers {
+  add_household, entering, joined, march, open_kitchen, order, signed_in, usual_plan,
+}
 import ./main { play }
 import ./office
 import ./orders { Choice }
