@@ -6,8 +6,8 @@ import server/two_worlds
 import ./gift_book
 import ./households { Details }
 import ./helpers {
-  add_household, entering, entering_late, id_of, invited, joined, line_of, march, moving_into,
-  open_kitchen, order, reentering, signed_in, usual_plan,
+  add_household, entering, entering_late, id_of, invited, joined, line_of, lowering, march,
+  moving_into, open_kitchen, order, reentering, signed_in, usual_plan,
 }
 import ./main { play }
 import ./orders { Choice }
@@ -128,7 +128,7 @@ fn order_and_lower(name: Str, family: TestClient, organizer: TestClient) {
   _ = family.send(Server.orders.change(march(3), change))
   lines = organizer.send(Server.office.report(march(3))).lines
   line = lines.first_where(it => it.name == name) else panic("they've just ordered")
-  organizer.send(Server.office.lower_order(march(3), Seen.of(line), 3))
+  organizer.send(lowering(line, 3, meals: 3))
 }
 
 fn close_and_pack(name: Str, family: TestClient, organizer: TestClient) {

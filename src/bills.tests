@@ -3,7 +3,7 @@ import tasks
 import test_tabs { css }
 import server/scenarios { TestClient, wait }
 import ./calling_off
-import ./helpers { give_and_pay, invited, joined, march, open_kitchen, order }
+import ./helpers { give_and_pay, invited, joined, march, open_kitchen, order, pay }
 import ./ledger
 import ./main { play }
 import ./planning
@@ -26,7 +26,7 @@ test "a family owes for the meals that weren't covered, on the evenings that hav
   play(() => {
     (organizer, ali, ali_id) = three_evenings()
     expect ali.send(Server.bills.mine()).owed == 22.50
-    organizer.send(Server.ledger.record_payment(ali_id, Seen.of(Money(0)), 20))
+    pay(organizer, ali_id, 20)
     wait(56h)
     bill = ali.send(Server.bills.mine())
     expect bill.charges.map(it => it.amount) == [22.50, 0, 22.50] and bill.owed == 25

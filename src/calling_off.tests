@@ -3,11 +3,10 @@ import tasks
 import test_tabs { BrowserTab, css }
 import server/scenarios { TestClient, wait }
 import ./helpers {
-  covered, give_and_pay, id_of, invited, joined, line_of, march, open_kitchen, order, owed,
+  covered, give_and_pay, id_of, invited, joined, lower, march, open_kitchen, order, owed,
   set_time_zone, used, used_in_book,
 }
 import ./main { play }
-import ./office
 import ./orders { Choice }
 import ./packing
 import ./planning
@@ -230,8 +229,7 @@ test "an evening that's over is only called off from a question that said what i
 
     tab.click("Call off")
     expect tab.has_text(css("dialog"), "can't be undone. It clears $30.00")
-    line = line_of(organizer, id_of(organizer, "b"), 1)
-    organizer.send(Server.office.lower_order(march(1), Seen.of(line), 3))
+    lower(organizer, id_of(organizer, "b"), 1, meals: 3)
     wait(5s)
     tab.click("Call it off")
     expect owed(b) == 22.50

@@ -5,24 +5,18 @@ import server/scenarios { TestClient, wait }
 import ./gift_book
 import ./gifts
 import ./helpers {
-  covered, give_and_pay, joined, march, open_kitchen, order, ordering, owed, used, usual_plan,
+  covered, give_and_pay, joined, march, open_kitchen, order, ordering, owed, set_price, used,
 }
 import ./main { play }
 import ./orders
-import ./planning
 import ./rows { Plan, Price }
 
 with scenarios
 
-fn make_free(organizer: TestClient, day: Int) {
-  change = Edit.of(usual_plan(), Plan { ..usual_plan(), price: 0 })
-  _ = organizer.send(Server.planning.change(march(day), change))
-}
-
 test "a free evening leaves the gifts for the next one, and nobody is short on it" with test_tabs {
   play(() => {
     (organizer, ali, giver) = (open_kitchen(), joined("ali"), joined("giver"))
-    make_free(organizer, 2)
+    set_price(organizer, 2, price: 0)
     give_and_pay(giver, organizer, 1, meals: 3)
     ali.send(ordering(2, meals: 3, asked: 3, price: 0))
     order(ali, 3, meals: 3, asked: 3)
@@ -42,7 +36,7 @@ test "a free evening leaves the gifts for the next one, and nobody is short on i
 test "a gift for a free evening is refused, with or without an order" {
   play(() => {
     (organizer, ali) = (open_kitchen(), joined("ali"))
-    make_free(organizer, 2)
+    set_price(organizer, 2, price: 0)
     giving = each(
       Server.gifts.give(march(2), Seen<Price>.of(0), 2),
       ordering(2, meals: 1, gift_meals: 2, price: 0),
@@ -56,12 +50,12 @@ test "a gift for a free evening is refused, with or without an order" {
 test "a gift in person is for the next evening that has a price, if there is one" {
   play(() => {
     organizer = open_kitchen()
-    make_free(organizer, 2)
+    set_price(organizer, 2, price: 0)
     wait(24h)
     organizer.send(Server.gift_book.record("Collection box", 2))
     expect organizer.send(Server.gift_book.list()).map(it => "{it.evening} {it.amount}")
       == ["2027-03-03 15.00"]
-    make_free(organizer, 3)
+    set_price(organizer, 3, price: 0)
     expect organizer.send(Server.gift_book.record("Collection box", 2)) fails e
       and e.message.contains("no evening left")
   })
@@ -72,7 +66,7 @@ test "a gift in person is for the next evening that has a price, if there is one
 test "no form offers asking or giving for a free evening" with test_tabs {
   play(() => {
     (organizer, ali) = (open_kitchen(), joined("ali"))
-    make_free(organizer, 2)
+    set_price(organizer, 2, price: 0)
     tab = ali.open_tab("/gifts")
     expect tab.texts(css("option")) == ["Monday, Mar 1", "Wednesday, Mar 3"]
     tab.visit("/evenings/2027-03-02")
@@ -87,7 +81,7 @@ test "a request that was repeated onto a free evening doesn't stop its order bei
     with test_tabs {
   play(() => {
     (organizer, ali) = (open_kitchen(), joined("ali"))
-    make_free(organizer, 2)
+    set_price(organizer, 2, price: 0)
     ali.send(ordering(2, meals: 3, asked: 3, price: 0))
     tab = ali.open_tab("/evenings/2027-03-02")
     expect tab.texts(css(".receipt dt")) == ["3 meals", "To pay"]
@@ -107,7 +101,7 @@ test "a form that's open when its evening is made free drops the request and the
       tab.type(label, "3")
     }
 
-    make_free(organizer, 2)
+    set_price(organizer, 2, price: 0)
     wait(3s)
     expect tab.texts(css(".receipt dt")) == ["3 meals", "To pay"]
 

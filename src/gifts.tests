@@ -3,7 +3,8 @@ import test_tabs { BrowserTab, css }
 import server/scenarios { wait }
 import ./gift_book
 import ./helpers {
-  give, give_and_pay, invited, joined, march, open_kitchen, order, owed, used_in_book,
+  give, give_and_pay, invited, joined, lower_by_form, march, open_kitchen, order, owed,
+  used_in_book,
 }
 import ./main { play }
 import ./planning
@@ -205,11 +206,6 @@ test "a gift that's lowered as its evening closes never has more used than it ha
   })
 }
 
-fn lower_to(office: BrowserTab, meals: Str) {
-  office.type("Meals to keep", meals)
-  office.click("Lower it")
-}
-
 test "a gift of 500 that should have been 50 is put right, though one meal has been used"
     with test_tabs {
   play(() => {
@@ -222,7 +218,7 @@ test "a gift of 500 that should have been 50 is put right, though one meal has b
       == ["$3,750.00", "1 of 500"]
 
     office.click("Lower Idris (in person)'s $3,750.00")
-    lower_to(office, "50")
+    lower_by_form(office, "50")
     expect office.count(css("dialog")) == 0 and owed(a) == 7.50
     office.click("Lower Idris (in person)'s $375.00")
     for (meals, reason) in [
@@ -230,7 +226,7 @@ test "a gift of 500 that should have been 50 is put right, though one meal has b
       ("0", "A gift has to keep at least 1 meal."),
       ("51", "Enter fewer than 50."),
     ] {
-      lower_to(office, meals)
+      lower_by_form(office, meals)
       expect office.is_visible(reason)
     }
 
@@ -253,7 +249,7 @@ test "the gift book offers lowering for each gift in person, confirmed or not, a
     office.click("Undo confirming Idris (in person)'s gift")
     expect office.count(css("button", text: "Lower")) == 1
     office.click("Lower Idris (in person)'s $75.00")
-    lower_to(office, "4")
+    lower_by_form(office, "4")
     expect office.is_visible("Confirm Idris (in person)'s $30.00")
   })
 }

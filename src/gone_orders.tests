@@ -4,10 +4,9 @@ import test_tabs { BrowserTab, css }
 import server/scenarios { TestClient, wait }
 import ./calling_off
 import ./helpers {
-  add_household, entering, invited, line_of, march, moving_into, open_kitchen, order,
+  add_household, entering, invited, line_of, lower, march, moving_into, open_kitchen, order,
 }
 import ./main { play }
-import ./office
 import ./orders { Choice }
 import ./people
 
@@ -88,7 +87,7 @@ test "no form outlasts its order, or opens for the next one" {
     if is_by_family {
       a.send(Server.orders.cancel(march(1), Seen.of(Choice { meals: 5 })))
     } else {
-      organizer.send(Server.office.lower_order(march(1), Seen.of(line_of(organizer, id, 1)), 0))
+      lower(organizer, id, 1, meals: 0)
     }
 
     wait(5s)

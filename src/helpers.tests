@@ -4,7 +4,7 @@
 // `Server.FILE.NAME(…)` makes the call that the page would. A client's `send` sends it and returns
 // the result, or fails as it would on the page. `post_call` returns the whole reply.
 import calls { Edit, ExportCall, Seen }
-import test_tabs { BrowserTab }
+import test_tabs { BrowserTab, css }
 import time
 import server/scenarios {
   Checkpoint, Reply, TestClient, anonymous, as_user, becomes_true, checkpoint, last_as_reply,
@@ -17,6 +17,7 @@ import ./gifts
 import ./households
 import ./kitchen { Details }
 import ./late_orders
+import ./ledger
 import ./moving
 import ./office { OrderLine }
 import ./order_taking { Offer }
@@ -83,10 +84,15 @@ pub fn id_of(staff: TestClient, name: Str) -> Text {
   copy (everyone.first_where(it => it.email == "{name}@example.com") else panic("not listed")).id
 }
 
+pub fn rename(family: TestClient, name: Str) {
+  saved = family.send(Server.account.me()).name
+  _ = family.send(Server.account.rename(Edit.of(saved, name)))
+}
+
 // Returns a new account, whose address is `login`@example.com, and its id.
 pub fn family_named(login: Str, name: Str) -> (TestClient, Text) {
   (family, id) = invited(login)
-  _ = family.send(Server.account.rename(Edit.of(login, name)))
+  rename(family, name)
   (family, id)
 }
 
@@ -123,6 +129,12 @@ pub fn open_kitchen() -> TestClient {
   organizer = set_up_kitchen()
   _ = organizer.send(Server.planning.add(march(1), march(3), usual_plan()))
   organizer
+}
+
+// For an evening that still has the usual plan.
+pub fn set_price(organizer: TestClient, day: Int, price: Price) {
+  change = Edit.of(usual_plan(), Plan { ..usual_plan(), price })
+  _ = organizer.send(Server.planning.change(march(day), change))
 }
 
 pub fn set_time_zone(organizer: TestClient, time_zone: Text) {
@@ -187,6 +199,15 @@ pub fn reentering(
   Server.order_taking.change(march(day), seen, Choice { meals, asked })
 }
 
+// The organizer's call that lowers an order, from a dialog that shows `line`.
+pub fn lowering(line: OrderLine, day: Int, meals: Int) -> ExportCall<()> {
+  Server.office.lower_order(march(day), Seen.of(line), meals)
+}
+
+pub fn lower(organizer: TestClient, household: Str, day: Int, meals: Int) {
+  organizer.send(lowering(line_of(organizer, household, day), day, meals))
+}
+
 pub fn moving_into(household: Str, account: Str, name: Text = "Household H") -> ExportCall<()> {
   Server.moving.into_account(household, Seen.of(name), account)
 }
@@ -215,6 +236,15 @@ pub fn covered(family: TestClient, day: Int) -> Int {
 
 pub fn owed(family: TestClient) -> Money { family.send(Server.bills.mine()).owed }
 
+pub fn owed_by(organizer: TestClient, household: Str) -> Money {
+  organizer.send(Server.ledger.bill(household)).owed
+}
+
+pub fn pay(organizer: TestClient, household: Str, amount: Money) {
+  paid = organizer.send(Server.ledger.bill(household)).paid
+  organizer.send(Server.ledger.record_payment(household, Seen.of(paid), amount))
+}
+
 // How many meals of each of the family's gifts have been used, from the oldest gift.
 pub fn used(family: TestClient) -> List<Int> {
   family.send(Server.gifts.mine()).reversed().map(gift => gift.used else panic("they're no packer"))
@@ -223,4 +253,24 @@ pub fn used(family: TestClient) -> List<Int> {
 // The same for everyone's gifts, as the organizer sees them.
 pub fn used_in_book(organizer: TestClient) -> List<Int> {
   organizer.send(Server.gift_book.list()).map(gift => gift.used)
+}
+
+// ## The organizer's forms
+
+pub const mark = "Entered by the organizer"
+
+// Opens a form by its button on March 1's screen, and picks the one household whose name has `part`
+// in it.
+pub fn begin_order(organizer: TestClient, part: Str, button: Str = "Take an order") -> BrowserTab {
+  tab = organizer.open_tab("/kitchen/evenings/2027-03-01")
+  tab.click(button)
+  tab.type(css("[role=combobox]"), part)
+  tab.click(css("[role=option]"))
+  tab
+}
+
+// Fills in and sends the open dialog for lowering an order or a gift.
+pub fn lower_by_form(tab: BrowserTab, meals: Str) {
+  tab.type("Meals to keep", meals)
+  tab.click("Lower it")
 }

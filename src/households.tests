@@ -2,10 +2,9 @@ import calls { Seen }
 import tasks
 import test_tabs { css }
 import server/scenarios { TestClient, checkpoint, stored_rows }
-import ./helpers { add_household, family_named, id_of, invited, joined, signed_in }
+import ./helpers { add_household, family_named, id_of, invited, joined, pay, rename, signed_in }
 import ./ledger
 import ./main { play }
-import ./rows { Money }
 import ./people
 
 with scenarios
@@ -69,7 +68,7 @@ test "a name that's taken is refused, but a household keeps one that an account 
     }
 
     expect edit_household(organizer, h, "FAMILY B") fails e and e.field == "name"
-    _ = b.send(Server.account.rename(Edit.of("Family B", "household h")))
+    rename(b, "household h")
     edit_household(organizer, h, "Household H", note: "555-0199")
     expect names_listed(organizer) == ["Family A", "Household H", "Organizer", "household h"]
     expect organizer.send(Server.ledger.bill(h)).name == "Household H (no account)"
@@ -89,7 +88,7 @@ test "a household can't be removed while it has a payment" {
   play(() => {
     organizer = signed_in("admin")
     h = add_household(organizer)
-    organizer.send(Server.ledger.record_payment(h, Seen.of(Money(0)), 20))
+    pay(organizer, h, 20)
     expect organizer.send(Server.households.remove(h)) fails e and e.message.contains("payment")
     expect organizer.send(Server.ledger.balances()).map(it => it.paid) == [20]
   })

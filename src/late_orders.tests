@@ -4,14 +4,13 @@ import test_tabs { BrowserTab, css }
 import server/scenarios { TestClient, wait }
 import ./calling_off
 import ./helpers {
-  add_household, at, covered, entering_late, family_named, give, give_and_pay, invited, joined,
-  line_of, march, open_kitchen, order, ordering, owed, used, used_in_book, usual_plan,
+  add_household, at, begin_order, covered, entering_late, family_named, give, give_and_pay, invited,
+  joined, line_of, lowering, march, mark, open_kitchen, order, ordering, owed, owed_by, reentering,
+  set_price, used, used_in_book,
 }
-import ./ledger
 import ./main { play }
 import ./office { OrderLine }
 import ./packing
-import ./planning
 import ./rows { Money, Plan, Price }
 import ./people
 
@@ -24,15 +23,6 @@ fn wait_until(hour: Int, minute: Int = 0) {
 
 fn ordered(organizer: TestClient) -> Int {
   organizer.send(Server.office.report(march(1))).summary.ordered
-}
-
-fn owed_by(organizer: TestClient, household: Str) -> Money {
-  organizer.send(Server.ledger.bill(household)).owed
-}
-
-fn set_price(organizer: TestClient, price: Price) {
-  change = Edit.of(usual_plan(), Plan { ..usual_plan(), price })
-  _ = organizer.send(Server.planning.change(march(1), change))
 }
 
 // Checks that the call is refused for this reason, and that it saves nothing.
@@ -58,11 +48,10 @@ test "a late order is covered from the waiting gifts, and can then only be lower
     expect b.send(change) fails e and e.message.contains("have closed")
     expect b.send(Server.orders.cancel(march(1), Seen.of(own.choice))) fails e
       and e.message.contains("have closed")
-    seen = Seen.of(line_of(organizer, id, 1))
-    raising = Server.order_taking.change(march(1), seen, Choice { meals: 5, asked: 2 })
-    expect_refused(organizer, raising, "have closed")
-    expect_refused(organizer, Server.office.lower_order(march(1), seen, 1), "can't go lower")
-    organizer.send(Server.office.lower_order(march(1), seen, 2))
+    line = line_of(organizer, id, 1)
+    expect_refused(organizer, reentering(organizer, id, 1, meals: 5, asked: 2), "have closed")
+    expect_refused(organizer, lowering(line, 1, meals: 1), "can't go lower")
+    organizer.send(lowering(line, 1, meals: 2))
     expect owed(b) == 0
   })
 }
@@ -135,7 +124,7 @@ test "a free evening ignores a late order's request" {
     (organizer, giver) = (open_kitchen(), joined("giver"))
     h = add_household(organizer)
     give_and_pay(giver, organizer, 1, meals: 5)
-    set_price(organizer, 0)
+    set_price(organizer, 1, price: 0)
     joined("a").send(ordering(1, meals: 1, price: 0))
     wait_until(13)
     organizer.send(entering_late(h, 1, meals: 2, asked: 2, price: 0))
@@ -231,16 +220,6 @@ test "a late order that races the closing job comes after those who ordered in t
 // ## The page
 
 const screen = "/kitchen/evenings/2027-03-01"
-const mark = "Entered by the organizer"
-
-// Opens a form by its button, and picks the one household whose name has `part` in it.
-fn begin_order(organizer: TestClient, part: Str, button: Str = "Take a late order") -> BrowserTab {
-  tab = organizer.open_tab(screen)
-  tab.click(button)
-  tab.type(css("[role=combobox]"), part)
-  tab.click(css("[role=option]"))
-  tab
-}
 
 test "a late order is billed at once, and joins an open packing list as an ordinary bag"
     with test_tabs {
@@ -250,7 +229,7 @@ test "a late order is billed at once, and joins an open packing list as an ordin
     order(joined("a"), 1, meals: 4)
     wait_until(17, 30)
     packing = packer.open_tab("/packing")
-    tab = begin_order(organizer, "household")
+    tab = begin_order(organizer, "household", button: "Take a late order")
     expect tab.has_text(css("dialog"), "billed at once")
     expect tab.count(css("dialog [type=checkbox]")) == 0
     tab.type("Meals for their household", "3")
@@ -276,7 +255,7 @@ test "the family sees its late order's cover and mark, with no way to change or 
     (organizer, (b, _)) = (open_kitchen(), family_named("b", "Family B"))
     give_and_pay(joined("giver"), organizer, 1, meals: 5)
     wait_until(13)
-    tab = begin_order(organizer, "family")
+    tab = begin_order(organizer, "family", button: "Take a late order")
     tab.type("Meals for their household", "4")
     tab.type("Meals to be covered", "2")
     tab.click("Place order")
@@ -339,7 +318,7 @@ test "the form says why each try is refused, until the order fits and its share 
     give_and_pay(joined("giver"), organizer, 1, meals: 4)
     order(joined("a"), 1, meals: 18, asked: 3)
     wait_until(13)
-    tab = begin_order(organizer, "household")
+    tab = begin_order(organizer, "household", button: "Take a late order")
     for (meals, asked, reason) in [
       ("31", "0", "Order from 1 to 30 meals."),
       ("2", "3", "only ask for as many"),
@@ -366,9 +345,9 @@ test "a new price is refused once, and the form asks for no cover if the evening
     (organizer, price) = (open_kitchen(), each(Price(9), 0))
     h = add_household(organizer)
     wait_until(13)
-    tab = begin_order(organizer, "household")
+    tab = begin_order(organizer, "household", button: "Take a late order")
     tab.click("Meals to be covered: one more")
-    set_price(organizer, price)
+    set_price(organizer, 1, price)
     wait(each(0s, 5s))
     tab.click("Place order")
     expect tab.has_text(css("dialog"), "price has changed") and ordered(organizer) == 0

@@ -9,8 +9,8 @@ import ./calling_off { Reversal }
 import ./gift_book
 import ./gifts
 import ./helpers {
-  add_household, at, entering, entering_late, give, id_of, joined, march, moving_into, open_kitchen,
-  ordering, reentering, set_time_zone, signed_in, usual_plan,
+  add_household, at, entering, entering_late, give, id_of, joined, lower, lowering, march,
+  moving_into, open_kitchen, ordering, pay, reentering, set_time_zone, signed_in, usual_plan,
 }
 import ./ledger
 import ./main { play }
@@ -431,7 +431,7 @@ fn Cast.take_step(edit self, step: Step) -> Bool {
     }
     :lower(day, family, meals) => {
       line = @line(day, family) else return false
-      is_accepted(@organizer, Server.office.lower_order(march(day), Seen.of(line), meals))
+      is_accepted(@organizer, lowering(line, day, meals))
     }
     :set_packed(day, family, is_packed) => {
       line = @line(day, family) else return false

@@ -4,7 +4,7 @@ import test_tabs { css }
 import server/scenarios { TestClient, kill, start, stored_rows, wait }
 import ./helpers {
   add_household, covered, entering, family_named, give_and_pay, id_of, invited, joined, line_of,
-  march, moving_into, open_kitchen, order, ordering, owed, used,
+  march, moving_into, open_kitchen, order, ordering, owed, pay, used,
 }
 import ./ledger
 import ./main { play }
@@ -14,11 +14,6 @@ import ./rows { Money }
 import ./people
 
 with scenarios
-
-fn pay(organizer: TestClient, household: Str, amount: Money) {
-  paid = organizer.send(Server.ledger.bill(household)).paid
-  organizer.send(Server.ledger.record_payment(household, Seen.of(paid), amount))
-}
 
 test "an account takes over a household's orders, cover, ticks, marks, payments and past help"
     with test_tabs {

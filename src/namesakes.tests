@@ -5,14 +5,14 @@ import server/scenarios { TestClient }
 import ./bills
 import ./gift_book
 import ./gifts
-import ./helpers { give, give_and_pay, id_of, invited, joined, march, open_kitchen, order }
+import ./helpers {
+  give, give_and_pay, id_of, invited, joined, march, open_kitchen, order, pay, rename,
+}
 import ./ledger
 import ./main { play }
 import ./office
 import ./packing
 import ./planning
-import ./rows { Money }
-import ./account
 
 with scenarios
 
@@ -24,7 +24,7 @@ fn families_named(names: [Str]) -> (TestClient, List<TestClient>) {
   for i, name in names {
     login = ["a", "b", "c", "d"][i]
     family = joined(login)
-    _ = family.send(Server.account.rename(Edit.of(login, name)))
+    rename(family, name)
     order(family, 1, meals: 2, asked: 1)
     give_and_pay(family, organizer, 1, meals: 1)
     _ = give(family, 1, meals: 2)
@@ -65,7 +65,7 @@ test "so do their dialogs" with test_tabs {
   play(() => {
     (organizer, _) = families_named(["Family A", "family a"])
     id = id_of(organizer, "a")
-    organizer.send(Server.ledger.record_payment(id, Seen.of(Money(0)), 5))
+    pay(organizer, id, 5)
     for (path, button) in [
       ("gifts", "Confirm {first}'s $15.00"),
       ("gifts", "Remove {first}'s $15.00"),

@@ -1,7 +1,10 @@
 import calls { Edit }
 import test_tabs { css }
 import server/scenarios { TestClient, wait }
-import ./helpers { give, give_and_pay, id_of, invited, joined, march, open_kitchen, order, owed }
+import ./helpers {
+  give, give_and_pay, id_of, invited, joined, lower, lower_by_form, lowering, march, open_kitchen,
+  order, owed,
+}
 import ./main { play }
 import ./orders { Choice }
 import ./planning
@@ -78,16 +81,13 @@ test "the organizer can lower an order after closing, but not raise it or undo i
       ("6", "Enter fewer than 5."),
       ("1", "Gifts have covered 2, so it can't go lower."),
     ] {
-      tab.type("Meals to keep", meals)
-      tab.click("Lower it")
+      lower_by_form(tab, meals)
       expect tab.is_visible(answer)
     }
 
-    tab.type("Meals to keep", "3")
-    tab.click("Lower it")
+    lower_by_form(tab, "3")
     tab.click("Lower dawud's order")
-    tab.type("Meals to keep", "0")
-    tab.click("Lower it")
+    lower_by_form(tab, "0")
     expect tab.texts(css("tbody tr > :nth-child(-n+4)")).join(" ") == "ali 3 3 2 bashir 2 2 1"
     expect tab.texts(css(".stats dd")) == ["5 of 20", "5", "3", "0"]
       and tab.count(css("dialog")) == 0
@@ -111,11 +111,11 @@ test "a bag that's been packed has to be packed again if its order is lowered" {
     organizer.send(Server.planning.close(march(1)))
     line = copy organizer.send(Server.office.report(march(1))).lines[0]
     organizer.send(Server.packing.set_packed((march(1), line.household), Seen.of(line.meals), true))
-    lowering = Server.office.lower_order(march(1), Seen.of(line), line.meals - 1)
-    expect invited("pat", each(:family, :packer)).0.send(lowering) fails e and e.kind is :forbidden
-    organizer.send(lowering)
+    call = lowering(line, 1, line.meals - 1)
+    expect invited("pat", each(:family, :packer)).0.send(call) fails e and e.kind is :forbidden
+    organizer.send(call)
     expect (organizer.send(Server.packing.list(none)) else never).bags.all(bag => not bag.is_packed)
-    expect organizer.send(lowering) fails e and e.code == "changed_elsewhere"
+    expect organizer.send(call) fails e and e.code == "changed_elsewhere"
   })
 }
 
@@ -125,11 +125,12 @@ test "a collected order can't be lowered until its tick is cleared" {
     order(ali, 1, meals: 4)
     organizer.send(Server.planning.close(march(1)))
     organizer.send(Server.packing.set_collected((march(1), ali_id), true))
-    expect lower_first_order(organizer, each(3, 0)) fails e and e.message.contains("collected")
+    expect lower(organizer, ali_id, 1, meals: each(3, 0)) fails e
+      and e.message.contains("collected")
     expect owed(ali) == 30
 
     organizer.send(Server.packing.set_collected((march(1), ali_id), false))
-    lower_first_order(organizer, 3)
+    lower(organizer, ali_id, 1, meals: 3)
     expect owed(ali) == 22.50
   })
 }
@@ -143,13 +144,7 @@ test "the organizer sees which orders are collected, and is told why one can't b
     tab = organizer.open_tab("/kitchen/evenings/2027-03-01")
     expect tab.texts(css("tbody tr > :nth-child(5)")) == ["–", "Collected", "–"]
     tab.click("Lower bashir's order")
-    tab.type("Meals to keep", "1")
-    tab.click("Lower it")
+    lower_by_form(tab, "1")
     expect tab.has_text(css("dialog"), "has been collected, so its meals stay on the bill")
   })
-}
-
-fn lower_first_order(organizer: TestClient, meals: MealsOrNone) {
-  line = copy organizer.send(Server.office.report(march(1))).lines[0]
-  organizer.send(Server.office.lower_order(march(1), Seen.of(line), meals))
 }

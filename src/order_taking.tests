@@ -4,29 +4,18 @@ import test_tabs { BrowserTab, css }
 import server/scenarios { TestClient, wait }
 import ./calling_off
 import ./helpers {
-  add_household, entering, family_named, give_and_pay, id_of, invited, joined, line_of, march,
-  open_kitchen, order, ordering, reentering, usual_plan,
+  add_household, begin_order, entering, family_named, give_and_pay, id_of, invited, joined, line_of,
+  lower, march, mark, open_kitchen, order, ordering, owed_by, pay, reentering, set_price,
+  usual_plan,
 }
 import ./ledger
 import ./main { play }
 import ./packing
 import ./planning
-import ./rows { Money, Plan }
 import ./people
 import ./households
 
 with scenarios
-
-const mark = "Entered by the organizer"
-
-// Opens the form on March 1's screen, and picks the one household whose name has `part` in it.
-fn begin_order(organizer: TestClient, part: Str) -> BrowserTab {
-  tab = organizer.open_tab("/kitchen/evenings/2027-03-01")
-  tab.click("Take an order")
-  tab.type(css("[role=combobox]"), part)
-  tab.click(css("[role=option]"))
-  tab
-}
 
 test "the organizer finds a household by part of its name, and everyone but a packer sees the mark"
     with test_tabs {
@@ -101,7 +90,7 @@ test "lowering an order leaves its mark as it is" {
   play(() => {
     (organizer, (a, id), by_organizer) = (open_kitchen(), invited("a"), each(false, true))
     if by_organizer { organizer.send(entering(id, 1, meals: 3)) } else { order(a, 1, meals: 3) }
-    organizer.send(Server.office.lower_order(march(1), Seen.of(line_of(organizer, id, 1)), 2))
+    lower(organizer, id, 1, meals: 2)
     expect line_of(organizer, id, 1).by_organizer == by_organizer
   })
 }
@@ -176,8 +165,8 @@ test "an order that the organizer raises keeps its place in line, and is shared 
     expect organizer.send(Server.ledger.balances()).map(it => "{it.name} {it.covered} {it.owed}")
       == ["a 1 15.00", "b 1 7.50", "Household H 2 15.00"]
     expect organizer.send(Server.packing.list(none))?.bags.map(bag => bag.meals) == [3, 2, 4]
-    organizer.send(Server.ledger.record_payment(h, Seen.of(Money(0)), 15))
-    expect organizer.send(Server.ledger.bill(h)).owed == 0
+    pay(organizer, h, 15)
+    expect owed_by(organizer, h) == 0
   })
 }
 
@@ -235,7 +224,7 @@ test "whatever has happened since the form was opened, it neither changes nor ca
         order(a, 1, meals: 2)
       }
       :canceled => a.send(Server.orders.cancel(march(1), Seen.of(two)))
-      :lowered => organizer.send(Server.office.lower_order(march(1), seen, 1))
+      :lowered => lower(organizer, id, 1, meals: 1)
       :disabled => organizer.send(Server.people.set_disabled(id, true))
       :closed => organizer.send(Server.planning.close(march(1)))
       :called_off => organizer.send(Server.calling_off.call_off(march(1)))
@@ -284,11 +273,6 @@ test "an invitation can't be withdrawn until its order is canceled" with test_ta
 
 // ## Several evenings at once
 
-fn set_price(organizer: TestClient, day: Int, price: Price) {
-  change = Edit.of(usual_plan(), Plan { ..usual_plan(), price })
-  _ = organizer.send(Server.planning.change(march(day), change))
-}
-
 // Each evening's meals ordered and asked for.
 fn totals(organizer: TestClient) -> List<(Int, Int)> {
   organizer.send(Server.office.schedule()).evenings.map(it => (it.ordered, it.asked))
@@ -299,7 +283,7 @@ test "an order for every evening is placed whole or not at all, and a free one i
   play(() => {
     organizer = open_kitchen()
     _ = add_household(organizer)
-    set_price(organizer, 3, 0)
+    set_price(organizer, 3, price: 0)
     order(joined("a"), 2, meals: 18)
     tab = begin_order(organizer, "household")
     tab.type("Meals for their household", "3")
@@ -321,7 +305,7 @@ test "from a free evening, the request is offered while an evening with a price 
   play(() => {
     organizer = open_kitchen()
     _ = add_household(organizer)
-    set_price(organizer, 1, 0)
+    set_price(organizer, 1, price: 0)
     tab = begin_order(organizer, "household")
     expect not tab.has_text(css("dialog"), "Meals to be covered")
     tab.click("Wed, Mar 3 · $7.50 a meal")
@@ -338,7 +322,7 @@ test "the organizer is told of each new price in turn, and of a ticked evening t
     _ = add_household(organizer)
     tab = begin_order(organizer, "household")
     tab.click("Tick them all")
-    for day in 1..=2 { set_price(organizer, day, 9) }
+    for day in 1..=2 { set_price(organizer, day, price: 9) }
     organizer.send(Server.calling_off.call_off(march(3)))
     wait(5s)
     for refusal in ["March 1: The price", "March 2: The price", "March 3: The kitchen isn't"] {
@@ -385,7 +369,7 @@ test "a refusal names the earliest evening that can't take the order, however th
           if obstacle is :called_off { order(neighbor, day, meals: 1) }
           organizer.send(Server.calling_off.call_off(march(day)))
         }
-        :new_price => set_price(organizer, day, 9)
+        :new_price => set_price(organizer, day, price: 9)
         :has_order => organizer.send(entering(h, day, meals: 1))
       }
 

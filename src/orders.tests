@@ -1,7 +1,9 @@
 import tasks
 import test_tabs { css }
 import server/scenarios { anonymous, kill, start, wait }
-import ./helpers { give_and_pay, joined, march, open_kitchen, order, ordering, usual_plan }
+import ./helpers {
+  give_and_pay, joined, march, open_kitchen, order, ordering, set_price, usual_plan,
+}
 import ./main { play }
 import ./rows { Plan }
 import ./office
@@ -55,13 +57,12 @@ test "an order can't be placed, changed or canceled once orders have closed" {
 
 test "nobody orders at a price that they haven't seen, and an order fixes the price" {
   play(() => {
-    (organizer, ali, dearer) = (open_kitchen(), joined("ali"), Plan { ..usual_plan(), price: 9 })
-    _ = organizer.send(Server.planning.change(march(1), Edit.of(usual_plan(), dearer)))
+    (organizer, ali) = (open_kitchen(), joined("ali"))
+    set_price(organizer, 1, price: 9)
     expect order(ali, 1, meals: 4) fails e and e.message.contains("price has changed")
 
     order(ali, 2, meals: 4)
-    expect organizer.send(Server.planning.change(march(2), Edit.of(usual_plan(), dearer))) fails e
-      and e.message.contains("old price")
+    expect set_price(organizer, 2, price: 9) fails e and e.message.contains("old price")
     smaller = Plan { ..usual_plan(), capacity: 3 }
     expect organizer.send(Server.planning.change(march(2), Edit.of(usual_plan(), smaller))) fails e
       and e.message == "Families have already ordered 4."

@@ -3,13 +3,11 @@ import tasks
 import test_tabs { BrowserTab, css }
 import server/scenarios { TestClient, wait }
 import ./helpers {
-  add_household, entering, entering_late, give_and_pay, id_of, invited, joined, line_of, march,
-  open_kitchen, order, sign_in_by_form,
+  add_household, entering, entering_late, give_and_pay, id_of, invited, joined, lower, march,
+  open_kitchen, order, rename, sign_in_by_form,
 }
 import ./main { play }
-import ./office
 import ./planning
-import ./rows { MealsOrNone }
 
 with scenarios
 
@@ -72,17 +70,13 @@ test "two packers who tick the same bag at once don't undo each other" {
 
 // ## An order that's lowered while it's being packed
 
-// March 1 has closed, and Ali's order is the only one. Returns the organizer and a packer.
-fn one_bag(meals: Int) -> (TestClient, TestClient) {
+// March 1 has closed, and Ali's order is the only one. Returns the organizer, a packer and Ali's
+// id.
+fn one_bag(meals: Int) -> (TestClient, TestClient, Text) {
   organizer = open_kitchen()
   order(joined("ali"), 1, meals)
   organizer.send(Server.planning.close(march(1)))
-  (organizer, invited("pat", :packer).0)
-}
-
-fn lower_by_one(organizer: TestClient) {
-  line = copy organizer.send(Server.office.report(march(1))).lines[0]
-  organizer.send(Server.office.lower_order(march(1), Seen.of(line), line.meals - 1))
+  (organizer, invited("pat", :packer).0, id_of(organizer, "ali"))
 }
 
 fn saved_bag(packer: TestClient) -> Bag {
@@ -91,11 +85,11 @@ fn saved_bag(packer: TestClient) -> Bag {
 
 test "a tick for five meals doesn't count once the order is for four" with test_tabs {
   play(() => {
-    (organizer, packer) = one_bag(meals: 5)
+    (organizer, packer, ali) = one_bag(meals: 5)
     tab = packer.open_tab("/packing")
     tab.set_network(:late_request(5s))
     tab.click("Packed: ali")
-    lower_by_one(organizer)
+    lower(organizer, ali, 1, meals: 4)
     wait(30s)
     expect not saved_bag(packer).is_packed and not tab.is_checked("Packed: ali")
     expect tab.screen().contains("has been lowered")
@@ -109,18 +103,19 @@ test "a bag that's ticked as packed has as many meals as its order" (steps: [Ste
     with test_tabs {
   set_time_limit(2m)
   play(() => {
-    (organizer, packer) = one_bag(meals: 10)
+    (organizer, packer, ali) = one_bag(meals: 10)
     tab = packer.open_tab("/packing")
     tab.set_network(:late_request(2s))
-    var last_read = 10, in_bag = 0
+    var meals = 10, last_read = 10, in_bag = 0
     for step in steps {
-      if step is :lower | :lower_and_press { lower_by_one(organizer) }
+      if step is not :press { meals -= 1 }
+      if step is :lower | :lower_and_press { lower(organizer, ali, 1, meals) }
       if step is not :lower {
         in_bag = last_read
         tab.click("Packed: ali")
       }
 
-      if step is :press_and_lower { lower_by_one(organizer) }
+      if step is :press_and_lower { lower(organizer, ali, 1, meals) }
       wait(20s)
       bag = saved_bag(packer)
       expect not bag.is_packed or bag.meals == in_bag
@@ -151,11 +146,6 @@ fn two_bags() -> (TestClient, TestClient, BrowserTab) {
   (organizer, packer, tab)
 }
 
-fn lower_ali(organizer: TestClient, meals: MealsOrNone) {
-  line = line_of(organizer, id_of(organizer, "ali"), 1)
-  organizer.send(Server.office.lower_order(march(1), Seen.of(line), meals))
-}
-
 // Ticks a bag as packed. Returns true if that's saved with no message, and false if it's refused
 // with one.
 fn tick(tab: BrowserTab, witness: TestClient, name: Str) -> Bool {
@@ -172,7 +162,7 @@ test "a packer is stopped once at a bag that was lowered while a search hid it" 
   play(() => {
     (organizer, packer, tab) = two_bags()
     tab.type("Search", "zaid")
-    lower_ali(organizer, 2)
+    lower(organizer, id_of(organizer, "ali"), 1, meals: 2)
     expect tick(tab, packer, "zaid")
     tab.type("Search", "ali")
     expect not tick(tab, packer, "ali")
@@ -184,7 +174,7 @@ test "they're stopped once after a reload too, or after ticking another bag 11 m
     with test_tabs {
   play(() => {
     (organizer, packer, tab) = two_bags()
-    lower_ali(organizer, 2)
+    lower(organizer, id_of(organizer, "ali"), 1, meals: 2)
     if each(true, false) {
       wait(11m)
       expect tick(tab, packer, "zaid")
@@ -200,7 +190,7 @@ test "they're stopped once after a reload too, or after ticking another bag 11 m
 test "a packer who first opens the list after the lowering is told nothing" with test_tabs {
   play(() => {
     ((organizer, _, _), (other, _)) = (two_bags(), invited("quinn", :packer))
-    lower_ali(organizer, 2)
+    lower(organizer, id_of(organizer, "ali"), 1, meals: 2)
     expect tick(other.open_tab("/packing"), other, "ali")
   })
 }
@@ -209,7 +199,7 @@ test "nor are they told in the tab where the first packer saw it, who still is" 
   play(() => {
     ((organizer, _, tab), _) = (two_bags(), invited("quinn", :packer))
     tab.click("Bill")
-    lower_ali(organizer, 2)
+    lower(organizer, id_of(organizer, "ali"), 1, meals: 2)
     for (name, is_saved) in [("quinn", true), ("pat", false)] {
       sign_in_again(tab, name)
       tab.click("Packing")
@@ -227,13 +217,12 @@ test "a count from before closing stops a packer only if it was still on the scr
     order(joined("ali"), 1, meals: 5)
     order(joined("zaid"), 1, meals: 3)
     tab = packer.open_tab("/packing")
-    line = line_of(organizer, id_of(organizer, "zaid"), 1)
-    organizer.send(Server.office.lower_order(march(1), Seen.of(line), 1))
+    lower(organizer, id_of(organizer, "zaid"), 1, meals: 1)
     wait(3s)
     if has_left { tab.click("Bill") }
     tab.set_network(:offline, optional: true)
     organizer.send(Server.planning.close(march(1)))
-    lower_ali(organizer, 2)
+    lower(organizer, id_of(organizer, "ali"), 1, meals: 2)
     tab.set_network(:ok)
     wait(1m)
     if has_left { tab.click("Packing") }
@@ -249,7 +238,7 @@ test "a packer is told once, and their next tick works, whatever goes wrong with
   play(() => {
     ((organizer, packer, tab), trouble) = (two_bags(), each(Trouble.all))
     tab.set_storage_full(trouble is :storage_full)
-    lower_ali(organizer, 3)
+    lower(organizer, id_of(organizer, "ali"), 1, meals: 3)
     wait(3s)
     match trouble {
       :stale | :leaves => tab.set_network(:late_request(2s))
@@ -264,7 +253,7 @@ test "a packer is told once, and their next tick works, whatever goes wrong with
     }
 
     tab.click("Packed: ali")
-    if trouble is :stale { lower_ali(organizer, 2) }
+    if trouble is :stale { lower(organizer, id_of(organizer, "ali"), 1, meals: 2) }
     if trouble is :leaves { tab.click("Bill") }
     wait(20s)
     expect tab.screen().contains("That order has been lowered") and not saved_bag(packer).is_packed
@@ -289,7 +278,7 @@ type Doing =
   | linger
   | sign_out
 
-type Lowering = kept | lowered | taken_again
+type Fate = kept | lowered | taken_again
 
 fn sign_in_again(tab: BrowserTab, name: Str) {
   tab.click("Your account")
@@ -323,19 +312,19 @@ fn count_shown(tab: BrowserTab) -> Int {
 
 // `most_read` is taken from the screen, and is the highest count there since they were last told.
 test "a tick is refused just if the tab has shown more, whatever was done in it" (
-  rounds: [(Doing, Lowering, Doing, Bool); 4],
+  rounds: [(Doing, Fate, Doing, Bool); 4],
 ) with test_tabs {
   set_time_limit(3m)
   play(() => {
     (organizer, _, tab) = two_bags()
     var meals = 5, most_read = 5
-    for round, (before, lowering, after, is_ticking) in rounds {
+    for round, (before, fate, after, is_ticking) in rounds {
       do_in(tab, before)
       most_read = max(most_read, count_shown(tab))
-      if lowering is not :kept { meals -= 1 }
-      if lowering is :lowered { lower_ali(organizer, meals) }
-      if lowering is :taken_again {
-        lower_ali(organizer, 0)
+      if fate is not :kept { meals -= 1 }
+      if fate is :lowered { lower(organizer, id_of(organizer, "ali"), 1, meals) }
+      if fate is :taken_again {
+        lower(organizer, id_of(organizer, "ali"), 1, meals: 0)
         wait(3s)
         organizer.send(entering_late(id_of(organizer, "ali"), 1, meals))
       }
@@ -360,10 +349,6 @@ test "a tick is refused just if the tab has shown more, whatever was done in it"
 }
 
 // ## Long names
-
-fn rename(account: TestClient, name: Text) {
-  _ = account.send(Server.account.rename(Edit.of(account.send(Server.account.me()).name, name)))
-}
 
 // Each row has to be within the window's width, with nothing in it cut off or to be scrolled to.
 fn expect_rows_to_fit(tab: BrowserTab, width: Int, rows: Int) {

@@ -4,14 +4,13 @@ import test_tabs { css, open_tab }
 import server/scenarios { TestClient, anonymous, checkpoint, stored_rows, wait }
 import ./helpers {
   covered, give_and_pay, id_of, invited, joined, mailed_code, march, open_kitchen, order, ordering,
-  owed, signed_in,
+  owed, pay, signed_in,
 }
 import ./ledger
 import ./main { play }
 import ./office
 import ./people
 import ./reset
-import ./rows { Money }
 
 test "an organizer invites another, demotes them, and disables them" with scenarios, test_tabs {
   play(() => {
@@ -150,7 +149,7 @@ test "withdrawing an invitation doesn't lose a payment that was recorded for it"
   play(() => {
     organizer = signed_in("admin")
     (id, _) = invite_ann(organizer)
-    organizer.send(Server.ledger.record_payment(id, Seen.of(Money(0)), 20))
+    pay(organizer, id, 20)
     expect organizer.send(Server.people.withdraw(id)) fails e and e.message.contains("payment")
     expect organizer.send(Server.ledger.balances()).map(it => it.paid) == [20]
 

@@ -6,7 +6,7 @@ import server/scenarios { Reply, TestClient, anonymous }
 import server/two_worlds
 import ./helpers {
   add_household, covered, entering, entering_late, give, give_and_pay, invited, joined, line_of,
-  march, moving_into, open_kitchen, order, ordering, reentering, used_in_book,
+  lowering, march, moving_into, open_kitchen, order, ordering, reentering, used_in_book,
 }
 import ./households { Details }
 import ./order_taking
@@ -147,7 +147,7 @@ fn live_out_the_evening(
   organizer.send(Server.gift_book.confirm(late_gift))
   look_around(outsiders)
   for line in organizer.send(Server.office.report(march(1))).lines.filter(it => it.meals == 3) {
-    organizer.send(Server.office.lower_order(march(1), Seen.of(line), 2))
+    organizer.send(lowering(line, 1, meals: 2))
     look_around(outsiders)
     bill = organizer.send(Server.ledger.bill(line.household))
     if bill.owed > 0 {
