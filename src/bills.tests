@@ -3,7 +3,9 @@ import tasks
 import test_tabs { css }
 import server/scenarios { TestClient, wait }
 import ./calling_off
-import ./helpers { give_and_pay, invited, joined, march, open_kitchen, order, pay }
+import ./helpers {
+  give_and_pay, invited, joined, march, open_kitchen, order, pay, wait_for_closing,
+}
 import ./ledger
 import ./main { play }
 import ./planning
@@ -27,7 +29,7 @@ test "a family owes for the meals that weren't covered, on the evenings that hav
     (organizer, ali, ali_id) = three_evenings()
     expect ali.send(Server.bills.mine()).owed == 22.50
     pay(organizer, ali_id, 20)
-    wait(56h)
+    wait_for_closing(day: 3)
     bill = ali.send(Server.bills.mine())
     expect bill.charges.map(it => it.amount) == [22.50, 0, 22.50] and bill.owed == 25
   })

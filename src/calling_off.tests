@@ -4,7 +4,7 @@ import test_tabs { BrowserTab, css }
 import server/scenarios { TestClient, wait }
 import ./helpers {
   covered, give_and_pay, id_of, invited, joined, lower, march, open_kitchen, order, owed,
-  set_time_zone, used, used_in_book,
+  set_time_zone, used, used_in_book, wait_for_closing, wait_until,
 }
 import ./main { play }
 import ./orders { Choice }
@@ -19,12 +19,12 @@ test "calling an evening off frees just the gifts that it used, for the next one
     (organizer, ali, giver) = (open_kitchen(), joined("ali"), joined("giver"))
     for meals in [3, 4] { give_and_pay(giver, organizer, 1, meals) }
     for day in 1..=3 { order(ali, day, meals: 2, asked: 2) }
-    wait(32h)
+    wait_for_closing(day: 2)
     expect used(giver) == [3, 1]
     organizer.send(Server.calling_off.call_off(march(2)))
     expect used(giver) == [2, 0] and (covered(ali, 1), covered(ali, 2)) == (2, 0)
     expect order(giver, 2, meals: 1) fails e and e.message.contains("called off")
-    wait(24h)
+    wait_for_closing(day: 3)
     expect used(giver) == [3, 1] and covered(ali, 3) == 2
   })
 }
@@ -101,7 +101,8 @@ test "an evening can't be brought back from its midnight on" {
     give_and_pay(giver, organizer, 1, meals: 2)
     order(ali, 1, meals: 4, asked: 2)
     organizer.send(Server.calling_off.call_off(march(1)))
-    wait(each(20h, 72h))
+    (hour, day) = each((24, 1), (4, 4))
+    wait_until(hour, day: day)
     expect organizer.send(Server.calling_off.bring_back(march(1))) fails e
       and e.message.contains("midnight")
     expect owed(ali) == 0 and used(giver) == [0]
@@ -113,7 +114,7 @@ test "nor can it in a time zone where that midnight is still to come" {
     (organizer, ali) = (open_kitchen(), joined("ali"))
     order(ali, 1, meals: 4)
     organizer.send(Server.calling_off.call_off(march(1)))
-    wait(21h)
+    wait_until(1, day: 2)
     set_time_zone(organizer, "America/Los_Angeles")
     expect organizer.send(Server.calling_off.bring_back(march(1))) fails e
       and e.message.contains("midnight")
@@ -127,7 +128,7 @@ test "a family can cancel while an evening is called off, and is held to it once
     choice = Choice { meals: 4, asked: 2 }
     give_and_pay(joined("giver"), organizer, 1, meals: 2)
     for family in [copy ali, copy bashir] { order(family, 1, meals: 4, asked: 2) }
-    wait(9h)
+    wait_until(13)
     expect (covered(ali, 1), covered(bashir, 1)) == (1, 1)
     organizer.send(Server.calling_off.call_off(march(1)))
     changing = Server.orders.change(march(1), Edit.of(choice, Choice { meals: 2 }))
@@ -135,7 +136,7 @@ test "a family can cancel while an evening is called off, and is held to it once
     bashir.send(Server.orders.cancel(march(1), Seen.of(choice)))
     expect order(bashir, 1, meals: 1) fails e and e.message.contains("called off")
 
-    wait(1h)
+    wait_until(14)
     organizer.send(Server.calling_off.bring_back(march(1)))
     expect covered(ali, 1) == 2 and (owed(ali), owed(bashir)) == (15, 0)
     expect ali.send(Server.orders.cancel(march(1), Seen.of(choice))) fails e
@@ -149,7 +150,7 @@ test "the page offers canceling and bringing back until that midnight, and no lo
     (organizer, ali, bashir) = (open_kitchen(), joined("ali"), joined("bashir"))
     for family in [copy ali, copy bashir] { order(family, 1, meals: 4) }
     organizer.send(Server.calling_off.call_off(march(1)))
-    wait(19h)
+    wait_until(23)
     tab = ali.open_tab("/evenings/2027-03-01")
     expect tab.has_text(css(".order"), "unless you cancel it") and not tab.is_visible("Change")
     tab.click("Cancel order")
@@ -157,7 +158,7 @@ test "the page offers canceling and bringing back until that midnight, and no lo
     expect tab.is_visible("This evening has been called off.")
     tab.close()
 
-    wait(1h)
+    wait_until(24)
     late = bashir.open_tab("/evenings/2027-03-01")
     expect late.has_text(css(".order"), "nothing to pay") and not late.is_visible("Cancel order")
     office = organizer.open_tab("/kitchen/evenings/2027-03-01")
@@ -175,7 +176,7 @@ fn last_minute() -> (TestClient, TestClient, TestClient) {
   give_and_pay(joined("giver"), organizer, 1, meals: 2)
   order(a, 1, meals: 2, asked: 2)
   order(b, 1, meals: 4)
-  wait(19h + 59m)
+  wait_until(23, 59)
   (organizer, a, b)
 }
 
@@ -191,7 +192,7 @@ test "an evening with a packed bag can be called off until its midnight, wheneve
     ((organizer, a, b), is_midnight) = (last_minute(), each(false, true))
     organizer.send(Server.packing.set_packed((march(1), id_of(organizer, "a")), Seen.of(2), true))
     tab = ask_to_call_off(organizer)
-    if is_midnight { wait(1m) }
+    if is_midnight { wait_until(24) }
     tab.click("Call it off")
     expect tab.screen().contains("is ticked as packed") == is_midnight
     expect (covered(a, 1), owed(b), used_in_book(organizer)[0])
@@ -203,7 +204,7 @@ test "the next morning, the question says what calling off an evening with no ti
     with test_tabs {
   play(() => {
     (organizer, _, b) = last_minute()
-    wait(9h + 1m)
+    wait_until(9, day: 2)
     tab = ask_to_call_off(organizer)
     warning =
       "This can't be undone. It clears $30.00 from the bills, and 2 gift meals will be used again."
@@ -223,7 +224,7 @@ test "an evening that's over is only called off from a question that said what i
     (organizer, _, b) = last_minute()
     tab = ask_to_call_off(organizer)
     expect not tab.has_text(css("dialog"), "can't be undone")
-    wait(1m)
+    wait_until(24)
     tab.click("Call it off")
     expect tab.screen().contains("Press Call off again") and owed(b) == 30
 
@@ -244,7 +245,7 @@ test "an evening that's over is only called off from a question that said what i
 test "if a tick and calling off come together after midnight, just one of them is saved" {
   play(() => {
     (organizer, a, _) = last_minute()
-    wait(1m)
+    wait_until(24)
     key = (march(1), id_of(organizer, "a"))
     first = each(0, 1)
     statuses = tasks.map_index(2, i => if i == first {

@@ -1,6 +1,6 @@
 import test_tabs { css }
 import server/scenarios { wait }
-import ./helpers { joined, open_kitchen, set_up_kitchen }
+import ./helpers { joined, open_kitchen, set_up_kitchen, wait_until }
 import ./main { play }
 
 with scenarios, test_tabs
@@ -44,7 +44,7 @@ test "the banner has tonight's facts, and follows the clock" {
       "Pickup from 5:00 PM · The side door, 48 Cedar Street",
     ]
     tab.hide()
-    wait(8h)
+    wait_until(12)
     tab.show()
     expect tab.texts(css(".evening .badge")) == ["Orders closed", "Order", "Order"]
   })

@@ -6,6 +6,7 @@ import ./gift_book
 import ./gifts
 import ./helpers {
   covered, give_and_pay, joined, march, open_kitchen, order, ordering, owed, set_price, used,
+  wait_until,
 }
 import ./main { play }
 import ./orders
@@ -20,7 +21,7 @@ test "a free evening leaves the gifts for the next one, and nobody is short on i
     give_and_pay(giver, organizer, 1, meals: 3)
     ali.send(ordering(2, meals: 3, asked: 3, price: 0))
     order(ali, 3, meals: 3, asked: 3)
-    wait(33h)
+    wait_until(13, day: 2)
     expect used(giver) == [0]
     for (client, path) in [(copy organizer, "/kitchen/evenings"), (copy ali, "/evenings")] {
       tab = client.open_tab("{path}/2027-03-02")
@@ -28,7 +29,7 @@ test "a free evening leaves the gifts for the next one, and nobody is short on i
       tab.close()
     }
 
-    wait(24h)
+    wait_until(13, day: 3)
     expect covered(ali, 3) == 3 and owed(ali) == 0
   })
 }
@@ -51,7 +52,7 @@ test "a gift in person is for the next evening that has a price, if there is one
   play(() => {
     organizer = open_kitchen()
     set_price(organizer, 2, price: 0)
-    wait(24h)
+    wait_until(4, day: 2)
     organizer.send(Server.gift_book.record("Collection box", 2))
     expect organizer.send(Server.gift_book.list()).map(it => "{it.evening} {it.amount}")
       == ["2027-03-03 15.00"]

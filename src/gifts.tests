@@ -4,7 +4,7 @@ import server/scenarios { wait }
 import ./gift_book
 import ./helpers {
   give, give_and_pay, invited, joined, lower_by_form, march, open_kitchen, order, owed,
-  used_in_book,
+  used_in_book, wait_until,
 }
 import ./main { play }
 import ./planning
@@ -53,16 +53,16 @@ test "nobody but the organizer confirms a gift, and nobody takes back another's"
 test "one can give for tonight after orders close, but not for last night" {
   play(() => {
     (organizer, ali) = (open_kitchen(), joined("ali"))
-    wait(12h)
+    wait_until(16)
     _ = give(ali, 1, meals: 2)
-    wait(12h)
+    wait_until(4, day: 2)
     expect give(ali, 1, meals: 2) fails e and e.message.contains("too late")
 
     organizer.send(Server.gift_book.record("Collection box", 5))
     entries = organizer.send(Server.gift_book.list())
     expect entries.map(it => "{it.giver} {it.evening} {it.is_confirmed}")
       == ["ali 2027-03-01 false", "Collection box (in person) 2027-03-02 true"]
-    wait(48h)
+    wait_until(4, day: 4)
     expect organizer.send(Server.gift_book.record("Collection box", 5)) fails e
       and e.message.contains("no evening left")
   })
@@ -168,7 +168,7 @@ test "only the organizer lowers a gift in person, down to what's used, and later
     organizer.send(Server.gift_book.record("Idris", 10))
     give_and_pay(b, organizer, 1, meals: 5)
     order(a, 1, meals: 3, asked: 3)
-    wait(9h)
+    wait_until(13)
     ids = organizer.send(Server.gift_book.list()).map(gift => copy gift.id)
     for user in [copy b, copy packer] {
       for id in ids {
@@ -182,7 +182,7 @@ test "only the organizer lowers a gift in person, down to what's used, and later
       and e.message.contains("3 have been used")
     organizer.send(Server.gift_book.lower(ids[0], 3))
     order(a, 2, meals: 2, asked: 2)
-    wait(24h)
+    wait_until(13, day: 2)
     expect used_in_book(organizer) == [3, 2] and owed(a) == 0
   })
 }
@@ -211,7 +211,7 @@ test "a gift of 500 that should have been 50 is put right, though one meal has b
   play(() => {
     (organizer, a) = (open_kitchen(), joined("a"))
     order(a, 1, meals: 2, asked: 1)
-    wait(9h)
+    wait_until(13)
     organizer.send(Server.gift_book.record("Idris", 500))
     office = organizer.open_tab("/kitchen/gifts")
     expect office.texts(css("tbody tr > :is(:nth-child(4), :nth-child(5))"))

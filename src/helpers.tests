@@ -7,7 +7,7 @@ import calls { Edit, ExportCall, Seen }
 import test_tabs { BrowserTab, css }
 import time
 import server/scenarios {
-  Checkpoint, Reply, TestClient, anonymous, as_user, becomes_true, checkpoint, last_as_reply,
+  Checkpoint, Reply, TestClient, anonymous, as_user, becomes_true, checkpoint, last_as_reply, wait,
 }
 import ../share/joining { anyone_may_join }
 import ./account
@@ -34,6 +34,18 @@ pub fn march(day: Int) -> time.Date { time.Date.of(2027, 3, day) else panic("tha
 
 pub fn at(hour: Int) -> time.TimeOfDay {
   time.TimeOfDay.of(hour, 0, 0) else panic("that's an hour")
+}
+
+// Waits until this time on that day of March, in New York, which is five hours behind UTC. Hour 24
+// is the midnight that ends the day.
+pub fn wait_until(hour: Int, minute: Int = 0, day: Int = 1) {
+  wait(march(day).at(at(5)) + 1h * hour + 1m * minute - Clock.now())
+}
+
+// Waits until that day's noon, and then a moment for the job that closes its evening.
+pub fn wait_for_closing(day: Int) {
+  wait_until(12, day: day)
+  wait(100ms)
 }
 
 // ## People

@@ -4,9 +4,9 @@ import test_tabs { BrowserTab, css }
 import server/scenarios { TestClient, wait }
 import ./calling_off
 import ./helpers {
-  add_household, at, begin_order, covered, entering_late, family_named, give, give_and_pay, invited,
+  add_household, begin_order, covered, entering_late, family_named, give, give_and_pay, invited,
   joined, line_of, lowering, march, mark, open_kitchen, order, ordering, owed, owed_by, reentering,
-  set_price, used, used_in_book,
+  set_price, used, used_in_book, wait_until,
 }
 import ./main { play }
 import ./office { OrderLine }
@@ -15,11 +15,6 @@ import ./rows { Money, Plan, Price }
 import ./people
 
 with scenarios
-
-// Waits until this time on March 1, by the kitchen's clock, which is five hours behind UTC.
-fn wait_until(hour: Int, minute: Int = 0) {
-  wait(march(1).at(at(5)) + 1h * hour + 1m * minute - Clock.now())
-}
 
 fn ordered(organizer: TestClient) -> Int {
   organizer.send(Server.office.report(march(1))).summary.ordered

@@ -5,6 +5,7 @@ import server/scenarios { TestClient, kill, start, wait }
 import ./gift_book
 import ./helpers {
   at, covered, give, give_and_pay, joined, march, open_kitchen, order, used, usual_plan,
+  wait_for_closing, wait_until,
 }
 import ./main { play }
 import ./rows { Order, Plan }
@@ -24,9 +25,9 @@ test "when orders close, each household gets one meal before any gets a second" 
     order(ali, 1, meals: 5, asked: 5)
     order(bashir, 1, meals: 2, asked: 1)
     order(dawud, 1, meals: 3, asked: 3)
-    wait(7h)
+    wait_until(11)
     expect covered(ali, 1) == 0 and used(giver) == [0]
-    wait(1h)
+    wait_for_closing(day: 1)
     expect (covered(ali, 1), covered(bashir, 1), covered(dawud, 1)) == (2, 1, 1)
     expect used(giver) == [4]
   })
@@ -42,11 +43,11 @@ test "gifts go oldest first, once confirmed and from their own evening on, and t
       order(ali, day, meals: 4, asked: if day == 2 { 1 } else { 3 })
     }
 
-    wait(8h)
+    wait_for_closing(day: 1)
     expect used(giver) == [0, 0, 2, 1]
-    wait(24h)
+    wait_for_closing(day: 2)
     expect used(giver) == [0, 0, 2, 2]
-    wait(24h)
+    wait_for_closing(day: 3)
     expect used(giver) == [0, 2, 2, 3]
     expect organizer.send(Server.gift_book.undo_confirming(newer)) fails e
       and e.message.contains("has been used")
@@ -63,7 +64,7 @@ test "a household that went without goes first on the next evening" {
       order(ali, day, meals: 2, asked: 2)
     }
 
-    wait(56h)
+    wait_for_closing(day: 3)
     expect [1, 2, 3].map(day => covered(bashir, day)) == [1, 0, 1]
     expect [1, 2, 3].map(day => covered(ali, day)) == [0, 1, 0]
   })
@@ -90,12 +91,12 @@ test "a gift that's confirmed after orders close still helps that night, but not
     (organizer, ali, giver) = (open_kitchen(), joined("ali"), joined("giver"))
     order(ali, 1, meals: 4, asked: 4)
     (first, second) = (give(giver, 1, meals: 1), give(giver, 1, meals: 1))
-    wait(14h)
+    wait_until(18)
     organizer.send(Server.gift_book.confirm(first))
     expect covered(ali, 1) == 1
     organizer.send(Server.gift_book.record("Collection box", 2))
     expect covered(ali, 1) == 3
-    wait(7h)
+    wait_until(1, day: 2)
     organizer.send(Server.gift_book.confirm(second))
     expect covered(ali, 1) == 3 and used(giver) == [1, 0]
   })
@@ -108,7 +109,7 @@ test "evenings that fell due while the server was down are matched in order" {
     order(bashir, 2, meals: 2, asked: 2)
     order(ali, 1, meals: 2, asked: 2)
     kill()
-    wait(34h)
+    wait_until(14, day: 2)
     start([])
     wait(1m)
     expect (covered(ali, 1), covered(bashir, 2)) == (2, 1) and used(giver) == [3]

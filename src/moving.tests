@@ -4,7 +4,7 @@ import test_tabs { css }
 import server/scenarios { TestClient, kill, start, stored_rows, wait }
 import ./helpers {
   add_household, covered, entering, family_named, give_and_pay, id_of, invited, joined, line_of,
-  march, moving_into, open_kitchen, order, ordering, owed, pay, used,
+  march, moving_into, open_kitchen, order, ordering, owed, pay, used, wait_for_closing, wait_until,
 }
 import ./ledger
 import ./main { play }
@@ -26,7 +26,7 @@ test "an account takes over a household's orders, cover, ticks, marks, payments 
     organizer.send(entering(h, 2, meals: 1, asked: 1))
     wait(1s)
     order(b, 2, meals: 1, asked: 1)
-    wait(14h)
+    wait_until(18)
     organizer.send(Server.packing.set_collected((march(1), h), true))
     pay(organizer, h, 5)
     placed_at = line_of(organizer, h, 1).placed_at
@@ -68,7 +68,7 @@ test "an account takes over a household's orders, cover, ticks, marks, payments 
     expect bags.map(bag => "{bag.name} {bag.is_collected}") == ["Family A true"]
 
     give_and_pay(giver, organizer, 2, meals: 1)
-    wait(18h)
+    wait_for_closing(day: 2)
     expect covered(b, 2) == 1 and owed(a) == 17.50
   })
 }
@@ -82,7 +82,7 @@ test "a moved order keeps its place in line" {
     wait(1s)
     order(b, 1, meals: 1, asked: 1)
     organizer.send(moving_into(h, id))
-    wait(8h)
+    wait_for_closing(day: 1)
     expect (covered(a, 1), covered(b, 1)) == (1, 0)
   })
 }
@@ -127,7 +127,7 @@ test "a disabled household can be moved into an invitation, and the two's paymen
     (h, ann) = (add_household(organizer), id_of(organizer, "ann"))
     organizer.send(entering(h, 1, meals: 4))
     organizer.send(entering(ann, 2, meals: 2))
-    wait(33h)
+    wait_until(13, day: 2)
     for (id, amount) in [(h, Money(20)), (ann, Money(1)), (h, Money(-3))] {
       pay(organizer, id, amount)
     }

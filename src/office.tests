@@ -3,7 +3,7 @@ import test_tabs { css }
 import server/scenarios { TestClient, wait }
 import ./helpers {
   give, give_and_pay, id_of, invited, joined, lower, lower_by_form, lowering, march, open_kitchen,
-  order, owed,
+  order, owed, wait_until,
 }
 import ./main { play }
 import ./orders { Choice }
@@ -97,7 +97,7 @@ test "the organizer can lower an order after closing, but not raise it or undo i
 test "the schedule hides past evenings until they're asked for" with test_tabs {
   play(() => {
     organizer = short_evening()
-    wait(24h)
+    wait_until(4, day: 2)
     tab = organizer.open_tab("/kitchen/evenings")
     expect tab.texts(css("tbody a")) == ["Tue, Mar 2", "Wed, Mar 3"]
     tab.click("Show past evenings")

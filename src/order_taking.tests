@@ -6,7 +6,7 @@ import ./calling_off
 import ./helpers {
   add_household, begin_order, entering, family_named, give_and_pay, id_of, invited, joined, line_of,
   lower, march, mark, open_kitchen, order, ordering, owed_by, pay, reentering, set_price,
-  usual_plan,
+  usual_plan, wait_for_closing, wait_until,
 }
 import ./ledger
 import ./main { play }
@@ -81,7 +81,7 @@ test "a family's limits and its closing time apply to the organizer" {
       expect organizer.send(call) fails e and e.message.contains(reason)
     }
 
-    wait(8h)
+    wait_until(12)
     expect organizer.send(entering(b, 1, meals: 1)) fails e and e.message.contains("have closed")
   })
 }
@@ -133,7 +133,7 @@ test "disabling a household cancels its open orders, and it can't be removed whi
     h = add_household(organizer)
     give_and_pay(joined("giver"), organizer, 1, meals: 2)
     for day in 1..=2 { organizer.send(entering(h, day, meals: 2, asked: 2)) }
-    wait(9h)
+    wait_until(13)
     organizer.send(Server.people.set_disabled(h, true))
     expect line_of(organizer, h, 1).covered == 2
     expect organizer.send(Server.office.report(march(2))).summary.ordered == 0
@@ -160,7 +160,7 @@ test "an order that the organizer raises keeps its place in line, and is shared 
     order(b, 1, meals: 2, asked: 2)
     wait(1s)
     organizer.send(reentering(organizer, h, 1, meals: 4, asked: 3))
-    wait(8h)
+    wait_for_closing(day: 1)
 
     expect organizer.send(Server.ledger.balances()).map(it => "{it.name} {it.covered} {it.owed}")
       == ["a 1 15.00", "b 1 7.50", "Household H 2 15.00"]
@@ -198,7 +198,7 @@ test "the organizer's change is refused if the family has changed the order, or 
     expect line_of(organizer, id, 1) is OrderLine { meals: 4, asked: 1, by_organizer: true, .. }
 
     tab.click("Change Family A's order")
-    wait(8h)
+    wait_until(12)
     save_meals(tab, 5)
     expect tab.has_text(css("dialog"), "have closed") and line_of(organizer, id, 1).meals == 4
     tab.click("Leave it as it was")

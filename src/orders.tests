@@ -2,7 +2,7 @@ import tasks
 import test_tabs { css }
 import server/scenarios { anonymous, kill, start, wait }
 import ./helpers {
-  give_and_pay, joined, march, open_kitchen, order, ordering, set_price, usual_plan,
+  give_and_pay, joined, march, open_kitchen, order, ordering, set_price, usual_plan, wait_until,
 }
 import ./main { play }
 import ./rows { Plan }
@@ -46,7 +46,8 @@ test "an order can't be placed, changed or canceled once orders have closed" {
   play(() => {
     (_, ali, choice) = (open_kitchen(), joined("ali"), Choice { meals: 4 })
     order(ali, 1, meals: 4)
-    wait(each(8h, 30h))
+    (hour, day) = each((12, 1), (10, 2))
+    wait_until(hour, day: day)
     changing = Server.orders.change(march(1), Edit.of(choice, Choice { meals: 4, asked: 4 }))
     expect ali.send(changing) fails e and e.message.contains("have closed")
     expect ali.send(Server.orders.cancel(march(1), Seen.of(choice))) fails e

@@ -4,7 +4,7 @@ import test_tabs { css, open_tab }
 import server/scenarios { TestClient, anonymous, checkpoint, stored_rows, wait }
 import ./helpers {
   covered, give_and_pay, id_of, invited, joined, mailed_code, march, open_kitchen, order, ordering,
-  owed, pay, signed_in,
+  owed, pay, signed_in, wait_for_closing, wait_until,
 }
 import ./ledger
 import ./main { play }
@@ -68,13 +68,13 @@ test "a disabled account's open order takes no gifts, and enabling doesn't resto
     give_and_pay(joined("giver"), organizer, 1, meals: 6)
     order(bashir, 1, meals: 2, asked: 2)
     for family in [copy ali, copy bashir] { order(family, 2, meals: 4, asked: 4) }
-    wait(9h)
+    wait_until(13)
     organizer.send(Server.people.set_disabled(bashir_id, true))
-    wait(1h)
+    wait_until(14)
     organizer.send(Server.people.set_disabled(bashir_id, false))
     expect covered(signed_in("bashir"), 1) == 2
     expect organizer.send(Server.office.report(march(2))).summary.ordered == 4
-    wait(22h)
+    wait_for_closing(day: 2)
     expect covered(ali, 2) == 4 and owed(ali) == 0
   })
 }

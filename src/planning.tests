@@ -3,7 +3,7 @@ import ./calendar { Phase }
 import ./calling_off
 import ./helpers {
   at, covered, give_and_pay, joined, march, noor_kitchen, open_kitchen, order, set_time_zone,
-  set_up_kitchen, signed_in, usual_plan,
+  set_up_kitchen, signed_in, usual_plan, wait_until,
 }
 import ./kitchen { Details }
 import ./main { play }
@@ -47,13 +47,13 @@ test "each mistake in a plan is explained" {
 test "orders close at noon on the kitchen's clock, and the evening is listed until its midnight" {
   play(() => {
     organizer = open_kitchen()
-    wait(7h + 58m)
+    wait_until(11, 58)
     expect phases(organizer) == [:open, :open, :open]
-    wait(2m)
+    wait_until(12)
     expect phases(organizer) == [:closed, :open, :open]
-    wait(11h + 58m)
+    wait_until(23, 58)
     expect phases(organizer) == [:closed, :open, :open]
-    wait(2m)
+    wait_until(24)
     expect phases(organizer) == [:open, :open]
   })
 }
@@ -66,9 +66,9 @@ test "the closing time can be put off, but not into the past or once it has come
     expect organizer.send(Server.planning.change(march(1), Edit.of(usual_plan(), early))) fails e
       and e.message == "That time has passed."
     _ = organizer.send(Server.planning.change(march(1), Edit.of(usual_plan(), late)))
-    wait(9h)
+    wait_until(13)
     expect phases(organizer)[0] is :open
-    wait(1h)
+    wait_until(14)
     later = Plan { ..late, closes: at(16) }
     expect organizer.send(Server.planning.change(march(1), Edit.of(late, later))) fails e
       and e.message.contains("Orders have closed")
@@ -81,7 +81,7 @@ test "the closing time can be put off while an evening is called off" {
     order(joined("ali"), 1, meals: 2)
     organizer.send(Server.calling_off.call_off(march(1)))
     _ = organizer.send(Server.planning.change(march(1), Edit.of(usual_plan(), late)))
-    wait(9h)
+    wait_until(13)
     organizer.send(Server.calling_off.bring_back(march(1)))
     expect phases(organizer)[0] is :open
   })
@@ -92,7 +92,7 @@ test "correcting the time zone moves the deadlines" {
     organizer = open_kitchen()
     in_london = Details { ..noor_kitchen(), time_zone: "Europe/London" }
     _ = organizer.send(Server.kitchen.save(Edit.of(some(noor_kitchen()), some(in_london))))
-    wait(3h)
+    wait_until(7)  // It's noon in London.
     expect phases(organizer) == [:closed, :open, :open]
   })
 }
@@ -102,9 +102,9 @@ test "an evening that closed by the wrong clock takes late gifts until the right
     (organizer, ali) = (open_kitchen(), joined("ali"))
     set_time_zone(organizer, "Europe/London")
     order(ali, 1, meals: 2, asked: 2)
-    wait(4h)
+    wait_until(8)
     set_time_zone(organizer, "America/New_York")
-    wait(12h)  // until 20:00 in New York, when it's already tomorrow in London
+    wait_until(20)  // It's already tomorrow in London.
     expect phases(ali) == [:closed, :open, :open]
     give_and_pay(joined("giver"), organizer, 1, meals: 2)
     expect covered(ali, 1) == 2
@@ -119,9 +119,9 @@ test "an evening that's brought back closes by the clock that the kitchen has no
     organizer.send(Server.calling_off.call_off(march(1)))
     set_time_zone(organizer, "America/New_York")
     organizer.send(Server.calling_off.bring_back(march(1)))
-    wait(7h + 58m)
+    wait_until(11, 58)
     expect phases(ali)[0] is :open
-    wait(2m)
+    wait_until(12)
     expect phases(ali)[0] is :closed
   })
 }
