@@ -109,7 +109,7 @@ test "an evening can't be brought back from its midnight on" {
   })
 }
 
-test "nor can it in a time zone where that midnight is still to come" {
+test "a missed evening can't be brought back in a time zone where its midnight is still to come" {
   play(() => {
     (organizer, ali) = (open_kitchen(), joined("ali"))
     order(ali, 1, meals: 4)
@@ -144,7 +144,7 @@ test "a family can cancel while an evening is called off, and is held to it once
   })
 }
 
-test "the page offers canceling and bringing back until that midnight, and no longer"
+test "the page offers canceling and bringing back until a called-off evening's midnight"
     with test_tabs {
   play(() => {
     (organizer, ali, bashir) = (open_kitchen(), joined("ali"), joined("bashir"))

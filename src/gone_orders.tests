@@ -100,7 +100,7 @@ test "no form outlasts its order, or opens for the next one" {
   })
 }
 
-test "nor does the organizer's, if the household is disabled or moved into an account" {
+test "the organizer's forms for an order close when its household is disabled or moved" {
   (form, is_moved) = (each(Form.lowering, :changing, :canceling), each(false, true))
   play(() => {
     (organizer, (_, account)) = (open_kitchen(), invited("b"))

@@ -261,7 +261,7 @@ test "the family sees its late order's cover and mark, with no way to change or 
   })
 }
 
-test "the button is there from closing until midnight, but not while the evening is called off"
+test "Take a late order is offered from closing until midnight, unless the evening is called off"
     with test_tabs {
   play(() => {
     organizer = open_kitchen()
@@ -305,7 +305,7 @@ test "a form that's still open is refused once its time is up, and keeps what wa
   })
 }
 
-test "the form says why each try is refused, until the order fits and its share is fair"
+test "the late order's form says why each try is refused, until it fits and its share is fair"
     with test_tabs {
   play(() => {
     organizer = open_kitchen()

@@ -559,12 +559,16 @@ test "the server agrees with the model, whatever the organizer does" (
   play_steps(busy_start(asks) + steps)
 }
 
-test "it agrees when one of the evenings is free" (day: Day, asks: [Few; 9], steps: [Step; 16]) {
+test "the model agrees when one of the evenings is free" (
+  day: Day,
+  asks: [Few; 9],
+  steps: [Step; 16],
+) {
   set_time_limit(3m)
   play_steps([Step.set_free(day, true)] + busy_start(asks) + steps)
 }
 
-test "it agrees when each kind of step follows a short evening" {
+test "the model agrees when each kind of step follows a short evening" {
   play_steps(
     busy_start([0; 9]) + [
       :close(1), :lower(1, 0, 0), :lower(1, 2, 0), :confirm(2), :undo_confirming(2), :confirm(1),
@@ -574,7 +578,7 @@ test "it agrees when each kind of step follows a short evening" {
   )
 }
 
-test "it agrees when the time zone changes, whatever has become of an evening" {
+test "the model agrees when the time zone changes, whatever has become of an evening" {
   (first, second) = each((Zone.london, Zone.los_angeles), (Zone.los_angeles, Zone.london))
   before = each(Step.close(1), :call_off(1), :call_off(2))
   play_steps(
@@ -585,7 +589,7 @@ test "it agrees when the time zone changes, whatever has become of an evening" {
   )
 }
 
-test "it agrees on a called-off evening around its midnight, in any time zone" {
+test "the model agrees on a called-off evening around its midnight, in any time zone" {
   (first, second) = (each(Zone.new_york, :london), each(Zone.new_york, :los_angeles))
   play_steps(
     busy_start([0; 9]) + [
@@ -596,7 +600,7 @@ test "it agrees on a called-off evening around its midnight, in any time zone" {
   )
 }
 
-test "it agrees when an account is disabled, whatever has become of an evening" {
+test "the model agrees when an account is disabled, whatever has become of an evening" {
   (first, second) = (each(Step.close(1), :call_off(1)), each(Step.call_off(2), :outage))
   play_steps(
     busy_start([0; 9]) + [
@@ -606,7 +610,7 @@ test "it agrees when an account is disabled, whatever has become of an evening" 
   )
 }
 
-test "it agrees on what can be done to an order that's been collected" {
+test "the model agrees on what can be done to an order that's been collected" {
   step =
     each(Step.lower(1, 2, 3), :lower(1, 2, 0), :cancel(1, 2), :disable_and_enable(2), :call_off(1))
   play_steps(
@@ -615,7 +619,7 @@ test "it agrees on what can be done to an order that's been collected" {
   )
 }
 
-test "it agrees on calling off an evening that's been packed, before or after its midnight" {
+test "the model agrees on calling off an evening that's been packed, before or after its midnight" {
   set_time_limit(3m)
   last = each(Step.set_zone(:new_york), :set_zone(:london), :let_time_pass)
   next = each(Step.pay(0), :set_packed(1, caller, false), :lower(1, caller, 3), :move_into(2))
@@ -641,7 +645,7 @@ test "it agrees on calling off an evening that's been packed, before or after it
   )
 }
 
-test "it agrees on lowering a gift, whatever has become of it" {
+test "the model agrees on lowering a gift, whatever has become of it" {
   set_time_limit(3m)
   (before, meals) = (each(Step.close(1), :undo_confirming(1), :outage), each(1, 2))
   play_steps([
@@ -661,7 +665,7 @@ test "it agrees on lowering a gift, whatever has become of it" {
   ])
 }
 
-test "it agrees on the gifts that would be left when there are enough for the first evenings" (
+test "the model agrees on the gifts that would be left when there are enough for the first evenings" (
   asks: [Few; 9],
   gifts: [(Day, Some); 6],
   steps: [Step; 4],
@@ -673,7 +677,7 @@ test "it agrees on the gifts that would be left when there are enough for the fi
 
 // Family 2 has no orders, so the caller can be moved into its account. Either the organizer or the
 // family enters each of the other orders.
-test "it agrees whoever enters the orders, and whenever a household is moved" (
+test "the model agrees whoever enters the orders, and whenever a household is moved" (
   orders: [(Few, Bool); 9],
   before: [Step; 8],
   after: [Step; 8],
@@ -692,7 +696,7 @@ test "it agrees whoever enters the orders, and whenever a household is moved" (
   play_steps(ordering_steps + giving + before + [Step.move_into(2)] + after)
 }
 
-test "it agrees on a move, whatever has become of the household's evenings" {
+test "the model agrees on a move, whatever has become of the household's evenings" {
   before = each(Step.set_collected(1, caller, true), :call_off(1), :outage, :lower(1, caller, 2))
   play_steps([
     :enter_from(1, caller, 3),
@@ -717,7 +721,7 @@ test "it agrees on a move, whatever has become of the household's evenings" {
 
 // Only family 0 orders in time, so the others can all come late. March 2 closes early, and shares
 // the gifts with March 1.
-test "it agrees on late orders, whatever happens between them" (
+test "the model agrees on late orders, whatever happens between them" (
   asks: [Few; 2],
   gifts: [(Day, Some); 2],
   late: [(Bool, Household, Few, Step); 8],
@@ -733,7 +737,7 @@ test "it agrees on late orders, whatever happens between them" (
   play_steps(in_time + giving + [Step.close(1), :close(2)] + taking)
 }
 
-test "it agrees on a late order, whatever then becomes of it" {
+test "the model agrees on a late order, whatever then becomes of it" {
   step = each(
     Step.call_off(1),
     :lower(1, caller, 0),

@@ -61,7 +61,7 @@ test "the organizer's screens have the emails of two accounts with one name, and
   })
 }
 
-test "so do their dialogs" with test_tabs {
+test "the organizer's dialogs have the email of an account that has a namesake" with test_tabs {
   play(() => {
     (organizer, _) = families_named(["Family A", "family a"])
     id = id_of(organizer, "a")

@@ -47,7 +47,7 @@ test "the organizer finds a household by part of its name, and everyone but a pa
   })
 }
 
-test "the form offers invitations and tells namesakes apart, but leaves out anyone who's disabled"
+test "Take an order offers invitations and tells namesakes apart, but not anyone who's disabled"
     with test_tabs {
   play(() => {
     organizer = open_kitchen()
@@ -208,7 +208,7 @@ test "the organizer's change is refused if the family has changed the order, or 
 
 type Meanwhile = changed_back | placed_again | canceled | lowered | disabled | closed | called_off
 
-test "whatever has happened since the form was opened, it neither changes nor cancels the order" {
+test "an organizer's form that's out of date in any way neither changes nor cancels the order" {
   play(() => {
     (organizer, (a, id)) = (open_kitchen(), invited("a"))
     (two, three) = (Choice { meals: 2 }, Choice { meals: 3 })

@@ -244,7 +244,8 @@ test "a count's message goes once the plus button has corrected the count" with 
   })
 }
 
-test "so does the message that the kitchen hasn't room for that many" with test_tabs {
+test "the message that the kitchen hasn't room goes once the minus button is pressed"
+    with test_tabs {
   play(() => {
     (_, ali) = (open_kitchen(), joined("ali"))
     tab = ali.open_tab("/evenings/2027-03-01")

@@ -170,7 +170,7 @@ test "a packer is stopped once at a bag that was lowered while a search hid it" 
   })
 }
 
-test "they're stopped once after a reload too, or after ticking another bag 11 minutes later"
+test "a packer is stopped once at a lowered bag after a reload, or another tick 11 minutes later"
     with test_tabs {
   play(() => {
     (organizer, packer, tab) = two_bags()
@@ -187,7 +187,7 @@ test "they're stopped once after a reload too, or after ticking another bag 11 m
   })
 }
 
-test "a packer who first opens the list after the lowering is told nothing" with test_tabs {
+test "a packer who first opens the list after an order was lowered is told nothing" with test_tabs {
   play(() => {
     ((organizer, _, _), (other, _)) = (two_bags(), invited("quinn", :packer))
     lower(organizer, id_of(organizer, "ali"), 1, meals: 2)
@@ -195,7 +195,8 @@ test "a packer who first opens the list after the lowering is told nothing" with
   })
 }
 
-test "nor are they told in the tab where the first packer saw it, who still is" with test_tabs {
+test "in a tab that two packers share, only the one who saw the higher count is stopped"
+    with test_tabs {
   play(() => {
     ((organizer, _, tab), _) = (two_bags(), invited("quinn", :packer))
     tab.click("Bill")
@@ -411,7 +412,7 @@ test "each bag's name, count and boxes are seen together, whatever the name is m
   })
 }
 
-test "nor does a long name push anything out of the organizer's tables" with test_tabs {
+test "a long name pushes nothing out of the organizer's tables" with test_tabs {
   set_time_limit(3m)
   play(() => {
     (organizer, a) = (open_kitchen(), joined("a"))
