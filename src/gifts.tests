@@ -253,3 +253,41 @@ test "the gift book offers lowering for each gift in person, confirmed or not, a
     expect office.is_visible("Confirm Idris (in person)'s $30.00")
   })
 }
+
+test "Lower a gift follows its use and keeps what was typed, and its first press works"
+    with test_tabs {
+  play(() => {
+    organizer = open_kitchen()
+    organizer.send(Server.gift_book.record("Idris", 10))
+    order(joined("a"), 1, meals: 3, asked: 3)
+    office = organizer.open_tab("/kitchen/gifts")
+    office.click("Lower Idris (in person)'s $75.00")
+    office.type("Meals to keep", "4")
+    organizer.send(Server.planning.close(march(1)))
+    wait(5s)
+    expect office.has_text(css("dialog"), "with 3 used") and office.value("Meals to keep") == "4"
+    office.click("Lower it")
+    expect office.is_visible("3 of 4") and office.count(css("dialog")) == 0
+  })
+}
+
+test "Lower a gift stays while its confirming is undone, and goes for good with the gift"
+    with test_tabs {
+  play(() => {
+    organizer = open_kitchen()
+    organizer.send(Server.gift_book.record("Idris", 10))
+    (office, other) = (organizer.open_tab("/kitchen/gifts"), organizer.open_tab("/kitchen/gifts"))
+    office.click("Lower Idris (in person)'s $75.00")
+    other.click("Undo confirming Idris (in person)'s gift")
+    wait(5s)
+    expect office.texts(css("dialog h2")) == ["Lower the gift from Idris (in person)"]
+
+    other.click("Remove Idris (in person)'s $75.00")
+    other.click("Remove it")
+    wait(5s)
+    expect office.count(css("dialog")) == 0
+    organizer.send(Server.gift_book.record("Idris", 10))
+    wait(5s)
+    expect office.is_visible("0 of 10") and office.count(css("dialog")) == 0
+  })
+}

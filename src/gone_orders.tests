@@ -9,6 +9,7 @@ import ./helpers {
 import ./main { play }
 import ./orders { Choice }
 import ./people
+import ./planning
 
 with scenarios, test_tabs
 
@@ -132,6 +133,25 @@ test "a question that's accepted after its order has changed is refused, with th
     tab.click("Yes, cancel it")
     expect tab.has_text(css("[role=alert]"), "changed since you opened it")
     expect line_of(organizer, id, 1).meals == 4
+  })
+}
+
+test "when orders close, a family's question goes, and the organizer's stays but is refused" {
+  form = each(Form.canceling, :canceling_own)
+  play(() => {
+    (organizer, (a, id)) = (open_kitchen(), invited("a"))
+    tab = order_and_open(form, organizer, a)
+    organizer.send(Server.planning.close(march(1)))
+    wait(5s)
+    if form.is_own {
+      expect not has_any_form(tab)
+      expect tab.has_text(css("[role=alert]"), "This page changed before you could answer")
+    } else {
+      tab.click("Yes, cancel it")
+      expect tab.has_text(css("[role=alert]"), "Orders for that evening have closed.")
+    }
+
+    expect line_of(organizer, id, 1).meals == 5
   })
 }
 

@@ -13,6 +13,7 @@ import ./office { OrderLine }
 import ./packing
 import ./rows { Money, Plan, Price }
 import ./people
+import ./gift_book
 
 with scenarios
 
@@ -177,6 +178,24 @@ test "a late order uses the oldest gifts, and none that's unpaid or for a later 
     wait_until(13)
     organizer.send(entering_late(add_household(organizer), 1, meals: 4, asked: 3))
     expect used(giver) == [0, 0, 2, 1, 0]
+  })
+}
+
+test "a late order's draw on a gift is added to the one that the evening made at closing"
+    with test_tabs {
+  play(() => {
+    organizer = open_kitchen()
+    h = add_household(organizer)
+    organizer.send(Server.gift_book.record("Idris", 1))
+    organizer.send(Server.gift_book.record("Maryam", 4))
+    order(joined("a"), 1, meals: 2, asked: 2)
+    wait_until(13)
+    organizer.send(entering_late(h, 1, meals: 3, asked: 2))
+    tab = organizer.open_tab(screen)
+    expect tab.texts(css(".used li > *"))
+      == ["Idris (in person)", "1 meal", "Maryam (in person)", "3 meals"]
+    expect tab.texts(css(".stats dd")) == ["5 of 20", "4", "4", "1"]
+    expect owed_by(organizer, h) == 7.50
   })
 }
 

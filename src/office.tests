@@ -2,8 +2,8 @@ import calls { Edit }
 import test_tabs { css }
 import server/scenarios { TestClient, wait }
 import ./helpers {
-  give, give_and_pay, id_of, invited, joined, lower, lower_by_form, lowering, march, open_kitchen,
-  order, owed, wait_until,
+  covered, give, give_and_pay, id_of, invited, joined, line_of, lower, lower_by_form, lowering,
+  march, open_kitchen, order, owed, used_in_book, wait_for_closing, wait_until,
 }
 import ./main { play }
 import ./orders { Choice }
@@ -146,5 +146,70 @@ test "the organizer sees which orders are collected, and is told why one can't b
     tab.click("Lower bashir's order")
     lower_by_form(tab, "1")
     expect tab.has_text(css("dialog"), "has been collected, so its meals stay on the bill")
+  })
+}
+
+test "a lowered order asks for no more than it has, and keeps its place in line" {
+  play(() => {
+    (organizer, (b, _), (a, a_id)) = (open_kitchen(), invited("b"), invited("a"))
+    organizer.send(Server.gift_book.record("Idris", 3))
+    order(a, 1, meals: 5, asked: 4)
+    wait(1s)
+    order(b, 1, meals: 3, asked: 3)
+    wait(1s)
+    lower(organizer, a_id, 1, meals: 3)
+    expect line_of(organizer, a_id, 1) is OrderLine { meals: 3, asked: 3, .. }
+
+    wait_for_closing(day: 1)
+    expect (covered(a, 1), covered(b, 1)) == (2, 1) and owed(a) == 7.50 and owed(b) == 15
+    organizer.send(Server.gift_book.record("Maryam", 5))
+    expect used_in_book(organizer) == [3, 3] and owed(a) == 0 and owed(b) == 0
+  })
+}
+
+test "Lower an order follows a family's change, and is refused once after it" with test_tabs {
+  play(() => {
+    (organizer, (a, id)) = (open_kitchen(), invited("a"))
+    order(a, 1, meals: 5)
+    tab = organizer.open_tab("/kitchen/evenings/2027-03-01")
+    tab.click("Lower a's order")
+    tab.type("Meals to keep", "2")
+    _ = a.send(Server.orders.change(march(1), Edit.of(Choice { meals: 5 }, Choice { meals: 4 })))
+    wait(5s)
+    expect tab.has_text(css("dialog"), "It's for 4 meals.")
+
+    tab.click("Lower it")
+    expect tab.has_text(css("dialog"), "changed") and line_of(organizer, id, 1).meals == 4
+    tab.click("Lower it")
+    expect line_of(organizer, id, 1).meals == 2 and tab.count(css("dialog")) == 0
+  })
+}
+
+test "the dialogs for lowering an order and a gift each have their own limits" with test_tabs {
+  play(() => {
+    organizer = open_kitchen()
+    order(joined("a"), 1, meals: 5)
+    organizer.send(Server.gift_book.record("Idris", 10))
+    for (screen, button, too_many, too_few) in [
+      (
+        "evenings/2027-03-01",
+        "Lower a's order",
+        "Enter a number from 0 to 30.",
+        "Enter a number from 0 to 30.",
+      ),
+      (
+        "gifts",
+        "Lower Idris (in person)'s $75.00",
+        "Enter fewer than 10.",
+        "A gift has to keep at least 1 meal.",
+      ),
+    ] {
+      tab = organizer.open_tab("/kitchen/{screen}")
+      tab.click(button)
+      for (meals, reason) in [("31", too_many), ("-1", too_few)] {
+        lower_by_form(tab, meals)
+        expect tab.texts(css(".field-error")) == [reason]
+      }
+    }
   })
 }

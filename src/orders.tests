@@ -2,12 +2,14 @@ import tasks
 import test_tabs { css }
 import server/scenarios { anonymous, kill, start, wait }
 import ./helpers {
-  give_and_pay, joined, march, open_kitchen, order, ordering, set_price, usual_plan, wait_until,
+  add_household, entering, entering_late, give_and_pay, joined, march, open_kitchen, order,
+  ordering, set_price, usual_plan, wait_until,
 }
 import ./main { play }
 import ./rows { Plan }
 import ./office
 import ./planning
+import ./calling_off
 
 with scenarios
 
@@ -53,6 +55,28 @@ test "an order can't be placed, changed or canceled once orders have closed" {
     expect ali.send(Server.orders.cancel(march(1), Seen.of(choice))) fails e
       and e.message.contains("have closed")
     expect order(joined("bashir"), 1, meals: 1) fails e and e.message.contains("have closed")
+  })
+}
+
+test "an evening that isn't taking orders says why, in words that suit who is asking" {
+  play(() => {
+    (organizer, a, seen) = (open_kitchen(), joined("a"), Seen.of(Choice { meals: 2 }))
+    h = add_household(organizer)
+    for day in 1..=2 { order(a, day, meals: 2) }
+    organizer.send(Server.calling_off.call_off(march(2)))
+    wait_until(13)
+    expect a.send(Server.orders.cancel(march(1), seen)) fails e
+      and e.message == "Orders for that evening have closed. Please talk to the organizer."
+    expect organizer.send(entering(h, 1, meals: 1)) fails e
+      and e.message == "March 1: Orders for that evening have closed."
+    expect organizer.send(entering(h, 2, meals: 1)) fails e
+      and e.message == "March 2: That evening has been called off."
+    expect organizer.send(entering_late(h, 3, meals: 1)) fails e
+      and e.message == "Orders for that evening are still open. Take an ordinary order."
+
+    wait_until(24, day: 2)
+    expect a.send(Server.orders.cancel(march(2), seen)) fails e
+      and e.message == "That evening has been called off."
   })
 }
 
@@ -207,6 +231,23 @@ test "an order is repeated, without its gift, on the evenings that have room" wi
     expect ali.send(Server.orders.meals_by_evening()) == [1, 2, 5].map(day => (march(day), 3))
     expect ali.send(Server.orders.for_evening(march(5))).order?.choice.asked == 1
     expect ali.send(Server.gifts.mine()).size == 1
+  })
+}
+
+test "a change of price clears that evening's tick in Repeat this order, and no other"
+    with test_tabs {
+  play(() => {
+    (organizer, a) = (open_kitchen(), joined("a"))
+    order(a, 1, meals: 2)
+    tab = a.open_tab("/evenings/2027-03-01")
+    tab.click("Repeat on other evenings")
+    for day in ["Tue, Mar 2", "Wed, Mar 3"] { tab.click("{day} · $7.50 a meal") }
+    set_price(organizer, 2, price: 9)
+    wait(5s)
+    expect not tab.is_checked("Tue, Mar 2 · $9.00 a meal")
+    expect tab.is_checked("Wed, Mar 3 · $7.50 a meal")
+    tab.click("Order for 1 evening")
+    expect a.send(Server.orders.meals_by_evening()) == [(march(1), 2), (march(3), 2)]
   })
 }
 
