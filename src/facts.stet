@@ -1,5 +1,5 @@
 // What the proofs say about all the rows at once. rules.stet has the guards, which mostly look at
-// just what has changed. Nothing here is ever run.
+// just what has changed, and totals.stet has the lemmas. Nothing here is ever run.
 //
 // Each part of `State.is_valid` takes just the tables that it's about, so a change to any other
 // needs no proof of it.
@@ -11,7 +11,6 @@ import ./rows {
 }
 import ./rules
 import ./state { State }
-import ./totals
 
 pub type Evenings = store.Table<Date, Evening, store.InMemory, EveningIndexes>
 pub type Orders = store.Table<OrderKey, Order, store.InMemory, OrderIndexes>
@@ -280,135 +279,4 @@ pub spec fn is_moved(before: State, after: State, key: OrderKey) -> Bool {
 pub spec fn has_same_order(before: State, after: State, key: OrderKey) -> Bool {
   identical(after.orders.row(key), before.orders.row(key))
     and identical(after.requests.row(key), before.requests.row(key))
-}
-
-// ## Lemmas about an evening's totals
-
-// `keys` has each of the evening's rows that counts.
-pub proof fn covered_on_is(requests: Requests, date: Date, keys: [OrderKey]) {
-  require totals.has_no_repeats(keys), every key in keys { key.0 == date }
-  require every key: OrderKey {
-    key.0 != date or covered(requests, key) == 0 or keys.has(key)
-  }
-
-  claim covered_on(requests, date) == keys.sum(key => covered(requests, key))
-
-  totals.zeros_are_ignored(requests.contents().keys(), keys, key => if key.0 == date {
-    covered(requests, key)
-  } else {
-    0
-  })
-
-  sum_same(
-    keys,
-    key => covered(requests, key),
-    key => if key.0 == date { covered(requests, key) } else { 0 },
-  )
-}
-
-// `keys` has each of the evening's rows that has changed.
-pub proof fn covered_on_moves(before: Requests, after: Requests, date: Date, keys: [OrderKey]) {
-  require totals.has_no_repeats(keys), every key in keys { key.0 == date }
-  require every key: OrderKey {
-    key.0 != date or covered(after, key) == covered(before, key) or keys.has(key)
-  }
-
-  claim covered_on(after, date) - covered_on(before, date)
-    == keys.sum(key => covered(after, key)) - keys.sum(key => covered(before, key))
-
-  totals.differ_by(
-    before.contents().keys(),
-    key => if key.0 == date { covered(before, key) } else { 0 },
-    after.contents().keys(),
-    key => if key.0 == date { covered(after, key) } else { 0 },
-    keys,
-  )
-  sum_same(
-    keys,
-    key => covered(before, key),
-    key => if key.0 == date { covered(before, key) } else { 0 },
-  )
-  sum_same(
-    keys,
-    key => covered(after, key),
-    key => if key.0 == date { covered(after, key) } else { 0 },
-  )
-}
-
-// `keys` has each of the evening's rows that counts.
-pub proof fn drawn_on_is(draws: Draws, date: Date, keys: [OrderKey]) {
-  require totals.has_no_repeats(keys), every key in keys { key.0 == date }
-  require every key: OrderKey { key.0 != date or drawn(draws, key) == 0 or keys.has(key) }
-  claim drawn_on(draws, date) == keys.sum(key => drawn(draws, key))
-
-  totals.zeros_are_ignored(draws.contents().keys(), keys, key => if key.0 == date {
-    drawn(draws, key)
-  } else {
-    0
-  })
-
-  sum_same(keys, key => drawn(draws, key), key => if key.0 == date { drawn(draws, key) } else { 0 })
-}
-
-// `keys` has each of the evening's rows that has changed.
-pub proof fn drawn_on_moves(before: Draws, after: Draws, date: Date, keys: [OrderKey]) {
-  require totals.has_no_repeats(keys), every key in keys { key.0 == date }
-  require every key: OrderKey {
-    key.0 != date or drawn(after, key) == drawn(before, key) or keys.has(key)
-  }
-
-  claim drawn_on(after, date) - drawn_on(before, date)
-    == keys.sum(key => drawn(after, key)) - keys.sum(key => drawn(before, key))
-
-  totals.differ_by(
-    before.contents().keys(),
-    key => if key.0 == date { drawn(before, key) } else { 0 },
-    after.contents().keys(),
-    key => if key.0 == date { drawn(after, key) } else { 0 },
-    keys,
-  )
-  sum_same(
-    keys,
-    key => drawn(before, key),
-    key => if key.0 == date { drawn(before, key) } else { 0 },
-  )
-  sum_same(keys, key => drawn(after, key), key => if key.0 == date { drawn(after, key) } else { 0 })
-}
-
-pub proof fn same_cover_stays_balanced(before: Requests, after: Requests, draws: Draws) {
-  about is_balanced(before, draws), is_balanced(after, draws)
-  claim if is_balanced(before, draws)
-      and every key: OrderKey { covered(after, key) == covered(before, key) } {
-    is_balanced(after, draws)
-  }
-
-  if every key: OrderKey { covered(after, key) == covered(before, key) } {
-    prove every date: Date { covered_on(after, date) == covered_on(before, date) } by {
-      covered_on_moves(before, after, date, [])
-    }
-  }
-}
-
-// An evening that draws as many more meals as it covers, or gives them all back, stays balanced.
-pub proof fn one_evening_stays_balanced(before: State, after: State, date: Date) {
-  require every key: OrderKey {
-    key.0 == date
-      or (covered(after.requests, key) == covered(before.requests, key)
-        and drawn(after.draws, key) == drawn(before.draws, key))
-  }
-
-  claim if is_balanced(before.requests, before.draws)
-      and covered_on(after.requests, date) == drawn_on(after.draws, date) {
-    is_balanced(after.requests, after.draws)
-  }
-
-  prove every other: Date {
-    if other != date {
-      covered_on(after.requests, other) == covered_on(before.requests, other)
-        and drawn_on(after.draws, other) == drawn_on(before.draws, other)
-    }
-  } by {
-    covered_on_moves(before.requests, after.requests, other, [])
-    drawn_on_moves(before.draws, after.draws, other, [])
-  }
 }

@@ -13,6 +13,7 @@ import ./orders { Choice }
 import ./rows { Evening, Order, OrderKey, Request }
 import ./rules
 import ./state { State }
+import ./totals
 
 export mutation place(
   staff: Staff,
@@ -182,6 +183,6 @@ proof fn joining_keeps_gift_rules(before: State, after: State, key: OrderKey, no
     facts.is_always_fair(after.requests)
   }
 
-  facts.covered_on_moves(before.requests, after.requests, key.0, [key])
-  facts.one_evening_stays_balanced(before, after, key.0)
+  totals.covered_on_moves(before.requests, after.requests, key.0, [key])
+  totals.one_evening_stays_balanced(before, after, key.0)
 }

@@ -9,6 +9,7 @@ import ./rows { Draw, Evening, Gift, OrderKey, Request }
 import ./rules
 import ./sharing
 import ./state { database, State }
+import ./totals
 
 // How far back to look when deciding who has had the least help.
 const days_remembered = 30
@@ -78,9 +79,9 @@ pub fn release_gifts(edit db: State, date: Date) {
 
   clear_cover(edit db, date)
   return_draws(edit db, date)
-  proof facts.covered_on_is(db.requests, date, [])
-  proof facts.drawn_on_is(db.draws, date, [])
-  proof facts.one_evening_stays_balanced(old db, db, date)
+  proof totals.covered_on_is(db.requests, date, [])
+  proof totals.drawn_on_is(db.draws, date, [])
+  proof totals.one_evening_stays_balanced(old db, db, date)
 }
 
 fn clear_cover(edit db: State, date: Date) {
@@ -138,7 +139,7 @@ fn cover_requests(edit db: State, date: Date) {
   unused = gift_ids.map(id => gift_at(db, id).unused())
   handed_out = share_among_requests(edit db, date, unused.sum())
   draw_on_each(edit db, date, gift_ids, sharing.draw_oldest_first(unused, handed_out))
-  proof facts.one_evening_stays_balanced(old db, db, date)
+  proof totals.one_evening_stays_balanced(old db, db, date)
 
   // Either there were meals to spare, so nobody is short, or every gift has been emptied.
   prove handed_out < unused.sum()
@@ -195,7 +196,7 @@ fn draw_on_each(edit db: State, date: Date, ids: [Text], meals: [Size]) {
 
     spec earlier = db.draws
     draw_on(edit db, date, id, meals[i])
-    proof facts.drawn_on_moves(earlier, db.draws, date, [(date, id)])
+    proof totals.drawn_on_moves(earlier, db.draws, date, [(date, id)])
   }
 }
 
@@ -227,7 +228,7 @@ fn share_among_requests(edit db: State, date: Date, available: Size) -> Size {
     set_covered(edit db, key, shared[i].covered)
   }
 
-  proof facts.covered_on_moves(old db.requests, db.requests, date, line)
+  proof totals.covered_on_moves(old db.requests, db.requests, date, line)
   prove line.map(key => facts.covered(db.requests, key)) == shared.map(it => Int(it.covered))
   prove line.map(key => facts.covered(old db.requests, key)) == requests.map(it => Int(it.covered))
   shared.sum(it => Int(it.covered)) - requests.sum(it => Int(it.covered))

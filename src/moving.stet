@@ -12,6 +12,7 @@ import ./merged_bills
 import ./rows { OrderKey }
 import ./rules
 import ./state { State }
+import ./totals
 
 // This can't be undone. `name` is the household's, as the organizer saw it when they confirmed.
 export mutation into_account(
@@ -129,9 +130,9 @@ fn move_order(edit db: State, organizer: User, from: OrderKey, to: OrderKey) {
     }
   } by {
     if date == from.0 {
-      facts.covered_on_moves(old db.requests, db.requests, date, [from, to])
+      totals.covered_on_moves(old db.requests, db.requests, date, [from, to])
     } else {
-      facts.covered_on_moves(old db.requests, db.requests, date, [])
+      totals.covered_on_moves(old db.requests, db.requests, date, [])
     }
   }
 }

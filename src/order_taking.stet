@@ -13,6 +13,7 @@ import ./orders { Choice }
 import ./rows { Evening, Order, OrderKey, Price }
 import ./rules
 import ./state { database, State }
+import ./totals
 
 pub data Household { key id: Text, name: Text }
 
@@ -61,6 +62,8 @@ export mutation place(
       fail CallError { ..refusal, field: none, message: "{day}: {refusal.message}" }
     }
   }
+
+  proof totals.same_cover_stays_balanced(old db.requests, db.requests, db.draws)
 }
 
 fn place_one(edit db: State, household: Str, offer: Offer, choice: Choice, now: Moment) {
@@ -101,6 +104,7 @@ export mutation change(
 
   check_may_change(db, staff, tx, date, seen)
   orders.save(edit db, (date, seen.value.household), choice, tx.now, by_organizer: true)
+  proof totals.same_cover_stays_balanced(old db.requests, db.requests, db.draws)
 }
 
 export mutation cancel(

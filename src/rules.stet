@@ -7,6 +7,7 @@ import ./facts
 import ./roles { Role }
 import ./rows { Evening, Gift, Order, OrderKey, Request }
 import ./state { State }
+import ./totals
 
 fn is_organizer(tx: Tx) -> Bool { tx.role >= Role.organizer.rank() }
 
@@ -370,8 +371,8 @@ fn is_balanced(state: State, date: Date) -> Bool {
 
   households = state.requests.all().under(date).keys()
   gifts = state.draws.all().under(date).keys()
-  proof facts.covered_on_is(state.requests, date, households)
-  proof facts.drawn_on_is(state.draws, date, gifts)
+  proof totals.covered_on_is(state.requests, date, households)
+  proof totals.drawn_on_is(state.draws, date, gifts)
   households.sum(key => Int(inside(state.requests.get(key)).covered))
     == gifts.sum(key => Int(state.draws.get(key)?.meals else 0))
 }
@@ -442,8 +443,8 @@ fn is_always_balanced(state: State) -> Bool {
       facts.covered_on(state.requests, date) == facts.drawn_on(state.draws, date)
     }
   } by {
-    facts.covered_on_is(state.requests, date, [])
-    facts.drawn_on_is(state.draws, date, [])
+    totals.covered_on_is(state.requests, date, [])
+    totals.drawn_on_is(state.draws, date, [])
   }
 
   dates.all(date => is_balanced(state, date))

@@ -12,6 +12,7 @@ import ./rows {
   Payment, Request, UserName,
 }
 import ./rules
+import ./totals
 
 pub type State {
   pub kitchen: Kitchen? = none,
@@ -195,6 +196,7 @@ pub State is saved_state.Stored {
 
     // These proofs need the rows to be valid, which `keeps_rule` has no way to say. Each guard in
     // `invariants` claims that it passes valid rows, so no change can trip those either.
+    proof totals.same_cover_stays_balanced(before.requests, after.requests, before.draws)
     if not tx.skips_proof {
       proved require if before.is_valid() { after.is_valid() }
       proved require if before.is_valid() { cover_lasts }
@@ -240,6 +242,8 @@ pub State is saved_state.Stored {
       "the rows that a release starts with are valid",
       before.evenings.size() > 0 or rules.are_all_rows_valid(after),
     )
+
+    proof totals.same_cover_stays_balanced(before.requests, after.requests, before.draws)
 
     // The `every` adds nothing, but the prover doesn't find this for a start without it.
     proved require if before.is_valid() and checks.have_passed() {
