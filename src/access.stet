@@ -2,7 +2,7 @@
 // test of who the user is goes here.
 import calls
 import time { Date }
-import server/backend { User }
+import server/backend { Staff, User }
 import server/private_rows { Private }
 import ./facts
 import ./roles { Role }
@@ -103,6 +103,11 @@ fn stored_payments(db: State, household: Str) -> List<((Text, Text), Private<Pay
 pub fn request(db: State, user: User, date: Date, household: Str) -> Request? {
   stored = try db.requests.get((date, household))
   look_inside(user, stored)
+}
+
+// For an order that's known to be there.
+pub fn request_of(db: State, staff: Staff, date: Date, household: Str) -> Request {
+  request(db, User.of_staff(staff), date, household) else panic("every order has a request")
 }
 
 // The user's own gifts with their ids, from the oldest.

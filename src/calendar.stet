@@ -1,5 +1,5 @@
 // Where an evening stands in time, by the kitchen's clock.
-import calls
+import calls { CallError }
 import time { Date, TimeOfDay }
 import tzdata
 import zone
@@ -42,14 +42,22 @@ pub fn evening(db: State, date: Date) -> Evening {
 }
 
 // Returns the evening if it's taking orders, and otherwise says why it isn't.
-pub fn open_evening(db: State, date: Date, now: Moment) -> Evening {
+pub fn open_evening(
+  db: State,
+  date: Date,
+  now: Moment,
+  refers_to_organizer: Bool = true,
+) -> Evening {
   found = evening(db, date)
-  match phase(found, now) {
-    :open => found
-    :closed | :over =>
-      fail calls.invalid("Orders for that evening have closed. Please talk to the organizer.")
-    :called_off => fail calls.invalid("That evening has been called off.")
-  }
+  if phase(found, now) is not :open { fail why_not_open(found, refers_to_organizer) }
+  found
+}
+
+// The refusal for an evening that isn't taking orders.
+pub fn why_not_open(evening: Evening, refers_to_organizer: Bool = true) -> CallError {
+  if evening.status is :called_off { return calls.invalid("That evening has been called off.") }
+  advice = if refers_to_organizer { " Please talk to the organizer." } else { "" }
+  calls.invalid("Orders for that evening have closed.{advice}")
 }
 
 // Returns the first evening that's still to be served.

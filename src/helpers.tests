@@ -20,8 +20,8 @@ import ./late_orders
 import ./ledger
 import ./moving
 import ./office { OrderLine }
-import ./order_taking { Offer }
-import ./orders { Choice }
+import ./order_taking
+import ./orders { Choice, Offer }
 import ./people
 import ./planning
 import ./reset

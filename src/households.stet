@@ -1,8 +1,10 @@
-// Households without an account, which phone or walk in. The organizer does everything for them.
-// people.stet lists and disables them along with the accounts.
+// Households without an account, which phone or walk in, and then what's asked of any household.
+// The organizer does everything for the first kind, and people.stet lists and disables them along
+// with the accounts.
 import calls { Edit }
 import unicode
 import server/backend { Staff, Tx, User }
+import server/members { Members }
 import server/private_rows { Private }
 import ./access
 import ./account
@@ -48,18 +50,6 @@ pub fn set_disabled(edit db: State, staff: Staff, id: Str, is_disabled: Bool) {
   db.no_account.put(id, Private(id, Contact { ..contact_of(db, staff, id), is_disabled }))
 }
 
-// The packing list and the Bills screen go by the names, so a household that has an order or a
-// payment has to keep its own. That goes for an invitation too.
-pub fn check_has_no_records(db: State, id: Str) {
-  if db.orders.count_by(it => it.household, id) > 0 {
-    fail calls.invalid("They have orders. Cancel those first, or disable them instead.")
-  }
-
-  if db.payments.count_under(id) > 0 {
-    fail calls.invalid("A payment has been recorded for them. Remove that first, under Bills.")
-  }
-}
-
 pub fn details_of(db: State, staff: Staff, id: Str) -> Details {
   note = contact_of(db, staff, id).note
   Details { name: account.name_of(db, id), note }
@@ -74,5 +64,34 @@ fn check_name_is_free(db: State, name: Str) {
   wanted = unicode.name_key(name)
   if db.names.all().values().any(other => unicode.name_key(other) == wanted) {
     fail calls.invalid("Another household already has that name.", field: "name")
+  }
+}
+
+// ## Any household, with or without an account
+
+pub fn is_enabled(db: State, staff: Staff, accounts: Members, id: Str) -> Bool {
+  if access.contact(db, User.of_staff(staff), id) is some(contact) {
+    return not contact.is_disabled
+  }
+
+  accounts.get(id) is some(account) and not account.disabled
+}
+
+pub fn check_enabled(db: State, staff: Staff, tx: Tx, id: Str) {
+  if not db.names.has(id) { fail calls.not_found("That household isn't there any more.") }
+  if not is_enabled(db, staff, tx.members, id) {
+    fail calls.invalid("That household is disabled. Enable it first, under People.")
+  }
+}
+
+// The packing list and the Bills screen go by the names, so a household that has an order or a
+// payment has to keep its own. That goes for an invitation too.
+pub fn check_has_no_records(db: State, id: Str) {
+  if db.orders.count_by(it => it.household, id) > 0 {
+    fail calls.invalid("They have orders. Cancel those first, or disable them instead.")
+  }
+
+  if db.payments.count_under(id) > 0 {
+    fail calls.invalid("A payment has been recorded for them. Remove that first, under Bills.")
   }
 }

@@ -3,13 +3,13 @@ import calls
 import time { Date }
 import server/backend { Staff, Tx }
 import server/private_rows { Private }
+import ./access
 import ./bills
 import ./calendar
 import ./facts
+import ./households
 import ./matching
-import ./office
-import ./order_taking { Offer }
-import ./orders { Choice }
+import ./orders { Choice, Offer }
 import ./rows { Evening, Order, OrderKey, Request }
 import ./rules
 import ./state { State }
@@ -44,7 +44,7 @@ export mutation place(
   // The job that closes evenings may run late, and those who ordered in time have first call on
   // the gifts.
   matching.settle(edit db, tx.now)
-  order_taking.check_enabled(db, staff, tx, household)
+  households.check_enabled(db, staff, tx, household)
   spec settled = db
   add(edit db, staff, household, offer, choice, tx.now)
   proof joining_keeps_gift_rules(settled, db, key, tx.now)
@@ -67,7 +67,7 @@ fn add(edit db: State, staff: Staff, household: Str, offer: Offer, choice: Choic
   }
 
   evening = closed_evening(db, offer.date, now)
-  order_taking.check_new_order(db, household, offer, evening)
+  orders.check_new_order(db, household, offer, evening)
   asked = if evening.plan.is_free() { 0 } else { choice.asked }
   most = most_covered(db, staff, offer.date)
   orders.save(edit db, (offer.date, household), Choice { ..choice, asked }, now, by_organizer: true)
@@ -103,7 +103,7 @@ fn most_covered(db: State, staff: Staff, date: Date) -> Int {
   claim every key: OrderKey { key.0 != date or facts.covered(db.requests, key) <= result }
 
   keys = db.requests.all().under(date).keys()
-  keys.map(key => Int(office.request_of(db, staff, date, key.1).covered)).max() else 0
+  keys.map(key => Int(access.request_of(db, staff, date, key.1).covered)).max() else 0
 }
 
 // ## What a late order does and leaves alone

@@ -15,8 +15,8 @@ import ./helpers {
 import ./ledger
 import ./main { play }
 import ./office { OrderLine, Report }
-import ./order_taking { Offer }
-import ./orders { Choice }
+import ./order_taking
+import ./orders { Choice, Offer }
 import ./packing
 import ./planning
 import ./rows { Money, Plan }

@@ -148,11 +148,7 @@ fn usable_meals(gifts: [Gift], date: Date) -> Int {
 }
 
 fn requests_on(db: State, staff: Staff, date: Date) -> List<Request> {
-  db.orders.all().under(date).keys().map(key => request_of(db, staff, date, key.1))
-}
-
-pub fn request_of(db: State, staff: Staff, date: Date, household: Str) -> Request {
-  access.request(db, User.of_staff(staff), date, household) else panic("every order has a request")
+  db.orders.all().under(date).keys().map(key => access.request_of(db, staff, date, key.1))
 }
 
 fn order_lines(db: State, staff: Staff, labels: Labels, date: Date) -> List<OrderLine> {
@@ -182,7 +178,7 @@ pub fn order_line(
       }
   }
 
-  request = request_of(db, staff, order.evening, household)
+  request = access.request_of(db, staff, order.evening, household)
   OrderLine {
     household,
     name: labels.of(household),

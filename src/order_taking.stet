@@ -2,15 +2,14 @@
 // account. They're saved just as a family's own are, apart from the mark.
 import calls { CallError, Seen }
 import time { Date }
-import server/backend { Request, Staff, Tx, User }
-import server/members { Members }
-import ./access
+import server/backend { Request, Staff, Tx }
 import ./calendar
 import ./facts
+import ./households
 import ./namesakes
 import ./office { OrderLine }
-import ./orders { Choice }
-import ./rows { Evening, Order, OrderKey, Price }
+import ./orders { Choice, Offer }
+import ./rows { Order, OrderKey }
 import ./rules
 import ./state { database, State }
 import ./totals
@@ -21,13 +20,10 @@ pub data Household { key id: Text, name: Text }
 export query households(staff: Staff, request: Request) -> List<Household> {
   accounts = database.members()
   namesakes.read(staff, request, (db, labels) => {
-    ids = db.names.all().keys().filter(id => is_enabled(db, staff, accounts, id))
+    ids = db.names.all().keys().filter(id => households.is_enabled(db, staff, accounts, id))
     ids.map(id => Household { id, name: labels.of(id) })
   })
 }
-
-// An evening, with the price that the organizer saw when they chose it.
-pub data Offer { date: Date, price: Price }
 
 // Places the same order for each evening. A refusal saves nothing, and names the earliest evening
 // that can't take it.
@@ -48,7 +44,7 @@ export mutation place(
   claim if succeeds { only_places(old db, db, household, choice, tx.now) }
   claim if succeeds and (old db).is_valid() { db.is_valid() }
 
-  check_enabled(db, staff, tx, household)
+  households.check_enabled(db, staff, tx, household)
   if offers.is_empty() { fail calls.invalid("Choose an evening.") }
   in_order = offers.sorted_by(it => it.date)
   for done, offer in in_order {
@@ -72,18 +68,9 @@ fn place_one(edit db: State, household: Str, offer: Offer, choice: Choice, now: 
   claim if succeeds { facts.changes_one_order(old db, db, key) }
   claim if succeeds { facts.only_recounts(old db.evenings, db.evenings) }
 
-  check_new_order(db, household, offer, open_evening(db, offer.date, now))
+  evening = calendar.open_evening(db, offer.date, now, refers_to_organizer: false)
+  orders.check_new_order(db, household, offer, evening)
   orders.save(edit db, (offer.date, household), choice, now, by_organizer: true)
-}
-
-pub fn check_new_order(db: State, household: Str, offer: Offer, evening: Evening) {
-  if evening.plan.price != offer.price {
-    fail calls.invalid("The price has changed. Check it, and order again.").with_code("new_price")
-  }
-
-  if db.orders.has((offer.date, household)) {
-    fail calls.invalid("They already have an order for that evening.")
-  }
 }
 
 export mutation change(
@@ -122,38 +109,14 @@ fn check_may_change(db: State, staff: Staff, tx: Tx, date: Date, seen: Seen<Orde
   claim if succeeds { facts.is_open(db.evenings, date, tx.now) }
 
   household = seen.value.household
-  check_enabled(db, staff, tx, household)
-  _ = open_evening(db, date, tx.now)
+  households.check_enabled(db, staff, tx, household)
+  _ = calendar.open_evening(db, date, tx.now, refers_to_organizer: false)
   order =
     db.orders.get((date, household)) else fail calls.not_found("That order has been canceled.")
   seen.check_unchanged(
     office.order_line(db, staff, namesakes.labels(staff, db, tx.members), household, order),
     "That order has changed since you opened it. Close this, and open it again.",
   )
-}
-
-fn is_enabled(db: State, staff: Staff, accounts: Members, id: Str) -> Bool {
-  if access.contact(db, User.of_staff(staff), id) is some(contact) {
-    return not contact.is_disabled
-  }
-
-  accounts.get(id) is some(account) and not account.disabled
-}
-
-pub fn check_enabled(db: State, staff: Staff, tx: Tx, id: Str) {
-  if not db.names.has(id) { fail calls.not_found("That household isn't there any more.") }
-  if not is_enabled(db, staff, tx.members, id) {
-    fail calls.invalid("That household is disabled. Enable it first, under People.")
-  }
-}
-
-// A family would be told to talk to the organizer.
-fn open_evening(db: State, date: Date, now: Moment) -> Evening {
-  if calendar.phase(calendar.evening(db, date), now) is :closed | :over {
-    fail calls.invalid("Orders for that evening have closed.")
-  }
-
-  calendar.open_evening(db, date, now)
 }
 
 // There's a new order here, on an evening that's taking orders.

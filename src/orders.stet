@@ -15,6 +15,9 @@ import ./state { State }
 pub data Choice { meals: Meals, asked: MealsOrNone = 0 }
   where asked <= meals, "You can only ask for as many meals as you order."
 
+// An evening, with the price that was shown when it was chosen.
+pub data Offer { date: Date, price: Price }
+
 // `placed_at` tells the order from the family's next one.
 pub data OwnOrder {
   placed_at: Moment,
@@ -79,10 +82,8 @@ export mutation change(
 // While an evening may still be brought back, this works even after its closing time.
 export mutation cancel(user: User, edit db: State, edit tx: Tx, date: Date, seen: Seen<Choice>) {
   saved = own_order(db, user, date) else return
-  if not calendar.may_come_back(calendar.evening(db, date), tx.now) {
-    _ = calendar.open_evening(db, date, tx.now)
-  }
-
+  evening = calendar.evening(db, date)
+  if not calendar.may_cancel_orders(evening, tx.now) { fail calendar.why_not_open(evening) }
   seen.check_unchanged(saved.choice)
   remove(edit db, (date, tx.user_id))
 }
@@ -141,6 +142,17 @@ pub fn remove(edit db: State, key: OrderKey) {
   db.evenings.put(order.evening, Evening { ..evening, ordered: evening.ordered - order.meals })
   db.orders.remove(key)
   db.requests.remove(key)
+}
+
+// For an order that the organizer enters, in time or late. A family is told in other words.
+pub fn check_new_order(db: State, household: Str, offer: Offer, evening: Evening) {
+  if evening.plan.price != offer.price {
+    fail calls.invalid("The price has changed. Check it, and order again.").with_code("new_price")
+  }
+
+  if db.orders.has((offer.date, household)) {
+    fail calls.invalid("They already have an order for that evening.")
+  }
 }
 
 pub fn check_not_collected(order: Order) {

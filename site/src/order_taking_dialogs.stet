@@ -11,8 +11,8 @@ import widgets/toasts
 import ../../src/evenings { Listing }
 import ../../src/late_orders
 import ../../src/office { OrderLine }
-import ../../src/order_taking { Offer }
-import ../../src/orders { Choice }
+import ../../src/order_taking
+import ../../src/orders { Choice, Offer }
 import ./order_forms { ChoiceFields }
 import ./words
 
