@@ -2,7 +2,6 @@
 import calls
 import time { Date }
 import server/backend { Staff, Tx }
-import server/private_rows { Private }
 import ./access
 import ./bills
 import ./calendar
@@ -10,7 +9,7 @@ import ./facts
 import ./households
 import ./matching
 import ./orders { Choice, Offer }
-import ./rows { Evening, Order, OrderKey, Request }
+import ./rows { Evening, Order, OrderKey }
 import ./rules
 import ./state { State }
 import ./totals
@@ -70,11 +69,13 @@ fn add(edit db: State, staff: Staff, household: Str, offer: Offer, choice: Choic
   orders.check_new_order(db, household, offer, evening)
   asked = if evening.plan.is_free() { 0 } else { choice.asked }
   most = most_covered(db, staff, offer.date)
-  orders.save(edit db, (offer.date, household), Choice { ..choice, asked }, now, by_organizer: true)
   covered = matching.draw_waiting(edit db, offer.date, asked)
+  wanted = Choice { ..choice, asked }
+  orders.save(edit db, (offer.date, household), wanted, now, by_organizer: true, covered)
+
+  // This comes last, so that a lack of room is the reason that's given first. Either refusal undoes
+  // the draw.
   check_fair(asked, covered, most)
-  request = Request { asked, covered, by_organizer: true, saved_at: now }
-  db.requests.put((offer.date, household), Private(household, request))
 }
 
 fn closed_evening(db: State, date: Date, now: Moment) -> Evening {

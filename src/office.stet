@@ -1,9 +1,9 @@
-// What the organizer sees of the evenings, which includes who asked and who was covered.
+// The organizer's reports on the evenings, which include who asked and who was covered, and the
+// call that lowers one of their lines.
 import calls { Seen }
 import fields
 import time { Date }
-import server/backend { Now, Staff, Tx, User }
-import server/private_rows { Private }
+import server/backend { Now, Staff, Tx }
 import ./access
 import ./calendar
 import ./calling_off { Reversal }
@@ -12,7 +12,7 @@ import ./facts
 import ./gift_book
 import ./namesakes { Labels }
 import ./orders
-import ./rows { Evening, Gift, MealsOrNone, Order, Request }
+import ./rows { Gift, MealsOrNone, Order, Request }
 import ./state { State }
 
 // With `saved_at`, a form notices even a change that has been changed back. `placed_at` tells the
@@ -73,7 +73,7 @@ fn report_on(db: State, staff: Staff, labels: Labels, date: Date, now: Moment) -
   }
 }
 
-// For a family that rings up, even after orders have closed. Lowering to 0 removes the order.
+// For a family that rings up, even after orders have closed.
 export mutation lower_order(
   staff: Staff,
   edit db: State,
@@ -87,34 +87,14 @@ export mutation lower_order(
     facts.changes_one_order(old db, db, (date, seen.value.household))
   }
 
-  key = (date, copy seen.value.household)
-  order = db.orders.get(key) else fail calls.not_found("That order has been canceled.")
-  if order.evening != date { panic("an order is saved under its own evening") }
+  household = seen.value.household
+  order =
+    db.orders.get((date, household)) else fail calls.not_found("That order has been canceled.")
   orders.check_not_collected(order)
-  line = order_line(db, staff, namesakes.labels(staff, db, tx.members), key.1, order)
-  seen.check_unchanged(line)
-  if meals >= order.meals {
-    fail calls.invalid("Enter fewer than {order.meals}.", field: "meals")
-  }
-
-  if meals < line.covered {
-    fail calls.invalid("Gifts have covered {line.covered}, so it can't go lower.", field: "meals")
-  }
-
-  if meals == 0 { return orders.remove(edit db, key) }
-  evening = calendar.evening(db, order.evening)
-  db.evenings.put(order.evening, Evening {
-    ..evening,
-    ordered: evening.ordered - order.meals + meals,
-  })
-
-  db.orders.put(key, Order { ..order, meals, is_packed: false })
-  db.requests.put(key, Private(key.1, Request {
-    asked: min(line.asked, meals),
-    covered: line.covered,
-    by_organizer: line.by_organizer,
-    saved_at: line.saved_at,
-  }))
+  seen.check_unchanged(
+    order_line(db, staff, namesakes.labels(staff, db, tx.members), household, order)
+  )
+  orders.lower(edit db, staff, (date, household), order, meals)
 }
 
 fn summary(db: State, staff: Staff, date: Date, now: Moment) -> Summary {

@@ -1,7 +1,8 @@
-// A family's own orders, and how any order is saved and removed.
+// A family's own orders, and then how any order is saved, lowered and removed. Other files only
+// tick an order (packing.stet), cover it (matching.stet) or move it whole (moving.stet).
 import calls { Edit, Seen }
 import time { Date }
-import server/backend { Now, Tx, User }
+import server/backend { Now, Staff, Tx, User }
 import server/private_rows { Private }
 import ./access
 import ./calendar
@@ -88,6 +89,58 @@ export mutation cancel(user: User, edit db: State, edit tx: Tx, date: Date, seen
   remove(edit db, (date, tx.user_id))
 }
 
+fn own_order(db: State, user: User, date: Date) -> OwnOrder? {
+  order = try access.own_order(db, user, date)
+  request = access.request(db, user, date, user.id) else panic("every order has a request")
+  plan = calendar.evening(db, date).plan
+  OwnOrder {
+    placed_at: order.placed_at,
+    choice: Choice { meals: order.meals, asked: request.meals_wanted(plan) },
+    covered: request.covered,
+    by_organizer: request.by_organizer,
+    is_packed: order.is_packed,
+    is_collected: order.is_collected,
+  }
+}
+
+// ## Any order
+
+// An order that's changed keeps its place in line. Only a late one starts with any meals `covered`.
+pub fn save(
+  edit db: State,
+  key: OrderKey,
+  choice: Choice,
+  now: Moment,
+  by_organizer: Bool,
+  covered: Int = 0,
+) {
+  placed_at = db.orders.get(key)?.placed_at else now
+  remove(edit db, key)
+  request = Request { asked: choice.asked, covered, by_organizer, saved_at: now }
+  insert(edit db, key, choice.meals, placed_at, request)
+}
+
+// The order keeps its cover, its mark and its place in line, and has to be packed again. Lowering
+// it to 0 removes it.
+pub fn lower(edit db: State, staff: Staff, key: OrderKey, order: Order, meals: MealsOrNone) {
+  request = access.request_of(db, staff, key.0, key.1)
+  if meals >= order.meals {
+    fail calls.invalid("Enter fewer than {order.meals}.", field: "meals")
+  }
+
+  if meals < request.covered {
+    fail calls.invalid(
+      "Gifts have covered {request.covered}, so it can't go lower.",
+      field: "meals",
+    )
+  }
+
+  remove(edit db, key)
+  if meals == 0 { return }
+  asked = min(request.meals_wanted(calendar.evening(db, key.0).plan), meals)
+  insert(edit db, key, meals, order.placed_at, Request { ..request, asked })
+}
+
 // Cancels each of the household's orders that can still be canceled.
 pub fn cancel_all(edit db: State, household: Str, now: Moment) {
   claim if succeeds { only_cancels(old db, db, household, now) }
@@ -112,27 +165,23 @@ pub fn cancel_all(edit db: State, household: Str, now: Moment) {
   }
 }
 
-fn own_order(db: State, user: User, date: Date) -> OwnOrder? {
-  order = try access.own_order(db, user, date)
-  request = access.request(db, user, date, user.id) else panic("every order has a request")
-  plan = calendar.evening(db, date).plan
-  OwnOrder {
-    placed_at: order.placed_at,
-    choice: Choice { meals: order.meals, asked: request.meals_wanted(plan) },
-    covered: request.covered,
-    by_organizer: request.by_organizer,
-    is_packed: order.is_packed,
-    is_collected: order.is_collected,
+// Adds an order with no ticks, or refuses if the kitchen can't cook that many more meals. This and
+// `remove` keep an order, its request and its evening's count in step.
+fn insert(edit db: State, key: OrderKey, meals: Meals, placed_at: Moment, request: Request) {
+  evening = calendar.evening(db, key.0)
+  room = evening.plan.capacity - evening.ordered
+  if room == 0 { fail calls.invalid("The kitchen is full that evening.") }
+  if meals > room {
+    whom = if request.by_organizer { "them" } else { "you" }
+    fail calls.invalid(
+      "The kitchen only has room for {room.with_noun("meal", "meals")} for {whom}.",
+      field: "meals",
+    )
   }
-}
 
-// An order that's changed keeps its place in line.
-pub fn save(edit db: State, key: OrderKey, choice: Choice, now: Moment, by_organizer: Bool) {
-  placed_at = db.orders.get(key)?.placed_at else now
-  remove(edit db, key)
-  make_room(edit db, key.0, choice.meals, whom: if by_organizer { "them" } else { "you" })
-  db.orders.put(key, Order { evening: key.0, meals: choice.meals, placed_at })
-  db.requests.put(key, Private(key.1, Request { asked: choice.asked, by_organizer, saved_at: now }))
+  db.evenings.put(key.0, Evening { ..evening, ordered: evening.ordered + meals })
+  db.orders.put(key, Order { evening: key.0, meals, placed_at })
+  db.requests.put(key, Private(key.1, request))
 }
 
 pub fn remove(edit db: State, key: OrderKey) {
@@ -162,21 +211,6 @@ pub fn check_not_collected(order: Order) {
         + "If the tick is a mistake, clear it on the packing list first."
     )
   }
-}
-
-// Adds the meals to the evening's count, or refuses if the kitchen can't cook that many more.
-fn make_room(edit db: State, date: Date, meals: Meals, whom: Str) {
-  evening = calendar.evening(db, date)
-  room = evening.plan.capacity - evening.ordered
-  if room == 0 { fail calls.invalid("The kitchen is full that evening.") }
-  if meals > room {
-    fail calls.invalid(
-      "The kitchen only has room for {room.with_noun("meal", "meals")} for {whom}.",
-      field: "meals",
-    )
-  }
-
-  db.evenings.put(date, Evening { ..evening, ordered: evening.ordered + meals })
 }
 
 spec fn only_cancels(before: State, after: State, household: Str, now: Moment) -> Bool {
