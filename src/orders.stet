@@ -123,6 +123,10 @@ pub fn save(
 // The order keeps its cover, its mark and its place in line, and has to be packed again. Lowering
 // it to 0 removes it.
 pub fn lower(edit db: State, staff: Staff, key: OrderKey, order: Order, meals: MealsOrNone) {
+  proved require db.orders.row(key) == order
+  claim if succeeds { facts.only_asks_for_less(old db, db) }
+  claim if succeeds { facts.changes_one_order(old db, db, key) }
+
   request = access.request_of(db, staff, key.0, key.1)
   if meals >= order.meals {
     fail calls.invalid("Enter fewer than {order.meals}.", field: "meals")
