@@ -69,7 +69,8 @@ fn add(edit db: State, staff: Staff, household: Str, offer: Offer, choice: Choic
   orders.check_new_order(db, household, offer, evening)
   asked = if evening.plan.is_free() { 0 } else { choice.asked }
   most = most_covered(db, staff, offer.date)
-  covered = matching.draw_waiting(edit db, offer.date, asked)
+  gifts = matching.waiting_gifts(db, offer.date)
+  covered = matching.draw_waiting(edit db, offer.date, gifts, asked)
   wanted = Choice { ..choice, asked }
   orders.save(edit db, (offer.date, household), wanted, now, by_organizer: true, covered)
 

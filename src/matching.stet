@@ -135,21 +135,29 @@ fn cover_requests(edit db: State, date: Date) {
 
   claim facts.is_gift_waiting(old db, date) or has_same_cover(old db, db)
 
-  gift_ids = usable_gifts(db, date)
-  unused = gift_ids.map(id => gift_at(db, id).unused())
-  handed_out = share_among_requests(edit db, date, unused.sum())
-  draw_on_each(edit db, date, gift_ids, sharing.draw_oldest_first(unused, handed_out))
+  gifts = waiting_gifts(db, date)
+  handed_out = share_among_requests(edit db, date, gifts.unused.sum())
+  _ = draw_waiting(edit db, date, gifts, handed_out)
   proof totals.one_evening_stays_balanced(old db, db, date)
+}
 
-  // Either there were meals to spare, so nobody is short, or every gift has been emptied.
-  prove handed_out < unused.sum()
-    or every i in 0..gift_ids.size { not facts.could_be_used(db, gift_ids[i], date) }
-  prove handed_out < unused.sum() or every id: Text { not facts.could_be_used(db, id, date) }
+// The gifts that an evening could use, from the oldest, and how many meals each has left.
+pub type WaitingGifts { ids: List<Text>, unused: List<Size> }
+
+pub fn waiting_gifts(db: State, date: Date) -> WaitingGifts {
+  claim are_waiting(db, date, result)
+
+  ids = usable_gifts(db, date)
+  unused = ids.map(id => gift_at(db, id).unused())
+  WaitingGifts { ids, unused }
 }
 
 // Takes up to `wanted` meals from the gifts that are waiting, and returns how many that was. The
 // caller has to cover that many of the evening's meals.
-pub fn draw_waiting(edit db: State, date: Date, wanted: Size) -> Size {
+pub fn draw_waiting(edit db: State, date: Date, gifts: WaitingGifts, wanted: Size) -> Size {
+  proved require are_waiting(db, date, gifts)
+  claim result == min(wanted, gifts.unused.sum())
+  claim result < gifts.unused.sum() or every id: Text { not facts.could_be_used(db, id, date) }
   claim result <= wanted
   claim result == wanted or every id: Text { not facts.could_be_used(db, id, date) }
   claim result == 0 or any id: Text { facts.could_be_used(old db, id, date) }
@@ -164,11 +172,12 @@ pub fn draw_waiting(edit db: State, date: Date, wanted: Size) -> Size {
     facts.is_filed_by_gift(db.draws) and facts.counts_follow_draws(old db, db)
   }
 
-  gift_ids = usable_gifts(db, date)
-  unused = gift_ids.map(id => gift_at(db, id).unused())
-  draw_on_each(edit db, date, gift_ids, sharing.draw_oldest_first(unused, wanted))
+  WaitingGifts { ids, unused } = gifts
+  draw_on_each(edit db, date, ids, sharing.draw_oldest_first(unused, wanted))
+
+  // Either there were meals to spare, or every gift has been emptied.
   prove wanted < unused.sum()
-    or every i in 0..gift_ids.size { not facts.could_be_used(db, gift_ids[i], date) }
+    or every i in 0..ids.size { not facts.could_be_used(db, ids[i], date) }
   min(wanted, unused.sum())
 }
 
@@ -379,6 +388,15 @@ spec fn clears_draws(before: State, after: State, date: Date) -> Bool {
   every key: (Date, Text) {
     after.draws.row(key) == if key.0 == date { none } else { before.draws.row(key) }
   }
+}
+
+spec fn are_waiting(db: State, date: Date, gifts: WaitingGifts) -> Bool {
+  WaitingGifts { ids, unused } = gifts
+  ids.size == unused.size
+    and (every id: Text { ids.has(id) == facts.could_be_used(db, id, date) })
+    and every j in 0..ids.size {
+      db.gifts.row(ids[j])?.unused() == unused[j] and every i in 0..j { ids[i] < ids[j] }
+    }
 }
 
 // The first `done` of these gifts have been drawn on, and nothing else has.
