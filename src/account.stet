@@ -4,14 +4,10 @@ import server/backend { Password, Session, Tx, User }
 import ../share/joining { anyone_may_join }
 import ./access
 import ./account_mail
-import ./rows
+import ./rows { Name }
 import ./state { database, State }
 
-pub type UserName = rows.UserName
-
-pub fn name_of(db: State, user_id: Str) -> Text { db.names.get(user_id) else "" }
-
-pub data Me { id: Text, name: UserName, may_pack: Bool, may_organize: Bool, may_see_gift_use: Bool }
+pub data Me { id: Text, name: Name, may_pack: Bool, may_organize: Bool, may_see_gift_use: Bool }
 
 export query me(user: User, db: State) -> Me {
   Me {
@@ -23,7 +19,7 @@ export query me(user: User, db: State) -> Me {
   }
 }
 
-export mutation rename(edit db: State, edit tx: Tx, change: Edit<UserName>) -> UserName {
+export mutation rename(edit db: State, edit tx: Tx, change: Edit<Name>) -> Name {
   name = change.over(db.names.get(tx.user_id) else panic("every account has a name"))
   db.names.put(tx.user_id, name)
   name
@@ -35,7 +31,7 @@ export mutation rename(edit db: State, edit tx: Tx, change: Edit<UserName>) -> U
 // save rows.
 export mutation join(
   edit session: Session,
-  name: UserName,
+  name: Name,
   email: Text,
   password: Password,
   code: Text?,

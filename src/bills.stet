@@ -3,9 +3,9 @@ import fields
 import time { Date }
 import server/backend { User }
 import ./access
-import ./account
 import ./calendar
 import ./facts
+import ./households
 import ./rows { Meals, MealsOrNone, Money, Order, OrderKey, Price, Status }
 import ./state { State }
 
@@ -55,7 +55,7 @@ pub fn bill_of(db: State, user: User, household: Str) -> Bill {
 
   (charged, paid) = (charges.sum(it => it.amount), receipts.sum(it => it.amount))
   Bill {
-    name: account.name_of(db, household),
+    name: households.name_of(db, household),
     charges,
     receipts,
     charged,

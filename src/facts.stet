@@ -22,15 +22,15 @@ pub type Payments = store.Table<(Text, Text), Private<Payment>>
 // ## Reading the rows
 
 pub spec fn asked(requests: Requests, key: OrderKey) -> Int {
-  rules.inside(requests.row(key)).asked
+  rules.request_in(requests.row(key)).asked
 }
 
 pub spec fn covered(requests: Requests, key: OrderKey) -> Int {
-  rules.inside(requests.row(key)).covered
+  rules.request_in(requests.row(key)).covered
 }
 
 pub spec fn is_marked(requests: Requests, key: OrderKey) -> Bool {
-  rules.inside(requests.row(key)).by_organizer
+  rules.request_in(requests.row(key)).by_organizer
 }
 
 pub spec fn is_short(requests: Requests, key: OrderKey) -> Bool {

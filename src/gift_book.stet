@@ -3,11 +3,10 @@ import calls
 import fields
 import time { Date }
 import server/backend { Request, Staff, Tx }
-import ./account { UserName }
 import ./calendar
 import ./matching
 import ./namesakes { Labels }
-import ./rows { Gift, GiftMeals, Money }
+import ./rows { Gift, GiftMeals, Money, Name }
 import ./state { State }
 
 pub data Entry {
@@ -77,13 +76,7 @@ export mutation remove(_staff: Staff, edit db: State, id: Text) {
 
 // For money that was handed over in person. It's confirmed at once, and is for the next evening
 // that has a price.
-export mutation record(
-  _staff: Staff,
-  edit db: State,
-  edit tx: Tx,
-  name: UserName,
-  meals: GiftMeals,
-) {
+export mutation record(_staff: Staff, edit db: State, edit tx: Tx, name: Name, meals: GiftMeals) {
   (date, evening) = calendar.next_priced_evening(db, tx.now)
     else fail calls.invalid("There's no evening left to use it on. Add one with a price first.")
   gift = Gift {

@@ -7,11 +7,10 @@ import server/backend { Staff, Tx, User }
 import server/members { Members }
 import server/private_rows { Private }
 import ./access
-import ./account
-import ./rows { Contact, Note, UserName }
+import ./rows { Contact, Name, Note }
 import ./state { State }
 
-pub data Details { name: UserName, note: Note = "" }
+pub data Details { name: Name, note: Note = "" }
 
 // Returns the new household's id.
 export mutation add(_staff: Staff, edit db: State, edit tx: Tx, details: Details) -> Text {
@@ -52,7 +51,7 @@ pub fn set_disabled(edit db: State, staff: Staff, id: Str, is_disabled: Bool) {
 
 pub fn details_of(db: State, staff: Staff, id: Str) -> Details {
   note = contact_of(db, staff, id).note
-  Details { name: account.name_of(db, id), note }
+  Details { name: name_of(db, id), note }
 }
 
 pub fn contact_of(db: State, staff: Staff, id: Str) -> Contact {
@@ -68,6 +67,8 @@ fn check_name_is_free(db: State, name: Str) {
 }
 
 // ## Any household, with or without an account
+
+pub fn name_of(db: State, household: Str) -> Text { db.names.get(household) else "" }
 
 pub fn is_enabled(db: State, staff: Staff, accounts: Members, id: Str) -> Bool {
   if access.contact(db, User.of_staff(staff), id) is some(contact) {

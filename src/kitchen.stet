@@ -5,11 +5,11 @@ import time
 import tzdata
 import server/backend { Staff, Tx, User }
 import ./planning
-import ./rows { Currency, Kitchen, Note, UserName }
+import ./rows { Currency, Kitchen, Name, Note }
 import ./state { State }
 
 pub data Details {
-  name: UserName,
+  name: Name,
   pickup_place: Note,
   how_to_pay: Note,
   currency: Currency = "USD",

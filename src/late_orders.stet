@@ -120,7 +120,7 @@ spec fn is_placed_late(
   now: Moment,
 ) -> Bool {
   was = before.evenings.row(key.0) else return false
-  request = rules.inside(after.requests.row(key))
+  request = rules.request_in(after.requests.row(key))
   (was.status is :closed or (was.status is :open and was.closes_at <= now))
     and now < was.ends_at
     and was.ordered + choice.meals <= was.plan.capacity

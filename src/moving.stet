@@ -178,7 +178,7 @@ spec fn has_moved(before: State, after: State, from: OrderKey, to: OrderKey) -> 
   before.orders.row(to) is none
     and after.requests.row(from) is none
     and after.orders.row(to) == before.orders.row(from)
-    and rules.inside(after.requests.row(to)) == rules.inside(before.requests.row(from))
+    and rules.request_in(after.requests.row(to)) == rules.request_in(before.requests.row(from))
     and rules.request_fits_order(after, to)
 }
 

@@ -129,7 +129,7 @@ spec fn is_placed(before: State, after: State, key: OrderKey, choice: Choice, no
 
 // The order is just as it was chosen, and has the mark.
 spec fn is_entered(db: State, key: OrderKey, choice: Choice) -> Bool {
-  request = rules.inside(db.requests.row(key))
+  request = rules.request_in(db.requests.row(key))
   db.orders.row(key)?.meals == choice.meals
     and db.requests.row(key)?.owner == key.1
     and (request.asked, request.covered, request.by_organizer) == (choice.asked, 0, true)

@@ -4,8 +4,8 @@ import fields
 import time { Date }
 import server/backend { Now, Tx, User }
 import ./access
-import ./account
 import ./calendar { Phase }
+import ./households
 import ./rows { Order, OrderKey }
 import ./state { State }
 
@@ -31,7 +31,7 @@ export query list(user: User, now: Now, db: State, chosen: Date?) -> PackingList
 
 fn bag(db: State, household: Str, order: Order) -> Bag {
   Order { meals, is_packed, is_collected, .. } = order
-  Bag { household, name: account.name_of(db, household), meals, is_packed, is_collected }
+  Bag { household, name: households.name_of(db, household), meals, is_packed, is_collected }
 }
 
 // `meals` is what the packer went by, since the organizer may have lowered the order since.

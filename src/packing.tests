@@ -8,6 +8,7 @@ import ./helpers {
 }
 import ./main { play }
 import ./planning
+import ./account
 
 with scenarios
 

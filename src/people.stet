@@ -7,15 +7,13 @@ import fields
 import server/backend { After, Staff, Tx }
 import server/members
 import server/password_reset
-import ./account
-import ./account { UserName }
 import ./account_mail
 import ./facts
 import ./households
 import ./orders
 import ./roles
 import ./roles { Role }
-import ./rows { OrderKey }
+import ./rows { Name, OrderKey }
 import ./state { database, State }
 
 // If the role went to whoever joined first, a stranger could take over a new server. If no
@@ -48,7 +46,7 @@ export query list(staff: Staff) -> List<Person> {
   (accounts, db) = (database.members().list().items, database.state())
   without_accounts(db, staff) + accounts.map(member => Person {
     id: member.id,
-    name: account.name_of(db, member.id),
+    name: households.name_of(db, member.id),
     email: member.name,
     role: roles.with_rank(member.role),
     is_invited: member.invited,
@@ -62,7 +60,7 @@ fn without_accounts(db: State, staff: Staff) -> List<Person> {
     contact = households.contact_of(db, staff, id)
     Person {
       id,
-      name: account.name_of(db, id),
+      name: households.name_of(db, id),
       email: none,
       role: none,
       note: contact.note,
@@ -76,12 +74,12 @@ fn without_accounts(db: State, staff: Staff) -> List<Person> {
 // Adds a member, and mails them a link. Until they've used it, inviting them again sends a new one.
 // Checking the mail settings needs a port, which a transaction can't use. So this returns `After`,
 // and Invitation's `save` is the transaction.
-export mutation invite(_: Staff, name: UserName, email: Text, role: Role) -> After<Invitation, ()> {
+export mutation invite(_: Staff, name: Name, email: Text, role: Role) -> After<Invitation, ()> {
   account_mail.check_can_send()
   After(Invitation { name, email, role })
 }
 
-data Invitation { name: UserName, email: Text, role: Role }
+data Invitation { name: Name, email: Text, role: Role }
 
 Invitation is backend.Change {
   fn save(self, staff: Staff, edit db: State, edit tx: Tx) {

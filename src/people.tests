@@ -11,6 +11,7 @@ import ./main { play }
 import ./office
 import ./people
 import ./reset
+import ./account
 
 test "an organizer invites another, demotes them, and disables them" with scenarios, test_tabs {
   play(() => {

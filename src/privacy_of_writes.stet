@@ -13,7 +13,7 @@ import ./orders { Choice }
 import ./packing
 import ./privacy
 import ./roles { Role }
-import ./rows { Gift, GiftMeals, OrderKey, Price, UserName }
+import ./rows { Gift, GiftMeals, Name, OrderKey, Price }
 import ./state { State }
 
 // Each mutation of these rows that a family or a packer can call. A new one needs a case here, and
@@ -26,9 +26,9 @@ type Write =
   | take_back(Text)
   | set_packed(OrderKey, Seen<Int>, Bool)
   | set_collected(OrderKey, Bool)
-  | rename(Edit<UserName>)
+  | rename(Edit<Name>)
 
-type Reply = done | choice(Choice) | name(UserName) | refused(CallError) | failed(error.Error)
+type Reply = done | choice(Choice) | name(Name) | refused(CallError) | failed(error.Error)
 
 fn send(edit db: State, edit tx: Tx, user: User, write: Write) -> Reply {
   match write {
@@ -195,7 +195,7 @@ pub fn collecting_tells_nothing(
   twins.agree_on(:set_collected(key, is_collected))
 }
 
-pub fn renaming_tells_nothing(edit twins: Twins, change: Edit<UserName>) -> ProofOnly<Bool>
+pub fn renaming_tells_nothing(edit twins: Twins, change: Edit<Name>) -> ProofOnly<Bool>
     fails nothing {
   claim result
 

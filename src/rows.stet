@@ -3,7 +3,8 @@ import time
 import server/store
 import ../share/limits { most_gift_meals, most_meals }
 
-pub type UserName = Text
+// The name of a household, of the kitchen or of someone who gave in person.
+pub type Name = Text
   where not it.is_blank() and it.char_count() <= 100, "Enter a name of up to 100 characters."
 
 pub type Note = Text where it.char_count() <= 500, "Keep this to 500 characters."
@@ -15,7 +16,7 @@ pub type Currency = Text
 // ## The kitchen
 
 pub data Kitchen {
-  name: UserName,
+  name: Name,
   pickup_place: Note,
   how_to_pay: Note,
   currency: Currency,
@@ -110,7 +111,7 @@ pub fn Request.meals_wanted(self, plan: Plan) -> MealsOrNone {
 pub type GiftMeals = Int where 1 <= it <= most_gift_meals, "Give from 1 to 500 meals."
 
 // A gift is from an account, or from someone who handed the money to the organizer.
-pub type Giver = household(id: Text) | in_person(name: UserName)
+pub type Giver = household(id: Text) | in_person(name: Name)
 
 // `evening` is the first on which it may be used, and `price` is what each of its meals costs.
 pub data Gift {

@@ -71,7 +71,8 @@ pub fn served_evenings_stand(before: State, after: State, tx: Tx) -> Bool {
 
 // ## Orders
 
-pub fn inside(stored: Private<Request>?) -> Request {
+// What's in a saved request. A missing row counts as asking for nothing.
+pub fn request_in(stored: Private<Request>?) -> Request {
   row = stored else return Request { asked: 0 }
   row.read(private_rows.read_as(row.owner)) else panic("an owner can read their row")
 }
@@ -79,7 +80,7 @@ pub fn inside(stored: Private<Request>?) -> Request {
 // While orders are open, the organizer may leave an order with the mark, and its family without.
 fn is_entered_in_time(before: State, after: State, tx: Tx, key: OrderKey) -> Bool {
   evening = before.evenings.get(key.0) else return false
-  is_marked = inside(after.requests.get(key)).by_organizer
+  is_marked = request_in(after.requests.get(key)).by_organizer
   may_enter = if is_marked { is_organizer(tx) } else { key.1 == tx.user_id }
   may_enter and evening.status is :open and tx.now < evening.closes_at
 }
@@ -93,7 +94,7 @@ fn is_late_order(before: State, after: State, tx: Tx, key: OrderKey) -> Bool {
     and tx.now < evening.ends_at
     and not before.orders.has(key)
     and not (order.is_packed or order.is_collected)
-    and inside(after.requests.get(key)).by_organizer
+    and request_in(after.requests.get(key)).by_organizer
 }
 
 fn is_own_and_called_off(state: State, tx: Tx, key: OrderKey) -> Bool {
@@ -101,14 +102,21 @@ fn is_own_and_called_off(state: State, tx: Tx, key: OrderKey) -> Bool {
   key.1 == tx.user_id and evening.status is :called_off and tx.now < evening.ends_at
 }
 
-pub fn orders_are_own(before: State, after: State, tx: Tx) -> Bool {
+pub fn order_changes_are_allowed(before: State, after: State, tx: Tx) -> Bool {
   after.orders.all_changes(before.orders, (key, old_row, new_row) => {
     is_lowered = (new_row?.meals else 0) < (old_row?.meals else 0)
+
+    // Its family or the organizer places, changes or cancels it while orders are open.
     is_entered_in_time(before, after, tx, key)
+      // The organizer takes it at the door.
       or is_late_order(before, after, tx, key)
+      // Its family cancels it while the evening may still be brought back.
       or (is_own_and_called_off(before, tx, key) and new_row is none)
+      // The organizer lowers or removes it, at any time.
       or (is_organizer(tx) and is_lowered)
+      // A packer ticks its bag, or clears a tick.
       or (tx.role >= Role.packer.rank() and is_tick(old_row, new_row))
+      // Its household is moved into an account.
       or is_moved(before, after, key)
   })
 }
@@ -134,7 +142,7 @@ pub fn is_move(before: State, after: State, from: OrderKey, to: OrderKey) -> Boo
     and not after.orders.has(from)
     and not before.orders.has(to)
     and after.orders.get(to) == before.orders.get(from)
-    and inside(after.requests.get(to)) == inside(before.requests.get(from))
+    and request_in(after.requests.get(to)) == request_in(before.requests.get(from))
 }
 
 fn is_tick(old_row: Order?, new_row: Order?) -> Bool {
@@ -156,15 +164,22 @@ pub fn collected_orders_stand(before: State, after: State) -> Bool {
   })
 }
 
-pub fn requests_are_own(before: State, after: State, tx: Tx) -> Bool {
+pub fn request_changes_are_allowed(before: State, after: State, tx: Tx) -> Bool {
   after.requests.all_changes(before.requests, (key, old_row, new_row) => {
-    (was, now) = (inside(old_row), inside(new_row))
+    (was, now) = (request_in(old_row), request_in(new_row))
     keeps_mark = now.by_organizer == was.by_organizer
+
+    // It asks for the same, as when it's only covered. `cover_lasts` judges that.
     (keeps_mark and now.asked == was.asked)
+      // Its family or the organizer saves or cancels its order while orders are open.
       or is_entered_in_time(before, after, tx, key)
+      // It comes with an order that the organizer takes at the door.
       or is_late_order(before, after, tx, key)
+      // Its family cancels while the evening may still be brought back.
       or (is_own_and_called_off(before, tx, key) and new_row is none)
+      // The organizer removes it, or lowers it and leaves the mark as it is, at any time.
       or (is_organizer(tx) and (new_row is none or (keeps_mark and now.asked < was.asked)))
+      // Its household is moved into an account.
       or is_moved(before, after, key)
   })
 }
@@ -197,14 +212,14 @@ pub fn requests_fit_orders(before: State, after: State) -> Bool {
 
 pub fn is_same_ask(one: Private<Request>?, other: Private<Request>?) -> Bool {
   one?.owner == other?.owner
-    and inside(one).asked == inside(other).asked
-    and inside(one).by_organizer == inside(other).by_organizer
+    and request_in(one).asked == request_in(other).asked
+    and request_in(one).by_organizer == request_in(other).by_organizer
 }
 
 pub fn request_fits_order(state: State, key: OrderKey) -> Bool {
   request = state.requests.get(key)
   order = state.orders.get(key) else return request is none
-  order.evening == key.0 and request?.owner == key.1 and inside(request).asked <= order.meals
+  order.evening == key.0 and request?.owner == key.1 and request_in(request).asked <= order.meals
 }
 
 // ## Gifts
@@ -215,7 +230,9 @@ pub fn organizer_confirms(before: State, after: State, tx: Tx) -> Bool {
   })
 }
 
-pub fn gifts_stay_as_given(before: State, after: State, tx: Tx) -> Bool {
+// A gift is added by its giver, or by the organizer if it's in person. After that it's only
+// confirmed, used or lowered, or else removed while it isn't confirmed.
+pub fn gift_changes_are_allowed(before: State, after: State, tx: Tx) -> Bool {
   after.gifts.all_changes(before.gifts, (_, old_row, new_row) => match (old_row, new_row) {
     (some(was), some(gift)) => gift
         == Gift { ..was, is_confirmed: gift.is_confirmed, used: gift.used }
@@ -274,7 +291,7 @@ fn has_price(state: State, date: Date) -> Bool {
 
 pub fn cover_lasts(before: State, after: State) -> Bool {
   after.requests.all_changes(before.requests, (key, old_row, new_row) => {
-    (was, now) = (inside(old_row).covered, inside(new_row).covered)
+    (was, now) = (request_in(old_row).covered, request_in(new_row).covered)
     status = after.evenings.get(key.0)?.status
     now == was
       or (now > was and status == :closed)
@@ -288,7 +305,7 @@ pub fn only_closed_evenings_have_cover(before: State, after: State) -> Bool {
   claim if after.is_valid() { result }
 
   is_on_closed = after.requests.all_changes(before.requests, (key, _, new_row) => {
-    inside(new_row).covered == 0 or after.evenings.get(key.0)?.status == :closed
+    request_in(new_row).covered == 0 or after.evenings.get(key.0)?.status == :closed
   })
 
   is_on_closed and after.evenings.all_changes(before.evenings, (date, old_row, new_row) => {
@@ -373,7 +390,7 @@ fn is_balanced(state: State, date: Date) -> Bool {
   gifts = state.draws.all().under(date).keys()
   proof totals.covered_on_is(state.requests, date, households)
   proof totals.drawn_on_is(state.draws, date, gifts)
-  households.sum(key => Int(inside(state.requests.get(key)).covered))
+  households.sum(key => Int(request_in(state.requests.get(key)).covered))
     == gifts.sum(key => Int(state.draws.get(key)?.meals else 0))
 }
 
@@ -393,28 +410,30 @@ fn is_fair(state: State, date: Date) -> Bool {
 
 fn requests_on(state: State, date: Date) -> List<Request> {
   claim every request in result {
-    any key: OrderKey { key.0 == date and request == inside(state.requests.row(key)) }
+    any key: OrderKey {
+      key.0 == date and request == request_in(state.requests.row(key))
+    }
   }
 
   claim every key: OrderKey {
     if key.0 == date and state.requests.row(key) is not none {
-      result.has(inside(state.requests.row(key)))
+      result.has(request_in(state.requests.row(key)))
     }
   }
 
-  state.requests.all().under(date).to_list().map(((_, stored)) => inside(stored))
+  state.requests.all().under(date).to_list().map(((_, stored)) => request_in(stored))
 }
 
 // The evenings whose requests or draws have changed.
 fn evenings_touched(before: State, after: State) -> List<Date> {
   var dates = List<Date>()
-  _ = after.requests.all_changes(before.requests, (key, _, _) => note(edit dates, key.0))
-  _ = after.draws.all_changes(before.draws, (key, _, _) => note(edit dates, key.0))
+  _ = after.requests.all_changes(before.requests, (key, _, _) => add_once(edit dates, key.0))
+  _ = after.draws.all_changes(before.draws, (key, _, _) => add_once(edit dates, key.0))
   dates
 }
 
 // This always returns true, so that `all_changes` goes on to the next row.
-fn note(edit dates: List<Date>, date: Date) -> Bool {
+fn add_once(edit dates: List<Date>, date: Date) -> Bool {
   if not dates.has(date) { dates.push(date) }
   true
 }
@@ -454,7 +473,7 @@ fn dates_in(keys: [OrderKey]) -> List<Date> {
   claim every key in keys { result.has(key.0) }
 
   var dates = List<Date>()
-  for key in keys { _ = note(edit dates, key.0) }
+  for key in keys { _ = add_once(edit dates, key.0) }
   dates
 }
 
@@ -471,6 +490,6 @@ fn has_cover_only_when_closed(state: State) -> Bool {
   claim result == facts.has_cover_only_when_closed(state.evenings, state.requests)
 
   state.requests.all().keys().all(key => {
-    inside(state.requests.get(key)).covered == 0 or state.evenings.get(key.0)?.status == :closed
+    request_in(state.requests.get(key)).covered == 0 or state.evenings.get(key.0)?.status == :closed
   })
 }

@@ -462,7 +462,7 @@ test "an order only moves whole, from a household without an account that's then
 
   broken = broken_from(before, user, 13, db => {
     var order = db.orders.get(from) else never
-    var request = inside(db.requests.get(from))
+    var request = request_in(db.requests.get(from))
     match slip {
       :ticks => order.is_collected = false
       :place => order.placed_at += 1s

@@ -8,15 +8,15 @@ import server/store
 import ./facts
 import ./roles { Role }
 import ./rows {
-  Contact, Draw, Evening, EveningIndexes, Gift, GiftIndexes, Kitchen, Order, OrderIndexes, OrderKey,
-  Payment, Request, UserName,
+  Contact, Draw, Evening, EveningIndexes, Gift, GiftIndexes, Kitchen, Name, Order, OrderIndexes,
+  OrderKey, Payment, Request,
 }
 import ./rules
 import ./totals
 
 pub type State {
   pub kitchen: Kitchen? = none,
-  pub names: store.Table<Text, UserName> = store.Table(),  // by household id
+  pub names: store.Table<Text, Name> = store.Table(),  // by household id
 
   // The households that have no account. Their names are in `names`, with the accounts'.
   pub no_account: store.Table<Text, Private<Contact>> = store.Table(),
@@ -128,7 +128,7 @@ pub State is saved_state.Stored {
 
     orders_kept = tx.keeps_rule(
       "an order is entered only until orders close, unless it's a late one, and the organizer must mark it or only lower it",
-      rules.orders_are_own(before, after, tx),
+      rules.order_changes_are_allowed(before, after, tx),
     )
     proved require orders_kept
 
@@ -146,7 +146,7 @@ pub State is saved_state.Stored {
 
     requests_kept = tx.keeps_rule(
       "a request is made by its family or with the organizer's mark, and only until orders close, unless it's for a late order",
-      rules.requests_are_own(before, after, tx),
+      rules.request_changes_are_allowed(before, after, tx),
     )
     proved require requests_kept
 
@@ -158,7 +158,7 @@ pub State is saved_state.Stored {
 
     gifts_kept = tx.keeps_rule(
       "a gift stays as it was given, unless the organizer lowers one in person, and can only be taken back before it's confirmed",
-      rules.gifts_stay_as_given(before, after, tx),
+      rules.gift_changes_are_allowed(before, after, tx),
     )
     proved require gifts_kept
 
