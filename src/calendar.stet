@@ -41,6 +41,13 @@ pub fn evening(db: State, date: Date) -> Evening {
   db.evenings.get(date) else fail calls.not_found("The kitchen isn't cooking that evening.")
 }
 
+// The count and the rows always agree, but `State.is_valid` doesn't say so, and the proofs can't
+// assume it. The rule on prices goes by the count, and those on cover and ticks go by the rows, so
+// this tests both.
+pub fn has_orders(db: State, date: Date, evening: Evening) -> Bool {
+  evening.ordered > 0 or db.orders.count_under(date) > 0
+}
+
 // Returns the evening if it's taking orders, and otherwise says why it isn't.
 pub fn open_evening(
   db: State,

@@ -30,8 +30,8 @@ export mutation call_off(
   warned_of: Reversal? = none,
 ) {
   evening = calendar.evening(db, date)
+  if not calendar.has_orders(db, date, evening) { return db.evenings.remove(date) }
   orders = db.orders.all().under(date).values()
-  if evening.ordered == 0 and orders.is_empty() { return db.evenings.remove(date) }
   if orders.any(order => order.is_collected) {
     fail calls.invalid("Some meals have been collected, so it's too late to call it off.")
   }

@@ -116,6 +116,8 @@ fn move_order(edit db: State, organizer: User, from: OrderKey, to: OrderKey) {
 
   order = db.orders.get(from) else panic("the key was just listed")
   request = access.request(db, organizer, from.0, from.1) else panic("every order has a request")
+
+  // This is never true, but the claims above hold for any rows at all, and not only for valid ones.
   if order.evening != from.0 or request.asked > order.meals {
     panic("an order is saved under its own evening, with a request that fits it")
   }

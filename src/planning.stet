@@ -137,8 +137,7 @@ fn check_suits_orders(db: State, date: Date, plan: Plan, evening: Evening) {
     fail calls.invalid("Families have already ordered {evening.ordered}.", field: "capacity")
   }
 
-  has_orders = evening.ordered > 0 or db.orders.count_under(date) > 0
-  if has_orders and plan.price != evening.plan.price {
+  if calendar.has_orders(db, date, evening) and plan.price != evening.plan.price {
     fail calls.invalid("Families have ordered at the old price, so it stays.", field: "price")
   }
 }
