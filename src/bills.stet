@@ -2,11 +2,12 @@
 import fields
 import time { Date }
 import server/backend { User }
+import ../share/prices { Money, Price }
 import ./access
 import ./calendar
 import ./facts
 import ./households
-import ./rows { Meals, MealsOrNone, Money, Order, OrderKey, Price, Status }
+import ./rows { Meals, MealsOrNone, Order, OrderKey, Status }
 import ./state { State }
 
 pub data Charge {

@@ -2,10 +2,11 @@
 import calls
 import time { Date }
 import server/backend { Staff, Tx }
+import ../share/prices { Money }
 import ./calendar
 import ./facts
 import ./matching
-import ./rows { Evening, Money }
+import ./rows { Evening }
 import ./state { State }
 
 // What calling off an evening takes back for good: money from its bills, and gift meals to use

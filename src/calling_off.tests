@@ -2,6 +2,7 @@ import calls { Edit, Seen }
 import tasks
 import test_tabs { BrowserTab, css }
 import server/scenarios { TestClient, wait }
+import ../share/prices { Money }
 import ./helpers {
   covered, give_and_pay, id_of, invited, joined, lower, march, open_kitchen, order, owed,
   set_time_zone, used, used_in_book, wait_for_closing, wait_until,
@@ -10,7 +11,6 @@ import ./main { play }
 import ./orders { Choice }
 import ./packing
 import ./planning
-import ./rows { Money }
 
 with scenarios
 

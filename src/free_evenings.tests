@@ -2,6 +2,7 @@
 import calls { Edit, Seen }
 import test_tabs { css }
 import server/scenarios { TestClient, wait }
+import ../share/prices { Price }
 import ./gift_book
 import ./gifts
 import ./helpers {
@@ -10,7 +11,6 @@ import ./helpers {
 }
 import ./main { play }
 import ./orders
-import ./rows { Plan, Price }
 
 with scenarios
 

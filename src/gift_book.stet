@@ -3,10 +3,11 @@ import calls
 import fields
 import time { Date }
 import server/backend { Request, Staff, Tx }
+import ../share/prices { Money }
 import ./calendar
 import ./matching
 import ./namesakes { Labels }
-import ./rows { Gift, GiftMeals, Money, Name }
+import ./rows { Gift, GiftMeals, Name }
 import ./state { State }
 
 pub data Entry {

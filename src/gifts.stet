@@ -2,9 +2,10 @@
 import calls { Seen }
 import time { Date }
 import server/backend { Tx, User }
+import ../share/prices { Money, Price }
 import ./access
 import ./calendar
-import ./rows { Gift, GiftMeals, Money, Price }
+import ./rows { Gift, GiftMeals }
 import ./state { State }
 
 // Anyone can join, so this keeps a stranger from burying the gift book in promises.
@@ -58,7 +59,7 @@ export mutation take_back(user: User, edit db: State, id: Text) {
 
 // Saves a gift from the caller, which waits until the organizer has been paid.
 pub fn pledge(edit db: State, edit tx: Tx, evening: Date, price: Price, meals: GiftMeals) {
-  if price == 0 {
+  if prices.is_free(price) {
     fail calls.invalid("That evening is free, so it needs no gifts. Please choose another.")
   }
 

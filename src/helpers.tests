@@ -10,6 +10,7 @@ import server/scenarios {
   Checkpoint, Reply, TestClient, anonymous, as_user, becomes_true, checkpoint, last_as_reply, wait,
 }
 import ../share/joining { anyone_may_join }
+import ../share/prices { Money, Price }
 import ./account
 import ./bills
 import ./gift_book
@@ -26,7 +27,7 @@ import ./people
 import ./planning
 import ./reset
 import ./roles { Role }
-import ./rows { GiftMeals, Money, Plan, Price }
+import ./rows { GiftMeals, Plan }
 
 // ## Time
 

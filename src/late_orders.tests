@@ -2,6 +2,7 @@ import calls { Edit, Seen }
 import tasks
 import test_tabs { BrowserTab, css }
 import server/scenarios { TestClient, wait }
+import ../share/prices { Money, Price }
 import ./calling_off
 import ./helpers {
   add_household, begin_order, covered, entering_late, family_named, give, give_and_pay, invited,
@@ -11,7 +12,6 @@ import ./helpers {
 import ./main { play }
 import ./office { OrderLine }
 import ./packing
-import ./rows { Money, Plan, Price }
 import ./people
 import ./gift_book
 

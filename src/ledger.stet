@@ -3,10 +3,11 @@ import calls { Seen }
 import fields
 import server/backend { Request, Staff, Tx, User }
 import server/private_rows { Private }
+import ../share/prices { Money }
 import ./access
 import ./bills { Bill }
 import ./namesakes { Labels }
-import ./rows { Amount, Money, Payment }
+import ./rows { Amount, Payment }
 import ./state { State }
 
 pub data Balance { household: Text, name: Text, meals: Int, covered: Int, paid: Money, owed: Money }

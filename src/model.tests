@@ -3,6 +3,7 @@
 // server.
 import calls { Edit, ExportCall, Seen }
 import server/scenarios { TestClient, kill, start, wait }
+import ../share/prices { Money }
 import ./bills
 import ./calendar { Phase }
 import ./calling_off { Reversal }
@@ -19,7 +20,7 @@ import ./order_taking
 import ./orders { Choice, Offer }
 import ./packing
 import ./planning
-import ./rows { Money, Plan }
+import ./rows { Plan }
 import ./people
 
 with scenarios

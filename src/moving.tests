@@ -2,6 +2,7 @@ import calls { Edit }
 import tasks
 import test_tabs { css }
 import server/scenarios { TestClient, kill, start, stored_rows, wait }
+import ../share/prices { Money }
 import ./helpers {
   add_household, covered, entering, family_named, give_and_pay, id_of, invited, joined, line_of,
   march, moving_into, open_kitchen, order, ordering, owed, pay, used, wait_for_closing, wait_until,
@@ -10,7 +11,6 @@ import ./ledger
 import ./main { play }
 import ./orders { Choice, OwnOrder }
 import ./packing
-import ./rows { Money }
 import ./people
 
 with scenarios

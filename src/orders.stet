@@ -4,12 +4,13 @@ import calls { Edit, Seen }
 import time { Date }
 import server/backend { Now, Staff, Tx, User }
 import server/private_rows { Private }
+import ../share/prices { Price }
 import ./access
 import ./calendar
 import ./evenings { Listing }
 import ./facts
 import ./gifts
-import ./rows { Evening, GiftMeals, Meals, MealsOrNone, Order, OrderKey, Price, Request }
+import ./rows { Evening, GiftMeals, Meals, MealsOrNone, Order, OrderKey, Request }
 import ./state { State }
 
 // What a family chooses. `asked` is how many of its `meals` it would like to have covered.

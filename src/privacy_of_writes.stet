@@ -5,6 +5,7 @@ import calls { CallError, Edit, Seen }
 import error
 import time { Date }
 import server/backend { Tx, User }
+import ../share/prices { Price }
 import ./account
 import ./facts
 import ./gifts
@@ -13,7 +14,7 @@ import ./orders { Choice }
 import ./packing
 import ./privacy
 import ./roles { Role }
-import ./rows { Gift, GiftMeals, Name, OrderKey, Price }
+import ./rows { Gift, GiftMeals, Name, OrderKey }
 import ./state { State }
 
 // Each mutation of these rows that a family or a packer can call. A new one needs a case here, and

@@ -2,6 +2,7 @@
 import time
 import server/store
 import ../share/limits { most_gift_meals, most_meals }
+import ../share/prices { Money, Price }
 
 // The name of a household, of the kitchen or of someone who gave in person.
 pub type Name = Text
@@ -31,8 +32,6 @@ pub data Contact { note: Note, is_disabled: Bool = false }
 
 // ## Evenings
 
-pub type Money = Decimal(2)
-pub type Price = Money where 0 <= it <= 1_000_000, "Enter a price from 0 to 1,000,000."
 pub type Capacity = Int where 1 <= it <= 10_000, "Enter a number of meals from 1 to 10,000."
 
 // The times are on the kitchen's clock, on the evening's own date. So evenings close in order.
@@ -44,7 +43,7 @@ pub data Plan {
   pickup: time.TimeOfDay,
 }
 
-pub fn Plan.is_free(self) -> Bool { @price == 0 }
+pub fn Plan.is_free(self) -> Bool { prices.is_free(@price) }
 
 pub type Status = open | closed | called_off
 

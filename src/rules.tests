@@ -1,8 +1,9 @@
 // These tests break each rule on purpose. The mutations never do, so nothing else would notice if a
 // rule were weakened or removed.
 import server/saved_state
+import ../share/prices { Price }
 import ./helpers { at, march, usual_plan }
-import ./rows { Contact, Draw, Kitchen, Payment, Price, Status }
+import ./rows { Contact, Draw, Kitchen, Payment, Status }
 
 fn sample_state() -> State {
   var sample = State {}

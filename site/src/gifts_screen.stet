@@ -6,6 +6,7 @@ import locale
 import time { Date }
 import widgets/toasts
 import ../../share/limits { most_gift_meals }
+import ../../share/prices
 import ../../src/account
 import ../../src/evenings { Listing }
 import ../../src/gifts { OwnGift }
@@ -23,7 +24,7 @@ view GiftsScreen() at "/gifts" in Shell {
   live details = await Server.kitchen.details()
   live currency = words.currency(@details)
   live choices =
-    @upcoming.filter(evening => evening.phase is :open | :closed and evening.plan.price > 0)
+    @upcoming.filter(it => it.phase is :open | :closed and not prices.is_free(it.plan.price))
 
   <title>"Your gifts"</title>
   <hgroup>

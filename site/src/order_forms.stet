@@ -4,6 +4,7 @@ import calls
 import editing { Draft }
 import widgets/toasts
 import ../../share/limits { most_gift_meals, most_meals }
+import ../../share/prices
 import ../../src/evenings { Listing }
 import ../../src/orders { Choice }
 import ../../src/rows { GiftMeals }
@@ -11,13 +12,13 @@ import ./receipts { Estimate }
 import ./stepper { Stepper }
 
 type GiftMealsOrNone = Int where 0 <= it <= most_gift_meals, "Give from 0 to 500 meals."
-data NewOrder { choice: Choice, gift_meals: GiftMealsOrNone = 0 }
+data OrderWithGift { choice: Choice, gift_meals: GiftMealsOrNone = 0 }
 
 pub view NewOrderForm(evening: Listing, usual_meals: Int, currency: Str) {
   var draft =
-    Draft<NewOrder>.blank().preset((edit new) => new.choice.set(Choice { meals: usual_meals }))
+    Draft<OrderWithGift>.blank().preset((edit new) => new.choice.set(Choice { meals: usual_meals }))
   live price = calls.deciding_on(evening.plan.price)
-  live is_free = evening.plan.price == 0
+  live is_free = prices.is_free(evening.plan.price)
 
   // If the evening is made free while the form is open, the counts that it hides mustn't be sent.
   task clear_hidden_counts {
@@ -29,7 +30,7 @@ pub view NewOrderForm(evening: Listing, usual_meals: Int, currency: Str) {
     }
   }
 
-  fn place(order: NewOrder) {
+  fn place(order: OrderWithGift) {
     await Server.orders.place(
       evening.date,
       @price.seen,
@@ -86,7 +87,7 @@ pub view ChangeOrderForm(evening: Listing, saved: Choice, currency: Str, on.clos
     }
   >
     <h2>"Change your order"</h2>
-    <ChoiceFields choice={edit @draft} may_ask={evening.plan.price > 0}/>
+    <ChoiceFields choice={edit @draft} may_ask={not prices.is_free(evening.plan.price)}/>
     if @draft.value() is some(choice) {
       <Estimate choice={choice} price={evening.plan.price} currency={currency}/>
     }

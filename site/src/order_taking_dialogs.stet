@@ -2,41 +2,36 @@
 // device.
 import calls { Seen }
 import editing { Draft }
-import locale
 import text_search
 import time { Date }
 import widgets/combobox { Option }
 import widgets/dialog
 import widgets/toasts
+import ../../share/prices
 import ../../src/evenings { Listing }
 import ../../src/late_orders
 import ../../src/office { OrderLine }
 import ../../src/order_taking
 import ../../src/orders { Choice, Offer }
+import ./offers { OfferTicks, describe, offer_of }
 import ./order_forms { ChoiceFields }
-import ./words
 
-data NewOrder { household: Text?, choice: Choice }
+data HouseholdOrder { household: Text?, choice: Choice }
 
-fn NewOrder.chosen_household(self) -> Text {
+fn HouseholdOrder.chosen_household(self) -> Text {
   @household else fail calls.invalid("Choose a household.", field: "household")
 }
 
-fn offer_of(evening: Listing) -> Offer { Offer { date: evening.date, price: evening.plan.price } }
-
-fn describe(offer: Offer, currency: Str) -> Text {
-  "{words.short_day(offer.date)} · {locale.money(offer.price, currency)} a meal"
-}
-
 pub view TakeOrderDialog(evening: Listing, currency: Str, on.close) {
-  var draft = Draft<NewOrder>.blank().preset((edit new) => new.choice.set(Choice { meals: 1 }))
+  var draft =
+    Draft<HouseholdOrder>.blank().preset((edit new) => new.choice.set(Choice { meals: 1 }))
   live upcoming = Server.evenings.upcoming()
   live open = (@upcoming else []).filter(it => it.phase is :open).map(offer_of)
 
   // This has the screen's own evening too. Each stays at the price at which it was chosen, even if
   // it closes, so that the server refuses the order and no evening is left out unnoticed.
   var chosen: List<Offer> = [offer_of(evening)]
-  live may_ask = @chosen.any(it => it.price > 0)
+  live may_ask = @chosen.any(it => not prices.is_free(it.price))
 
   task clear_hidden_count {
     restart on @may_ask
@@ -55,7 +50,7 @@ pub view TakeOrderDialog(evening: Listing, currency: Str, on.close) {
     }
   }
 
-  fn place(order: NewOrder) {
+  fn place(order: HouseholdOrder) {
     await Server.order_taking.place(order.chosen_household(), @chosen, order.choice) catch error {
       if error.code == "new_price" { accept_new_price() }
       fail error
@@ -115,43 +110,38 @@ view OtherEvenings(first: Date, open: List<Offer>, edit chosen: List<Offer>, cur
     .filter(it => it.date != first)
     .sorted_by(it => it.date)
 
-  fn is_ticked(offer: Offer) -> Bool { @chosen.any(it => it.date == offer.date) }
-
-  fn tick(offer: Offer, is_on: Bool) {
-    if not is_on {
-      @chosen.retain(it => it.date != offer.date)
-    } else if not is_ticked(offer) {
-      @chosen.push(offer)
-      @chosen.sort_by(it => it.date)
-    }
+  fn tick(offer: Offer) {
+    if @chosen.any(it => it.date == offer.date) { return }
+    @chosen.push(offer)
+    @chosen.sort_by(it => it.date)
   }
 
   if not @listed.is_empty() {
     <div class="row">
       <strong>"The same on other evenings"</strong>
-      <button type="button" class="link end" on.click={for offer in open { tick(offer, true) }}>
+      <button type="button" class="link end" on.click={for offer in open { tick(offer) }}>
         "Tick them all"
       </button>
     </div>
-    <div class="repeats">
-      for offer in @listed key offer.date {
-        <label>
-          <input type="checkbox" checked={is_ticked(offer)} on.change={tick(offer, checked)}/>
-          {describe(offer, currency)}
-        </label>
-      }
-    </div>
+    <OfferTicks
+      offers={@listed}
+      ticked={@chosen}
+      currency={currency}
+      on.tick={tick(value)}
+      on.clear={@chosen.retain(it => it.date != value.date)}
+    />
   }
 }
 
 pub view LateOrderDialog(evening: Listing, currency: Str, on.close) {
-  var draft = Draft<NewOrder>.blank().preset((edit new) => new.choice.set(Choice { meals: 1 }))
+  var draft =
+    Draft<HouseholdOrder>.blank().preset((edit new) => new.choice.set(Choice { meals: 1 }))
 
   // This keeps its price until the organizer has been told of a new one.
   var offer = offer_of(evening)
-  live may_ask = @offer.price > 0
+  live may_ask = not prices.is_free(@offer.price)
 
-  fn place(order: NewOrder) {
+  fn place(order: HouseholdOrder) {
     await Server.late_orders.place(order.chosen_household(), @offer, order.choice) catch error {
       if error.code == "new_price" {
         // The screen may not have heard of it yet.
@@ -231,7 +221,11 @@ pub view ChangeTakenOrderDialog(evening: Listing, opened: OrderLine, on.close) {
       on.submit={await save(form)}
     >
       <h2>"Change {opened.name}'s order"</h2>
-      <ChoiceFields choice={edit @draft} may_ask={evening.plan.price > 0} is_own={false}/>
+      <ChoiceFields
+        choice={edit @draft}
+        may_ask={not prices.is_free(evening.plan.price)}
+        is_own={false}
+      />
       <footer>
         <button class="primary">"Save changes"</button>
         <button type="button" on.click={on.close()}>"Leave it as it was"</button>

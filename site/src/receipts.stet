@@ -1,7 +1,7 @@
 // What an order costs, before and after the gifts are shared out.
 import locale
+import ../../share/prices { Money }
 import ../../src/orders { Choice, OwnOrder }
-import ../../src/rows { Money }
 import ./words
 
 // The total is a range if any meals may be covered.

@@ -1,39 +1,37 @@
 // Placing the same order for several more evenings.
 import calls { Seen }
-import locale
-import time { Date }
 import widgets/dialog
 import widgets/toasts
-import ../../src/evenings { Listing }
-import ../../src/orders { Choice }
-import ../../src/rows { Price }
+import ../../src/evenings
+import ../../src/orders { Choice, Offer }
+import ./offers { OfferTicks, offer_of }
 import ./words
-
-fn offer(evening: Listing) -> (Date, Price) { (evening.date, evening.plan.price) }
 
 pub view RepeatDialog(choice: Choice, currency: Str, on.close) {
   live upcoming = Server.evenings.upcoming()
   live ordered = Server.orders.meals_by_evening()
   live taken = (@ordered else []).map(((date, _)) => date)
-  live offered = (@upcoming else []).filter(evening => {
-    evening.phase is :open and evening.meals_left >= choice.meals and not @taken.has(evening.date)
-  })
+  live offered = (@upcoming else [])
+    .filter(it => it.phase is :open and it.meals_left >= choice.meals and not @taken.has(it.date))
+    .map(offer_of)
 
   // This has each price as it was when it was ticked, so a change of price clears the tick.
-  var ticked: List<(Date, Price)> = []
-  live chosen = @offered.filter(evening => @ticked.has(offer(evening)))
+  var ticked: List<Offer> = []
+  live chosen = @offered.filter(offer => @ticked.has(offer))
 
-  fn tick(evening: Listing, is_ticked: Bool) {
-    @ticked.retain(((date, _)) => date != evening.date)
-    if is_ticked { @ticked.push(offer(evening)) }
+  fn clear(offer: Offer) { @ticked.retain(it => it.date != offer.date) }
+
+  fn tick(offer: Offer) {
+    clear(offer)
+    @ticked.push(offer)
   }
 
   // Each evening is an order of its own. If one is refused, those before it stand, and leave the
   // list.
-  fn place_all(evenings: List<Listing>) {
+  fn place_all(evenings: List<Offer>) {
     for evening in evenings {
       // allow(unchecked-edit): only an evening that's still at the ticked price gets here.
-      price = Seen.of(evening.plan.price)
+      price = Seen.of(evening.price)
       await Server.orders.place(evening.date, price, choice, none) catch error {
         fail calls.CallError {
           ..error,
@@ -61,21 +59,14 @@ pub view RepeatDialog(choice: Choice, currency: Str, on.close) {
       if @upcoming is not none and @offered.is_empty() {
         <p class="empty">"No other evening has room for it."</p>
       } else {
-        <button type="button" class="link" on.click={@ticked = @offered.map(offer)}>
-          "Tick them all"
-        </button>
-        <div class="repeats">
-          for evening in @offered {
-            <label>
-              <input
-                type="checkbox"
-                checked={@ticked.has(offer(evening))}
-                on.change={tick(evening, checked)}
-              />
-              "{words.short_day(evening.date)} · {locale.money(evening.plan.price, currency)} a meal"
-            </label>
-          }
-        </div>
+        <button type="button" class="link" on.click={@ticked = @offered}>"Tick them all"</button>
+        <OfferTicks
+          offers={@offered}
+          ticked={@chosen}
+          currency={currency}
+          on.tick={tick(value)}
+          on.clear={clear(value)}
+        />
       }
       <footer>
         <button class="primary" disabled={@chosen.is_empty()}>
