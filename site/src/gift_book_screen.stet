@@ -6,6 +6,7 @@ import widgets/dialog
 import ../../src/gift_book { Entry }
 import ../../src/kitchen
 import ./layout { Field, Office }
+import ./lower_dialog { LowerDialog }
 import ./words
 
 view GiftBookScreen() at "/kitchen/gifts" in Office {
@@ -46,7 +47,7 @@ view GiftBookScreen() at "/kitchen/gifts" in Office {
   <ConfirmedTable gifts={@paid} currency={@currency} on.lower={@lowering = value}/>
   if @is_recording { <RecordDialog on.close={@is_recording = false}/> }
   if @entries.first_where(gift => gift.id == @lowering) is some(gift) {
-    <LowerDialog gift={gift} on.close={@lowering = none}/>
+    <LowerGiftDialog gift={gift} on.close={@lowering = none}/>
   }
 }
 
@@ -160,24 +161,17 @@ view RecordDialog(on.close) {
   </dialog.Dialog>
 }
 
-view LowerDialog(gift: Entry, on.close) {
-  <dialog.Dialog aria-label="Lower a gift" on.close={on.close()}>
-    <form
-      key={gift.id}
-      on.submit={
-        await Server.gift_book.lower(gift.id, form)
-        await on.close()
-      }
-    >
-      <h2>"Lower the gift from {gift.giver}"</h2>
-      <p class="muted">
-        "It's for {words.meals(gift.meals)}, with {gift.used} used. You can't raise it again."
-      </p>
-      <Field label="Meals to keep" name="meals" inputmode="numeric" required autofocus/>
-      <footer>
-        <button class="primary">"Lower it"</button>
-        <button type="button" on.click={on.close()}>"Cancel"</button>
-      </footer>
-    </form>
-  </dialog.Dialog>
+view LowerGiftDialog(gift: Entry, on.close) {
+  <LowerDialog
+    key={gift.id}
+    label="Lower a gift"
+    heading="Lower the gift from {gift.giver}"
+    on.submit={
+      await Server.gift_book.lower(gift.id, form)
+      await on.close()
+    }
+    on.close={on.close()}
+  >
+    "It's for {words.meals(gift.meals)}, with {gift.used} used. You can't raise it again."
+  </LowerDialog>
 }

@@ -2,10 +2,9 @@
 import calls
 import time { Date }
 import extra/data_table { column }
-import widgets/dialog
 import ../../src/evenings { Listing }
 import ../../src/office { OrderLine }
-import ./layout { Field }
+import ./lower_dialog { LowerDialog }
 import ./order_taking_dialogs { ChangeTakenOrderDialog }
 import ./words
 
@@ -59,7 +58,7 @@ pub view OrderTable(evening: Listing, lines: List<OrderLine>) {
     <ChangeTakenOrderDialog evening={evening} opened={line} on.close={@changing = none}/>
   }
   if @lowering is some(opened) and find_order(lines, opened) is some(line) {
-    <LowerDialog date={evening.date} line={line} on.close={@lowering = none}/>
+    <LowerOrderDialog date={evening.date} line={line} on.close={@lowering = none}/>
   }
 }
 
@@ -68,26 +67,19 @@ fn find_order(lines: [OrderLine], opened: OrderLine) -> OrderLine? {
   lines.first_where(it => it.household == opened.household and it.placed_at == opened.placed_at)
 }
 
-view LowerDialog(date: Date, line: OrderLine, on.close) {
+view LowerOrderDialog(date: Date, line: OrderLine, on.close) {
   live decision = calls.deciding_on(line)
 
-  <dialog.Dialog aria-label="Lower an order" on.close={on.close()}>
-    <form
-      on.submit={
-        await Server.office.lower_order(date, @decision.seen, form)
-        await on.close()
-      }
-    >
-      <h2>"Lower {line.name}'s order"</h2>
-      <p class="muted">
-        "It's for {words.meals(line.meals)}. Enter 0 to cancel it. "
-        "Once orders have closed, you can't raise it again."
-      </p>
-      <Field label="Meals to keep" name="meals" inputmode="numeric" required autofocus/>
-      <footer>
-        <button class="primary">"Lower it"</button>
-        <button type="button" on.click={on.close()}>"Cancel"</button>
-      </footer>
-    </form>
-  </dialog.Dialog>
+  <LowerDialog
+    label="Lower an order"
+    heading="Lower {line.name}'s order"
+    on.submit={
+      await Server.office.lower_order(date, @decision.seen, form)
+      await on.close()
+    }
+    on.close={on.close()}
+  >
+    "It's for {words.meals(line.meals)}. Enter 0 to cancel it. "
+    "Once orders have closed, you can't raise it again."
+  </LowerDialog>
 }
