@@ -23,21 +23,12 @@ fn HouseholdOrder.chosen_household(self) -> Text {
 }
 
 pub view TakeOrderDialog(evening: Listing, currency: Str, on.close) {
-  var draft =
-    Draft<HouseholdOrder>.blank().preset((edit new) => new.choice.set(Choice { meals: 1 }))
   live upcoming = Server.evenings.upcoming()
   live open = (@upcoming else []).filter(it => it.phase is :open).map(offer_of)
 
   // This has the screen's own evening too. Each stays at the price at which it was chosen, even if
   // it closes, so that the server refuses the order and no evening is left out unnoticed.
   var chosen: List<Offer> = [offer_of(evening)]
-  live may_ask = @chosen.any(it => not prices.is_free(it.price))
-
-  task clear_hidden_count {
-    restart on @may_ask
-
-    if not @may_ask { @draft.choice.asked.set(0) }
-  }
 
   // Once the organizer has been told of the earliest new price, their next press accepts it.
   fn accept_new_price() {
@@ -60,16 +51,80 @@ pub view TakeOrderDialog(evening: Listing, currency: Str, on.close) {
     await on.close()
   }
 
-  <dialog.Dialog aria-label="Take an order" class="tall" on.close={on.close()}>
-    <form data-never-store="" edits={edit @draft} key={evening.date} on.submit={await place(form)}>
+  <HouseholdOrderDialog
+    title="Take an order"
+    offer={offer_of(evening)}
+    currency={currency}
+    may_ask={@chosen.any(it => not prices.is_free(it.price))}
+    on.place={await place(value)}
+    on.close={on.close()}
+  >
+    <OtherEvenings first={evening.date} open={@open} chosen={edit @chosen} currency={currency}/>
+  </HouseholdOrderDialog>
+}
+
+pub view LateOrderDialog(evening: Listing, currency: Str, on.close) {
+  // This keeps its price until the organizer has been told of a new one.
+  var offer = offer_of(evening)
+
+  fn place(order: HouseholdOrder) {
+    await Server.late_orders.place(order.chosen_household(), @offer, order.choice) catch error {
+      if error.code == "new_price" {
+        // The screen may not have heard of it yet.
+        report = await Server.office.report(evening.date)
+        @offer = offer_of(report.summary.listing)
+      }
+
+      fail error
+    }
+
+    toasts.show("The late order is placed and billed.", kind: :success)
+    await on.close()
+  }
+
+  <HouseholdOrderDialog
+    title="Take a late order"
+    offer={@offer}
+    currency={currency}
+    may_ask={not prices.is_free(@offer.price)}
+    on.place={await place(value)}
+    on.close={on.close()}
+  >
+    <p class="muted">
+      "This order is for this evening alone, and is billed at once. After that, you can only lower it."
+    </p>
+  </HouseholdOrderDialog>
+}
+
+// The form for a new order, in time or late. `children` follows its counts.
+view HouseholdOrderDialog(
+  title: Str,
+  offer: Offer,
+  currency: Str,
+  may_ask: Bool,
+  on.place: HouseholdOrder,
+  on.close,
+  children: view(),
+) {
+  var draft =
+    Draft<HouseholdOrder>.blank().preset((edit new) => new.choice.set(Choice { meals: 1 }))
+
+  task clear_hidden_count {
+    restart on may_ask
+
+    if not may_ask { @draft.choice.asked.set(0) }
+  }
+
+  <dialog.Dialog aria-label={title} class="tall" on.close={on.close()}>
+    <form data-never-store="" edits={edit @draft} key={offer.date} on.submit={await on.place(form)}>
       <div class="scrolling">
         <hgroup>
-          <h2>"Take an order"</h2>
-          <p>{describe(offer_of(evening), currency)}</p>
+          <h2>{title}</h2>
+          <p>{describe(offer, currency)}</p>
         </hgroup>
         <HouseholdField household={edit @draft.household}/>
-        <ChoiceFields choice={edit @draft.choice} may_ask={@may_ask} is_own={false}/>
-        <OtherEvenings first={evening.date} open={@open} chosen={edit @chosen} currency={currency}/>
+        <ChoiceFields choice={edit @draft.choice} may_ask={may_ask} is_own={false}/>
+        children()
       </div>
       <footer>
         <button class="primary">"Place order"</button>
@@ -131,51 +186,6 @@ view OtherEvenings(first: Date, open: List<Offer>, edit chosen: List<Offer>, cur
       on.clear={@chosen.retain(it => it.date != value.date)}
     />
   }
-}
-
-pub view LateOrderDialog(evening: Listing, currency: Str, on.close) {
-  var draft =
-    Draft<HouseholdOrder>.blank().preset((edit new) => new.choice.set(Choice { meals: 1 }))
-
-  // This keeps its price until the organizer has been told of a new one.
-  var offer = offer_of(evening)
-  live may_ask = not prices.is_free(@offer.price)
-
-  fn place(order: HouseholdOrder) {
-    await Server.late_orders.place(order.chosen_household(), @offer, order.choice) catch error {
-      if error.code == "new_price" {
-        // The screen may not have heard of it yet.
-        report = await Server.office.report(evening.date)
-        @offer = offer_of(report.summary.listing)
-        if not @may_ask { @draft.choice.asked.set(0) }
-      }
-
-      fail error
-    }
-
-    toasts.show("The late order is placed and billed.", kind: :success)
-    await on.close()
-  }
-
-  <dialog.Dialog aria-label="Take a late order" class="tall" on.close={on.close()}>
-    <form data-never-store="" edits={edit @draft} key={evening.date} on.submit={await place(form)}>
-      <div class="scrolling">
-        <hgroup>
-          <h2>"Take a late order"</h2>
-          <p>{describe(@offer, currency)}</p>
-        </hgroup>
-        <HouseholdField household={edit @draft.household}/>
-        <ChoiceFields choice={edit @draft.choice} may_ask={@may_ask} is_own={false}/>
-        <p class="muted">
-          "This order is for this evening alone, and is billed at once. After that, you can only lower it."
-        </p>
-      </div>
-      <footer>
-        <button class="primary">"Place order"</button>
-        <button type="button" on.click={on.close()}>"Cancel"</button>
-      </footer>
-    </form>
-  </dialog.Dialog>
 }
 
 // `opened` is the order as it was when the form was opened. It doesn't follow the server, so after
