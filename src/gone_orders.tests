@@ -96,7 +96,7 @@ test "no form outlasts its order, or opens for the next one" {
     if is_by_family { order(a, 1, meals: 5) } else { organizer.send(entering(id, 1, meals: 5)) }
     tab.set_network(:ok)
     wait(40s)
-    expect not has_any_form(tab)
+    expect not has_any_form(tab) and not tab.screen().contains("before you could answer")
     expect tab.is_visible(if form.is_own { "Your order: 5 meals" } else { "Lower a's order" })
   })
 }

@@ -2,11 +2,11 @@
 import calls
 import icons
 import time { Date }
-import widgets/dialog
 import ../../src/evenings { Listing }
 import ../../src/gifts
 import ../../src/kitchen
 import ../../src/orders { OwnOrder }
+import ./cancel_question { cancel_question }
 import ./evening_banner { EveningBanner }
 import ./layout { Shell }
 import ./order_forms { ChangeOrderForm, NewOrderForm }
@@ -91,27 +91,15 @@ view PlacedOrder(evening: Listing, order: OwnOrder, currency: Str) {
 
 view OrderCard(evening: Listing, order: OwnOrder, currency: Str, on.change) {
   live decision = calls.deciding_on(order.choice)
+  live question =
+    cancel_question(on.accept: await Server.orders.cancel(evening.date, @decision.seen))
   var is_repeating = false
 
-  // Otherwise the question would stay open after the order has gone.
-  task withdraw_question {
-    on_exit(() => cancel.stop())
-    await until false
-  }
-
-  action cancel() {
-    skip if running
-
-    detail = "Any gift meals that you added will stay, for someone else."
-    if await dialog.confirm(
+  fn ask_to_cancel() {
+    @question.ask(
       "Cancel this order?",
-      detail,
-      accept: "Yes, cancel it",
-      decline: "Keep it",
-      is_destructive: true,
-    ) {
-      await Server.orders.cancel(evening.date, @decision.seen)
-    }
+      "Any gift meals that you added will stay, for someone else.",
+    )
   }
 
   <div class="card stack order">
@@ -129,14 +117,14 @@ view OrderCard(evening: Listing, order: OwnOrder, currency: Str, on.change) {
       <div class="row">
         <button on.click={on.change()}>"Change"</button>
         <button on.click={@is_repeating = true}>"Repeat on other evenings"</button>
-        <button class="ghost" on.click={cancel()}>"Cancel order"</button>
+        <button class="ghost" on.click={ask_to_cancel()}>"Cancel order"</button>
       </div>
     } else if evening.may_come_back {
       <p class="alert warning">
         "We're sorry: this evening has been called off, and there's nothing to pay. "
         "But if it's brought back by its midnight, your order will stand and be billed, unless you cancel it."
       </p>
-      <div class="row"><button on.click={cancel()}>"Cancel order"</button></div>
+      <div class="row"><button on.click={ask_to_cancel()}>"Cancel order"</button></div>
     } else if evening.phase is :called_off {
       <p class="alert warning">
         "We're sorry: this evening has been called off. There's nothing to pay."

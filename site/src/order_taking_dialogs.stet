@@ -13,6 +13,7 @@ import ../../src/late_orders
 import ../../src/office { OrderLine }
 import ../../src/order_taking
 import ../../src/orders { Choice, Offer }
+import ./cancel_question { cancel_question }
 import ./offers { OfferTicks, describe, offer_of }
 import ./order_forms { ChoiceFields }
 
@@ -196,31 +197,16 @@ pub view ChangeTakenOrderDialog(evening: Listing, opened: OrderLine, on.close) {
 
   // allow(unchecked-edit): no refresh changes `opened`.
   live seen = Seen.of(opened)
+  live question = cancel_question(on.accept: await cancel())
 
   fn save(choice: Choice) {
     await Server.order_taking.change(evening.date, @seen, choice)
     await on.close()
   }
 
-  // Otherwise the question would stay open after the order has gone.
-  task withdraw_question {
-    on_exit(() => cancel.stop())
-    await until false
-  }
-
-  action cancel() {
-    skip if running
-
-    question = "Cancel {opened.name}'s order?"
-    if await dialog.confirm(
-      question,
-      accept: "Yes, cancel it",
-      decline: "Keep it",
-      is_destructive: true,
-    ) {
-      await Server.order_taking.cancel(evening.date, @seen)
-      await on.close()
-    }
+  fn cancel() {
+    await Server.order_taking.cancel(evening.date, @seen)
+    await on.close()
   }
 
   <dialog.Dialog aria-label="Change an order" on.close={on.close()}>
@@ -239,7 +225,13 @@ pub view ChangeTakenOrderDialog(evening: Listing, opened: OrderLine, on.close) {
       <footer>
         <button class="primary">"Save changes"</button>
         <button type="button" on.click={on.close()}>"Leave it as it was"</button>
-        <button type="button" class="ghost" on.click={cancel()}>"Cancel order"</button>
+        <button
+          type="button"
+          class="ghost"
+          on.click={@question.ask("Cancel {opened.name}'s order?")}
+        >
+          "Cancel order"
+        </button>
       </footer>
     </form>
   </dialog.Dialog>
