@@ -2,7 +2,7 @@
 import editing { Draft }
 import widgets/toasts
 import ../../src/account
-import ./layout { Field, Shell }
+import ./layout { Field, Shell, only_record }
 
 view AccountScreen() at "/account" in Shell {
   live me = await Server.account.me()
@@ -13,7 +13,7 @@ view AccountScreen() at "/account" in Shell {
   <form
     class="card settings"
     edits={edit @name}
-    key={1}
+    key={only_record}
     on.submit={
       await Server.account.rename(form)
       toasts.show("Your name has been changed.", kind: :success)

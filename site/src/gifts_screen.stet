@@ -12,7 +12,7 @@ import ../../src/evenings { Listing }
 import ../../src/gifts { OwnGift }
 import ../../src/kitchen
 import ../../src/rows { GiftMeals }
-import ./layout { Shell }
+import ./layout { Shell, only_record }
 import ./stepper { Stepper }
 import ./tips { HowToPay, Tip }
 import ./words
@@ -89,7 +89,7 @@ view GiveForm(choices: List<Listing>, currency: Str) {
     @draft.set(1)
   }
 
-  <form class="card" edits={edit @draft} key={1} on.submit={await give(form)}>
+  <form class="card" edits={edit @draft} key={only_record} on.submit={await give(form)}>
     <Stepper
       label="Gift meals"
       count={@meals}

@@ -9,7 +9,7 @@ import widgets/toasts
 import ../../src/households { Details }
 import ../../src/moving
 import ../../src/people { Person }
-import ./layout { Field }
+import ./layout { Field, only_record }
 import ./words
 
 pub view AddHouseholdDialog(on.close) {
@@ -19,7 +19,7 @@ pub view AddHouseholdDialog(on.close) {
     <form
       data-never-store=""
       edits={edit @draft}
-      key={1}
+      key={only_record}
       on.submit={
         _ = await Server.households.add(form)
         await on.close()

@@ -106,6 +106,10 @@ pub view BackLink(to: Href, label: Str) {
   <a class="back" href={to}><Icon name={icons.chevron_left}/>{label}</a>
 }
 
+// A form that edits a draft has to have a key, and starts afresh whenever that changes. This is the
+// key for one that never moves on to another record.
+pub const only_record = 1
+
 // An input and its label. If what's typed is refused, Stet puts the reason after the label, inside
 // the div.
 pub view Field(label: Str, ...input) {<div><label>{label} <input .../></label></div>}

@@ -5,7 +5,7 @@ import widgets/dialog
 import widgets/toasts
 import ../../src/planning
 import ../../src/rows { Plan }
-import ./layout { Field }
+import ./layout { Field, only_record }
 import ./words
 
 // `latest` is the last evening's plan, if there is one, from which the new ones start.
@@ -19,7 +19,7 @@ pub view AddEveningsDialog(from: Date, until: Date, latest: Plan?, on.close) {
   }
 
   <dialog.Dialog aria-label="Add evenings" on.close={on.close()}>
-    <form edits={edit @draft} key={1} on.submit={await add(form)}>
+    <form edits={edit @draft} key={only_record} on.submit={await add(form)}>
       <h2>"Add evenings"</h2>
       <div class="fields">
         <Field label="First evening" name="first" type="date" value={from} required/>

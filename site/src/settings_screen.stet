@@ -3,7 +3,7 @@ import editing { Draft }
 import widgets/combobox { Option }
 import widgets/toasts
 import ../../src/kitchen
-import ./layout { Field, Office }
+import ./layout { Field, Office, only_record }
 
 view SettingsScreen() at "/kitchen/settings" in Office {
   live details = await Server.kitchen.details()
@@ -17,7 +17,7 @@ view SettingsScreen() at "/kitchen/settings" in Office {
   <form
     class="card settings"
     edits={edit @draft}
-    key={1}
+    key={only_record}
     on.submit={
       await Server.kitchen.save(form)
       toasts.show("The kitchen's details are saved.", kind: :success)
