@@ -1,5 +1,5 @@
 import test_tabs { css }
-import server/scenarios { wait }
+import server/scenarios
 import ./helpers { joined, open_kitchen, set_up_kitchen, wait_until }
 import ./main { play }
 

@@ -1,7 +1,7 @@
 // Evenings that are priced at 0.
-import calls { Edit, Seen }
+import calls { Seen }
 import test_tabs { css }
-import server/scenarios { TestClient, wait }
+import server/scenarios { wait }
 import ../share/prices { Price }
 import ./gift_book
 import ./gifts

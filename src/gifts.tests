@@ -1,5 +1,5 @@
 import tasks
-import test_tabs { BrowserTab, css }
+import test_tabs { css }
 import server/scenarios { wait }
 import ./gift_book
 import ./helpers {

@@ -1,8 +1,8 @@
 import calls { Edit, Seen }
 import tasks
-import test_tabs { BrowserTab, css }
+import test_tabs { css }
 import server/scenarios { TestClient, wait }
-import ../share/prices { Money, Price }
+import ../share/prices { Price }
 import ./calling_off
 import ./helpers {
   add_household, begin_order, covered, entering_late, family_named, give, give_and_pay, invited,

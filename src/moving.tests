@@ -1,7 +1,7 @@
 import calls { Edit }
 import tasks
 import test_tabs { css }
-import server/scenarios { TestClient, kill, start, stored_rows, wait }
+import server/scenarios { kill, start, stored_rows, wait }
 import ../share/prices { Money }
 import ./helpers {
   add_household, covered, entering, family_named, give_and_pay, id_of, invited, joined, line_of,

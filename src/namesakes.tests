@@ -1,5 +1,4 @@
 // Telling apart accounts that have the same name.
-import calls { Edit, Seen }
 import test_tabs { css }
 import server/scenarios { TestClient }
 import ./bills

@@ -1,7 +1,6 @@
-import calls { Seen }
 import tasks
 import test_tabs { css, open_tab }
-import server/scenarios { TestClient, anonymous, checkpoint, stored_rows, wait }
+import server/scenarios { TestClient, anonymous, checkpoint, stored_rows }
 import ./helpers {
   covered, give_and_pay, id_of, invited, joined, mailed_code, march, open_kitchen, order, ordering,
   owed, pay, signed_in, wait_for_closing, wait_until,

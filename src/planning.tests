@@ -1,4 +1,4 @@
-import server/scenarios { TestClient, anonymous, wait }
+import server/scenarios { TestClient, anonymous }
 import ./calendar { Phase }
 import ./calling_off
 import ./helpers {

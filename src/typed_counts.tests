@@ -9,7 +9,7 @@ import ./helpers {
 }
 import ./main { play }
 import ./office
-import ./orders { Choice }
+import ./orders
 import ./planning
 import ./rows { Plan }
 
