@@ -67,16 +67,14 @@ fn add(edit db: State, staff: Staff, household: Str, offer: Offer, choice: Choic
 
   evening = closed_evening(db, offer.date, now)
   orders.check_new_order(db, household, offer, evening)
+  orders.check_room(evening, choice.meals, by_organizer: true)
   asked = if evening.plan.is_free() { 0 } else { choice.asked }
   most = most_covered(db, staff, offer.date)
   gifts = matching.waiting_gifts(db, offer.date)
   covered = matching.draw_waiting(edit db, offer.date, gifts, asked)
+  check_fair(asked, covered, most)
   wanted = Choice { ..choice, asked }
   orders.save(edit db, (offer.date, household), wanted, now, by_organizer: true, covered)
-
-  // This comes last, so that a lack of room is the reason that's given first. Either refusal undoes
-  // the draw.
-  check_fair(asked, covered, most)
 }
 
 fn closed_evening(db: State, date: Date, now: Moment) -> Evening {

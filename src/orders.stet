@@ -174,16 +174,7 @@ pub fn cancel_all(edit db: State, household: Str, now: Moment) {
 // `remove` keep an order, its request and its evening's count in step.
 fn insert(edit db: State, key: OrderKey, meals: Meals, placed_at: Moment, request: Request) {
   evening = calendar.evening(db, key.0)
-  room = evening.plan.capacity - evening.ordered
-  if room == 0 { fail calls.invalid("The kitchen is full that evening.") }
-  if meals > room {
-    whom = if request.by_organizer { "them" } else { "you" }
-    fail calls.invalid(
-      "The kitchen only has room for {room.with_noun("meal", "meals")} for {whom}.",
-      field: "meals",
-    )
-  }
-
+  check_room(evening, meals, request.by_organizer)
   db.evenings.put(key.0, Evening { ..evening, ordered: evening.ordered + meals })
   db.orders.put(key, Order { evening: key.0, meals, placed_at })
   db.requests.put(key, Private(key.1, request))
@@ -206,6 +197,18 @@ pub fn check_new_order(db: State, household: Str, offer: Offer, evening: Evening
 
   if db.orders.has((offer.date, household)) {
     fail calls.invalid("They already have an order for that evening.")
+  }
+}
+
+pub fn check_room(evening: Evening, meals: Meals, by_organizer: Bool) {
+  room = evening.plan.capacity - evening.ordered
+  if room == 0 { fail calls.invalid("The kitchen is full that evening.") }
+  if meals > room {
+    whom = if by_organizer { "them" } else { "you" }
+    fail calls.invalid(
+      "The kitchen only has room for {room.with_noun("meal", "meals")} for {whom}.",
+      field: "meals",
+    )
   }
 }
 
