@@ -1,23 +1,7 @@
 import test_tabs { BrowserTab, open_tab }
 import server/scenarios { anonymous, checkpoint }
-import ./helpers { invited, joined, mailed_code, post_join, sign_in_by_form, signed_in }
+import ./helpers { join_by_form, joined, mailed_code, post_join, sign_in_by_form, signed_in }
 import ./main { play }
-
-fn join_by_form(tab: BrowserTab, name: Str) {
-  if not anyone_may_join {
-    _ = invited(name)
-    return sign_in_by_form(tab, name, "a-password")
-  }
-
-  tab.click("Create an account")
-  tab.type("Email", "{name}@example.com")
-  tab.type("Household's name", name)
-  tab.type("Password", "a-password")
-  since = checkpoint()
-  tab.click("Join")
-  tab.type("Code", mailed_code(name, since))
-  tab.click("Join")
-}
 
 test "signing in takes the right password, which its owner can change" with scenarios, test_tabs {
   play(() => {
