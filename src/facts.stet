@@ -189,6 +189,15 @@ pub spec fn keeps_meals(before: State, after: State) -> Bool {
   }
 }
 
+// Each evening's count of meals has moved by as much as its orders have.
+pub spec fn counts_follow_orders(before: State, after: State) -> Bool {
+  every date: Date {
+    moved = after.orders.sum_change(before.orders, order => meals_on(order, date))
+    moved
+      == (after.evenings.row(date)?.ordered else 0) - (before.evenings.row(date)?.ordered else 0)
+  }
+}
+
 spec fn meals_on(order: Order, date: Date) -> Int {
   if order.evening == date { order.meals } else { 0 }
 }

@@ -32,6 +32,7 @@ export mutation place(
   claim if succeeds and (old db).is_valid() { db.is_valid() and facts.no_gift_waits(db, tx.now) }
 
   // The proofs of the store's rules need these too.
+  claim if succeeds { facts.counts_follow_orders(old db, db) }
   claim if succeeds {
     facts.draws_oldest_first(old db, db) and facts.only_draws_for_priced(old db, db)
   }
@@ -57,6 +58,7 @@ fn add(edit db: State, staff: Staff, household: Str, offer: Offer, choice: Choic
 
   claim if succeeds { is_placed_late(old db, db, key, choice, now) }
   claim if succeeds { joins_the_shares(old db, db, key) }
+  claim if succeeds { facts.counts_follow_orders(old db, db) }
   claim if succeeds {
     facts.draws_oldest_first(old db, db) and facts.only_draws_for_priced(old db, db)
   }

@@ -189,6 +189,8 @@ pub fn orders_add_up(before: State, after: State) -> Bool {
     result
   }
 
+  claim if facts.counts_follow_orders(before, after) { result }
+
   after.orders.totals_match(
     before.orders,
     key: order => order.evening,
